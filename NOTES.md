@@ -1,0 +1,29 @@
+# Notes
+
+## Open questions
+- **Does a topic that's now clear become one that you can explain?** Not by itself. Following an explanation isn't the same as giving one, so the learner chooses between "Got it", which takes the topic out of their trades, and "Can explain", which offers it to others.
+- **What if someone marks a topic as needed after agreeing to explain it?** That trade is set aside at once, with both of its turns, so the agenda stays even. It comes back if they change the mark back. A turn that its learner has already marked stays, as a record of what happened.
+- **May an instructor see who needs what?** No, since students would then be less honest. They see totals for each topic. In a very small class, or if someone watches them change, totals can still give a student away.
+- **How much do classmates see?** The topics that they could trade with you. A classmate who keeps changing their own marks can work out which topics you need and which you can explain.
+
+## Rules that always hold
+Who may see and do what:
+- A **visitor** can only create an account, sign in or reset a password.
+- A **student** joins an exam with its code. They see its topics, their own marks, the class's totals, what they could trade with each classmate, and their own meetings.
+- An **instructor** creates exams. In their own exams they list the topics, see the totals and who has joined, and can remove a student. They never see one student's marks, or a meeting.
+- An **admin** is an instructor who also gives out roles. That opens nobody else's exam to them.
+- Someone who isn't in an exam, and doesn't have its code, sees nothing of it.
+
+Marks and trades:
+- Only the learner can mark a topic as understood. Nobody else can set any of their marks.
+- A pair's number of trades is the smaller of what each can teach the other.
+- A classmate with more trades is never ranked below one with fewer.
+
+Meetings:
+- Only the two people in a meeting can see it or change it.
+- There's no agenda until both have agreed to the same time and place. Nobody can agree for the other.
+- An agenda is laid out with all of the pair's trades, in turns that alternate.
+- An agenda never asks someone to explain a topic that they marked as needed.
+- A pair has one open invitation or meeting at a time for each exam.
+
+## Other rules
