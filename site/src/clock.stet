@@ -1,0 +1,29 @@
+// The time, for whatever changes as it passes.
+import locale
+
+pub var now = Clock.now()
+
+task tick {
+  loop {
+    await sleep(10s)
+    @now = Clock.now()
+  }
+}
+
+// As in "Mon, Mar 1, 3:00 PM".
+pub fn day_and_time(at: Moment) -> Text {
+  weekday = locale.moment_date(at, :short_weekday)
+  "{weekday}, {locale.moment_date(at, :month_and_day)}, {locale.moment_time(at)}"
+}
+
+// As in "tomorrow" or "in 3 days", by the reader's calendar.
+pub fn days_away(at: Moment, from: Moment) -> Text {
+  (some(day), some(today)) =
+    (locale.local_date(at), locale.local_date(from)) else return locale.relative_time(at, from)
+  locale.relative_date(day, today)
+}
+
+// Sorts what's ahead first, soonest at the top, and then what's past, latest at the top.
+pub fn nearest_first(at: Moment, from: Moment) -> (Bool, Int) {
+  (at <= from, (at - from).ms().abs())
+}
