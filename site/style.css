@@ -25,3 +25,8 @@ main { overflow-wrap: anywhere }
 .sign-in-again > .row { order: -1 }
 .sign-in-again::backdrop { background: var(--background) }
 fieldset[name=code] { display: contents }
+
+.with-aside { display: grid; grid-template-columns: minmax(0, 1fr); gap: 1.5rem 2rem; align-items: start }
+@media (min-width: 60rem) {
+  .with-aside { grid-template-columns: minmax(0, 1fr) 20rem }
+}

@@ -1,10 +1,16 @@
-// An exam, as it's saved.
+// An exam and its topics, as they're saved.
+
+pub const max_topics = 60
 
 pub type Title = Text
   where not it.is_blank() and it.char_count() <= 80, "Enter a name of up to 80 characters."
 
 pub data Details { course: Title, title: Title, starts: Moment }
 
-pub data Exam { instructor_id: Text, details: Details }
+pub data Topic { key id: Text, title: Title }
+
+pub data Exam { instructor_id: Text, details: Details, topics: List<Topic> = [] }
+
+pub fn Exam.topic(self, id: Str) -> Topic? { @topics.first_where(topic => topic.id == id) }
 
 pub fn Exam.has_started(self, now: Moment) -> Bool { now >= @details.starts }

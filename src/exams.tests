@@ -1,9 +1,10 @@
 import test_tabs { css }
 import server/scenarios { wait }
 import ./account { joined }
-import ./helpers { march, midterm }
+import ./helpers { march, midterm, new_class }
 import ./main { play }
 import ./people { invited }
+import ./topics
 
 with scenarios
 
@@ -55,5 +56,36 @@ test "a student can't create an exam" with test_tabs {
     ann = joined("ann")
     expect not ann.open_tab("/").is_visible("New exam")
     expect ann.send(Server.exams.create(midterm())) fails e and e.kind is :forbidden
+  })
+}
+
+test "an instructor moves an exam, and then deletes it" with test_tabs {
+  play(() => {
+    class = new_class()
+    tab = class.ida.open_tab("/teach/{class.id}")
+    tab.click("Edit")
+    tab.type("Date and time", "2027-02-02T14:00")
+    tab.click("Save")
+    expect tab.is_visible("That time has already passed.")
+    tab.type("Date and time", "2027-03-02T14:00")
+    tab.click("Save")
+    expect tab.texts(css(".exam-date span")) == ["Tue, Mar 2, 2:00 PM", "tomorrow"]
+
+    tab.click("Delete")
+    tab.click("Delete exam")
+    expect tab.address() == "/" and tab.count(css(".exam")) == 0
+  })
+}
+
+test "nobody else can open or change an exam, even an admin" {
+  play(() => {
+    class = new_class()
+    (other, _) = invited("ivo", each(:instructor, :admin))
+    renaming = Edit.of(midterm(), Details { ..midterm(), title: "Mine" })
+    expect other.send(Server.exams.one(class.id)) fails e and e.kind is :not_found
+    expect other.send(Server.exams.update(class.id, renaming)) fails e and e.kind is :not_found
+    expect other.send(Server.exams.delete(class.id, Seen.of(midterm()))) fails e
+      and e.kind is :not_found
+    expect other.send(Server.topics.add(class.id, "Dice")) fails e and e.kind is :not_found
   })
 }

@@ -1,6 +1,10 @@
 // What the scenes share. Each one starts on Monday, March 1, 2027, just after 09:00 UTC.
 import time
-import ./exam { Details }
+import server/scenarios { TestClient }
+import ./exam { Details, Topic }
+import ./exams
+import ./people { invited }
+import ./topics
 
 pub fn march(day: Int, clock: Str) -> Moment {
   time.parse("2027-03-{day.zero_pad(2)}T{clock}:00Z") else panic("that isn't a time")
@@ -8,4 +12,19 @@ pub fn march(day: Int, clock: Str) -> Moment {
 
 pub fn midterm() -> Details {
   Details { course: "Statistics 101", title: "Midterm", starts: march(5, "10:00") }
+}
+
+pub data Class { ida: TestClient, id: Text, topics: List<Topic> }
+
+// Ida sets the midterm, with six topics that aren't in alphabetical order.
+pub fn new_class() -> Class {
+  (ida, _) = invited("Ida", :instructor)
+  id = ida.send(Server.exams.create(midterm()))
+  ida.send(Server.topics.add(id, "Means\nVariance\nBayes\nSampling\nTests\nRegression"))
+  topics = ida.send(Server.exams.one(id)).topics
+  Class { ida, id, topics }
+}
+
+pub fn Class.topic(self, title: Str) -> Topic {
+  @topics.first_where(topic => topic.title == title) else panic("there's no such topic")
 }

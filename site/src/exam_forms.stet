@@ -28,6 +28,28 @@ pub view NewExamDialog(on.close) {
   </dialog.Dialog>
 }
 
+pub view EditExamDialog(exam_id: Text, details: Details, on.close) {
+  var draft = Draft.of(details)
+
+  <dialog.Dialog aria-label="Edit this exam" on.close={on.close()}>
+    <form
+      edits={edit @draft}
+      key={exam_id}
+      on.submit={
+        await Server.exams.update(exam_id, form)
+        on.close()
+      }
+    >
+      <h2>"Edit this exam"</h2>
+      <DetailsFields details={edit @draft}/>
+      <footer>
+        <button type="button" on.click={on.close()}>"Cancel"</button>
+        <button class="primary">"Save"</button>
+      </footer>
+    </form>
+  </dialog.Dialog>
+}
+
 view DetailsFields(edit details: Draft<Details>) {
   <Field label="Course" value={edit @details.course} placeholder="Statistics 101" required/>
   <Field label="Exam" value={edit @details.title} placeholder="Midterm" required/>

@@ -1,5 +1,15 @@
 // How an exam is named and dated on each screen.
+import ../../src/exam { Details }
 import ./clock
+
+pub view ExamHeading(details: Details) {
+  <title>"{details.title}, {details.course}"</title>
+  <hgroup>
+    <p class="eyebrow">{details.course}</p>
+    <h1>{details.title}</h1>
+    <ExamDate starts={details.starts}/>
+  </hgroup>
+}
 
 pub view ExamDate(starts: Moment) {
   <p class="row muted exam-date">

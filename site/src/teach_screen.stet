@@ -1,0 +1,43 @@
+// An exam, as its instructor sees it.
+import calls
+import icons { Icon }
+import router
+import widgets/dialog
+import ../../src/exams { OwnExam }
+import ./exam_forms { EditExamDialog }
+import ./exam_heading { ExamHeading }
+import ./layout { Shell }
+import ./topic_editor { TopicEditor }
+
+view TeachScreen(id: Text) at "/teach/{id}" in Shell {
+  live own = await Server.exams.one(id)
+
+  <TeachHeader own={@own}/>
+  <TopicEditor exam_id={id} listed={@own.topics}/>
+}
+
+view TeachHeader(own: OwnExam) {
+  live decision = calls.deciding_on(own.details)
+  var is_editing = false
+
+  fn delete() {
+    is_sure = await dialog.confirm(
+      "Delete {own.details.title}?",
+      detail: "Its topics go with it, and so do all your students' marks and meetings.",
+      accept: "Delete exam",
+      is_destructive: true,
+    )
+    if not is_sure { return }
+    await Server.exams.delete(own.id, @decision.seen)
+    router.replace("/")
+  }
+
+  <header>
+    <ExamHeading details={own.details}/>
+    <button class="ghost" on.click={@is_editing = true}><Icon name={icons.pencil}/>"Edit"</button>
+    <button class="ghost" on.click={await delete()}><Icon name={icons.trash}/>"Delete"</button>
+  </header>
+  if @is_editing {
+    <EditExamDialog exam_id={own.id} details={own.details} on.close={@is_editing = false}/>
+  }
+}

@@ -1,0 +1,2 @@
+.topic-title { flex: 1 }
+textarea { min-height: 8rem }

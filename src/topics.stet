@@ -1,0 +1,85 @@
+// How an instructor lists an exam's topics.
+import calls { Edit, Seen }
+import unicode
+import server/backend { Staff, Tx }
+import ./access
+import ./exam { Exam, max_topics, Title, Topic }
+import ./state { State }
+
+// Adds a topic for each line, so that a whole syllabus can be pasted.
+export mutation add(staff: Staff, edit db: State, edit tx: Tx, exam_id: Text, lines: Text) {
+  var saved = access.own_exam(db, staff, exam_id)
+  titles = read_titles(lines)
+  if saved.topics.size + titles.size > max_topics {
+    fail calls.invalid("An exam can have up to {max_topics} topics.", field: "lines")
+  }
+
+  for title in titles {
+    topic = Topic { id: tx.new_id(), title }
+    check_is_distinct(saved, topic)
+    saved.topics.push(topic)
+  }
+
+  db.exams.put(exam_id, saved)
+}
+
+export mutation rename(
+  staff: Staff,
+  edit db: State,
+  exam_id: Text,
+  topic_id: Text,
+  change: Edit<Title>,
+) -> Title {
+  var saved = access.own_exam(db, staff, exam_id)
+  at = position_of(saved, topic_id)
+  title = change.over(saved.topics[at].title)
+  check_is_distinct(saved, Topic { id: topic_id, title })
+  saved.topics[at].title = title
+  db.exams.put(exam_id, saved)
+  title
+}
+
+// Puts a topic before another, or else at the end.
+export mutation move(staff: Staff, edit db: State, exam_id: Text, topic_id: Text, before: Text?) {
+  var saved = access.own_exam(db, staff, exam_id)
+  topic = saved.topics.remove(position_of(saved, topic_id))
+  at = if before is some(next_id) { position_of(saved, next_id) } else { saved.topics.size }
+  saved.topics.insert(at, topic)
+  db.exams.put(exam_id, saved)
+}
+
+export mutation remove(staff: Staff, edit db: State, exam_id: Text, seen: Seen<Topic>) {
+  var saved = access.own_exam(db, staff, exam_id)
+  removed = saved.topics.remove(position_of(saved, seen.value.id))
+  seen.check_unchanged(removed)
+  db.exams.put(exam_id, saved)
+}
+
+fn read_titles(lines: Str) -> List<Title> {
+  var titles = List<Title>()
+  for line in lines.lines() {
+    text = Text(unicode.trim(line))
+    if text.is_empty() { continue }
+    title =
+      Title.of(text) else fail calls.invalid("Keep each topic to 80 characters.", field: "lines")
+    titles.push(title)
+  }
+
+  if titles.is_empty() {
+    fail calls.invalid("Enter at least one topic.", field: "lines")
+  }
+
+  titles
+}
+
+fn check_is_distinct(saved: Exam, topic: Topic) {
+  key = unicode.name_key(topic.title)
+  if saved.topics.any(other => other.id != topic.id and unicode.name_key(other.title) == key) {
+    fail calls.invalid("“{topic.title}” would be on the list twice.")
+  }
+}
+
+fn position_of(saved: Exam, topic_id: Str) -> Int {
+  saved.topics.find_where(topic => topic.id == topic_id)
+    else fail calls.not_found("That topic has been removed.")
+}
