@@ -27,3 +27,7 @@ Meetings:
 - A pair has one open invitation or meeting at a time for each exam.
 
 ## Other rules
+- An exam has up to 60 topics, and no two have the same name. Renaming a topic keeps its marks.
+- An exam can't be set or moved to a time that has passed, and nobody can join once it has started.
+- Replacing an exam's code stops the old one. Those who have joined stay.
+- An instructor who loses the role loses their exams until they get it back. Their students carry on.

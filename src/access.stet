@@ -1,8 +1,10 @@
 // Who may see and do what. Queries and mutations get their rows from these functions, and don't
 // test the user themselves.
 import calls
-import server/backend { Staff, User }
+import server/backend { User }
+import server/private_rows { Reader }
 import ./exam { Exam }
+import ./mark { Marks }
 import ./roles { Role }
 import ./state { State }
 
@@ -11,10 +13,11 @@ const no_such_exam = "That exam has been deleted, or you aren't in it."
 
 // ## Instructors
 
-pub fn own_exam(db: State, staff: Staff, exam_id: Str) -> Exam {
-  claim if succeeds { result.instructor_id == staff.id }
+pub fn own_exam(db: State, user: User, exam_id: Str) -> Exam {
+  claim if succeeds { result.instructor_id == user.id }
 
-  if db.exams.get(exam_id) is some(saved) and saved.instructor_id == staff.id { return saved }
+  if user.role < Role.instructor.rank() { fail calls.forbidden("That's only for instructors.") }
+  if db.exams.get(exam_id) is some(saved) and saved.instructor_id == user.id { return saved }
   fail calls.not_found(no_such_exam)
 }
 
@@ -22,4 +25,44 @@ pub fn own_exam(db: State, staff: Staff, exam_id: Str) -> Exam {
 pub fn taught_exams(db: State, user: User) -> List<(Text, Exam)> {
   if user.role < Role.instructor.rank() { return [] }
   db.exams.all_with_key(it => it.instructor, user.id).to_list()
+}
+
+// ## Students
+
+// A user who has joined an exam. Only `student` makes one, so a query can't skip that check, or ask
+// as someone else.
+pub check Student {
+  pub readonly id: Text,
+  pub readonly exam_id: Text,
+  pub readonly exam: Exam,
+  pub readonly marks: Marks,
+  reader: Reader,
+}
+
+pub fn student(db: State, user: User, exam_id: Str) -> Student {
+  claim if succeeds {
+    db.marks.has((exam_id, user.id))
+      and (result.id == user.id and result.exam_id == exam_id and result.reader.owner == exam_id)
+  }
+
+  row = db.marks.get((exam_id, user.id)) else fail calls.not_found(no_such_exam)
+  saved = db.exams.get(exam_id) else fail calls.not_found(no_such_exam)
+  reader = private_rows.read_as(exam_id)
+  marks = row.read(reader) else panic("an exam owns the marks that are under its id")
+  Student { id: user.id, exam_id, exam: saved, marks, reader }
+}
+
+pub fn joined_exam_ids(db: State, user: User) -> List<Text> {
+  db.marks.all_with_key(it => it.student, user.id).keys().map(key => key.0)
+}
+
+// Anyone who has an exam's code may join it, apart from the person who set it.
+pub fn exam_to_join(db: State, user: User, code: Str) -> (Text, Exam) {
+  (id, saved) = db.exams.find(it => it.code, code)
+    else fail calls.invalid("No exam has that code. Check it with your instructor.", field: "code")
+  if saved.instructor_id == user.id {
+    fail calls.invalid("That's your own exam. Give this code to your students.", field: "code")
+  }
+
+  (id, saved)
 }

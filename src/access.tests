@@ -2,8 +2,13 @@ import server/access_test { Customer }
 import server/scenarios { anonymous }
 import server/two_worlds
 import ./account { joined, signed_in }
+import ./exam { Details }
+import ./helpers { midterm }
 import ./main { play }
 import ./people { invited }
+import ./exams
+import ./topics
+import ./enrollment
 
 // This fails if a user can see or change what's another's, or use what's only for staff. It finds
 // each export by itself.
@@ -12,6 +17,7 @@ test "each route keeps users apart" with scenarios {
   access_test.run(play, set_up_users, [
     :shared("/_calls/account/join"),
     :shared("/_calls/reset/*"),
+    :shared_input("/_calls/enrollment/preview /_calls/enrollment/join", "code"),
   ])
 }
 
@@ -44,6 +50,12 @@ fn set_up_users(name: Str) -> Customer {
   expect signed_out.post("/_calls/sign_out", "").status() == 204
   ((clerk, _), (leaver, leaver_id)) =
     (invited("clerk-{name}", :instructor), invited("left-{name}", :instructor))
+  exam_id = admin.send(Server.exams.create(Details { ..midterm(), title: "{name}'s exam" }))
+  admin.send(Server.topics.add(exam_id, "{name}'s first\n{name}'s second"))
+  own = admin.send(Server.exams.one(exam_id))
+  admin.send(Server.topics.move(exam_id, own.topics[1].id, own.topics[0].id))
+  _ = user.send(Server.enrollment.preview(own.code))
+  _ = user.send(Server.enrollment.join(own.code))
   Customer {
     people: [user],
     staff: [copy admin, copy clerk],  // They may see every user's data.

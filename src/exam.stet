@@ -9,7 +9,8 @@ pub data Details { course: Title, title: Title, starts: Moment }
 
 pub data Topic { key id: Text, title: Title }
 
-pub data Exam { instructor_id: Text, details: Details, topics: List<Topic> = [] }
+// Students join with `code`.
+pub data Exam { instructor_id: Text, code: Text, details: Details, topics: List<Topic> = [] }
 
 pub fn Exam.topic(self, id: Str) -> Topic? { @topics.first_where(topic => topic.id == id) }
 

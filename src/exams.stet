@@ -1,44 +1,68 @@
 // What an instructor does with their exams.
 import calls { Edit, Seen }
-import server/backend { Staff, Tx }
+import server/backend { After, Staff, Tx, User }
 import ./access
 import ./exam { Details, Exam, Topic }
+import ./join_code
 import ./state { State }
 
-pub data OwnExam { id: Text, details: Details, topics: List<Topic> }
+pub data OwnExam { id: Text, code: Text, details: Details, topics: List<Topic> }
 
 fn OwnExam.new(id: Str, saved: Exam) -> OwnExam {
-  OwnExam { id, details: saved.details, topics: saved.topics }
+  OwnExam { id, code: saved.code, details: saved.details, topics: saved.topics }
 }
 
-export query one(staff: Staff, db: State, exam_id: Text) -> OwnExam {
-  OwnExam(exam_id, access.own_exam(db, staff, exam_id))
+export query one(user: User, db: State, exam_id: Text) -> OwnExam {
+  OwnExam(exam_id, access.own_exam(db, user, exam_id))
 }
 
-export mutation create(staff: Staff, edit db: State, edit tx: Tx, details: Details) -> Text {
-  check_is_ahead(details.starts, tx.now)
-  id = tx.new_id()
-  db.exams.insert(id, Exam { instructor_id: staff.id, details })
-  id
+// A transaction can't draw a random code, so this does that first.
+export mutation create(_: Staff, details: Details) -> After<NewExam, Text> {
+  After(NewExam { details, code: join_code.draw() })
+}
+
+data NewExam { details: Details, code: Text }
+
+NewExam is backend.Change {
+  fn save(self, _: Staff, edit db: State, edit tx: Tx) -> Text {
+    check_is_ahead(@details.starts, tx.now)
+    id = tx.new_id()
+    db.exams.insert(id, Exam { instructor_id: tx.user_id, code: @code, details: @details })
+    id
+  }
+}
+
+// For a code that has reached the wrong people. Those who have joined stay.
+export mutation replace_code(_: User, exam_id: Text) -> After<NewCode, ()> {
+  After(NewCode { exam_id, code: join_code.draw() })
+}
+
+data NewCode { exam_id: Text, code: Text }
+
+NewCode is backend.Change {
+  fn save(self, user: User, edit db: State, edit _tx: Tx) {
+    saved = access.own_exam(db, user, @exam_id)
+    db.exams.put(@exam_id, Exam { ..saved, code: @code })
+  }
 }
 
 export mutation update(
-  staff: Staff,
+  user: User,
   edit db: State,
   edit tx: Tx,
   exam_id: Text,
   change: Edit<Details>,
 ) -> Details {
-  saved = access.own_exam(db, staff, exam_id)
+  saved = access.own_exam(db, user, exam_id)
   details = change.over(saved.details)
   if details.starts != saved.details.starts { check_is_ahead(details.starts, tx.now) }
   db.exams.put(exam_id, Exam { ..saved, details })
   details
 }
 
-export mutation delete(staff: Staff, edit db: State, exam_id: Text, seen: Seen<Details>) {
-  seen.check_unchanged(access.own_exam(db, staff, exam_id).details)
-  db.exams.remove(exam_id)
+export mutation delete(user: User, edit db: State, exam_id: Text, seen: Seen<Details>) {
+  seen.check_unchanged(access.own_exam(db, user, exam_id).details)
+  db.remove_exam(exam_id)
 }
 
 fn check_is_ahead(starts: Moment, now: Moment) {

@@ -14,15 +14,15 @@ pub fn midterm() -> Details {
   Details { course: "Statistics 101", title: "Midterm", starts: march(5, "10:00") }
 }
 
-pub data Class { ida: TestClient, id: Text, topics: List<Topic> }
+pub data Class { ida: TestClient, id: Text, code: Text, topics: List<Topic> }
 
 // Ida sets the midterm, with six topics that aren't in alphabetical order.
 pub fn new_class() -> Class {
   (ida, _) = invited("Ida", :instructor)
   id = ida.send(Server.exams.create(midterm()))
   ida.send(Server.topics.add(id, "Means\nVariance\nBayes\nSampling\nTests\nRegression"))
-  topics = ida.send(Server.exams.one(id)).topics
-  Class { ida, id, topics }
+  own = ida.send(Server.exams.one(id))
+  Class { ida, id, code: own.code, topics: own.topics }
 }
 
 pub fn Class.topic(self, title: Str) -> Topic {

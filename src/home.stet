@@ -4,8 +4,21 @@ import ./access
 import ./exam { Details }
 import ./state { State }
 
-pub data TaughtExam { key id: Text, details: Details }
+pub data TaughtExam { key id: Text, details: Details, topics: Int, students: Int }
+pub data JoinedExam { key id: Text, details: Details }
 
 export query taught(user: User, db: State) -> List<TaughtExam> {
-  access.taught_exams(db, user).map(((id, saved)) => TaughtExam { id, details: saved.details })
+  access.taught_exams(db, user).map(((id, saved)) => TaughtExam {
+    id,
+    details: saved.details,
+    topics: saved.topics.size,
+    students: db.marks.count_under(id),
+  })
+}
+
+export query joined(user: User, db: State) -> List<JoinedExam> {
+  access.joined_exam_ids(db, user).map(id => {
+    me = access.student(db, user, id)
+    JoinedExam { id, details: me.exam.details }
+  })
 }

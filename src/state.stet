@@ -1,9 +1,11 @@
 // What the server saves, and the rules that it follows. Rows are held in memory, and each change is
 // synced to a log on disk before the reply is sent.
 import server/members
+import server/private_rows { Private }
 import server/saved_state
 import server/store
 import ./exam { Exam }
+import ./mark { Marks }
 import ./roles { Role }
 
 // A form shows the message that follows each `where`.
@@ -14,14 +16,27 @@ pub type State {
   // By user id. Show these to others, and not email addresses.
   pub names: store.Table<Text, UserName> = store.Table(),
   pub exams: store.Table<Text, Exam, store.InMemory, ExamIndexes> = store.Table(),  // by id
+
+  // By exam and student. Having a row here is what it means to have joined an exam. Each row's
+  // owner is its exam, since classmates' marks have to be compared.
+  pub marks: store.Table<(Text, Text), Private<Marks>, store.InMemory, MarkIndexes> = store.Table(),
 }
 
 pub State is store.Tables
 
-pub data ExamIndexes { instructor: store.Index<Text> }
+pub data ExamIndexes { instructor: store.Index<Text>, code: store.Index<Text> }
 
 pub ExamIndexes is store.Indexes<Text, Exam> {
-  fn add_keys(edit self, _id: Text, saved: Exam) { @instructor.add(saved.instructor_id) }
+  fn add_keys(edit self, _id: Text, saved: Exam) {
+    @instructor.add(saved.instructor_id)
+    @code.add_unique(saved.code)
+  }
+}
+
+pub data MarkIndexes { student: store.Index<Text> }
+
+pub MarkIndexes is store.Indexes<(Text, Text), Private<Marks>> {
+  fn add_keys(edit self, key: (Text, Text), _row: Private<Marks>) { @student.add(key.1) }
 }
 
 pub const database = saved_state.Database<State>.new()
@@ -45,7 +60,7 @@ pub State is saved_state.Stored {
   // This runs after every change, whichever mutation, job or sign-up made it. If a rule is broken,
   // nothing is saved.
   fn rules(before: State, after: State, edit tx: saved_state.Tx) {
-    State { names, exams } = after
+    State { names, exams, marks } = after
 
     only_own_name = names.all_changes(before.names, (member_id, _, _) => member_id == tx.user_id)
     tx.guard_rule(
@@ -63,5 +78,26 @@ pub State is saved_state.Stored {
     kept_own_exams =
       tx.keeps_rule("only an instructor has exams, and only they can change them", only_own_exams)
     proved require kept_own_exams
+
+    // An instructor can take a student out of their exam, but can't save a mark for them.
+    only_own_marks = marks.all_changes(before.marks, (key, _, new_row) => {
+      key.1 == tx.user_id or (new_row is none and before.is_set_by(key.0, tx.user_id))
+    })
+
+    kept_own_marks = tx.keeps_rule("only the learner can mark a topic", only_own_marks)
+    proved require kept_own_marks
   }
+}
+
+fn State.is_set_by(self, exam_id: Str, user_id: Str) -> Bool {
+  @exams.get(exam_id) is some(saved) and saved.instructor_id == user_id
+}
+
+pub fn State.remove_student(edit self, exam_id: Str, student_id: Str) {
+  @marks.remove((exam_id, student_id))
+}
+
+pub fn State.remove_exam(edit self, exam_id: Str) {
+  for key in @marks.all().under(exam_id).keys() { @marks.remove(key) }
+  @exams.remove(exam_id)
 }

@@ -1,16 +1,26 @@
 // These tests break each rule in `State.rules` on purpose. The mutations never do, so nothing else
 // would notice if a rule were weakened or removed.
 import ./exam { Details }
+import ./mark { Mark }
 
-fn exam_by(instructor_id: Str) -> Exam {
+fn exam_by(instructor_id: Str, code: Str = "ABCD-EFGH") -> Exam {
   details = Details { course: "Statistics", title: "Midterm", starts: Moment.epoch() + 240h }
-  Exam { instructor_id, details }
+  Exam { instructor_id, code, details }
 }
 
-// Ida has set a midterm.
+fn set_marks(edit db: State, student_id: Str, means: Mark, bayes: Mark) {
+  var marks = Map<Text, Mark>()
+  marks["means"] = means
+  marks["bayes"] = bayes
+  db.marks.put(("midterm", student_id), Private("midterm", marks))
+}
+
+// Ida has set a midterm, for which Ann and Bo can make one trade.
 fn sample_state() -> State {
   var db = State {}
-  db.exams.insert("midterm", exam_by("ida"))
+  db.exams.insert("midterm", exam_by("ida", code: "2345-6789"))
+  set_marks(edit db, "ann", :can_explain, :needed)
+  set_marks(edit db, "bo", :needed, :can_explain)
   db
 }
 
@@ -37,4 +47,22 @@ test "only an instructor has exams, and only they can change them" {
   expect not is_allowed("ivo", rank, db => db.exams.put("final", exam_by("ida")))
   expect not is_allowed("ivo", rank, db => db.exams.put("midterm", exam_by("ivo")))
   expect not is_allowed("ivo", Role.admin.rank(), db => db.exams.remove("midterm"))
+}
+
+test "only the learner can mark a topic" {
+  expect is_allowed("ann", db => set_marks(edit db, "ann", :can_explain, :understood))
+  expect not is_allowed(
+    each("bo", "ida", ""),
+    Role.admin.rank(),
+    db => set_marks(edit db, "ann", :can_explain, :understood),
+  )
+}
+
+test "only a student or their instructor can take them out of an exam" {
+  expect is_allowed(each("ann", "ida"), db => db.remove_student("midterm", "ann"))
+  expect not is_allowed(
+    each("bo", "ivo"),
+    Role.admin.rank(),
+    db => db.remove_student("midterm", "ann"),
+  )
 }

@@ -1,14 +1,14 @@
 // How an instructor lists an exam's topics.
 import calls { Edit, Seen }
 import unicode
-import server/backend { Staff, Tx }
+import server/backend { Tx, User }
 import ./access
 import ./exam { Exam, max_topics, Title, Topic }
 import ./state { State }
 
 // Adds a topic for each line, so that a whole syllabus can be pasted.
-export mutation add(staff: Staff, edit db: State, edit tx: Tx, exam_id: Text, lines: Text) {
-  var saved = access.own_exam(db, staff, exam_id)
+export mutation add(user: User, edit db: State, edit tx: Tx, exam_id: Text, lines: Text) {
+  var saved = access.own_exam(db, user, exam_id)
   titles = read_titles(lines)
   if saved.topics.size + titles.size > max_topics {
     fail calls.invalid("An exam can have up to {max_topics} topics.", field: "lines")
@@ -24,13 +24,13 @@ export mutation add(staff: Staff, edit db: State, edit tx: Tx, exam_id: Text, li
 }
 
 export mutation rename(
-  staff: Staff,
+  user: User,
   edit db: State,
   exam_id: Text,
   topic_id: Text,
   change: Edit<Title>,
 ) -> Title {
-  var saved = access.own_exam(db, staff, exam_id)
+  var saved = access.own_exam(db, user, exam_id)
   at = position_of(saved, topic_id)
   title = change.over(saved.topics[at].title)
   check_is_distinct(saved, Topic { id: topic_id, title })
@@ -40,16 +40,16 @@ export mutation rename(
 }
 
 // Puts a topic before another, or else at the end.
-export mutation move(staff: Staff, edit db: State, exam_id: Text, topic_id: Text, before: Text?) {
-  var saved = access.own_exam(db, staff, exam_id)
+export mutation move(user: User, edit db: State, exam_id: Text, topic_id: Text, before: Text?) {
+  var saved = access.own_exam(db, user, exam_id)
   topic = saved.topics.remove(position_of(saved, topic_id))
   at = if before is some(next_id) { position_of(saved, next_id) } else { saved.topics.size }
   saved.topics.insert(at, topic)
   db.exams.put(exam_id, saved)
 }
 
-export mutation remove(staff: Staff, edit db: State, exam_id: Text, seen: Seen<Topic>) {
-  var saved = access.own_exam(db, staff, exam_id)
+export mutation remove(user: User, edit db: State, exam_id: Text, seen: Seen<Topic>) {
+  var saved = access.own_exam(db, user, exam_id)
   removed = saved.topics.remove(position_of(saved, seen.value.id))
   seen.check_unchanged(removed)
   db.exams.put(exam_id, saved)

@@ -4,3 +4,4 @@
 .exam h2 { font-size: 1.4rem }
 .exam h2 a { color: inherit; text-decoration: none }
 .exam h2 a::after { content: ""; position: absolute; inset: 0 }
+.join { margin: 0; border-style: dashed; background: none; box-shadow: none }

@@ -6,11 +6,13 @@ import ../../src/home
 import ./clock
 import ./exam_forms { NewExamDialog }
 import ./exam_heading { ExamDate }
+import ./join_screen { JoinForm }
 import ./layout { Shell }
 
 view HomeScreen() at "/" in Shell {
   live is_instructor = await Server.account.is_instructor()
   live taught = await Server.home.taught()
+  live joined = await Server.home.joined()
   var is_creating = false
 
   <header>
@@ -28,8 +30,16 @@ view HomeScreen() at "/" in Shell {
   }
   <ul class="exams">
     for listed in @taught.sorted_by(it => clock.nearest_first(it.details.starts, clock.now)) {
-      <ExamCard details={listed.details} link="/teach/{listed.id}"></ExamCard>
+      <ExamCard details={listed.details} link="/teach/{listed.id}">
+        <p>
+          "{listed.topics.with_noun("topic", "topics")}, {listed.students.with_noun("student", "students")}"
+        </p>
+      </ExamCard>
     }
+    for listed in @joined.sorted_by(it => clock.nearest_first(it.details.starts, clock.now)) {
+      <ExamCard details={listed.details} link="/exams/{listed.id}"></ExamCard>
+    }
+    <li class="card join"><JoinForm/></li>
   </ul>
 }
 

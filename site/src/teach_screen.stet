@@ -4,6 +4,7 @@ import icons { Icon }
 import router
 import widgets/dialog
 import ../../src/exams { OwnExam }
+import ./code_bar { CodeBar }
 import ./exam_forms { EditExamDialog }
 import ./exam_heading { ExamHeading }
 import ./layout { Shell }
@@ -13,6 +14,7 @@ view TeachScreen(id: Text) at "/teach/{id}" in Shell {
   live own = await Server.exams.one(id)
 
   <TeachHeader own={@own}/>
+  <CodeBar exam_id={id} code={@own.code}/>
   <TopicEditor exam_id={id} listed={@own.topics}/>
 }
 

@@ -1,0 +1,34 @@
+// Joining an exam, and leaving it.
+import calls
+import server/backend { Now, User }
+import server/private_rows { Private }
+import ./access
+import ./account
+import ./exam { Details }
+import ./join_code
+import ./state { State }
+
+// What a link shows before someone decides to join.
+pub data Preview { details: Details, instructor: Text }
+
+export query preview(user: User, db: State, code: Text) -> Preview {
+  (_, saved) = access.exam_to_join(db, user, join_code.tidy(code))
+  Preview { details: saved.details, instructor: account.name_of(db, saved.instructor_id) }
+}
+
+// Returns the exam's id. Joining again changes nothing.
+export mutation join(user: User, now: Now, edit db: State, code: Text) -> Text {
+  (exam_id, saved) = access.exam_to_join(db, user, join_code.tidy(code))
+  if db.marks.has((exam_id, user.id)) { return exam_id }
+  if saved.has_started(now) {
+    fail calls.invalid("That exam has already been held.", field: "code")
+  }
+
+  db.marks.insert((exam_id, user.id), Private(exam_id, Map()))
+  exam_id
+}
+
+export mutation leave(user: User, edit db: State, exam_id: Text) {
+  me = access.student(db, user, exam_id)
+  db.remove_student(exam_id, me.id)
+}
