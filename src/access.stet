@@ -2,9 +2,9 @@
 // test the user themselves.
 import calls
 import server/backend { User }
-import server/private_rows { Reader }
+import server/private_rows { Private, Reader }
 import ./exam { Exam }
-import ./mark { Marks }
+import ./mark { Mark, Marks, Tally }
 import ./roles { Role }
 import ./state { State }
 
@@ -48,9 +48,10 @@ pub fn student(db: State, user: User, exam_id: Str) -> Student {
   row = db.marks.get((exam_id, user.id)) else fail calls.not_found(no_such_exam)
   saved = db.exams.get(exam_id) else fail calls.not_found(no_such_exam)
   reader = private_rows.read_as(exam_id)
-  marks = row.read(reader) else panic("an exam owns the marks that are under its id")
-  Student { id: user.id, exam_id, exam: saved, marks, reader }
+  Student { id: user.id, exam_id, exam: saved, marks: open(row, reader), reader }
 }
+
+pub fn Student.mark(self, topic_id: Str) -> Mark? { @marks.get(topic_id) }
 
 pub fn joined_exam_ids(db: State, user: User) -> List<Text> {
   db.marks.all_with_key(it => it.student, user.id).keys().map(key => key.0)
@@ -65,4 +66,19 @@ pub fn exam_to_join(db: State, user: User, code: Str) -> (Text, Exam) {
   }
 
   (id, saved)
+}
+
+// ## Other people's marks
+// These never leave this file. Only what's worked out from them does.
+
+// One for each of the exam's topics.
+pub fn Student.tallies(self, db: State) -> List<Tally> { tally_class(db, @exam, @reader) }
+
+fn tally_class(db: State, saved: Exam, reader: Reader) -> List<Tally> {
+  class = db.marks.all().under(reader.owner).values().map(row => open(row, reader))
+  saved.topics.map(topic => mark.tally(class, topic.id))
+}
+
+fn open<T: Copy>(row: Private<T>, reader: Reader) -> T {
+  row.read(reader) else panic("an exam owns the rows that are under its id")
 }

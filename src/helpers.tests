@@ -1,9 +1,13 @@
 // What the scenes share. Each one starts on Monday, March 1, 2027, just after 09:00 UTC.
 import time
 import server/scenarios { TestClient }
+import ./account { joined }
+import ./enrollment
 import ./exam { Details, Topic }
 import ./exams
-import ./people { invited }
+import ./mark { Mark }
+import ./marks
+import ./people { id_of, invited }
 import ./topics
 
 pub fn march(day: Int, clock: Str) -> Moment {
@@ -27,4 +31,29 @@ pub fn new_class() -> Class {
 
 pub fn Class.topic(self, title: Str) -> Topic {
   @topics.first_where(topic => topic.title == title) else panic("there's no such topic")
+}
+
+pub data Student { client: TestClient, id: Text }
+
+// `signs` has one for each topic: + if they can explain it, ? if they need it, = if they've got it,
+// and . to leave it unmarked.
+pub fn Class.student(self, name: Str, signs: Str) -> Student {
+  student = Student { client: joined(name), id: id_of(@ida, name) }
+  _ = student.client.send(Server.enrollment.join(@code))
+  for i, topic in @topics {
+    if mark_for(signs[i]) is some(chosen) { @mark(student, topic.title, chosen) }
+  }
+
+  student
+}
+
+table mark_for(sign: u8) -> Mark? {
+  '+'  => :can_explain
+  '?'  => :needed
+  '='  => :understood
+  else => none
+}
+
+pub fn Class.mark(self, student: Student, title: Str, chosen: Mark) {
+  student.client.send(Server.marks.set(@topic(title).id, @id, chosen))
 }

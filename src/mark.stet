@@ -5,3 +5,14 @@ pub type Mark = needed | understood | can_explain
 
 // One student's marks for one exam, by topic id.
 pub type Marks = Map<Text, Mark>
+
+// How many students have given one topic each mark.
+pub data Tally { needed: Int, understood: Int, can_explain: Int }
+
+pub fn tally(class: [Marks], topic_id: Str) -> Tally {
+  Tally {
+    needed: class.count(marks => marks.get(topic_id) == :needed),
+    understood: class.count(marks => marks.get(topic_id) == :understood),
+    can_explain: class.count(marks => marks.get(topic_id) == :can_explain),
+  }
+}

@@ -6,6 +6,7 @@ import ./account_mail
 import ./enrollment
 import ./exams
 import ./home
+import ./marks
 import ./people
 import ./reset
 import ./state { database }
@@ -24,6 +25,7 @@ pub fn add(edit router: backend.Router) {
   enrollment.add_routes(edit router)
   exams.add_routes(edit router)
   home.add_routes(edit router)
+  marks.add_routes(edit router)
   people.add_routes(edit router)
   reset.add_routes(edit router)
   topics.add_routes(edit router)

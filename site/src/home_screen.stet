@@ -8,6 +8,7 @@ import ./exam_forms { NewExamDialog }
 import ./exam_heading { ExamDate }
 import ./join_screen { JoinForm }
 import ./layout { Shell }
+import ./mark_views { Progress }
 
 view HomeScreen() at "/" in Shell {
   live is_instructor = await Server.account.is_instructor()
@@ -37,7 +38,9 @@ view HomeScreen() at "/" in Shell {
       </ExamCard>
     }
     for listed in @joined.sorted_by(it => clock.nearest_first(it.details.starts, clock.now)) {
-      <ExamCard details={listed.details} link="/exams/{listed.id}"></ExamCard>
+      <ExamCard details={listed.details} link="/exams/{listed.id}">
+        <Progress marks={listed.marks}/>
+      </ExamCard>
     }
     <li class="card join"><JoinForm/></li>
   </ul>

@@ -1,0 +1,47 @@
+// The list on which a student marks each topic.
+import ../../src/mark { Mark }
+import ../../src/marks { MarkedTopic }
+import ./mark_views { MarkPicker }
+
+table label(choice: Mark) -> Text {
+  :needed      => "Need it"
+  :understood  => "Got it"
+  :can_explain => "Can explain"
+}
+
+pub view TopicSheet(exam_id: Text, topics: List<MarkedTopic>) {
+  <div class="stack">
+    <hgroup>
+      <h2>"What could you explain, and what do you need?"</h2>
+      <p>
+        "A classmate sees the topics that you two could trade. Your instructor sees only totals."
+      </p>
+    </hgroup>
+    if topics.is_empty() {
+      <p class="empty">"Your instructor hasn't listed any topics yet."</p>
+    }
+    <ul class="list">
+      for topic in topics { <TopicRow exam_id={exam_id} topic={topic}/> }
+    </ul>
+  </div>
+}
+
+view TopicRow(exam_id: Text, topic: MarkedTopic) {
+  // A choice shows at once, and goes back if it can't be saved.
+  live chosen = Server.marks.set.pending_for(topic.id)?.chosen else topic.mark
+
+  <li>
+    <div>
+      <strong>{topic.title}</strong>
+      <small class="in-class">
+        "Needed by {topic.class.needed}, offered by {topic.class.can_explain}"
+      </small>
+    </div>
+    <MarkPicker
+      topic={topic.title}
+      chosen={@chosen}
+      label={label}
+      on.choose={Server.marks.set(topic.id, exam_id, value)}
+    />
+  </li>
+}

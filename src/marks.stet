@@ -1,0 +1,42 @@
+// A student's own list of topics.
+import calls
+import server/backend { User }
+import server/private_rows { Private }
+import ./access
+import ./exam { Details }
+import ./mark { Mark, Tally }
+import ./state { State }
+
+pub data MarkedTopic { key id: Text, title: Text, mark: Mark?, class: Tally }
+pub data Sheet { details: Details, topics: List<MarkedTopic> }
+
+export query sheet(user: User, db: State, exam_id: Text) -> Sheet {
+  me = access.student(db, user, exam_id)
+  tallies = me.tallies(db)
+  var topics = List<MarkedTopic>()
+  for i, topic in me.exam.topics {
+    topics.push(MarkedTopic {
+      id: topic.id,
+      title: topic.title,
+      mark: me.mark(topic.id),
+      class: tallies[i],
+    })
+  }
+
+  Sheet { details: me.exam.details, topics }
+}
+
+// The topic comes first, since the page finds a call that's being saved by its first argument.
+export mutation set(user: User, edit db: State, topic_id: Text, exam_id: Text, chosen: Mark) {
+  save(edit db, access.student(db, user, exam_id), topic_id, chosen)
+}
+
+pub fn save(edit db: State, me: access.Student, topic_id: Str, chosen: Mark) {
+  if me.exam.topic(topic_id) is none {
+    fail calls.not_found("Your instructor has removed that topic.")
+  }
+
+  var changed = copy me.marks
+  changed[topic_id] = chosen
+  db.marks.put((me.exam_id, me.id), Private(me.exam_id, changed))
+}
