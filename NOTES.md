@@ -31,3 +31,6 @@ Meetings:
 - An exam can't be set or moved to a time that has passed, and nobody can join once it has started.
 - Replacing an exam's code stops the old one. Those who have joined stay.
 - An instructor who loses the role loses their exams until they get it back. Their students carry on.
+- Leaving an exam, or being removed from it, deletes your marks and meetings for it.
+- A mark can be changed, but not cleared. "Got it" keeps a topic out of every trade, as no mark does.
+- Only classmates with at least one trade are listed, and none whose account is disabled. A tie goes to the one with more topics to spare, and then by name.

@@ -3,8 +3,10 @@
 import calls
 import server/backend { User }
 import server/private_rows { Private, Reader }
+import ./account
 import ./exam { Exam }
 import ./mark { Mark, Marks, Tally }
+import ./matching { Match }
 import ./roles { Role }
 import ./state { State }
 
@@ -70,6 +72,20 @@ pub fn exam_to_join(db: State, user: User, code: Str) -> (Text, Exam) {
 
 // ## Other people's marks
 // These never leave this file. Only what's worked out from them does.
+
+pub fn Student.classmates(self, db: State) -> List<Match> {
+  db.marks.all().under(@exam_id).keys().filter_map(key => @classmate(db, key.1))
+}
+
+pub fn Student.classmate(self, db: State, id: Str) -> Match? {
+  if id == @id or db.disabled_since.has(id) { return none }
+  theirs = open(try db.marks.get((@exam_id, id)), @reader)
+  Match {
+    id,
+    name: account.name_of(db, id),
+    overlap: matching.overlap(@exam.topics, @marks, theirs),
+  }
+}
 
 // One for each of the exam's topics.
 pub fn Student.tallies(self, db: State) -> List<Tally> { tally_class(db, @exam, @reader) }

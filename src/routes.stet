@@ -7,6 +7,7 @@ import ./enrollment
 import ./exams
 import ./home
 import ./marks
+import ./partners
 import ./people
 import ./reset
 import ./state { database }
@@ -26,6 +27,7 @@ pub fn add(edit router: backend.Router) {
   exams.add_routes(edit router)
   home.add_routes(edit router)
   marks.add_routes(edit router)
+  partners.add_routes(edit router)
   people.add_routes(edit router)
   reset.add_routes(edit router)
   topics.add_routes(edit router)

@@ -15,6 +15,7 @@ pub type UserName = Text
 pub type State {
   // By user id. Show these to others, and not email addresses.
   pub names: store.Table<Text, UserName> = store.Table(),
+  pub disabled_since: store.Table<Text, Moment> = store.Table(),                    // by user id
   pub exams: store.Table<Text, Exam, store.InMemory, ExamIndexes> = store.Table(),  // by id
 
   // By exam and student. Having a row here is what it means to have joined an exam. Each row's
@@ -60,15 +61,15 @@ pub State is saved_state.Stored {
   // This runs after every change, whichever mutation, job or sign-up made it. If a rule is broken,
   // nothing is saved.
   fn rules(before: State, after: State, edit tx: saved_state.Tx) {
-    State { names, exams, marks } = after
+    State { names, disabled_since, exams, marks } = after
+    is_instructor = tx.role >= Role.instructor.rank()
 
     only_own_name = names.all_changes(before.names, (member_id, _, _) => member_id == tx.user_id)
-    tx.guard_rule(
-      "only staff can set someone else's name",
-      only_own_name or tx.role >= Role.instructor.rank(),
-    )
+    tx.guard_rule("only staff can set someone else's name", only_own_name or is_instructor)
 
-    is_instructor = tx.role >= Role.instructor.rank()
+    nobody_disabled = disabled_since.all_changes(before.disabled_since, (_, _, _) => false)
+    tx.guard_rule("only staff can disable someone", nobody_disabled or is_instructor)
+
     only_own_exams = exams.all_old_rows(before.exams, saved => saved.instructor_id == tx.user_id)
       and exams.all_new_values(
         before.exams,

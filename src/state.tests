@@ -39,6 +39,15 @@ test "only staff can set someone else's name" {
   expect is_allowed("bo", Role.instructor.rank(), current => current.names.put("ann", "Ann"))
 }
 
+test "only staff can disable someone" {
+  expect is_allowed(
+    "ida",
+    Role.instructor.rank(),
+    db => db.disabled_since.put("ann", Moment.epoch()),
+  )
+  expect not is_allowed("bo", db => db.disabled_since.put("ann", Moment.epoch()))
+}
+
 test "only an instructor has exams, and only they can change them" {
   rank = Role.instructor.rank()
   expect is_allowed("ida", rank, db => db.exams.put("final", exam_by("ida")))

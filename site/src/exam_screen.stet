@@ -2,27 +2,59 @@
 import icons { Icon }
 import router
 import widgets/dialog
+import widgets/tabs
 import ../../src/enrollment
 import ../../src/marks
+import ../../src/partners
 import ./exam_heading { ExamHeading }
 import ./layout { Shell }
 import ./mark_views { Progress }
+import ./partner_list { BestPartners, PartnerList }
 import ./topic_sheet { TopicSheet }
 
-view ExamScreen(id: Text) at "/exams/{id}" in Shell {
+table Tab  | title: Str {
+  topics   | "My topics"
+  partners | "Partners"
+}
+
+const partners_at_a_time = 10
+
+view ExamScreen(
+  id: Text,
+  edit tab: Tab = :topics,
+  edit limit: Int = partners_at_a_time,
+) at "/exams/{id}" in Shell {
   live sheet = await Server.marks.sheet(id)
+  live ranking = await Server.partners.ranking(id, @limit)
 
   <header>
     <ExamHeading details={@sheet.details}/>
     <button class="ghost" on.click={await leave(id)}><Icon name={icons.log_out}/>"Leave"</button>
   </header>
-  <div class="with-aside">
-    <TopicSheet exam_id={id} topics={@sheet.topics}/>
-    <aside class="card stack">
-      <h2>"Where you stand"</h2>
-      <Progress marks={@sheet.topics.map(topic => topic.mark)}/>
-    </aside>
-  </div>
+  <tabs.Tabs
+    id="exam"
+    aria-label="This exam"
+    items={Tab.all}
+    selected={@tab}
+    on.select={@tab = value}
+  >
+    view label(shown) { {shown.title} }
+  </tabs.Tabs>
+  <tabs.Panel id="exam" class="stack">
+    match @tab {
+      :topics => <div class="with-aside">
+        <TopicSheet exam_id={id} topics={@sheet.topics}/>
+        <aside class="stack">
+          <div class="card stack">
+            <h2>"Where you stand"</h2>
+            <Progress marks={@sheet.topics.map(topic => topic.mark)}/>
+          </div>
+          <BestPartners ranking={@ranking} on.open={@tab = :partners}/>
+        </aside>
+      </div>
+      :partners => <PartnerList ranking={@ranking} on.more={@limit += partners_at_a_time}/>
+    }
+  </tabs.Panel>
 }
 
 fn leave(exam_id: Text) {

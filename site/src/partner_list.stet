@@ -1,0 +1,61 @@
+// The ranking of classmates, in full and in brief.
+import avatar { Avatar }
+import ../../src/partners { Partner, Ranking }
+import ./jigsaw { Jigsaw }
+
+pub view PartnerList(ranking: Ranking, on.more) {
+  if ranking.total == 0 {
+    <p class="empty"><NoPartners ranking={ranking}/></p>
+  } else {
+    <p class="muted">
+      "You can trade with {ranking.total} of your {ranking.classmates.with_noun("classmate", "classmates")}. A trade is one topic taught for one learned."
+    </p>
+  }
+  <ol class="partners">
+    for partner in ranking.best { <PartnerCard partner={partner}/> }
+  </ol>
+  if ranking.best.size < ranking.total {
+    <button class="more" on.click={on.more()}>"Show more partners"</button>
+  }
+}
+
+view PartnerCard(partner: Partner) {
+  <li class="card partner">
+    <div class="row">
+      <Avatar name={partner.name}/>
+      <h2>{partner.name}</h2>
+      <span class="badge primary end">{partner.trades.with_noun("trade", "trades")}</span>
+    </div>
+    <Jigsaw
+      partner={partner.name}
+      gives={partner.you_explain.map(topic => Text(topic.title))}
+      gets={partner.they_explain.map(topic => Text(topic.title))}
+    />
+  </li>
+}
+
+pub view BestPartners(ranking: Ranking, on.open) {
+  <div class="card stack">
+    <h2>"Your best partners"</h2>
+    if ranking.total == 0 {
+      <p class="muted"><NoPartners ranking={ranking}/></p>
+    } else {
+      for partner in ranking.best[..min(3, ranking.best.size)] {
+        <div class="row best">
+          <Avatar name={partner.name}/>
+          <strong>{partner.name}</strong>
+          <span class="badge primary end">{partner.trades.with_noun("trade", "trades")}</span>
+        </div>
+      }
+      <button class="primary" on.click={on.open()}>"Choose a partner"</button>
+    }
+  </div>
+}
+
+view NoPartners(ranking: Ranking) {
+  if ranking.classmates == 0 {
+    "You're the first one here. Partners will appear as your classmates join."
+  } else {
+    "There's no even trade yet. It takes a topic that you can explain to someone, and one that they can explain to you."
+  }
+}

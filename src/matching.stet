@@ -1,0 +1,64 @@
+// How two students' marks interlock.
+import ./exam { Topic }
+import ./mark { Marks }
+
+// What one student could explain to another, and what they could learn from them, in the exam's
+// order.
+pub data Overlap { gives: List<Topic>, gets: List<Topic> }
+
+// The brief's rule, written apart from the code that follows it.
+pub spec fn trades_between(topics: [Topic], a: Marks, b: Marks) -> Int {
+  min(
+    topics.count(topic => a.get(topic.id) == :can_explain and b.get(topic.id) == :needed),
+    topics.count(topic => b.get(topic.id) == :can_explain and a.get(topic.id) == :needed),
+  )
+}
+
+pub fn can_teach(teacher: Marks, learner: Marks, topic_id: Str) -> Bool {
+  teacher.get(topic_id) == :can_explain and learner.get(topic_id) == :needed
+}
+
+pub fn overlap(topics: [Topic], mine: Marks, theirs: Marks) -> Overlap {
+  claim result.trade_count() == trades_between(topics, mine, theirs)
+
+  // Nobody is put forward to explain what they need, or to sit through what they don't.
+  claim every topic in result.gives {
+    mine.get(topic.id) != :needed and theirs.get(topic.id) == :needed
+  }
+
+  claim every topic in result.gets {
+    theirs.get(topic.id) != :needed and mine.get(topic.id) == :needed
+  }
+
+  Overlap {
+    gives: topics.filter(topic => can_teach(mine, theirs, topic.id)),
+    gets: topics.filter(topic => can_teach(theirs, mine, topic.id)),
+  }
+}
+
+pub fn Overlap.trade_count(self) -> Int { min(@gives.size, @gets.size) }
+
+pub proof fn both_count_the_same(topics: [Topic], a: Marks, b: Marks) {
+  claim overlap(topics, a, b).trade_count() == overlap(topics, b, a).trade_count()
+}
+
+pub data Match { id: Text, name: Text, overlap: Overlap }
+
+// Keeps the classmates who have a trade, with the most trades first. A tie goes to the one with
+// more topics to spare, and then by name.
+pub fn rank(classmates: [Match]) -> List<Match> {
+  claim is_permutation(result, classmates.filter(it => it.overlap.trade_count() > 0))
+  claim every i in 1..result.size {
+    result[i - 1].overlap.trade_count() >= result[i].overlap.trade_count()
+  }
+
+  var ranked = classmates.filter(it => it.overlap.trade_count() > 0)
+  ranked.sort_by(
+    it => (
+      -it.overlap.trade_count(),
+      -max(it.overlap.gives.size, it.overlap.gets.size),
+      it.name.lower_ascii(),
+    )
+  )
+  ranked
+}
