@@ -47,7 +47,7 @@ pub fn Class.student(self, name: Str, signs: Str) -> Student {
   student
 }
 
-table mark_for(sign: u8) -> Mark? {
+pub table mark_for(sign: u8) -> Mark? {
   '+'  => :can_explain
   '?'  => :needed
   '='  => :understood

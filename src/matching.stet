@@ -7,15 +7,11 @@ import ./mark { Marks }
 pub data Overlap { gives: List<Topic>, gets: List<Topic> }
 
 // The brief's rule, written apart from the code that follows it.
-pub spec fn trades_between(topics: [Topic], a: Marks, b: Marks) -> Int {
+pub fn trades_between(topics: [Topic], a: Marks, b: Marks) -> Int {
   min(
     topics.count(topic => a.get(topic.id) == :can_explain and b.get(topic.id) == :needed),
     topics.count(topic => b.get(topic.id) == :can_explain and a.get(topic.id) == :needed),
   )
-}
-
-pub fn can_teach(teacher: Marks, learner: Marks, topic_id: Str) -> Bool {
-  teacher.get(topic_id) == :can_explain and learner.get(topic_id) == :needed
 }
 
 pub fn overlap(topics: [Topic], mine: Marks, theirs: Marks) -> Overlap {
@@ -31,8 +27,12 @@ pub fn overlap(topics: [Topic], mine: Marks, theirs: Marks) -> Overlap {
   }
 
   Overlap {
-    gives: topics.filter(topic => can_teach(mine, theirs, topic.id)),
-    gets: topics.filter(topic => can_teach(theirs, mine, topic.id)),
+    gives: topics.filter(
+      topic => mine.get(topic.id) == :can_explain and theirs.get(topic.id) == :needed
+    ),
+    gets: topics.filter(
+      topic => theirs.get(topic.id) == :can_explain and mine.get(topic.id) == :needed
+    ),
   }
 }
 

@@ -1,0 +1,83 @@
+// A meeting's trades are saved when the two agree, so that each can prepare. Its turns are worked
+// out whenever they're shown, so that they never go by a mark that has since changed.
+import ./exam { Topic }
+import ./mark { Mark, Marks }
+import ./matching
+import ./meeting { Meeting, Trade }
+
+pub fn lay_out(topics: [Topic], host: Marks, guest: Marks) -> List<Trade> {
+  claim has_every_trade(result, topics, host, guest)
+
+  shared = matching.overlap(topics, host, guest)
+  List.filled_by(shared.trade_count(), i => Trade {
+    host_topic: shared.gives[i].id,
+    guest_topic: shared.gets[i].id,
+  })
+}
+
+// Whether these are as many trades as the pair could make, and each suits their marks.
+pub fn has_every_trade(trades: [Trade], topics: [Topic], host: Marks, guest: Marks) -> Bool {
+  trades.size == matching.trades_between(topics, host, guest)
+    and trades.all(
+      it => can_teach(host, guest, it.host_topic) and can_teach(guest, host, it.guest_topic)
+    )
+}
+
+fn can_teach(teacher: Marks, learner: Marks, topic_id: Str) -> Bool {
+  teacher.get(topic_id) == :can_explain and learner.get(topic_id) == :needed
+}
+
+pub type Side = host | guest
+
+// A turn that has its learner's `answer` is over, and asks nothing of anyone.
+pub data Turn { teacher: Side, topic: Topic, answer: Mark? }
+
+pub fn turns(saved: Meeting, topics: [Topic], host: Marks, guest: Marks) -> List<Turn> {
+  // Nobody is asked to explain a topic that they've marked as needed.
+  claim every turn in result {
+    if turn.answer is none {
+      match turn.teacher {
+        :host => host.get(turn.topic.id) != :needed
+        :guest => guest.get(turn.topic.id) != :needed
+      }
+    }
+  }
+
+  // Until a turn is over, the two alternate, and teach as much as they learn.
+  claim if not saved.has_answers() { alternates(result) }
+
+  var listed = List<Turn>()
+  for trade in saved.trades {
+    first = standing_turn(:host, trade.host_topic, topics, host, saved.guest.answers)
+    second = standing_turn(:guest, trade.guest_topic, topics, guest, saved.host.answers)
+    match (first, second) {
+      (some(hosts), some(guests)) => {
+        listed.push(hosts)
+        listed.push(guests)
+      }
+      // Half a trade isn't even, so it only stays if it has already happened.
+      (some(half), none) | (none, some(half)) => if half.answer is not none { listed.push(half) }
+      (none, none) => {}
+    }
+  }
+
+  listed
+}
+
+spec fn alternates(listed: [Turn]) -> Bool {
+  listed.size % 2 == 0
+    and every i in 0..listed.size { (listed[i].teacher is :host) == (i % 2 == 0) }
+}
+
+// Returns none if the topic has been removed, or if it's still to come and is no longer offered.
+fn standing_turn(
+  teacher: Side,
+  topic_id: Str,
+  topics: [Topic],
+  offers: Marks,
+  answers: Marks,
+) -> Turn? {
+  topic = try topics.first_where(it => it.id == topic_id)
+  if not answers.has(topic_id) and offers.get(topic_id) != :can_explain { return none }
+  Turn { teacher, topic, answer: answers.get(topic_id) }
+}

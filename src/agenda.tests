@@ -1,0 +1,63 @@
+import ./helpers { mark_for }
+import ./meeting { Plan, Seat }
+
+const letters: List<Topic> = ["a", "b", "c", "d", "e"].map(id => Topic { id, title: "A topic" })
+
+// The signs are as in helpers.tests.
+fn marked(signs: Str) -> Marks {
+  var marks = Map<Text, Mark>()
+  for i, topic in letters {
+    if mark_for(signs[i]) is some(chosen) { marks[topic.id] = chosen }
+  }
+
+  marks
+}
+
+// The host offers a, c and e, and the guest offers b and d.
+fn agreed() -> Meeting {
+  Meeting {
+    host: Seat { student_id: "ann" },
+    guest: Seat { student_id: "bo" },
+    plan: Plan { starts: Moment.epoch(), place: "The library" },
+    stage: :agreed,
+    trades: lay_out(letters, marked("+?+?+"), marked("?+?+?")),
+  }
+}
+
+fn outline(saved: Meeting, host: Str, guest: Str, topics: [Topic] = letters) -> Text {
+  turns(saved, topics, marked(host), marked(guest))
+    .map(it => "{it.teacher.name} {it.topic.id}")
+    .join(", ")
+}
+
+test "turns alternate in the exam's order, and a spare topic is left out" {
+  expect outline(agreed(), "+?+?+", "?+?+?") == "host a, guest b, host c, guest d"
+  expect lay_out(letters, marked("+++++"), marked("?????")).is_empty()
+  expect lay_out([], marked("+?..."), marked("?+...")).is_empty()
+}
+
+test "a trade is set aside if either topic is no longer offered, or is removed" {
+  expect outline(agreed(), each("??+?+", "=?+?+"), "?+?+?") == "host c, guest d"
+  expect outline(agreed(), "+?+?+", "?+???") == "host a, guest b"
+  expect outline(agreed(), "+?+?+", "?+?+?", topics: letters[1..]) == "host c, guest d"
+}
+
+test "a turn that's over stays, whatever its teacher marks later" {
+  var saved = agreed()
+  saved.guest.answers["a"] = :understood
+  expect outline(saved, "??+?+", "=+?+?") == "host a, guest b, host c, guest d"
+  expect outline(saved, "+?+?+", "=??+?") == "host a, host c, guest d"
+}
+
+test "no topic comes up twice, and a new agenda shows every trade" (pairs: List<(Mark, Mark)>) {
+  topics = List.filled_by(pairs.size, i => Topic { id: "{i}", title: "A topic" })
+  var host = Map<Text, Mark>(), guest = Map<Text, Mark>()
+  for i, pair in pairs {
+    host["{i}"] = pair.0
+    guest["{i}"] = pair.1
+  }
+
+  saved = Meeting { ..agreed(), trades: lay_out(topics, host, guest) }
+  ids = turns(saved, topics, host, guest).map(turn => turn.topic.id)
+  expect Set.of(ids).size == 2 * saved.trades.size
+}

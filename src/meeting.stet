@@ -1,0 +1,43 @@
+// A meeting of two students, as it's saved. It begins as the host's invitation to the guest.
+import ./mark { Marks }
+
+pub type Place = Text
+  where not it.is_blank() and it.char_count() <= 200, "Say where, in up to 200 characters."
+
+pub type TurnMinutes = Int where 3 <= it <= 60, "Choose from 3 to 60 minutes."
+
+// What the two agree to.
+pub data Plan { starts: Moment, place: Place, turn_minutes: TurnMinutes = 10 }
+
+// Each `by` is a student's id.
+pub type Stage = proposed(by: Text) | agreed | declined(by: Text) | canceled(by: Text)
+
+// The id of the topic that each of them explains.
+pub data Trade { host_topic: Text, guest_topic: Text }
+
+// `answers` has how this student marked each topic after it was explained to them.
+pub data Seat { student_id: Text, answers: Marks = Map() }
+
+pub data Meeting { host: Seat, guest: Seat, plan: Plan, stage: Stage, trades: List<Trade> = [] }
+  where host.student_id != guest.student_id
+
+pub fn Plan.time_after(self, turns: Int) -> Moment { @starts + 1m * @turn_minutes * turns }
+
+pub fn Meeting.includes(self, student_id: Str) -> Bool {
+  @host.student_id == student_id or @guest.student_id == student_id
+}
+
+pub fn Meeting.partner_of(self, student_id: Str) -> Text {
+  if @host.student_id == student_id { @guest.student_id } else { @host.student_id }
+}
+
+pub fn Meeting.has_answers(self) -> Bool { @host.answers.size > 0 or @guest.answers.size > 0 }
+
+// Whether it's still to come or under way, and so can be moved or canceled.
+pub fn Meeting.is_open(self, now: Moment) -> Bool {
+  match @stage {
+    :proposed(_) => now < @plan.starts
+    :agreed => now < @plan.time_after(2 * @trades.size) and not @has_answers()
+    :declined(_) | :canceled(_) => false
+  }
+}
