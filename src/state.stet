@@ -4,8 +4,11 @@ import server/members
 import server/private_rows { Private }
 import server/saved_state
 import server/store
+import ./agenda
 import ./exam { Exam }
 import ./mark { Marks }
+import ./meeting { Meeting }
+import ./meeting_rules
 import ./roles { Role }
 
 // A form shows the message that follows each `where`.
@@ -21,6 +24,10 @@ pub type State {
   // By exam and student. Having a row here is what it means to have joined an exam. Each row's
   // owner is its exam, since classmates' marks have to be compared.
   pub marks: store.Table<(Text, Text), Private<Marks>, store.InMemory, MarkIndexes> = store.Table(),
+
+  // By exam and id. Each row's owner is its exam.
+  pub meetings: store.Table<(Text, Text), Private<Meeting>, store.InMemory, MeetingIndexes> =
+    store.Table(),
 }
 
 pub State is store.Tables
@@ -38,6 +45,16 @@ pub data MarkIndexes { student: store.Index<Text> }
 
 pub MarkIndexes is store.Indexes<(Text, Text), Private<Marks>> {
   fn add_keys(edit self, key: (Text, Text), _row: Private<Marks>) { @student.add(key.1) }
+}
+
+pub data MeetingIndexes { exam_and_student: store.Index<(Text, Text)> }
+
+pub MeetingIndexes is store.Indexes<(Text, Text), Private<Meeting>> {
+  fn add_keys(edit self, key: (Text, Text), row: Private<Meeting>) {
+    saved = copy row.read_for_index(@exam_and_student)
+    @exam_and_student.add((key.0, saved.host.student_id))
+    @exam_and_student.add((key.0, saved.guest.student_id))
+  }
 }
 
 pub const database = saved_state.Database<State>.new()
@@ -61,7 +78,7 @@ pub State is saved_state.Stored {
   // This runs after every change, whichever mutation, job or sign-up made it. If a rule is broken,
   // nothing is saved.
   fn rules(before: State, after: State, edit tx: saved_state.Tx) {
-    State { names, disabled_since, exams, marks } = after
+    State { names, disabled_since, exams, marks, meetings } = after
     is_instructor = tx.role >= Role.instructor.rank()
 
     only_own_name = names.all_changes(before.names, (member_id, _, _) => member_id == tx.user_id)
@@ -87,18 +104,85 @@ pub State is saved_state.Stored {
 
     kept_own_marks = tx.keeps_rule("only the learner can mark a topic", only_own_marks)
     proved require kept_own_marks
+
+    only_the_pair = meetings.all_changes(before.meetings, (key, old_row, new_row) => {
+      meeting_rules.is_by_the_pair(open(old_row), open(new_row), tx.user_id)
+        or (new_row is none and before.is_set_by(key.0, tx.user_id))
+    })
+
+    tx.guard_rule("only the two people in a meeting can change it", only_the_pair)
+
+    both_agreed = meetings.all_changes(before.meetings, (_, old_row, new_row) => {
+      meeting_rules.has_consent(open(old_row), open(new_row), tx.user_id, tx.now)
+    })
+
+    kept_consent = tx.keeps_rule("nobody can agree to a meeting for someone else", both_agreed)
+    proved require kept_consent
+
+    only_own_answers = meetings.all_changes(before.meetings, (_, old_row, new_row) => {
+      meeting_rules.keeps_others_answers(open(old_row), open(new_row), tx.user_id)
+    })
+
+    kept_own_answers = tx.keeps_rule("only the learner can say how a turn went", only_own_answers)
+    proved require kept_own_answers
+
+    fits_marks = meetings.all_changes(before.meetings, (key, old_row, new_row) => {
+      saved = open(new_row) else return true
+      not meeting_rules.has_new_agenda(open(old_row), saved) or after.fits_marks(key.0, saved)
+    })
+
+    kept_agendas = tx.keeps_rule("an agenda is laid out with just the pair's trades", fits_marks)
+    proved require kept_agendas
+
+    one_at_a_time = meetings.all_changes(before.meetings, (key, _, new_row) => {
+      saved = open(new_row) else return true
+      not saved.is_open(tx.now) or after.count_open(key.0, saved, tx.now) == 1
+    })
+
+    tx.guard_rule("a pair has one open meeting at a time", one_at_a_time)
   }
+}
+
+// ## What the rules look up
+
+fn open<T: Copy>(row: Private<T>?) -> T? {
+  stored = try row
+  stored.read(private_rows.read_as(stored.owner))
+}
+
+fn State.fits_marks(self, exam_id: Str, saved: Meeting) -> Bool {
+  topics = @exams.get(exam_id)?.topics else return false
+  host = open(@marks.get((exam_id, saved.host.student_id))) else return false
+  guest = open(@marks.get((exam_id, saved.guest.student_id))) else return false
+  agenda.has_every_trade(saved.trades, topics, host, guest)
+}
+
+// Counts the open meetings that have the same two people as `pair`.
+fn State.count_open(self, exam_id: Str, pair: Meeting, now: Moment) -> Int {
+  @meeting_keys(exam_id, pair.host.student_id).count(key => {
+    open(@meetings.get(key)) is some(saved)
+      and saved.includes(pair.guest.student_id)
+      and saved.is_open(now)
+  })
 }
 
 fn State.is_set_by(self, exam_id: Str, user_id: Str) -> Bool {
   @exams.get(exam_id) is some(saved) and saved.instructor_id == user_id
 }
 
+pub fn State.meeting_keys(self, exam_id: Str, student_id: Str) -> List<(Text, Text)> {
+  @meetings.all_with_key(it => it.exam_and_student, (exam_id, student_id)).keys()
+}
+
+// ## Removing a row with all that belongs to it
+
 pub fn State.remove_student(edit self, exam_id: Str, student_id: Str) {
+  for key in @meeting_keys(exam_id, student_id) { @meetings.remove(key) }
   @marks.remove((exam_id, student_id))
 }
 
 pub fn State.remove_exam(edit self, exam_id: Str) {
+  for key in @meetings.all().under(exam_id).keys() { @meetings.remove(key) }
   for key in @marks.all().under(exam_id).keys() { @marks.remove(key) }
   @exams.remove(exam_id)
 }

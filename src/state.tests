@@ -1,11 +1,16 @@
 // These tests break each rule in `State.rules` on purpose. The mutations never do, so nothing else
 // would notice if a rule were weakened or removed.
-import ./exam { Details }
+import ./exam { Details, Topic }
 import ./mark { Mark }
+import ./meeting { Plan, Seat, Trade }
 
 fn exam_by(instructor_id: Str, code: Str = "ABCD-EFGH") -> Exam {
   details = Details { course: "Statistics", title: "Midterm", starts: Moment.epoch() + 240h }
-  Exam { instructor_id, code, details }
+  topics: List<Topic> = [
+    Topic { id: "means", title: "Means" },
+    Topic { id: "bayes", title: "Bayes" },
+  ]
+  Exam { instructor_id, code, details, topics }
 }
 
 fn set_marks(edit db: State, student_id: Str, means: Mark, bayes: Mark) {
@@ -74,4 +79,88 @@ test "only a student or their instructor can take them out of an exam" {
     Role.admin.rank(),
     db => db.remove_student("midterm", "ann"),
   )
+}
+
+// ## Meetings
+
+fn proposed() -> Meeting {
+  Meeting {
+    host: Seat { student_id: "ann" },
+    guest: Seat { student_id: "bo" },
+    plan: Plan { starts: Moment.epoch() + 24h, place: "The library" },
+    stage: :proposed("ann"),
+  }
+}
+
+fn agreed() -> Meeting {
+  Meeting {
+    ..proposed(),
+    stage: :agreed,
+    trades: [Trade { host_topic: "means", guest_topic: "bayes" }],
+  }
+}
+
+// Returns the rule that stops `user_id` from making this change to a meeting, if any does.
+fn broken_rule(user_id: Str, from: Meeting?, to: Meeting?, to_id: Str = "1") -> Text? {
+  var before = sample_state()
+  if from is some(saved) {
+    before.meetings.put(("midterm", "1"), Private("midterm", saved))
+  }
+
+  var after = copy before, tx = saved_state.fake_tx(user_id, Moment.epoch())
+  match to {
+    some(saved) => after.meetings.put(("midterm", to_id), Private("midterm", saved))
+    none => after.meetings.remove(("midterm", "1"))
+  }
+
+  saved_state.run_rules(before, after, edit tx)
+  tx.broken_rule.map(rule => "{rule.text()}")
+}
+
+test "only the two people in a meeting can change it" {
+  rule = "only the two people in a meeting can change it"
+  expect broken_rule(each("ann", "bo", "ida"), agreed(), none) is none
+  expect broken_rule("cy", agreed(), none) == rule
+  expect broken_rule("cy", none, proposed()) == rule
+  expect broken_rule(each("cy", "ida"), proposed(), agreed()) == rule
+  expect broken_rule("ann", agreed(), Meeting { ..agreed(), guest: Seat { student_id: "cy" } })
+    == rule
+}
+
+test "nobody can agree to a meeting for someone else" {
+  rule = "nobody can agree to a meeting for someone else"
+  expect broken_rule("ann", none, proposed()) is none
+  expect broken_rule("bo", proposed(), agreed()) is none
+  expect broken_rule("ann", each(none, some(proposed())), agreed()) == rule
+  expect broken_rule("bo", none, proposed()) == rule
+
+  var elsewhere = agreed(), later = agreed()
+  elsewhere.plan.place = "The pub"
+  later.plan.starts += 1h
+  expect broken_rule("bo", each(proposed(), agreed()), each(elsewhere, later)) == rule
+}
+
+test "only the learner can say how a turn went" {
+  rule = "only the learner can say how a turn went"
+  var by_bo = agreed(), by_ann = agreed()
+  by_bo.guest.answers["means"] = :understood
+  by_ann.host.answers["bayes"] = :understood
+  expect broken_rule("bo", agreed(), by_bo) is none
+  expect broken_rule("ann", agreed(), by_bo) == rule
+  expect broken_rule("bo", agreed(), by_ann) == rule
+  expect broken_rule("ann", by_bo, agreed()) == rule
+}
+
+test "an agenda is laid out with just the pair's trades" {
+  rule = "an agenda is laid out with just the pair's trades"
+  backward = Meeting { ..agreed(), trades: [Trade { host_topic: "bayes", guest_topic: "means" }] }
+  expect broken_rule("bo", each(proposed(), agreed()), backward) == rule
+  expect broken_rule("bo", proposed(), Meeting { ..agreed(), trades: [] }) == rule
+}
+
+test "a pair has one open meeting at a time" {
+  expect broken_rule("ann", agreed(), proposed(), to_id: "2")
+    == "a pair has one open meeting at a time"
+  declined = Meeting { ..proposed(), stage: :declined("bo") }
+  expect broken_rule("ann", declined, proposed(), to_id: "2") is none
 }

@@ -1,0 +1,44 @@
+// How one change may alter a meeting, for `State.rules`. `before` is none for a meeting that's being
+// added, and `after` for one that's being removed.
+import ./meeting { Meeting, Plan, Seat }
+
+pub fn is_by_the_pair(before: Meeting?, after: Meeting?, user_id: Str) -> Bool {
+  match (before, after) {
+    (some(was), some(saved)) => was.includes(user_id)
+      and saved.host.student_id == was.host.student_id
+      and saved.guest.student_id == was.guest.student_id
+    (some(only), none) | (none, some(only)) => only.includes(user_id)
+    (none, none) => true
+  }
+}
+
+pub fn has_consent(before: Meeting?, after: Meeting?, user_id: Str, now: Moment) -> Bool {
+  saved = after else return true
+  if saved.stage is :proposed(by) | :declined(by) | :canceled(by) { return by == user_id }
+
+  was = before else return false
+  match was.stage {
+    :proposed(proposer) => proposer != user_id and saved.plan == was.plan
+
+    // Either of them can start the clock when they sit down.
+    :agreed => saved.plan == was.plan or saved.plan == Plan { ..was.plan, starts: now }
+    :declined(_) | :canceled(_) => false
+  }
+}
+
+pub fn keeps_others_answers(before: Meeting?, after: Meeting?, user_id: Str) -> Bool {
+  saved = after else return true
+  is_own_or_unchanged(before?.host, saved.host, user_id)
+    and is_own_or_unchanged(before?.guest, saved.guest, user_id)
+}
+
+fn is_own_or_unchanged(before: Seat?, seat: Seat, user_id: Str) -> Bool {
+  if seat.student_id == user_id { return true }
+  if before is some(was) { seat.answers == was.answers } else { seat.answers.size == 0 }
+}
+
+pub fn has_new_agenda(before: Meeting?, saved: Meeting) -> Bool {
+  if saved.stage is not :agreed { return false }
+  was = before else return true
+  was.stage is not :agreed or was.trades != saved.trades
+}
