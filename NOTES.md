@@ -34,3 +34,6 @@ Meetings:
 - Leaving an exam, or being removed from it, deletes your marks and meetings for it.
 - A mark can be changed, but not cleared. "Got it" keeps a topic out of every trade, as no mark does.
 - Only classmates with at least one trade are listed, and none whose account is disabled. A tie goes to the one with more topics to spare, and then by name.
+- A meeting has to start in the future and before the exam. An invitation expires at its start time.
+- Suggesting another time or place takes the agenda away until the other person accepts.
+- Whoever sent the first invitation explains first. Each person's topics come in the instructor's order, and the later ones are left out if they have some to spare.

@@ -4,9 +4,11 @@ import calls
 import server/backend { User }
 import server/private_rows { Private, Reader }
 import ./account
+import ./agenda { Turn }
 import ./exam { Exam }
 import ./mark { Mark, Marks, Tally }
 import ./matching { Match }
+import ./meeting { Meeting, Trade }
 import ./roles { Role }
 import ./state { State }
 
@@ -70,6 +72,41 @@ pub fn exam_to_join(db: State, user: User, code: Str) -> (Text, Exam) {
   (id, saved)
 }
 
+// ## Meetings
+
+pub fn Student.meeting(self, db: State, id: Str) -> Meeting {
+  claim if succeeds {
+    result.host.student_id == @id or result.guest.student_id == @id
+  }
+
+  if db.meetings.get((@exam_id, id)) is some(row) {
+    saved = open(row, @reader)
+    if saved.includes(@id) { return saved }
+  }
+
+  fail calls.not_found("That meeting isn't one of yours, or your partner has left the exam.")
+}
+
+pub fn Student.meeting_ids(self, db: State) -> List<Text> {
+  db.meeting_keys(@exam_id, @id).map(key => key.1)
+}
+
+// Returns its id.
+pub fn Student.open_meeting_with(self, db: State, partner_id: Str, now: Moment) -> Text? {
+  @meeting_ids(db).first_where(id => {
+    saved = @meeting(db, id)
+    saved.includes(partner_id) and saved.is_open(now)
+  })
+}
+
+// Whether the meeting is waiting for this student's reply.
+pub fn Student.is_asked(self, saved: Meeting) -> Bool { saved.stage is :proposed(by) and by != @id }
+
+pub fn Student.check_is_asked(self, saved: Meeting) {
+  if saved.stage is :agreed { fail calls.invalid("You've both agreed already.") }
+  if not @is_asked(saved) { fail calls.forbidden("It's your partner's turn to reply.") }
+}
+
 // ## Other people's marks
 // These never leave this file. Only what's worked out from them does.
 
@@ -85,6 +122,25 @@ pub fn Student.classmate(self, db: State, id: Str) -> Match? {
     name: account.name_of(db, id),
     overlap: matching.overlap(@exam.topics, @marks, theirs),
   }
+}
+
+pub fn Student.lay_out(self, db: State, saved: Meeting) -> List<Trade> {
+  (host, guest) = @pair_marks(db, saved)
+  agenda.lay_out(@exam.topics, host, guest)
+}
+
+pub fn Student.turns(self, db: State, saved: Meeting) -> List<Turn> {
+  (host, guest) = @pair_marks(db, saved)
+  agenda.turns(saved, @exam.topics, host, guest)
+}
+
+fn Student.pair_marks(self, db: State, saved: Meeting) -> (Marks, Marks) {
+  (@marks_of(db, saved.host.student_id), @marks_of(db, saved.guest.student_id))
+}
+
+fn Student.marks_of(self, db: State, student_id: Str) -> Marks {
+  row = db.marks.get((@exam_id, student_id)) else panic("a student's meetings leave with them")
+  open(row, @reader)
 }
 
 // One for each of the exam's topics.

@@ -1,12 +1,16 @@
 // What the scenes share. Each one starts on Monday, March 1, 2027, just after 09:00 UTC.
+import calls { Seen }
 import time
 import server/scenarios { TestClient }
 import ./account { joined }
 import ./enrollment
 import ./exam { Details, Topic }
 import ./exams
+import ./invitations { Terms }
 import ./mark { Mark }
 import ./marks
+import ./meeting { Plan }
+import ./meetings { OwnMeeting }
 import ./people { id_of, invited }
 import ./topics
 
@@ -56,4 +60,37 @@ pub table mark_for(sign: u8) -> Mark? {
 
 pub fn Class.mark(self, student: Student, title: Str, chosen: Mark) {
   student.client.send(Server.marks.set(@topic(title).id, @id, chosen))
+}
+
+// ## Meetings
+
+// Ann could teach Bo the first three topics, and Bo could teach her Sampling and Regression.
+pub fn new_pair() -> (Class, Student, Student) {
+  class = new_class()
+  (ann, bo) = (class.student("Ann", "+++???"), class.student("Bo", "???+=+"))
+  (class, ann, bo)
+}
+
+pub fn tomorrow() -> Plan {
+  Plan { starts: march(2, "15:00"), place: "The library", turn_minutes: 15 }
+}
+
+pub fn Class.invite(self, host: Student, guest: Student) {
+  _ = host.client.send(Server.invitations.invite(@id, guest.id, tomorrow()))
+}
+
+// This and those below are about the student's newest meeting.
+pub fn Class.meeting_of(self, student: Student) -> OwnMeeting {
+  student.client.send(Server.meetings.list(@id)).last() else panic("they have no meeting")
+}
+
+pub fn Class.seen_by(self, student: Student) -> Seen<Terms> { Seen.of(@meeting_of(student).terms) }
+
+pub fn Class.accept(self, student: Student) {
+  student.client.send(Server.invitations.accept(@seen_by(student)))
+}
+
+pub fn Class.agenda_of(self, student: Student) -> Text {
+  turns = @meeting_of(student).turns
+  turns.map(turn => "{if turn.is_yours { "give" } else { "get" }} {turn.title}").join(", ")
 }

@@ -1,5 +1,5 @@
-// How one change may alter a meeting, for `State.rules`. `before` is none for a meeting that's being
-// added, and `after` for one that's being removed.
+// How one change may alter a meeting, for `State.rules`. `before` is none for a meeting that's
+// being added, and `after` for one that's being removed.
 import ./meeting { Meeting, Plan, Seat }
 
 pub fn is_by_the_pair(before: Meeting?, after: Meeting?, user_id: Str) -> Bool {

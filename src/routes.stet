@@ -6,7 +6,9 @@ import ./account_mail
 import ./enrollment
 import ./exams
 import ./home
+import ./invitations
 import ./marks
+import ./meetings
 import ./partners
 import ./people
 import ./reset
@@ -26,7 +28,9 @@ pub fn add(edit router: backend.Router) {
   enrollment.add_routes(edit router)
   exams.add_routes(edit router)
   home.add_routes(edit router)
+  invitations.add_routes(edit router)
   marks.add_routes(edit router)
+  meetings.add_routes(edit router)
   partners.add_routes(edit router)
   people.add_routes(edit router)
   reset.add_routes(edit router)

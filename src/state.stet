@@ -174,7 +174,11 @@ pub fn State.meeting_keys(self, exam_id: Str, student_id: Str) -> List<(Text, Te
   @meetings.all_with_key(it => it.exam_and_student, (exam_id, student_id)).keys()
 }
 
-// ## Removing a row with all that belongs to it
+// ## Changing rows
+
+pub fn State.put_meeting(edit self, exam_id: Str, id: Str, take saved: Meeting) {
+  @meetings.put((exam_id, id), Private(exam_id, saved))
+}
 
 pub fn State.remove_student(edit self, exam_id: Str, student_id: Str) {
   for key in @meeting_keys(exam_id, student_id) { @meetings.remove(key) }

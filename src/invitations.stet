@@ -1,0 +1,118 @@
+// How two students come to agree on a meeting, or call it off.
+import calls { Edit, Seen }
+import server/backend { Tx, User }
+import ./access { Student }
+import ./account
+import ./meeting { Meeting, Plan, Seat, Stage }
+import ./state { State }
+
+// What someone had in front of them when they decided.
+pub data Terms { exam_id: Text, id: Text, plan: Plan, stage: Stage }
+
+pub fn Terms.new(exam_id: Str, id: Str, saved: Meeting) -> Terms {
+  Terms { exam_id, id, plan: saved.plan, stage: saved.stage }
+}
+
+// Returns the meeting's id.
+export mutation invite(
+  user: User,
+  edit db: State,
+  edit tx: Tx,
+  exam_id: Text,
+  partner_id: Text,
+  plan: Plan,
+) -> Text {
+  me = access.student(db, user, exam_id)
+  check_can_trade(db, me, partner_id)
+  if me.open_meeting_with(db, partner_id, tx.now) is not none {
+    name = account.name_of(db, partner_id)
+    fail calls.invalid(
+      "You and {name} already have an invitation or a meeting. It's under Meetings."
+    )
+  }
+
+  check_time(me, plan, tx.now)
+  id = tx.new_id()
+  (host, guest) = (Seat { student_id: me.id }, Seat { student_id: partner_id })
+  db.put_meeting(exam_id, id, Meeting { host, guest, plan, stage: :proposed(me.id) })
+  id
+}
+
+export mutation accept(user: User, edit db: State, edit tx: Tx, seen: Seen<Terms>) {
+  me = access.student(db, user, seen.value.exam_id)
+  var saved = as_seen(db, me, seen, tx.now)
+  me.check_is_asked(saved)
+  check_can_trade(db, me, saved.partner_of(me.id))
+  if me.exam.has_started(saved.plan.starts) {
+    fail calls.invalid("The exam has moved, and is now before this meeting. Suggest another time.")
+  }
+
+  saved.stage = :agreed
+  saved.trades = me.lay_out(db, saved)
+  db.put_meeting(me.exam_id, seen.value.id, saved)
+}
+
+// Declines an invitation, takes one back, or cancels a meeting.
+export mutation call_off(user: User, edit db: State, edit tx: Tx, seen: Seen<Terms>) {
+  me = access.student(db, user, seen.value.exam_id)
+  var saved = as_seen(db, me, seen, tx.now)
+  saved.stage = if me.is_asked(saved) { :declined(me.id) } else { :canceled(me.id) }
+  db.put_meeting(me.exam_id, seen.value.id, saved)
+}
+
+// Suggests another plan, which the other person then has to accept.
+export mutation suggest(
+  user: User,
+  edit db: State,
+  edit tx: Tx,
+  exam_id: Text,
+  id: Text,
+  change: Edit<Plan>,
+) -> Plan {
+  me = access.student(db, user, exam_id)
+  saved = me.meeting(db, id)
+  check_is_open(saved, tx.now)
+  plan = change.over(saved.plan)
+  if plan == saved.plan { fail calls.invalid("That's the plan that you already have.") }
+  check_time(me, plan, tx.now)
+  db.put_meeting(exam_id, id, Meeting { ..saved, plan, stage: :proposed(me.id), trades: [] })
+  plan
+}
+
+// Returns the meeting, if it's still open and is as the student saw it.
+pub fn as_seen(db: State, me: Student, seen: Seen<Terms>, now: Moment) -> Meeting {
+  saved = me.meeting(db, seen.value.id)
+  check_is_open(saved, now)
+  seen.check_unchanged(Terms(me.exam_id, seen.value.id, saved))
+  saved
+}
+
+fn check_is_open(saved: Meeting, now: Moment) {
+  if not saved.is_open(now) { fail calls.invalid(why_closed(saved.stage)) }
+}
+
+table why_closed(stage: Stage) -> Str {
+  :proposed(_) => "The time for this invitation has passed. You can send a new one."
+  :agreed      => "This meeting has already taken place."
+  :declined(_) => "This invitation has been declined."
+  :canceled(_) => "This meeting has been canceled."
+}
+
+fn check_can_trade(db: State, me: Student, partner_id: Str) {
+  partner = me.classmate(db, partner_id)
+    else fail calls.not_found("That classmate is no longer in this exam.")
+  if partner.overlap.trade_count() == 0 {
+    fail calls.invalid("You and {partner.name} have no even trade at the moment.")
+  }
+}
+
+fn check_time(me: Student, plan: Plan, now: Moment) {
+  if me.exam.has_started(now) { fail calls.invalid("This exam has already been held.") }
+  if plan.starts <= now {
+    fail calls.invalid("That time has already passed.", field: "starts")
+  }
+
+  if me.exam.has_started(plan.starts) {
+    fail calls.invalid("Choose a time before the exam.", field: "starts")
+  }
+}

@@ -1,0 +1,176 @@
+// These scenes call the server directly, as anyone could.
+import tasks
+import server/scenarios { wait }
+import ./account { joined }
+import ./exam { Details }
+import ./helpers { march, midterm, new_pair, tomorrow }
+import ./main { play }
+import ./exams
+import ./meetings
+import ./enrollment
+
+with scenarios
+
+test "there's an agenda once the guest accepts, and the host can't accept for them" {
+  play(() => {
+    (class, ann, bo) = new_pair()
+    class.invite(ann, bo)
+    expect class.meeting_of(ann).status is :their_reply
+      and class.meeting_of(bo).status is :your_reply
+    expect class.accept(ann) fails e and e.message == "It's your partner's turn to reply."
+    expect class.meeting_of(ann).turns.is_empty()
+
+    class.accept(bo)
+    expect class.agenda_of(ann) == "give Means, get Sampling, give Variance, get Regression"
+    expect class.agenda_of(bo) == "get Means, give Sampling, get Variance, give Regression"
+    expect class.accept(bo) fails e and e.message == "You've both agreed already."
+  })
+}
+
+test "a new plan takes the agenda away until the other person accepts that plan" {
+  play(() => {
+    (class, ann, bo) = new_pair()
+    class.invite(ann, bo)
+    first = class.meeting_of(bo).terms
+    later = Plan { ..tomorrow(), starts: march(3, "07:00") }
+    _ = ann.client.send(Server.invitations.suggest(class.id, first.id, Edit.of(tomorrow(), later)))
+    expect bo.client.send(Server.invitations.accept(Seen.of(first))) fails e
+      and e.code == "changed_elsewhere"
+
+    class.accept(bo)
+    _ = bo.client.send(Server.invitations.suggest(class.id, first.id, Edit.of(later, tomorrow())))
+    expect class.meeting_of(ann).status is :your_reply and class.agenda_of(ann) == ""
+    expect class.accept(bo) fails e and e.kind is :forbidden
+    class.accept(ann)
+    expect class.agenda_of(ann) == "give Means, get Sampling, give Variance, get Regression"
+  })
+}
+
+test "an invitation needs a classmate, a trade, and a time between now and the exam" {
+  play(() => {
+    (class, ann, bo) = new_pair()
+    refusals: List<(Text, Moment, Text)> = [
+      (ann.id, march(2, "15:00"), "That classmate is no longer in this exam."),
+      (
+        class.student("Ace", "++++++").id,
+        march(2, "15:00"),
+        "You and Ace have no even trade at the moment.",
+      ),
+      (bo.id, march(1, "08:59"), "That time has already passed."),
+      (bo.id, march(5, "10:00"), "Choose a time before the exam."),
+    ]
+    for (partner_id, starts, why) in refusals {
+      inviting = Server.invitations.invite(class.id, partner_id, Plan { ..tomorrow(), starts })
+      expect ann.client.send(inviting) fails e and e.message == why
+    }
+  })
+}
+
+test "an invitation that has been overtaken can't be accepted, and says why" {
+  play(() => {
+    (class, ann, bo) = new_pair()
+    class.invite(ann, bo)
+    for title in ["Sampling", "Regression"] { class.mark(ann, title, :understood) }
+    expect class.accept(bo) fails e and e.message == "You and Ann have no even trade at the moment."
+
+    class.mark(ann, "Sampling", :needed)
+    sooner = Details { ..midterm(), starts: march(2, "10:00") }
+    _ = class.ida.send(Server.exams.update(class.id, Edit.of(midterm(), sooner)))
+    expect class.accept(bo) fails e and e.message.starts_with("The exam has moved")
+
+    wait(30h)
+    expect class.meeting_of(bo).status is :expired
+    expect class.accept(bo) fails e
+      and e.message.starts_with("The time for this invitation has passed.")
+    expect class.invite(bo, ann) fails e and e.message == "This exam has already been held."
+  })
+}
+
+test "what's been declined or canceled stays so, and the pair can start again" {
+  play(() => {
+    (class, ann, bo) = new_pair()
+    class.invite(ann, bo)
+    bo.client.send(Server.invitations.call_off(class.seen_by(bo)))
+    expect class.accept(bo) fails e and e.message == "This invitation has been declined."
+
+    class.invite(ann, bo)
+    class.accept(bo)
+    ann.client.send(Server.invitations.call_off(class.seen_by(ann)))
+    expect class.meeting_of(bo).status is :canceled and class.agenda_of(bo) == ""
+    reviving = Edit.of(tomorrow(), Plan { ..tomorrow(), place: "The pub" })
+    expect bo.client.send(
+      Server.invitations.suggest(class.id, class.meeting_of(bo).terms.id, reviving)
+    ) fails e and e.message == "This meeting has been canceled."
+  })
+}
+
+test "a classmate, the instructor and a stranger can't see or change a meeting" {
+  play(() => {
+    (class, ann, bo) = new_pair()
+    class.invite(ann, bo)
+    seen = class.seen_by(bo)
+    moving = Edit.of(tomorrow(), Plan { ..tomorrow(), place: "The pub" })
+    for other in [class.student("Cy", "???+++").client, copy class.ida, joined("Mal")] {
+      expect other.send(Server.meetings.one(class.id, seen.value.id)) fails e
+        and e.kind is :not_found
+      expect other.send(Server.invitations.accept(seen)) fails e and e.kind is :not_found
+      expect other.send(Server.invitations.call_off(seen)) fails e and e.kind is :not_found
+      expect other.send(Server.invitations.suggest(class.id, seen.value.id, moving)) fails e
+        and e.kind is :not_found
+    }
+  })
+}
+
+test "if two people invite each other at once, there's one invitation" {
+  play(() => {
+    (class, ann, bo) = new_pair()
+    pair = [copy ann, bo]
+    simulate(only: [], () => {
+      replies = tasks.map_index(2, i => {
+        pair[i].client.post_call(Server.invitations.invite(class.id, pair[1 - i].id, tomorrow()))
+      })
+
+      expect replies.count(reply => reply.status() == 200) == 1
+      expect replies.count(reply => reply.contains("already have an invitation")) == 1
+    })
+
+    expect ann.client.send(Server.meetings.list(class.id)).size == 1
+  })
+}
+
+test "an agenda leaves out a topic that's marked as needed just as the guest accepts" {
+  play(() => {
+    (class, ann, bo) = new_pair()
+    class.invite(ann, bo)
+    accepting = Server.invitations.accept(class.seen_by(bo))
+    simulate(only: [], () => {
+      _ = tasks.map_index(2, i => {
+        if i == 0 { bo.client.send(accepting) } else { class.mark(ann, "Means", :needed) }
+      })
+    })
+
+    marked_first = "give Variance, get Sampling, give Bayes, get Regression"
+    accepted_first = "give Variance, get Regression"
+    expect class.agenda_of(ann) == marked_first or class.agenda_of(ann) == accepted_first
+  })
+}
+
+test "an invitation is saved once, even if the server crashes or its disk fails" {
+  play(() => {
+    (class, ann, bo) = new_pair()
+    same_call = ann.client.with_header("idempotency-key", "first-invitation")
+    inviting = Server.invitations.invite(class.id, bo.id, tomorrow())
+    _ = simulate(() => same_call.post_call(inviting))
+    _ = same_call.send(inviting)
+    expect bo.client.send(Server.meetings.list(class.id)).size == 1
+  })
+}
+
+test "someone who leaves takes their meetings with them" {
+  play(() => {
+    (class, ann, bo) = new_pair()
+    class.invite(ann, bo)
+    bo.client.send(Server.enrollment.leave(class.id))
+    expect ann.client.send(Server.meetings.list(class.id)).is_empty()
+  })
+}

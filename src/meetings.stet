@@ -1,0 +1,85 @@
+// A student's meetings, as they see them.
+import server/backend { Now, User }
+import ./access { Student }
+import ./account
+import ./agenda
+import ./invitations { Terms }
+import ./mark { Mark }
+import ./matching { Overlap }
+import ./meeting { Meeting }
+import ./state { State }
+
+pub type Status =
+  | your_reply
+  | their_reply
+  | expired
+  | declined
+  | canceled
+  | upcoming
+  | under_way
+  | to_review
+  | done
+
+pub data Turn { key topic_id: Text, title: Text, is_yours: Bool, answer: Mark? }
+
+pub data OwnMeeting {
+  terms: Terms,
+  exam: Text,
+  partner: Text,
+  status: Status,
+  is_open: Bool,
+  overlap: Overlap,   // What the two could trade by today's marks.
+  turns: List<Turn>,  // The agenda, which is empty unless they've agreed.
+}
+
+export query one(user: User, now: Now, db: State, exam_id: Text, id: Text) -> OwnMeeting {
+  describe(db, access.student(db, user, exam_id), id, now)
+}
+
+export query list(user: User, now: Now, db: State, exam_id: Text) -> List<OwnMeeting> {
+  describe_all(db, access.student(db, user, exam_id), now)
+}
+
+pub fn describe_all(db: State, me: Student, now: Moment) -> List<OwnMeeting> {
+  me.meeting_ids(db).map(id => describe(db, me, id, now))
+}
+
+fn describe(db: State, me: Student, id: Str, now: Moment) -> OwnMeeting {
+  saved = me.meeting(db, id)
+  partner_id = saved.partner_of(me.id)
+  turns = turns_for(db, me, saved)
+  OwnMeeting {
+    terms: Terms(me.exam_id, id, saved),
+    exam: "{me.exam.details.course}: {me.exam.details.title}",
+    partner: account.name_of(db, partner_id),
+    status: status(me, saved, turns, now),
+    is_open: saved.is_open(now),
+    overlap: me.classmate(db, partner_id)?.overlap else Overlap { gives: [], gets: [] },
+    turns,
+  }
+}
+
+pub fn turns_for(db: State, me: Student, saved: Meeting) -> List<Turn> {
+  if saved.stage is not :agreed { return [] }
+  my_side: agenda.Side = if saved.host.student_id == me.id { :host } else { :guest }
+  me.turns(db, saved).map(turn => Turn {
+    topic_id: turn.topic.id,
+    title: turn.topic.title,
+    is_yours: turn.teacher == my_side,
+    answer: turn.answer,
+  })
+}
+
+fn status(me: Student, saved: Meeting, turns: [Turn], now: Moment) -> Status {
+  match saved.stage {
+    :proposed(_) if not saved.is_open(now) => :expired
+    :proposed(_) => if me.is_asked(saved) { :your_reply } else { :their_reply }
+    :declined(_) => :declined
+    :canceled(_) => :canceled
+    :agreed if now < saved.plan.starts => :upcoming
+    :agreed if turns.all(turn => turn.answer is not none) => :done
+    :agreed if now < saved.plan.time_after(turns.size) => :under_way
+    :agreed if turns.any(turn => not turn.is_yours and turn.answer is none) => :to_review
+    :agreed => :done
+  }
+}
