@@ -34,7 +34,7 @@ export mutation invite(
   check_time(me, plan, tx.now)
   id = tx.new_id()
   (host, guest) = (Seat { student_id: me.id }, Seat { student_id: partner_id })
-  db.put_meeting(exam_id, id, Meeting { host, guest, plan, stage: :proposed(me.id) })
+  db.add_meeting(exam_id, id, Meeting { host, guest, plan, stage: :proposed(me.id) })
   id
 }
 

@@ -110,6 +110,7 @@ pub State is saved_state.Stored {
         or (new_row is none and before.is_set_by(key.0, tx.user_id))
     })
 
+    // This is only guarded, since a proof can't tell whose private rows an index finds.
     tx.guard_rule("only the two people in a meeting can change it", only_the_pair)
 
     both_agreed = meetings.all_changes(before.meetings, (_, old_row, new_row) => {
@@ -176,6 +177,10 @@ pub fn State.meeting_keys(self, exam_id: Str, student_id: Str) -> List<(Text, Te
 
 // ## Changing rows
 
+pub fn State.add_meeting(edit self, exam_id: Str, id: Str, take saved: Meeting) {
+  @meetings.insert((exam_id, id), Private(exam_id, saved))
+}
+
 pub fn State.put_meeting(edit self, exam_id: Str, id: Str, take saved: Meeting) {
   @meetings.put((exam_id, id), Private(exam_id, saved))
 }
@@ -186,7 +191,7 @@ pub fn State.remove_student(edit self, exam_id: Str, student_id: Str) {
 }
 
 pub fn State.remove_exam(edit self, exam_id: Str) {
-  for key in @meetings.all().under(exam_id).keys() { @meetings.remove(key) }
-  for key in @marks.all().under(exam_id).keys() { @marks.remove(key) }
+  _ = @meetings.remove_range(:under(exam_id))
+  _ = @marks.remove_range(:under(exam_id))
   @exams.remove(exam_id)
 }
