@@ -1,5 +1,6 @@
 // What the scenes share. Each one starts on Monday, March 1, 2027, just after 09:00 UTC.
 import calls { Seen }
+import test_tabs { BrowserTab }
 import time
 import server/scenarios { TestClient }
 import ./account { joined }
@@ -93,4 +94,8 @@ pub fn Class.accept(self, student: Student) {
 pub fn Class.agenda_of(self, student: Student) -> Text {
   turns = @meeting_of(student).turns
   turns.map(turn => "{if turn.is_yours { "give" } else { "get" }} {turn.title}").join(", ")
+}
+
+pub fn Class.open_meeting(self, student: Student) -> BrowserTab {
+  student.client.open_tab("/exams/{@id}/meetings/{@meeting_of(student).terms.id}")
 }

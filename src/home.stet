@@ -1,8 +1,9 @@
 // What the first screen shows.
-import server/backend { User }
+import server/backend { Now, User }
 import ./access
 import ./exam { Details }
 import ./mark { Mark }
+import ./meetings { OwnMeeting }
 import ./state { State }
 
 pub data TaughtExam { key id: Text, details: Details, topics: Int, students: Int }
@@ -30,5 +31,13 @@ export query joined(user: User, db: State) -> List<JoinedExam> {
       details: me.exam.details,
       marks: me.exam.topics.map(topic => me.mark(topic.id)),
     }
+  })
+}
+
+// The student's meetings for the exams that are still to come.
+export query all_meetings(user: User, now: Now, db: State) -> List<OwnMeeting> {
+  access.joined_exam_ids(db, user).flat_map(id => {
+    me = access.student(db, user, id)
+    if me.exam.has_started(now) { [] } else { meetings.describe_all(db, me, now) }
   })
 }

@@ -20,7 +20,14 @@ pub type Status =
   | to_review
   | done
 
-pub data Turn { key topic_id: Text, title: Text, is_yours: Bool, answer: Mark? }
+pub data Turn {
+  key topic_id: Text,
+  title: Text,
+  is_yours: Bool,
+  starts: Moment,
+  ends: Moment,
+  answer: Mark?,
+}
 
 pub data OwnMeeting {
   terms: Terms,
@@ -28,7 +35,8 @@ pub data OwnMeeting {
   partner: Text,
   status: Status,
   is_open: Bool,
-  overlap: Overlap,   // What the two could trade by today's marks.
+  overlap: Overlap,  // What the two could trade by today's marks.
+  trades: Int,
   turns: List<Turn>,  // The agenda, which is empty unless they've agreed.
 }
 
@@ -47,6 +55,7 @@ pub fn describe_all(db: State, me: Student, now: Moment) -> List<OwnMeeting> {
 fn describe(db: State, me: Student, id: Str, now: Moment) -> OwnMeeting {
   saved = me.meeting(db, id)
   partner_id = saved.partner_of(me.id)
+  overlap = me.classmate(db, partner_id)?.overlap else Overlap { gives: [], gets: [] }
   turns = turns_for(db, me, saved)
   OwnMeeting {
     terms: Terms(me.exam_id, id, saved),
@@ -54,7 +63,8 @@ fn describe(db: State, me: Student, id: Str, now: Moment) -> OwnMeeting {
     partner: account.name_of(db, partner_id),
     status: status(me, saved, turns, now),
     is_open: saved.is_open(now),
-    overlap: me.classmate(db, partner_id)?.overlap else Overlap { gives: [], gets: [] },
+    trades: overlap.trade_count(),
+    overlap,
     turns,
   }
 }
@@ -62,12 +72,19 @@ fn describe(db: State, me: Student, id: Str, now: Moment) -> OwnMeeting {
 pub fn turns_for(db: State, me: Student, saved: Meeting) -> List<Turn> {
   if saved.stage is not :agreed { return [] }
   my_side: agenda.Side = if saved.host.student_id == me.id { :host } else { :guest }
-  me.turns(db, saved).map(turn => Turn {
-    topic_id: turn.topic.id,
-    title: turn.topic.title,
-    is_yours: turn.teacher == my_side,
-    answer: turn.answer,
-  })
+  var turns = List<Turn>()
+  for i, turn in me.turns(db, saved) {
+    turns.push(Turn {
+      topic_id: turn.topic.id,
+      title: turn.topic.title,
+      is_yours: turn.teacher == my_side,
+      starts: saved.plan.time_after(i),
+      ends: saved.plan.time_after(i + 1),
+      answer: turn.answer,
+    })
+  }
+
+  turns
 }
 
 fn status(me: Student, saved: Meeting, turns: [Turn], now: Moment) -> Status {

@@ -1,23 +1,17 @@
 // The classmates that a student could trade with.
-import server/backend { User }
+import server/backend { Now, User }
 import ./access
-import ./exam { Topic }
-import ./matching
+import ./matching { Overlap }
 import ./state { State }
 
-pub data Partner {
-  key id: Text,
-  name: Text,
-  trades: Int,
-  you_explain: List<Topic>,
-  they_explain: List<Topic>,
-}
+pub data Partner { key id: Text, name: Text, trades: Int, overlap: Overlap, open_meeting_id: Text? }
 
 // `best` is the top of the ranking, which has `total` partners in all.
 pub data Ranking { best: List<Partner>, total: Int, classmates: Int }
 
-export query ranking(user: User, db: State, exam_id: Text, limit: Int) -> Ranking {
-  classmates = access.student(db, user, exam_id).classmates(db)
+export query ranking(user: User, now: Now, db: State, exam_id: Text, limit: Int) -> Ranking {
+  me = access.student(db, user, exam_id)
+  classmates = me.classmates(db)
   var ranked = matching.rank(classmates)
   total = ranked.size
   ranked.truncate(limit.clamp(0, total))
@@ -25,8 +19,8 @@ export query ranking(user: User, db: State, exam_id: Text, limit: Int) -> Rankin
     id: found.id,
     name: found.name,
     trades: found.overlap.trade_count(),
-    you_explain: found.overlap.gives,
-    they_explain: found.overlap.gets,
+    overlap: found.overlap,
+    open_meeting_id: me.open_meeting_with(db, found.id, now),
   })
 
   Ranking { best, total, classmates: classmates.size }

@@ -7,6 +7,7 @@ import ./account_screen
 import ./exam_screen
 import ./home_screen
 import ./join_screen
+import ./meeting_screen
 import ./people_screen
 import ./reset_screens
 import ./teach_screen

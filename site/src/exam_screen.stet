@@ -5,16 +5,19 @@ import widgets/dialog
 import widgets/tabs
 import ../../src/enrollment
 import ../../src/marks
+import ../../src/meetings
 import ../../src/partners
 import ./exam_heading { ExamHeading }
 import ./layout { Shell }
 import ./mark_views { Progress }
+import ./meeting_list { MeetingList, needs_you }
 import ./partner_list { BestPartners, PartnerList }
 import ./topic_sheet { TopicSheet }
 
 table Tab  | title: Str {
   topics   | "My topics"
   partners | "Partners"
+  meetings | "Meetings"
 }
 
 const partners_at_a_time = 10
@@ -26,6 +29,8 @@ view ExamScreen(
 ) at "/exams/{id}" in Shell {
   live sheet = await Server.marks.sheet(id)
   live ranking = await Server.partners.ranking(id, @limit)
+  live own_meetings = await Server.meetings.list(id)
+  live waiting = @own_meetings.count(it => needs_you(it.status))
 
   <header>
     <ExamHeading details={@sheet.details}/>
@@ -38,7 +43,12 @@ view ExamScreen(
     selected={@tab}
     on.select={@tab = value}
   >
-    view label(shown) { {shown.title} }
+    view label(shown) {
+      {shown.title}
+      if shown is :meetings and @waiting > 0 {
+        <span class="badge primary waiting">"{@waiting}"</span>
+      }
+    }
   </tabs.Tabs>
   <tabs.Panel id="exam" class="stack">
     match @tab {
@@ -52,7 +62,15 @@ view ExamScreen(
           <BestPartners ranking={@ranking} on.open={@tab = :partners}/>
         </aside>
       </div>
-      :partners => <PartnerList ranking={@ranking} on.more={@limit += partners_at_a_time}/>
+      :partners => <PartnerList
+        exam_id={id}
+        ranking={@ranking}
+        on.more={@limit += partners_at_a_time}
+      />
+      :meetings if @own_meetings.is_empty() => <p class="empty">
+        "You have no meetings yet. Invite one of your partners."
+      </p>
+      :meetings => <MeetingList listed={@own_meetings}/>
     }
   </tabs.Panel>
 }

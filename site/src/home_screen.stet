@@ -9,11 +9,14 @@ import ./exam_heading { ExamDate }
 import ./join_screen { JoinForm }
 import ./layout { Shell }
 import ./mark_views { Progress }
+import ./meeting_list { is_over, MeetingList }
 
 view HomeScreen() at "/" in Shell {
   live is_instructor = await Server.account.is_instructor()
   live taught = await Server.home.taught()
   live joined = await Server.home.joined()
+  live all_meetings = await Server.home.all_meetings()
+  live current = @all_meetings.filter(it => not is_over(it.status))
   var is_creating = false
 
   <header>
@@ -44,6 +47,12 @@ view HomeScreen() at "/" in Shell {
     }
     <li class="card join"><JoinForm/></li>
   </ul>
+  if not @current.is_empty() {
+    <section>
+      <h2>"Your meetings"</h2>
+      <MeetingList listed={@current} names_exam={true}/>
+    </section>
+  }
 }
 
 view ExamCard(details: Details, link: Href, children: view()) {

@@ -35,6 +35,14 @@ pub view Shell(children: view()) in Layout {
 
   task live { await Server.follow_changes() }
 
+  // A meeting's status also changes as time passes, with nothing being saved.
+  task follow_clock {
+    loop {
+      await sleep(30s)
+      Server.refresh()
+    }
+  }
+
   <div class="shell">
     <header>
       <a class="brand" href="/"><Icon name={icons.puzzle}/>"Trade a Topic"</a>

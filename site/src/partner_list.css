@@ -3,3 +3,4 @@
 .partner h2 { font-size: 1.2rem }
 .partner .badge { font-size: 0.95rem }
 .more { margin-inline: auto }
+.action { align-self: start; margin-top: auto }

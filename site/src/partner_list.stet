@@ -2,8 +2,9 @@
 import avatar { Avatar }
 import ../../src/partners { Partner, Ranking }
 import ./jigsaw { Jigsaw }
+import ./plan_forms { InviteDialog }
 
-pub view PartnerList(ranking: Ranking, on.more) {
+pub view PartnerList(exam_id: Text, ranking: Ranking, on.more) {
   if ranking.total == 0 {
     <p class="empty"><NoPartners ranking={ranking}/></p>
   } else {
@@ -12,25 +13,33 @@ pub view PartnerList(ranking: Ranking, on.more) {
     </p>
   }
   <ol class="partners">
-    for partner in ranking.best { <PartnerCard partner={partner}/> }
+    for partner in ranking.best { <PartnerCard exam_id={exam_id} partner={partner}/> }
   </ol>
   if ranking.best.size < ranking.total {
     <button class="more" on.click={on.more()}>"Show more partners"</button>
   }
 }
 
-view PartnerCard(partner: Partner) {
+view PartnerCard(exam_id: Text, partner: Partner) {
+  var is_inviting = false
+
   <li class="card partner">
     <div class="row">
       <Avatar name={partner.name}/>
       <h2>{partner.name}</h2>
       <span class="badge primary end">{partner.trades.with_noun("trade", "trades")}</span>
     </div>
-    <Jigsaw
-      partner={partner.name}
-      gives={partner.you_explain.map(topic => Text(topic.title))}
-      gets={partner.they_explain.map(topic => Text(topic.title))}
-    />
+    <Jigsaw partner={partner.name} overlap={partner.overlap} trades={partner.trades}/>
+    if partner.open_meeting_id is some(id) {
+      <a class="button action" href="/exams/{exam_id}/meetings/{id}">
+        "See your plan with {partner.name}"
+      </a>
+    } else {
+      <button class="primary action" on.click={@is_inviting = true}>"Invite {partner.name}"</button>
+    }
+    if @is_inviting {
+      <InviteDialog exam_id={exam_id} partner={partner} on.close={@is_inviting = false}/>
+    }
   </li>
 }
 

@@ -1,0 +1,57 @@
+// Meetings in brief, for the first screen and an exam's.
+import avatar { Avatar }
+import ../../src/meetings { OwnMeeting, Status }
+import ./clock
+
+table status_label(status: Status) -> Str {
+  :your_reply  => "Needs your reply"
+  :their_reply => "Waiting for a reply"
+  :expired     => "Expired"
+  :declined    => "Declined"
+  :canceled    => "Canceled"
+  :upcoming    => "Agreed"
+  :under_way   => "Under way"
+  :to_review   => "Mark what's clear"
+  :done        => "Done"
+}
+
+pub fn needs_you(status: Status) -> Bool { status is :your_reply | :to_review }
+pub fn is_over(status: Status) -> Bool { status is :expired | :declined | :canceled | :done }
+
+pub view StatusBadge(status: Status) {
+  <span
+    class="badge"
+    class.primary={needs_you(status)}
+    class.success={status is :upcoming | :under_way}
+  >
+    {status_label(status)}
+  </span>
+}
+
+// Those that wait for the student come first, and those that are over come last.
+pub view MeetingList(listed: List<OwnMeeting>, names_exam: Bool = false) {
+  live in_order = listed.sorted_by(it => {
+    (
+      not needs_you(it.status),
+      is_over(it.status),
+      clock.nearest_first(it.terms.plan.starts, clock.now),
+    )
+  })
+
+  <ul class="list">
+    for shown in @in_order key shown.terms.id {
+      terms = shown.terms
+      <li class="meeting">
+        <Avatar name={shown.partner}/>
+        <div>
+          <a href="/exams/{terms.exam_id}/meetings/{terms.id}">"You and {shown.partner}"</a>
+          <small>
+            "{clock.day_and_time(terms.plan.starts)} · {terms.plan.place}"
+            if names_exam { " · {shown.exam}" }
+          </small>
+        </div>
+        <StatusBadge status={shown.status}/>
+      </li>
+    }
+  </ul>
+}

@@ -1,0 +1,117 @@
+// One meeting, from its invitation to what became clear.
+import calls
+import icons { Icon }
+import widgets/dialog
+import ../../src/invitations
+import ../../src/meetings { OwnMeeting }
+import ./agenda_view { Agenda }
+import ./clock
+import ./jigsaw { Jigsaw }
+import ./layout { Shell }
+import ./meeting_list { StatusBadge }
+import ./plan_forms { SuggestDialog }
+
+view MeetingScreen(exam_id: Text, id: Text) at "/exams/{exam_id}/meetings/{id}" in Shell {
+  live shown = await Server.meetings.one(exam_id, id)
+
+  <title>"You and {@shown.partner}"</title>
+  <hgroup>
+    <p><a class="eyebrow" href="/exams/{exam_id}?tab=meetings">{@shown.exam}</a></p>
+    <h1>"You and {@shown.partner}"</h1>
+  </hgroup>
+  <div class="with-aside">
+    <div class="stack">
+      match @shown.status {
+        :your_reply | :their_reply => <Invitation shown={@shown}/>
+        :expired => <Closed exam_id={exam_id}>"This invitation wasn't accepted in time."</Closed>
+        :declined => <Closed exam_id={exam_id}>"This invitation was declined."</Closed>
+        :canceled => <Closed exam_id={exam_id}>"This meeting was canceled."</Closed>
+        :upcoming | :under_way | :to_review | :done => <Agenda shown={@shown}/>
+      }
+    </div>
+    <PlanCard shown={@shown}/>
+  </div>
+}
+
+view Invitation(shown: OwnMeeting) {
+  live decision = calls.deciding_on(shown.terms)
+
+  <div class="card stack">
+    <hgroup>
+      <h2>
+        if shown.status is :your_reply {
+          "{shown.partner} would like to trade"
+        } else {
+          "You've asked {shown.partner} to trade"
+        }
+      </h2>
+      <p>"Once you both agree, your trades become an agenda of alternating turns."</p>
+    </hgroup>
+    if shown.trades == 0 {
+      <p class="alert warning">"You two have no even trade at the moment."</p>
+    } else {
+      <Jigsaw partner={shown.partner} overlap={shown.overlap} trades={shown.trades}/>
+    }
+    if shown.status is :your_reply {
+      <div class="row">
+        <button class="primary" on.click={await Server.invitations.accept(@decision.seen)}>
+          "Accept"
+        </button>
+        <button on.click={await Server.invitations.call_off(@decision.seen)}>"Decline"</button>
+      </div>
+    }
+  </div>
+}
+
+view Closed(exam_id: Text, children: view()) {
+  <div class="empty">
+    <p>children()</p>
+    <a class="button" href="/exams/{exam_id}?tab=partners">"Find a partner"</a>
+  </div>
+}
+
+view PlanCard(shown: OwnMeeting) {
+  live plan = shown.terms.plan
+
+  <aside class="card stack plan">
+    <div class="row">
+      <h2>"The plan"</h2><span class="end"><StatusBadge status={shown.status}/></span>
+    </div>
+    <ul>
+      <li><Icon name={icons.calendar}/>{clock.day_and_time(@plan.starts)}</li>
+      <li><Icon name={icons.map_pin}/>{@plan.place}</li>
+      <li><Icon name={icons.timer}/>"{@plan.turn_minutes} minutes a turn"</li>
+    </ul>
+    if shown.is_open { <PlanButtons shown={shown}/> }
+  </aside>
+}
+
+view PlanButtons(shown: OwnMeeting) {
+  live decision = calls.deciding_on(shown.terms)
+  var is_suggesting = false
+
+  fn call_off() {
+    is_sure = await dialog.confirm(
+      "Call off your meeting with {shown.partner}?",
+      accept: "Call it off",
+      decline: "Keep it",
+      is_destructive: true,
+    )
+    if is_sure { await Server.invitations.call_off(@decision.seen) }
+  }
+
+  <div class="row">
+    <button on.click={@is_suggesting = true}>"Suggest a change"</button>
+    if shown.status is not :your_reply {
+      <button class="ghost" on.click={await call_off()}>"Call off"</button>
+    }
+  </div>
+  if @is_suggesting {
+    <SuggestDialog
+      terms={shown.terms}
+      partner={shown.partner}
+      trades={shown.trades}
+      on.close={@is_suggesting = false}
+    />
+  }
+}

@@ -1,0 +1,68 @@
+// The dialogs in which a student proposes when and where to meet.
+import editing { Draft }
+import locale
+import router
+import widgets/dialog
+import ../../src/invitations { Terms }
+import ../../src/meeting { Plan }
+import ../../src/partners { Partner }
+import ./clock
+import ./layout { Field }
+
+pub view InviteDialog(exam_id: Text, partner: Partner, on.close) {
+  var draft = Draft<Plan>.blank()
+
+  <dialog.Dialog aria-label="Meet {partner.name}" on.close={on.close()}>
+    <form
+      edits={edit @draft}
+      key={partner.id}
+      on.submit={
+        id = await Server.invitations.invite(exam_id, partner.id, form)
+        router.push("/exams/{exam_id}/meetings/{id}")
+      }
+    >
+      <h2>"Meet {partner.name}"</h2>
+      <PlanFields plan={edit @draft} trades={partner.trades}/>
+      <footer>
+        <button type="button" on.click={on.close()}>"Cancel"</button>
+        <button class="primary">"Send invitation"</button>
+      </footer>
+    </form>
+  </dialog.Dialog>
+}
+
+pub view SuggestDialog(terms: Terms, partner: Str, trades: Int, on.close) {
+  var draft = Draft.of(terms.plan)
+
+  <dialog.Dialog aria-label="Another time or place" on.close={on.close()}>
+    <form
+      edits={edit @draft}
+      key={terms.id}
+      on.submit={
+        await Server.invitations.suggest(terms.exam_id, terms.id, form)
+        on.close()
+      }
+    >
+      <hgroup>
+        <h2>"Another time or place"</h2>
+        <p>"{partner} will have to accept the new plan."</p>
+      </hgroup>
+      <PlanFields plan={edit @draft} trades={trades}/>
+      <footer>
+        <button type="button" on.click={on.close()}>"Cancel"</button>
+        <button class="primary">"Send suggestion"</button>
+      </footer>
+    </form>
+  </dialog.Dialog>
+}
+
+view PlanFields(edit plan: Draft<Plan>, trades: Int) {
+  <Field label="When" type="datetime-local" value={edit @plan.starts} required/>
+  <Field label="Where" value={edit @plan.place} placeholder="Library, second floor" required/>
+  <Field label="Minutes for each turn" type="number" value={edit @plan.turn_minutes} required/>
+  <output class="muted">
+    if @plan.turn_minutes.value() is some(minutes) and trades > 0 {
+      "{2 * trades} turns will take {locale.duration(1m * minutes * 2 * trades)}."
+    }
+  </output>
+}

@@ -1,0 +1,117 @@
+// These scenes arrange a meeting through the page.
+import test_tabs { BrowserTab, css }
+import server/scenarios { becomes_true, wait }
+import ./helpers { new_pair }
+import ./main { play }
+
+with scenarios
+
+fn fill_in_invitation(tab: BrowserTab, when: Str = "2027-03-02T15:00") {
+  tab.click("Invite Bo")
+  tab.type("When", when)
+  tab.type("Where", "The library")
+  tab.type("Minutes for each turn", "20")
+}
+
+test "one student invites another, who accepts, and each sees the agenda from their side"
+    with test_tabs {
+  play(() => {
+    (class, ann, bo) = new_pair()
+    (anns, bos) = (ann.client.open_tab("/exams/{class.id}?tab=partners"), bo.client.open_tab("/"))
+    fill_in_invitation(anns)
+    expect anns.is_visible("4 turns will take 1h 20m.")
+    anns.click("Send invitation")
+    expect anns.is_visible("Waiting for a reply") and not anns.is_visible("Accept")
+
+    expect becomes_true(15s, () => bos.is_visible("Needs your reply"))
+    expect bos.texts(css(".meeting small"))
+      == ["Tue, Mar 2, 3:00 PM · The library · Statistics 101: Midterm"]
+    bos.click("You and Ann")
+    expect bos.texts(css(".plan li")) == ["Tue, Mar 2, 3:00 PM", "The library", "20 minutes a turn"]
+    expect bos.texts(css(".give")) == ["Sampling", "Regression"]
+    bos.click("Accept")
+
+    expect becomes_true(15s, () => anns.is_visible("4 turns, ending at 4:20 PM"))
+    for tab in [anns, bos] {
+      expect tab.texts(css(".turn strong")) == ["Means", "Sampling", "Variance", "Regression"]
+      expect tab.texts(css(".turn .at")) == ["3:00 PM", "3:20 PM", "3:40 PM", "4:00 PM"]
+    }
+
+    expect anns.texts(css(".who")) == ["You explain", "Bo explains", "You explain", "Bo explains"]
+    expect bos.texts(css(".who")) == ["Ann explains", "You explain", "Ann explains", "You explain"]
+  })
+}
+
+test "a time after the exam is explained, and a lost reply still sends one invitation"
+    with test_tabs {
+  play(() => {
+    (class, ann, bo) = new_pair()
+    tab = ann.client.open_tab("/exams/{class.id}?tab=partners")
+    fill_in_invitation(tab, when: "2027-03-09T15:00")
+    tab.click("Send invitation")
+    expect tab.is_visible("Choose a time before the exam.") and tab.value("Where") == "The library"
+
+    tab.type("When", "2027-03-02T15:00")
+    tab.set_network(each(:lost_request(1), :lost_reply(1)))
+    tab.click("Send invitation")
+    wait(45s)
+    expect tab.is_visible("Waiting for a reply")
+    expect bo.client.send(Server.meetings.list(class.id)).size == 1
+    tab.visit("/exams/{class.id}?tab=partners")
+    expect tab.is_visible("See your plan with Bo") and not tab.is_visible("Invite Bo")
+  })
+}
+
+test "a guest suggests another place, the host accepts it, and then calls it off" with test_tabs {
+  play(() => {
+    (class, ann, bo) = new_pair()
+    class.invite(ann, bo)
+    bos = class.open_meeting(bo)
+    bos.click("Suggest a change")
+    bos.type("Where", "The cafe")
+    bos.click("Send suggestion")
+    expect bos.is_visible("Waiting for a reply")
+
+    anns = class.open_meeting(ann)
+    expect anns.is_visible("The cafe")
+    anns.click("Accept")
+    anns.click("Call off")
+    anns.click("Call it off")
+    expect becomes_true(15s, () => bos.is_visible("This meeting was canceled."))
+    expect not bos.is_visible("Suggest a change")
+  })
+}
+
+test "someone who accepts just as the invitation is taken back is told so" with test_tabs {
+  play(() => {
+    (class, ann, bo) = new_pair()
+    class.invite(ann, bo)
+    tab = class.open_meeting(bo)
+    tab.set_network(:late_request(2s))
+    tab.click("Accept")
+    ann.client.send(Server.invitations.call_off(class.seen_by(ann)))
+    expect becomes_true(10s, () => tab.is_visible("This meeting has been canceled."))
+  })
+}
+
+test "a list starts with what needs a reply, and notices when that expires" with test_tabs {
+  play(() => {
+    (class, ann, bo) = new_pair()
+    (cy, di) = (class.student("Cy", "?..+.."), class.student("Di", "?..+.."))
+    class.invite(di, ann)
+    class.open_meeting(ann).click("Decline")
+    class.invite(ann, bo)
+    soon = meeting.Plan { starts: helpers.march(1, "09:05"), place: "Here" }
+    _ = cy.client.send(Server.invitations.invite(class.id, ann.id, soon))
+
+    tab = ann.client.open_tab("/exams/{class.id}?tab=meetings")
+    expect tab.texts(css(".meeting a")) == ["You and Cy", "You and Bo", "You and Di"]
+    expect tab.texts(css(".meeting .badge"))
+      == ["Needs your reply", "Waiting for a reply", "Declined"]
+    expect tab.texts(css(".waiting")) == ["1"]
+    wait(6m)
+    expect tab.is_visible("Expired") and tab.count(css(".waiting")) == 0
+    tab.visit("/")
+    expect tab.texts(css(".meeting a")) == ["You and Bo"]
+  })
+}
