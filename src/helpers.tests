@@ -99,3 +99,11 @@ pub fn Class.agenda_of(self, student: Student) -> Text {
 pub fn Class.open_meeting(self, student: Student) -> BrowserTab {
   student.client.open_tab("/exams/{@id}/meetings/{@meeting_of(student).terms.id}")
 }
+
+// Ann has invited Bo for 15:00 tomorrow, and he has accepted.
+pub fn agreed_pair() -> (Class, Student, Student) {
+  (class, ann, bo) = new_pair()
+  class.invite(ann, bo)
+  class.accept(bo)
+  (class, ann, bo)
+}

@@ -98,7 +98,7 @@ table why_closed(stage: Stage) -> Str {
   :canceled(_) => "This meeting has been canceled."
 }
 
-fn check_can_trade(db: State, me: Student, partner_id: Str) {
+pub fn check_can_trade(db: State, me: Student, partner_id: Str) {
   partner = me.classmate(db, partner_id)
     else fail calls.not_found("That classmate is no longer in this exam.")
   if partner.overlap.trade_count() == 0 {

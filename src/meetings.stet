@@ -38,6 +38,8 @@ pub data OwnMeeting {
   overlap: Overlap,  // What the two could trade by today's marks.
   trades: Int,
   turns: List<Turn>,  // The agenda, which is empty unless they've agreed.
+  set_aside: Int,     // How many turns have left it since it was laid out.
+  is_outdated: Bool,  // Whether it can be laid out again, and would then be different.
 }
 
 export query one(user: User, now: Now, db: State, exam_id: Text, id: Text) -> OwnMeeting {
@@ -57,6 +59,7 @@ fn describe(db: State, me: Student, id: Str, now: Moment) -> OwnMeeting {
   partner_id = saved.partner_of(me.id)
   overlap = me.classmate(db, partner_id)?.overlap else Overlap { gives: [], gets: [] }
   turns = turns_for(db, me, saved)
+  is_agreed = saved.stage is :agreed
   OwnMeeting {
     terms: Terms(me.exam_id, id, saved),
     exam: "{me.exam.details.course}: {me.exam.details.title}",
@@ -64,6 +67,11 @@ fn describe(db: State, me: Student, id: Str, now: Moment) -> OwnMeeting {
     status: status(me, saved, turns, now),
     is_open: saved.is_open(now),
     trades: overlap.trade_count(),
+    set_aside: if is_agreed { 2 * saved.trades.size - turns.size } else { 0 },
+    is_outdated: is_agreed
+      and saved.is_open(now)
+      and overlap.trade_count() > 0
+      and me.lay_out(db, saved) != saved.trades,
     overlap,
     turns,
   }

@@ -6,6 +6,13 @@
 .yours .lesson { grid-area: yours; background: var(--give-fill); color: var(--give-text) }
 .lesson strong { font-size: 1.05rem; line-height: 1.25 }
 .who { font-size: 0.8rem }
+.outcome { display: flex; gap: 0.3rem; align-items: center; margin-top: 0.2rem; font-size: 0.85rem; font-variant-numeric: tabular-nums }
+
+[aria-current] .at { border-color: var(--primary); background: var(--primary); color: var(--primary-foreground) }
+[aria-current] .lesson { box-shadow: 0 0 0 2px var(--card), 0 0 0 4px var(--primary) }
+[aria-current] .outcome { font-size: 1.25rem; font-weight: 600 }
+
+.notice { padding: 0.6rem 0.9rem; border: 1px dashed var(--muted-foreground); border-radius: var(--radius) }
 
 @media (max-width: 40rem) {
   .turns { background-position: 2.25rem }

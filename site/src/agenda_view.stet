@@ -1,31 +1,98 @@
 // An agreed meeting's turns, which step from one side of a timeline to the other.
+import calls
+import icons { Icon }
 import locale
+import widgets/dialog
 import ../../src/meetings { OwnMeeting, Turn }
+import ../../src/turns
+import ./clock
 
 pub view Agenda(shown: OwnMeeting) {
   <div class="card stack">
-    <hgroup>
-      <h2>"Your agenda"</h2>
-      if shown.turns.last() is some(last) {
-        <p class="length">
-          "{shown.turns.size.with_noun("turn", "turns")}, ending at {locale.moment_time(last.ends)}"
-        </p>
-      }
-    </hgroup>
+    <div class="row">
+      <hgroup>
+        <h2>"Your agenda"</h2>
+        if shown.turns.last() is some(last) {
+          <p>
+            "{shown.turns.size.with_noun("turn", "turns")}, ending at {locale.moment_time(last.ends)}"
+          </p>
+        }
+      </hgroup>
+      if shown.is_open and not shown.turns.is_empty() { <StartButton shown={shown}/> }
+    </div>
+    if shown.set_aside > 0 or shown.is_outdated { <ChangeNotice shown={shown}/> }
     <ol class="turns">
       for turn in shown.turns { <TurnRow turn={turn} partner={shown.partner}/> }
     </ol>
   </div>
 }
 
+view StartButton(shown: OwnMeeting) {
+  live decision = calls.deciding_on(shown.terms)
+
+  fn start() {
+    is_sure = await dialog.confirm(
+      "Are you and {shown.partner} ready?",
+      detail: "This moves the first turn to now, for both of you.",
+      accept: "Start the clock",
+    )
+    if is_sure { await Server.turns.start_now(@decision.seen) }
+  }
+
+  <button class="end" class.primary={shown.status is :upcoming} on.click={await start()}>
+    <Icon name={icons.play}/>
+    if shown.status is :upcoming { "Start now" } else { "Start over" }
+  </button>
+}
+
+view ChangeNotice(shown: OwnMeeting) {
+  live decision = calls.deciding_on(shown.terms)
+
+  <div class="row notice" role="status">
+    <p>
+      if shown.set_aside > 0 {
+        "{shown.set_aside.with_noun("turn is", "turns are")} set aside, since a topic is no longer offered."
+      } else {
+        "Marks or topics have changed since this agenda was laid out."
+      }
+    </p>
+    if shown.is_outdated {
+      <button class="small end" on.click={await Server.turns.lay_out_again(@decision.seen)}>
+        "Update agenda"
+      </button>
+    }
+  </div>
+}
+
 view TurnRow(turn: Turn, partner: Str) {
-  <li class="turn" class.yours={turn.is_yours}>
+  live is_now = turn.answer is none and turn.starts <= clock.now < turn.ends
+
+  <li class="turn" class.yours={turn.is_yours} aria-current={if @is_now { "step" }}>
     <span class="at">{locale.moment_time(turn.starts)}</span>
     <div class="lesson">
       <span class="who">
-        if turn.is_yours { "You explain" } else { "{partner} explains" }
+        match (turn.is_yours, turn.answer) {
+          (true, none) => "You explain"
+          (true, some(_)) => "You explained"
+          (false, none) => "{partner} explains"
+          (false, some(_)) => "{partner} explained"
+        }
       </span>
       <strong>{turn.title}</strong>
+      match turn.answer {
+        some(:needed) => <span class="outcome"><Icon name={icons.hand}/>"Still needed"</span>
+        some(_) => <span class="outcome"><Icon name={icons.circle_check}/>"Clear now"</span>
+        none => if @is_now {
+          <span class="outcome"><Icon name={icons.timer}/>{time_left(turn.ends - clock.now)}</span>
+        }
+      }
     </div>
   </li>
 }
+
+fn time_left(left: Duration) -> Text {
+  seconds = left.ms() / 1000
+  "{seconds / 60}:{(seconds % 60).zero_pad(2)} left"
+}
+
+expect time_left(545s) == "9:05 left"

@@ -5,7 +5,7 @@ pub var now = Clock.now()
 
 task tick {
   loop {
-    await sleep(10s)
+    await sleep(1s)
     @now = Clock.now()
   }
 }

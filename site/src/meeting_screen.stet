@@ -10,6 +10,7 @@ import ./jigsaw { Jigsaw }
 import ./layout { Shell }
 import ./meeting_list { StatusBadge }
 import ./plan_forms { SuggestDialog }
+import ./review { Review }
 
 view MeetingScreen(exam_id: Text, id: Text) at "/exams/{exam_id}/meetings/{id}" in Shell {
   live shown = await Server.meetings.one(exam_id, id)
@@ -26,7 +27,14 @@ view MeetingScreen(exam_id: Text, id: Text) at "/exams/{exam_id}/meetings/{id}" 
         :expired => <Closed exam_id={exam_id}>"This invitation wasn't accepted in time."</Closed>
         :declined => <Closed exam_id={exam_id}>"This invitation was declined."</Closed>
         :canceled => <Closed exam_id={exam_id}>"This meeting was canceled."</Closed>
-        :upcoming | :under_way | :to_review | :done => <Agenda shown={@shown}/>
+        :upcoming => {
+          <Agenda shown={@shown}/>
+          <p class="muted">"Once you've started, you'll each mark here what has become clear."</p>
+        }
+        :under_way | :to_review | :done => {
+          <Agenda shown={@shown}/>
+          <Review shown={@shown}/>
+        }
       }
     </div>
     <PlanCard shown={@shown}/>

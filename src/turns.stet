@@ -1,0 +1,59 @@
+// What two students do with their agenda once they've agreed to meet.
+import calls { Seen }
+import server/backend { Tx, User }
+import ./access { Student }
+import ./invitations { Terms }
+import ./mark { Mark }
+import ./marks
+import ./meeting { Meeting }
+import ./meetings
+import ./state { State }
+
+// Brings the agenda up to date with the pair's marks.
+export mutation lay_out_again(user: User, edit db: State, edit tx: Tx, seen: Seen<Terms>) {
+  me = access.student(db, user, seen.value.exam_id)
+  var saved = agreed_as_seen(db, me, seen, tx.now)
+  invitations.check_can_trade(db, me, saved.partner_of(me.id))
+  saved.trades = me.lay_out(db, saved)
+  db.put_meeting(me.exam_id, seen.value.id, saved)
+}
+
+// For a pair who sit down earlier or later than they planned.
+export mutation start_now(user: User, edit db: State, edit tx: Tx, seen: Seen<Terms>) {
+  me = access.student(db, user, seen.value.exam_id)
+  var saved = agreed_as_seen(db, me, seen, tx.now)
+  saved.plan.starts = tx.now
+  db.put_meeting(me.exam_id, seen.value.id, saved)
+}
+
+// Records how a turn went for its learner, and makes that their mark for the topic.
+export mutation answer(
+  user: User,
+  edit db: State,
+  edit tx: Tx,
+  topic_id: Text,
+  exam_id: Text,
+  id: Text,
+  chosen: Mark,
+) {
+  me = access.student(db, user, exam_id)
+  var saved = me.meeting(db, id)
+  turn = meetings.turns_for(db, me, saved).first_where(it => it.topic_id == topic_id)
+    else fail calls.invalid("That topic isn't on this agenda. You can mark it under My topics.")
+  if turn.is_yours {
+    fail calls.forbidden("Only the learner can say whether a topic is clear.")
+  }
+
+  if tx.now < saved.plan.starts { fail calls.invalid("This meeting hasn't started yet.") }
+
+  edit seat = if saved.host.student_id == me.id { saved.host } else { saved.guest }
+  seat.answers[topic_id] = chosen
+  db.put_meeting(exam_id, id, saved)
+  marks.save(edit db, me, topic_id, chosen)
+}
+
+fn agreed_as_seen(db: State, me: Student, seen: Seen<Terms>, now: Moment) -> Meeting {
+  saved = invitations.as_seen(db, me, seen, now)
+  if saved.stage is not :agreed { fail calls.invalid("You haven't both agreed to meet yet.") }
+  saved
+}

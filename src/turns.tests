@@ -1,0 +1,168 @@
+import tasks
+import test_tabs { css }
+import server/scenarios { becomes_true, kill, start, wait }
+import ./helpers { agreed_pair, Class, new_pair }
+import ./main { play }
+import ./partners
+
+with scenarios
+
+fn answer_as(class: Class, student: helpers.Student, title: Str, chosen: Mark) {
+  id = class.meeting_of(student).terms.id
+  student.client.send(Server.turns.answer(class.topic(title).id, class.id, id, chosen))
+}
+
+test "each learner marks what's clear afterward, which changes the suggestions" with test_tabs {
+  play(() => {
+    (class, ann, bo) = agreed_pair()
+    _ = class.student("Cy", "...?+.")  // Ann has nothing for Cy until she can explain Sampling.
+    wait(32h)
+    tab = ann.client.open_tab("/")
+    expect tab.is_visible("Mark what's clear")
+    tab.click("You and Bo")
+    expect tab.texts(css(".review strong")) == ["Sampling", "Regression"]
+    tab.click("Can explain: Sampling")
+    expect not tab.is_visible("See your next partners")
+    tab.click("Still need it: Regression")
+    expect tab.is_visible("Done")
+    tab.click("See your next partners")
+    expect tab.texts(css(".partner h2")) == ["Bo", "Cy"]
+    expect tab.texts(css(".give")) == ["Means", "Sampling"]
+    expect tab.texts(css(".get")) == ["Regression", "Tests"]
+    expect tab.is_visible("Invite Bo")
+
+    bos = class.open_meeting(bo)
+    expect bos.is_visible("Mark what's clear")
+    expect bos.texts(css(".who"))
+      == ["Ann explains", "You explained", "Ann explains", "You explained"]
+    expect bos.texts(css(".outcome")) == ["Clear now", "Still needed"]
+  })
+}
+
+test "starting early moves the turns for both, and the clock walks through them" with test_tabs {
+  play(() => {
+    (class, ann, bo) = agreed_pair()
+    (anns, bos) = (class.open_meeting(ann), class.open_meeting(bo))
+    expect not anns.is_visible("What's clear now?") and anns.count(css(".turn[aria-current]")) == 0
+    anns.click("Start now")
+    anns.click("Start the clock")
+    expect becomes_true(15s, () => bos.texts(css(".turn[aria-current] strong")) == ["Means"])
+    expect bos.texts(css(".turn .at")) == ["9:00 AM", "9:15 AM", "9:30 AM", "9:45 AM"]
+
+    anns.close()
+    wait(16m + 30s)
+    expect bos.is_visible("Under way")
+      and bos.texts(css(".turn[aria-current] strong")) == ["Sampling"]
+    expect bos.texts(css(".outcome"))[0].starts_with("13:")
+  })
+}
+
+test "a topic that its teacher comes to need leaves the agenda, and a spare can replace it"
+    with test_tabs {
+  play(() => {
+    (class, ann, bo) = agreed_pair()
+    tab = class.open_meeting(bo)
+    expect not tab.is_visible("Update agenda")
+    class.mark(ann, "Means", :needed)
+    expect becomes_true(15s, () => tab.texts(css(".turn strong")) == ["Variance", "Regression"])
+    expect tab.is_visible("2 turns are set aside, since a topic is no longer offered.")
+    expect tab.is_visible("2 turns, ending at 3:30 PM")
+
+    tab.click("Update agenda")
+    expect tab.texts(css(".turn strong")) == ["Variance", "Sampling", "Bayes", "Regression"]
+    expect tab.count(css(".notice")) == 0
+  })
+}
+
+test "a slip of the finger doesn't cost a trade" {
+  play(() => {
+    (class, ann, bo) = agreed_pair()
+    class.mark(bo, "Regression", :needed)
+    expect class.agenda_of(ann) == "give Means, get Sampling"
+    class.mark(bo, "Regression", :can_explain)
+    expect class.agenda_of(ann) == "give Means, get Sampling, give Variance, get Regression"
+  })
+}
+
+test "only a turn's learner can mark it, and only once the meeting has started" {
+  play(() => {
+    (class, ann, bo) = agreed_pair()
+    expect answer_as(class, bo, "Means", :understood) fails e
+      and e.message == "This meeting hasn't started yet."
+    bo.client.send(Server.turns.start_now(class.seen_by(bo)))
+    for (teacher, title) in [(copy ann, "Means"), (copy bo, "Sampling")] {
+      expect answer_as(class, teacher, title, :understood) fails e
+        and e.message == "Only the learner can say whether a topic is clear."
+    }
+
+    expect answer_as(class, bo, "Bayes", :understood) fails e
+      and e.message.contains("isn't on this agenda")
+    answering = Server.turns.answer(
+      class.topic("Means").id,
+      class.id,
+      class.meeting_of(bo).terms.id,
+      :understood,
+    )
+    for other in [class.student("Cy", "???+++").client, copy class.ida] {
+      expect other.send(answering) fails e and e.kind is :not_found
+      expect other.send(Server.turns.start_now(class.seen_by(bo))) fails e and e.kind is :not_found
+      expect other.send(Server.turns.lay_out_again(class.seen_by(bo))) fails e
+        and e.kind is :not_found
+    }
+
+    expect bo.client.send(Server.marks.sheet(class.id)).topics[0].mark == :needed
+  })
+}
+
+test "an invitation has no agenda to start, update or mark" {
+  play(() => {
+    (class, ann, bo) = new_pair()
+    class.invite(ann, bo)
+    for call in [
+      Server.turns.start_now(class.seen_by(ann)),
+      Server.turns.lay_out_again(class.seen_by(ann)),
+    ] {
+      expect ann.client.send(call) fails e and e.message == "You haven't both agreed to meet yet."
+    }
+
+    wait(32h)
+    expect answer_as(class, ann, "Sampling", :understood) fails e and e.kind is :invalid
+  })
+}
+
+test "once a turn is marked, its teacher can't undo that by changing the meeting" {
+  play(() => {
+    (class, ann, bo) = agreed_pair()
+    bo.client.send(Server.turns.start_now(class.seen_by(bo)))
+    answer_as(class, bo, "Means", :needed)
+    seen = class.seen_by(ann)
+    for call in [
+      Server.turns.start_now(seen),
+      Server.turns.lay_out_again(seen),
+      Server.invitations.call_off(seen),
+    ] {
+      expect ann.client.send(call) fails e and e.message == "This meeting has already taken place."
+    }
+  })
+}
+
+test "answers that are given at the same time are all kept, through a restart too" {
+  play(() => {
+    (class, ann, bo) = agreed_pair()
+    wait(32h)
+    lessons = [
+      (copy bo, "Means"),
+      (copy ann, "Sampling"),
+      (copy bo, "Variance"),
+      (copy ann, "Regression"),
+    ]
+    simulate(only: [], () => {
+      _ = tasks.map_index(4, i => answer_as(class, lessons[i].0, lessons[i].1, :understood))
+    })
+
+    kill()
+    start([])
+    expect class.meeting_of(ann).turns.count(turn => turn.answer == :understood) == 4
+    expect bo.client.send(Server.partners.ranking(class.id, 10)).total == 0
+  })
+}
