@@ -31,6 +31,32 @@ pub fn taught_exams(db: State, user: User) -> List<(Text, Exam)> {
   db.exams.all_with_key(it => it.instructor, user.id).to_list()
 }
 
+// An instructor who is looking at their own class, of which they get only totals.
+pub check Instructor { pub readonly exam: Exam, reader: Reader }
+
+pub fn instructor(db: State, user: User, exam_id: Str) -> Instructor {
+  claim if succeeds { db.exams.row(result.reader.owner)?.instructor_id == user.id }
+
+  Instructor { exam: own_exam(db, user, exam_id), reader: private_rows.read_as(exam_id) }
+}
+
+pub fn Instructor.tallies(self, db: State) -> List<Tally> { tally_class(db, @exam, @reader) }
+
+// Each student's id, and how many of the topics they've marked.
+pub fn Instructor.roster(self, db: State) -> List<(Text, Int)> {
+  db.marks.all().under(@reader.owner).map(row => {
+    theirs = open(row.value(), @reader)
+    (row.key().1, Int(@exam.topics.count(topic => theirs.has(topic.id))))
+  })
+}
+
+// How many meetings have been agreed, and how many of their turns made a topic clear.
+pub fn Instructor.meeting_totals(self, db: State) -> (Int, Int) {
+  all = db.meetings.all().under(@reader.owner).values().map(row => open(row, @reader))
+  answers = all.flat_map(saved => saved.host.answers.values() + saved.guest.answers.values())
+  (all.count(saved => saved.stage is :agreed), answers.count(answer => answer != :needed))
+}
+
 // ## Students
 
 // A user who has joined an exam. Only `student` makes one, so a query can't skip that check, or ask

@@ -14,6 +14,7 @@ import ./meeting { Plan }
 import ./meetings { OwnMeeting }
 import ./people { id_of, invited }
 import ./topics
+import ./turns
 
 pub fn march(day: Int, clock: Str) -> Moment {
   time.parse("2027-03-{day.zero_pad(2)}T{clock}:00Z") else panic("that isn't a time")
@@ -106,4 +107,9 @@ pub fn agreed_pair() -> (Class, Student, Student) {
   class.invite(ann, bo)
   class.accept(bo)
   (class, ann, bo)
+}
+
+pub fn Class.answer(self, student: Student, title: Str, chosen: Mark) {
+  meeting_id = @meeting_of(student).terms.id
+  student.client.send(Server.turns.answer(@topic(title).id, @id, meeting_id, chosen))
 }

@@ -9,6 +9,7 @@ import ./home
 import ./invitations
 import ./marks
 import ./meetings
+import ./overview
 import ./partners
 import ./people
 import ./reset
@@ -32,6 +33,7 @@ pub fn add(edit router: backend.Router) {
   invitations.add_routes(edit router)
   marks.add_routes(edit router)
   meetings.add_routes(edit router)
+  overview.add_routes(edit router)
   partners.add_routes(edit router)
   people.add_routes(edit router)
   reset.add_routes(edit router)

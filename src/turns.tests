@@ -7,11 +7,6 @@ import ./partners
 
 with scenarios
 
-fn answer_as(class: Class, student: helpers.Student, title: Str, chosen: Mark) {
-  id = class.meeting_of(student).terms.id
-  student.client.send(Server.turns.answer(class.topic(title).id, class.id, id, chosen))
-}
-
 test "each learner marks what's clear afterward, which changes the suggestions" with test_tabs {
   play(() => {
     (class, ann, bo) = agreed_pair()
@@ -87,15 +82,15 @@ test "a slip of the finger doesn't cost a trade" {
 test "only a turn's learner can mark it, and only once the meeting has started" {
   play(() => {
     (class, ann, bo) = agreed_pair()
-    expect answer_as(class, bo, "Means", :understood) fails e
+    expect class.answer(bo, "Means", :understood) fails e
       and e.message == "This meeting hasn't started yet."
     bo.client.send(Server.turns.start_now(class.seen_by(bo)))
     for (teacher, title) in [(copy ann, "Means"), (copy bo, "Sampling")] {
-      expect answer_as(class, teacher, title, :understood) fails e
+      expect class.answer(teacher, title, :understood) fails e
         and e.message == "Only the learner can say whether a topic is clear."
     }
 
-    expect answer_as(class, bo, "Bayes", :understood) fails e
+    expect class.answer(bo, "Bayes", :understood) fails e
       and e.message.contains("isn't on this agenda")
     answering = Server.turns.answer(
       class.topic("Means").id,
@@ -126,7 +121,7 @@ test "an invitation has no agenda to start, update or mark" {
     }
 
     wait(32h)
-    expect answer_as(class, ann, "Sampling", :understood) fails e and e.kind is :invalid
+    expect class.answer(ann, "Sampling", :understood) fails e and e.kind is :invalid
   })
 }
 
@@ -134,7 +129,7 @@ test "once a turn is marked, its teacher can't undo that by changing the meeting
   play(() => {
     (class, ann, bo) = agreed_pair()
     bo.client.send(Server.turns.start_now(class.seen_by(bo)))
-    answer_as(class, bo, "Means", :needed)
+    class.answer(bo, "Means", :needed)
     seen = class.seen_by(ann)
     for call in [
       Server.turns.start_now(seen),
@@ -157,7 +152,7 @@ test "answers that are given at the same time are all kept, through a restart to
       (copy ann, "Regression"),
     ]
     simulate(only: [], () => {
-      _ = tasks.map_index(4, i => answer_as(class, lessons[i].0, lessons[i].1, :understood))
+      _ = tasks.map_index(4, i => class.answer(lessons[i].0, lessons[i].1, :understood))
     })
 
     kill()

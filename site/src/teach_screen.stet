@@ -3,19 +3,45 @@ import calls
 import icons { Icon }
 import router
 import widgets/dialog
+import widgets/tabs
 import ../../src/exams { OwnExam }
+import ../../src/overview
+import ./class_overview { ClassOverview }
 import ./code_bar { CodeBar }
 import ./exam_forms { EditExamDialog }
 import ./exam_heading { ExamHeading }
 import ./layout { Shell }
+import ./roster { Roster }
 import ./topic_editor { TopicEditor }
 
-view TeachScreen(id: Text) at "/teach/{id}" in Shell {
+table Tab  | title: Str {
+  topics   | "Topics"
+  class    | "Class totals"
+  students | "Students"
+}
+
+view TeachScreen(id: Text, edit tab: Tab = :topics) at "/teach/{id}" in Shell {
   live own = await Server.exams.one(id)
+  live class = await Server.overview.of_class(id)
 
   <TeachHeader own={@own}/>
   <CodeBar exam_id={id} code={@own.code}/>
-  <TopicEditor exam_id={id} listed={@own.topics}/>
+  <tabs.Tabs
+    id="exam"
+    aria-label="This exam"
+    items={Tab.all}
+    selected={@tab}
+    on.select={@tab = value}
+  >
+    view label(shown) { {shown.title} }
+  </tabs.Tabs>
+  <tabs.Panel id="exam" class="stack">
+    match @tab {
+      :topics => <TopicEditor exam_id={id} listed={@own.topics}/>
+      :class => <ClassOverview summary={@class}/>
+      :students => <Roster exam_id={id} students={@class.students} topics={@class.topics.size}/>
+    }
+  </tabs.Panel>
 }
 
 view TeachHeader(own: OwnExam) {

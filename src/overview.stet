@@ -1,0 +1,50 @@
+// What an instructor sees of their class.
+import fields
+import server/backend { User }
+import ./access
+import ./account
+import ./state { State }
+
+pub data TopicRow { id: Text, title: Text, needed: Int, understood: Int, can_explain: Int }
+pub data StudentRow { id: Text, name: Text, marked: Int }
+
+pub TopicRow is fields.Fields
+pub StudentRow is fields.Fields
+
+pub data Overview {
+  topics: List<TopicRow>,
+  students: List<StudentRow>,
+  meetings: Int,
+  cleared: Int,
+}
+
+export query of_class(user: User, db: State, exam_id: Text) -> Overview {
+  me = access.instructor(db, user, exam_id)
+  (meetings, cleared) = me.meeting_totals(db)
+  Overview { topics: topic_rows(db, me), students: student_rows(db, me), meetings, cleared }
+}
+
+fn topic_rows(db: State, me: access.Instructor) -> List<TopicRow> {
+  var rows = List<TopicRow>()
+  for i, tally in me.tallies(db) {
+    topic = me.exam.topics[i]
+    rows.push(TopicRow {
+      id: topic.id,
+      title: topic.title,
+      needed: tally.needed,
+      understood: tally.understood,
+      can_explain: tally.can_explain,
+    })
+  }
+
+  rows
+}
+
+fn student_rows(db: State, me: access.Instructor) -> List<StudentRow> {
+  me.roster(db).map(((id, marked)) => StudentRow { id, name: account.name_of(db, id), marked })
+}
+
+export mutation remove_student(user: User, edit db: State, exam_id: Text, student_id: Text) {
+  _ = access.own_exam(db, user, exam_id)
+  db.remove_student(exam_id, student_id)
+}

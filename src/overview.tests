@@ -1,0 +1,63 @@
+import calls
+import test_tabs { css }
+import server/scenarios
+import ./helpers { agreed_pair }
+import ./main { play }
+import ./people { invited }
+import ./topics
+import ./marks
+import ./meetings
+import ./home
+import ./turns
+
+with scenarios
+
+test "an instructor sees the class's totals, with the most needed topic first" with test_tabs {
+  play(() => {
+    (class, ann, bo) = agreed_pair()
+    ann.client.send(Server.turns.start_now(class.seen_by(ann)))
+    class.answer(bo, "Means", :can_explain)
+    class.answer(bo, "Variance", :understood)
+    class.answer(ann, "Sampling", :needed)
+    class.invite(class.student("Cy", ".??+?."), ann)  // This isn't agreed, so it isn't counted.
+
+    tab = class.ida.open_tab("/teach/{class.id}?tab=class")
+    expect tab.texts(css(".stats dd")) == ["3", "1", "2", "7"]
+    columns = [1, 2, 3, 4].map(n => tab.texts(css("tbody tr > :nth-child({n})")).join(" "))
+    expect columns[0] == "Bayes Tests Variance Sampling Regression Means"
+    expect columns[1..] == ["2 2 1 1 1 0", "0 1 1 0 0 0", "1 0 1 2 1 2"]
+    expect tab.is_visible("Students need Tests, which no classmate has offered to explain.")
+  })
+}
+
+test "an instructor sees who has joined, and removes someone" with test_tabs {
+  play(() => {
+    (class, ann, bo) = agreed_pair()
+    _ = class.student("Al", "?+....")
+    class.ida.send(Server.topics.remove(class.id, calls.Seen.of(class.topic("Means"))))
+    tab = class.ida.open_tab("/teach/{class.id}?tab=students")
+    expect tab.texts(css("tbody tr > :nth-child(1)")) == ["Al", "Ann", "Bo"]
+    expect tab.texts(css("tbody tr > :nth-child(2)")) == ["1 of 5", "5 of 5", "5 of 5"]
+
+    tab.click("Remove Bo")
+    tab.click("Remove student")
+    expect tab.texts(css("tbody tr > :nth-child(1)")) == ["Al", "Ann"]
+    expect bo.client.send(Server.marks.sheet(class.id)) fails e and e.kind is :not_found
+    expect ann.client.send(Server.meetings.list(class.id)).is_empty()
+  })
+}
+
+test "only the exam's instructor sees its totals or removes a student, while they have the role" {
+  play(() => {
+    (class, ann, bo) = agreed_pair()
+    (other_admin, _) = invited("Ivo", :admin)
+    other_admin.send(Server.people.set_role(people.id_of(other_admin, "Ida"), :student))
+    for other in [copy ann.client, other_admin, copy class.ida] {
+      expect other.send(Server.overview.of_class(class.id)) fails e
+        and e.kind is :forbidden | :not_found
+      expect other.send(Server.overview.remove_student(class.id, bo.id)) fails e
+        and e.kind is :forbidden | :not_found
+      expect other.send(Server.home.taught()).is_empty()
+    }
+  })
+}
