@@ -4,6 +4,7 @@
 
 /* Everywhere in the app, green is what you give and amber is what you get. */
 :root {
+  --font-size: 0.9375rem;
   --radius: 0.75rem;
   --font-heading: "Iowan Old Style", Charter, Georgia, serif;
   --give: light-dark(#1f9573, #3dbb96);
@@ -15,6 +16,7 @@
 }
 
 main { overflow-wrap: anywhere }
+.list > li { align-items: center }
 .narrow-screen { width: 100%; max-width: 30rem; margin-inline: auto }
 .eyebrow { color: var(--primary-text); font-size: 0.8rem; font-weight: 600; letter-spacing: 0.04em }
 
@@ -25,6 +27,9 @@ main { overflow-wrap: anywhere }
 .sign-in-again > .row { order: -1 }
 .sign-in-again::backdrop { background: var(--background) }
 fieldset[name=code] { display: contents }
+
+/* A heading keeps its menu beside it, even on a phone. */
+.with-menu { display: grid; grid-template-columns: minmax(0, 1fr) auto; align-items: center }
 
 .with-aside { display: grid; grid-template-columns: minmax(0, 1fr); gap: 1.5rem 2rem; align-items: start }
 @media (min-width: 60rem) {

@@ -63,6 +63,7 @@ test "an instructor moves an exam, and then deletes it" with test_tabs {
   play(() => {
     class = new_class()
     tab = class.ida.open_tab("/teach/{class.id}")
+    tab.click("Exam options")
     tab.click("Edit")
     tab.type("Date and time", "2027-02-02T14:00")
     tab.click("Save")
@@ -71,6 +72,7 @@ test "an instructor moves an exam, and then deletes it" with test_tabs {
     tab.click("Save")
     expect tab.texts(css(".exam-date span")) == ["Tue, Mar 2, 2:00 PM", "tomorrow"]
 
+    tab.click("Exam options")
     tab.click("Delete")
     tab.click("Delete exam")
     expect tab.address() == "/" and tab.count(css(".exam")) == 0

@@ -57,6 +57,7 @@ test "marks last through a restart and a second join, but not through leaving" w
     tab = ann.open_tab("/exams/{class.id}")
     expect tab.texts(css("[aria-pressed=true]")) == ["Need it", "Can explain"]
 
+    tab.click("Exam options")
     tab.click("Leave")
     tab.click("Leave exam")
     tab.type("Exam code", class.code)

@@ -26,7 +26,7 @@ test "an instructor sees the class's totals, with the most needed topic first" w
     columns = [1, 2, 3, 4].map(n => tab.texts(css("tbody tr > :nth-child({n})")).join(" "))
     expect columns[0] == "Bayes Tests Variance Sampling Regression Means"
     expect columns[1..] == ["2 2 1 1 1 0", "0 1 1 0 0 0", "1 0 1 2 1 2"]
-    expect tab.is_visible("Students need Tests, which no classmate has offered to explain.")
+    expect tab.is_visible("Students need “Tests”, which no classmate has offered to explain.")
   })
 }
 

@@ -1,6 +1,6 @@
 import calls { Seen }
 import test_tabs { css }
-import server/scenarios { becomes_true }
+import server/scenarios { becomes_true, wait }
 import ./account { joined }
 import ./helpers { new_class }
 import ./main { play }
@@ -31,7 +31,7 @@ test "classmates are ranked by even trades, and not by how much they know" with 
     expect tab.texts(css(".give")) == ["Means", "Variance", "Variance", "Bayes", "Means"]
     expect tab.texts(css(".get")) == ["Tests", "Regression", "Sampling", "Regression", "Sampling"]
     expect tab.texts(css(".spare"))
-      == ["You could also explain Bayes.", "Cy could also explain Tests and Regression."]
+      == ["You could also explain “Bayes”.", "Cy could also explain “Tests” and “Regression”."]
 
     tab.visit("/exams/{class.id}?tab=partners&limit=3")
     expect tab.count(css(".partner")) == 3
@@ -69,5 +69,14 @@ test "nobody is suggested from another exam, or while their account is disabled"
     expect ann.client.send(asking).total == 0
     class.ida.send(Server.people.set_disabled(bo.id, false))
     expect ann.client.send(asking).total == 1
+  })
+}
+
+test "nobody is offered once the exam has been held" with test_tabs {
+  play(() => {
+    (class, ann, _) = helpers.new_pair()
+    wait(98h)
+    tab = ann.client.open_tab("/exams/{class.id}?tab=partners")
+    expect tab.is_visible("This exam has been held, so there's nothing left to trade.")
   })
 }

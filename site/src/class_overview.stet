@@ -1,9 +1,9 @@
 // How a class is doing, in totals.
-import locale
 import extra/data_table
 import ../../src/mark { Tally }
 import ../../src/overview { Overview, TopicRow }
 import ./mark_views { TallyBar }
+import ./wording { title_list }
 
 pub view ClassOverview(summary: Overview) {
   live uncovered = summary.topics.filter(is_uncovered).map(topic => topic.title)
@@ -12,11 +12,11 @@ pub view ClassOverview(summary: Overview) {
     <div><dt>"Students"</dt><dd>"{summary.students.size}"</dd></div>
     <div><dt>"Meetings agreed"</dt><dd>"{summary.meetings}"</dd></div>
     <div><dt>"Topics cleared up"</dt><dd>"{summary.cleared}"</dd></div>
-    <div><dt>"Still needed"</dt><dd>"{summary.topics.sum(topic => topic.needed)}"</dd></div>
+    <div><dt>"Explanations needed"</dt><dd>"{summary.topics.sum(topic => topic.needed)}"</dd></div>
   </dl>
   if not @uncovered.is_empty() {
     <p class="alert warning">
-      "Students need {locale.list(@uncovered)}, which no classmate has offered to explain."
+      "Students need {title_list(@uncovered)}, which no classmate has offered to explain."
     </p>
   }
   <TopicTable topics={summary.topics} students={summary.students.size}/>
@@ -27,9 +27,9 @@ fn is_uncovered(topic: TopicRow) -> Bool { topic.needed > 0 and topic.can_explai
 view TopicTable(topics: List<TopicRow>, students: Int) {
   live columns = [
     data_table.column("title", "Topic"),
-    data_table.column("needed", "Need it", numeric: true),
-    data_table.column("understood", "Got it", numeric: true),
-    data_table.column("can_explain", "Can explain", numeric: true),
+    data_table.column("needed", "Need it", width: 130, numeric: true),
+    data_table.column("understood", "Got it", width: 130, numeric: true),
+    data_table.column("can_explain", "Can explain", width: 130, numeric: true),
     data_table.column("share", "Share of the class", sortable: false, width: 280, has_data: false),
   ]
   live table =

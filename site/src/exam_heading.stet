@@ -1,4 +1,6 @@
 // How an exam is named and dated on each screen.
+import icons { Icon }
+import widgets/menus { Menu }
 import ../../src/exam { Details }
 import ./clock
 
@@ -9,6 +11,13 @@ pub view ExamHeading(details: Details) {
     <h1>{details.title}</h1>
     <ExamDate starts={details.starts}/>
   </hgroup>
+}
+
+pub view ExamMenu(children: view()) {
+  <Menu aria-label="Exam options" class="ghost icon">
+    view label() { <Icon name={icons.ellipsis}/> }
+    children()
+  </Menu>
 }
 
 pub view ExamDate(starts: Moment) {

@@ -2,12 +2,14 @@
 import icons { Icon }
 import router
 import widgets/dialog
+import widgets/menus { MenuItem }
 import widgets/tabs
 import ../../src/enrollment
 import ../../src/marks
 import ../../src/meetings
 import ../../src/partners
-import ./exam_heading { ExamHeading }
+import ./clock
+import ./exam_heading { ExamHeading, ExamMenu }
 import ./layout { Shell }
 import ./mark_views { Progress }
 import ./meeting_list { MeetingList, needs_you }
@@ -32,9 +34,11 @@ view ExamScreen(
   live own_meetings = await Server.meetings.list(id)
   live waiting = @own_meetings.count(it => needs_you(it.status))
 
-  <header>
+  <header class="with-menu">
     <ExamHeading details={@sheet.details}/>
-    <button class="ghost" on.click={await leave(id)}><Icon name={icons.log_out}/>"Leave"</button>
+    <ExamMenu>
+      <MenuItem on.click={await leave(id)}><Icon name={icons.log_out}/>"Leave"</MenuItem>
+    </ExamMenu>
   </header>
   <tabs.Tabs
     id="exam"
@@ -62,6 +66,9 @@ view ExamScreen(
           <BestPartners ranking={@ranking} on.open={@tab = :partners}/>
         </aside>
       </div>
+      :partners if @sheet.details.starts <= clock.now => <p class="empty">
+        "This exam has been held, so there's nothing left to trade."
+      </p>
       :partners => <PartnerList
         exam_id={id}
         ranking={@ranking}

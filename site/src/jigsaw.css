@@ -1,10 +1,10 @@
 .jigsaw, ul { display: grid; gap: 0.35rem }
-ul { padding: 0; list-style: none }
+ul { margin: 0; padding: 0; list-style: none }
 .sides, li { display: grid; grid-template-columns: 1fr 1fr; gap: 3px; margin: 0 }
 .sides { color: var(--muted-foreground); font-size: 0.8rem; font-weight: 500 }
 .sides :first-child { padding-inline-start: 0.8rem }
 .sides :last-child { padding-inline-start: 1.5rem }
-.spare { margin-top: 0.25rem; color: var(--muted-foreground); font-size: 0.85rem }
+.spare { margin: 0.25rem 0 0; color: var(--muted-foreground); font-size: 0.85rem }
 
 .give, .get { display: flex; align-items: center; min-height: 2.5rem; padding: 0.35rem 0.8rem; font-weight: 500; line-height: 1.25 }
 .give { position: relative; border-radius: 0.6rem 3px 3px 0.6rem; background: var(--give-fill); color: var(--give-text) }

@@ -1,11 +1,20 @@
 // A pair's trades, each drawn as two pieces that fit together.
-import locale
+import ../../src/exam { Topic }
 import ../../src/matching { Overlap }
+import ./wording { title_list }
 
 pub view Jigsaw(partner: Str, overlap: Overlap, trades: Int) {
-  gives = overlap.gives.map(topic => Text(topic.title))
-  gets = overlap.gets.map(topic => Text(topic.title))
+  <Pieces
+    partner={partner}
+    gives={titles(overlap.gives)}
+    gets={titles(overlap.gets)}
+    trades={trades}
+  />
+}
 
+fn titles(topics: [Topic]) -> List<Text> { topics.map(topic => Text(topic.title)) }
+
+pub view Pieces(partner: Str, gives: List<Text>, gets: List<Text>, trades: Int) {
   <div class="jigsaw">
     <p class="sides" aria-hidden="true">
       <span>"You explain"</span><span>"{partner} explains"</span>
@@ -18,10 +27,10 @@ pub view Jigsaw(partner: Str, overlap: Overlap, trades: Int) {
       }
     </ul>
     if gives.size > trades {
-      <p class="spare">"You could also explain {locale.list(gives[trades..])}."</p>
+      <p class="spare">"You could also explain {title_list(gives[trades..])}."</p>
     }
     if gets.size > trades {
-      <p class="spare">"{partner} could also explain {locale.list(gets[trades..])}."</p>
+      <p class="spare">"{partner} could also explain {title_list(gets[trades..])}."</p>
     }
   </div>
 }

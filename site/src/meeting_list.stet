@@ -38,7 +38,7 @@ pub view MeetingList(listed: List<OwnMeeting>, names_exam: Bool = false) {
     )
   })
 
-  <ul class="list">
+  <ul class="list card">
     for shown in @in_order key shown.terms.id {
       terms = shown.terms
       <li class="meeting">

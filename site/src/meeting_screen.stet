@@ -31,9 +31,13 @@ view MeetingScreen(exam_id: Text, id: Text) at "/exams/{exam_id}/meetings/{id}" 
           <Agenda shown={@shown}/>
           <p class="muted">"Once you've started, you'll each mark here what has become clear."</p>
         }
-        :under_way | :to_review | :done => {
+        :under_way => {
           <Agenda shown={@shown}/>
           <Review shown={@shown}/>
+        }
+        :to_review | :done => {
+          <Review shown={@shown}/>
+          <Agenda shown={@shown}/>
         }
       }
     </div>

@@ -3,13 +3,14 @@ import calls
 import icons { Icon }
 import router
 import widgets/dialog
+import widgets/menus { MenuItem }
 import widgets/tabs
 import ../../src/exams { OwnExam }
 import ../../src/overview
 import ./class_overview { ClassOverview }
 import ./code_bar { CodeBar }
 import ./exam_forms { EditExamDialog }
-import ./exam_heading { ExamHeading }
+import ./exam_heading { ExamHeading, ExamMenu }
 import ./layout { Shell }
 import ./roster { Roster }
 import ./topic_editor { TopicEditor }
@@ -60,10 +61,12 @@ view TeachHeader(own: OwnExam) {
     router.replace("/")
   }
 
-  <header>
+  <header class="with-menu">
     <ExamHeading details={own.details}/>
-    <button class="ghost" on.click={@is_editing = true}><Icon name={icons.pencil}/>"Edit"</button>
-    <button class="ghost" on.click={await delete()}><Icon name={icons.trash}/>"Delete"</button>
+    <ExamMenu>
+      <MenuItem on.click={@is_editing = true}><Icon name={icons.pencil}/>"Edit"</MenuItem>
+      <MenuItem on.click={await delete()}><Icon name={icons.trash}/>"Delete"</MenuItem>
+    </ExamMenu>
   </header>
   if @is_editing {
     <EditExamDialog exam_id={own.id} details={own.details} on.close={@is_editing = false}/>

@@ -1,0 +1,5 @@
+// Phrases that several screens use.
+import locale
+
+// Each title is quoted, since it may have commas and an "and" of its own.
+pub fn title_list(titles: [Text]) -> Text { locale.list(titles.map(title => "“{title}”")) }
