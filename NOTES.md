@@ -42,3 +42,5 @@ Meetings:
 - A meeting is open until its last turn ends or either person marks a turn. After that it can't be moved, updated or called off, and the pair can arrange another.
 - A learner can mark a turn once the meeting has started, and can correct that later. Their partner sees the answer.
 - Nothing stops a student from agreeing to two meetings at the same time, or from learning one topic from two partners.
+- A student is emailed when their partner proposes, accepts or calls off a meeting, but gets at most one mail of each kind from one classmate in ten minutes.
+- Instructors and admins can see every account's email address under People, and can invite or disable students there. Classmates see only names.

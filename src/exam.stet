@@ -15,3 +15,5 @@ pub data Exam { instructor_id: Text, code: Text, details: Details, topics: List<
 pub fn Exam.topic(self, id: Str) -> Topic? { @topics.first_where(topic => topic.id == id) }
 
 pub fn Exam.has_started(self, now: Moment) -> Bool { now >= @details.starts }
+
+pub fn Exam.full_title(self) -> Text { "{@details.course}: {@details.title}" }

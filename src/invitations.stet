@@ -4,6 +4,7 @@ import server/backend { Tx, User }
 import ./access { Student }
 import ./account
 import ./meeting { Meeting, Plan, Seat, Stage }
+import ./meeting_mail { tell_partner }
 import ./state { State }
 
 // What someone had in front of them when they decided.
@@ -34,7 +35,9 @@ export mutation invite(
   check_time(me, plan, tx.now)
   id = tx.new_id()
   (host, guest) = (Seat { student_id: me.id }, Seat { student_id: partner_id })
-  db.add_meeting(exam_id, id, Meeting { host, guest, plan, stage: :proposed(me.id) })
+  proposed = Meeting { host, guest, plan, stage: :proposed(me.id) }
+  db.add_meeting(exam_id, id, proposed)
+  tell_partner(edit db, edit tx, me, id, proposed)
   id
 }
 
@@ -50,6 +53,7 @@ export mutation accept(user: User, edit db: State, edit tx: Tx, seen: Seen<Terms
   saved.stage = :agreed
   saved.trades = me.lay_out(db, saved)
   db.put_meeting(me.exam_id, seen.value.id, saved)
+  tell_partner(edit db, edit tx, me, seen.value.id, saved)
 }
 
 // Declines an invitation, takes one back, or cancels a meeting.
@@ -58,6 +62,7 @@ export mutation call_off(user: User, edit db: State, edit tx: Tx, seen: Seen<Ter
   var saved = as_seen(db, me, seen, tx.now)
   saved.stage = if me.is_asked(saved) { :declined(me.id) } else { :canceled(me.id) }
   db.put_meeting(me.exam_id, seen.value.id, saved)
+  tell_partner(edit db, edit tx, me, seen.value.id, saved)
 }
 
 // Suggests another plan, which the other person then has to accept.
@@ -75,7 +80,9 @@ export mutation suggest(
   plan = change.over(saved.plan)
   if plan == saved.plan { fail calls.invalid("That's the plan that you already have.") }
   check_time(me, plan, tx.now)
-  db.put_meeting(exam_id, id, Meeting { ..saved, plan, stage: :proposed(me.id), trades: [] })
+  proposed = Meeting { ..saved, plan, stage: :proposed(me.id), trades: [] }
+  db.put_meeting(exam_id, id, proposed)
+  tell_partner(edit db, edit tx, me, id, proposed)
   plan
 }
 

@@ -62,7 +62,7 @@ fn describe(db: State, me: Student, id: Str, now: Moment) -> OwnMeeting {
   is_agreed = saved.stage is :agreed
   OwnMeeting {
     terms: Terms(me.exam_id, id, saved),
-    exam: "{me.exam.details.course}: {me.exam.details.title}",
+    exam: me.exam.full_title(),
     partner: account.name_of(db, partner_id),
     status: status(me, saved, turns, now),
     is_open: saved.is_open(now),

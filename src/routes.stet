@@ -8,6 +8,7 @@ import ./exams
 import ./home
 import ./invitations
 import ./marks
+import ./meeting_mail
 import ./meetings
 import ./overview
 import ./partners
@@ -42,6 +43,7 @@ pub fn add(edit router: backend.Router) {
   backend.add_sign_out(edit router, database)
   router.background(() => account_mail.send_codes(database))
   router.background(() => account_mail.send_links(database))
+  router.background(() => meeting_mail.send_notices())
 }
 
 // Says who sent each request.

@@ -28,6 +28,9 @@ pub type State {
   // By exam and id. Each row's owner is its exam.
   pub meetings: store.Table<(Text, Text), Private<Meeting>, store.InMemory, MeetingIndexes> =
     store.Table(),
+
+  // By sender, recipient and kind of news.
+  pub last_mailed: store.Table<(Text, Text, Text), Moment> = store.Table(),
 }
 
 pub State is store.Tables
@@ -78,7 +81,7 @@ pub State is saved_state.Stored {
   // This runs after every change, whichever mutation, job or sign-up made it. If a rule is broken,
   // nothing is saved.
   fn rules(before: State, after: State, edit tx: saved_state.Tx) {
-    State { names, disabled_since, exams, marks, meetings } = after
+    State { names, disabled_since, exams, marks, meetings, last_mailed: _ } = after
     is_instructor = tx.role >= Role.instructor.rank()
 
     only_own_name = names.all_changes(before.names, (member_id, _, _) => member_id == tx.user_id)
