@@ -8,6 +8,7 @@ with scenarios
 
 fn fill_in_invitation(tab: BrowserTab, when: Str = "2027-03-02T15:00") {
   tab.click("Invite Bo")
+  expect tab.value("When") == "2027-03-01T11:00"
   tab.type("When", when)
   tab.type("Where", "The library")
   tab.type("Minutes for each turn", "20")
@@ -29,6 +30,7 @@ test "one student invites another, who accepts, and each sees the agenda from th
     bos.click("You and Ann")
     expect bos.texts(css(".plan li")) == ["Tue, Mar 2, 3:00 PM", "The library", "20 minutes a turn"]
     expect bos.texts(css(".give")) == ["Sampling", "Regression"]
+    expect bos.is_visible("4 turns will take 1h 20m.")
     bos.click("Accept")
 
     expect becomes_true(15s, () => anns.is_visible("4 turns, ending at 4:20 PM"))

@@ -27,3 +27,8 @@ pub fn days_away(at: Moment, from: Moment) -> Text {
 pub fn nearest_first(at: Moment, from: Moment) -> (Bool, Int) {
   (at <= from, (at - from).ms().abs())
 }
+
+// The first whole hour, in UTC, that's at least an hour away.
+pub fn coming_hour(from: Moment) -> Moment {
+  Moment.epoch() + 1h * ((from - Moment.epoch()).ms().ceil_div(1h.ms()) + 1)
+}

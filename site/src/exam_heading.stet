@@ -14,7 +14,7 @@ pub view ExamHeading(details: Details) {
 }
 
 pub view ExamMenu(children: view()) {
-  <Menu aria-label="Exam options" class="ghost icon">
+  <Menu aria-label="Exam options" class="icon" data-tip="Exam options">
     view label() { <Icon name={icons.ellipsis}/> }
     children()
   </Menu>

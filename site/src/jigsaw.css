@@ -1,7 +1,7 @@
 .jigsaw, ul { display: grid; gap: 0.35rem }
 ul { margin: 0; padding: 0; list-style: none }
 .sides, li { display: grid; grid-template-columns: 1fr 1fr; gap: 3px; margin: 0 }
-.sides { color: var(--muted-foreground); font-size: 0.8rem; font-weight: 500 }
+.sides { max-width: none; color: var(--muted-foreground); font-size: 0.8rem; font-weight: 500 }
 .sides :first-child { padding-inline-start: 0.8rem }
 .sides :last-child { padding-inline-start: 1.5rem }
 .spare { margin: 0.25rem 0 0; color: var(--muted-foreground); font-size: 0.85rem }

@@ -6,7 +6,7 @@
 .picker button[aria-pressed=true] { background: var(--tone-fill); color: var(--tone-text); box-shadow: inset 0 0 0 1px var(--tone) }
 @media (max-width: 40rem) {
   .picker { width: 100% }
-  .picker button { flex: 1; padding-inline: 0.4rem }
+  .picker button { flex: 1; min-height: 2.25rem; padding-inline: 0.25rem; font-size: 0.82rem }
 }
 
 .bar { display: flex; min-width: 6rem; height: 0.6rem; overflow: hidden; border-radius: 1rem; background: var(--border) }

@@ -11,15 +11,18 @@ import ./layout { Shell }
 import ./meeting_list { StatusBadge }
 import ./plan_forms { SuggestDialog }
 import ./review { Review }
+import ./wording
 
 view MeetingScreen(exam_id: Text, id: Text) at "/exams/{exam_id}/meetings/{id}" in Shell {
   live shown = await Server.meetings.one(exam_id, id)
 
   <title>"You and {@shown.partner}"</title>
-  <hgroup>
-    <p><a class="eyebrow" href="/exams/{exam_id}?tab=meetings">{@shown.exam}</a></p>
-    <h1>"You and {@shown.partner}"</h1>
-  </hgroup>
+  <header>
+    <hgroup>
+      <p><a class="eyebrow" href="/exams/{exam_id}?tab=meetings">{@shown.exam}</a></p>
+      <h1>"You and {@shown.partner}"</h1>
+    </hgroup>
+  </header>
   <div class="with-aside">
     <div class="stack">
       match @shown.status {
@@ -63,6 +66,7 @@ view Invitation(shown: OwnMeeting) {
       <p class="alert warning">"You two have no even trade at the moment."</p>
     } else {
       <Jigsaw partner={shown.partner} overlap={shown.overlap} trades={shown.trades}/>
+      <p>{wording.length(shown.trades, shown.terms.plan.turn_minutes)}</p>
     }
     if shown.status is :your_reply {
       <div class="row">

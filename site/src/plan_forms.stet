@@ -1,6 +1,5 @@
 // The dialogs in which a student proposes when and where to meet.
 import editing { Draft }
-import locale
 import router
 import widgets/dialog
 import ../../src/invitations { Terms }
@@ -8,9 +7,11 @@ import ../../src/meeting { Plan }
 import ../../src/partners { Partner }
 import ./clock
 import ./layout { Field }
+import ./wording
 
 pub view InviteDialog(exam_id: Text, partner: Partner, on.close) {
-  var draft = Draft<Plan>.blank()
+  var soon = clock.coming_hour(Clock.now())
+  var draft = Draft<Plan>.blank().preset((edit plan) => plan.starts.set(@soon))
 
   <dialog.Dialog aria-label="Meet {partner.name}" on.close={on.close()}>
     <form
@@ -62,7 +63,7 @@ view PlanFields(edit plan: Draft<Plan>, trades: Int) {
   <Field label="Minutes for each turn" type="number" value={edit @plan.turn_minutes} required/>
   <output class="muted">
     if @plan.turn_minutes.value() is some(minutes) and trades > 0 {
-      "{2 * trades} turns will take {locale.duration(1m * minutes * 2 * trades)}."
+      "{wording.length(trades, minutes)}"
     }
   </output>
 }
