@@ -45,12 +45,15 @@ pub data Student { client: TestClient, id: Text }
 // and . to leave it unmarked.
 pub fn Class.student(self, name: Str, signs: Str) -> Student {
   student = Student { client: joined(name), id: id_of(@ida, name) }
+  @enroll(student, signs)
+  student
+}
+
+pub fn Class.enroll(self, student: Student, signs: Str) {
   _ = student.client.send(Server.enrollment.join(@code))
   for i, topic in @topics {
     if mark_for(signs[i]) is some(chosen) { @mark(student, topic.title, chosen) }
   }
-
-  student
 }
 
 pub table mark_for(sign: u8) -> Mark? {

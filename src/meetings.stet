@@ -57,7 +57,7 @@ pub fn describe_all(db: State, me: Student, now: Moment) -> List<OwnMeeting> {
 fn describe(db: State, me: Student, id: Str, now: Moment) -> OwnMeeting {
   saved = me.meeting(db, id)
   partner_id = saved.partner_of(me.id)
-  overlap = me.classmate(db, partner_id)?.overlap else Overlap { gives: [], gets: [] }
+  overlap = tradable_overlap(db, me, partner_id)
   turns = turns_for(db, me, saved)
   is_agreed = saved.stage is :agreed
   OwnMeeting {
@@ -75,6 +75,15 @@ fn describe(db: State, me: Student, id: Str, now: Moment) -> OwnMeeting {
     overlap,
     turns,
   }
+}
+
+// An old meeting mustn't show more of a classmate's marks than the ranking does.
+fn tradable_overlap(db: State, me: Student, partner_id: Str) -> Overlap {
+  if me.classmate(db, partner_id) is some(partner) and partner.overlap.trade_count() > 0 {
+    return partner.overlap
+  }
+
+  Overlap { gives: [], gets: [] }
 }
 
 pub fn turns_for(db: State, me: Student, saved: Meeting) -> List<Turn> {
