@@ -36,7 +36,12 @@ pub fn overlap(topics: [Topic], mine: Marks, theirs: Marks) -> Overlap {
   }
 }
 
-pub fn Overlap.trade_count(self) -> Int { min(@gives.size, @gets.size) }
+pub fn Overlap.trade_count(self) -> Int {
+  // Neither is counted on for more topics than they have.
+  claim result <= @gives.size and result <= @gets.size
+
+  min(@gives.size, @gets.size)
+}
 
 pub proof fn both_count_the_same(topics: [Topic], a: Marks, b: Marks) {
   claim overlap(topics, a, b).trade_count() == overlap(topics, b, a).trade_count()

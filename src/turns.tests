@@ -161,3 +161,41 @@ test "answers that are given at the same time are all kept, through a restart to
     expect bo.client.send(Server.partners.ranking(class.id, 10)).total == 0
   })
 }
+
+// ## Generated histories
+
+type TopicNumber = Int where 0 <= it < 6
+type Deed = mark(TopicNumber, Mark) | answer(TopicNumber, Mark) | update | start
+
+data Step { is_by_ann: Bool, deed: Deed }
+
+// This covers the code around `agenda.turns`, which its proof doesn't.
+test "whatever the two do, neither is asked to explain a topic that they need" (steps: [Step; 8]) {
+  set_time_limit(5m)
+  play(() => {
+    (class, ann, bo) = agreed_pair()
+    for step in steps {
+      attempt(class, if step.is_by_ann { ann } else { bo }, step.deed) catch refusal {
+        expect refusal.kind is :invalid | :forbidden
+      }
+
+      expect not is_asked_for_a_need(class, ann) and not is_asked_for_a_need(class, bo)
+    }
+  })
+}
+
+fn attempt(class: helpers.Class, student: helpers.Student, deed: Deed) {
+  match deed {
+    :mark(at, chosen) => class.mark(student, class.topics[at].title, chosen)
+    :answer(at, chosen) => class.answer(student, class.topics[at].title, chosen)
+    :update => student.client.send(Server.turns.lay_out_again(class.seen_by(student)))
+    :start => student.client.send(Server.turns.start_now(class.seen_by(student)))
+  }
+}
+
+fn is_asked_for_a_need(class: helpers.Class, student: helpers.Student) -> Bool {
+  needs = student.client.send(Server.marks.sheet(class.id)).topics.filter(it => it.mark == :needed)
+  class.meeting_of(student).turns.any(turn => {
+    turn.is_yours and turn.answer is none and needs.any(topic => topic.id == turn.topic_id)
+  })
+}
