@@ -10,7 +10,7 @@
 Who may see and do what:
 - A **visitor** can only create an account, sign in or reset a password.
 - A **student** joins an exam with its code. They see its topics, their own marks, the class's totals, what they could trade with each classmate, and their own meetings.
-- An **instructor** creates exams. In their own exams they list the topics, see the totals and who has joined, and can remove a student. They never see one student's marks, or a meeting.
+- An **instructor** creates exams. In their own exams they list the topics, see the totals and who has joined, and can remove a student. They're never shown one student's marks, or a meeting.
 - An **admin** is an instructor who also gives out roles. That opens nobody else's exam to them.
 - Someone who isn't in an exam, and doesn't have its code, sees nothing of it.
 
@@ -20,7 +20,7 @@ Marks and trades:
 - A classmate with more trades is never ranked below one with fewer.
 
 Meetings:
-- Only the two people in a meeting can see it or change it.
+- Only the two people in a meeting can see it or change it. It's deleted if either leaves or is removed from the exam.
 - There's no agenda until both have agreed to the same time and place. Nobody can agree for the other.
 - An agenda is laid out with all of the pair's trades, in turns that alternate.
 - An agenda never asks someone to explain a topic that they marked as needed.
