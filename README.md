@@ -20,7 +20,7 @@ Proved for every mutation, taking Stet's store on trust:
 - Only a student can set their own marks, and only they can change their answers about a meeting's turns.
 - A meeting only becomes agreed when the plan is accepted as it stands, by someone other than its proposer. While it stays agreed, its plan can't change, except to start now.
 - When an agenda is laid out, it has as many trades as the smaller of what each can teach the other. In each, the teacher offers the topic and the learner needs it.
-- Only someone with an instructor's rank can create an exam, and nobody else can change it or its topics.
+- Only someone with an instructor's rank can create an exam, and only its creator can change it or its topics.
 
 Proved for the functions that work it out. That they're given the right people's marks, and that the page shows their answers, is only tested:
 - A pair's number of trades is the smaller of what each can teach the other, and is the same for both.

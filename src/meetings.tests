@@ -3,6 +3,7 @@ import test_tabs { BrowserTab, css }
 import server/scenarios { becomes_true, wait }
 import ./helpers { new_pair }
 import ./main { play }
+import ./home
 
 with scenarios
 
@@ -39,6 +40,7 @@ test "one student invites another, who accepts, and each sees the agenda from th
       expect tab.texts(css(".turn .at")) == ["3:00 PM", "3:20 PM", "3:40 PM", "4:00 PM"]
     }
 
+    expect bos.texts(css(".yours strong")) == ["Sampling", "Regression"]
     expect anns.texts(css(".who")) == ["You explain", "Bo explains", "You explain", "Bo explains"]
     expect bos.texts(css(".who")) == ["Ann explains", "You explain", "Ann explains", "You explain"]
   })
@@ -115,5 +117,15 @@ test "a list starts with what needs a reply, and notices when that expires" with
     expect tab.is_visible("Expired") and tab.count(css(".waiting")) == 0
     tab.visit("/")
     expect tab.texts(css(".meeting a")) == ["You and Bo"]
+  })
+}
+
+test "a meeting that was never marked leaves the first screen once its exam is held" {
+  play(() => {
+    (_, ann, _) = helpers.agreed_pair()
+    wait(96h)
+    expect ann.client.send(Server.home.all_meetings()).size == 1
+    wait(2h)
+    expect ann.client.send(Server.home.all_meetings()).is_empty()
   })
 }

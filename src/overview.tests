@@ -61,3 +61,19 @@ test "only the exam's instructor sees its totals or removes a student, while the
     }
   })
 }
+
+test "each topic's bar is divided as the class's marks are" with test_tabs {
+  play(() => {
+    class = helpers.new_class()
+    for (name, signs) in [("Ann", "?....."), ("Bo", "+....."), ("Cy", "+....."), ("Di", "......")] {
+      _ = class.student(name, signs)
+    }
+
+    tab = class.ida.open_tab("/teach/{class.id}?tab=class")
+    whole = tab.bounding_boxes(css(".bar"))[0].width
+    (needed, offered) =
+      (tab.bounding_boxes(css(".is-needed")), tab.bounding_boxes(css(".is-can_explain")))
+    expect (needed[0].width - whole / 4.0).abs() < 1.0
+    expect (offered[0].width - whole / 2.0).abs() < 1.0
+  })
+}

@@ -164,3 +164,10 @@ test "a pair has one open meeting at a time" {
   declined = Meeting { ..proposed(), stage: :declined("bo") }
   expect broken_rule("ann", declined, proposed(), to_id: "2") is none
 }
+
+test "an exam takes its marks and meetings with it, and no other's" {
+  var db = sample_state()
+  for exam_id in ["midterm", "midterm 2"] { db.add_meeting(exam_id, "1", agreed()) }
+  db.remove_exam("midterm")
+  expect db.marks.size() == 0 and db.meetings.size() == 1 and db.meetings.has(("midterm 2", "1"))
+}

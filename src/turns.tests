@@ -69,6 +69,19 @@ test "a topic that its teacher comes to need leaves the agenda, and a spare can 
   })
 }
 
+test "learning a topic elsewhere offers an update, unless no trade would be left" {
+  play(() => {
+    (class, ann, bo) = agreed_pair()
+    class.mark(ann, "Sampling", :understood)
+    expect class.meeting_of(bo).is_outdated and class.meeting_of(bo).turns.size == 4
+
+    class.mark(ann, "Regression", :understood)
+    expect not class.meeting_of(bo).is_outdated
+    expect bo.client.send(Server.turns.lay_out_again(class.seen_by(bo))) fails e
+      and e.message == "You and Ann have no even trade at the moment."
+  })
+}
+
 test "a slip of the finger doesn't cost a trade" {
   play(() => {
     (class, ann, bo) = agreed_pair()
