@@ -47,7 +47,9 @@ view PersonMenu(person: Person, is_admin: Bool) {
   <Menu aria-label="Change {person.email}" class="ghost icon small">
     view label() { <Icon name={icons.ellipsis}/> }
     for role in Role.all.filter(it => is_admin and it != person.role) key role {
-      <MenuItem on.click={await Server.people.set_role(person.id, role)}>"Make {role.name}"</MenuItem>
+      <MenuItem on.click={await Server.people.set_role(person.id, role)}>
+        "Make {role.name}"
+      </MenuItem>
     }
     <MenuItem on.click={await Server.people.set_disabled(person.id, not person.is_disabled)}>
       if person.is_disabled { "Enable" } else { "Disable" }
