@@ -2,7 +2,7 @@
 // out whenever they're shown, so that they never go by a mark that has since changed.
 import ./exam { Topic }
 import ./mark { Mark, Marks }
-import ./matching
+import ./matching { can_teach }
 import ./meeting { Meeting, Trade }
 
 pub fn lay_out(topics: [Topic], host: Marks, guest: Marks) -> List<Trade> {
@@ -21,10 +21,6 @@ pub fn has_every_trade(trades: [Trade], topics: [Topic], host: Marks, guest: Mar
     and trades.all(
       it => can_teach(host, guest, it.host_topic) and can_teach(guest, host, it.guest_topic)
     )
-}
-
-fn can_teach(teacher: Marks, learner: Marks, topic_id: Str) -> Bool {
-  teacher.get(topic_id) == :can_explain and learner.get(topic_id) == :needed
 }
 
 pub type Side = host | guest

@@ -14,8 +14,20 @@ pub fn trades_between(topics: [Topic], a: Marks, b: Marks) -> Int {
   )
 }
 
+// This is for claims and rules too, so `overlap` doesn't call it.
+pub fn can_teach(teacher: Marks, learner: Marks, topic_id: Str) -> Bool {
+  teacher.get(topic_id) == :can_explain and learner.get(topic_id) == :needed
+}
+
 pub fn overlap(topics: [Topic], mine: Marks, theirs: Marks) -> Overlap {
   claim result.trade_count() == trades_between(topics, mine, theirs)
+
+  // Each list has just the exam's topics that its teacher offers and its learner needs. "Got it"
+  // isn't an offer, and nor is leaving a topic unmarked.
+  claim every topic: Topic {
+    result.gives.has(topic) == (topics.has(topic) and can_teach(mine, theirs, topic.id))
+      and result.gets.has(topic) == (topics.has(topic) and can_teach(theirs, mine, topic.id))
+  }
 
   // Nobody is put forward to explain what they need, or to sit through what they don't.
   claim every topic in result.gives {
