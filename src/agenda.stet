@@ -6,7 +6,7 @@ import ./matching { can_teach }
 import ./meeting { Meeting, Trade }
 
 pub fn lay_out(topics: [Topic], host: Marks, guest: Marks) -> List<Trade> {
-  claim has_every_trade(result, topics, host, guest)
+  claim if exam.have_distinct_ids(topics) { has_every_trade(result, topics, host, guest) }
 
   shared = matching.overlap(topics, host, guest)
   List.filled_by(shared.trade_count(), i => Trade {
@@ -15,12 +15,21 @@ pub fn lay_out(topics: [Topic], host: Marks, guest: Marks) -> List<Trade> {
   })
 }
 
-// Whether these are as many trades as the pair could make, and each suits their marks.
+// Whether these are as many trades as the pair could make, each suits their marks and the exam's
+// list, and no topic comes twice.
 pub fn has_every_trade(trades: [Trade], topics: [Topic], host: Marks, guest: Marks) -> Bool {
   trades.size == matching.trades_between(topics, host, guest)
-    and trades.all(
-      it => can_teach(host, guest, it.host_topic) and can_teach(guest, host, it.guest_topic)
-    )
+    and are_lessons(trades.map(it => it.host_topic), topics, host, guest)
+    and are_lessons(trades.map(it => it.guest_topic), topics, guest, host)
+}
+
+// A removed topic's marks stay, so `can_teach` alone would let it through.
+fn are_lessons(ids: [Text], topics: [Topic], teacher: Marks, learner: Marks) -> Bool {
+  every i in 0..ids.size {
+    can_teach(teacher, learner, ids[i])
+      and topics.any(topic => topic.id == ids[i])
+      and every earlier in 0..i { ids[earlier] != ids[i] }
+  }
 }
 
 pub type Side = host | guest

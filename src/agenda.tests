@@ -61,3 +61,19 @@ test "no topic comes up twice, and a new agenda shows every trade" (pairs: List<
   ids = turns(saved, topics, host, guest).map(turn => turn.topic.id)
   expect Set.of(ids).size == 2 * saved.trades.size
 }
+
+// Each word is a trade, with the host's topic first.
+fn trades_of(words: Str) -> List<Trade> {
+  words.words().list().map(word => Trade { host_topic: word[..1], guest_topic: word[1..] })
+}
+
+test "the rule for a new agenda refuses a topic that's repeated, removed or left out" {
+  (host, guest) = (marked("+?+?+"), marked("?+?+?"))
+  expect has_every_trade(trades_of(each("ab cd", "eb ad")), letters, host, guest)
+  expect not has_every_trade(trades_of(each("ab ab", "ab ad", "ab cb", "ab")), letters, host, guest)
+
+  // Without a, the two still have two trades.
+  expect has_every_trade(trades_of("cb ed"), letters[1..], host, guest)
+  expect not has_every_trade(trades_of("ab cd"), letters[1..], host, guest)
+  expect not has_every_trade(trades_of("ba dc"), letters[1..], guest, host)
+}

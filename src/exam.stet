@@ -12,6 +12,13 @@ pub data Topic { key id: Text, title: Title }
 // Students join with `code`.
 pub data Exam { instructor_id: Text, code: Text, details: Details, topics: List<Topic> = [] }
 
+// Marks and trades name a topic by its id.
+pub fn have_distinct_ids(topics: [Topic]) -> Bool {
+  every i in 0..topics.size {
+    every earlier in 0..i { topics[earlier].id != topics[i].id }
+  }
+}
+
 pub fn Exam.topic(self, id: Str) -> Topic? { @topics.first_where(topic => topic.id == id) }
 
 pub fn Exam.has_started(self, now: Moment) -> Bool { now >= @details.starts }

@@ -135,8 +135,7 @@ pub State is saved_state.Stored {
       not meeting_rules.has_new_agenda(open(old_row), saved) or after.fits_marks(key.0, saved)
     })
 
-    kept_agendas = tx.keeps_rule("an agenda is laid out with just the pair's trades", fits_marks)
-    proved require kept_agendas
+    tx.guard_rule("an agenda is laid out with just the pair's trades", fits_marks)
 
     one_at_a_time = meetings.all_changes(before.meetings, (key, _, new_row) => {
       saved = open(new_row) else return true
@@ -144,8 +143,34 @@ pub State is saved_state.Stored {
     })
 
     tx.guard_rule("a pair has one open meeting at a time", one_at_a_time)
+
+    // These are proved too, from what `invariants` keeps true.
+    if not tx.skips_proof {
+      proved require if before.is_valid() { fits_marks }
+    }
+  }
+
+  // This runs after every change too, and on all of the rows when a new release starts.
+  fn invariants(before: State, after: State, edit checks: saved_state.Checks) {
+    distinct_topics = after.exams.all_changes(before.exams, (_, _, new_row) => {
+      saved = new_row else return true
+      exam.have_distinct_ids(saved.topics)
+    })
+
+    checks.guard_rule("no two of an exam's topics have the same id", distinct_topics)
+    proved require if before.is_valid() and checks.have_passed() { after.is_valid() }
   }
 }
+
+// ## What's true of all the rows
+
+pub spec fn State.is_valid(self) -> Bool {
+  every id: Text {
+    if @exams.row(id) is some(saved) { exam.have_distinct_ids(saved.topics) }
+  }
+}
+
+pub proof fn new_state_is_valid() { claim State {}.is_valid() }
 
 // ## What the rules look up
 
@@ -189,6 +214,10 @@ pub fn State.put_meeting(edit self, exam_id: Str, id: Str, take saved: Meeting) 
 }
 
 pub fn State.remove_student(edit self, exam_id: Str, student_id: Str) {
+  claim every key: (Text, Text) {
+    @meetings.row(key) is none or identical(@meetings.row(key), (old @meetings).row(key))
+  }
+
   for key in @meeting_keys(exam_id, student_id) { @meetings.remove(key) }
   @marks.remove((exam_id, student_id))
 }

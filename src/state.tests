@@ -158,6 +158,23 @@ test "an agenda is laid out with just the pair's trades" {
   expect broken_rule("bo", proposed(), Meeting { ..agreed(), trades: [] }) == rule
 }
 
+test "an agenda isn't laid out with a topic that has been removed" {
+  var before = sample_state()
+  before.add_meeting("midterm", "1", proposed())
+  for (student_id, chosen) in [("ann", Mark.can_explain), ("bo", Mark.needed)] {
+    var marks = open(before.marks.get(("midterm", student_id))) else panic("they've joined")
+    marks["removed"] = chosen
+    before.marks.put(("midterm", student_id), Private("midterm", marks))
+  }
+
+  var after = copy before, tx = saved_state.fake_tx("bo", Moment.epoch())
+  trades: List<Trade> = [Trade { host_topic: "removed", guest_topic: "bayes" }]
+  after.put_meeting("midterm", "1", Meeting { ..agreed(), trades })
+  saved_state.run_rules(before, after, edit tx)
+  expect tx.broken_rule is some(rule)
+    and "{rule.text()}" == "an agenda is laid out with just the pair's trades"
+}
+
 test "a pair has one open meeting at a time" {
   expect broken_rule("ann", agreed(), proposed(), to_id: "2")
     == "a pair has one open meeting at a time"
@@ -170,4 +187,12 @@ test "an exam takes its marks and meetings with it, and no other's" {
   for exam_id in ["midterm", "midterm 2"] { db.add_meeting(exam_id, "1", agreed()) }
   db.remove_exam("midterm")
   expect db.marks.size() == 0 and db.meetings.size() == 1 and db.meetings.has(("midterm 2", "1"))
+}
+
+// ## Invariants
+
+test "no two of an exam's topics have the same id" {
+  var twice = exam_by("ida")
+  twice.topics.push(Topic { id: "means", title: "More means" })
+  expect not is_allowed("ida", Role.instructor.rank(), db => db.exams.put("final", twice))
 }

@@ -16,6 +16,7 @@ export mutation add(user: User, edit db: State, edit tx: Tx, exam_id: Text, line
 
   for title in titles {
     topic = Topic { id: tx.new_id(), title }
+    if saved.topic(topic.id) is not none { panic("a new id is never one that's in use") }
     check_is_distinct(saved, topic)
     saved.topics.push(topic)
   }
