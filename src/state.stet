@@ -113,8 +113,9 @@ pub State is saved_state.Stored {
         or (new_row is none and before.is_set_by(key.0, tx.user_id))
     })
 
-    // This is only guarded, since a proof can't tell whose private rows an index finds.
-    tx.guard_rule("only the two people in a meeting can change it", only_the_pair)
+    kept_to_the_pair =
+      tx.keeps_rule("only the two people in a meeting can change it", only_the_pair)
+    proved require kept_to_the_pair
 
     both_agreed = meetings.all_changes(before.meetings, (_, old_row, new_row) => {
       meeting_rules.has_consent(open(old_row), open(new_row), tx.user_id, tx.now)
@@ -199,7 +200,17 @@ fn State.is_set_by(self, exam_id: Str, user_id: Str) -> Bool {
   @exams.get(exam_id) is some(saved) and saved.instructor_id == user_id
 }
 
+pub spec fn State.is_in_meeting(self, key: (Text, Text), student_id: Str) -> Bool {
+  open(@meetings.row(key)) is some(saved)
+    and (saved.host.student_id == student_id or saved.guest.student_id == student_id)
+}
+
 pub fn State.meeting_keys(self, exam_id: Str, student_id: Str) -> List<(Text, Text)> {
+  claim every key in result { key.0 == exam_id and @is_in_meeting(key, student_id) }
+  claim every key: (Text, Text) {
+    if key.0 == exam_id and @is_in_meeting(key, student_id) { result.has(key) }
+  }
+
   @meetings.all_with_key(it => it.exam_and_student, (exam_id, student_id)).keys()
 }
 
@@ -214,8 +225,13 @@ pub fn State.put_meeting(edit self, exam_id: Str, id: Str, take saved: Meeting) 
 }
 
 pub fn State.remove_student(edit self, exam_id: Str, student_id: Str) {
+  // Their meetings for this exam go, and no others do.
   claim every key: (Text, Text) {
-    @meetings.row(key) is none or identical(@meetings.row(key), (old @meetings).row(key))
+    if key.0 == exam_id and (old self).is_in_meeting(key, student_id) {
+      @meetings.row(key) is none
+    } else {
+      identical(@meetings.row(key), (old @meetings).row(key))
+    }
   }
 
   for key in @meeting_keys(exam_id, student_id) { @meetings.remove(key) }
