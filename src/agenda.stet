@@ -65,6 +65,7 @@ pub fn turns(saved: Meeting, topics: [Topic], host: Marks, guest: Marks) -> List
   // No turn is left out, made up, repeated or moved.
   claim result.map(turn => (turn.teacher, turn.topic.id))
     == saved.trades.flat_map(trade => turns_due(trade, saved, topics, host, guest))
+  claim every turn in result { has_turn(saved, turn.teacher, turn.topic.id) }
 
   // A turn is only over when its learner says so.
   claim every turn in result {
@@ -98,6 +99,13 @@ pub fn turns(saved: Meeting, topics: [Topic], host: Marks, guest: Marks) -> List
   }
 
   listed
+}
+
+pub spec fn has_turn(saved: Meeting, teacher: Side, topic_id: Str) -> Bool {
+  match teacher {
+    :host => saved.trades.any(trade => trade.host_topic == topic_id)
+    :guest => saved.trades.any(trade => trade.guest_topic == topic_id)
+  }
 }
 
 spec fn alternates(listed: [Turn]) -> Bool {

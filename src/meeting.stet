@@ -35,9 +35,16 @@ pub fn Meeting.has_answers(self) -> Bool { @host.answers.size > 0 or @guest.answ
 
 // Whether it's still to come or under way, and so can be moved or canceled.
 pub fn Meeting.is_open(self, now: Moment) -> Bool {
+  claim if @stage is :declined(_) | :canceled(_) { not result }
+  claim if @stage is :agreed and @host.answers.size + @guest.answers.size > 0 { not result }
+
   match @stage {
     :proposed(_) => now < @plan.starts
     :agreed => now < @plan.time_after(2 * @trades.size) and not @has_answers()
     :declined(_) | :canceled(_) => false
   }
+}
+
+pub proof fn time_never_reopens(saved: Meeting, earlier: Moment, later: Moment) {
+  claim if earlier <= later and not saved.is_open(earlier) { not saved.is_open(later) }
 }

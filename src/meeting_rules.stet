@@ -37,6 +37,33 @@ fn is_own_or_unchanged(before: Seat?, seat: Seat, user_id: Str) -> Bool {
   if before is some(was) { seat.answers == was.answers } else { seat.answers.size == 0 }
 }
 
+// A meeting that's closed is a record, in which only the learners' answers can change.
+pub fn stays_closed(before: Meeting?, after: Meeting?, now: Moment) -> Bool {
+  (some(was), some(saved)) = (before, after) else return true
+  if was.is_open(now) { return true }
+
+  not saved.is_open(now)
+    and (saved.stage == was.stage and saved.plan == was.plan and saved.trades == was.trades)
+}
+
+// An answer is only given at an agreed meeting that has started, about a turn in which its student
+// was the learner.
+pub fn has_fitting_answers(before: Meeting?, after: Meeting?, now: Moment) -> Bool {
+  saved = after else return true
+  is_held = saved.stage is :agreed and saved.plan.starts <= now
+  hosts_fit = every id, answer in saved.host.answers {
+    (before is some(was) and was.host.answers.get(id) == answer)
+      or (is_held and saved.trades.any(trade => trade.guest_topic == id))
+  }
+
+  guests_fit = every id, answer in saved.guest.answers {
+    (before is some(was) and was.guest.answers.get(id) == answer)
+      or (is_held and saved.trades.any(trade => trade.host_topic == id))
+  }
+
+  hosts_fit and guests_fit
+}
+
 pub fn has_new_agenda(before: Meeting?, saved: Meeting) -> Bool {
   if saved.stage is not :agreed { return false }
   was = before else return true

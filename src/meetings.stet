@@ -87,6 +87,12 @@ fn tradable_overlap(db: State, me: Student, partner_id: Str) -> Overlap {
 }
 
 pub fn turns_for(db: State, me: Student, saved: Meeting) -> List<Turn> {
+  claim saved.stage is :agreed or result.is_empty()
+  claim every turn in result {
+    is_hosts = turn.is_yours == (saved.host.student_id == me.id)
+    agenda.has_turn(saved, if is_hosts { :host } else { :guest }, turn.topic_id)
+  }
+
   if saved.stage is not :agreed { return [] }
   my_side: agenda.Side = if saved.host.student_id == me.id { :host } else { :guest }
   var turns = List<Turn>()

@@ -131,6 +131,21 @@ pub State is saved_state.Stored {
     kept_own_answers = tx.keeps_rule("only the learner can say how a turn went", only_own_answers)
     proved require kept_own_answers
 
+    stays_closed = meetings.all_changes(before.meetings, (_, old_row, new_row) => {
+      meeting_rules.stays_closed(open(old_row), open(new_row), tx.now)
+    })
+
+    kept_closed = tx.keeps_rule("a meeting that's closed stays as it was", stays_closed)
+    proved require kept_closed
+
+    fitting_answers = meetings.all_changes(before.meetings, (_, old_row, new_row) => {
+      meeting_rules.has_fitting_answers(open(old_row), open(new_row), tx.now)
+    })
+
+    kept_fitting =
+      tx.keeps_rule("an answer is about a turn that its student was given", fitting_answers)
+    proved require kept_fitting
+
     fits_marks = meetings.all_changes(before.meetings, (key, old_row, new_row) => {
       saved = open(new_row) else return true
       not meeting_rules.has_new_agenda(open(old_row), saved) or after.fits_marks(key.0, saved)
@@ -212,6 +227,13 @@ pub fn State.meeting_keys(self, exam_id: Str, student_id: Str) -> List<(Text, Te
   }
 
   @meetings.all_with_key(it => it.exam_and_student, (exam_id, student_id)).keys()
+}
+
+// ## What claims look up
+// These are never compiled, so no query can read a private row with them.
+
+pub spec fn State.saved_marks(self, exam_id: Str, student_id: Str) -> Marks? {
+  open(@marks.row((exam_id, student_id)))
 }
 
 // ## Changing rows

@@ -100,6 +100,20 @@ fn agreed() -> Meeting {
   }
 }
 
+fn started() -> Meeting {
+  Meeting { ..agreed(), plan: Plan { ..agreed().plan, starts: Moment.epoch() - 1m } }
+}
+
+fn marked() -> Meeting {
+  var saved = started()
+  saved.guest.answers["means"] = :understood
+  saved
+}
+
+fn long_past(saved: Meeting) -> Meeting {
+  Meeting { ..saved, plan: Plan { ..saved.plan, starts: Moment.epoch() - 24h } }
+}
+
 // Returns the rule that stops `user_id` from making this change to a meeting, if any does.
 fn broken_rule(user_id: Str, from: Meeting?, to: Meeting?, to_id: Str = "1") -> Text? {
   var before = sample_state()
@@ -142,13 +156,56 @@ test "nobody can agree to a meeting for someone else" {
 
 test "only the learner can say how a turn went" {
   rule = "only the learner can say how a turn went"
-  var by_bo = agreed(), by_ann = agreed()
+  var by_bo = started(), by_ann = started()
   by_bo.guest.answers["means"] = :understood
   by_ann.host.answers["bayes"] = :understood
-  expect broken_rule("bo", agreed(), by_bo) is none
-  expect broken_rule("ann", agreed(), by_bo) == rule
-  expect broken_rule("bo", agreed(), by_ann) == rule
-  expect broken_rule("ann", by_bo, agreed()) == rule
+  expect broken_rule("bo", started(), by_bo) is none
+  expect broken_rule("ann", started(), by_bo) == rule
+  expect broken_rule("bo", started(), by_ann) == rule
+  expect broken_rule("ann", by_bo, started()) == rule
+}
+
+test "a meeting that's declined, canceled, marked, expired or over stays closed" {
+  rule = "a meeting that's closed stays as it was"
+  declined = Meeting { ..proposed(), stage: :declined("bo") }
+  canceled = Meeting { ..agreed(), stage: :canceled("bo") }
+  revived = Meeting { ..proposed(), stage: :proposed("bo") }
+  expect broken_rule("bo", each(proposed(), agreed()), revived) is none
+  for closed in [
+    copy declined,
+    copy canceled,
+    marked(),
+    long_past(proposed()),
+    long_past(agreed()),
+  ] {
+    expect broken_rule("bo", closed, revived) == rule
+  }
+
+  // Nor can it be reopened by taking an answer back, or be rewritten while it's closed.
+  var restarted = marked()
+  restarted.plan.starts = Moment.epoch()
+  expect broken_rule("bo", marked(), started()) == rule
+  expect broken_rule("bo", marked(), restarted) == rule
+  expect broken_rule("bo", long_past(agreed()), long_past(canceled)) == rule
+  expect broken_rule("bo", canceled, Meeting { ..canceled, trades: [] }) == rule
+}
+
+test "a learner can still mark a turn of a closed meeting, or correct one" {
+  var corrected = marked()
+  corrected.guest.answers["means"] = :needed
+  expect broken_rule("bo", marked(), corrected) is none
+  expect broken_rule("bo", long_past(agreed()), long_past(marked())) is none
+}
+
+test "an answer is about a turn that its student was given" {
+  rule = "an answer is about a turn that its student was given"
+  var by_teacher = started(), by_other_teacher = started()
+  by_teacher.host.answers["means"] = :understood
+  by_other_teacher.guest.answers["bayes"] = :understood
+  expect broken_rule("ann", started(), by_teacher) == rule
+  expect broken_rule("bo", started(), by_other_teacher) == rule
+  expect broken_rule("bo", started(), Meeting { ..marked(), stage: :proposed("bo") }) == rule
+  expect broken_rule("bo", agreed(), Meeting { ..marked(), plan: agreed().plan }) == rule
 }
 
 test "an agenda is laid out with just the pair's trades" {

@@ -8,6 +8,7 @@ import ./marks
 import ./meeting { Meeting }
 import ./meetings
 import ./state { State }
+import ./meeting_rules
 
 // Brings the agenda up to date with the pair's marks.
 export mutation lay_out_again(user: User, edit db: State, edit tx: Tx, seen: Seen<Terms>) {
@@ -36,6 +37,10 @@ export mutation answer(
   id: Text,
   chosen: Mark,
 ) {
+  claim if succeeds {
+    db.saved_marks(exam_id, user.id) is some(mine) and mine.get(topic_id) == chosen
+  }
+
   me = access.student(db, user, exam_id)
   var saved = me.meeting(db, id)
   turn = meetings.turns_for(db, me, saved).first_where(it => it.topic_id == topic_id)
@@ -46,8 +51,10 @@ export mutation answer(
 
   if tx.now < saved.plan.starts { fail calls.invalid("This meeting hasn't started yet.") }
 
+  spec was = saved
   edit seat = if saved.host.student_id == me.id { saved.host } else { saved.guest }
   seat.answers[topic_id] = chosen
+  prove meeting_rules.has_fitting_answers(was, saved, tx.now)
   db.put_meeting(exam_id, id, saved)
   marks.save(edit db, me, topic_id, chosen)
 }
