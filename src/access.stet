@@ -114,11 +114,20 @@ pub fn Student.meeting(self, db: State, id: Str) -> Meeting {
 }
 
 pub fn Student.meeting_ids(self, db: State) -> List<Text> {
+  claim every id: Text { result.has(id) == db.is_in_meeting((@exam_id, id), @id) }
+
   db.meeting_keys(@exam_id, @id).map(key => key.1)
 }
 
 // Returns its id.
 pub fn Student.open_meeting_with(self, db: State, partner_id: Str, now: Moment) -> Text? {
+  claim succeeds and match result {
+    some(id) => state.is_open_for(db.meetings.row((@exam_id, id)), @id, partner_id, now)
+    none => every id: Text {
+      not state.is_open_for(db.meetings.row((@exam_id, id)), @id, partner_id, now)
+    }
+  }
+
   @meeting_ids(db).first_where(id => {
     saved = @meeting(db, id)
     saved.includes(partner_id) and saved.is_open(now)

@@ -1,5 +1,7 @@
 // What the server saves, and the rules that it follows. Rows are held in memory, and each change is
 // synced to a log on disk before the reply is sent.
+part state_facts
+
 import server/members
 import server/private_rows { Private }
 import server/saved_state
@@ -163,6 +165,11 @@ pub State is saved_state.Stored {
     // These are proved too, from what `invariants` keeps true.
     if not tx.skips_proof {
       proved require if before.is_valid() { fits_marks }
+
+      // The guard counts just the meetings that changed, and this is about all of them.
+      proved require if has_one_open_each(before.meetings, tx.now) {
+        has_one_open_each(meetings, tx.now)
+      }
     }
   }
 
@@ -177,16 +184,6 @@ pub State is saved_state.Stored {
     proved require if before.is_valid() and checks.have_passed() { after.is_valid() }
   }
 }
-
-// ## What's true of all the rows
-
-pub spec fn State.is_valid(self) -> Bool {
-  every id: Text {
-    if @exams.row(id) is some(saved) { exam.have_distinct_ids(saved.topics) }
-  }
-}
-
-pub proof fn new_state_is_valid() { claim State {}.is_valid() }
 
 // ## What the rules look up
 
@@ -215,11 +212,6 @@ fn State.is_set_by(self, exam_id: Str, user_id: Str) -> Bool {
   @exams.get(exam_id) is some(saved) and saved.instructor_id == user_id
 }
 
-pub spec fn State.is_in_meeting(self, key: (Text, Text), student_id: Str) -> Bool {
-  open(@meetings.row(key)) is some(saved)
-    and (saved.host.student_id == student_id or saved.guest.student_id == student_id)
-}
-
 pub fn State.meeting_keys(self, exam_id: Str, student_id: Str) -> List<(Text, Text)> {
   claim every key in result { key.0 == exam_id and @is_in_meeting(key, student_id) }
   claim every key: (Text, Text) {
@@ -229,20 +221,38 @@ pub fn State.meeting_keys(self, exam_id: Str, student_id: Str) -> List<(Text, Te
   @meetings.all_with_key(it => it.exam_and_student, (exam_id, student_id)).keys()
 }
 
-// ## What claims look up
-// These are never compiled, so no query can read a private row with them.
-
-pub spec fn State.saved_marks(self, exam_id: Str, student_id: Str) -> Marks? {
-  open(@marks.row((exam_id, student_id)))
-}
-
 // ## Changing rows
 
 pub fn State.add_meeting(edit self, exam_id: Str, id: Str, take saved: Meeting) {
+  claim every now: Moment {
+    is_first = every other: Text {
+      not is_open_for(
+        (old @meetings).row((exam_id, other)),
+        saved.host.student_id,
+        saved.guest.student_id,
+        now,
+      )
+    }
+
+    if is_first and has_one_open_each(old @meetings, now) { has_one_open_each(@meetings, now) }
+  }
+
   @meetings.insert((exam_id, id), Private(exam_id, saved))
 }
 
 pub fn State.put_meeting(edit self, exam_id: Str, id: Str, take saved: Meeting) {
+  claim every now: Moment {
+    was_open = is_open_for(
+      (old @meetings).row((exam_id, id)),
+      saved.host.student_id,
+      saved.guest.student_id,
+      now,
+    )
+    if (was_open or not saved.is_open(now)) and has_one_open_each(old @meetings, now) {
+      has_one_open_each(@meetings, now)
+    }
+  }
+
   @meetings.put((exam_id, id), Private(exam_id, saved))
 }
 

@@ -235,6 +235,14 @@ test "an agenda isn't laid out with a topic that has been removed" {
 test "a pair has one open meeting at a time" {
   expect broken_rule("ann", agreed(), proposed(), to_id: "2")
     == "a pair has one open meeting at a time"
+  by_bo = Meeting {
+    ..proposed(),
+    host: proposed().guest,
+    guest: proposed().host,
+    stage: :proposed("bo"),
+  }
+
+  expect broken_rule("bo", proposed(), by_bo, to_id: "2") == "a pair has one open meeting at a time"
   declined = Meeting { ..proposed(), stage: :declined("bo") }
   expect broken_rule("ann", declined, proposed(), to_id: "2") is none
 }

@@ -1,0 +1,60 @@
+// What claims can say about the saved rows. None of this is compiled, so no query can read a
+// private row with it.
+part of state
+
+pub spec fn State.saved_marks(self, exam_id: Str, student_id: Str) -> Marks? {
+  open(@marks.row((exam_id, student_id)))
+}
+
+pub spec fn State.saved_meeting(self, key: (Text, Text)) -> Meeting? { open(@meetings.row(key)) }
+
+pub spec fn State.is_in_meeting(self, key: (Text, Text), student_id: Str) -> Bool {
+  @saved_meeting(key) is some(saved)
+    and (saved.host.student_id == student_id or saved.guest.student_id == student_id)
+}
+
+// ## What `State.invariants` keeps true
+
+pub spec fn State.is_valid(self) -> Bool {
+  every id: Text {
+    if @exams.row(id) is some(saved) { exam.have_distinct_ids(saved.topics) }
+  }
+}
+
+pub proof fn new_state_is_valid() { claim State {}.is_valid() }
+
+// ## One open meeting for each pair
+
+pub type Meetings = store.Table<(Text, Text), Private<Meeting>, store.InMemory, MeetingIndexes>
+
+pub spec fn is_open_for(row: Private<Meeting>?, a: Str, b: Str, now: Moment) -> Bool {
+  open(row) is some(saved) and saved.includes(a) and saved.includes(b) and saved.is_open(now)
+}
+
+// No two students have two meetings for one exam that are both open at `now`.
+pub spec fn has_one_open_each(meetings: Meetings, now: Moment) -> Bool {
+  opaque
+
+  every key: (Text, Text) {
+    every other: (Text, Text) {
+      key == other or key.0 != other.0 or not clash(meetings.row(key), meetings.row(other), now)
+    }
+  }
+}
+
+spec fn clash(row: Private<Meeting>?, other: Private<Meeting>?, now: Moment) -> Bool {
+  open(row) is some(saved)
+    and saved.is_open(now)
+    and is_open_for(other, saved.host.student_id, saved.guest.student_id, now)
+}
+
+// `State.rules` proves it of each change. These cover a new server, and the time between changes.
+pub proof fn nothing_is_open_at_first(now: Moment) {
+  claim has_one_open_each(State {}.meetings, now)
+}
+
+pub proof fn waiting_opens_nothing(meetings: Meetings, earlier: Moment, later: Moment) {
+  claim if earlier <= later and has_one_open_each(meetings, earlier) {
+    has_one_open_each(meetings, later)
+  }
+}
