@@ -18,7 +18,12 @@ import ./routes
 import ./state { database }
 
 // Only these can open a private row. Each one in access.stet claims whom it does that for.
-claim never uses private_rows.read_as except [access.instructor, access.student, state.State.rules]
+claim never uses private_rows.read_as except [
+  access.instructor,
+  access.student,
+  state.State.rules,
+  state.State.invariants,
+]
 
 fn main() {
   system.private_file_modes()  // so that this machine's other users can't read what it saves

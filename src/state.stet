@@ -164,7 +164,8 @@ pub State is saved_state.Stored {
 
     // These are proved too, from what `invariants` keeps true.
     if not tx.skips_proof {
-      proved require if before.is_valid() { fits_marks }
+      proved require if before.has_distinct_topics() { fits_marks }
+      proved require if before.has_distinct_topics() { after.has_distinct_topics() }
 
       // The guard counts just the meetings that changed, and this is about all of them.
       proved require if has_one_open_each(before.meetings, tx.now) {
@@ -175,13 +176,43 @@ pub State is saved_state.Stored {
 
   // This runs after every change too, and on all of the rows when a new release starts.
   fn invariants(before: State, after: State, edit checks: saved_state.Checks) {
-    distinct_topics = after.exams.all_changes(before.exams, (_, _, new_row) => {
-      saved = new_row else return true
-      exam.have_distinct_ids(saved.topics)
+    State { exams, marks, meetings, names: _, disabled_since: _, last_mailed: _ } = after
+
+    distinct_topics = exams.all_new_values(
+      before.exams,
+      saved => saved.topics,
+      topics => exam.have_distinct_ids(topics),
+    )
+    checks.guard_rule("no two of an exam's topics have the same id", distinct_topics)
+    proved require if before.has_distinct_topics() and checks.have_passed() {
+      after.has_distinct_topics()
+    }
+
+    // A meeting never changes hands, so this can only be broken by adding one, or by a leaver.
+    pairs_have_joined = meetings.all_changes(before.meetings, (key, old_row, new_row) => {
+      saved = open(new_row) else return true
+      old_row is not none
+        or (marks.has((key.0, saved.host.student_id))
+          and marks.has((key.0, saved.guest.student_id)))
     })
 
-    checks.guard_rule("no two of an exam's topics have the same id", distinct_topics)
-    proved require if before.is_valid() and checks.have_passed() { after.is_valid() }
+    kept_pairs =
+      checks.keeps_rule("a meeting is between two of its exam's students", pairs_have_joined)
+    proved require kept_pairs
+
+    leavers_have_none = marks.all_changes(before.marks, (key, _, new_row) => {
+      new_row is not none or after.meeting_keys(key.0, key.1).is_empty()
+    })
+
+    kept_leavers = checks.keeps_rule("a student's meetings leave with them", leavers_have_none)
+    proved require kept_leavers
+
+    none_are_left = exams.all_changes(before.exams, (id, _, new_row) => {
+      new_row is not none or marks.count_under(id) == 0
+    })
+
+    kept_classes = checks.keeps_rule("an exam's marks are deleted with it", none_are_left)
+    proved require kept_classes
   }
 }
 

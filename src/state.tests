@@ -56,11 +56,11 @@ test "only staff can disable someone" {
 test "only an instructor has exams, and only they can change them" {
   rank = Role.instructor.rank()
   expect is_allowed("ida", rank, db => db.exams.put("final", exam_by("ida")))
-  expect is_allowed("ida", rank, db => db.exams.remove("midterm"))
+  expect is_allowed("ida", rank, db => db.remove_exam("midterm"))
   expect not is_allowed("ann", db => db.exams.put("final", exam_by("ann")))
   expect not is_allowed("ivo", rank, db => db.exams.put("final", exam_by("ida")))
   expect not is_allowed("ivo", rank, db => db.exams.put("midterm", exam_by("ivo")))
-  expect not is_allowed("ivo", Role.admin.rank(), db => db.exams.remove("midterm"))
+  expect not is_allowed("ivo", Role.admin.rank(), db => db.remove_exam("midterm"))
 }
 
 test "only the learner can mark a topic" {
@@ -260,4 +260,25 @@ test "no two of an exam's topics have the same id" {
   var twice = exam_by("ida")
   twice.topics.push(Topic { id: "means", title: "More means" })
   expect not is_allowed("ida", Role.instructor.rank(), db => db.exams.put("final", twice))
+}
+
+test "a meeting is between two of its exam's students" {
+  rule = "a meeting is between two of its exam's students"
+  stranger = Seat { student_id: "cy" }
+  by_stranger = Meeting { ..proposed(), host: stranger, stage: :proposed("cy") }
+  expect broken_rule("ann", none, Meeting { ..proposed(), guest: stranger }) == rule
+  expect broken_rule("cy", none, by_stranger) == rule
+}
+
+test "a student's meetings leave with them" {
+  var before = sample_state()
+  before.add_meeting("midterm", "1", agreed())
+  var after = copy before, tx = saved_state.fake_tx("ida", Moment.epoch())
+  after.marks.remove(("midterm", each("ann", "bo")))
+  saved_state.run_rules(before, after, edit tx)
+  expect tx.broken_rule is some(rule) and "{rule.text()}" == "a student's meetings leave with them"
+}
+
+test "an exam's marks are deleted with it" {
+  expect not is_allowed("ida", Role.instructor.rank(), db => db.exams.remove("midterm"))
 }

@@ -15,13 +15,13 @@ pub spec fn State.is_in_meeting(self, key: (Text, Text), student_id: Str) -> Boo
 
 // ## What `State.invariants` keeps true
 
-pub spec fn State.is_valid(self) -> Bool {
+spec fn State.has_distinct_topics(self) -> Bool {
   every id: Text {
     if @exams.row(id) is some(saved) { exam.have_distinct_ids(saved.topics) }
   }
 }
 
-pub proof fn new_state_is_valid() { claim State {}.is_valid() }
+pub proof fn new_state_is_valid() { claim State {}.has_distinct_topics() }
 
 // ## One open meeting for each pair
 

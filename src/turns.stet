@@ -54,6 +54,7 @@ export mutation answer(
   spec was = saved
   edit seat = if saved.host.student_id == me.id { saved.host } else { saved.guest }
   seat.answers[topic_id] = chosen
+  prove meeting_rules.keeps_others_answers(was, saved, me.id)
   prove meeting_rules.has_fitting_answers(was, saved, tx.now)
   db.put_meeting(exam_id, id, saved)
   marks.save(edit db, me, topic_id, chosen)
