@@ -69,11 +69,20 @@ pub check Student {
   reader: Reader,
 }
 
+// Whether its exam and marks are those that are saved.
+pub spec fn Student.is_from(self, db: State) -> Bool {
+  identical(db.exams.row(@exam_id), some(@exam))
+    and identical(db.saved_marks(@exam_id, @id), some(@marks))
+}
+
 pub fn student(db: State, user: User, exam_id: Str) -> Student {
   claim if succeeds {
     db.marks.has((exam_id, user.id))
       and (result.id == user.id and result.exam_id == exam_id and result.reader.owner == exam_id)
   }
+
+  claim succeeds == (db.marks.has((exam_id, user.id)) and db.exams.has(exam_id))
+  claim if succeeds { result.is_from(db) }
 
   row = db.marks.get((exam_id, user.id)) else fail calls.not_found(no_such_exam)
   saved = db.exams.get(exam_id) else fail calls.not_found(no_such_exam)
@@ -146,10 +155,36 @@ pub fn Student.check_is_asked(self, saved: Meeting) {
 // These never leave this file. Only what's worked out from them does.
 
 pub fn Student.classmates(self, db: State) -> List<Match> {
-  db.marks.all().under(@exam_id).keys().filter_map(key => @classmate(db, key.1))
+  proved require @is_from(db)
+  claim every found in result {
+    found.overlap.trade_count() == db.trades_with(@exam_id, @id, found.id)
+  }
+
+  claim every id: Text {
+    db.trades_with(@exam_id, @id, id) == 0 or result.any(found => found.id == id)
+  }
+
+  claim result.all_distinct(found => found.id)
+
+  keys = db.marks.keys_in(:under(@exam_id))
+  prove keys.all_distinct(key => key.1)
+  prove every id: Text {
+    db.trades_with(@exam_id, @id, id) == 0 or db.marks.has((@exam_id, id))
+  }
+
+  prove every id: Text {
+    db.trades_with(@exam_id, @id, id) == 0 or keys.any(key => key.1 == id)
+  }
+
+  keys.filter_map(key => @classmate(db, key.1))
 }
 
 pub fn Student.classmate(self, db: State, id: Str) -> Match? {
+  claim if result is some(found) { found.id == id }
+  claim if @is_from(db) {
+    db.trades_with(@exam_id, @id, id) == (result?.overlap.trade_count() else 0)
+  }
+
   if id == @id or db.disabled_since.has(id) { return none }
   theirs = open(try db.marks.get((@exam_id, id)), @reader)
   Match {

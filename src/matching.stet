@@ -69,6 +69,22 @@ pub fn rank(classmates: [Match]) -> List<Match> {
     result[i - 1].overlap.trade_count() >= result[i].overlap.trade_count()
   }
 
+  // The same, in the form that the proof of `partners.ranking` needs.
+  claim every found in result {
+    found.overlap.trade_count() > 0 and any it in classmates { identical(it, found) }
+  }
+
+  claim every it in classmates {
+    it.overlap.trade_count() == 0 or any found in result { identical(it, found) }
+  }
+
+  claim if classmates.all_distinct(it => it.id) { result.all_distinct(it => it.id) }
+  claim every i in 0..result.size {
+    every earlier in 0..i {
+      result[earlier].overlap.trade_count() >= result[i].overlap.trade_count()
+    }
+  }
+
   var ranked = classmates.filter(it => it.overlap.trade_count() > 0)
   ranked.sort_by(
     it => (

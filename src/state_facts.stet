@@ -2,8 +2,22 @@
 // private row with it.
 part of state
 
+import ./matching
+
 pub spec fn State.saved_marks(self, exam_id: Str, student_id: Str) -> Marks? {
   open(@marks.row((exam_id, student_id)))
+}
+
+// How many trades a student could make with a classmate, by the marks that are saved for the two.
+// That's none with themselves, with someone who hasn't joined, or with someone who is disabled.
+pub spec fn State.trades_with(self, exam_id: Str, student_id: Str, classmate_id: Str) -> Int {
+  opaque
+
+  if classmate_id == student_id or @disabled_since.has(classmate_id) { return 0 }
+  saved = @exams.row(exam_id) else return 0
+  mine = @saved_marks(exam_id, student_id) else return 0
+  theirs = @saved_marks(exam_id, classmate_id) else return 0
+  matching.trades_between(saved.topics, mine, theirs)
 }
 
 pub spec fn State.saved_meeting(self, key: (Text, Text)) -> Meeting? { open(@meetings.row(key)) }
