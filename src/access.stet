@@ -81,7 +81,7 @@ pub fn student(db: State, user: User, exam_id: Str) -> Student {
       and (result.id == user.id and result.exam_id == exam_id and result.reader.owner == exam_id)
   }
 
-  claim succeeds == (db.marks.has((exam_id, user.id)) and db.exams.has(exam_id))
+  claim succeeds == db.has_joined(exam_id, user.id)
   claim if succeeds { result.is_from(db) }
 
   row = db.marks.get((exam_id, user.id)) else fail calls.not_found(no_such_exam)

@@ -63,8 +63,7 @@ pub fn turns(saved: Meeting, topics: [Topic], host: Marks, guest: Marks) -> List
   claim every i in 0..result.size { result[i].answer is not none or is_paid_back(result, i) }
 
   // No turn is left out, made up, repeated or moved.
-  claim result.map(turn => (turn.teacher, turn.topic.id))
-    == saved.trades.flat_map(trade => turns_due(trade, saved, topics, host, guest))
+  claim result.map(turn => (turn.teacher, turn.topic.id)) == all_due(saved, topics, host, guest)
   claim every turn in result { has_turn(saved, turn.teacher, turn.topic.id) }
 
   // A turn is only over when its learner says so.
@@ -121,6 +120,10 @@ spec fn is_paid_back(listed: [Turn], i: Int) -> Bool {
     :host => i + 1 < listed.size and listed[i + 1].teacher is :guest
     :guest => i > 0 and listed[i - 1].teacher is :host
   }
+}
+
+pub spec fn all_due(saved: Meeting, topics: [Topic], host: Marks, guest: Marks) -> [(Side, Text)] {
+  saved.trades.flat_map(trade => turns_due(trade, saved, topics, host, guest))
 }
 
 // The teacher and topic of each turn that a trade should put on the agenda. That's both of its

@@ -1,10 +1,12 @@
 // A student's meetings, as they see them.
+part meetings_facts
+
 import server/backend { Now, User }
 import ./access { Student }
 import ./account
 import ./agenda
 import ./invitations { Terms }
-import ./mark { Mark }
+import ./mark { Mark, Marks }
 import ./matching { Overlap }
 import ./meeting { Meeting }
 import ./state { State }
@@ -43,18 +45,47 @@ pub data OwnMeeting {
 }
 
 export query one(user: User, now: Now, db: State, exam_id: Text, id: Text) -> OwnMeeting {
+  claim succeeds == (db.has_joined(exam_id, user.id) and db.is_in_meeting((exam_id, id), user.id))
+  claim if succeeds {
+    result.terms.exam_id == exam_id and result.terms.id == id and is_right(result, db, user.id)
+  }
+
   describe(db, access.student(db, user, exam_id), id, now)
 }
 
 export query list(user: User, now: Now, db: State, exam_id: Text) -> List<OwnMeeting> {
+  claim succeeds == db.has_joined(exam_id, user.id)
+  claim if succeeds {
+    every shown in result {
+      shown.terms.exam_id == exam_id and is_right(shown, db, user.id)
+    }
+  }
+
+  claim if succeeds {
+    every id: Text {
+      if db.is_in_meeting((exam_id, id), user.id) { result.any(shown => shown.terms.id == id) }
+    }
+  }
+
   describe_all(db, access.student(db, user, exam_id), now)
 }
 
 pub fn describe_all(db: State, me: Student, now: Moment) -> List<OwnMeeting> {
+  proved require me.is_from(db)
+  claim succeeds and every shown in result {
+    shown.terms.exam_id == me.exam_id and is_right(shown, db, me.id)
+  }
+
   me.meeting_ids(db).map(id => describe(db, me, id, now))
 }
 
 fn describe(db: State, me: Student, id: Str, now: Moment) -> OwnMeeting {
+  proved require me.is_from(db)
+  claim succeeds == db.is_in_meeting((me.exam_id, id), me.id)
+  claim if succeeds {
+    result.terms.exam_id == me.exam_id and result.terms.id == id and is_right(result, db, me.id)
+  }
+
   saved = me.meeting(db, id)
   partner_id = saved.partner_of(me.id)
   overlap = tradable_overlap(db, me, partner_id)
@@ -87,6 +118,10 @@ fn tradable_overlap(db: State, me: Student, partner_id: Str) -> Overlap {
 }
 
 pub fn turns_for(db: State, me: Student, saved: Meeting) -> List<Turn> {
+  claim if me.is_from(db) {
+    is_agenda(result, db, me.exam_id, saved, saved.host.student_id == me.id)
+  }
+
   claim saved.stage is :agreed or result.is_empty()
   claim every turn in result {
     is_hosts = turn.is_yours == (saved.host.student_id == me.id)

@@ -10,7 +10,7 @@ pub data Partner { key id: Text, name: Text, trades: Int, overlap: Overlap, open
 pub data Ranking { best: List<Partner>, total: Int, classmates: Int }
 
 export query ranking(user: User, now: Now, db: State, exam_id: Text, limit: Int) -> Ranking {
-  claim succeeds == (db.marks.has((exam_id, user.id)) and db.exams.has(exam_id))
+  claim succeeds == db.has_joined(exam_id, user.id)
 
   // Each partner is listed once, with the trades that the two could make, and the most come first.
   claim if succeeds {

@@ -4,6 +4,10 @@ part of state
 
 import ./matching
 
+pub spec fn State.has_joined(self, exam_id: Str, student_id: Str) -> Bool {
+  @exams.has(exam_id) and @marks.has((exam_id, student_id))
+}
+
 pub spec fn State.saved_marks(self, exam_id: Str, student_id: Str) -> Marks? {
   open(@marks.row((exam_id, student_id)))
 }
