@@ -38,7 +38,7 @@ Meetings:
 - Suggesting another time or place takes the agenda away until the other person accepts.
 - Whoever sent the first invitation explains first. Each person's topics come in the instructor's order, and the later ones are left out if they have some to spare.
 - An agenda doesn't grow or reshuffle by itself, since people prepare from it. A trade is set aside when one of its topics is removed or is no longer marked "Can explain". After any other change, either person may update it.
-- Either person may start an agreed meeting now, which moves it for both.
+- Until the exam starts, either person may start an agreed meeting now, which moves it for both.
 - A meeting is open until its last turn ends or either person marks a turn. After that it can't be moved, updated or called off, and the pair can arrange another.
 - A learner can mark a turn once the meeting has started, and can correct that later. Their partner sees the answer.
 - Nothing stops a student from agreeing to two meetings at the same time, or from learning one topic from two partners.

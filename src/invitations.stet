@@ -113,8 +113,12 @@ pub fn check_can_trade(db: State, me: Student, partner_id: Str) {
   }
 }
 
-fn check_time(me: Student, plan: Plan, now: Moment) {
+pub fn check_exam_is_ahead(me: Student, now: Moment) {
   if me.exam.has_started(now) { fail calls.invalid("This exam has already been held.") }
+}
+
+fn check_time(me: Student, plan: Plan, now: Moment) {
+  check_exam_is_ahead(me, now)
   if plan.starts <= now {
     fail calls.invalid("That time has already passed.", field: "starts")
   }

@@ -148,6 +148,16 @@ pub State is saved_state.Stored {
       tx.keeps_rule("an answer is about a turn that its student was given", fitting_answers)
     proved require kept_fitting
 
+    in_time = meetings.all_changes(before.meetings, (key, old_row, new_row) => {
+      saved = open(new_row) else return true
+      not meeting_rules.sets_the_time(open(old_row), saved)
+        or (exams.get(key.0) is some(its_exam)
+          and tx.now <= saved.plan.starts < its_exam.details.starts)
+    })
+
+    kept_in_time = tx.keeps_rule("a meeting is set for a time between now and the exam", in_time)
+    proved require kept_in_time
+
     fits_marks = meetings.all_changes(before.meetings, (key, old_row, new_row) => {
       saved = open(new_row) else return true
       not meeting_rules.has_new_agenda(open(old_row), saved) or after.fits_marks(key.0, saved)

@@ -208,6 +208,16 @@ test "an answer is about a turn that its student was given" {
   expect broken_rule("bo", agreed(), Meeting { ..marked(), plan: agreed().plan }) == rule
 }
 
+test "a meeting is set for a time between now and the exam" {
+  rule = "a meeting is set for a time between now and the exam"
+  plan = Plan { ..proposed().plan, starts: exam_by("ida").details.starts }
+  too_late = Meeting { ..proposed(), plan }
+  expect broken_rule("ann", each(none, some(proposed())), each(too_late, long_past(proposed())))
+    == rule
+  expect broken_rule("bo", too_late, Meeting { ..agreed(), plan }) == rule
+  expect broken_rule("bo", too_late, Meeting { ..too_late, stage: :declined("bo") }) is none
+}
+
 test "an agenda is laid out with just the pair's trades" {
   rule = "an agenda is laid out with just the pair's trades"
   backward = Meeting { ..agreed(), trades: [Trade { host_topic: "bayes", guest_topic: "means" }] }

@@ -23,6 +23,7 @@ export mutation lay_out_again(user: User, edit db: State, edit tx: Tx, seen: See
 export mutation start_now(user: User, edit db: State, edit tx: Tx, seen: Seen<Terms>) {
   me = access.student(db, user, seen.value.exam_id)
   var saved = agreed_as_seen(db, me, seen, tx.now)
+  invitations.check_exam_is_ahead(me, tx.now)
   saved.plan.starts = tx.now
   db.put_meeting(me.exam_id, seen.value.id, saved)
 }

@@ -1,7 +1,9 @@
 import tasks
 import test_tabs { css }
 import server/scenarios { becomes_true, kill, start, wait }
-import ./helpers { agreed_pair, Class, new_pair }
+import ./exam { Details }
+import ./exams
+import ./helpers { agreed_pair, Class, march, midterm, new_pair }
 import ./main { play }
 import ./partners
 
@@ -135,6 +137,17 @@ test "an invitation has no agenda to start, update or mark" {
 
     wait(32h)
     expect class.answer(ann, "Sampling", :understood) fails e and e.kind is :invalid
+  })
+}
+
+test "a meeting can't be started once the exam has been held" {
+  play(() => {
+    (class, ann, _) = agreed_pair()
+    sooner = Details { ..midterm(), starts: march(1, "10:00") }
+    _ = class.ida.send(Server.exams.update(class.id, calls.Edit.of(midterm(), sooner)))
+    wait(2h)
+    expect ann.client.send(Server.turns.start_now(class.seen_by(ann))) fails e
+      and e.message == "This exam has already been held."
   })
 }
 
