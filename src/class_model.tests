@@ -1,0 +1,165 @@
+// A slow, plain model of one exam, for histories.tests. It's written from SPEC.md and NOTES.md, and
+// calls none of the server's code. A student, a topic and a meeting are each known by a number.
+import ./mark { Mark }
+
+pub const names: List<Text> = ["Cy", "Ann", "Bo"]  // They don't join in alphabetical order.
+
+pub type Deed =
+  | mark(topic: Int, chosen: Mark)
+  | invite(guest: Int, starts: Moment)
+  | change(meeting: Int, change: Change)
+  | join
+  | leave
+
+pub type Change =
+  | accept
+  | call_off
+  | suggest(starts: Moment)
+  | update
+  | start
+  | answer(topic: Int, chosen: Mark)
+
+pub type Stage = proposed(by: Int) | agreed | called_off | deleted
+
+pub data Lesson { teacher: Int, topic: Int, answer: Mark? = none }
+
+// Each two of the lessons are a trade.
+pub data Meeting { host: Int, guest: Int, starts: Moment, stage: Stage, lessons: List<Lesson> = [] }
+
+pub data Model {
+  exam_starts: Moment,
+  topics: List<Int>,
+  students: Set<Int> = Set(),
+  marks: Map<(Int, Int), Mark> = Map(),  // by student and topic
+  meetings: List<Meeting> = [],
+}
+
+pub fn Meeting.has(self, student: Int) -> Bool {
+  @stage is not :deleted and (@host == student or @guest == student)
+}
+
+pub fn Meeting.is_open(self, now: Moment) -> Bool {
+  @stage is :proposed(_) | :agreed
+    and now < @starts + 10m * @lessons.size
+    and @lessons.all(lesson => lesson.answer is none)
+}
+
+pub fn Model.could_teach(self, teacher: Int, learner: Int) -> List<Int> {
+  @topics.filter(topic => {
+    @marks.get((teacher, topic)) == :can_explain and @marks.get((learner, topic)) == :needed
+  })
+}
+
+pub fn Model.trades(self, a: Int, b: Int) -> Int { @lay_out(a, b).size / 2 }
+
+pub fn Model.lay_out(self, host: Int, guest: Int) -> List<Lesson> {
+  var lessons = List<Lesson>()
+  for i, topic in @could_teach(host, guest) {
+    in_return = @could_teach(guest, host).get(i) else break
+    lessons.push(Lesson { teacher: host, topic })
+    lessons.push(Lesson { teacher: guest, topic: in_return })
+  }
+
+  lessons
+}
+
+pub fn Model.ranking(self, me: Int) -> List<Int> {
+  List
+    .filled_by(names.size, i => Int(i))
+    .filter(other => @trades(me, other) > 0)
+    .sorted_by(other => {
+      spare = (Int(@could_teach(me, other).size) - @could_teach(other, me).size).abs()
+      (-@trades(me, other), -spare, names[other][..])
+    })
+}
+
+pub fn Model.agenda(self, meeting: Meeting) -> List<Lesson> {
+  var shown = List<Lesson>()
+  for trade in meeting.lessons.chunks(2) {
+    listed = trade.filter(it => @topics.has(it.topic))
+    standing = listed.filter(
+      it => it.answer is not none or @marks.get((it.teacher, it.topic)) == :can_explain
+    )
+    shown += if standing.size == 2 {
+      standing
+    } else {
+      standing.filter(it => it.answer is not none)
+    }
+  }
+
+  shown
+}
+
+pub fn Model.open_meeting(self, a: Int, b: Int, now: Moment) -> Int? {
+  @meetings.find_where(it => it.has(a) and it.has(b) and it.is_open(now)).map(at => Int(at))
+}
+
+// Returns whether the deed is allowed. If it isn't, nothing changes.
+pub fn Model.apply(edit self, me: Int, deed: Deed, now: Moment) -> Bool {
+  if deed is not :join and not @students.has(me) { return false }
+
+  match deed {
+    :mark(topic, chosen) => {
+      if not @topics.has(topic) { return false }
+      @marks[(me, topic)] = chosen
+    }
+    :invite(guest, starts) => {
+      if @trades(me, guest) == 0 or @open_meeting(me, guest, now) is not none { return false }
+      if not (now < starts < @exam_starts) { return false }
+      @meetings.push(Meeting { host: me, guest, starts, stage: :proposed(me) })
+    }
+    :change(at, change) => {
+      @meetings[at] = @changed(@meetings[at], me, change, now) else return false
+      if change is :answer(topic, chosen) { @marks[(me, topic)] = chosen }
+    }
+    :join => {
+      if now >= @exam_starts { return @students.has(me) }
+      _ = @students.add(me)
+    }
+    :leave => @remove(me)
+  }
+
+  true
+}
+
+pub fn Model.remove(edit self, student: Int) {
+  _ = @students.swap_remove(student)
+  @marks.retain((key, _) => key.0 != student)
+  for edit meeting in @meetings {
+    if meeting.has(student) { meeting.stage = :deleted }
+  }
+}
+
+fn Model.changed(self, meeting: Meeting, me: Int, change: Change, now: Moment) -> Meeting? {
+  if not meeting.has(me) { return none }
+
+  lessons = @lay_out(meeting.host, meeting.guest)
+  (is_agreed, is_asked) = (meeting.stage is :agreed, meeting.stage is :proposed(by) and by != me)
+  match change {
+    :answer(topic, chosen) if is_agreed and meeting.starts <= now =>
+      @answered(meeting, me, topic, chosen)
+    _ if not meeting.is_open(now) => none
+    :accept if is_asked and lessons.size > 0 and meeting.starts < @exam_starts => Meeting {
+      ..meeting,
+      stage: :agreed,
+      lessons,
+    }
+    :call_off => Meeting { ..meeting, stage: :called_off, lessons: [] }
+    :suggest(starts) if starts != meeting.starts and now < starts < @exam_starts => Meeting {
+      ..meeting,
+      starts,
+      stage: :proposed(me),
+      lessons: [],
+    }
+    :update if is_agreed and lessons.size > 0 => Meeting { ..meeting, lessons }
+    :start if is_agreed and now < @exam_starts => Meeting { ..meeting, starts: now }
+    else => none
+  }
+}
+
+fn Model.answered(self, take meeting: Meeting, me: Int, topic: Int, chosen: Mark) -> Meeting? {
+  lesson = try @agenda(meeting).first_where(it => it.topic == topic and it.teacher != me)
+  at = try meeting.lessons.find(lesson)
+  meeting.lessons[at].answer = chosen
+  meeting
+}
