@@ -11,6 +11,7 @@ import ./people { id_of, invited }
 import ./exams
 import ./topics
 import ./enrollment
+import ./home
 import ./marks
 import ./invitations
 import ./turns
@@ -26,18 +27,37 @@ test "each route keeps users apart" with scenarios {
   ])
 }
 
-// The test above lets a `:shared` route send anything. Each of these plays a scene twice, changing
+// Above, staff may see everyone's data. Here each customer is an instructor with a class of their
+// own.
+test "each route keeps instructors and their classes apart" with scenarios {
+  set_time_limit(5m)
+  access_test.run(play, set_up_instructors, [
+    :shared("/_calls/account/join /_calls/reset/* /_calls/people/*"),
+    :shared_input("/_calls/enrollment/preview /_calls/enrollment/join", "code"),
+  ])
+}
+
+// The tests above let a `:shared` route send anything. Each of these plays a scene twice, changing
 // only a secret, and fails if any route then sends an outsider something different.
 test "only staff can tell what a member's email address is" with scenarios {
   set_time_limit(5m)
   two_worlds.run(play, worlds => {
-    (admin, (bo, _)) = (signed_in("admin"), invited("bo"))
+    (admin, class) = (signed_in("admin"), new_class())
+    (bo, cy) = (class.student("Bo", "+?...."), class.student("Cy", "?+...."))
     _ = worlds.secretly_either(
       owner: admin,
-      outsiders: [bo, anonymous()],
+      outsiders: [copy bo.client, anonymous()],
       () => admin.post_call(Server.people.invite("Ann", "ann@example.com", :student)),
       () => admin.post_call(Server.people.invite("Ann", "amy@example.com", :student)),
     )
+
+    probe(class, bo, cy)
+    bo.client.send(Server.invitations.call_off(class.seen_by(bo)))
+    class.invite(bo, cy)
+    class.accept(cy)
+    bo.client.send(Server.turns.lay_out_again(class.seen_by(bo)))
+    bo.client.send(Server.turns.start_now(class.seen_by(bo)))
+    class.answer(bo, "Variance", :needed)
   })
 }
 
@@ -58,6 +78,14 @@ test "neither the instructor nor a classmate with no trade can tell who needs a 
       () => ann.client.post_call(Server.marks.set(class.topic("Means").id, class.id, :needed)),
       () => bo.client.post_call(Server.marks.set(class.topic("Means").id, class.id, :needed)),
     )
+
+    // A refusal could say which of the two Cy could teach.
+    for other in [ann.id, bo.id] {
+      _ = cy.client.post_call(Server.invitations.invite(class.id, other, tomorrow()))
+    }
+
+    suggest_elsewhere(class, cy.client, class.meeting_of(cy).terms.id)
+    probe(class, cy, class.student("Di", ".+?..."))
   })
 }
 
@@ -66,13 +94,37 @@ test "nobody else can tell where a pair will meet" with scenarios {
   two_worlds.run(play, worlds => {
     (class, ann, bo) = new_pair()
     elsewhere = Plan { ..tomorrow(), place: "The cafe" }
+    cy = class.student("Cy", "???+++")
     _ = worlds.secretly_either(
       owner: ann.client,
-      outsiders: [copy class.ida, class.student("Cy", "???+++").client],
+      outsiders: [copy class.ida, copy cy.client],
       () => ann.client.post_call(Server.invitations.invite(class.id, bo.id, tomorrow())),
       () => ann.client.post_call(Server.invitations.invite(class.id, bo.id, elsewhere)),
     )
+
+    // An edit that starts from a wrong guess at the plan is usually refused with the real one.
+    for outsider in [copy class.ida, copy cy.client] {
+      suggest_elsewhere(class, outsider, class.meeting_of(ann).terms.id)
+    }
+
+    probe(class, cy, ann)
   })
+}
+
+// Makes the calls for which two_worlds can't find arguments by itself.
+fn probe(class: Class, outsider: Student, partner: Student) {
+  // Ida can't preview her own exam, so the admin sets another.
+  admin = signed_in("admin")
+  other = admin.send(Server.exams.one(admin.send(Server.exams.create(midterm()))))
+  _ = class.ida.send(Server.enrollment.preview(other.code))
+  _ = outsider.client.send(Server.enrollment.preview(class.code))
+  class.invite(outsider, partner)
+  suggest_elsewhere(class, outsider.client, class.meeting_of(outsider).terms.id)
+}
+
+fn suggest_elsewhere(class: Class, client: TestClient, meeting_id: Str) {
+  moving = Edit.of(tomorrow(), Plan { ..tomorrow(), place: "The pub" })
+  _ = client.post_call(Server.invitations.suggest(class.id, meeting_id, moving))
 }
 
 // List what a lower role may use after `except`, so that a route that's added later is refused too.
@@ -98,18 +150,32 @@ fn set_up_users(name: Str) -> Customer {
   }
 }
 
+// The instructor also takes a colleague's exam, so that every query has something to show them.
+fn set_up_instructors(name: Str) -> Customer {
+  ((instructor, _), (colleague, _)) =
+    (invited(name, :instructor), invited("colleague-{name}", :instructor))
+  pupil = joined("pupil-{name}")
+  pupils_partner = set_up_exam("pupil-{name}", instructor, pupil)
+  partner = set_up_exam(name, colleague, instructor)
+
+  own = instructor.send(Server.exams.one(instructor.send(Server.home.taught())[0].id))
+  renaming = Edit<exam.Title>.of(own.topics[0].title, "{name}'s renamed")
+  _ = instructor.send(Server.topics.rename(own.id, own.topics[0].id, renaming))
+  Customer { people: [instructor, partner, pupil, pupils_partner] }
+}
+
 // Puts the user in an exam of their own, with a canceled meeting, a held one and a proposed one.
 // Returns their partner.
-fn set_up_exam(name: Str, admin: TestClient, user: TestClient) -> TestClient {
-  id = admin.send(Server.exams.create(Details { ..midterm(), title: "{name}'s exam" }))
-  admin.send(Server.topics.add(id, "{name}'s first\n{name}'s second"))
-  own = admin.send(Server.exams.one(id))
-  admin.send(Server.topics.move(id, own.topics[1].id, own.topics[0].id))
-  class = Class { ida: admin, id, code: own.code, topics: own.topics }
+fn set_up_exam(name: Str, instructor: TestClient, user: TestClient) -> TestClient {
+  id = instructor.send(Server.exams.create(Details { ..midterm(), title: "{name}'s exam" }))
+  instructor.send(Server.topics.add(id, "{name}'s first\n{name}'s second"))
+  own = instructor.send(Server.exams.one(id))
+  instructor.send(Server.topics.move(id, own.topics[1].id, own.topics[0].id))
+  class = Class { ida: instructor, id, code: own.code, topics: own.topics }
 
   _ = user.send(Server.enrollment.preview(own.code))
   (host, guest) =
-    (Student { client: user, id: id_of(admin, name) }, class.student("partner-{name}", "?+"))
+    (Student { client: user, id: id_of(instructor, name) }, class.student("partner-{name}", "?+"))
   class.enroll(host, "+?")
   class.invite(host, guest)
   user.send(Server.invitations.call_off(class.seen_by(host)))
