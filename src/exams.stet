@@ -4,6 +4,7 @@ import server/backend { After, Staff, Tx, User }
 import ./access
 import ./exam { Details, Exam, Topic }
 import ./join_code
+import ./roles { Role }
 import ./state { State }
 
 pub data OwnExam { id: Text, code: Text, details: Details, topics: List<Topic> }
@@ -13,6 +14,9 @@ fn OwnExam.new(id: Str, saved: Exam) -> OwnExam {
 }
 
 export query one(user: User, db: State, exam_id: Text) -> OwnExam {
+  claim succeeds
+    == (user.role >= Role.instructor.rank() and db.exams.row(exam_id)?.instructor_id == user.id)
+
   OwnExam(exam_id, access.own_exam(db, user, exam_id))
 }
 

@@ -11,6 +11,12 @@ pub data MarkedTopic { key id: Text, title: Text, mark: Mark?, class: Tally }
 pub data Sheet { details: Details, topics: List<MarkedTopic> }
 
 export query sheet(user: User, db: State, exam_id: Text) -> Sheet {
+  claim succeeds == db.has_joined(exam_id, user.id)
+  claim if succeeds {
+    db.saved_marks(exam_id, user.id) is some(mine)
+      and every topic in result.topics { topic.mark == mine.get(topic.id) }
+  }
+
   me = access.student(db, user, exam_id)
   tallies = me.tallies(db)
   var topics = List<MarkedTopic>()
@@ -28,6 +34,20 @@ export query sheet(user: User, db: State, exam_id: Text) -> Sheet {
 
 // The topic comes first, since the page finds a call that's being saved by its first argument.
 export mutation set(user: User, edit db: State, topic_id: Text, exam_id: Text, chosen: Mark) {
+  claim succeeds
+    == (old db.has_joined(exam_id, user.id)
+      and old db.exams.row(exam_id) is some(saved)
+      and saved.topics.any(topic => topic.id == topic_id))
+
+  // It sets that mark, and leaves the student's others alone.
+  claim if succeeds {
+    old db.saved_marks(exam_id, user.id) is some(was)
+      and db.saved_marks(exam_id, user.id) is some(mine)
+      and every id: Text {
+        mine.get(id) == if id == topic_id { some(chosen) } else { was.get(id) }
+      }
+  }
+
   save(edit db, access.student(db, user, exam_id), topic_id, chosen)
 }
 

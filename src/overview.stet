@@ -3,6 +3,7 @@ import fields
 import server/backend { User }
 import ./access
 import ./account
+import ./roles { Role }
 import ./state { State }
 
 pub data TopicRow { id: Text, title: Text, needed: Int, understood: Int, can_explain: Int }
@@ -19,6 +20,9 @@ pub data Overview {
 }
 
 export query of_class(user: User, db: State, exam_id: Text) -> Overview {
+  claim succeeds
+    == (user.role >= Role.instructor.rank() and db.exams.row(exam_id)?.instructor_id == user.id)
+
   me = access.instructor(db, user, exam_id)
   (meetings, cleared) = me.meeting_totals(db)
   Overview { topics: topic_rows(db, me), students: student_rows(db, me), meetings, cleared }
