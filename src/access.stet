@@ -137,10 +137,17 @@ pub fn Student.open_meeting_with(self, db: State, partner_id: Str, now: Moment) 
     }
   }
 
-  @meeting_ids(db).first_where(id => {
-    saved = @meeting(db, id)
-    saved.includes(partner_id) and saved.is_open(now)
-  })
+  @meeting_ids(db).first_where(id => @is_open_with(db, id, partner_id, now))
+}
+
+fn Student.is_open_with(self, db: State, id: Str, partner_id: Str, now: Moment) -> Bool {
+  claim succeeds == db.is_in_meeting((@exam_id, id), @id)
+  claim if succeeds {
+    result == state.is_open_for(db.meetings.row((@exam_id, id)), @id, partner_id, now)
+  }
+
+  saved = @meeting(db, id)
+  saved.includes(partner_id) and saved.is_open(now)
 }
 
 // Whether the meeting is waiting for this student's reply.

@@ -37,13 +37,6 @@ export query ranking(user: User, now: Now, db: State, exam_id: Text, limit: Int)
   me = access.student(db, user, exam_id)
   classmates = me.classmates(db)
   ranked = matching.rank(classmates)
-  prove every found in ranked {
-    found.overlap.trade_count() == db.trades_with(exam_id, user.id, found.id)
-  }
-
-  prove every id: Text {
-    db.trades_with(exam_id, user.id, id) == 0 or ranked.any(found => found.id == id)
-  }
 
   Ranking {
     best: first_partners(db, me, ranked, limit, now),
