@@ -2,9 +2,10 @@
 
 ## Open questions
 - **Does a topic that's now clear become one that you can explain?** Not by itself. Following an explanation isn't the same as giving one, so the learner chooses between "Got it", which takes the topic out of their trades, and "Can explain", which offers it to others.
-- **What if someone marks a topic as needed after agreeing to explain it?** That trade is set aside at once, with both of its turns, so the agenda stays even. It comes back if they change the mark back. A turn that its learner has already marked stays, as a record of what happened.
+- **What if someone marks a topic as needed after agreeing to explain it?** That trade is set aside at once, with both of its turns, so the agenda stays even. It comes back if they change the mark back. A turn that its learner has already marked stays, as a record of what happened, unless the instructor removes its topic.
 - **May an instructor see who needs what?** No, since students would then be less honest. They see totals for each topic. In a very small class, or if someone watches them change, totals can still give a student away.
 - **How much do classmates see?** The topics that they could trade with you. A classmate who keeps changing their own marks can work out which topics you need and which you can explain.
+- **What becomes of an agreed meeting if the exam is moved to before it?** It keeps its time, and nobody is told. The pair can move it or start it until the exam begins, but not after.
 
 ## Rules that always hold
 Who may see and do what:
@@ -22,9 +23,10 @@ Marks and trades:
 Meetings:
 - Only the two people in a meeting can see it or change it. It's deleted if either leaves or is removed from the exam.
 - There's no agenda until both have agreed to the same time and place. Nobody can agree for the other.
-- An agenda is laid out with all of the pair's trades, in turns that alternate.
+- An agenda is laid out with all of the pair's trades, in turns that alternate. Each topic is on the exam's list, and comes once.
 - An agenda never asks someone to explain a topic that they marked as needed.
 - A pair has one open invitation or meeting at a time for each exam.
+- A meeting that's declined, canceled, marked or out of time stays closed. Only its learners' answers can then be changed.
 
 ## Other rules
 - An exam has up to 60 topics, and no two have the same name. Renaming a topic keeps its marks.
@@ -39,7 +41,7 @@ Meetings:
 - Whoever sent the first invitation explains first. Each person's topics come in the instructor's order, and the later ones are left out if they have some to spare.
 - An agenda doesn't grow or reshuffle by itself, since people prepare from it. A trade is set aside when one of its topics is removed or is no longer marked "Can explain". After any other change, either person may update it.
 - Until the exam starts, either person may start an agreed meeting now, which moves it for both.
-- A meeting is open until its last turn ends or either person marks a turn. After that it can't be moved, updated or called off, and the pair can arrange another.
+- A meeting is open until its last turn ends or either person marks a turn. Turns that are set aside still count toward its length. After that it can't be moved, updated or called off, and the pair can arrange another.
 - A learner can mark a turn once the meeting has started, and can correct that later. Their partner sees the answer.
 - Nothing stops a student from agreeing to two meetings at the same time, or from learning one topic from two partners.
 - A student is emailed when their partner proposes, accepts or calls off a meeting, but gets at most one mail of each kind from one classmate in ten minutes.

@@ -16,24 +16,40 @@ Anyone can make a student's account. Admins make instructors under People, and c
     stet prove --thorough && stet test --thorough --scripts    # what a change has to pass
 
 ## What's proved, and what's only tested
-Proved for every mutation, taking Stet's store on trust:
-- Only a student can set their own marks, and only they can change their answers about a meeting's turns.
+The proofs take Stet's store and sign-in on trust, and say nothing of a call that panics. They stop at the server's replies, so all that the page does with those is only tested.
+
+**Proved for every mutation,** and checked on every change too (src/state.stet):
+- Only a student can set their own marks, and only they can change their answers about a meeting's turns. An answer is about a turn in which they were the learner, at an agreed meeting that has started.
+- Only its two students can change a meeting. The exam's instructor can only delete one.
+- A meeting is made between two students who have joined its exam, and is deleted when either leaves or is removed. An exam's marks are deleted with it.
 - A meeting only becomes agreed when the plan is accepted as it stands, by someone other than its proposer. While it stays agreed, its plan can't change, except to start now.
-- When an agenda is laid out, it has as many trades as the smaller of what each can teach the other. In each, the teacher offers the topic and the learner needs it.
+- When a meeting's time is set or agreed to, it hasn't passed, and it's before the exam.
+- When an agenda is laid out, it has as many trades as the smaller of what each can teach the other. Each topic is on the exam's list, comes once, and is one that its teacher offers and its learner needs. Which topics are left as spares, and the order of the rest, is only tested.
+- A meeting that's declined, canceled, marked or out of time stays closed, and its plan and its saved trades stay as they were. Just when its time runs out is only tested.
+- A pair has one open meeting at a time for each exam. This, and that a meeting stays out of time, supposes that the server's clock isn't set back.
 - Only someone with an instructor's rank can create an exam, and only its creator can change it or its topics.
 
-Proved for the functions that work it out. That they're given the right people's marks, and that the page shows their answers, is only tested:
-- A pair's number of trades is the smaller of what each can teach the other, and is the same for both.
-- The ranking has just the classmates who have a trade, with the most trades first.
-- Whatever the marks are now, no turn that's still to come asks someone to explain a topic that they need.
-- Until a turn is marked, the turns alternate and each person has as many. That no turn is wrongly left out, and that no topic comes twice, is only tested.
+A server that refused every change would keep those rules. It's proved that `marks.set` accepts a student's mark for any listed topic, and changes just that one of their marks. That the other mutations accept what they should is only tested.
 
-Checked on every change, but not proved: only its two students can change a meeting (an instructor can only delete one, with a student or the exam), and a pair has one open meeting at a time.
+**Proved of what the queries return,** against the rows that are saved:
+- The ranking (src/partners.stet) lists each partner once, with the smaller of what each can teach the other as their number of trades, and the most trades first. It has nobody with no trade, and nobody who is disabled. Anyone else is only left out if the list is full of others who have as many. The order of ties and its totals are only tested.
+- Each meeting that's returned, by itself, in an exam's list or for the first screen (src/meetings_facts.stet), is one of the caller's own, and has that same number of trades. An exam's list leaves none out. A meeting's status and its turns' times are only tested.
+- It has no agenda unless it's agreed. Then it has, in order, both turns of each trade that isn't set aside, any other marked turn whose topic is still listed, and nothing else.
+- No turn that's still to come asks someone to explain a topic that they've marked as needed. Each is paired with a turn from the other person, so until one is marked, they alternate and each person has as many.
+- The topic sheet, the ranking and the list of meetings answer just those who have joined the exam, and the sheet's marks are the caller's. The instructor's view of an exam and of its class answers just its creator, while they have the role.
+- Asking for a meeting by its id tells nothing of another pair's, and previewing an exam tells nothing of its marks or meetings, even by a refusal (src/privacy.stet). That doesn't cover how long a reply takes.
 
-Only tested: who sees what, the class's totals, dates, mail, and everything on the page. Marks and meetings are private rows, which the compiler lets only src/access.stet and the rules open. Scenes cover out-of-date screens, people acting at once, lost replies, crashes and strangers who call the server.
+**Proved only for the function that works it out:** the topics that two students could trade are just those that one has marked "Can explain" and the other needs. That the replies carry those lists is only tested.
+
+**Checked on every change, but not proved:** only staff can set someone else's name, or disable them.
+
+**Only tested:** that the other replies give nothing away, the class's totals, exams' dates and codes, accounts and mail.
+- src/histories.tests compares the server with a plain model, over generated histories of three students and their instructor. Time passes, topics are added, moved and removed, students leave, and the server restarts.
+- src/access.tests tries every route for leaks. Its first test notes that home/taught shows a student nothing, and its second tries that route as instructors. Marks and meetings are also private rows, which the compiler lets only src/access.stet and the rules open.
+- Other scenes cover out-of-date screens, people acting at once, lost replies and crashes. The three races try only 4 to 9 orders each.
 
 ## Reading it
-Start with src/matching.stet and src/agenda.stet, which are the idea. src/state.stet has the tables and their rules, and src/access.stet says who may see what. The other files in src/ export what the screens in site/src/ call.
+Start with src/matching.stet and src/agenda.stet, which are the idea. src/state.stet has the tables and their rules, and src/access.stet says who may see what. The two _facts.stet files and src/privacy.stet are only for proofs. Most other files in src/ export what the screens in site/src/ call.
 
 The page uses Stet's look, data tables, sortable list, dialogs, tabs, menus, toasts, tooltips, avatars and icons. It leaves out the combobox, since a partner is picked from a ranking and not by name, and shortcuts, since no action is frequent enough to need a key. A student's topics and partners are lists, and not data tables, since their order is fixed and means something. The bars and the jigsaw are CSS, as there's no part for charts.
 
