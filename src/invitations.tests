@@ -104,6 +104,27 @@ test "what's been declined or canceled stays so, and the pair can start again" {
   })
 }
 
+test "nobody can bury a classmate's screens in invitations" {
+  set_time_limit(5m)
+  play(() => {
+    (class, ann, bo) = new_pair()
+
+    // That's more than one for each day of a term, and all of them are let through.
+    for _ in 0..200 {
+      id = ann.client.send(Server.invitations.invite(class.id, bo.id, tomorrow()))
+      terms = Terms { exam_id: class.id, id, plan: tomorrow(), stage: :proposed(ann.id) }
+      ann.client.send(Server.invitations.call_off(Seen.of(terms)))
+    }
+
+    expect class.invite(ann, bo) fails e
+      and e.message.starts_with("You've sent 200 invitations for this exam")
+
+    // Ann hasn't used up any of Bo's, and can still meet.
+    class.invite(bo, ann)
+    class.accept(ann)
+  })
+}
+
 test "a classmate, the instructor and a stranger can't see or change a meeting" {
   play(() => {
     (class, ann, bo) = new_pair()
