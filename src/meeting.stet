@@ -1,6 +1,9 @@
 // A meeting of two students, as it's saved. It begins as the host's invitation to the guest.
 import ./mark { Marks }
 
+// How many one student may send for one exam. Each is kept, and loaded with its guest's screens.
+pub const max_invitations = 200
+
 pub type Place = Text
   where not it.is_blank() and it.char_count() <= 200, "Say where, in up to 200 characters."
 

@@ -9,7 +9,7 @@ import server/store
 import ./agenda
 import ./exam { Exam }
 import ./mark { Marks }
-import ./meeting { Meeting }
+import ./meeting { max_invitations, Meeting }
 import ./meeting_rules
 import ./roles { Role }
 
@@ -52,13 +52,17 @@ pub MarkIndexes is store.Indexes<(Text, Text), Private<Marks>> {
   fn add_keys(edit self, key: (Text, Text), _row: Private<Marks>) { @student.add(key.1) }
 }
 
-pub data MeetingIndexes { exam_and_student: store.Index<(Text, Text)> }
+pub data MeetingIndexes {
+  exam_and_student: store.Index<(Text, Text)>,
+  exam_and_host: store.Index<(Text, Text)>,
+}
 
 pub MeetingIndexes is store.Indexes<(Text, Text), Private<Meeting>> {
   fn add_keys(edit self, key: (Text, Text), row: Private<Meeting>) {
     saved = copy row.read_for_index(@exam_and_student)
     @exam_and_student.add((key.0, saved.host.student_id))
     @exam_and_student.add((key.0, saved.guest.student_id))
+    @exam_and_host.add((key.0, saved.host.student_id))
   }
 }
 
@@ -157,6 +161,14 @@ pub State is saved_state.Stored {
 
     kept_in_time = tx.keeps_rule("a meeting is set for a time between now and the exam", in_time)
     proved require kept_in_time
+
+    within_limit = meetings.all_changes(before.meetings, (key, old_row, new_row) => {
+      saved = open(new_row) else return true
+      old_row is not none or after.invitations_sent(key.0, saved.host.student_id) <= max_invitations
+    })
+
+    kept_limit = tx.keeps_rule("a student can only send so many invitations", within_limit)
+    proved require kept_limit
 
     fits_marks = meetings.all_changes(before.meetings, (key, old_row, new_row) => {
       saved = open(new_row) else return true
@@ -260,6 +272,10 @@ pub fn State.meeting_keys(self, exam_id: Str, student_id: Str) -> List<(Text, Te
   }
 
   @meetings.all_with_key(it => it.exam_and_student, (exam_id, student_id)).keys()
+}
+
+pub fn State.invitations_sent(self, exam_id: Str, student_id: Str) -> Int {
+  @meetings.count_by(it => it.exam_and_host, (exam_id, student_id))
 }
 
 // ## Changing rows

@@ -257,6 +257,29 @@ test "a pair has one open meeting at a time" {
   expect broken_rule("ann", declined, proposed(), to_id: "2") is none
 }
 
+// Returns whether Ann may invite Bo for the midterm, when there are `count` of `earlier` already.
+fn may_invite_after(count: Int, earlier: Meeting, exam_id: Str = "midterm") -> Bool {
+  var before = sample_state()
+  for i in 0..count { before.add_meeting(exam_id, "{i}", earlier) }
+
+  var after = copy before, tx = saved_state.fake_tx("ann", Moment.epoch())
+  after.add_meeting("midterm", "new", proposed())
+  saved_state.run_rules(before, after, edit tx)
+  tx.broken_rule is none
+}
+
+test "a student can only send so many invitations, however they ended" {
+  earlier = each(
+    Meeting { ..proposed(), stage: :canceled("ann") },
+    Meeting { ..proposed(), guest: Seat { student_id: "cy" } },
+    long_past(proposed()),
+    marked(),
+  )
+  expect may_invite_after(199, earlier) and not may_invite_after(200, earlier)
+  expect may_invite_after(200, earlier, exam_id: "final")
+  expect may_invite_after(200, Meeting { ..earlier, host: earlier.guest, guest: earlier.host })
+}
+
 test "an exam takes its marks and meetings with it, and no other's" {
   var db = sample_state()
   for exam_id in ["midterm", "midterm 2"] { db.add_meeting(exam_id, "1", agreed()) }
