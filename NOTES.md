@@ -26,6 +26,7 @@ Meetings:
 - An agenda is laid out with all of the pair's trades, in turns that alternate. Each topic is on the exam's list, and comes once.
 - An agenda never asks someone to explain a topic that they marked as needed.
 - A pair has one open invitation or meeting at a time for each exam.
+- A student can send up to 200 invitations for one exam, counting those that came to nothing. They can still be invited after that.
 - A meeting that's declined, canceled, marked or out of time stays closed. Only its learners' answers can then be changed.
 
 ## Other rules

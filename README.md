@@ -27,6 +27,7 @@ The proofs take Stet's store and sign-in on trust, and say nothing of a call tha
 - When an agenda is laid out, it has as many trades as the smaller of what each can teach the other. Each topic is on the exam's list, comes once, and is one that its teacher offers and its learner needs. Which topics are left as spares, and the order of the rest, is only tested.
 - A meeting that's declined, canceled, marked or out of time stays closed, and its plan and its saved trades stay as they were. Just when its time runs out is only tested.
 - A pair has one open meeting at a time for each exam. This, and that a meeting stays out of time, supposes that the server's clock isn't set back.
+- A student who has sent 200 of an exam's saved invitations can't send another.
 - Only someone with an instructor's rank can create an exam, and only its creator can change it or its topics.
 
 A server that refused every change would keep those rules. It's proved that `marks.set` accepts a student's mark for any listed topic, and changes just that one of their marks. That the other mutations accept what they should is only tested.

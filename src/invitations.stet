@@ -3,7 +3,7 @@ import calls { Edit, Seen }
 import server/backend { Tx, User }
 import ./access { Student }
 import ./account
-import ./meeting { Meeting, Plan, Seat, Stage }
+import ./meeting { max_invitations, Meeting, Plan, Seat, Stage }
 import ./meeting_mail { tell_partner }
 import ./state { State }
 
@@ -33,6 +33,12 @@ export mutation invite(
   }
 
   check_time(me, plan, tx.now)
+  if db.invitations_sent(exam_id, me.id) >= max_invitations {
+    fail calls.invalid(
+      "You've sent {max_invitations} invitations for this exam, which is the limit. Your classmates can still invite you."
+    )
+  }
+
   id = tx.new_id()
   (host, guest) = (Seat { student_id: me.id }, Seat { student_id: partner_id })
   proposed = Meeting { host, guest, plan, stage: :proposed(me.id) }
