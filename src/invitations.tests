@@ -3,11 +3,12 @@ import tasks
 import server/scenarios { wait }
 import ./account { joined }
 import ./exam { Details }
-import ./helpers { march, midterm, new_pair, tomorrow }
+import ./helpers { agreed_pair, march, midterm, new_pair, tomorrow }
 import ./main { play }
 import ./exams
 import ./meetings
 import ./enrollment
+import ./people
 
 with scenarios
 
@@ -42,6 +43,25 @@ test "a new plan takes the agenda away until the other person accepts that plan"
     expect class.meeting_of(ann).status is :your_reply and class.agenda_of(ann) == ""
     expect class.accept(bo) fails e and e.kind is :forbidden
     class.accept(ann)
+    expect class.agenda_of(ann) == "give Means, get Sampling, give Variance, get Regression"
+  })
+}
+
+test "a new plan that couldn't be accepted is refused, and the pair keep their agenda" {
+  play(() => {
+    (class, ann, bo) = agreed_pair()
+    is_disabled = each(false, true)
+    if is_disabled {
+      class.ida.send(Server.people.set_disabled(bo.id, true))
+    } else {
+      for title in ["Sampling", "Regression"] { class.mark(ann, title, :understood) }
+    }
+
+    id = class.meeting_of(ann).terms.id
+    moving = Edit.of(tomorrow(), Plan { ..tomorrow(), place: "The pub" })
+    why = if is_disabled { "is no longer in this exam" } else { "have no even trade" }
+    expect ann.client.send(Server.invitations.suggest(class.id, id, moving)) fails e
+      and e.message.contains(why)
     expect class.agenda_of(ann) == "give Means, get Sampling, give Variance, get Regression"
   })
 }
