@@ -145,6 +145,7 @@ fn Model.changed(self, meeting: Meeting, me: Int, change: Change, now: Moment) -
       lessons,
     }
     :call_off => Meeting { ..meeting, stage: :called_off, lessons: [] }
+    :suggest(_) if lessons.is_empty() => none
     :suggest(starts) if starts != meeting.starts and now < starts < @exam_starts => Meeting {
       ..meeting,
       starts,

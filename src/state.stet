@@ -9,6 +9,7 @@ import server/store
 import ./agenda
 import ./exam { Exam }
 import ./mark { Marks }
+import ./matching
 import ./meeting { max_invitations, Meeting }
 import ./meeting_rules
 import ./roles { Role }
@@ -162,6 +163,15 @@ pub State is saved_state.Stored {
     kept_in_time = tx.keeps_rule("a meeting is set for a time between now and the exam", in_time)
     proved require kept_in_time
 
+    can_be_accepted = meetings.all_changes(before.meetings, (key, _, new_row) => {
+      saved = open(new_row) else return true
+      saved.stage is not :proposed(_) or not after.is_pointless(key.0, saved, tx.user_id)
+    })
+
+    kept_acceptable =
+      tx.keeps_rule("a plan is only proposed to someone who could accept it", can_be_accepted)
+    proved require kept_acceptable
+
     within_limit = meetings.all_changes(before.meetings, (key, old_row, new_row) => {
       saved = open(new_row) else return true
       old_row is not none or after.invitations_sent(key.0, saved.host.student_id) <= max_invitations
@@ -250,6 +260,16 @@ fn State.fits_marks(self, exam_id: Str, saved: Meeting) -> Bool {
   host = open(@marks.get((exam_id, saved.host.student_id))) else return false
   guest = open(@marks.get((exam_id, saved.guest.student_id))) else return false
   agenda.has_every_trade(saved.trades, topics, host, guest)
+}
+
+// Whether the proposer's partner is disabled, or has no trade with them. `invariants` deals with a
+// pair who haven't both joined.
+fn State.is_pointless(self, exam_id: Str, saved: Meeting, proposer_id: Str) -> Bool {
+  topics = @exams.get(exam_id)?.topics else return false
+  host = open(@marks.get((exam_id, saved.host.student_id))) else return false
+  guest = open(@marks.get((exam_id, saved.guest.student_id))) else return false
+  @disabled_since.has(saved.partner_of(proposer_id))
+    or matching.trades_between(topics, host, guest) == 0
 }
 
 // Counts the open meetings that have the same two people as `pair`.

@@ -218,6 +218,22 @@ test "a meeting is set for a time between now and the exam" {
   expect broken_rule("bo", too_late, Meeting { ..too_late, stage: :declined("bo") }) is none
 }
 
+test "a plan is only proposed to someone who could accept it" {
+  var before = sample_state()
+  if each(false, true) { before.add_meeting("midterm", "1", agreed()) }
+  match each(0, 1, 2) {
+    0 => set_marks(edit before, "ann", :can_explain, :understood)
+    1 => set_marks(edit before, "bo", :understood, :can_explain)
+    else => before.disabled_since.put("bo", Moment.epoch())
+  }
+
+  var after = copy before, tx = saved_state.fake_tx("ann", Moment.epoch())
+  after.put_meeting("midterm", "1", proposed())
+  saved_state.run_rules(before, after, edit tx)
+  expect tx.broken_rule is some(rule)
+    and "{rule.text()}" == "a plan is only proposed to someone who could accept it"
+}
+
 test "an agenda is laid out with just the pair's trades" {
   rule = "an agenda is laid out with just the pair's trades"
   backward = Meeting { ..agreed(), trades: [Trade { host_topic: "bayes", guest_topic: "means" }] }
