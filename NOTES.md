@@ -22,6 +22,7 @@ Marks and trades:
 
 Meetings:
 - Only the two people in a meeting can see it or change it. It's deleted if either leaves or is removed from the exam.
+- A time or place can only be proposed to a partner who has a trade with you, and isn't disabled.
 - There's no agenda until both have agreed to the same time and place. Nobody can agree for the other.
 - An agenda is laid out with all of the pair's trades, in turns that alternate. Each topic is on the exam's list, and comes once.
 - An agenda never asks someone to explain a topic that they marked as needed.

@@ -22,6 +22,7 @@ The proofs take Stet's store and sign-in on trust, and say nothing of a call tha
 - Only a student can set their own marks, and only they can change their answers about a meeting's turns. An answer is about a turn in which they were the learner, at an agreed meeting that has started.
 - Only its two students can change a meeting. The exam's instructor can only delete one.
 - A meeting is made between two students who have joined its exam, and is deleted when either leaves or is removed. An exam's marks are deleted with it.
+- When a plan is proposed, the pair has a trade, and the partner isn't disabled.
 - A meeting only becomes agreed when the plan is accepted as it stands, by someone other than its proposer. While it stays agreed, its plan can't change, except to start now.
 - When a meeting's time is set or agreed to, it hasn't passed, and it's before the exam.
 - When an agenda is laid out, it has as many trades as the smaller of what each can teach the other. Each topic is on the exam's list, comes once, and is one that its teacher offers and its learner needs. Which topics are left as spares, and the order of the rest, is only tested.

@@ -83,6 +83,7 @@ export mutation suggest(
   me = access.student(db, user, exam_id)
   saved = me.meeting(db, id)
   check_is_open(saved, tx.now)
+  check_can_trade(db, me, saved.partner_of(me.id))
   plan = change.over(saved.plan)
   if plan == saved.plan { fail calls.invalid("That's the plan that you already have.") }
   check_time(me, plan, tx.now)
