@@ -66,6 +66,17 @@ test "a time after the exam is explained, and a lost reply still sends one invit
   })
 }
 
+test "an invitation that's being written survives a change to the ranking" with test_tabs {
+  play(() => {
+    (class, ann, _) = new_pair()
+    tab = ann.client.open_tab("/exams/{class.id}?tab=partners&limit=1")
+    fill_in_invitation(tab)
+    _ = class.student("Cy", "???+++")
+    wait(10s)
+    expect tab.value("Where") == "The library"
+  })
+}
+
 test "a guest suggests another place, the host accepts it, and then calls it off" with test_tabs {
   play(() => {
     (class, ann, bo) = new_pair()

@@ -32,6 +32,17 @@ test "an instructor pastes, renames, removes and reorders topics" with test_tabs
   })
 }
 
+test "what's being typed survives a look at another tab" with test_tabs {
+  play(() => {
+    class = new_class()
+    tab = class.ida.open_tab("/teach/{class.id}")
+    tab.type("New topics", "Dice")
+    tab.click("Students")
+    tab.click("Topics")
+    expect tab.value("New topics") == "Dice"
+  })
+}
+
 test "a list that can't be added says why, and none of it is saved" {
   play(() => {
     class = new_class()
