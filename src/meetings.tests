@@ -3,6 +3,7 @@ import test_tabs { BrowserTab, css }
 import server/scenarios { becomes_true, wait }
 import ./helpers { new_pair }
 import ./main { play }
+import ./enrollment
 import ./home
 
 with scenarios
@@ -68,12 +69,24 @@ test "a time after the exam is explained, and a lost reply still sends one invit
 
 test "an invitation that's being written survives a change to the ranking" with test_tabs {
   play(() => {
-    (class, ann, _) = new_pair()
+    (class, ann, bo) = new_pair()
     tab = ann.client.open_tab("/exams/{class.id}?tab=partners&limit=1")
     fill_in_invitation(tab)
-    _ = class.student("Cy", "???+++")
+
+    // Bo is overtaken, loses his trades, or leaves. He then comes back with just one trade.
+    match each(0, 1, 2) {
+      0 => _ = class.student("Cy", "???+++")
+      1 => class.enroll(bo, "======")
+      else => bo.client.send(Server.enrollment.leave(class.id))
+    }
+
     wait(10s)
-    expect tab.value("Where") == "The library"
+    class.enroll(bo, "???+==")
+    wait(10s)
+    expect tab.is_visible("2 turns will take 40m.")
+    tab.click("Send invitation")
+    expect class.meeting_of(bo).terms.plan
+      == meeting.Plan { ..helpers.tomorrow(), turn_minutes: 20 }
   })
 }
 

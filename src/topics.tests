@@ -37,9 +37,16 @@ test "what's being typed survives a look at another tab" with test_tabs {
     class = new_class()
     tab = class.ida.open_tab("/teach/{class.id}")
     tab.type("New topics", "Dice")
-    tab.click("Students")
-    tab.click("Topics")
-    expect tab.value("New topics") == "Dice"
+    tab.click("Rename Bayes")
+    tab.type("Topic", "Priors")
+    tab.click(each("Class totals", "Students"))
+    expect not tab.is_visible("Add topics")
+
+    tab.click(css("[role=tab]", text: "Topics"))
+    tab.click("Save")
+    tab.click("Add topics")
+    expect titles(class)
+      == ["Means", "Variance", "Priors", "Sampling", "Tests", "Regression", "Dice"]
   })
 }
 
