@@ -73,14 +73,19 @@ test "an invitation that's being written survives a change to the ranking" with 
     tab = ann.client.open_tab("/exams/{class.id}?tab=partners&limit=1")
     fill_in_invitation(tab)
 
-    // Bo is overtaken, loses his trades, or leaves. He then comes back with just one trade.
+    // Bo is overtaken, loses his trades, or leaves.
+    cy = class.student("Cy", "......")
     match each(0, 1, 2) {
-      0 => _ = class.student("Cy", "???+++")
+      0 => class.enroll(cy, "???+++")
       1 => class.enroll(bo, "======")
       else => bo.client.send(Server.enrollment.leave(class.id))
     }
 
     wait(10s)
+    expect not tab.has_text(css("dialog output"), "will take")
+
+    // He then comes back with just one trade.
+    class.enroll(cy, "======")
     class.enroll(bo, "???+==")
     wait(10s)
     expect tab.is_visible("2 turns will take 40m.")

@@ -5,6 +5,9 @@ import ./jigsaw { Jigsaw }
 import ./plan_forms { InviteDialog }
 
 pub view PartnerList(exam_id: Text, ranking: Ranking, on.more) {
+  // The dialog isn't in its partner's card, which a classmate's marks can take away at any time.
+  var inviting: Partner? = none
+
   if ranking.total == 0 {
     <p class="empty"><NoPartners ranking={ranking}/></p>
   } else {
@@ -13,16 +16,21 @@ pub view PartnerList(exam_id: Text, ranking: Ranking, on.more) {
     </p>
   }
   <ol class="partners">
-    for partner in ranking.best { <PartnerCard exam_id={exam_id} partner={partner}/> }
+    for partner in ranking.best {
+      <PartnerCard exam_id={exam_id} partner={partner} on.invite={@inviting = partner}/>
+    }
   </ol>
   if ranking.best.size < ranking.total {
     <button class="more" on.click={on.more()}>"Show more partners"</button>
   }
+  if @inviting is some(chosen) {
+    // Their trades aren't known while they're off the list, so the dialog then shows no length.
+    partner = ranking.best.first_where(it => it.id == chosen.id) else Partner { ..chosen, trades: 0 }
+    <InviteDialog exam_id={exam_id} partner={partner} on.close={@inviting = none}/>
+  }
 }
 
-view PartnerCard(exam_id: Text, partner: Partner) {
-  var is_inviting = false
-
+view PartnerCard(exam_id: Text, partner: Partner, on.invite) {
   <li class="card partner">
     <div class="row">
       <Avatar name={partner.name}/>
@@ -35,10 +43,7 @@ view PartnerCard(exam_id: Text, partner: Partner) {
         "See your plan with {partner.name}"
       </a>
     } else {
-      <button class="primary action" on.click={@is_inviting = true}>"Invite {partner.name}"</button>
-    }
-    if @is_inviting {
-      <InviteDialog exam_id={exam_id} partner={partner} on.close={@is_inviting = false}/>
+      <button class="primary action" on.click={on.invite()}>"Invite {partner.name}"</button>
     }
   </li>
 }

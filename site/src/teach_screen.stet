@@ -37,10 +37,11 @@ view TeachScreen(id: Text, edit tab: Tab = :topics) at "/teach/{id}" in Shell {
     view label(shown) { {shown.title} }
   </tabs.Tabs>
   <tabs.Panel id="exam" class="stack">
-    match @tab {
-      :topics => <TopicEditor exam_id={id} listed={@own.topics}/>
-      :class => <ClassOverview summary={@class}/>
-      :students => <Roster exam_id={id} students={@class.students} topics={@class.topics.size}/>
+    // This is only hidden, so that it keeps what's being typed.
+    <div hidden={@tab is not :topics}><TopicEditor exam_id={id} listed={@own.topics}/></div>
+    if @tab is :class { <ClassOverview summary={@class}/> }
+    if @tab is :students {
+      <Roster exam_id={id} students={@class.students} topics={@class.topics.size}/>
     }
   </tabs.Panel>
 }
