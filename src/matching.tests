@@ -23,3 +23,14 @@ test "the count is how many times two students can each cross off a topic" (
 
   expect overlap(topics, ann, bo).trade_count() == trades
 }
+
+test "a tie goes by name, whatever its case or accents" {
+  topic = Topic { id: "1", title: "A topic" }
+  tied = ["Zoe", "Ömer", "bo", "Émile", "Fay", "Ann"].map(name => Match {
+    id: name,
+    name,
+    overlap: Overlap { gives: [topic], gets: [topic] },
+  })
+
+  expect rank(tied).map(it => it.name) == ["Ann", "bo", "Émile", "Fay", "Ömer", "Zoe"]
+}
