@@ -1,4 +1,5 @@
 // How two students' marks interlock.
+import extra/text_order
 import ./exam { Topic }
 import ./mark { Marks }
 
@@ -90,7 +91,7 @@ pub fn rank(classmates: [Match]) -> List<Match> {
     it => (
       -it.overlap.trade_count(),
       -max(it.overlap.gives.size, it.overlap.gets.size),
-      it.name.lower_ascii(),
+      text_order.sort_key(it.name),
     )
   )
   ranked
