@@ -50,6 +50,11 @@ test "what's being typed survives a look at another tab" with test_tabs {
   })
 }
 
+test "a pasted line that looks empty is skipped" {
+  expect read_titles("Dice\n{each("", "\u{a0}", "\u{200b}", " \u{2060} ")}\nCards")
+    == ["Dice", "Cards"]
+}
+
 test "a list that can't be added says why, and none of it is saved" {
   play(() => {
     class = new_class()
