@@ -60,7 +60,7 @@ fn read_titles(lines: Str) -> List<Title> {
   var titles = List<Title>()
   for line in lines.lines() {
     text = Text(unicode.trim(line))
-    if text.is_empty() { continue }
+    if text.is_blank() { continue }
     title =
       Title.of(text) else fail calls.invalid("Keep each topic to 80 characters.", field: "lines")
     titles.push(title)
