@@ -1,7 +1,9 @@
-import server/scenarios { Checkpoint, checkpoint, last_as_reply, wait }
+import server/scenarios { anonymous, Checkpoint, checkpoint, last_as_reply, wait }
+import ./account { mailed_code, signed_in }
 import ./helpers { new_pair }
 import ./main { play }
 import ./invitations
+import ./people { id_of }
 
 with scenarios
 
@@ -25,6 +27,22 @@ test "each step is mailed to the other person, with a link to the meeting" {
     expect newest_mail(since, "ann")[0] == "Bo has agreed to meet for Statistics 101: Midterm."
     ann.client.send(Server.invitations.call_off(class.seen_by(ann)))
     expect newest_mail(since, "bo")[0] == "Ann can't meet for Statistics 101: Midterm."
+  })
+}
+
+test "a name can't add lines of its own to a mail" {
+  play(() => {
+    ((class, _, bo), since) = (new_pair(), checkpoint())
+    name: Text = "Sign in:{each("\n\n", "\r\n", "\u{2028}")}evil.example\n"
+    anonymous().send(Server.account.join(name, "mal@example.com", "a-password", none))
+    code = mailed_code("mal", since)
+    anonymous().send(Server.account.join(name, "mal@example.com", "a-password", code))
+
+    mal = helpers.Student { client: signed_in("mal"), id: id_of(class.ida, "mal") }
+    class.enroll(mal, "+++???")
+    class.invite(mal, bo)
+    expect newest_mail(since, "bo")[0]
+      == "Sign in: evil.example has suggested a time to trade topics for Statistics 101: Midterm."
   })
 }
 
