@@ -3,6 +3,7 @@
 import error
 import json { Json }
 import smtp
+import unicode
 import server/backend { Tx }
 import server/jobs
 import server/mail
@@ -48,11 +49,14 @@ pub fn tell_partner(edit db: State, edit tx: Tx, me: Student, meeting_id: Str, s
   Notices {}.add(edit tx, me.id, Notice {
     to,
     subject: news.subject,
-    news: "{account.name_of(db, me.id)} {news.deed} for {me.exam.full_title()}.",
+    news: on_one_line("{account.name_of(db, me.id)} {news.deed} for {me.exam.full_title()}."),
     exam_id: me.exam_id,
     meeting_id,
   })
 }
+
+// A name with line breaks could pass for the app's own words.
+fn on_one_line(text: Str) -> Text { unicode.words(text).join(" ") }
 
 // Sends the notices until the server stops. account_mail.stet logs what's wrong with the settings.
 pub fn send_notices() {
