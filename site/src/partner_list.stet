@@ -25,7 +25,8 @@ pub view PartnerList(exam_id: Text, ranking: Ranking, on.more) {
   }
   if @inviting is some(chosen) {
     // Their trades aren't known while they're off the list, so the dialog then shows no length.
-    partner = ranking.best.first_where(it => it.id == chosen.id) else Partner { ..chosen, trades: 0 }
+    partner = ranking.best.first_where(it => it.id == chosen.id)
+      else Partner { ..chosen, trades: 0 }
     <InviteDialog exam_id={exam_id} partner={partner} on.close={@inviting = none}/>
   }
 }
