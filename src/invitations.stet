@@ -5,6 +5,7 @@ import ./access { Student }
 import ./account
 import ./meeting { max_invitations, Meeting, Plan, Seat, Stage }
 import ./meeting_mail { tell_partner }
+import ./meeting_rules
 import ./state { State }
 
 // What someone had in front of them when they decided.
@@ -56,8 +57,13 @@ export mutation accept(user: User, edit db: State, edit tx: Tx, seen: Seen<Terms
     fail calls.invalid("The exam has moved, and is now before this meeting. Suggest another time.")
   }
 
+  spec was = saved
   saved.stage = :agreed
   saved.trades = me.lay_out(db, saved)
+  prove meeting_rules.keeps_others_answers(was, saved, me.id)
+
+  // Nobody is held to a time or a place that they didn't see.
+  prove saved.plan == seen.value.plan
   db.put_meeting(me.exam_id, seen.value.id, saved)
   tell_partner(edit db, edit tx, me, seen.value.id, saved)
 }
@@ -95,6 +101,10 @@ export mutation suggest(
 
 // Returns the meeting, if it's still open and is as the student saw it.
 pub fn as_seen(db: State, me: Student, seen: Seen<Terms>, now: Moment) -> Meeting {
+  claim if succeeds {
+    result.plan == seen.value.plan and result.stage == seen.value.stage
+  }
+
   saved = me.meeting(db, seen.value.id)
   check_is_open(saved, now)
   seen.check_unchanged(Terms(me.exam_id, seen.value.id, saved))

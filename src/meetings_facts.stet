@@ -1,7 +1,7 @@
 // What's claimed of every meeting that a query returns.
 part of meetings
 
-// The student is one of its pair, and it shows the pair's number of trades and their agenda.
+// The student is one of its pair, and it shows the pair's plan, number of trades and agenda.
 pub spec fn is_right(shown: OwnMeeting, db: State, student_id: Str) -> Bool {
   opaque
 
@@ -10,6 +10,7 @@ pub spec fn is_right(shown: OwnMeeting, db: State, student_id: Str) -> Bool {
   is_host = saved.host.student_id == student_id
   partner_id = if is_host { saved.guest.student_id } else { saved.host.student_id }
   (is_host or saved.guest.student_id == student_id)
+    and (shown.terms.plan == saved.plan and shown.terms.stage == saved.stage)
     and shown.trades == db.trades_with(exam_id, student_id, partner_id)
     and is_agenda(shown.turns, db, exam_id, saved, is_host)
 }
@@ -31,6 +32,7 @@ pub spec fn is_agenda(
   guest = db.saved_marks(exam_id, saved.guest.student_id) else return false
   are_due(turns, agenda.all_due(saved, topics, host, guest), is_host)
     and are_even(turns, is_host)
+    and turns.all(turn => topics.any(it => it.id == turn.topic_id and it.title == turn.title))
     and every turn in turns {
       if turn.is_yours == is_host {
         is_fair_to_ask(turn, host, saved.guest.answers)
