@@ -1,17 +1,25 @@
 # Notes
 
 ## Open questions
+The owner should answer these before a release, since today's behavior can do harm:
+- **Should a turn whose time has passed stay on the agenda?** Today it doesn't, unless its learner has marked it. If a teacher explains a topic and then stops offering it, the trade is set aside, and its topics can only be marked under My topics. During a meeting, the later turns move up, so the one that's running can jump into the past. Keeping past turns would mend that, but would ask a pair who are running late to explain a needed topic.
+- **Should a student be mailed about every change to a meeting?** Today they can turn up to nothing. No mail is sent when a partner leaves, is removed or is disabled, or when the exam is deleted. A mail within ten minutes of another of its kind is dropped, even if it moves an agreed meeting or is about another exam. Those could be sent, and sent late.
+- **May one student start a meeting alone?** Today they can, days early, and then close it by marking a turn. Their partner isn't mailed. Starting could need both.
+- **What becomes of an agreed meeting if the exam is moved to before it?** It keeps its time, and nobody is told. The pair can move it or start it until the exam begins, but not after. Its turns may also run past the exam's start. The pair could be warned of both.
+- **May an instructor see who needs what?** They aren't shown it, since students would then be less honest. But in a class of any size, they can watch a total change along with a student's count of marked topics, or compare the totals before and after removing someone, which gives all of that student's marks. Totals could be delayed and rounded.
+- **How much do classmates see?** The topics that they could trade with you. A classmate who keeps changing their own marks can work out which topics you need and which you can explain. Showing only a number until both agree would slow that down.
+- **Should a disabled student count in the totals?** They do until they're removed, so a topic can look offered when nobody is left to explain it. Leaving them out would let an instructor read anyone's marks by disabling them for a moment.
+- **Does accepting a plan fix its length?** No. The agenda goes by the marks at the moment of acceptance, and either person can update it, so it can be longer than what the other saw. A plan could have an end time.
+
+These were decided where SPEC.md is silent:
 - **Does a topic that's now clear become one that you can explain?** Not by itself. Following an explanation isn't the same as giving one, so the learner chooses between "Got it", which takes the topic out of their trades, and "Can explain", which offers it to others.
 - **What if someone marks a topic as needed after agreeing to explain it?** That trade is set aside at once, with both of its turns, so the agenda stays even. It comes back if they change the mark back. A turn that its learner has already marked stays, as a record of what happened, unless the instructor removes its topic.
-- **May an instructor see who needs what?** No, since students would then be less honest. They see totals for each topic. In a very small class, or if someone watches them change, totals can still give a student away.
-- **How much do classmates see?** The topics that they could trade with you. A classmate who keeps changing their own marks can work out which topics you need and which you can explain.
-- **What becomes of an agreed meeting if the exam is moved to before it?** It keeps its time, and nobody is told. The pair can move it or start it until the exam begins, but not after.
 
 ## Rules that always hold
 Who may see and do what:
 - A **visitor** can only create an account, sign in or reset a password.
 - A **student** joins an exam with its code. They see its topics, their own marks, the class's totals, what they could trade with each classmate, and their own meetings.
-- An **instructor** creates exams. In their own exams they list the topics, see the totals and who has joined, and can remove a student. They're never shown one student's marks, or a meeting.
+- An **instructor** creates exams. In their own exams they list the topics, see the totals, who has joined and how many topics each has marked, and can remove a student. They're never shown one student's marks, or a meeting.
 - An **admin** is an instructor who also gives out roles. That opens nobody else's exam to them.
 - Someone who isn't in an exam, and doesn't have its code, sees nothing of it.
 
@@ -37,13 +45,13 @@ Meetings:
 - An instructor who loses the role loses their exams until they get it back. Their students carry on.
 - Leaving an exam, or being removed from it, deletes your marks and meetings for it.
 - A mark can be changed, but not cleared. "Got it" keeps a topic out of every trade, as no mark does.
-- Only classmates with at least one trade are listed, and none whose account is disabled. A tie goes to the one with more topics to spare, and then by name.
+- Only classmates with at least one trade are listed, and none whose account is disabled. A tie goes to the one with more topics to spare, and then by name, whatever its case or accents.
 - A meeting has to start in the future and before the exam. An invitation expires at its start time.
 - Suggesting another time or place takes the agenda away until the other person accepts.
 - Whoever sent the first invitation explains first. Each person's topics come in the instructor's order, and the later ones are left out if they have some to spare.
 - An agenda doesn't grow or reshuffle by itself, since people prepare from it. A trade is set aside when one of its topics is removed or is no longer marked "Can explain". After any other change, either person may update it.
 - Until the exam starts, either person may start an agreed meeting now, which moves it for both.
-- A meeting is open until its last turn ends or either person marks a turn. Turns that are set aside still count toward its length. After that it can't be moved, updated or called off, and the pair can arrange another.
+- A meeting is open until its last turn ends or either person marks a turn. Turns that are set aside still count toward its length, so it can be open while it says "Done". Once it's closed, it can't be moved, updated or called off, and the pair can arrange another.
 - A learner can mark a turn once the meeting has started, and can correct that later. Their partner sees the answer.
 - Nothing stops a student from agreeing to two meetings at the same time, or from learning one topic from two partners.
 - A student is emailed when their partner proposes, accepts or calls off a meeting, but gets at most one mail of each kind from one classmate in ten minutes.

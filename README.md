@@ -16,27 +16,27 @@ Anyone can make a student's account. Admins make instructors under People, and c
     stet prove --thorough && stet test --thorough --scripts    # what a change has to pass
 
 ## What's proved, and what's only tested
-The proofs take Stet's store and sign-in on trust, and say nothing of a call that panics. They stop at the server's replies, so all that the page does with those is only tested.
+The proofs take Stet's store and sign-in on trust, and say nothing of a call that panics. They go by the app's own list of who is disabled, and it's only tested that this follows the accounts. They stop at the server's replies, so all that the page does with those is only tested.
 
 **Proved for every mutation,** and checked on every change too (src/state.stet):
 - Only a student can set their own marks, and only they can change their answers about a meeting's turns. An answer is about a turn in which they were the learner, at an agreed meeting that has started.
-- Only its two students can change a meeting. The exam's instructor can only delete one.
+- Only its two students can change a meeting. The exam's instructor can only delete one. That it's deleted only when a student or the exam goes is only tested.
 - A meeting is made between two students who have joined its exam, and is deleted when either leaves or is removed. An exam's marks are deleted with it.
 - When a plan is proposed, the pair has a trade, and the partner isn't disabled.
 - A meeting only becomes agreed when the plan is accepted as it stands, by someone other than its proposer. While it stays agreed, its plan can't change, except to start now.
 - When a meeting's time is set or agreed to, it hasn't passed, and it's before the exam.
 - When an agenda is laid out, it has as many trades as the smaller of what each can teach the other. Each topic is on the exam's list, comes once, and is one that its teacher offers and its learner needs. Which topics are left as spares, and the order of the rest, is only tested.
 - A meeting that's declined, canceled, marked or out of time stays closed, and its plan and its saved trades stay as they were. Just when its time runs out is only tested.
-- A pair has one open meeting at a time for each exam. This, and that a meeting stays out of time, supposes that the server's clock isn't set back.
+- A pair has one open meeting at a time for each exam. This, and that a meeting stays out of time, supposes that the server's clock isn't set back. If it is, a pair can have two, and accepting either fails until one has closed.
 - A student who has sent 200 of an exam's saved invitations can't send another.
 - Only someone with an instructor's rank can create an exam, and only its creator can change it or its topics.
 
-A server that refused every change would keep those rules. It's proved that `marks.set` accepts a student's mark for any listed topic, and changes just that one of their marks. That the other mutations accept what they should is only tested.
+A server that refused every change would keep those rules. It's proved that `marks.set` accepts a student's mark for any listed topic, and changes just that one of their marks. When `turns.answer` succeeds, it saves the answer and changes just that mark. When `invitations.accept` does, the plan is the one that its caller saw. That the other mutations accept what they should is only tested.
 
 **Proved of what the queries return,** against the rows that are saved:
 - The ranking (src/partners.stet) lists each partner once, with the smaller of what each can teach the other as their number of trades, and the most trades first. It has nobody with no trade, and nobody who is disabled. Anyone else is only left out if the list is full of others who have as many. The order of ties and its totals are only tested.
-- Each meeting that's returned, by itself, in an exam's list or for the first screen (src/meetings_facts.stet), is one of the caller's own, and has that same number of trades. An exam's list leaves none out. A meeting's status and its turns' times are only tested.
-- It has no agenda unless it's agreed. Then it has, in order, both turns of each trade that isn't set aside, any other marked turn whose topic is still listed, and nothing else.
+- Each meeting that's returned, by itself, in an exam's list or for the first screen (src/meetings_facts.stet), is one of the caller's own, and has its saved plan and that same number of trades. An exam's list leaves none out. A meeting's status, its turns' times and which ones the first screen gets are only tested.
+- It has no agenda unless it's agreed. Then it has, in order, both turns of each trade that isn't set aside, any other marked turn whose topic is still listed, and nothing else. Each turn has its topic's title.
 - No turn that's still to come asks someone to explain a topic that they've marked as needed. Each is paired with a turn from the other person, so until one is marked, they alternate and each person has as many.
 - The topic sheet, the ranking and the list of meetings answer just those who have joined the exam, and the sheet's marks are the caller's. The instructor's view of an exam and of its class answers just its creator, while they have the role.
 - Asking for a meeting by its id tells nothing of another pair's, and previewing an exam tells nothing of its marks or meetings, even by a refusal (src/privacy.stet). That doesn't cover how long a reply takes.
