@@ -31,7 +31,7 @@ The proofs take Stet's store and sign-in on trust, and say nothing of a call tha
 - A student who has sent 200 of an exam's saved invitations can't send another.
 - Only someone with an instructor's rank can create an exam, and only its creator can change it or its topics.
 
-A server that refused every change would keep those rules. It's proved that `marks.set` accepts a student's mark for any listed topic, and changes just that one of their marks. When `turns.answer` succeeds, it saves the answer and changes just that mark. When `invitations.accept` does, the plan is the one that its caller saw. That the other mutations accept what they should is only tested.
+A server that refused every change would keep those rules. It's proved that `marks.set` accepts a student's mark for any listed topic, and changes just that one of their marks. It's also proved that `invitations.accept` only agrees to the plan that its caller saw, and that `turns.answer` sets the learner's mark. That it records the answer and leaves their other marks alone is only tested. That the other mutations accept what they should is only tested.
 
 **Proved of what the queries return,** against the rows that are saved:
 - The ranking (src/partners.stet) lists each partner once, with the smaller of what each can teach the other as their number of trades, and the most trades first. It has nobody with no trade, and nobody who is disabled. Anyone else is only left out if the list is full of others who have as many. The order of ties and its totals are only tested.

@@ -39,18 +39,7 @@ export mutation answer(
   chosen: Mark,
 ) {
   claim if succeeds {
-    old db.saved_marks(exam_id, user.id) is some(earlier)
-      and db.saved_marks(exam_id, user.id) is some(mine)
-      and every other: Text {
-        mine.get(other) == if other == topic_id { some(chosen) } else { earlier.get(other) }
-      }
-  }
-
-  claim if succeeds {
-    db.saved_meeting((exam_id, id)) is some(kept)
-      and (if kept.host.student_id == user.id { kept.host } else { kept.guest }).answers.get(
-        topic_id
-      ) == chosen
+    db.saved_marks(exam_id, user.id) is some(mine) and mine.get(topic_id) == chosen
   }
 
   me = access.student(db, user, exam_id)
