@@ -2,7 +2,7 @@
 import calls { Seen }
 import test_tabs { BrowserTab }
 import time
-import server/scenarios { TestClient }
+import server/scenarios { TestClient, wait }
 import ./account { joined }
 import ./enrollment
 import ./exam { Details, Topic }
@@ -19,6 +19,8 @@ import ./turns
 pub fn march(day: Int, clock: Str) -> Moment {
   time.parse("2027-03-{day.zero_pad(2)}T{clock}:00Z") else panic("that isn't a time")
 }
+
+pub fn wait_until(day: Int, clock: Str) { wait(march(day, clock) - Clock.now()) }
 
 pub fn midterm() -> Details {
   Details { course: "Statistics 101", title: "Midterm", starts: march(5, "10:00") }
@@ -115,4 +117,14 @@ pub fn agreed_pair() -> (Class, Student, Student) {
 pub fn Class.answer(self, student: Student, title: Str, chosen: Mark) {
   meeting_id = @meeting_of(student).terms.id
   student.client.send(Server.turns.answer(@topic(title).id, @id, meeting_id, chosen))
+}
+
+// Each turn's time and title.
+pub fn Class.times_of(self, student: Student) -> Text {
+  turns = @meeting_of(student).turns
+  turns.map(turn => "{"{turn.starts}"[11..16]} {turn.title}").join(", ")
+}
+
+pub fn Class.remove_topic(self, title: Str) {
+  @ida.send(Server.topics.remove(@id, Seen.of(@topic(title))))
 }

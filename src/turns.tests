@@ -3,7 +3,7 @@ import test_tabs { css }
 import server/scenarios { becomes_true, kill, start, wait }
 import ./exam { Details }
 import ./exams
-import ./helpers { agreed_pair, Class, march, midterm, new_pair }
+import ./helpers { agreed_pair, Class, march, midterm, new_pair, wait_until }
 import ./main { play }
 import ./partners
 
@@ -185,6 +185,85 @@ test "answers that are given at the same time are all kept, through a restart to
     start([])
     expect class.meeting_of(ann).turns.count(turn => turn.answer == :understood) == 4
     expect bo.client.send(Server.partners.ranking(class.id, 10)).total == 0
+  })
+}
+
+// ## Once a meeting has started
+
+const all_four = "15:00 Means, 15:15 Sampling, 15:30 Variance, 15:45 Regression"
+
+test "a turn that has ended stays when its teacher comes to need it, and shows as over"
+    with test_tabs {
+  play(() => {
+    (class, ann, bo) = agreed_pair()
+    wait_until(2, "15:20")
+    class.mark(ann, "Means", :needed)
+    expect class.times_of(bo) == all_four
+
+    (anns, bos) = (class.open_meeting(ann), class.open_meeting(bo))
+    expect anns.texts(css(".who")) == ["You explained", "Bo explains", "You explain", "Bo explains"]
+    expect bos.texts(css(".over strong")) == ["Means"] and bos.is_visible("Over")
+    expect bos.texts(css(".turn[aria-current] strong")) == ["Sampling"]
+    bos.click("Got it: Means")
+    expect bos.is_visible("Clear now")
+  })
+}
+
+test "what's marked after a meeting leaves its agenda alone" {
+  play(() => {
+    (class, ann, _) = agreed_pair()
+    wait_until(2, "17:00")
+    class.mark(ann, "Means", :understood)
+    expect class.times_of(ann) == all_four
+    class.answer(ann, "Sampling", :understood)
+  })
+}
+
+test "a trade that's set aside leaves a gap until the agenda is updated or started over" {
+  play(() => {
+    (class, ann, bo) = agreed_pair()
+    wait_until(2, "15:05")
+    class.mark(ann, "Means", :needed)
+    expect class.times_of(bo) == "15:30 Variance, 15:45 Regression"
+
+    wait_until(2, "15:06")
+    class.mark(ann, "Means", :can_explain)
+    kill()
+    start([])
+    expect class.times_of(bo) == "15:30 Variance, 15:45 Regression"
+    expect class.meeting_of(ann).is_outdated
+    if each(true, false) {
+      ann.client.send(Server.turns.lay_out_again(class.seen_by(ann)))
+      expect class.times_of(bo) == all_four
+    } else {
+      ann.client.send(Server.turns.start_now(class.seen_by(ann)))
+      expect class.times_of(bo) == "15:06 Means, 15:21 Sampling, 15:36 Variance, 15:51 Regression"
+    }
+  })
+}
+
+test "a turn that pays one back is set aside alone if its own teacher stops offering it" {
+  play(() => {
+    (class, ann, bo) = agreed_pair()
+    wait_until(2, "15:20")
+    class.mark(bo, "Sampling", :needed)
+    expect class.times_of(ann) == "15:00 Means, 15:30 Variance, 15:45 Regression"
+  })
+}
+
+test "removing a topic moves no turn, and takes none with it that's owed or over" {
+  play(() => {
+    (class, ann, _) = agreed_pair()
+    (clock, title, left) = each(
+      ("15:05", "Means", ""),
+      ("15:05", "Sampling", ""),
+      ("15:20", "Means", "15:15 Sampling, "),
+      ("15:20", "Sampling", "15:00 Means, "),
+      ("17:00", "Means", "15:15 Sampling, "),
+    )
+    wait_until(2, clock)
+    class.remove_topic(title)
+    expect class.times_of(ann) == "{left}15:30 Variance, 15:45 Regression"
   })
 }
 
