@@ -304,3 +304,56 @@ fn is_asked_for_a_need(class: helpers.Class, student: helpers.Student) -> Bool {
     turn.is_yours and turn.answer is none and needs.any(topic => topic.id == turn.topic_id)
   })
 }
+
+type Happening = deed(Step) | remove(TopicNumber)
+type Minutes = Int where 0 <= it <= 20
+
+// Compares each agenda with the one before it, so this needs no idea of how they're worked out.
+test "only an update or a new start rewrites an agenda's past" (steps: [(Minutes, Happening); 8]) {
+  set_time_limit(5m)
+  play(() => {
+    (class, ann, bo) = agreed_pair()
+    wait_until(2, "15:00")
+    for (minutes, happening) in steps {
+      before = class.meeting_of(ann).turns
+      wait(1m * minutes)
+      _ = bring_about(class, ann, bo, happening) catch refusal {
+        expect refusal.kind is :invalid | :forbidden | :not_found
+      }
+
+      if happening is :deed(step) and step.deed is :update | :start { continue }
+      after = class.meeting_of(ann).turns
+      expect after.all(turn => before.any(it => is_same_turn(it, turn)))
+      for turn in before {
+        if is_owed(class, if turn.is_yours { ann } else { bo }, turn, before) {
+          expect after.any(it => is_same_turn(it, turn))
+        }
+      }
+    }
+  })
+}
+
+fn bring_about(class: Class, ann: helpers.Student, bo: helpers.Student, happening: Happening) {
+  match happening {
+    :deed(step) => attempt(class, if step.is_by_ann { ann } else { bo }, step.deed)
+    :remove(at) => class.remove_topic(class.topics[at].title)
+  }
+}
+
+fn is_same_turn(a: meetings.Turn, b: meetings.Turn) -> Bool {
+  (a.topic_id, a.is_yours, a.starts, a.ends) == (b.topic_id, b.is_yours, b.starts, b.ends)
+}
+
+// Whether its topic is listed, and it has ended or is still offered in return for one that has.
+// The turns are as Ann sees them.
+fn is_owed(
+  class: Class,
+  teacher: helpers.Student,
+  turn: meetings.Turn,
+  all: [meetings.Turn],
+) -> Bool {
+  sheet = teacher.client.send(Server.marks.sheet(class.id))
+  topic = sheet.topics.first_where(it => it.id == turn.topic_id) else return false
+  pays_back = all.any(it => it.is_yours and it.ends == turn.starts and it.ends <= Clock.now())
+  turn.ends <= Clock.now() or (pays_back and topic.mark == :can_explain)
+}
