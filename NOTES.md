@@ -2,7 +2,6 @@
 
 ## Open questions
 The owner should answer these before a release, since today's behavior can do harm:
-- **Should a turn whose time has passed stay on the agenda?** Today it doesn't, unless its learner has marked it. If a teacher explains a topic and then stops offering it, the trade is set aside, and its topics can only be marked under My topics. During a meeting, the later turns move up, so the one that's running can jump into the past. Keeping past turns would mend that, but would ask a pair who are running late to explain a needed topic.
 - **Should a student be mailed about every change to a meeting?** Today they can turn up to nothing. No mail is sent when a partner leaves, is removed or is disabled, or when the exam is deleted. A mail within ten minutes of another of its kind is dropped, even if it moves an agreed meeting or is about another exam. Those could be sent, and sent late.
 - **May one student start a meeting alone?** Today they can, days early, and then close it by marking a turn. Their partner isn't mailed. Starting could need both.
 - **What becomes of an agreed meeting if the exam is moved to before it?** It keeps its time, and nobody is told. The pair can move it or start it until the exam begins, but not after. Its turns may also run past the exam's start. The pair could be warned of both.
@@ -13,7 +12,6 @@ The owner should answer these before a release, since today's behavior can do ha
 
 These were decided where SPEC.md is silent:
 - **Does a topic that's now clear become one that you can explain?** Not by itself. Following an explanation isn't the same as giving one, so the learner chooses between "Got it", which takes the topic out of their trades, and "Can explain", which offers it to others.
-- **What if someone marks a topic as needed after agreeing to explain it?** That trade is set aside at once, with both of its turns, so the agenda stays even. It comes back if they change the mark back. A turn that its learner has already marked stays, as a record of what happened, unless the instructor removes its topic.
 
 ## Rules that always hold
 Who may see and do what:
@@ -33,7 +31,7 @@ Meetings:
 - A time or place can only be proposed to a partner who has a trade with you, and isn't disabled.
 - There's no agenda until both have agreed to the same time and place. Nobody can agree for the other.
 - An agenda is laid out with all of the pair's trades, in turns that alternate. Each topic is on the exam's list, and comes once.
-- An agenda never asks someone to explain a topic that they marked as needed.
+- No turn that's running or still to come asks someone to explain a topic that they've marked as needed.
 - A pair has one open invitation or meeting at a time for each exam.
 - A student can send up to 200 invitations for one exam, counting those that came to nothing. They can still be invited after that.
 - A meeting that's declined, canceled, marked or out of time stays closed. Only its learners' answers can then be changed.
@@ -49,7 +47,11 @@ Meetings:
 - A meeting has to start in the future and before the exam. An invitation expires at its start time.
 - Suggesting another time or place takes the agenda away until the other person accepts.
 - Whoever sent the first invitation explains first. Each person's topics come in the instructor's order, and the later ones are left out if they have some to spare.
-- An agenda doesn't grow or reshuffle by itself, since people prepare from it. A trade is set aside when one of its topics is removed or is no longer marked "Can explain". After any other change, either person may update it.
+- An agenda doesn't grow or reshuffle by itself, since people prepare from it. A trade is set aside, with both of its turns, when one of its topics is removed or is no longer marked "Can explain". After any other change, either person may update it.
+- Before a meeting starts, the later turns move up to fill a trade's place, and it comes back if the mark is changed back.
+- From its start, turns keep their times, and one that's set aside leaves a gap. Changing a mark back doesn't restore it. Only updating the agenda or starting over lays the turns out afresh.
+- A turn that was on the agenda when it ended, or that its learner has marked, stays whatever is marked later, unless its topic is removed. It shows as over, and asks nothing of its teacher.
+- The turn that pays back one that has ended stays too, even if that one's topic is then removed. It goes if its own teacher stops offering it before it ends, or if its own topic is removed.
 - Until the exam starts, either person may start an agreed meeting now, which moves it for both.
 - A meeting is open until its last turn ends or either person marks a turn. Turns that are set aside still count toward its length, so it can be open while it says "Done". Once it's closed, it can't be moved, updated or called off, and the pair can arrange another.
 - A learner can mark a turn once the meeting has started, and can correct that later. Their partner sees the answer.

@@ -4,7 +4,7 @@ import calls
 import server/backend { User }
 import server/private_rows { Private, Reader }
 import ./account
-import ./agenda { Turn }
+import ./agenda { Agenda, Turn }
 import ./exam { Exam }
 import ./mark { Mark, Marks, Tally }
 import ./matching { Match }
@@ -206,9 +206,9 @@ pub fn Student.lay_out(self, db: State, saved: Meeting) -> List<Trade> {
   agenda.lay_out(@exam.topics, host, guest)
 }
 
-pub fn Student.turns(self, db: State, saved: Meeting) -> List<Turn> {
+pub fn Student.turns(self, db: State, saved: Meeting, now: Moment) -> List<Turn> {
   (host, guest) = @pair_marks(db, saved)
-  agenda.turns(saved, @exam.topics, host, guest)
+  Agenda { saved, exam: @exam, host, guest }.turns(now)
 }
 
 fn Student.pair_marks(self, db: State, saved: Meeting) -> (Marks, Marks) {

@@ -1,6 +1,8 @@
 // A meeting's trades are saved when the two agree, so that each can prepare. Its turns are worked
-// out whenever they're shown, so that they never go by a mark that has since changed.
-import ./exam { Topic }
+// out whenever they're shown, from today's marks and from when each topic was withdrawn or removed.
+part agenda_facts
+
+import ./exam { Exam, Topic }
 import ./mark { Mark, Marks }
 import ./matching { can_teach }
 import ./meeting { Meeting, Trade }
@@ -42,124 +44,129 @@ fn is_listed(topics: [Topic], topic_id: Str) -> Bool { topics.any(topic => topic
 
 pub type Side = host | guest
 
-// A turn that has its learner's `answer` is over, and asks nothing of anyone.
-pub data Turn { teacher: Side, topic: Topic, answer: Mark? }
+// A turn is over once it has ended or has its learner's `answer`, and then asks nothing of anyone.
+pub data Turn {
+  teacher: Side,
+  topic: Topic,
+  starts: Moment,
+  ends: Moment,
+  answer: Mark?,
+  is_over: Bool,
+}
 
-pub fn turns(saved: Meeting, topics: [Topic], host: Marks, guest: Marks) -> List<Turn> {
+// A meeting, and all else that its turns depend on.
+pub data Agenda { saved: Meeting, exam: Exam, host: Marks, guest: Marks }
+
+pub fn Agenda.turns(self, now: Moment) -> List<Turn> {
   // Nobody is asked to explain a topic that they've marked as needed.
   claim every turn in result {
-    if turn.answer is none {
+    if not turn.is_over {
       match turn.teacher {
-        :host => host.get(turn.topic.id) != :needed
-        :guest => guest.get(turn.topic.id) != :needed
+        :host => @host.get(turn.topic.id) != :needed
+        :guest => @guest.get(turn.topic.id) != :needed
       }
     }
   }
 
   // Until a turn is over, the two alternate, and teach as much as they learn.
-  claim if not saved.has_answers() { alternates(result) }
+  claim if @is_dated_by(now) and now < @saved.plan.time_after(1) and not @saved.has_answers() {
+    alternates(result)
+  }
 
   // After that too, nobody is asked to give a turn without getting one back.
-  claim every i in 0..result.size { result[i].answer is not none or is_paid_back(result, i) }
+  claim if @is_dated_by(now) {
+    every i in 0..result.size { result[i].is_over or is_paid_back(result, i, now) }
+  }
 
   // No turn is left out, made up, repeated or moved.
-  claim result.map(turn => (turn.teacher, turn.topic.id)) == all_due(saved, topics, host, guest)
-  claim every turn in result { has_turn(saved, turn.teacher, turn.topic.id) }
+  claim result.map(turn => (turn.teacher, turn.topic.id, turn.starts)) == @all_due()
+  claim every turn in result { has_turn(@saved, turn.teacher, turn.topic.id) }
 
-  // A turn is only over when its learner says so.
+  // A turn is only over when it has ended, or its learner says so.
   claim every turn in result {
-    topics.has(turn.topic)
+    @exam.topics.has(turn.topic)
       and turn.answer == match turn.teacher {
-        :host => saved.guest.answers.get(turn.topic.id)
-        :guest => saved.host.answers.get(turn.topic.id)
+        :host => @saved.guest.answers.get(turn.topic.id)
+        :guest => @saved.host.answers.get(turn.topic.id)
       }
+  }
+
+  claim if @is_dated_by(now) {
+    every turn in result {
+      turn.is_over == (turn.answer is not none or turn.ends <= now)
+    }
   }
 
   // An agenda that's up to date has two turns for each trade that the pair could make.
-  claim if has_every_trade(saved.trades, topics, host, guest) {
-    result.size == 2 * matching.trades_between(topics, host, guest)
+  claim if has_every_trade(@saved.trades, @exam.topics, @host, @guest)
+      and @saved.withdrawn.size == 0 {
+    result.size == 2 * matching.trades_between(@exam.topics, @host, @guest)
   }
 
+  trades = @trades_at_start()
   var listed = List<Turn>()
-  for at, trade in saved.trades {
-    invariant if has_every_trade(saved.trades, topics, host, guest) { listed.size == 2 * at }
-
-    first = standing_turn(:host, trade.host_topic, topics, host, saved.guest.answers)
-    second = standing_turn(:guest, trade.guest_topic, topics, guest, saved.host.answers)
-    match (first, second) {
-      (some(hosts), some(guests)) => {
-        listed.push(hosts)
-        listed.push(guests)
-      }
-      // Half a trade isn't even, so it only stays if it has already happened.
-      (some(half), none) | (none, some(half)) => if half.answer is not none { listed.push(half) }
-      (none, none) => {}
-    }
+  for at, trade in trades {
+    if @turn(trade, :host, 2 * at, now) is some(first) { listed.push(first) }
+    if @turn(trade, :guest, 2 * at, now) is some(second) { listed.push(second) }
   }
 
   listed
 }
 
-pub spec fn has_turn(saved: Meeting, teacher: Side, topic_id: Str) -> Bool {
+// These have the meeting's slots, two each. Until it starts, that's those that stand today.
+fn Agenda.trades_at_start(self) -> List<Trade> {
+  @saved.trades.filter(trade => {
+    @is_marked(trade, :host)
+      or @is_marked(trade, :guest)
+      or (@stands(trade, :host, @saved.plan.starts) and @stands(trade, :guest, @saved.plan.starts))
+  })
+}
+
+// `trade` has two slots, from `first_slot`. Returns none if the turn is set aside.
+fn Agenda.turn(self, trade: Trade, teacher: Side, first_slot: Int, now: Moment) -> Turn? {
+  topic = try @exam.topic(topic_of(trade, teacher))
+  slot = if teacher is :host { first_slot } else { first_slot + 1 }
+  (starts, ends) = (@saved.plan.time_after(slot), @saved.plan.time_after(slot + 1))
+
+  // Half a trade isn't even, so a turn needs both. But once the first has ended, it stays, and the
+  // second is owed.
+  is_due =
+    @stands(trade, :host, @saved.plan.time_after(first_slot + 1)) and @stands(trade, :guest, ends)
+  answer = @answer(trade, teacher)
+  if answer is none and not is_due { return none }
+
+  // A withdrawn turn only gets here if it had ended, though the clock may have been set back since.
+  is_over = answer is not none or ends <= now or @saved.withdrawn.has(topic.id)
+  Turn { teacher, topic, starts, ends, answer, is_over }
+}
+
+// Whether nothing has taken this turn away before `until`. A turn that's marked has happened, so
+// it needs no offer.
+fn Agenda.stands(self, trade: Trade, teacher: Side, until: Moment) -> Bool {
+  topic_id = topic_of(trade, teacher)
+  was_listed =
+    is_listed(@exam.topics, topic_id) or (@exam.removed.get(topic_id) is some(at) and until <= at)
+  was_offered = match @saved.withdrawn.get(topic_id) {
+    some(:at(at)) => until <= at
+    some(:before_start) => false
+    none =>
+      (if teacher is :host { @host.get(topic_id) } else { @guest.get(topic_id) }) == :can_explain
+  }
+
+  was_listed and (was_offered or @is_marked(trade, teacher))
+}
+
+fn Agenda.is_marked(self, trade: Trade, teacher: Side) -> Bool {
+  @answer(trade, teacher) is not none
+}
+
+fn Agenda.answer(self, trade: Trade, teacher: Side) -> Mark? {
   match teacher {
-    :host => saved.trades.any(trade => trade.host_topic == topic_id)
-    :guest => saved.trades.any(trade => trade.guest_topic == topic_id)
+    :host => @saved.guest.answers.get(trade.host_topic)
+    :guest => @saved.host.answers.get(trade.guest_topic)
   }
 }
 
-spec fn alternates(listed: [Turn]) -> Bool {
-  listed.size % 2 == 0
-    and every i in 0..listed.size { (listed[i].teacher is :host) == (i % 2 == 0) }
-}
-
-// Whether the turn at `i` is one of a pair, in which the host teaches and then the guest does.
-spec fn is_paid_back(listed: [Turn], i: Int) -> Bool {
-  require 0 <= i < listed.size
-
-  match listed[i].teacher {
-    :host => i + 1 < listed.size and listed[i + 1].teacher is :guest
-    :guest => i > 0 and listed[i - 1].teacher is :host
-  }
-}
-
-pub spec fn all_due(saved: Meeting, topics: [Topic], host: Marks, guest: Marks) -> [(Side, Text)] {
-  saved.trades.flat_map(trade => turns_due(trade, saved, topics, host, guest))
-}
-
-// The teacher and topic of each turn that a trade should put on the agenda. That's both of its
-// turns if each is over or still offered, and otherwise any that's over. A removed topic is
-// neither.
-spec fn turns_due(
-  trade: Trade,
-  saved: Meeting,
-  topics: [Topic],
-  host: Marks,
-  guest: Marks,
-) -> [(Side, Text)] {
-  (first, second) = (trade.host_topic, trade.guest_topic)
-  first_is_over = is_listed(topics, first) and saved.guest.answers.has(first)
-  second_is_over = is_listed(topics, second) and saved.host.answers.has(second)
-  is_whole = (first_is_over or is_offered(topics, host, first))
-    and (second_is_over or is_offered(topics, guest, second))
-  if is_whole { return [(Side.host, first), (Side.guest, second)] }
-  if first_is_over { return [(Side.host, first)] }
-  if second_is_over { return [(Side.guest, second)] }
-  []
-}
-
-spec fn is_offered(topics: [Topic], teacher: Marks, topic_id: Str) -> Bool {
-  is_listed(topics, topic_id) and teacher.get(topic_id) == :can_explain
-}
-
-// Returns none if the topic has been removed, or if it's still to come and is no longer offered.
-fn standing_turn(
-  teacher: Side,
-  topic_id: Str,
-  topics: [Topic],
-  offers: Marks,
-  answers: Marks,
-) -> Turn? {
-  topic = try topics.first_where(it => it.id == topic_id)
-  if not answers.has(topic_id) and offers.get(topic_id) != :can_explain { return none }
-  Turn { teacher, topic, answer: answers.get(topic_id) }
+fn topic_of(trade: Trade, teacher: Side) -> Str {
+  if teacher is :host { trade.host_topic } else { trade.guest_topic }
 }

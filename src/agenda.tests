@@ -24,6 +24,12 @@ fn agreed() -> Meeting {
   }
 }
 
+// As they're shown an hour before the meeting.
+fn turns(saved: Meeting, topics: [Topic], host: Marks, guest: Marks) -> List<Turn> {
+  exam = Exam { instructor_id: "ida", code: "", details: helpers.midterm(), topics }
+  Agenda { saved, exam, host, guest }.turns(saved.plan.starts - 1h)
+}
+
 fn outline(saved: Meeting, host: Str, guest: Str, topics: [Topic] = letters) -> Text {
   turns(saved, topics, marked(host), marked(guest))
     .map(it => "{it.teacher.name} {it.topic.id}")

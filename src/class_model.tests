@@ -23,8 +23,18 @@ pub type Stage = proposed(by: Int) | agreed | called_off | deleted
 
 pub data Lesson { teacher: Int, topic: Int, answer: Mark? = none }
 
+// A lesson on an agenda, which starts when `slot` turns' time has passed.
+pub data Turn { lesson: Lesson, slot: Int }
+
 // Each two of the lessons are a trade.
-pub data Meeting { host: Int, guest: Int, starts: Moment, stage: Stage, lessons: List<Lesson> = [] }
+pub data Meeting {
+  host: Int,
+  guest: Int,
+  starts: Moment,
+  stage: Stage,
+  lessons: List<Lesson> = [],
+  fixed: List<Turn>? = none,  // Its agenda, once it has started. Turns can only be struck off this.
+}
 
 pub data Model {
   exam_starts: Moment,
@@ -73,22 +83,43 @@ pub fn Model.ranking(self, me: Int) -> List<Int> {
     })
 }
 
-pub fn Model.agenda(self, meeting: Meeting) -> List<Lesson> {
-  var shown = List<Lesson>()
+pub fn Model.agenda(self, meeting: Meeting) -> List<Turn> {
+  if meeting.fixed is some(turns) { return turns }
+
+  var turns = List<Turn>()
   for trade in meeting.lessons.chunks(2) {
-    listed = trade.filter(it => @topics.has(it.topic))
-    standing = listed.filter(
-      it => it.answer is not none or @marks.get((it.teacher, it.topic)) == :can_explain
-    )
-    shown += if standing.size == 2 {
-      standing
-    } else {
-      standing.filter(it => it.answer is not none)
-    }
+    if not trade.all(it => @is_offered(it)) { continue }
+    for lesson in trade { turns.push(Turn { lesson, slot: turns.size }) }
   }
 
-  shown
+  turns
 }
+
+fn Model.is_offered(self, lesson: Lesson) -> Bool {
+  @topics.has(lesson.topic) and @marks.get((lesson.teacher, lesson.topic)) == :can_explain
+}
+
+// Call this whenever time has passed, or a mark or a topic has changed.
+pub fn Model.catch_up(edit self, now: Moment) {
+  for at in 0..@meetings.size {
+    meeting = copy @meetings[at]
+    if meeting.stage is not :agreed or now < meeting.starts { continue }
+    turns = @agenda(meeting)
+    @meetings[at].fixed = turns.filter(turn => @stays(meeting, turn, turns, now))
+  }
+}
+
+fn Model.stays(self, meeting: Meeting, turn: Turn, turns: [Turn], now: Moment) -> Bool {
+  if not @topics.has(turn.lesson.topic) { return false }
+  if turn.lesson.answer is not none or meeting.end_of(turn.slot) <= now { return true }
+  if not @is_offered(turn.lesson) { return false }
+  if turn.slot % 2 == 1 and meeting.end_of(turn.slot - 1) <= now { return true }
+
+  other = turns.first_where(it => it.slot == turn.slot ^ 1)?.lesson else return false
+  @is_offered(other) or (other.answer is not none and @topics.has(other.topic))
+}
+
+pub fn Meeting.end_of(self, slot: Int) -> Moment { @starts + 10m * (slot + 1) }
 
 pub fn Model.open_meeting(self, a: Int, b: Int, now: Moment) -> Int? {
   @meetings.find_where(it => it.has(a) and it.has(b) and it.is_open(now)).map(at => Int(at))
@@ -144,23 +175,26 @@ fn Model.changed(self, meeting: Meeting, me: Int, change: Change, now: Moment) -
       stage: :agreed,
       lessons,
     }
-    :call_off => Meeting { ..meeting, stage: :called_off, lessons: [] }
+    :call_off => Meeting { ..meeting, stage: :called_off, lessons: [], fixed: none }
     :suggest(_) if lessons.is_empty() => none
     :suggest(starts) if starts != meeting.starts and now < starts < @exam_starts => Meeting {
       ..meeting,
       starts,
       stage: :proposed(me),
       lessons: [],
+      fixed: none,
     }
-    :update if is_agreed and lessons.size > 0 => Meeting { ..meeting, lessons }
-    :start if is_agreed and now < @exam_starts => Meeting { ..meeting, starts: now }
+    :update if is_agreed and lessons.size > 0 => Meeting { ..meeting, lessons, fixed: none }
+    :start if is_agreed and now < @exam_starts => Meeting { ..meeting, starts: now, fixed: none }
     else => none
   }
 }
 
 fn Model.answered(self, take meeting: Meeting, me: Int, topic: Int, chosen: Mark) -> Meeting? {
-  lesson = try @agenda(meeting).first_where(it => it.topic == topic and it.teacher != me)
-  at = try meeting.lessons.find(lesson)
+  var turns = @agenda(meeting)
+  shown_at = try turns.find_where(it => it.lesson.topic == topic and it.lesson.teacher != me)
+  at = try meeting.lessons.find(turns[shown_at].lesson)
   meeting.lessons[at].answer = chosen
-  meeting
+  turns[shown_at].lesson.answer = chosen
+  Meeting { ..meeting, fixed: turns }
 }

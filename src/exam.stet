@@ -9,8 +9,15 @@ pub data Details { course: Title, title: Title, starts: Moment }
 
 pub data Topic { key id: Text, title: Title }
 
-// Students join with `code`.
-pub data Exam { instructor_id: Text, code: Text, details: Details, topics: List<Topic> = [] }
+pub data Exam {
+  instructor_id: Text,
+  code: Text,  // Students join with this.
+  details: Details,
+  topics: List<Topic> = [],
+
+  // When each topic was removed, by id, for the meetings that had started by then.
+  removed: Map<Text, Moment> = Map(),
+}
 
 // Marks and trades name a topic by its id.
 pub fn have_distinct_ids(topics: [Topic]) -> Bool {

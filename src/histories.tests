@@ -29,6 +29,7 @@ test "the server agrees with a plain model of a class" (seed: sim.Seed) {
     var history = History(seed)
     for _ in 0..60 {
       history.take_step()
+      history.model.catch_up(Clock.now())
       history.compare()
     }
   })
@@ -247,15 +248,21 @@ fn History.compare_meeting(self, me: Int, shown: OwnMeeting, saved: class_model.
   expect (shown.status is :your_reply)
     == (shown.is_open and saved.stage is :proposed(by) and by != me)
 
-  (lessons, fresh) = (@model.agenda(saved), @model.lay_out(saved.host, saved.guest))
+  (agenda, fresh) = (@model.agenda(saved), @model.lay_out(saved.host, saved.guest))
+  lessons = agenda.map(it => it.lesson)
   expect shown.turns.map(it => it.topic_id) == @ids_of(lessons.map(it => it.topic))
   expect shown.turns.map(it => (it.is_yours, it.answer))
     == lessons.map(it => (it.teacher == me, it.answer))
   expect shown.set_aside == saved.lessons.size - lessons.size
   expect shown.is_outdated
-    == (shown.is_open and saved.stage is :agreed and fresh.size > 0 and fresh != saved.lessons)
+    == (shown.is_open
+      and saved.stage is :agreed
+      and fresh.size > 0
+      and (fresh != saved.lessons or fresh != lessons))
   for i, turn in shown.turns {
-    expect turn.starts == shown.terms.plan.starts + 10m * i and turn.ends == turn.starts + 10m
+    expect turn.starts == shown.terms.plan.starts + 10m * agenda[i].slot
+      and turn.ends == turn.starts + 10m
+    expect turn.is_over == (turn.answer is not none or turn.ends <= Clock.now())
   }
 }
 

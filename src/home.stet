@@ -37,7 +37,7 @@ export query joined(user: User, db: State) -> List<JoinedExam> {
 // The student's meetings for the exams that are still to come.
 export query all_meetings(user: User, now: Now, db: State) -> List<OwnMeeting> {
   claim if succeeds {
-    every shown in result { meetings.is_right(shown, db, user.id) }
+    every shown in result { meetings.is_right(shown, db, user.id, now) }
   }
 
   access.joined_exam_ids(db, user).flat_map(id => {

@@ -93,7 +93,7 @@ export mutation suggest(
   plan = change.over(saved.plan)
   if plan == saved.plan { fail calls.invalid("That's the plan that you already have.") }
   check_time(me, plan, tx.now)
-  proposed = Meeting { ..saved, plan, stage: :proposed(me.id), trades: [] }
+  proposed = Meeting { ..saved, plan, stage: :proposed(me.id), trades: [], withdrawn: Map() }
   db.put_meeting(exam_id, id, proposed)
   tell_partner(edit db, edit tx, me, id, proposed)
   plan

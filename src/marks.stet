@@ -1,10 +1,11 @@
 // A student's own list of topics.
 import calls
-import server/backend { User }
+import server/backend { Tx, User }
 import server/private_rows { Private }
 import ./access
 import ./exam { Details }
 import ./mark { Mark, Tally }
+import ./meeting { Withdrawal }
 import ./state { State }
 
 pub data MarkedTopic { key id: Text, title: Text, mark: Mark?, class: Tally }
@@ -33,7 +34,7 @@ export query sheet(user: User, db: State, exam_id: Text) -> Sheet {
 }
 
 // The topic comes first, since the page finds a call that's being saved by its first argument.
-export mutation set(user: User, edit db: State, topic_id: Text, exam_id: Text, chosen: Mark) {
+export mutation set(user: User, edit db: State, edit tx: Tx, topic_id: Text, exam_id: Text, chosen: Mark) {
   claim succeeds
     == (old db.has_joined(exam_id, user.id)
       and old db.exams.row(exam_id) is some(saved)
@@ -48,15 +49,30 @@ export mutation set(user: User, edit db: State, topic_id: Text, exam_id: Text, c
       }
   }
 
-  save(edit db, access.student(db, user, exam_id), topic_id, chosen)
+  save(edit db, access.student(db, user, exam_id), topic_id, chosen, tx.now)
 }
 
-pub fn save(edit db: State, me: access.Student, topic_id: Str, chosen: Mark) {
+pub fn save(edit db: State, me: access.Student, topic_id: Str, chosen: Mark, now: Moment) {
   if me.exam.topic(topic_id) is none {
     fail calls.not_found("Your instructor has removed that topic.")
+  }
+
+  was_offered = me.mark(topic_id) == :can_explain
+  if was_offered != (chosen is :can_explain) {
+    note_withdrawal(edit db, me, topic_id, if was_offered { :at(now) } else { :before_start }, now)
   }
 
   var changed = copy me.marks
   changed[topic_id] = chosen
   db.marks.put((me.exam_id, me.id), Private(me.exam_id, changed))
+}
+
+// A meeting that has started has to remember what the old mark said.
+fn note_withdrawal(edit db: State, me: access.Student, topic_id: Str, when: Withdrawal, now: Moment) {
+  for id in me.meeting_ids(db) {
+    var saved = me.meeting(db, id)
+    if not saved.goes_by_offer(me.id, topic_id, now) { continue }
+    saved.withdrawn[topic_id] = when
+    db.put_meeting(me.exam_id, id, saved)
+  }
 }

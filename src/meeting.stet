@@ -21,7 +21,20 @@ pub data Trade { host_topic: Text, guest_topic: Text }
 // `answers` has how this student marked each topic after it was explained to them.
 pub data Seat { student_id: Text, answers: Marks = Map() }
 
-pub data Meeting { host: Seat, guest: Seat, plan: Plan, stage: Stage, trades: List<Trade> = [] }
+// When a teacher stopped offering one of a meeting's topics.
+pub type Withdrawal = before_start | at(Moment)
+
+pub data Meeting {
+  host: Seat,
+  guest: Seat,
+  plan: Plan,
+  stage: Stage,
+  trades: List<Trade> = [],
+
+  // By topic id, for each offer that has changed since the start. For the rest, its teacher's mark
+  // still says whether it was on offer then.
+  withdrawn: Map<Text, Withdrawal> = Map(),
+}
   where host.student_id != guest.student_id
 
 pub fn Plan.time_after(self, turns: Int) -> Moment { @starts + 1m * @turn_minutes * turns }
@@ -35,6 +48,16 @@ pub fn Meeting.partner_of(self, student_id: Str) -> Text {
 }
 
 pub fn Meeting.has_answers(self) -> Bool { @host.answers.size > 0 or @guest.answers.size > 0 }
+
+// Whether a change to this student's offer has to be noted in `withdrawn`. Only the first one after
+// the start does, since changing a mark back restores nothing.
+pub fn Meeting.goes_by_offer(self, student_id: Str, topic_id: Str, now: Moment) -> Bool {
+  is_host = @host.student_id == student_id
+  @stage is :agreed
+    and @plan.starts <= now
+    and not @withdrawn.has(topic_id)
+    and @trades.any(it => topic_id == if is_host { it.host_topic } else { it.guest_topic })
+}
 
 // Whether it's still to come or under way, and so can be moved or canceled.
 pub fn Meeting.is_open(self, now: Moment) -> Bool {

@@ -29,6 +29,7 @@ pub data Turn {
   starts: Moment,
   ends: Moment,
   answer: Mark?,
+  is_over: Bool,  // Whether it has ended or been marked.
 }
 
 pub data OwnMeeting {
@@ -47,7 +48,7 @@ pub data OwnMeeting {
 export query one(user: User, now: Now, db: State, exam_id: Text, id: Text) -> OwnMeeting {
   claim succeeds == (db.has_joined(exam_id, user.id) and db.is_in_meeting((exam_id, id), user.id))
   claim if succeeds {
-    result.terms.exam_id == exam_id and result.terms.id == id and is_right(result, db, user.id)
+    result.terms.exam_id == exam_id and result.terms.id == id and is_right(result, db, user.id, now)
   }
 
   describe(db, access.student(db, user, exam_id), id, now)
@@ -57,7 +58,7 @@ export query list(user: User, now: Now, db: State, exam_id: Text) -> List<OwnMee
   claim succeeds == db.has_joined(exam_id, user.id)
   claim if succeeds {
     every shown in result {
-      shown.terms.exam_id == exam_id and is_right(shown, db, user.id)
+      shown.terms.exam_id == exam_id and is_right(shown, db, user.id, now)
     }
   }
 
@@ -73,7 +74,7 @@ export query list(user: User, now: Now, db: State, exam_id: Text) -> List<OwnMee
 pub fn describe_all(db: State, me: Student, now: Moment) -> List<OwnMeeting> {
   proved require me.is_from(db)
   claim succeeds and every shown in result {
-    shown.terms.exam_id == me.exam_id and is_right(shown, db, me.id)
+    shown.terms.exam_id == me.exam_id and is_right(shown, db, me.id, now)
   }
 
   me.meeting_ids(db).map(id => describe(db, me, id, now))
@@ -83,14 +84,15 @@ fn describe(db: State, me: Student, id: Str, now: Moment) -> OwnMeeting {
   proved require me.is_from(db)
   claim succeeds == db.is_in_meeting((me.exam_id, id), me.id)
   claim if succeeds {
-    result.terms.exam_id == me.exam_id and result.terms.id == id and is_right(result, db, me.id)
+    result.terms.exam_id == me.exam_id and result.terms.id == id and is_right(result, db, me.id, now)
   }
 
   saved = me.meeting(db, id)
   partner_id = saved.partner_of(me.id)
   overlap = tradable_overlap(db, me, partner_id)
-  turns = turns_for(db, me, saved)
+  turns = turns_for(db, me, saved, now)
   is_agreed = saved.stage is :agreed
+  set_aside = if is_agreed { 2 * saved.trades.size - turns.size } else { 0 }
   OwnMeeting {
     terms: Terms(me.exam_id, id, saved),
     exam: me.exam.full_title(),
@@ -98,11 +100,11 @@ fn describe(db: State, me: Student, id: Str, now: Moment) -> OwnMeeting {
     status: status(me, saved, turns, now),
     is_open: saved.is_open(now),
     trades: overlap.trade_count(),
-    set_aside: if is_agreed { 2 * saved.trades.size - turns.size } else { 0 },
+    set_aside,
     is_outdated: is_agreed
       and saved.is_open(now)
       and overlap.trade_count() > 0
-      and me.lay_out(db, saved) != saved.trades,
+      and (set_aside > 0 or me.lay_out(db, saved) != saved.trades),
     overlap,
     turns,
   }
@@ -117,9 +119,9 @@ fn tradable_overlap(db: State, me: Student, partner_id: Str) -> Overlap {
   Overlap { gives: [], gets: [] }
 }
 
-pub fn turns_for(db: State, me: Student, saved: Meeting) -> List<Turn> {
+pub fn turns_for(db: State, me: Student, saved: Meeting, now: Moment) -> List<Turn> {
   claim if me.is_from(db) {
-    is_agenda(result, db, me.exam_id, saved, saved.host.student_id == me.id)
+    is_agenda(result, db, me.exam_id, saved, saved.host.student_id == me.id, now)
   }
 
   claim saved.stage is :agreed or result.is_empty()
@@ -131,14 +133,15 @@ pub fn turns_for(db: State, me: Student, saved: Meeting) -> List<Turn> {
   if saved.stage is not :agreed { return [] }
   my_side: agenda.Side = if saved.host.student_id == me.id { :host } else { :guest }
   var turns = List<Turn>()
-  for i, turn in me.turns(db, saved) {
+  for turn in me.turns(db, saved, now) {
     turns.push(Turn {
       topic_id: turn.topic.id,
       title: turn.topic.title,
       is_yours: turn.teacher == my_side,
-      starts: saved.plan.time_after(i),
-      ends: saved.plan.time_after(i + 1),
+      starts: turn.starts,
+      ends: turn.ends,
       answer: turn.answer,
+      is_over: turn.is_over,
     })
   }
 
@@ -153,7 +156,7 @@ fn status(me: Student, saved: Meeting, turns: [Turn], now: Moment) -> Status {
     :canceled(_) => :canceled
     :agreed if now < saved.plan.starts => :upcoming
     :agreed if turns.all(turn => turn.answer is not none) => :done
-    :agreed if now < saved.plan.time_after(turns.size) => :under_way
+    :agreed if turns.any(turn => now < turn.ends) => :under_way
     :agreed if turns.any(turn => not turn.is_yours and turn.answer is none) => :to_review
     :agreed => :done
   }

@@ -2,7 +2,7 @@
 part of meetings
 
 // The student is one of its pair, and it shows the pair's plan, number of trades and agenda.
-pub spec fn is_right(shown: OwnMeeting, db: State, student_id: Str) -> Bool {
+pub spec fn is_right(shown: OwnMeeting, db: State, student_id: Str, now: Moment) -> Bool {
   opaque
 
   exam_id = shown.terms.exam_id
@@ -12,7 +12,7 @@ pub spec fn is_right(shown: OwnMeeting, db: State, student_id: Str) -> Bool {
   (is_host or saved.guest.student_id == student_id)
     and (shown.terms.plan == saved.plan and shown.terms.stage == saved.stage)
     and shown.trades == db.trades_with(exam_id, student_id, partner_id)
-    and is_agenda(shown.turns, db, exam_id, saved, is_host)
+    and is_agenda(shown.turns, db, exam_id, saved, is_host, now)
 }
 
 // `is_host` says which of the two is reading it.
@@ -22,17 +22,19 @@ pub spec fn is_agenda(
   exam_id: Str,
   saved: Meeting,
   is_host: Bool,
+  now: Moment,
 ) -> Bool {
   opaque
 
   if saved.stage is not :agreed { return turns.size == 0 }
 
-  topics = db.exams.row(exam_id)?.topics else return false
+  exam = db.exams.row(exam_id) else return false
   host = db.saved_marks(exam_id, saved.host.student_id) else return false
   guest = db.saved_marks(exam_id, saved.guest.student_id) else return false
-  are_due(turns, agenda.all_due(saved, topics, host, guest), is_host)
-    and are_even(turns, is_host)
-    and turns.all(turn => topics.any(it => it.id == turn.topic_id and it.title == turn.title))
+  whole = agenda.Agenda { saved, exam, host, guest }
+  are_due(turns, whole.all_due(), is_host)
+    and (if whole.is_dated_by(now) { are_even(turns, is_host, now) and are_over_on_time(turns, now) })
+    and turns.all(turn => exam.topics.any(it => it.id == turn.topic_id and it.title == turn.title))
     and every turn in turns {
       if turn.is_yours == is_host {
         is_fair_to_ask(turn, host, saved.guest.answers)
@@ -42,23 +44,30 @@ pub spec fn is_agenda(
     }
 }
 
-spec fn are_due(turns: [Turn], due: [(agenda.Side, Text)], is_host: Bool) -> Bool {
+spec fn are_due(turns: [Turn], due: [(agenda.Side, Text, Moment)], is_host: Bool) -> Bool {
   turns.size == due.size and every i in 0..turns.size {
-    turns[i].topic_id == due[i].1 and turns[i].is_yours == ((due[i].0 is :host) == is_host)
+    turns[i].topic_id == due[i].1 and turns[i].is_yours == ((due[i].0 is :host) == is_host) and turns[i].starts == due[i].2
   }
 }
 
-// Each turn that's still to come is next to one that the other person gives. The host's is first.
-spec fn are_even(turns: [Turn], is_host: Bool) -> Bool {
+// Each turn that isn't over is next to one that the other person gives. The host's is first, so the
+// guest's can run alone once the time for that has passed.
+spec fn are_even(turns: [Turn], is_host: Bool, now: Moment) -> Bool {
   every i in 0..turns.size {
-    other = if turns[i].is_yours == is_host { i + 1 } else { i - 1 }
-    turns[i].answer is not none
+    is_hosts = turns[i].is_yours == is_host
+    other = if is_hosts { i + 1 } else { i - 1 }
+    turns[i].is_over
       or (0 <= other < turns.size and turns[other].is_yours != turns[i].is_yours)
+      or (not is_hosts and turns[i].starts <= now)
   }
 }
 
-// Unless its learner has marked the turn, its teacher hasn't marked the topic as needed.
+spec fn are_over_on_time(turns: [Turn], now: Moment) -> Bool {
+  every turn in turns { turn.is_over == (turn.answer is not none or turn.ends <= now) }
+}
+
+// Unless the turn is over, its teacher hasn't marked the topic as needed.
 spec fn is_fair_to_ask(turn: Turn, teachers_marks: Marks, learners_answers: Marks) -> Bool {
   turn.answer == learners_answers.get(turn.topic_id)
-    and (turn.answer is not none or teachers_marks.get(turn.topic_id) != :needed)
+    and (turn.is_over or teachers_marks.get(turn.topic_id) != :needed)
 }

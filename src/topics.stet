@@ -49,10 +49,11 @@ export mutation move(user: User, edit db: State, exam_id: Text, topic_id: Text, 
   db.exams.put(exam_id, saved)
 }
 
-export mutation remove(user: User, edit db: State, exam_id: Text, seen: Seen<Topic>) {
+export mutation remove(user: User, edit db: State, edit tx: Tx, exam_id: Text, seen: Seen<Topic>) {
   var saved = access.own_exam(db, user, exam_id)
   removed = saved.topics.remove(position_of(saved, seen.value.id))
   seen.check_unchanged(removed)
+  saved.removed[removed.id] = tx.now
   db.exams.put(exam_id, saved)
 }
 

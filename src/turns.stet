@@ -16,6 +16,7 @@ export mutation lay_out_again(user: User, edit db: State, edit tx: Tx, seen: See
   var saved = agreed_as_seen(db, me, seen, tx.now)
   invitations.check_can_trade(db, me, saved.partner_of(me.id))
   saved.trades = me.lay_out(db, saved)
+  saved.withdrawn = Map()
   db.put_meeting(me.exam_id, seen.value.id, saved)
 }
 
@@ -25,6 +26,7 @@ export mutation start_now(user: User, edit db: State, edit tx: Tx, seen: Seen<Te
   var saved = agreed_as_seen(db, me, seen, tx.now)
   invitations.check_exam_is_ahead(me, tx.now)
   saved.plan.starts = tx.now
+  saved.withdrawn = Map()
   db.put_meeting(me.exam_id, seen.value.id, saved)
 }
 
@@ -44,7 +46,7 @@ export mutation answer(
 
   me = access.student(db, user, exam_id)
   var saved = me.meeting(db, id)
-  turn = meetings.turns_for(db, me, saved).first_where(it => it.topic_id == topic_id)
+  turn = meetings.turns_for(db, me, saved, tx.now).first_where(it => it.topic_id == topic_id)
     else fail calls.invalid("That topic isn't on this agenda. You can mark it under My topics.")
   if turn.is_yours {
     fail calls.forbidden("Only the learner can say whether a topic is clear.")
@@ -58,7 +60,7 @@ export mutation answer(
   prove meeting_rules.keeps_others_answers(was, saved, me.id)
   prove meeting_rules.has_fitting_answers(was, saved, tx.now)
   db.put_meeting(exam_id, id, saved)
-  marks.save(edit db, me, topic_id, chosen)
+  marks.save(edit db, me, topic_id, chosen, tx.now)
 }
 
 fn agreed_as_seen(db: State, me: Student, seen: Seen<Terms>, now: Moment) -> Meeting {

@@ -31,7 +31,7 @@ test "each learner marks what's clear afterward, which changes the suggestions" 
     bos = class.open_meeting(bo)
     expect bos.is_visible("Mark what's clear")
     expect bos.texts(css(".who"))
-      == ["Ann explains", "You explained", "Ann explains", "You explained"]
+      == ["Ann explained", "You explained", "Ann explained", "You explained"]
     expect bos.texts(css(".outcome")) == ["Clear now", "Still needed"]
   })
 }
@@ -270,16 +270,20 @@ test "removing a topic moves no turn, and takes none with it that's owed or over
 // ## Generated histories
 
 type TopicNumber = Int where 0 <= it < 6
+type Minutes = Int where 0 <= it <= 20
 type Deed = mark(TopicNumber, Mark) | answer(TopicNumber, Mark) | update | start
 
 data Step { is_by_ann: Bool, deed: Deed }
 
 // This covers the code around `agenda.turns`, which its proof doesn't.
-test "whatever the two do, neither is asked to explain a topic that they need" (steps: [Step; 8]) {
+test "whatever the two do, neither is asked to explain a topic that they need" (
+  steps: [(Minutes, Step); 8],
+) {
   set_time_limit(5m)
   play(() => {
     (class, ann, bo) = agreed_pair()
-    for step in steps {
+    for (minutes, step) in steps {
+      wait(1m * minutes)
       attempt(class, if step.is_by_ann { ann } else { bo }, step.deed) catch refusal {
         expect refusal.kind is :invalid | :forbidden
       }
@@ -301,12 +305,14 @@ fn attempt(class: helpers.Class, student: helpers.Student, deed: Deed) {
 fn is_asked_for_a_need(class: helpers.Class, student: helpers.Student) -> Bool {
   needs = student.client.send(Server.marks.sheet(class.id)).topics.filter(it => it.mark == :needed)
   class.meeting_of(student).turns.any(turn => {
-    turn.is_yours and turn.answer is none and needs.any(topic => topic.id == turn.topic_id)
+    turn.is_yours
+      and turn.answer is none
+      and Clock.now() < turn.ends
+      and needs.any(topic => topic.id == turn.topic_id)
   })
 }
 
 type Happening = deed(Step) | remove(TopicNumber)
-type Minutes = Int where 0 <= it <= 20
 
 // Compares each agenda with the one before it, so this needs no idea of how they're worked out.
 test "only an update or a new start rewrites an agenda's past" (steps: [(Minutes, Happening); 8]) {

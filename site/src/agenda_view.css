@@ -7,6 +7,8 @@
 .lesson strong { font-size: 1.05rem; line-height: 1.25 }
 .who { font-size: 0.8rem }
 .outcome { display: flex; gap: 0.3rem; align-items: center; margin-top: 0.2rem; font-size: 0.85rem; font-variant-numeric: tabular-nums }
+.ended { font-size: 0.85rem }
+.over .lesson { background: var(--muted); color: var(--muted-foreground) }
 
 [aria-current] .at { border-color: var(--primary); background: var(--primary); color: var(--primary-foreground) }
 [aria-current] .lesson { box-shadow: 0 0 0 2px var(--card), 0 0 0 4px var(--primary) }

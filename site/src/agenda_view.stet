@@ -65,23 +65,25 @@ view ChangeNotice(shown: OwnMeeting) {
 }
 
 view TurnRow(turn: Turn, partner: Str) {
-  live is_now = turn.answer is none and turn.starts <= clock.now < turn.ends
+  live is_over = turn.is_over or turn.ends <= clock.now
+  live is_now = not @is_over and turn.starts <= clock.now
 
-  <li class="turn" class.yours={turn.is_yours} aria-current={if @is_now { "step" }}>
+  <li class="turn" class.yours={turn.is_yours} class.over={@is_over} aria-current={if @is_now { "step" }}>
     <span class="at">{locale.moment_time(turn.starts)}</span>
     <div class="lesson">
       <span class="who">
-        match (turn.is_yours, turn.answer) {
-          (true, none) => "You explain"
-          (true, some(_)) => "You explained"
-          (false, none) => "{partner} explains"
-          (false, some(_)) => "{partner} explained"
+        match (turn.is_yours, @is_over) {
+          (true, false) => "You explain"
+          (true, true) => "You explained"
+          (false, false) => "{partner} explains"
+          (false, true) => "{partner} explained"
         }
       </span>
       <strong>{turn.title}</strong>
       match turn.answer {
         some(:needed) => <span class="outcome"><Icon name={icons.hand}/>"Still needed"</span>
         some(_) => <span class="outcome"><Icon name={icons.circle_check}/>"Clear now"</span>
+        none if @is_over => <span class="ended">"Over"</span>
         none => if @is_now {
           <span class="outcome"><Icon name={icons.timer}/>{time_left(turn.ends - clock.now)}</span>
         }
