@@ -267,6 +267,45 @@ test "removing a topic moves no turn, and takes none with it that's owed or over
   })
 }
 
+// ## When a meeting closes
+
+fn invite_for_wednesday(class: Class, host: helpers.Student, guest: helpers.Student) {
+  plan = meeting.Plan { ..helpers.tomorrow(), starts: march(3, "15:00") }
+  _ = host.client.send(Server.invitations.invite(class.id, guest.id, plan))
+}
+
+test "a meeting closes when the last turn on its agenda ends, and stays closed" {
+  play(() => {
+    (class, ann, bo) = agreed_pair()
+    class.mark(ann, "Means", :needed)
+    expect class.times_of(bo) == "15:00 Variance, 15:15 Regression"
+    wait_until(2, "15:29")
+    expect class.meeting_of(bo).is_open
+    expect invite_for_wednesday(class, ann, bo) fails e and e.message.contains("already have")
+    wait_until(2, "15:31")
+    expect not class.meeting_of(bo).is_open
+
+    wait_until(2, "15:35")
+    class.mark(ann, "Means", :can_explain)
+    expect not class.meeting_of(bo).is_open
+    expect class.times_of(bo) == "15:00 Variance, 15:15 Regression"
+    invite_for_wednesday(class, ann, bo)
+  })
+}
+
+test "a meeting with no turns left is open only until its start" {
+  play(() => {
+    (class, ann, bo) = agreed_pair()
+    class.mark(ann, "Means", :needed)
+    class.remove_topic("Regression")
+    wait_until(2, "14:59")
+    expect class.meeting_of(bo).is_open and class.times_of(bo) == ""
+    wait_until(2, "15:00")
+    expect not class.meeting_of(bo).is_open and class.meeting_of(bo).status is :done
+    invite_for_wednesday(class, bo, ann)
+  })
+}
+
 // ## Generated histories
 
 type TopicNumber = Int where 0 <= it < 6
