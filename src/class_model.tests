@@ -48,10 +48,11 @@ pub fn Meeting.has(self, student: Int) -> Bool {
   @stage is not :deleted and (@host == student or @guest == student)
 }
 
-pub fn Meeting.is_open(self, now: Moment) -> Bool {
-  @stage is :proposed(_) | :agreed
-    and now < @starts + 10m * @lessons.size
-    and @lessons.all(lesson => lesson.answer is none)
+pub fn Model.is_open(self, meeting: Meeting, now: Moment) -> Bool {
+  ends = @agenda(meeting).last().map(turn => meeting.end_of(turn.slot)) else meeting.starts
+  meeting.stage is :proposed(_) | :agreed
+    and now < ends
+    and meeting.lessons.all(lesson => lesson.answer is none)
 }
 
 pub fn Model.could_teach(self, teacher: Int, learner: Int) -> List<Int> {
@@ -122,7 +123,7 @@ fn Model.stays(self, meeting: Meeting, turn: Turn, turns: [Turn], now: Moment) -
 pub fn Meeting.end_of(self, slot: Int) -> Moment { @starts + 10m * (slot + 1) }
 
 pub fn Model.open_meeting(self, a: Int, b: Int, now: Moment) -> Int? {
-  @meetings.find_where(it => it.has(a) and it.has(b) and it.is_open(now)).map(at => Int(at))
+  @meetings.find_where(it => it.has(a) and it.has(b) and @is_open(it, now)).map(at => Int(at))
 }
 
 // Returns whether the deed is allowed. If it isn't, nothing changes.
@@ -169,7 +170,7 @@ fn Model.changed(self, meeting: Meeting, me: Int, change: Change, now: Moment) -
   match change {
     :answer(topic, chosen) if is_agreed and meeting.starts <= now =>
       @answered(meeting, me, topic, chosen)
-    _ if not meeting.is_open(now) => none
+    _ if not @is_open(meeting, now) => none
     :accept if is_asked and lessons.size > 0 and meeting.starts < @exam_starts => Meeting {
       ..meeting,
       stage: :agreed,

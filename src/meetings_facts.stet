@@ -1,7 +1,8 @@
 // What's claimed of every meeting that a query returns.
 part of meetings
 
-// The student is one of its pair, and it shows the pair's plan, number of trades and agenda.
+// The student is one of its pair, and it shows the pair's plan, number of trades and agenda, and
+// whether it's open.
 pub spec fn is_right(shown: OwnMeeting, db: State, student_id: Str, now: Moment) -> Bool {
   opaque
 
@@ -13,6 +14,18 @@ pub spec fn is_right(shown: OwnMeeting, db: State, student_id: Str, now: Moment)
     and (shown.terms.plan == saved.plan and shown.terms.stage == saved.stage)
     and shown.trades == db.trades_with(exam_id, student_id, partner_id)
     and is_agenda(shown.turns, db, exam_id, saved, is_host, now)
+    and shown.is_open == is_still_on(saved, shown.turns, now)
+}
+
+// A meeting is open until it starts and the last of the turns that are shown has ended, unless it's
+// called off or a turn is marked.
+spec fn is_still_on(saved: Meeting, turns: [Turn], now: Moment) -> Bool {
+  has_time_left = now < saved.plan.starts or turns.any(turn => now < turn.ends)
+  match saved.stage {
+    :proposed(_) => has_time_left
+    :agreed => has_time_left and saved.host.answers.size + saved.guest.answers.size == 0
+    :declined(_) | :canceled(_) => false
+  }
 }
 
 // `is_host` says which of the two is reading it.
