@@ -53,7 +53,7 @@ Meetings:
 - A turn that was on the agenda when it ended, or that its learner has marked, stays whatever is marked later, unless its topic is removed. It shows as over, and asks nothing of its teacher.
 - The turn that pays back one that has ended stays too, even if that one's topic is then removed. It goes if its own teacher stops offering it before it ends, or if its own topic is removed.
 - Until the exam starts, either person may start an agreed meeting now, which moves it for both.
-- A meeting is open until its last turn ends or either person marks a turn. Turns that are set aside still count toward its length, so it can be open while it says "Done". Once it's closed, it can't be moved, updated or called off, and the pair can arrange another.
+- A meeting is open until the last turn on its agenda ends, or either person marks a turn. With no turns left, it's open only until its start. Once it's closed, it can't be moved, updated or called off, and the pair can arrange another.
 - A learner can mark a turn once the meeting has started, and can correct that later. Their partner sees the answer.
 - Nothing stops a student from agreeing to two meetings at the same time, or from learning one topic from two partners.
 - A student is emailed when their partner proposes, accepts or calls off a meeting, but gets at most one mail of each kind from one classmate in ten minutes.

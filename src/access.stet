@@ -130,10 +130,11 @@ pub fn Student.meeting_ids(self, db: State) -> List<Text> {
 
 // Returns its id.
 pub fn Student.open_meeting_with(self, db: State, partner_id: Str, now: Moment) -> Text? {
+  proved require @is_from(db)
   claim succeeds and match result {
-    some(id) => state.is_open_for(db.meetings.row((@exam_id, id)), @id, partner_id, now)
+    some(id) => db.rows().is_open_for((@exam_id, id), @id, partner_id, now)
     none => every id: Text {
-      not state.is_open_for(db.meetings.row((@exam_id, id)), @id, partner_id, now)
+      not db.rows().is_open_for((@exam_id, id), @id, partner_id, now)
     }
   }
 
@@ -141,13 +142,14 @@ pub fn Student.open_meeting_with(self, db: State, partner_id: Str, now: Moment) 
 }
 
 fn Student.is_open_with(self, db: State, id: Str, partner_id: Str, now: Moment) -> Bool {
+  proved require @is_from(db)
   claim succeeds == db.is_in_meeting((@exam_id, id), @id)
   claim if succeeds {
-    result == state.is_open_for(db.meetings.row((@exam_id, id)), @id, partner_id, now)
+    result == db.rows().is_open_for((@exam_id, id), @id, partner_id, now)
   }
 
   saved = @meeting(db, id)
-  saved.includes(partner_id) and saved.is_open(now)
+  saved.includes(partner_id) and @is_open(db, saved, now)
 }
 
 // Whether the meeting is waiting for this student's reply.
@@ -202,22 +204,30 @@ pub fn Student.classmate(self, db: State, id: Str) -> Match? {
 }
 
 pub fn Student.lay_out(self, db: State, saved: Meeting) -> List<Trade> {
-  (host, guest) = @pair_marks(db, saved)
+  (host, guest) = pair_marks(db, @reader, saved)
   agenda.lay_out(@exam.topics, host, guest)
 }
 
 pub fn Student.turns(self, db: State, saved: Meeting, now: Moment) -> List<Turn> {
-  (host, guest) = @pair_marks(db, saved)
-  Agenda { saved, exam: @exam, host, guest }.turns(now)
+  agenda_of(db, @exam, @reader, saved).turns(now)
 }
 
-fn Student.pair_marks(self, db: State, saved: Meeting) -> (Marks, Marks) {
-  (@marks_of(db, saved.host.student_id), @marks_of(db, saved.guest.student_id))
+pub fn Student.is_open(self, db: State, saved: Meeting, now: Moment) -> Bool {
+  saved.is_open(now, () => agenda_of(db, @exam, @reader, saved).has_turn_left(now))
 }
 
-fn Student.marks_of(self, db: State, student_id: Str) -> Marks {
-  row = db.marks.get((@exam_id, student_id)) else panic("a student's meetings leave with them")
-  open(row, @reader)
+fn agenda_of(db: State, its_exam: Exam, reader: Reader, saved: Meeting) -> Agenda {
+  (host, guest) = pair_marks(db, reader, saved)
+  Agenda { saved, exam: its_exam, host, guest }
+}
+
+fn pair_marks(db: State, reader: Reader, saved: Meeting) -> (Marks, Marks) {
+  (marks_of(db, reader, saved.host.student_id), marks_of(db, reader, saved.guest.student_id))
+}
+
+fn marks_of(db: State, reader: Reader, student_id: Str) -> Marks {
+  row = db.marks.get((reader.owner, student_id)) else panic("a student's meetings leave with them")
+  open(row, reader)
 }
 
 // One for each of the exam's topics.

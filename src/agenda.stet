@@ -113,6 +113,8 @@ pub fn Agenda.turns(self, now: Moment) -> List<Turn> {
   listed
 }
 
+pub fn Agenda.has_turn_left(self, now: Moment) -> Bool { @turns(now).any(turn => now < turn.ends) }
+
 // These have the meeting's slots, two each. Until it starts, that's those that stand today.
 fn Agenda.trades_at_start(self) -> List<Trade> {
   @saved.trades.filter(trade => {

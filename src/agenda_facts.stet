@@ -79,3 +79,7 @@ spec fn Agenda.lost(self, id: Str, offers: Marks, answers: Marks, before: Moment
 
   was_removed or (was_withdrawn and not answers.has(id))
 }
+
+pub proof fn time_never_reopens(whole: Agenda, earlier: Moment, later: Moment) {
+  claim if earlier <= later and whole.has_turn_left(later) { whole.has_turn_left(earlier) }
+}

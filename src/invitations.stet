@@ -88,7 +88,7 @@ export mutation suggest(
 ) -> Plan {
   me = access.student(db, user, exam_id)
   saved = me.meeting(db, id)
-  check_is_open(saved, tx.now)
+  check_is_open(db, me, saved, tx.now)
   check_can_trade(db, me, saved.partner_of(me.id))
   plan = change.over(saved.plan)
   if plan == saved.plan { fail calls.invalid("That's the plan that you already have.") }
@@ -106,13 +106,13 @@ pub fn as_seen(db: State, me: Student, seen: Seen<Terms>, now: Moment) -> Meetin
   }
 
   saved = me.meeting(db, seen.value.id)
-  check_is_open(saved, now)
+  check_is_open(db, me, saved, now)
   seen.check_unchanged(Terms(me.exam_id, seen.value.id, saved))
   saved
 }
 
-fn check_is_open(saved: Meeting, now: Moment) {
-  if not saved.is_open(now) { fail calls.invalid(why_closed(saved.stage)) }
+fn check_is_open(db: State, me: Student, saved: Meeting, now: Moment) {
+  if not me.is_open(db, saved, now) { fail calls.invalid(why_closed(saved.stage)) }
 }
 
 table why_closed(stage: Stage) -> Str {

@@ -59,18 +59,15 @@ pub fn Meeting.goes_by_offer(self, student_id: Str, topic_id: Str, now: Moment) 
     and @trades.any(it => topic_id == if is_host { it.host_topic } else { it.guest_topic })
 }
 
-// Whether it's still to come or under way, and so can be moved or canceled.
-pub fn Meeting.is_open(self, now: Moment) -> Bool {
+// Whether it's still to come or under way, and so can be moved or canceled. `has_turn_left` says
+// whether a turn on its agenda has yet to end.
+pub fn Meeting.is_open(self, now: Moment, has_turn_left: fn() -> Bool) -> Bool {
   claim if @stage is :declined(_) | :canceled(_) { not result }
   claim if @stage is :agreed and @host.answers.size + @guest.answers.size > 0 { not result }
 
   match @stage {
     :proposed(_) => now < @plan.starts
-    :agreed => now < @plan.time_after(2 * @trades.size) and not @has_answers()
+    :agreed => not @has_answers() and (now < @plan.starts or has_turn_left())
     :declined(_) | :canceled(_) => false
   }
-}
-
-pub proof fn time_never_reopens(saved: Meeting, earlier: Moment, later: Moment) {
-  claim if earlier <= later and not saved.is_open(earlier) { not saved.is_open(later) }
 }

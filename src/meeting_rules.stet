@@ -37,13 +37,9 @@ fn is_own_or_unchanged(before: Seat?, seat: Seat, user_id: Str) -> Bool {
   if before is some(was) { seat.answers == was.answers } else { seat.answers.size == 0 }
 }
 
-// A meeting that's closed is a record, in which only the learners' answers can change.
-pub fn stays_closed(before: Meeting?, after: Meeting?, now: Moment) -> Bool {
-  (some(was), some(saved)) = (before, after) else return true
-  if was.is_open(now) { return true }
-
-  not saved.is_open(now)
-    and (saved.stage == was.stage and saved.plan == was.plan and saved.trades == was.trades)
+// A meeting that's closed is a record, whose stage, plan and trades can't change.
+pub fn is_same_record(was: Meeting, saved: Meeting) -> Bool {
+  saved.stage == was.stage and saved.plan == was.plan and saved.trades == was.trades
 }
 
 // An answer is only given at an agreed meeting that has started, about a turn in which its student

@@ -91,18 +91,18 @@ fn describe(db: State, me: Student, id: Str, now: Moment) -> OwnMeeting {
   partner_id = saved.partner_of(me.id)
   overlap = tradable_overlap(db, me, partner_id)
   turns = turns_for(db, me, saved, now)
-  is_agreed = saved.stage is :agreed
+  (is_agreed, is_open) = (saved.stage is :agreed, me.is_open(db, saved, now))
   set_aside = if is_agreed { 2 * saved.trades.size - turns.size } else { 0 }
   OwnMeeting {
     terms: Terms(me.exam_id, id, saved),
     exam: me.exam.full_title(),
     partner: account.name_of(db, partner_id),
     status: status(me, saved, turns, now),
-    is_open: saved.is_open(now),
+    is_open,
     trades: overlap.trade_count(),
     set_aside,
     is_outdated: is_agreed
-      and saved.is_open(now)
+      and is_open
       and overlap.trade_count() > 0
       and (set_aside > 0 or me.lay_out(db, saved) != saved.trades),
     overlap,
@@ -150,7 +150,7 @@ pub fn turns_for(db: State, me: Student, saved: Meeting, now: Moment) -> List<Tu
 
 fn status(me: Student, saved: Meeting, turns: [Turn], now: Moment) -> Status {
   match saved.stage {
-    :proposed(_) if not saved.is_open(now) => :expired
+    :proposed(_) if saved.plan.starts <= now => :expired
     :proposed(_) => if me.is_asked(saved) { :your_reply } else { :their_reply }
     :declined(_) => :declined
     :canceled(_) => :canceled

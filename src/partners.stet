@@ -52,6 +52,7 @@ fn first_partners(
   limit: Int,
   now: Moment,
 ) -> List<Partner> {
+  proved require me.is_from(db)
   claim succeeds and result.size == limit.clamp(0, ranked.size)
   claim succeeds and every i in 0..result.size {
     result[i].id == ranked[i].id and result[i].trades == ranked[i].overlap.trade_count()

@@ -138,8 +138,10 @@ pub State is saved_state.Stored {
     kept_own_answers = tx.keeps_rule("only the learner can say how a turn went", only_own_answers)
     proved require kept_own_answers
 
-    stays_closed = meetings.all_changes(before.meetings, (_, old_row, new_row) => {
-      meeting_rules.stays_closed(open(old_row), open(new_row), tx.now)
+    stays_closed = meetings.all_changes(before.meetings, (key, old_row, new_row) => {
+      (some(was), some(saved)) = (open(old_row), open(new_row)) else return true
+      before.is_open(key.0, was, tx.now)
+        or (meeting_rules.is_same_record(was, saved) and not after.is_open(key.0, saved, tx.now))
     })
 
     kept_closed = tx.keeps_rule("a meeting that's closed stays as it was", stays_closed)
@@ -189,7 +191,7 @@ pub State is saved_state.Stored {
 
     one_at_a_time = meetings.all_changes(before.meetings, (key, _, new_row) => {
       saved = open(new_row) else return true
-      not saved.is_open(tx.now) or after.count_open(key.0, saved, tx.now) == 1
+      not after.is_open(key.0, saved, tx.now) or after.count_open(key.0, saved, tx.now) == 1
     })
 
     tx.guard_rule("a pair has one open meeting at a time", one_at_a_time)
@@ -200,8 +202,8 @@ pub State is saved_state.Stored {
       proved require if before.has_distinct_topics() { after.has_distinct_topics() }
 
       // The guard counts just the meetings that changed, and this is about all of them.
-      proved require if has_one_open_each(before.meetings, tx.now) {
-        has_one_open_each(meetings, tx.now)
+      proved require if before.rows().has_one_open_each(tx.now) {
+        after.rows().has_one_open_each(tx.now)
       }
     }
   }
@@ -272,12 +274,22 @@ fn State.is_pointless(self, exam_id: Str, saved: Meeting, proposer_id: Str) -> B
     or matching.trades_between(topics, host, guest) == 0
 }
 
+// `invariants` deals with a meeting that has lost its exam or a student.
+fn State.is_open(self, exam_id: Str, saved: Meeting, now: Moment) -> Bool {
+  saved.is_open(now, () => {
+    its_exam = @exams.get(exam_id) else return true
+    host = open(@marks.get((exam_id, saved.host.student_id))) else return true
+    guest = open(@marks.get((exam_id, saved.guest.student_id))) else return true
+    agenda.Agenda { saved, exam: its_exam, host, guest }.has_turn_left(now)
+  })
+}
+
 // Counts the open meetings that have the same two people as `pair`.
 fn State.count_open(self, exam_id: Str, pair: Meeting, now: Moment) -> Int {
   @meeting_keys(exam_id, pair.host.student_id).count(key => {
     open(@meetings.get(key)) is some(saved)
       and saved.includes(pair.guest.student_id)
-      and saved.is_open(now)
+      and @is_open(exam_id, saved, now)
   })
 }
 
@@ -303,15 +315,11 @@ pub fn State.invitations_sent(self, exam_id: Str, student_id: Str) -> Int {
 pub fn State.add_meeting(edit self, exam_id: Str, id: Str, take saved: Meeting) {
   claim every now: Moment {
     is_first = every other: Text {
-      not is_open_for(
-        (old @meetings).row((exam_id, other)),
-        saved.host.student_id,
-        saved.guest.student_id,
-        now,
-      )
+      not (old self).rows()
+        .is_open_for((exam_id, other), saved.host.student_id, saved.guest.student_id, now)
     }
 
-    if is_first and has_one_open_each(old @meetings, now) { has_one_open_each(@meetings, now) }
+    if is_first and (old self).rows().has_one_open_each(now) { @rows().has_one_open_each(now) }
   }
 
   @meetings.insert((exam_id, id), Private(exam_id, saved))
@@ -319,14 +327,10 @@ pub fn State.add_meeting(edit self, exam_id: Str, id: Str, take saved: Meeting) 
 
 pub fn State.put_meeting(edit self, exam_id: Str, id: Str, take saved: Meeting) {
   claim every now: Moment {
-    was_open = is_open_for(
-      (old @meetings).row((exam_id, id)),
-      saved.host.student_id,
-      saved.guest.student_id,
-      now,
-    )
-    if (was_open or not saved.is_open(now)) and has_one_open_each(old @meetings, now) {
-      has_one_open_each(@meetings, now)
+    was = (old self).rows()
+    was_open = was.is_open_for((exam_id, id), saved.host.student_id, saved.guest.student_id, now)
+    if (was_open or not was.is_open(exam_id, saved, now)) and was.has_one_open_each(now) {
+      @rows().has_one_open_each(now)
     }
   }
 

@@ -43,36 +43,53 @@ pub proof fn new_state_is_valid() { claim State {}.has_distinct_topics() }
 
 // ## One open meeting for each pair
 
-pub type Meetings = store.Table<(Text, Text), Private<Meeting>, store.InMemory, MeetingIndexes>
+// The tables that say which meetings are open.
+pub spec data Rows {
+  exams: store.Table<Text, Exam, store.InMemory, ExamIndexes>,
+  marks: store.Table<(Text, Text), Private<Marks>, store.InMemory, MarkIndexes>,
+  meetings: store.Table<(Text, Text), Private<Meeting>, store.InMemory, MeetingIndexes>,
+}
 
-pub spec fn is_open_for(row: Private<Meeting>?, a: Str, b: Str, now: Moment) -> Bool {
-  open(row) is some(saved) and saved.includes(a) and saved.includes(b) and saved.is_open(now)
+pub spec fn State.rows(self) -> Rows { Rows { exams: @exams, marks: @marks, meetings: @meetings } }
+
+pub spec fn Rows.is_open(self, exam_id: Str, saved: Meeting, now: Moment) -> Bool {
+  saved.is_open(now, () => @has_turn_left(exam_id, saved, now))
+}
+
+spec fn Rows.has_turn_left(self, exam_id: Str, saved: Meeting, now: Moment) -> Bool {
+  its_exam = @exams.row(exam_id) else return true
+  host = open(@marks.row((exam_id, saved.host.student_id))) else return true
+  guest = open(@marks.row((exam_id, saved.guest.student_id))) else return true
+  agenda.Agenda { saved, exam: its_exam, host, guest }.has_turn_left(now)
+}
+
+pub spec fn Rows.is_open_for(self, key: (Text, Text), a: Str, b: Str, now: Moment) -> Bool {
+  open(@meetings.row(key)) is some(saved)
+    and saved.includes(a)
+    and saved.includes(b)
+    and @is_open(key.0, saved, now)
 }
 
 // No two students have two meetings for one exam that are both open at `now`.
-pub spec fn has_one_open_each(meetings: Meetings, now: Moment) -> Bool {
+pub spec fn Rows.has_one_open_each(self, now: Moment) -> Bool {
   opaque
 
   every key: (Text, Text) {
     every other: (Text, Text) {
-      key == other or key.0 != other.0 or not clash(meetings.row(key), meetings.row(other), now)
+      key == other or key.0 != other.0 or not @clash(key, other, now)
     }
   }
 }
 
-spec fn clash(row: Private<Meeting>?, other: Private<Meeting>?, now: Moment) -> Bool {
-  open(row) is some(saved)
-    and saved.is_open(now)
-    and is_open_for(other, saved.host.student_id, saved.guest.student_id, now)
+spec fn Rows.clash(self, key: (Text, Text), other: (Text, Text), now: Moment) -> Bool {
+  open(@meetings.row(key)) is some(saved)
+    and @is_open(key.0, saved, now)
+    and @is_open_for(other, saved.host.student_id, saved.guest.student_id, now)
 }
 
 // `State.rules` proves it of each change. These cover a new server, and the time between changes.
-pub proof fn nothing_is_open_at_first(now: Moment) {
-  claim has_one_open_each(State {}.meetings, now)
-}
+pub proof fn nothing_is_open_at_first(now: Moment) { claim State {}.rows().has_one_open_each(now) }
 
-pub proof fn waiting_opens_nothing(meetings: Meetings, earlier: Moment, later: Moment) {
-  claim if earlier <= later and has_one_open_each(meetings, earlier) {
-    has_one_open_each(meetings, later)
-  }
+pub proof fn waiting_opens_nothing(rows: Rows, earlier: Moment, later: Moment) {
+  claim if earlier <= later and rows.has_one_open_each(earlier) { rows.has_one_open_each(later) }
 }
