@@ -1,6 +1,16 @@
-import server/scenarios { anonymous, Checkpoint, checkpoint, last_as_reply, wait }
+import calls { Edit, Seen }
+import tasks
+import test_tabs { css }
+import server/scenarios {
+  anonymous, becomes_true, Checkpoint, checkpoint, kill, last_as_reply, set_peer, start, wait,
+}
 import ./account { mailed_code, signed_in }
-import ./helpers { new_pair }
+import ./helpers { agreed_pair, Class, march, midterm, new_pair, tomorrow, wait_until }
+import ./enrollment
+import ./exams
+import ./meeting { Plan }
+import ./overview
+import ./turns
 import ./main { play }
 import ./invitations
 import ./people { id_of }
@@ -12,6 +22,45 @@ fn newest_mail(since: Checkpoint, name: Str) -> List<Text> {
   last_as_reply(since.outgoing_calls("MAIL {name}@example.com")).body
     .lines()
     .map(line => Text(line))
+}
+
+// What each mail to this student says, without its links.
+fn news(since: Checkpoint, name: Str) -> List<Text> {
+  wait(5s)
+  since.outgoing_calls("MAIL {name}@example.com").map(mail => {
+    mail.body.lines()
+      .filter(line => not line.is_blank() and not line.starts_with("https:"))
+      .join(" ")
+  })
+}
+
+const suggested: Text = "Ann has suggested a time to trade topics for Statistics 101: Midterm."
+const cant_meet: Text = "Ann can't meet for Statistics 101: Midterm."
+const started: Text = "Ann has started your meeting early for Statistics 101: Midterm."
+
+// The mails that arranged it have been sent, and `since` is after them.
+fn mailed_pair() -> (Class, helpers.Student, helpers.Student, Checkpoint) {
+  (class, ann, bo) = agreed_pair()
+  wait(5s)
+  (class, ann, bo, checkpoint())
+}
+
+fn suggest_wednesday(class: Class, student: helpers.Student) {
+  terms = class.meeting_of(student).terms
+  moving = Edit.of(terms.plan, Plan { ..terms.plan, starts: march(3, "15:00") })
+  _ = student.client.send(Server.invitations.suggest(class.id, terms.id, moving))
+}
+
+fn call_off(class: Class, student: helpers.Student) {
+  student.client.send(Server.invitations.call_off(class.seen_by(student)))
+}
+
+fn set_disabled(class: Class, student: helpers.Student, is_disabled: Bool) {
+  class.ida.send(Server.people.set_disabled(student.id, is_disabled))
+}
+
+fn delete_exam(class: Class) {
+  class.ida.send(Server.exams.delete(class.id, Seen.of(midterm())))
 }
 
 test "each step is mailed to the other person, with a link to the meeting" {
@@ -54,10 +103,201 @@ test "inviting someone over and over doesn't fill their inbox" {
       ann.client.send(Server.invitations.call_off(class.seen_by(ann)))
     }
 
-    wait(10m)
-    expect since.outgoing_calls("MAIL bo@example.com").size == 2
+    wait(9m)
+    expect news(since, "bo") == [suggested, cant_meet]
+    wait(21m)
+    expect news(since, "bo") == [suggested, cant_meet, cant_meet]
     class.invite(ann, bo)
-    wait(5s)
-    expect since.outgoing_calls("MAIL bo@example.com").size == 3
+    expect news(since, "bo") == [suggested, cant_meet, cant_meet, suggested]
+  })
+}
+
+// ## Mail that has to wait
+
+test "a suggestion that comes soon after the invitation is mailed late, even across a restart" {
+  play(() => {
+    ((class, ann, bo), since) = (new_pair(), checkpoint())
+    class.invite(ann, bo)
+    class.accept(bo)
+    wait_until(1, "09:02")
+    suggest_wednesday(class, ann)
+    wait_until(1, "09:05")
+    kill()
+    start([])
+    wait_until(1, "09:09")
+    expect news(since, "bo") == [suggested]
+    wait_until(1, "09:15")
+    expect news(since, "bo") == [suggested, suggested]
+  })
+}
+
+test "an invitation doesn't get ahead of the news that an earlier meeting is off" {
+  play(() => {
+    (class, ann, bo, since) = mailed_pair()
+    wait_until(1, "09:08")
+    call_off(class, ann)
+    class.invite(bo, ann)
+    class.accept(ann)
+    call_off(class, ann)
+    wait_until(1, "09:12")
+    class.invite(ann, bo)
+    wait(30m)
+    expect news(since, "bo").last() == "{cant_meet} {suggested}"
+  })
+}
+
+test "news waits for a relay that's down, and arrives in order" {
+  play(() => {
+    (class, ann, _, since) = mailed_pair()
+    wait_until(1, "10:00")
+    set_peer("smtp", :down)
+    suggest_wednesday(class, ann)
+    wait(each(20m, 80h))
+    call_off(class, ann)
+    set_peer("smtp", :ok)
+    wait(30m)
+    expect news(since, "bo") == [suggested, cant_meet]
+  })
+}
+
+test "a student who is disabled gets their news once they're enabled" {
+  play(() => {
+    (class, ann, bo, since) = mailed_pair()
+    set_disabled(class, bo, true)
+    call_off(class, ann)
+    wait(1h)
+    expect news(since, "bo").is_empty()
+    set_disabled(class, bo, false)
+    expect news(since, "bo") == [cant_meet]
+  })
+}
+
+test "late mail doesn't link to a meeting that has since been deleted" {
+  play(() => {
+    (class, ann, bo, since) = mailed_pair()
+    call_off(class, ann)
+    class.invite(ann, bo)
+    call_off(class, ann)
+    wait(1m)
+    delete_exam(class)
+    wait(30m)
+    expect news(since, "bo") == [cant_meet, cant_meet]
+    expect newest_mail(since, "bo") == [cant_meet, "", "https://app.example/"]
+  })
+}
+
+test "a student is told of everything that several classmates do at once" {
+  play(() => {
+    (class, ann, bo, since) = mailed_pair()
+    (cy, di) = (class.student("Cy", "+++???"), class.student("Di", "+++???"))
+    class.invite(bo, cy)
+    calling_off = Server.invitations.call_off(class.seen_by(cy))
+    simulate(only: [], () => {
+      _ = tasks.map_index(3, i => match i {
+        0 => ann.client.send(Server.enrollment.leave(class.id))
+        1 => cy.client.send(calling_off)
+        else => class.invite(di, bo)
+      })
+    })
+
+    expect news(since, "bo").map(it => Text(it[..6])).sorted() == ["Ann ca", "Cy can", "Di has"]
+  })
+}
+
+// ## A meeting that's lost or started early
+
+type Loss = leaves | is_removed | is_disabled
+
+fn lose(class: Class, student: helpers.Student, how: Loss) {
+  match how {
+    :leaves => student.client.send(Server.enrollment.leave(class.id))
+    :is_removed => class.ida.send(Server.overview.remove_student(class.id, student.id))
+    :is_disabled => set_disabled(class, student, true)
+  }
+}
+
+test "a student is told that their partner can't meet, but not why" {
+  play(() => {
+    (class, ann, _, since) = mailed_pair()
+    wait_until(1, "10:00")
+    how = each(Loss.leaves, :is_removed, :is_disabled)
+    lose(class, ann, how)
+    wait(30m)
+    expect news(since, "bo") == [cant_meet]
+    expect newest_mail(since, "bo") == [cant_meet, "", "https://app.example/"]
+    expect news(since, "ann").join("")
+      == if how is :is_removed {
+        "You're no longer in Statistics 101: Midterm, so your meeting with Bo is off."
+      } else {
+        ""
+      }
+  })
+}
+
+test "both are told when the exam is deleted, in one mail for all their meetings" {
+  play(() => {
+    (class, _, bo) = agreed_pair()
+    class.invite(class.student("Cy", "+++???"), bo)
+    wait_until(1, "10:00")
+    since = checkpoint()
+    delete_exam(class)
+    deleted = "Statistics 101: Midterm has been deleted, so your meeting with"
+    expect newest_mail(since, "ann") == ["{deleted} Bo is off.", "", "https://app.example/"]
+    expect news(since, "bo") == ["{deleted} Ann is off. {deleted} Cy is off."]
+  })
+}
+
+test "nobody is mailed about a meeting that has closed" {
+  play(() => {
+    (class, ann, _, since) = mailed_pair()
+    wait_until(3, "10:00")
+    match each(some(Loss.leaves), some(:is_removed), some(:is_disabled), none) {
+      some(how) => lose(class, ann, how)
+      none => delete_exam(class)
+    }
+
+    wait(30m)
+    expect since.outgoing_calls("MAIL").is_empty()
+  })
+}
+
+test "a meeting says that a partner can't come while they're disabled" with test_tabs {
+  play(() => {
+    (class, ann, bo) = agreed_pair()
+    tabs = [
+      class.open_meeting(bo),
+      bo.client.open_tab("/"),
+      bo.client.open_tab("/exams/{class.id}?tab=meetings"),
+    ]
+    set_disabled(class, ann, true)
+    wait(15s)
+    expect tabs[0].is_visible("Ann can't come to this meeting.")
+    expect tabs.all(tab => tab.is_visible("Ann can't come") and not tab.is_visible("Agreed"))
+    set_disabled(class, ann, false)
+    wait(15s)
+    expect tabs.all(tab => tab.is_visible("Agreed") and not tab.screen().contains("can't come"))
+  })
+}
+
+test "a partner who is disabled for a moment doesn't hide the news that was waiting" {
+  play(() => {
+    (class, ann, _, since) = mailed_pair()
+    suggest_wednesday(class, ann)
+    set_disabled(class, ann, true)
+    set_disabled(class, ann, false)
+    wait(30m)
+    expect news(since, "bo") == [suggested]
+  })
+}
+
+test "starting early is mailed to the partner, and starting over isn't" {
+  play(() => {
+    (class, ann, _, since) = mailed_pair()
+    is_early = each(true, false)
+    if is_early { wait_until(1, "10:00") } else { wait_until(2, "15:05") }
+    ann.client.send(Server.turns.start_now(class.seen_by(ann)))
+    wait(30m)
+    expect news(since, "bo").join("") == if is_early { started } else { "" }
+    expect news(since, "ann").is_empty()
   })
 }
