@@ -9,6 +9,7 @@ import ./helpers { agreed_pair, Class, march, midterm, new_pair, tomorrow, wait_
 import ./enrollment
 import ./exams
 import ./meeting { Plan }
+import ./meetings { OwnMeeting }
 import ./overview
 import ./turns
 import ./main { play }
@@ -300,4 +301,100 @@ test "starting early is mailed to the partner, and starting over isn't" {
     expect news(since, "bo").join("") == if is_early { started } else { "" }
     expect news(since, "ann").is_empty()
   })
+}
+
+// ## Generated histories
+
+type Deed = accept | suggest | call_off | start | rejoin
+type Step = by_ann(Deed) | by_bo(Deed) | lose_ann(Loss) | lose_bo | enable_ann | delete | restart
+type Minutes = Int where 0 <= it <= 6
+
+// This goes by what becomes of the meeting on Bo's screen, and not by which call did it.
+test "whoever changes a student's meeting, their newest mail soon says so, and mail is spaced out" (
+  steps: [(Minutes, Step); 8],
+) {
+  set_time_limit(5m)
+  play(() => {
+    var (class, ann, bo) = new_pair()
+    since = checkpoint()
+    class.invite(ann, bo)
+    class.accept(bo)
+    var latest: (Int, Text)? = none, is_disabled = false
+    for (minutes, step) in steps {
+      wait(1m * minutes)
+      (before, at) = (awaited_by(class, bo), scenarios.now())
+      take_step(class, edit ann, bo, step) catch refusal {
+        expect refusal.kind is :invalid | :forbidden | :not_found | :signed_out
+        continue
+      }
+
+      is_gone = step is :lose_ann(:is_disabled) and not is_disabled
+      is_disabled = is_gone or (is_disabled and step is not :enable_ann)
+      if step is :by_bo(_) | :enable_ann {
+        latest = none
+      } else if words_for(step, before, if is_gone { none } else { awaited_by(class, bo) })
+          is some(words) {
+        latest = (at, words)
+      }
+    }
+
+    wait(11m)
+    mails = since.outgoing_calls("MAIL bo@example.com")
+    if latest is some((at, words)) {
+      expect mails.last() is some(mail) and at <= mail.at
+      expect news(since, "bo").last() is some(text) and text.ends_with(words)
+    }
+
+    for words in [suggested, cant_meet, started, "has agreed", "is off."] {
+      times = mails.filter(mail => mail.body.contains(words)).map(mail => mail.at)
+      expect every i in 1..times.size { times[i] - times[i - 1] >= 10m.ms() }
+    }
+  })
+}
+
+// The open invitation or meeting that the student is waiting for.
+fn awaited_by(class: Class, student: helpers.Student) -> OwnMeeting? {
+  all = student.client.send(Server.meetings.list(class.id)) catch _ { return none }
+  all.first_where(it => it.is_open)
+}
+
+// How the news of this change should end, if it's news.
+fn words_for(step: Step, before: OwnMeeting?, after: OwnMeeting?) -> Text? {
+  shown = after else return before.map(
+    _ => Text(if step is :lose_bo | :delete { "is off." } else { cant_meet })
+  )
+  if before?.terms == shown.terms { return none }
+  if shown.status is :your_reply { return suggested }
+  if before?.status == :their_reply { return "has agreed to meet for Statistics 101: Midterm." }
+  if before?.status == :upcoming { started } else { none }
+}
+
+fn take_step(class: Class, edit ann: helpers.Student, bo: helpers.Student, step: Step) {
+  match step {
+    :by_ann(deed) => act(class, ann, bo, deed, "+++???")
+    :by_bo(deed) => act(class, bo, ann, deed, "???+=+")
+    :lose_ann(how) => lose(class, ann, how)
+    :lose_bo => lose(class, bo, :is_removed)
+    :enable_ann => {
+      set_disabled(class, ann, false)
+      ann.client = signed_in("Ann")
+    }
+    :delete => delete_exam(class)
+    :restart => {
+      kill()
+      start([])
+    }
+  }
+}
+
+// Someone who has no open meeting invites the other instead.
+fn act(class: Class, me: helpers.Student, other: helpers.Student, deed: Deed, signs: Str) {
+  match deed {
+    :rejoin => class.enroll(me, signs)
+    _ if awaited_by(class, me) is none => class.invite(me, other)
+    :accept => class.accept(me)
+    :suggest => suggest_wednesday(class, me)
+    :call_off => call_off(class, me)
+    :start => me.client.send(Server.turns.start_now(class.seen_by(me)))
+  }
 }
