@@ -56,5 +56,8 @@ Meetings:
 - A meeting is open until the last turn on its agenda ends, or either person marks a turn. With no turns left, it's open only until its start. Once it's closed, it can't be moved, updated or called off, and the pair can arrange another.
 - A learner can mark a turn once the meeting has started, and can correct that later. Their partner sees the answer.
 - Nothing stops a student from agreeing to two meetings at the same time, or from learning one topic from two partners.
-- A student is emailed when their partner proposes, accepts or calls off a meeting, but gets at most one mail of each kind from one classmate in ten minutes.
+- A student is emailed when their partner proposes, accepts or calls off a meeting.
+- A student gets at most one mail of each kind from one person in ten minutes. The rest is held, and sent once it may be. Later news about the same partner waits with it, and they go in order as one mail, under the subject of the latest.
+- Held news is left out if the meeting changes again, whichever of the two changes it.
+- Mail also waits while its student is disabled, and for as long as the relay won't take it. If its meeting has been deleted meanwhile, it links to the first screen.
 - Instructors and admins can see every account's email address under People, and can invite or disable students there. Classmates see only names.

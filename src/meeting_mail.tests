@@ -153,8 +153,9 @@ test "news waits for a relay that's down, and arrives in order" {
     wait_until(1, "10:00")
     set_peer("smtp", :down)
     suggest_wednesday(class, ann)
-    wait(each(20m, 80h))
+    wait(20m)
     call_off(class, ann)
+    wait(each(0s, 80h))
     set_peer("smtp", :ok)
     wait(30m)
     expect news(since, "bo") == [suggested, cant_meet]

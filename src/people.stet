@@ -11,6 +11,7 @@ import server/password_reset
 import ./account
 import ./account { UserName }
 import ./account_mail
+import ./mailing
 import ./roles
 import ./roles { Role }
 import ./state { database, State }
@@ -96,5 +97,6 @@ export mutation set_disabled(
   } else {
     members.enable(edit tx, id, members.as_staff(staff), database)
     db.disabled_since.remove(id)
+    mailing.mail_what_is_due(edit db, edit tx, id)
   }
 }

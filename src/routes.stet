@@ -7,8 +7,8 @@ import ./enrollment
 import ./exams
 import ./home
 import ./invitations
+import ./mailing
 import ./marks
-import ./meeting_mail
 import ./meetings
 import ./overview
 import ./partners
@@ -43,7 +43,9 @@ pub fn add(edit router: backend.Router) {
   backend.add_sign_out(edit router, database)
   router.background(() => account_mail.send_codes(database))
   router.background(() => account_mail.send_links(database))
-  router.background(() => meeting_mail.send_notices())
+  router.background(() => mailing.release_held_news())
+  router.background(() => mailing.send_letters())
+  router.background(() => mailing.send_old_notices())
 }
 
 // Says who sent each request.

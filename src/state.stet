@@ -12,6 +12,7 @@ import ./mark { Marks }
 import ./matching
 import ./meeting { max_invitations, Meeting }
 import ./meeting_rules
+import ./outbox { Outbox }
 import ./roles { Role }
 
 // A form shows the message that follows each `where`.
@@ -34,6 +35,9 @@ pub type State {
 
   // By sender, recipient and kind of news.
   pub last_mailed: store.Table<(Text, Text, Text), Moment> = store.Table(),
+
+  // By recipient.
+  pub outboxes: store.Table<Text, Outbox, store.InMemory, OutboxIndexes> = store.Table(),
 }
 
 pub State is store.Tables
@@ -67,6 +71,12 @@ pub MeetingIndexes is store.Indexes<(Text, Text), Private<Meeting>> {
   }
 }
 
+pub data OutboxIndexes { due: store.Due }
+
+pub OutboxIndexes is store.Indexes<Text, Outbox> {
+  fn add_keys(edit self, _id: Text, box: Outbox) { @due.add(box.due) }
+}
+
 pub const database = saved_state.Database<State>.new()
 
 // Users sign in with an email address that they've shown is theirs. Their session is in a cookie.
@@ -88,7 +98,7 @@ pub State is saved_state.Stored {
   // This runs after every change, whichever mutation, job or sign-up made it. If a rule is broken,
   // nothing is saved.
   fn rules(before: State, after: State, edit tx: saved_state.Tx) {
-    State { names, disabled_since, exams, marks, meetings, last_mailed: _ } = after
+    State { names, disabled_since, exams, marks, meetings, last_mailed: _, outboxes: _ } = after
     is_instructor = tx.role >= Role.instructor.rank()
 
     only_own_name = names.all_changes(before.names, (member_id, _, _) => member_id == tx.user_id)
@@ -210,7 +220,7 @@ pub State is saved_state.Stored {
 
   // This runs after every change too, and on all of the rows when a new release starts.
   fn invariants(before: State, after: State, edit checks: saved_state.Checks) {
-    State { exams, marks, meetings, names: _, disabled_since: _, last_mailed: _ } = after
+    State { exams, marks, meetings, names: _, disabled_since: _, last_mailed: _, outboxes: _ } = after
 
     distinct_topics = exams.all_new_values(
       before.exams,
