@@ -2,7 +2,6 @@
 
 ## Open questions
 The owner should answer these before a release, since today's behavior can do harm:
-- **Should a student be mailed about every change to a meeting?** Today they can turn up to nothing. No mail is sent when a partner leaves, is removed or is disabled, or when the exam is deleted. A mail within ten minutes of another of its kind is dropped, even if it moves an agreed meeting or is about another exam. Those could be sent, and sent late.
 - **May one student start a meeting alone?** Today they can, days early, and then close it by marking a turn. Their partner isn't mailed. Starting could need both.
 - **What becomes of an agreed meeting if the exam is moved to before it?** It keeps its time, and nobody is told. The pair can move it or start it until the exam begins, but not after. Its turns may also run past the exam's start. The pair could be warned of both.
 - **May an instructor see who needs what?** They aren't shown it, since students would then be less honest. But in a class of any size, they can watch a total change along with a student's count of marked topics, or compare the totals before and after removing someone, which gives all of that student's marks. Totals could be delayed and rounded.
@@ -56,8 +55,10 @@ Meetings:
 - A meeting is open until the last turn on its agenda ends, or either person marks a turn. With no turns left, it's open only until its start. Once it's closed, it can't be moved, updated or called off, and the pair can arrange another.
 - A learner can mark a turn once the meeting has started, and can correct that later. Their partner sees the answer.
 - Nothing stops a student from agreeing to two meetings at the same time, or from learning one topic from two partners.
-- A student is emailed when their partner proposes, accepts or calls off a meeting.
+- A student is emailed when their partner proposes, accepts or calls off a meeting, or starts it early.
+- They're also mailed when an open invitation or meeting is lost because their partner leaves, is removed or is disabled. The mail is the same in each case, and links to the first screen.
+- Both are mailed if its exam is deleted. A student who is removed is told which meetings that ended.
 - A student gets at most one mail of each kind from one person in ten minutes. The rest is held, and sent once it may be. Later news about the same partner waits with it, and they go in order as one mail, under the subject of the latest.
-- Held news is left out if the meeting changes again, whichever of the two changes it.
+- Held news is left out if the meeting changes again, whichever of the two changes it. Held news that a partner can't meet is left out if they're enabled again, and nobody is mailed about that.
 - Mail also waits while its student is disabled, and for as long as the relay won't take it. If its meeting has been deleted meanwhile, it links to the first screen.
 - Instructors and admins can see every account's email address under People, and can invite or disable students there. Classmates see only names.

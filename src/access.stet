@@ -1,7 +1,7 @@
 // Who may see and do what. Queries and mutations get their rows from these functions, and don't
 // test the user themselves.
 import calls
-import server/backend { User }
+import server/backend { Staff, User }
 import server/private_rows { Private, Reader }
 import ./account
 import ./agenda { Agenda, Turn }
@@ -160,6 +160,69 @@ pub fn Student.check_is_asked(self, saved: Meeting) {
   if not @is_asked(saved) { fail calls.forbidden("It's your partner's turn to reply.") }
 }
 
+// ## Who is waiting for a meeting
+// This is for deciding whom to mail. Never put one in a reply.
+
+// One student's place in an open invitation or meeting.
+pub type Appointment {
+  pub readonly student_id: Text,
+  pub readonly partner_id: Text,
+  pub readonly exam_id: Text,
+  pub readonly meeting_id: Text,
+  pub readonly exam_title: Text,
+}
+
+pub fn Student.partners_appointment(self, meeting_id: Str, saved: Meeting) -> Appointment {
+  Appointment {
+    student_id: saved.partner_of(@id),
+    partner_id: @id,
+    exam_id: @exam_id,
+    meeting_id,
+    exam_title: @exam.full_title(),
+  }
+}
+
+// This and those below return two for each meeting.
+pub fn Student.appointments(self, db: State, now: Moment) -> List<Appointment> {
+  appointments(db, @exam, @reader, db.meeting_keys(@exam_id, @id), now)
+}
+
+pub fn Instructor.appointments(self, db: State, now: Moment) -> List<Appointment> {
+  appointments(db, @exam, @reader, db.meetings.keys_in(:under(@reader.owner)), now)
+}
+
+pub fn Instructor.appointments_of(self, db: State, student_id: Str, now: Moment) -> List<Appointment> {
+  appointments(db, @exam, @reader, db.meeting_keys(@reader.owner, student_id), now)
+}
+
+// Staff can disable a student of any exam, and not just of their own.
+pub fn appointments_of(db: State, _: Staff, student_id: Str, now: Moment) -> List<Appointment> {
+  db.marks.all_with_key(it => it.student, student_id).keys().flat_map(((exam_id, _)) => {
+    its_exam = db.exams.get(exam_id) else panic("an exam's marks are deleted with it")
+    keys = db.meeting_keys(exam_id, student_id)
+    appointments(db, its_exam, private_rows.read_as(exam_id), keys, now)
+  })
+}
+
+fn appointments(db: State, its_exam: Exam, reader: Reader, keys: [(Text, Text)], now: Moment) -> List<Appointment> {
+  var found = List<Appointment>()
+  for key in keys {
+    saved = open(db.meetings.get(key) else panic("its key was just found"), reader)
+    if not is_open(db, its_exam, reader, saved, now) { continue }
+    for student_id in [saved.host.student_id, saved.guest.student_id] {
+      found.push(Appointment {
+        student_id,
+        partner_id: saved.partner_of(student_id),
+        exam_id: key.0,
+        meeting_id: key.1,
+        exam_title: its_exam.full_title(),
+      })
+    }
+  }
+
+  found
+}
+
 // ## Other people's marks
 // These never leave this file. Only what's worked out from them does.
 
@@ -213,7 +276,11 @@ pub fn Student.turns(self, db: State, saved: Meeting, now: Moment) -> List<Turn>
 }
 
 pub fn Student.is_open(self, db: State, saved: Meeting, now: Moment) -> Bool {
-  saved.is_open(now, () => agenda_of(db, @exam, @reader, saved).has_turn_left(now))
+  is_open(db, @exam, @reader, saved, now)
+}
+
+fn is_open(db: State, its_exam: Exam, reader: Reader, saved: Meeting, now: Moment) -> Bool {
+  saved.is_open(now, () => agenda_of(db, its_exam, reader, saved).has_turn_left(now))
 }
 
 fn agenda_of(db: State, its_exam: Exam, reader: Reader, saved: Meeting) -> Agenda {

@@ -1,11 +1,12 @@
 // Joining an exam, and leaving it.
 import calls
-import server/backend { Now, User }
+import server/backend { Now, Tx, User }
 import server/private_rows { Private }
 import ./access
 import ./account
 import ./exam { Details }
 import ./join_code
+import ./meeting_mail
 import ./state { State }
 
 // What a link shows before someone decides to join.
@@ -28,7 +29,8 @@ export mutation join(user: User, now: Now, edit db: State, code: Text) -> Text {
   exam_id
 }
 
-export mutation leave(user: User, edit db: State, exam_id: Text) {
+export mutation leave(user: User, edit db: State, edit tx: Tx, exam_id: Text) {
   me = access.student(db, user, exam_id)
+  meeting_mail.tell_of_leaving(edit db, edit tx, me.id, me.appointments(db, tx.now))
   db.remove_student(exam_id, me.id)
 }

@@ -4,6 +4,7 @@ import server/backend { After, Staff, Tx, User }
 import ./access
 import ./exam { Details, Exam, Topic }
 import ./join_code
+import ./meeting_mail
 import ./roles { Role }
 import ./state { State }
 
@@ -64,8 +65,10 @@ export mutation update(
   details
 }
 
-export mutation delete(user: User, edit db: State, exam_id: Text, seen: Seen<Details>) {
-  seen.check_unchanged(access.own_exam(db, user, exam_id).details)
+export mutation delete(user: User, edit db: State, edit tx: Tx, exam_id: Text, seen: Seen<Details>) {
+  me = access.instructor(db, user, exam_id)
+  seen.check_unchanged(me.exam.details)
+  meeting_mail.tell_of_deletion(edit db, edit tx, me.appointments(db, tx.now))
   db.remove_exam(exam_id)
 }
 

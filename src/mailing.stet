@@ -20,6 +20,17 @@ Letters is jobs.Queue {
   Value = Letter
 }
 
+// Takes news with its student's id. What's for one student can then go in one mail.
+pub fn post(edit db: State, edit tx: Tx, all: [(Text, News)]) {
+  var by_student = Map<Text, List<News>>()
+  for (student_id, news) in all { by_student.get_or_insert(student_id, []).push(news) }
+  for student_id, theirs in by_student {
+    update(edit db, edit tx, student_id, box => {
+      for news in theirs { box.add(news) }
+    })
+  }
+}
+
 // Changes a student's outbox, and then mails whatever in it is due.
 pub fn update(edit db: State, edit tx: Tx, student_id: Str, change: fn(edit Outbox)) {
   var box = db.outboxes.get(student_id) else Outbox {}
@@ -97,9 +108,10 @@ fn compose(db: State, site_url: Href, letter: Letter) -> (Text, Text) {
   (latest.event.kind().subject, "{lines.join("\n\n")}\n")
 }
 
-// A meeting may have been deleted while its news was waiting.
+// A meeting may have been deleted while its news was waiting. The mail about a disabled partner
+// mustn't look different from that about one who has left.
 fn link_to(db: State, site_url: Href, news: News) -> Text {
-  link: Href = if db.meetings.has((news.exam_id, news.meeting_id)) {
+  link: Href = if news.event is not :partner_disabled and db.meetings.has((news.exam_id, news.meeting_id)) {
     "{site_url}/exams/{news.exam_id}/meetings/{news.meeting_id}"
   } else {
     "{site_url}/"

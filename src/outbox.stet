@@ -3,18 +3,21 @@
 // Without this, someone could fill a classmate's inbox by inviting them over and over.
 const least_gap = 10m
 
-pub type Event = proposed | agreed | called_off
+// A meeting is `lost` when it's deleted.
+pub type Event = proposed | agreed | called_off | started | lost | partner_disabled
 
 pub table Kind | subject: Str {
   proposed     | "A classmate would like to trade"
   agreed       | "Your agenda is ready"
   called_off   | "Your study meeting is called off"
+  started      | "Your study meeting has started early"
 }
 
 pub table Event.kind(self) -> Kind {
   :proposed   => :proposed
   :agreed     => :agreed
-  :called_off => :called_off
+  :started => :started
+  :called_off or :lost or :partner_disabled => :called_off
 }
 
 pub data News {
@@ -30,13 +33,15 @@ pub data News {
 // The news is oldest first. `due` is when to look at it again, if it's only waiting for time to pass.
 pub data Outbox { news: List<News> = [], due: Moment? = none }
 
-// Whether it's about this meeting, and can still be left out.
-pub fn News.is_held_for(self, meeting_id: Str) -> Bool {
-  @meeting_id == meeting_id and @mail_id is none
+// Leaves out the news that's no longer wanted, unless it's already being sent.
+pub fn Outbox.take_back(edit self, is_stale: fn(News) -> Bool) {
+  @news.retain(it => it.mail_id is not none or not is_stale(it))
 }
 
+// News overtakes what's held about its meeting. If it may be taken back, it only replaces its like.
 pub fn Outbox.add(edit self, take latest: News) {
-  @news.retain(earlier => not earlier.is_held_for(latest.meeting_id))
+  may_pass = latest.event is :partner_disabled
+  @take_back(it => it.meeting_id == latest.meeting_id and (it.event == latest.event or not may_pass))
   @news.push(latest)
 }
 

@@ -1,8 +1,9 @@
 // What an instructor sees of their class.
 import fields
-import server/backend { User }
+import server/backend { Tx, User }
 import ./access
 import ./account
+import ./meeting_mail
 import ./roles { Role }
 import ./state { State }
 
@@ -48,7 +49,8 @@ fn student_rows(db: State, me: access.Instructor) -> List<StudentRow> {
   me.roster(db).map(((id, marked)) => StudentRow { id, name: account.name_of(db, id), marked })
 }
 
-export mutation remove_student(user: User, edit db: State, exam_id: Text, student_id: Text) {
-  _ = access.own_exam(db, user, exam_id)
+export mutation remove_student(user: User, edit db: State, edit tx: Tx, exam_id: Text, student_id: Text) {
+  lost = access.instructor(db, user, exam_id).appointments_of(db, student_id, tx.now)
+  meeting_mail.tell_of_removal(edit db, edit tx, student_id, lost)
   db.remove_student(exam_id, student_id)
 }

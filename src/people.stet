@@ -8,10 +8,11 @@ import fields
 import server/backend { After, Staff, Tx }
 import server/members
 import server/password_reset
+import ./access
 import ./account
 import ./account { UserName }
 import ./account_mail
-import ./mailing
+import ./meeting_mail
 import ./roles
 import ./roles { Role }
 import ./state { database, State }
@@ -91,12 +92,14 @@ export mutation set_disabled(
   id: Text,
   is_disabled: Bool,
 ) {
+  affected = access.appointments_of(db, staff, id, tx.now)
   if is_disabled {
     members.disable(edit tx, id, members.as_staff(staff), database)
+    if not db.disabled_since.has(id) { meeting_mail.tell_of_disabling(edit db, edit tx, id, affected) }
     db.disabled_since.put(id, tx.now)
   } else {
     members.enable(edit tx, id, members.as_staff(staff), database)
     db.disabled_since.remove(id)
-    mailing.mail_what_is_due(edit db, edit tx, id)
+    meeting_mail.catch_up_on_enabling(edit db, edit tx, id, affected)
   }
 }

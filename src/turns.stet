@@ -6,6 +6,7 @@ import ./invitations { Terms }
 import ./mark { Mark }
 import ./marks
 import ./meeting { Meeting }
+import ./meeting_mail
 import ./meetings
 import ./state { State }
 import ./meeting_rules
@@ -25,9 +26,11 @@ export mutation start_now(user: User, edit db: State, edit tx: Tx, seen: Seen<Te
   me = access.student(db, user, seen.value.exam_id)
   var saved = agreed_as_seen(db, me, seen, tx.now)
   invitations.check_exam_is_ahead(me, tx.now)
+  is_early = tx.now < saved.plan.starts
   saved.plan.starts = tx.now
   saved.withdrawn = Map()
   db.put_meeting(me.exam_id, seen.value.id, saved)
+  if is_early { meeting_mail.tell_of_early_start(edit db, edit tx, me, seen.value.id, saved) }
 }
 
 // Records how a turn went for its learner, and makes that their mark for the topic.
