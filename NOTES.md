@@ -58,6 +58,7 @@ Meetings:
 - A student is emailed when their partner proposes, accepts or calls off a meeting, or starts it early.
 - They're also mailed when an open invitation or meeting is lost because their partner leaves, is removed or is disabled. The mail is the same in each case, and links to the first screen.
 - Both are mailed if its exam is deleted. A student who is removed is told which meetings that ended.
+- While a partner is disabled, an open meeting's page and rows say that they can't come.
 - A student gets at most one mail of each kind from one person in ten minutes. The rest is held, and sent once it may be. Later news about the same partner waits with it, and they go in order as one mail, under the subject of the latest.
 - Held news is left out if the meeting changes again, whichever of the two changes it. Held news that a partner can't meet is left out if they're enabled again, and nobody is mailed about that.
 - Mail also waits while its student is disabled, and for as long as the relay won't take it. If its meeting has been deleted meanwhile, it links to the first screen.

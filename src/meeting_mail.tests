@@ -274,7 +274,7 @@ test "a meeting says that a partner can't come while they're disabled" with test
     set_disabled(class, ann, true)
     wait(15s)
     expect tabs[0].is_visible("Ann can't come to this meeting.")
-    expect tabs.all(tab => tab.is_visible("Ann can't come") and not tab.is_visible("Agreed"))
+    expect tabs.all(tab => tab.is_visible("Partner can't come") and not tab.is_visible("Agreed"))
     set_disabled(class, ann, false)
     wait(15s)
     expect tabs.all(tab => tab.is_visible("Agreed") and not tab.screen().contains("can't come"))

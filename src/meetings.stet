@@ -38,6 +38,7 @@ pub data OwnMeeting {
   partner: Text,
   status: Status,
   is_open: Bool,
+  partner_cant_come: Bool,
   overlap: Overlap,  // What the two could trade by today's marks.
   trades: Int,
   turns: List<Turn>,  // The agenda, which is empty unless they've agreed.
@@ -99,6 +100,7 @@ fn describe(db: State, me: Student, id: Str, now: Moment) -> OwnMeeting {
     partner: account.name_of(db, partner_id),
     status: status(me, saved, turns, now),
     is_open,
+    partner_cant_come: is_open and db.disabled_since.has(partner_id),
     trades: overlap.trade_count(),
     set_aside,
     is_outdated: is_agreed

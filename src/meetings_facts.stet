@@ -2,7 +2,7 @@
 part of meetings
 
 // The student is one of its pair, and it shows the pair's plan, number of trades and agenda, and
-// whether it's open.
+// whether it's open and what's in its way.
 pub spec fn is_right(shown: OwnMeeting, db: State, student_id: Str, now: Moment) -> Bool {
   opaque
 
@@ -15,6 +15,7 @@ pub spec fn is_right(shown: OwnMeeting, db: State, student_id: Str, now: Moment)
     and shown.trades == db.trades_with(exam_id, student_id, partner_id)
     and is_agenda(shown.turns, db, exam_id, saved, is_host, now)
     and shown.is_open == is_still_on(saved, shown.turns, now)
+    and shown.partner_cant_come == (shown.is_open and db.disabled_since.has(partner_id))
 }
 
 // A meeting is open until it starts and the last of the turns that are shown has ended, unless it's

@@ -18,14 +18,19 @@ table status_label(status: Status) -> Str {
 pub fn needs_you(status: Status) -> Bool { status is :your_reply | :to_review }
 pub fn is_over(status: Status) -> Bool { status is :expired | :declined | :canceled | :done }
 
-pub view StatusBadge(status: Status) {
-  <span
-    class="badge"
-    class.primary={needs_you(status)}
-    class.success={status is :upcoming | :under_way}
-  >
-    {status_label(status)}
-  </span>
+// Whatever is in a meeting's way takes the place of its status.
+pub view StatusBadge(shown: OwnMeeting) {
+  if shown.partner_cant_come {
+    <span class="badge warning">"Partner can't come"</span>
+  } else {
+    <span
+      class="badge"
+      class.primary={needs_you(shown.status)}
+      class.success={shown.status is :upcoming | :under_way}
+    >
+      {status_label(shown.status)}
+    </span>
+  }
 }
 
 // Those that wait for the student come first, and those that are over come last.
@@ -50,7 +55,7 @@ pub view MeetingList(listed: List<OwnMeeting>, names_exam: Bool = false) {
             if names_exam { " · {shown.exam}" }
           </small>
         </div>
-        <StatusBadge status={shown.status}/>
+        <StatusBadge shown={shown}/>
       </li>
     }
   </ul>

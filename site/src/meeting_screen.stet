@@ -23,6 +23,9 @@ view MeetingScreen(exam_id: Text, id: Text) at "/exams/{exam_id}/meetings/{id}" 
       <h1>"You and {@shown.partner}"</h1>
     </hgroup>
   </header>
+  if @shown.partner_cant_come {
+    <p class="alert warning">"{@shown.partner} can't come to this meeting."</p>
+  }
   <div class="with-aside">
     <div class="stack">
       match @shown.status {
@@ -62,11 +65,11 @@ view Invitation(shown: OwnMeeting) {
       </h2>
       <p>"Once you both agree, your trades become an agenda of alternating turns."</p>
     </hgroup>
-    if shown.trades == 0 {
-      <p class="alert warning">"You two have no even trade at the moment."</p>
-    } else {
+    if shown.trades > 0 {
       <Jigsaw partner={shown.partner} overlap={shown.overlap} trades={shown.trades}/>
       <p>{wording.length(shown.trades, shown.terms.plan.turn_minutes)}</p>
+    } else if not shown.partner_cant_come {
+      <p class="alert warning">"You two have no even trade at the moment."</p>
     }
     if shown.status is :your_reply {
       <div class="row">
@@ -91,7 +94,7 @@ view PlanCard(shown: OwnMeeting) {
 
   <aside class="card stack plan">
     <div class="row">
-      <h2>"The plan"</h2><span class="end"><StatusBadge status={shown.status}/></span>
+      <h2>"The plan"</h2><span class="end"><StatusBadge shown={shown}/></span>
     </div>
     <ul>
       <li><Icon name={icons.calendar}/>{clock.day_and_time(@plan.starts)}</li>
