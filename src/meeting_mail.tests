@@ -1,12 +1,13 @@
 import calls { Edit, Seen }
 import tasks
-import test_tabs { css }
+import test_tabs { BrowserTab }
 import server/scenarios {
   anonymous, becomes_true, Checkpoint, checkpoint, kill, last_as_reply, set_peer, start, wait,
 }
 import ./account { mailed_code, signed_in }
 import ./helpers { agreed_pair, Class, march, midterm, new_pair, tomorrow, wait_until }
 import ./enrollment
+import ./exam { Details }
 import ./exams
 import ./meeting { Plan }
 import ./meetings { OwnMeeting }
@@ -60,8 +61,24 @@ fn set_disabled(class: Class, student: helpers.Student, is_disabled: Bool) {
   class.ida.send(Server.people.set_disabled(student.id, is_disabled))
 }
 
+fn details_of(class: Class) -> Details { class.ida.send(Server.exams.one(class.id)).details }
+
 fn delete_exam(class: Class) {
-  class.ida.send(Server.exams.delete(class.id, Seen.of(midterm())))
+  class.ida.send(Server.exams.delete(class.id, Seen.of(details_of(class))))
+}
+
+fn move_exam(class: Class, starts: Moment) {
+  was = details_of(class)
+  _ = class.ida.send(Server.exams.update(class.id, Edit.of(was, Details { ..was, starts })))
+}
+
+// A meeting's page, the first screen and the exam's list.
+fn tabs_of(class: Class, student: helpers.Student) -> List<BrowserTab> {
+  [
+    class.open_meeting(student),
+    student.client.open_tab("/"),
+    student.client.open_tab("/exams/{class.id}?tab=meetings"),
+  ]
 }
 
 test "each step is mailed to the other person, with a link to the meeting" {
@@ -266,11 +283,7 @@ test "nobody is mailed about a meeting that has closed" {
 test "a meeting says that a partner can't come while they're disabled" with test_tabs {
   play(() => {
     (class, ann, bo) = agreed_pair()
-    tabs = [
-      class.open_meeting(bo),
-      bo.client.open_tab("/"),
-      bo.client.open_tab("/exams/{class.id}?tab=meetings"),
-    ]
+    tabs = tabs_of(class, bo)
     set_disabled(class, ann, true)
     wait(15s)
     expect tabs[0].is_visible("Ann can't come to this meeting.")
@@ -301,6 +314,83 @@ test "starting early is mailed to the partner, and starting over isn't" {
     wait(30m)
     expect news(since, "bo").join("") == if is_early { started } else { "" }
     expect news(since, "ann").is_empty()
+  })
+}
+
+// ## An exam that moves
+
+fn moved(partner: Str) -> Text {
+  "Statistics 101: Midterm has moved, so your meeting with {partner} needs a new time."
+}
+
+test "a meeting needs a new time for as long as the exam isn't after it" with test_tabs {
+  play(() => {
+    (class, ann, bo, since) = mailed_pair()
+    tabs = tabs_of(class, ann) + tabs_of(class, bo)
+    move_exam(class, march(2, "15:00"))
+    expect news(since, "ann") == [moved("Bo")] and news(since, "bo") == [moved("Ann")]
+    expect news(since, "ida").is_empty()
+    wait(15s)
+    expect tabs.all(tab => tab.is_visible("Needs a new time") and not tab.is_visible("Agreed"))
+    expect tabs[0].is_visible("The exam has moved, so this meeting needs a new time.")
+    expect class.meeting_of(bo).terms.plan == tomorrow()
+
+    move_exam(class, midterm().starts)
+    wait(15s)
+    expect tabs.all(tab => tab.is_visible("Agreed") and not tab.screen().contains("new time"))
+  })
+}
+
+test "an invitation needs a new time too, until one is suggested" with test_tabs {
+  play(() => {
+    ((class, ann, bo), since) = (new_pair(), checkpoint())
+    class.invite(ann, bo)
+    move_exam(class, march(2, "12:00"))
+    expect news(since, "ann") == [moved("Bo")] and news(since, "bo") == [suggested, moved("Ann")]
+    tab = class.open_meeting(bo)
+    expect tab.is_visible("Needs a new time")
+    tab.click("Suggest a change")
+    tab.type("When", "2027-03-02T09:00")
+    tab.click("Send suggestion")
+    expect tab.is_visible("Waiting for a reply") and not tab.screen().contains("new time")
+  })
+}
+
+test "nobody is mailed if the exam stays after the meeting, is renamed, or finds it closed" {
+  play(() => {
+    (class, ann, _) = agreed_pair()
+    match each(0, 1, 2) {
+      0 => {}
+      1 => move_exam(class, march(2, "12:00"))
+      else => call_off(class, ann)
+    }
+
+    wait(30m)
+    (since, was) = (checkpoint(), details_of(class))
+    _ = class.ida.send(Server.exams.update(class.id, Edit.of(was, Details {
+      ..was,
+      title: "Quiz",
+    })))
+
+    move_exam(
+      class,
+      if class.meeting_of(ann).is_open { march(4, "10:00") } else { march(2, "12:00") },
+    )
+    wait(30m)
+    expect since.outgoing_calls("MAIL").is_empty()
+  })
+}
+
+test "news of a move waits behind a partner's, and is left out if the exam moves back" {
+  play(() => {
+    (class, ann, _, since) = mailed_pair()
+    suggest_wednesday(class, ann)
+    move_exam(class, march(2, "12:00"))
+    is_moved_back = each(false, true)
+    if is_moved_back { move_exam(class, midterm().starts) }
+    wait(30m)
+    expect news(since, "bo")
+      == [if is_moved_back { suggested } else { "{suggested} {moved("Ann")}" }]
   })
 }
 
