@@ -397,7 +397,18 @@ test "news of a move waits behind a partner's, and is left out if the exam moves
 // ## Generated histories
 
 type Deed = accept | suggest | call_off | start | rejoin
-type Step = by_ann(Deed) | by_bo(Deed) | lose_ann(Loss) | lose_bo | enable_ann | delete | restart
+
+type Step =
+  | by_ann(Deed)
+  | by_bo(Deed)
+  | lose_ann(Loss)
+  | lose_bo
+  | enable_ann
+  | move(Day)
+  | delete
+  | restart
+
+type Day = Int where 1 <= it <= 4
 type Minutes = Int where 0 <= it <= 6
 
 // This goes by what becomes of the meeting on Bo's screen, and not by which call did it.
@@ -410,10 +421,11 @@ test "whoever changes a student's meeting, their newest mail soon says so, and m
     since = checkpoint()
     class.invite(ann, bo)
     class.accept(bo)
-    var latest: (Int, Text)? = none, is_disabled = false
+    var latest: (Int, Text)? = none, is_disabled = false, exam_day = 5
     for (minutes, step) in steps {
       wait(1m * minutes)
       (before, at) = (awaited_by(class, bo), scenarios.now())
+      if step is :move(day) and day == exam_day { continue }
       take_step(class, edit ann, bo, step) catch refusal {
         expect refusal.kind is :invalid | :forbidden | :not_found | :signed_out
         continue
@@ -423,6 +435,13 @@ test "whoever changes a student's meeting, their newest mail soon says so, and m
       is_disabled = is_gone or (is_disabled and step is not :enable_ann)
       if step is :by_bo(_) | :enable_ann {
         latest = none
+      } else if step is :move(day) {
+        exam_day = day
+        if before is some(shown) and march(day, "15:00") <= shown.terms.plan.starts {
+          latest = (at, moved("Ann"))
+        } else if latest?.1 == moved("Ann") {
+          latest = none
+        }
       } else if words_for(step, before, if is_gone { none } else { awaited_by(class, bo) })
           is some(words) {
         latest = (at, words)
@@ -436,7 +455,7 @@ test "whoever changes a student's meeting, their newest mail soon says so, and m
       expect news(since, "bo").last() is some(text) and text.ends_with(words)
     }
 
-    for words in [suggested, cant_meet, started, "has agreed", "is off."] {
+    for words in [suggested, cant_meet, started, "has agreed", "is off.", "has moved"] {
       times = mails.filter(mail => mail.body.contains(words)).map(mail => mail.at)
       expect every i in 1..times.size { times[i] - times[i - 1] >= 10m.ms() }
     }
@@ -470,6 +489,7 @@ fn take_step(class: Class, edit ann: helpers.Student, bo: helpers.Student, step:
       set_disabled(class, ann, false)
       ann.client = signed_in("Ann")
     }
+    :move(day) => move_exam(class, march(day, "15:00"))
     :delete => delete_exam(class)
     :restart => {
       kill()
