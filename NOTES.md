@@ -3,7 +3,6 @@
 ## Open questions
 The owner should answer these before a release, since today's behavior can do harm:
 - **May one student start a meeting alone?** Today they can, days early, and then close it by marking a turn. Their partner isn't mailed. Starting could need both.
-- **What becomes of an agreed meeting if the exam is moved to before it?** It keeps its time, and nobody is told. The pair can move it or start it until the exam begins, but not after. Its turns may also run past the exam's start. The pair could be warned of both.
 - **May an instructor see who needs what?** They aren't shown it, since students would then be less honest. But in a class of any size, they can watch a total change along with a student's count of marked topics, or compare the totals before and after removing someone, which gives all of that student's marks. Totals could be delayed and rounded.
 - **How much do classmates see?** The topics that they could trade with you. A classmate who keeps changing their own marks can work out which topics you need and which you can explain. Showing only a number until both agree would slow that down.
 - **Should a disabled student count in the totals?** They do until they're removed, so a topic can look offered when nobody is left to explain it. Leaving them out would let an instructor read anyone's marks by disabling them for a moment.
@@ -58,8 +57,9 @@ Meetings:
 - A student is emailed when their partner proposes, accepts or calls off a meeting, or starts it early.
 - They're also mailed when an open invitation or meeting is lost because their partner leaves, is removed or is disabled. The mail is the same in each case, and links to the first screen.
 - Both are mailed if its exam is deleted. A student who is removed is told which meetings that ended.
+- Each time an exam is moved to or before the start of an open invitation or meeting, both students are mailed. Its plan stays, and its page and rows say that it needs a new time until it's moved or closed, or the exam is after it again.
 - While a partner is disabled, an open meeting's page and rows say that they can't come.
 - A student gets at most one mail of each kind from one person in ten minutes. The rest is held, and sent once it may be. Later news about the same partner waits with it, and they go in order as one mail, under the subject of the latest.
-- Held news is left out if the meeting changes again, whichever of the two changes it. Held news that a partner can't meet is left out if they're enabled again, and nobody is mailed about that.
+- Held news is left out if the meeting changes again, whichever of the two changes it. If a partner is enabled again or an exam moves back, held news of that trouble is left out, and nobody is mailed that it's over.
 - Mail also waits while its student is disabled, and for as long as the relay won't take it. If its meeting has been deleted meanwhile, it links to the first screen.
 - Instructors and admins can see every account's email address under People, and can invite or disable students there. Classmates see only names.

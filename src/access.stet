@@ -170,6 +170,7 @@ pub type Appointment {
   pub readonly exam_id: Text,
   pub readonly meeting_id: Text,
   pub readonly exam_title: Text,
+  pub readonly starts: Moment,
 }
 
 pub fn Student.partners_appointment(self, meeting_id: Str, saved: Meeting) -> Appointment {
@@ -179,6 +180,7 @@ pub fn Student.partners_appointment(self, meeting_id: Str, saved: Meeting) -> Ap
     exam_id: @exam_id,
     meeting_id,
     exam_title: @exam.full_title(),
+    starts: saved.plan.starts,
   }
 }
 
@@ -216,6 +218,7 @@ fn appointments(db: State, its_exam: Exam, reader: Reader, keys: [(Text, Text)],
         exam_id: key.0,
         meeting_id: key.1,
         exam_title: its_exam.full_title(),
+        starts: saved.plan.starts,
       })
     }
   }

@@ -58,10 +58,14 @@ export mutation update(
   exam_id: Text,
   change: Edit<Details>,
 ) -> Details {
-  saved = access.own_exam(db, user, exam_id)
-  details = change.over(saved.details)
-  if details.starts != saved.details.starts { check_is_ahead(details.starts, tx.now) }
-  db.exams.put(exam_id, Exam { ..saved, details })
+  me = access.instructor(db, user, exam_id)
+  details = change.over(me.exam.details)
+  if details.starts != me.exam.details.starts {
+    check_is_ahead(details.starts, tx.now)
+    meeting_mail.tell_of_move(edit db, edit tx, details.starts, me.appointments(db, tx.now))
+  }
+
+  db.exams.put(exam_id, Exam { ..me.exam, details })
   details
 }
 

@@ -244,6 +244,7 @@ fn History.compare_meeting(self, me: Int, shown: OwnMeeting, saved: class_model.
   // After Start now, they differ by as long as that call took to reach the server.
   expect saved.starts - 1ms <= shown.terms.plan.starts < saved.starts + 1s
   expect shown.is_open == @model.is_open(saved, Clock.now())
+  expect shown.needs_new_time == (shown.is_open and saved.starts >= @model.exam_starts)
   expect shown.trades == @model.trades(saved.host, saved.guest)
   expect (shown.status is :your_reply)
     == (shown.is_open and saved.stage is :proposed(by) and by != me)

@@ -39,6 +39,7 @@ pub data OwnMeeting {
   status: Status,
   is_open: Bool,
   partner_cant_come: Bool,
+  needs_new_time: Bool,
   overlap: Overlap,  // What the two could trade by today's marks.
   trades: Int,
   turns: List<Turn>,  // The agenda, which is empty unless they've agreed.
@@ -101,6 +102,7 @@ fn describe(db: State, me: Student, id: Str, now: Moment) -> OwnMeeting {
     status: status(me, saved, turns, now),
     is_open,
     partner_cant_come: is_open and db.disabled_since.has(partner_id),
+    needs_new_time: is_open and me.exam.has_started(saved.plan.starts),
     trades: overlap.trade_count(),
     set_aside,
     is_outdated: is_agreed

@@ -16,6 +16,7 @@ pub spec fn is_right(shown: OwnMeeting, db: State, student_id: Str, now: Moment)
     and is_agenda(shown.turns, db, exam_id, saved, is_host, now)
     and shown.is_open == is_still_on(saved, shown.turns, now)
     and shown.partner_cant_come == (shown.is_open and db.disabled_since.has(partner_id))
+    and shown.needs_new_time == (shown.is_open and db.exams.row(exam_id) is some(exam) and exam.details.starts <= saved.plan.starts)
 }
 
 // A meeting is open until it starts and the last of the turns that are shown has ended, unless it's

@@ -4,13 +4,14 @@
 const least_gap = 10m
 
 // A meeting is `lost` when it's deleted.
-pub type Event = proposed | agreed | called_off | started | lost | partner_disabled
+pub type Event = proposed | agreed | called_off | started | lost | partner_disabled | exam_moved
 
 pub table Kind | subject: Str {
   proposed     | "A classmate would like to trade"
   agreed       | "Your agenda is ready"
   called_off   | "Your study meeting is called off"
   started      | "Your study meeting has started early"
+  exam_moved | "Your study meeting needs a new time"
 }
 
 pub table Event.kind(self) -> Kind {
@@ -18,6 +19,7 @@ pub table Event.kind(self) -> Kind {
   :agreed     => :agreed
   :started => :started
   :called_off or :lost or :partner_disabled => :called_off
+  :exam_moved => :exam_moved
 }
 
 pub data News {
@@ -40,7 +42,7 @@ pub fn Outbox.take_back(edit self, is_stale: fn(News) -> Bool) {
 
 // News overtakes what's held about its meeting. If it may be taken back, it only replaces its like.
 pub fn Outbox.add(edit self, take latest: News) {
-  may_pass = latest.event is :partner_disabled
+  may_pass = latest.event is :partner_disabled | :exam_moved
   @take_back(it => it.meeting_id == latest.meeting_id and (it.event == latest.event or not may_pass))
   @news.push(latest)
 }

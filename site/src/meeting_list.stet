@@ -20,8 +20,11 @@ pub fn is_over(status: Status) -> Bool { status is :expired | :declined | :cance
 
 // Whatever is in a meeting's way takes the place of its status.
 pub view StatusBadge(shown: OwnMeeting) {
-  if shown.partner_cant_come {
-    <span class="badge warning">"Partner can't come"</span>
+  if shown.partner_cant_come or shown.needs_new_time {
+    <span class="obstacles">
+      if shown.partner_cant_come { <span class="badge warning">"Partner can't come"</span> }
+      if shown.needs_new_time { <span class="badge warning">"Needs a new time"</span> }
+    </span>
   } else {
     <span
       class="badge"

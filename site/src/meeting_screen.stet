@@ -26,6 +26,9 @@ view MeetingScreen(exam_id: Text, id: Text) at "/exams/{exam_id}/meetings/{id}" 
   if @shown.partner_cant_come {
     <p class="alert warning">"{@shown.partner} can't come to this meeting."</p>
   }
+  if @shown.needs_new_time {
+    <p class="alert warning">"The exam has moved, so this meeting needs a new time."</p>
+  }
   <div class="with-aside">
     <div class="stack">
       match @shown.status {
