@@ -32,6 +32,7 @@ Meetings:
 - No turn that's running or still to come asks someone to explain a topic that they've marked as needed.
 - A pair has one open invitation or meeting at a time for each exam.
 - A student can send up to 200 invitations for one exam, counting those that came to nothing. They can still be invited after that.
+- When someone else moves or ends a meeting that a student is waiting for, the student is mailed, late if need be.
 - A meeting that's declined, canceled, marked or out of time stays closed. Only its learners' answers can then be changed.
 
 ## Other rules

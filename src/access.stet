@@ -193,7 +193,12 @@ pub fn Instructor.appointments(self, db: State, now: Moment) -> List<Appointment
   appointments(db, @exam, @reader, db.meetings.keys_in(:under(@reader.owner)), now)
 }
 
-pub fn Instructor.appointments_of(self, db: State, student_id: Str, now: Moment) -> List<Appointment> {
+pub fn Instructor.appointments_of(
+  self,
+  db: State,
+  student_id: Str,
+  now: Moment,
+) -> List<Appointment> {
   appointments(db, @exam, @reader, db.meeting_keys(@reader.owner, student_id), now)
 }
 
@@ -206,7 +211,13 @@ pub fn appointments_of(db: State, _: Staff, student_id: Str, now: Moment) -> Lis
   })
 }
 
-fn appointments(db: State, its_exam: Exam, reader: Reader, keys: [(Text, Text)], now: Moment) -> List<Appointment> {
+fn appointments(
+  db: State,
+  its_exam: Exam,
+  reader: Reader,
+  keys: [(Text, Text)],
+  now: Moment,
+) -> List<Appointment> {
   var found = List<Appointment>()
   for key in keys {
     saved = open(db.meetings.get(key) else panic("its key was just found"), reader)

@@ -69,7 +69,13 @@ export mutation update(
   details
 }
 
-export mutation delete(user: User, edit db: State, edit tx: Tx, exam_id: Text, seen: Seen<Details>) {
+export mutation delete(
+  user: User,
+  edit db: State,
+  edit tx: Tx,
+  exam_id: Text,
+  seen: Seen<Details>,
+) {
   me = access.instructor(db, user, exam_id)
   seen.check_unchanged(me.exam.details)
   meeting_mail.tell_of_deletion(edit db, edit tx, me.appointments(db, tx.now))

@@ -111,7 +111,8 @@ fn compose(db: State, site_url: Href, letter: Letter) -> (Text, Text) {
 // A meeting may have been deleted while its news was waiting. The mail about a disabled partner
 // mustn't look different from that about one who has left.
 fn link_to(db: State, site_url: Href, news: News) -> Text {
-  link: Href = if news.event is not :partner_disabled and db.meetings.has((news.exam_id, news.meeting_id)) {
+  link: Href = if news.event is not :partner_disabled
+      and db.meetings.has((news.exam_id, news.meeting_id)) {
     "{site_url}/exams/{news.exam_id}/meetings/{news.meeting_id}"
   } else {
     "{site_url}/"
@@ -123,10 +124,17 @@ fn link_to(db: State, site_url: Href, news: News) -> Text {
 fn note_sent(edit db: State, edit tx: Tx, letter: Letter, _answer: ()) {
   box = db.outboxes.get(letter.student_id) else Outbox {}
   for news in box.news {
-    if news.mail_id == letter.id { db.last_mailed.put(limit_key(letter.student_id, news), tx.now) }
+    if news.mail_id == letter.id {
+      db.last_mailed.put(limit_key(letter.student_id, news), tx.now)
+    }
   }
 
-  update(edit db, edit tx, letter.student_id, it => it.news.retain(news => news.mail_id != letter.id))
+  update(
+    edit db,
+    edit tx,
+    letter.student_id,
+    it => it.news.retain(news => news.mail_id != letter.id),
+  )
 }
 
 fn send(mailer: Mailer, key: Str, to: Str, subject: Str, text: Str) {

@@ -18,8 +18,8 @@ import ./privacy
 import ./routes
 import ./state { database }
 
-// Only these can open a private row. The first is for staff, and only finds whom to mail. The others
-// in access.stet claim whom they do it for.
+// Only these can open a private row. The first is for staff, and only finds whom to mail. The
+// others in access.stet claim whom they do it for.
 claim never uses private_rows.read_as except [
   access.appointments_of,
   access.instructor,

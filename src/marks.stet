@@ -34,7 +34,14 @@ export query sheet(user: User, db: State, exam_id: Text) -> Sheet {
 }
 
 // The topic comes first, since the page finds a call that's being saved by its first argument.
-export mutation set(user: User, edit db: State, edit tx: Tx, topic_id: Text, exam_id: Text, chosen: Mark) {
+export mutation set(
+  user: User,
+  edit db: State,
+  edit tx: Tx,
+  topic_id: Text,
+  exam_id: Text,
+  chosen: Mark,
+) {
   claim succeeds
     == (old db.has_joined(exam_id, user.id)
       and old db.exams.row(exam_id) is some(saved)
@@ -68,7 +75,13 @@ pub fn save(edit db: State, me: access.Student, topic_id: Str, chosen: Mark, now
 }
 
 // A meeting that has started has to remember what the old mark said.
-fn note_withdrawal(edit db: State, me: access.Student, topic_id: Str, when: Withdrawal, now: Moment) {
+fn note_withdrawal(
+  edit db: State,
+  me: access.Student,
+  topic_id: Str,
+  when: Withdrawal,
+  now: Moment,
+) {
   for id in me.meeting_ids(db) {
     var saved = me.meeting(db, id)
     if not saved.goes_by_offer(me.id, topic_id, now) { continue }

@@ -34,8 +34,7 @@ pub data Meeting {
   // By topic id, for each offer that has changed since the start. For the rest, its teacher's mark
   // still says whether it was on offer then.
   withdrawn: Map<Text, Withdrawal> = Map(),
-}
-  where host.student_id != guest.student_id
+} where host.student_id != guest.student_id
 
 pub fn Plan.time_after(self, turns: Int) -> Moment { @starts + 1m * @turn_minutes * turns }
 

@@ -71,3 +71,10 @@ pub fn has_new_agenda(before: Meeting?, saved: Meeting) -> Bool {
   was = before else return true
   was.stage is not :agreed or was.trades != saved.trades
 }
+
+// Whether this change matters to someone who is waiting for an open meeting. Starting over once
+// it's under way doesn't.
+pub fn is_news(was: Meeting, after: Meeting?, now: Moment) -> Bool {
+  saved = after else return true
+  saved.stage != was.stage or (saved.plan != was.plan and now < was.plan.starts)
+}

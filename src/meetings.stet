@@ -86,7 +86,9 @@ fn describe(db: State, me: Student, id: Str, now: Moment) -> OwnMeeting {
   proved require me.is_from(db)
   claim succeeds == db.is_in_meeting((me.exam_id, id), me.id)
   claim if succeeds {
-    result.terms.exam_id == me.exam_id and result.terms.id == id and is_right(result, db, me.id, now)
+    result.terms.exam_id == me.exam_id
+      and result.terms.id == id
+      and is_right(result, db, me.id, now)
   }
 
   saved = me.meeting(db, id)

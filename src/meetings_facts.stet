@@ -16,7 +16,10 @@ pub spec fn is_right(shown: OwnMeeting, db: State, student_id: Str, now: Moment)
     and is_agenda(shown.turns, db, exam_id, saved, is_host, now)
     and shown.is_open == is_still_on(saved, shown.turns, now)
     and shown.partner_cant_come == (shown.is_open and db.disabled_since.has(partner_id))
-    and shown.needs_new_time == (shown.is_open and db.exams.row(exam_id) is some(exam) and exam.details.starts <= saved.plan.starts)
+    and shown.needs_new_time
+      == (shown.is_open
+        and db.exams.row(exam_id) is some(exam)
+        and exam.details.starts <= saved.plan.starts)
 }
 
 // A meeting is open until it starts and the last of the turns that are shown has ended, unless it's
@@ -48,7 +51,9 @@ pub spec fn is_agenda(
   guest = db.saved_marks(exam_id, saved.guest.student_id) else return false
   whole = agenda.Agenda { saved, exam, host, guest }
   are_due(turns, whole.all_due(), is_host)
-    and (if whole.is_dated_by(now) { are_even(turns, is_host, now) and are_over_on_time(turns, now) })
+    and (if whole.is_dated_by(now) {
+      are_even(turns, is_host, now) and are_over_on_time(turns, now)
+    })
     and turns.all(turn => exam.topics.any(it => it.id == turn.topic_id and it.title == turn.title))
     and every turn in turns {
       if turn.is_yours == is_host {
@@ -61,7 +66,9 @@ pub spec fn is_agenda(
 
 spec fn are_due(turns: [Turn], due: [(agenda.Side, Text, Moment)], is_host: Bool) -> Bool {
   turns.size == due.size and every i in 0..turns.size {
-    turns[i].topic_id == due[i].1 and turns[i].is_yours == ((due[i].0 is :host) == is_host) and turns[i].starts == due[i].2
+    turns[i].topic_id == due[i].1
+      and turns[i].is_yours == ((due[i].0 is :host) == is_host)
+      and turns[i].starts == due[i].2
   }
 }
 
@@ -78,7 +85,9 @@ spec fn are_even(turns: [Turn], is_host: Bool, now: Moment) -> Bool {
 }
 
 spec fn are_over_on_time(turns: [Turn], now: Moment) -> Bool {
-  every turn in turns { turn.is_over == (turn.answer is not none or turn.ends <= now) }
+  every turn in turns {
+    turn.is_over == (turn.answer is not none or turn.ends <= now)
+  }
 }
 
 // Unless the turn is over, its teacher hasn't marked the topic as needed.

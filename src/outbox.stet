@@ -11,15 +11,15 @@ pub table Kind | subject: Str {
   agreed       | "Your agenda is ready"
   called_off   | "Your study meeting is called off"
   started      | "Your study meeting has started early"
-  exam_moved | "Your study meeting needs a new time"
+  exam_moved   | "Your study meeting needs a new time"
 }
 
 pub table Event.kind(self) -> Kind {
-  :proposed   => :proposed
-  :agreed     => :agreed
-  :started => :started
+  :proposed                                 => :proposed
+  :agreed                                   => :agreed
+  :started                                  => :started
   :called_off or :lost or :partner_disabled => :called_off
-  :exam_moved => :exam_moved
+  :exam_moved                               => :exam_moved
 }
 
 pub data News {
@@ -32,7 +32,8 @@ pub data News {
   mail_id: Text? = none,  // The mail that has it, while that's being sent.
 }
 
-// The news is oldest first. `due` is when to look at it again, if it's only waiting for time to pass.
+// The news is oldest first. `due` is when to look at it again, if it's only waiting for time to
+// pass.
 pub data Outbox { news: List<News> = [], due: Moment? = none }
 
 // Leaves out the news that's no longer wanted, unless it's already being sent.
@@ -43,14 +44,17 @@ pub fn Outbox.take_back(edit self, is_stale: fn(News) -> Bool) {
 // News overtakes what's held about its meeting. If it may be taken back, it only replaces its like.
 pub fn Outbox.add(edit self, take latest: News) {
   may_pass = latest.event is :partner_disabled | :exam_moved
-  @take_back(it => it.meeting_id == latest.meeting_id and (it.event == latest.event or not may_pass))
+  @take_back(
+    it => it.meeting_id == latest.meeting_id and (it.event == latest.event or not may_pass)
+  )
   @news.push(latest)
 }
 
 // When the news about each partner may be mailed, by their id. It goes all at once, so that it
 // arrives in order. A partner is left out if their news has to wait for a mail that's being sent.
 pub fn Outbox.due_times(self, now: Moment, last_mailed: fn(News) -> Moment?) -> Map<Text, Moment> {
-  being_sent = Set.of(@news.filter(it => it.mail_id is not none).map(it => (it.sender_id, it.event.kind())))
+  being_sent =
+    Set.of(@news.filter(it => it.mail_id is not none).map(it => (it.sender_id, it.event.kind())))
   var times = Map<Text, Moment>()
   for news in @news {
     edit due = times.get_or_insert(news.partner_id, now)
@@ -58,7 +62,9 @@ pub fn Outbox.due_times(self, now: Moment, last_mailed: fn(News) -> Moment?) -> 
   }
 
   for news in @news {
-    if being_sent.has((news.sender_id, news.event.kind())) { _ = times.swap_remove(news.partner_id) }
+    if being_sent.has((news.sender_id, news.event.kind())) {
+      _ = times.swap_remove(news.partner_id)
+    }
   }
 
   times

@@ -49,7 +49,13 @@ fn student_rows(db: State, me: access.Instructor) -> List<StudentRow> {
   me.roster(db).map(((id, marked)) => StudentRow { id, name: account.name_of(db, id), marked })
 }
 
-export mutation remove_student(user: User, edit db: State, edit tx: Tx, exam_id: Text, student_id: Text) {
+export mutation remove_student(
+  user: User,
+  edit db: State,
+  edit tx: Tx,
+  exam_id: Text,
+  student_id: Text,
+) {
   lost = access.instructor(db, user, exam_id).appointments_of(db, student_id, tx.now)
   meeting_mail.tell_of_removal(edit db, edit tx, student_id, lost)
   db.remove_student(exam_id, student_id)

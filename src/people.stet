@@ -95,7 +95,10 @@ export mutation set_disabled(
   affected = access.appointments_of(db, staff, id, tx.now)
   if is_disabled {
     members.disable(edit tx, id, members.as_staff(staff), database)
-    if not db.disabled_since.has(id) { meeting_mail.tell_of_disabling(edit db, edit tx, id, affected) }
+    if not db.disabled_since.has(id) {
+      meeting_mail.tell_of_disabling(edit db, edit tx, id, affected)
+    }
+
     db.disabled_since.put(id, tx.now)
   } else {
     members.enable(edit tx, id, members.as_staff(staff), database)

@@ -98,7 +98,7 @@ pub State is saved_state.Stored {
   // This runs after every change, whichever mutation, job or sign-up made it. If a rule is broken,
   // nothing is saved.
   fn rules(before: State, after: State, edit tx: saved_state.Tx) {
-    State { names, disabled_since, exams, marks, meetings, last_mailed: _, outboxes: _ } = after
+    State { names, disabled_since, exams, marks, meetings, last_mailed: _, outboxes } = after
     is_instructor = tx.role >= Role.instructor.rank()
 
     only_own_name = names.all_changes(before.names, (member_id, _, _) => member_id == tx.user_id)
@@ -206,6 +206,17 @@ pub State is saved_state.Stored {
 
     tx.guard_rule("a pair has one open meeting at a time", one_at_a_time)
 
+    are_told = meetings.all_changes(before.meetings, (key, old_row, new_row) => {
+      was = open(old_row) else return true
+      not (meeting_rules.is_news(was, open(new_row), tx.now) and before.is_open(key.0, was, tx.now))
+        or [was.host.student_id, was.guest.student_id].all(id => {
+          id == tx.user_id
+            or (outboxes.get(id) is some(box) and box.news.any(it => it.meeting_id == key.1))
+        })
+    })
+
+    tx.guard_rule("a student is told when someone else moves or ends their meeting", are_told)
+
     // These are proved too, from what `invariants` keeps true.
     if not tx.skips_proof {
       proved require if before.has_distinct_topics() { fits_marks }
@@ -220,7 +231,8 @@ pub State is saved_state.Stored {
 
   // This runs after every change too, and on all of the rows when a new release starts.
   fn invariants(before: State, after: State, edit checks: saved_state.Checks) {
-    State { exams, marks, meetings, names: _, disabled_since: _, last_mailed: _, outboxes: _ } = after
+    State { exams, marks, meetings, names: _, disabled_since: _, last_mailed: _, outboxes: _ } =
+      after
 
     distinct_topics = exams.all_new_values(
       before.exams,

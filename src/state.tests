@@ -114,8 +114,25 @@ fn long_past(saved: Meeting) -> Meeting {
   Meeting { ..saved, plan: Plan { ..saved.plan, starts: Moment.epoch() - 24h } }
 }
 
+fn some_news() -> outbox.News {
+  outbox.News {
+    event: :lost,
+    text: "",
+    sender_id: "",
+    partner_id: "",
+    exam_id: "midterm",
+    meeting_id: "1",
+  }
+}
+
 // Returns the rule that stops `user_id` from making this change to a meeting, if any does.
-fn broken_rule(user_id: Str, from: Meeting?, to: Meeting?, to_id: Str = "1") -> Text? {
+fn broken_rule(
+  user_id: Str,
+  from: Meeting?,
+  to: Meeting?,
+  to_id: Str = "1",
+  told: [Str] = ["ann", "bo"],
+) -> Text? {
   var before = sample_state()
   if from is some(saved) {
     before.meetings.put(("midterm", "1"), Private("midterm", saved))
@@ -127,6 +144,7 @@ fn broken_rule(user_id: Str, from: Meeting?, to: Meeting?, to_id: Str = "1") -> 
     none => after.meetings.remove(("midterm", "1"))
   }
 
+  for id in told { after.outboxes.put(id, Outbox { news: [some_news()] }) }
   saved_state.run_rules(before, after, edit tx)
   tx.broken_rule.map(rule => "{rule.text()}")
 }
@@ -271,6 +289,22 @@ test "a pair has one open meeting at a time" {
   expect broken_rule("bo", proposed(), by_bo, to_id: "2") == "a pair has one open meeting at a time"
   declined = Meeting { ..proposed(), stage: :declined("bo") }
   expect broken_rule("ann", declined, proposed(), to_id: "2") is none
+}
+
+test "a student is told when someone else moves or ends their meeting" {
+  rule = "a student is told when someone else moves or ends their meeting"
+  at_once = Meeting { ..agreed(), plan: Plan { ..agreed().plan, starts: Moment.epoch() } }
+  changed = each(
+    none,
+    some(proposed()),
+    some(Meeting { ..agreed(), stage: :canceled("ann") }),
+    some(at_once),
+  )
+  expect broken_rule("ann", agreed(), changed, told: ["ann"]) == rule
+  expect broken_rule("ann", agreed(), changed, told: ["bo"]) is none
+  expect broken_rule("ida", agreed(), none, told: [each("ann", "bo")]) == rule
+  expect broken_rule("ann", started(), at_once, told: []) is none
+  expect broken_rule("ann", long_past(agreed()), none, told: []) is none
 }
 
 // Returns whether Ann may invite Bo for the midterm, when there are `count` of `earlier` already.

@@ -30,7 +30,9 @@ export mutation start_now(user: User, edit db: State, edit tx: Tx, seen: Seen<Te
   saved.plan.starts = tx.now
   saved.withdrawn = Map()
   db.put_meeting(me.exam_id, seen.value.id, saved)
-  if is_early { meeting_mail.tell_of_early_start(edit db, edit tx, me, seen.value.id, saved) }
+  if is_early {
+    meeting_mail.tell_of_early_start(edit db, edit tx, me, seen.value.id, saved)
+  }
 }
 
 // Records how a turn went for its learner, and makes that their mark for the topic.

@@ -68,7 +68,12 @@ view TurnRow(turn: Turn, partner: Str) {
   live is_over = turn.is_over or turn.ends <= clock.now
   live is_now = not @is_over and turn.starts <= clock.now
 
-  <li class="turn" class.yours={turn.is_yours} class.over={@is_over} aria-current={if @is_now { "step" }}>
+  <li
+    class="turn"
+    class.yours={turn.is_yours}
+    class.over={@is_over}
+    aria-current={if @is_now { "step" }}
+  >
     <span class="at">{locale.moment_time(turn.starts)}</span>
     <div class="lesson">
       <span class="who">
