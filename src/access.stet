@@ -71,7 +71,8 @@ pub check Student {
 
 // Whether its exam and marks are those that are saved.
 pub spec fn Student.is_from(self, db: State) -> Bool {
-  identical(db.exams.row(@exam_id), some(@exam))
+  @reader.owner == @exam_id
+    and identical(db.exams.row(@exam_id), some(@exam))
     and identical(db.saved_marks(@exam_id, @id), some(@marks))
 }
 
@@ -123,6 +124,7 @@ pub fn Student.meeting(self, db: State, id: Str) -> Meeting {
 }
 
 pub fn Student.meeting_ids(self, db: State) -> List<Text> {
+  claim result.all_distinct(id => id)
   claim every id: Text { result.has(id) == db.is_in_meeting((@exam_id, id), @id) }
 
   db.meeting_keys(@exam_id, @id).map(key => key.1)
@@ -290,6 +292,8 @@ pub fn Student.turns(self, db: State, saved: Meeting, now: Moment) -> List<Turn>
 }
 
 pub fn Student.is_open(self, db: State, saved: Meeting, now: Moment) -> Bool {
+  claim if @is_from(db) { result == db.rows().is_open(@exam_id, saved, now) }
+
   is_open(db, @exam, @reader, saved, now)
 }
 

@@ -5,7 +5,7 @@ part agenda_facts
 import ./exam { Exam, Topic }
 import ./mark { Mark, Marks }
 import ./matching { can_teach }
-import ./meeting { Meeting, Trade }
+import ./meeting { Meeting, Seat, Trade, Withdrawal }
 
 pub fn lay_out(topics: [Topic], host: Marks, guest: Marks) -> List<Trade> {
   claim if exam.have_distinct_ids(topics) { has_every_trade(result, topics, host, guest) }
@@ -82,6 +82,8 @@ pub fn Agenda.turns(self, now: Moment) -> List<Turn> {
   claim result.map(turn => (turn.teacher, turn.topic.id, turn.starts)) == @all_due()
   claim every turn in result { has_turn(@saved, turn.teacher, turn.topic.id) }
 
+  claim result.any(turn => now < turn.ends) == @runs_past(now)
+
   // A turn is only over when it has ended, or its learner says so.
   claim every turn in result {
     @exam.topics.has(turn.topic)
@@ -99,13 +101,22 @@ pub fn Agenda.turns(self, now: Moment) -> List<Turn> {
 
   // An agenda that's up to date has two turns for each trade that the pair could make.
   claim if has_every_trade(@saved.trades, @exam.topics, @host, @guest)
-      and @saved.withdrawn.size == 0 {
+      and not @saved.has_withdrawals() {
     result.size == 2 * matching.trades_between(@exam.topics, @host, @guest)
   }
 
   trades = @trades_at_start()
   var listed = List<Turn>()
   for at, trade in trades {
+    invariant listed.map(turn => (turn.teacher, turn.topic.id, turn.starts))
+      == range_list(0, at).flat_map(i => @turns_due(trades[i], 2 * i))
+    invariant listed.any(turn => now < turn.ends)
+      == any i in 0..at { @trade_runs_past(trades[i], 2 * i, now) }
+    invariant if has_every_trade(@saved.trades, @exam.topics, @host, @guest)
+        and not @saved.has_withdrawals() {
+      listed.size == 2 * at
+    }
+
     if @turn(trade, :host, 2 * at, now) is some(first) { listed.push(first) }
     if @turn(trade, :guest, 2 * at, now) is some(second) { listed.push(second) }
   }
@@ -113,10 +124,16 @@ pub fn Agenda.turns(self, now: Moment) -> List<Turn> {
   listed
 }
 
-pub fn Agenda.has_turn_left(self, now: Moment) -> Bool { @turns(now).any(turn => now < turn.ends) }
+pub fn Agenda.has_turn_left(self, now: Moment) -> Bool {
+  claim result == @runs_past(now)
+
+  @turns(now).any(turn => now < turn.ends)
+}
 
 // These have the meeting's slots, two each. Until it starts, that's those that stand today.
 fn Agenda.trades_at_start(self) -> List<Trade> {
+  claim identical(result, @slotted())
+
   @saved.trades.filter(trade => {
     @is_marked(trade, :host)
       or @is_marked(trade, :guest)
@@ -125,7 +142,10 @@ fn Agenda.trades_at_start(self) -> List<Trade> {
 }
 
 // `trade` has two slots, from `first_slot`. Returns none if the turn is set aside.
-fn Agenda.turn(self, trade: Trade, teacher: Side, first_slot: Int, now: Moment) -> Turn? {
+fn Agenda.turn(self, trade: Trade, teacher: Side, first_slot: Size, now: Moment) -> Turn? {
+  claim (result is not none)
+    == if teacher is :host { @has_first(trade, first_slot) } else { @has_second(trade, first_slot) }
+
   topic = try @exam.topic(topic_of(trade, teacher))
   slot = if teacher is :host { first_slot } else { first_slot + 1 }
   (starts, ends) = (@saved.plan.time_after(slot), @saved.plan.time_after(slot + 1))
@@ -138,7 +158,7 @@ fn Agenda.turn(self, trade: Trade, teacher: Side, first_slot: Int, now: Moment) 
   if answer is none and not is_due { return none }
 
   // A withdrawn turn only gets here if it had ended, though the clock may have been set back since.
-  is_over = answer is not none or ends <= now or @saved.withdrawn.has(topic.id)
+  is_over = answer is not none or ends <= now or @withdrawal(trade, teacher) is not none
   Turn { teacher, topic, starts, ends, answer, is_over }
 }
 
@@ -148,7 +168,7 @@ fn Agenda.stands(self, trade: Trade, teacher: Side, until: Moment) -> Bool {
   topic_id = topic_of(trade, teacher)
   was_listed =
     is_listed(@exam.topics, topic_id) or (@exam.removed.get(topic_id) is some(at) and until <= at)
-  was_offered = match @saved.withdrawn.get(topic_id) {
+  was_offered = match @withdrawal(trade, teacher) {
     some(:at(at)) => until <= at
     some(:before_start) => false
     none =>
@@ -166,6 +186,13 @@ fn Agenda.answer(self, trade: Trade, teacher: Side) -> Mark? {
   match teacher {
     :host => @saved.guest.answers.get(trade.host_topic)
     :guest => @saved.host.answers.get(trade.guest_topic)
+  }
+}
+
+fn Agenda.withdrawal(self, trade: Trade, teacher: Side) -> Withdrawal? {
+  match teacher {
+    :host => @saved.host.withdrawn.get(trade.host_topic)
+    :guest => @saved.guest.withdrawn.get(trade.guest_topic)
   }
 }
 

@@ -11,7 +11,8 @@ pub spec fn has_turn(saved: Meeting, teacher: Side, topic_id: Str) -> Bool {
 // Whether every withdrawal and removal is in the past, as it is unless the clock has been set back.
 pub spec fn Agenda.is_dated_by(self, now: Moment) -> Bool {
   every id: Text {
-    (if @saved.withdrawn.get(id) is some(:at(at)) { at <= now })
+    (if @saved.host.withdrawn.get(id) is some(:at(at)) { at <= now })
+      and (if @saved.guest.withdrawn.get(id) is some(:at(at)) { at <= now })
       and (if @exam.removed.get(id) is some(at) { at <= now })
   }
 }
@@ -34,52 +35,243 @@ spec fn is_paid_back(listed: [Turn], i: Int, now: Moment) -> Bool {
 
 // The teacher, topic and start of each turn that should be on the agenda.
 pub spec fn Agenda.all_due(self) -> [(Side, Text, Moment)] {
-  trades = @saved.trades.filter(trade => @has_slots(trade))
+  opaque
+
+  trades = @slotted()
   range_list(0, trades.size).flat_map(i => @turns_due(trades[i], 2 * i))
 }
 
+// Whether one of those turns ends after `now`.
+pub spec fn Agenda.runs_past(self, now: Moment) -> Bool {
+  opaque
+
+  trades = @slotted()
+  any i in 0..trades.size { @trade_runs_past(trades[i], 2 * i, now) }
+}
+
 // A trade that was set aside when the meeting started leaves no gap.
+spec fn Agenda.slotted(self) -> [Trade] { @saved.trades.filter(trade => @has_slots(trade)) }
+
 spec fn Agenda.has_slots(self, trade: Trade) -> Bool {
   @saved.guest.answers.has(trade.host_topic)
     or @saved.host.answers.has(trade.guest_topic)
-    or not (@lost_first(trade, @saved.plan.starts) or @lost_second(trade, @saved.plan.starts))
+    or not @is_set_aside(trade, @saved.plan.starts)
+}
+
+spec fn Agenda.turns_due(self, trade: Trade, slot: Int) -> [(Side, Text, Moment)] {
+  first = (Side.host, trade.host_topic, @saved.plan.time_after(slot))
+  second = (Side.guest, trade.guest_topic, @saved.plan.time_after(slot + 1))
+  (if @has_first(trade, slot) { [first] } else { [] })
+    + if @has_second(trade, slot) { [second] } else { [] }
+}
+
+spec fn Agenda.trade_runs_past(self, trade: Trade, slot: Int, now: Moment) -> Bool {
+  (@has_first(trade, slot) and now < @saved.plan.time_after(slot + 1))
+    or (@has_second(trade, slot) and now < @saved.plan.time_after(slot + 2))
 }
 
 // A trade is set aside if it loses either turn before the first has ended. After that, only the
 // second can be. A marked turn stays in any case, and a removed topic never does.
-spec fn Agenda.turns_due(self, trade: Trade, slot: Int) -> [(Side, Text, Moment)] {
-  (first, second) = (trade.host_topic, trade.guest_topic)
-  (midway, ends) = (@saved.plan.time_after(slot + 1), @saved.plan.time_after(slot + 2))
-  is_set_aside = @lost_first(trade, midway) or @lost_second(trade, midway)
-  has_first =
-    is_listed(@exam.topics, first) and (@saved.guest.answers.has(first) or not is_set_aside)
-  has_second = is_listed(@exam.topics, second)
-    and (@saved.host.answers.has(second) or not (is_set_aside or @lost_second(trade, ends)))
-  (if has_first { [(Side.host, first, @saved.plan.time_after(slot))] } else { [] })
-    + if has_second { [(Side.guest, second, midway)] } else { [] }
+spec fn Agenda.has_first(self, trade: Trade, slot: Int) -> Bool {
+  is_listed(@exam.topics, trade.host_topic)
+    and (@saved.guest.answers.has(trade.host_topic)
+      or not @is_set_aside(trade, @saved.plan.time_after(slot + 1)))
+}
+
+spec fn Agenda.has_second(self, trade: Trade, slot: Int) -> Bool {
+  is_lost = @is_set_aside(trade, @saved.plan.time_after(slot + 1))
+    or @lost_second(trade, @saved.plan.time_after(slot + 2))
+  is_listed(@exam.topics, trade.guest_topic)
+    and (@saved.host.answers.has(trade.guest_topic) or not is_lost)
+}
+
+spec fn Agenda.is_set_aside(self, trade: Trade, before: Moment) -> Bool {
+  @lost_first(trade, before) or @lost_second(trade, before)
 }
 
 spec fn Agenda.lost_first(self, trade: Trade, before: Moment) -> Bool {
-  @lost(trade.host_topic, @host, @saved.guest.answers, before)
+  @lost(trade.host_topic, @host, @saved.host, @saved.guest, before)
 }
 
 spec fn Agenda.lost_second(self, trade: Trade, before: Moment) -> Bool {
-  @lost(trade.guest_topic, @guest, @saved.host.answers, before)
+  @lost(trade.guest_topic, @guest, @saved.guest, @saved.host, before)
 }
 
 // Whether a topic was removed before this time, or its turn is unmarked and was no longer offered.
-spec fn Agenda.lost(self, id: Str, offers: Marks, answers: Marks, before: Moment) -> Bool {
+spec fn Agenda.lost(
+  self,
+  id: Str,
+  offers: Marks,
+  teacher: Seat,
+  learner: Seat,
+  before: Moment,
+) -> Bool {
   was_removed = not is_listed(@exam.topics, id)
     and if @exam.removed.get(id) is some(at) { at < before }
-  was_withdrawn = match @saved.withdrawn.get(id) {
+  was_withdrawn = match teacher.withdrawn.get(id) {
     some(:at(at)) => at < before
     some(:before_start) => true
     none => offers.get(id) != :can_explain
   }
 
-  was_removed or (was_withdrawn and not answers.has(id))
+  was_removed or (was_withdrawn and not learner.answers.has(id))
 }
 
-pub proof fn time_never_reopens(whole: Agenda, earlier: Moment, later: Moment) {
-  claim if earlier <= later and whole.has_turn_left(later) { whole.has_turn_left(earlier) }
+// ## When a meeting is open
+
+// One that has lost its exam or a student never runs out of turns, but the rules allow none.
+pub spec fn is_open(saved: Meeting, exam: Exam?, host: Marks?, guest: Marks?, now: Moment) -> Bool {
+  match saved.stage {
+    :proposed(_) => now < saved.plan.starts
+    :agreed => not saved.has_answers()
+      and (now < saved.plan.starts or has_time_left(saved, exam, host, guest, now))
+    :declined(_) | :canceled(_) => false
+  }
+}
+
+pub spec fn has_time_left(
+  saved: Meeting,
+  exam: Exam?,
+  host: Marks?,
+  guest: Marks?,
+  now: Moment,
+) -> Bool {
+  (some(its_exam), some(hosts), some(guests)) = (exam, host, guest) else return true
+  Agenda { saved, exam: its_exam, host: hosts, guest: guests }.runs_past(now)
+}
+
+pub proof fn time_never_reopens(
+  saved: Meeting,
+  exam: Exam?,
+  host: Marks?,
+  guest: Marks?,
+  earlier: Moment,
+  later: Moment,
+) {
+  claim if earlier <= later and is_open(saved, exam, host, guest, later) {
+    is_open(saved, exam, host, guest, earlier)
+  }
+}
+
+// Whether `changed` notes each topic that it removes, at `now`, and lists none that it had removed.
+pub spec fn notes_removals(was: Exam, changed: Exam, now: Moment) -> Bool {
+  every id: Text {
+    match (is_listed(was.topics, id), is_listed(changed.topics, id)) {
+      (true, true) => true
+      (true, false) => changed.removed.get(id) == now
+      (false, true) => not was.removed.has(id)
+      (false, false) => changed.removed.get(id) == was.removed.get(id)
+    }
+  }
+}
+
+// Whether the meeting has none of the topics that `changed` adds and `was` never knew.
+pub spec fn revives_no_topic(saved: Meeting, was: Exam, changed: Exam) -> Bool {
+  every trade in saved.trades {
+    not is_new(trade.host_topic, was, changed) and not is_new(trade.guest_topic, was, changed)
+  }
+}
+
+spec fn is_new(id: Str, was: Exam, changed: Exam) -> Bool {
+  is_listed(changed.topics, id) and not is_listed(was.topics, id) and not was.removed.has(id)
+}
+
+pub proof fn topics_never_reopen(
+  saved: Meeting,
+  was: Exam,
+  changed: Exam,
+  host: Marks?,
+  guest: Marks?,
+  now: Moment,
+) {
+  require notes_removals(was, changed, now) and revives_no_topic(saved, was, changed)
+  claim if is_open(saved, changed, host, guest, now) { is_open(saved, was, host, guest, now) }
+
+  if host is some(hosts)
+      and guest is some(guests)
+      and saved.plan.starts <= now
+      and not saved.has_answers() {
+    whole = Agenda { saved, exam: was, host: hosts, guest: guests }
+    a_part_ends_no_later(Agenda { ..whole, exam: changed }, whole, now)
+  }
+}
+
+// Whether `part` is what `whole` becomes when this student marks this topic.
+pub spec fn Agenda.is_after_mark(
+  self,
+  whole: Agenda,
+  student_id: Str,
+  topic_id: Str,
+  now: Moment,
+) -> Bool {
+  is_host = whole.saved.host.student_id == student_id
+  (mine, was_mine) = if is_host { (@host, whole.host) } else { (@guest, whole.guest) }
+  was_offered = was_mine.get(topic_id) == :can_explain
+  is_noted = was_offered != (mine.get(topic_id) == :can_explain)
+    and whole.saved.goes_by_offer(student_id, topic_id, now)
+  identical(@exam, whole.exam)
+    and (if is_host { identical(@guest, whole.guest) } else { identical(@host, whole.host) })
+    and (every id: Text { id == topic_id or mine.get(id) == was_mine.get(id) })
+    and if is_noted {
+      @saved.is_with_withdrawal(
+        whole.saved,
+        student_id,
+        topic_id,
+        if was_offered { :at(now) } else { :before_start },
+      )
+    } else {
+      identical(@saved, whole.saved)
+    }
+}
+
+pub proof fn marks_never_reopen(
+  part: Agenda,
+  whole: Agenda,
+  student_id: Str,
+  topic_id: Str,
+  now: Moment,
+) {
+  require part.is_after_mark(whole, student_id, topic_id, now)
+  claim if is_open(part.saved, part.exam, part.host, part.guest, now) {
+    is_open(whole.saved, whole.exam, whole.host, whole.guest, now)
+  }
+
+  if whole.saved.stage is :agreed
+      and whole.saved.plan.starts <= now
+      and not whole.saved.has_answers() {
+    a_part_ends_no_later(part, whole, now)
+  }
+}
+
+// Whether it has the same slots as `was`, and no turn in them that `was` didn't have.
+spec fn Agenda.is_part_of(self, was: Agenda) -> Bool {
+  @saved.plan == was.saved.plan
+    and identical(@saved.trades, was.saved.trades)
+    and not (@saved.has_answers() or was.saved.has_answers())
+    and every trade in @saved.trades {
+      @is_set_aside(trade, @saved.plan.starts) == was.is_set_aside(trade, @saved.plan.starts)
+        and (if is_listed(@exam.topics, trade.host_topic) {
+          is_listed(was.exam.topics, trade.host_topic)
+        })
+        and (if is_listed(@exam.topics, trade.guest_topic) {
+          is_listed(was.exam.topics, trade.guest_topic)
+        })
+        and every at: Moment {
+          (if was.lost_first(trade, at) { @lost_first(trade, at) })
+            and (if was.lost_second(trade, at) { @lost_second(trade, at) })
+        }
+    }
+}
+
+proof fn a_part_ends_no_later(part: Agenda, was: Agenda, now: Moment) {
+  require part.is_part_of(was)
+  claim if part.runs_past(now) { was.runs_past(now) }
+
+  filter_same(part.saved.trades, trade => part.has_slots(trade), trade => was.has_slots(trade))
+  prove identical(part.slotted(), was.slotted())
+  prove every i in 0..part.slotted().size {
+    if part.trade_runs_past(part.slotted()[i], 2 * i, now) {
+      was.trade_runs_past(was.slotted()[i], 2 * i, now)
+    }
+  }
 }

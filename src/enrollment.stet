@@ -1,7 +1,6 @@
 // Joining an exam, and leaving it.
 import calls
 import server/backend { Now, Tx, User }
-import server/private_rows { Private }
 import ./access
 import ./account
 import ./exam { Details }
@@ -25,7 +24,7 @@ export mutation join(user: User, now: Now, edit db: State, code: Text) -> Text {
     fail calls.invalid("That exam has already been held.", field: "code")
   }
 
-  db.marks.insert((exam_id, user.id), Private(exam_id, Map()))
+  db.add_student(exam_id, user.id)
   exam_id
 }
 

@@ -47,7 +47,7 @@ data NewCode { exam_id: Text, code: Text }
 NewCode is backend.Change {
   fn save(self, user: User, edit db: State, edit _tx: Tx) {
     saved = access.own_exam(db, user, @exam_id)
-    db.exams.put(@exam_id, Exam { ..saved, code: @code })
+    db.put_exam(@exam_id, Exam { ..saved, code: @code })
   }
 }
 
@@ -65,7 +65,7 @@ export mutation update(
     meeting_mail.tell_of_move(edit db, edit tx, details.starts, me.appointments(db, tx.now))
   }
 
-  db.exams.put(exam_id, Exam { ..me.exam, details })
+  db.put_exam(exam_id, Exam { ..me.exam, details })
   details
 }
 

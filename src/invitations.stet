@@ -93,7 +93,11 @@ export mutation suggest(
   plan = change.over(saved.plan)
   if plan == saved.plan { fail calls.invalid("That's the plan that you already have.") }
   check_time(me, plan, tx.now)
-  proposed = Meeting { ..saved, plan, stage: :proposed(me.id), trades: [], withdrawn: Map() }
+  spec was = saved
+  var proposed = Meeting { ..saved, plan, stage: :proposed(me.id), trades: [] }
+  proposed.forget_withdrawals()
+  prove meeting_rules.keeps_others_answers(was, proposed, me.id)
+  prove meeting_rules.has_fitting_answers(was, proposed, tx.now)
   db.put_meeting(exam_id, id, proposed)
   tell_partner(edit db, edit tx, me, id, proposed)
   plan

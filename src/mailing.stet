@@ -22,6 +22,8 @@ Letters is jobs.Queue {
 
 // Takes news with its student's id. What's for one student can then go in one mail.
 pub fn post(edit db: State, edit tx: Tx, all: [(Text, News)]) {
+  claim identical(db, State { ..old db, outboxes: db.outboxes })
+
   var by_student = Map<Text, List<News>>()
   for (student_id, news) in all { by_student.get_or_insert(student_id, []).push(news) }
   for student_id, theirs in by_student {
@@ -33,6 +35,8 @@ pub fn post(edit db: State, edit tx: Tx, all: [(Text, News)]) {
 
 // Changes a student's outbox, and then mails whatever in it is due.
 pub fn update(edit db: State, edit tx: Tx, student_id: Str, change: fn(edit Outbox)) {
+  claim identical(db, State { ..old db, outboxes: db.outboxes })
+
   var box = db.outboxes.get(student_id) else Outbox {}
   change(edit box)
   if box.news.is_empty() {
@@ -54,7 +58,8 @@ pub fn update(edit db: State, edit tx: Tx, student_id: Str, change: fn(edit Outb
       if times.get(news.partner_id) is some(due) and due <= tx.now { news.mail_id = letter.id }
     }
 
-    Letters {}.add(edit tx, student_id, letter)
+    // Owners take turns, so mail to a whole class doesn't hold up anyone else's.
+    Letters {}.add(edit tx, tx.user_id, letter)
   }
 
   box.due = times.values().filter(due => tx.now < due).min()

@@ -6,6 +6,7 @@ import ./access
 import ./exam { Details }
 import ./mark { Mark, Tally }
 import ./meeting { Withdrawal }
+import ./meeting_rules
 import ./state { State }
 
 pub data MarkedTopic { key id: Text, title: Text, mark: Mark?, class: Tally }
@@ -60,10 +61,16 @@ export mutation set(
 }
 
 pub fn save(edit db: State, me: access.Student, topic_id: Str, chosen: Mark, now: Moment) {
+  proved require me.is_from(db)
+  claim succeeds == me.exam.topics.any(topic => topic.id == topic_id)
+  claim if succeeds { db.rows().opens_nothing((old db).rows(), now) }
+  claim if succeeds { db.rows().only_withdraws((old db).rows(), me.id) }
+
   if me.exam.topic(topic_id) is none {
     fail calls.not_found("Your instructor has removed that topic.")
   }
 
+  spec before = db.rows()
   was_offered = me.mark(topic_id) == :can_explain
   if was_offered != (chosen is :can_explain) {
     note_withdrawal(edit db, me, topic_id, if was_offered { :at(now) } else { :before_start }, now)
@@ -72,6 +79,7 @@ pub fn save(edit db: State, me: access.Student, topic_id: Str, chosen: Mark, now
   var changed = copy me.marks
   changed[topic_id] = chosen
   db.marks.put((me.exam_id, me.id), Private(me.exam_id, changed))
+  proof state.marking_opens_nothing(db.rows(), before, me.exam_id, me.id, topic_id, now)
 }
 
 // A meeting that has started has to remember what the old mark said.
@@ -82,10 +90,42 @@ fn note_withdrawal(
   when: Withdrawal,
   now: Moment,
 ) {
-  for id in me.meeting_ids(db) {
+  claim succeeds
+  claim identical(db, State { ..old db, meetings: db.meetings })
+  claim every key: (Text, Text) {
+    if key.0 == me.exam_id and (old db).is_in_meeting(key, me.id) {
+      state.is_noted(db.meetings.row(key), (old db).meetings.row(key), me.id, topic_id, when, now)
+    } else {
+      identical(db.meetings.row(key), (old db).meetings.row(key))
+    }
+  }
+
+  ids = me.meeting_ids(db)
+  for done, id in ids {
+    invariant identical(db, State { ..old db, meetings: db.meetings })
+    invariant every key: (Text, Text) {
+      if key.0 == me.exam_id and ids[..done].has(key.1) {
+        state.is_noted(db.meetings.row(key), (old db).meetings.row(key), me.id, topic_id, when, now)
+      } else {
+        identical(db.meetings.row(key), (old db).meetings.row(key))
+      }
+    }
+
+    prove not ids[..done].has(id)
+    prove identical(db.meetings.row((me.exam_id, id)), (old db).meetings.row((me.exam_id, id)))
     var saved = me.meeting(db, id)
-    if not saved.goes_by_offer(me.id, topic_id, now) { continue }
-    saved.withdrawn[topic_id] = when
-    db.put_meeting(me.exam_id, id, saved)
+    if saved.goes_by_offer(me.id, topic_id, now) {
+      saved.note_withdrawal(me.id, topic_id, when)
+      db.put_meeting(me.exam_id, id, saved)
+    }
+
+    prove state.is_noted(
+      db.meetings.row((me.exam_id, id)),
+      (old db).meetings.row((me.exam_id, id)),
+      me.id,
+      topic_id,
+      when,
+      now,
+    )
   }
 }

@@ -18,23 +18,20 @@ pub type Stage = proposed(by: Text) | agreed | declined(by: Text) | canceled(by:
 // The id of the topic that each of them explains.
 pub data Trade { host_topic: Text, guest_topic: Text }
 
-// `answers` has how this student marked each topic after it was explained to them.
-pub data Seat { student_id: Text, answers: Marks = Map() }
-
 // When a teacher stopped offering one of a meeting's topics.
 pub type Withdrawal = before_start | at(Moment)
 
-pub data Meeting {
-  host: Seat,
-  guest: Seat,
-  plan: Plan,
-  stage: Stage,
-  trades: List<Trade> = [],
+pub data Seat {
+  student_id: Text,
+  answers: Marks = Map(),  // How they marked each topic after it was explained to them.
 
-  // By topic id, for each offer that has changed since the start. For the rest, its teacher's mark
-  // still says whether it was on offer then.
+  // By topic id, for each of their offers that has changed since the start. For the rest, their
+  // mark still says whether it was on offer then.
   withdrawn: Map<Text, Withdrawal> = Map(),
-} where host.student_id != guest.student_id
+}
+
+pub data Meeting { host: Seat, guest: Seat, plan: Plan, stage: Stage, trades: List<Trade> = [] }
+  where host.student_id != guest.student_id
 
 pub fn Plan.time_after(self, turns: Int) -> Moment { @starts + 1m * @turn_minutes * turns }
 
@@ -51,11 +48,47 @@ pub fn Meeting.has_answers(self) -> Bool { @host.answers.size > 0 or @guest.answ
 // Whether a change to this student's offer has to be noted in `withdrawn`. Only the first one after
 // the start does, since changing a mark back restores nothing.
 pub fn Meeting.goes_by_offer(self, student_id: Str, topic_id: Str, now: Moment) -> Bool {
-  is_host = @host.student_id == student_id
-  @stage is :agreed
-    and @plan.starts <= now
-    and not @withdrawn.has(topic_id)
-    and @trades.any(it => topic_id == if is_host { it.host_topic } else { it.guest_topic })
+  if @stage is not :agreed or now < @plan.starts { return false }
+  if @host.student_id == student_id {
+    not @host.withdrawn.has(topic_id) and @trades.any(it => it.host_topic == topic_id)
+  } else {
+    not @guest.withdrawn.has(topic_id) and @trades.any(it => it.guest_topic == topic_id)
+  }
+}
+
+pub fn Meeting.note_withdrawal(edit self, student_id: Str, topic_id: Str, when: Withdrawal) {
+  claim @is_with_withdrawal(old self, student_id, topic_id, when)
+
+  edit seat = if @host.student_id == student_id { @host } else { @guest }
+  seat.withdrawn[topic_id] = when
+}
+
+// Makes its turns go by today's marks again.
+pub fn Meeting.forget_withdrawals(edit self) {
+  @host.withdrawn = Map()
+  @guest.withdrawn = Map()
+}
+
+pub spec fn Meeting.has_withdrawals(self) -> Bool {
+  @host.withdrawn.size + @guest.withdrawn.size > 0
+}
+
+// Whether it's `was`, with this student's topic noted as withdrawn.
+pub spec fn Meeting.is_with_withdrawal(
+  self,
+  was: Meeting,
+  student_id: Str,
+  topic_id: Str,
+  when: Withdrawal,
+) -> Bool {
+  is_host = was.host.student_id == student_id
+  (mine, was_mine) = if is_host { (@host, was.host) } else { (@guest, was.guest) }
+  (@plan == was.plan and @stage == was.stage and identical(@trades, was.trades))
+    and (if is_host { identical(@guest, was.guest) } else { identical(@host, was.host) })
+    and identical(mine, Seat { ..was_mine, withdrawn: mine.withdrawn })
+    and every id: Text {
+      mine.withdrawn.get(id) == if id == topic_id { some(when) } else { was_mine.withdrawn.get(id) }
+    }
 }
 
 // Whether it's still to come or under way, and so can be moved or canceled. `has_turn_left` says

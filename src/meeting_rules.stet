@@ -78,3 +78,36 @@ pub fn is_news(was: Meeting, after: Meeting?, now: Moment) -> Bool {
   saved = after else return true
   saved.stage != was.stage or (saved.plan != was.plan and now < was.plan.starts)
 }
+
+// ## What marking a topic may do to a meeting, for proofs
+
+pub spec fn is_only_marked(before: Meeting?, after: Meeting?, user_id: Str, now: Moment) -> Bool {
+  opaque
+
+  (some(was), some(saved)) = (before, after) else return false
+  (was.stage is :agreed and is_same_record(was, saved))
+    and is_by_the_pair(before, after, user_id)
+    and keeps_others_answers(before, after, user_id)
+    and has_fitting_answers(before, after, now)
+}
+
+pub spec fn is_only_withdrawn(before: Meeting?, after: Meeting?, user_id: Str) -> Bool {
+  (some(was), some(saved)) = (before, after) else return false
+  (was.stage is :agreed and is_same_record(was, saved))
+    and is_by_the_pair(before, after, user_id)
+    and identical(saved.host.answers, was.host.answers)
+    and identical(saved.guest.answers, was.guest.answers)
+}
+
+pub proof fn withdrawing_is_marking(
+  before: Meeting?,
+  between: Meeting?,
+  after: Meeting?,
+  user_id: Str,
+  now: Moment,
+) {
+  claim if is_only_withdrawn(between, after, user_id)
+      and (identical(before, between) or is_only_marked(before, between, user_id, now)) {
+    is_only_marked(before, after, user_id, now)
+  }
+}

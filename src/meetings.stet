@@ -130,6 +130,10 @@ pub fn turns_for(db: State, me: Student, saved: Meeting, now: Moment) -> List<Tu
     is_agenda(result, db, me.exam_id, saved, saved.host.student_id == me.id, now)
   }
 
+  claim if me.is_from(db) {
+    db.rows().is_open(me.exam_id, saved, now) == is_still_on(saved, result, now)
+  }
+
   claim saved.stage is :agreed or result.is_empty()
   claim every turn in result {
     is_hosts = turn.is_yours == (saved.host.student_id == me.id)

@@ -24,7 +24,7 @@ pub spec fn is_right(shown: OwnMeeting, db: State, student_id: Str, now: Moment)
 
 // A meeting is open until it starts and the last of the turns that are shown has ended, unless it's
 // called off or a turn is marked.
-spec fn is_still_on(saved: Meeting, turns: [Turn], now: Moment) -> Bool {
+pub spec fn is_still_on(saved: Meeting, turns: [Turn], now: Moment) -> Bool {
   has_time_left = now < saved.plan.starts or turns.any(turn => now < turn.ends)
   match saved.stage {
     :proposed(_) => has_time_left

@@ -10,7 +10,7 @@ import ./agenda
 import ./exam { Exam }
 import ./mark { Marks }
 import ./matching
-import ./meeting { max_invitations, Meeting }
+import ./meeting { max_invitations, Meeting, Withdrawal }
 import ./meeting_rules
 import ./outbox { Outbox }
 import ./roles { Role }
@@ -222,9 +222,10 @@ pub State is saved_state.Stored {
       proved require if before.has_distinct_topics() { fits_marks }
       proved require if before.has_distinct_topics() { after.has_distinct_topics() }
 
-      // The guard counts just the meetings that changed, and this is about all of them.
-      proved require if before.rows().has_one_open_each(tx.now) {
-        after.rows().has_one_open_each(tx.now)
+      // The guards look at just the meetings that changed. This says of all of them that none has
+      // reopened and no pair has two open, whatever became of the marks and topics.
+      proved require if after.rows().has_fresh_topics(before.rows()) {
+        after.rows().follows(before.rows(), tx.now)
       }
     }
   }
@@ -298,6 +299,8 @@ fn State.is_pointless(self, exam_id: Str, saved: Meeting, proposer_id: Str) -> B
 
 // `invariants` deals with a meeting that has lost its exam or a student.
 fn State.is_open(self, exam_id: Str, saved: Meeting, now: Moment) -> Bool {
+  claim result == @rows().is_open(exam_id, saved, now)
+
   saved.is_open(now, () => {
     its_exam = @exams.get(exam_id) else return true
     host = open(@marks.get((exam_id, saved.host.student_id))) else return true
@@ -320,6 +323,7 @@ fn State.is_set_by(self, exam_id: Str, user_id: Str) -> Bool {
 }
 
 pub fn State.meeting_keys(self, exam_id: Str, student_id: Str) -> List<(Text, Text)> {
+  claim result.all_distinct(key => key.1)
   claim every key in result { key.0 == exam_id and @is_in_meeting(key, student_id) }
   claim every key: (Text, Text) {
     if key.0 == exam_id and @is_in_meeting(key, student_id) { result.has(key) }
@@ -341,22 +345,41 @@ pub fn State.add_meeting(edit self, exam_id: Str, id: Str, take saved: Meeting) 
         .is_open_for((exam_id, other), saved.host.student_id, saved.guest.student_id, now)
     }
 
-    if is_first and (old self).rows().has_one_open_each(now) { @rows().has_one_open_each(now) }
+    if is_first { @rows().follows((old self).rows(), now) }
   }
 
   @meetings.insert((exam_id, id), Private(exam_id, saved))
+  prove @meetings.differs_only_at(old @meetings, (exam_id, id))
+    and (old self).rows().meeting((exam_id, id)) is none
 }
 
 pub fn State.put_meeting(edit self, exam_id: Str, id: Str, take saved: Meeting) {
   claim every now: Moment {
     was = (old self).rows()
     was_open = was.is_open_for((exam_id, id), saved.host.student_id, saved.guest.student_id, now)
-    if (was_open or not was.is_open(exam_id, saved, now)) and was.has_one_open_each(now) {
-      @rows().has_one_open_each(now)
-    }
+    if was_open or not was.is_open(exam_id, saved, now) { @rows().opens_nothing(was, now) }
   }
 
   @meetings.put((exam_id, id), Private(exam_id, saved))
+}
+
+pub fn State.put_exam(edit self, id: Str, take saved: Exam) {
+  claim every now: Moment {
+    if @rows().has_fresh_topics((old self).rows())
+        and if (old @exams).row(id) is some(was) { agenda.notes_removals(was, saved, now) } {
+      @rows().opens_nothing((old self).rows(), now)
+    }
+  } by {
+    changing_an_exam_opens_nothing(@rows(), (old self).rows(), id, now)
+  }
+
+  @exams.put(id, saved)
+}
+
+pub fn State.add_student(edit self, exam_id: Str, student_id: Str) {
+  claim every now: Moment { @rows().opens_nothing((old self).rows(), now) }
+
+  @marks.insert((exam_id, student_id), Private(exam_id, Map()))
 }
 
 pub fn State.remove_student(edit self, exam_id: Str, student_id: Str) {
@@ -369,11 +392,16 @@ pub fn State.remove_student(edit self, exam_id: Str, student_id: Str) {
     }
   }
 
+  claim every now: Moment { @rows().opens_nothing((old self).rows(), now) }
+
   for key in @meeting_keys(exam_id, student_id) { @meetings.remove(key) }
   @marks.remove((exam_id, student_id))
 }
 
 pub fn State.remove_exam(edit self, exam_id: Str) {
+  claim every student_id: Text { @meeting_keys(exam_id, student_id).is_empty() }
+  claim every now: Moment { @rows().opens_nothing((old self).rows(), now) }
+
   _ = @meetings.remove_range(:under(exam_id))
   _ = @marks.remove_range(:under(exam_id))
   @exams.remove(exam_id)

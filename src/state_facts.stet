@@ -41,7 +41,7 @@ spec fn State.has_distinct_topics(self) -> Bool {
 
 pub proof fn new_state_is_valid() { claim State {}.has_distinct_topics() }
 
-// ## One open meeting for each pair
+// ## Which meetings are open
 
 // The tables that say which meetings are open.
 pub spec data Rows {
@@ -52,15 +52,12 @@ pub spec data Rows {
 
 pub spec fn State.rows(self) -> Rows { Rows { exams: @exams, marks: @marks, meetings: @meetings } }
 
-pub spec fn Rows.is_open(self, exam_id: Str, saved: Meeting, now: Moment) -> Bool {
-  saved.is_open(now, () => @has_turn_left(exam_id, saved, now))
-}
+pub spec fn Rows.meeting(self, key: (Text, Text)) -> Meeting? { open(@meetings.row(key)) }
 
-spec fn Rows.has_turn_left(self, exam_id: Str, saved: Meeting, now: Moment) -> Bool {
-  its_exam = @exams.row(exam_id) else return true
-  host = open(@marks.row((exam_id, saved.host.student_id))) else return true
-  guest = open(@marks.row((exam_id, saved.guest.student_id))) else return true
-  agenda.Agenda { saved, exam: its_exam, host, guest }.has_turn_left(now)
+pub spec fn Rows.is_open(self, exam_id: Str, saved: Meeting, now: Moment) -> Bool {
+  host = open(@marks.row((exam_id, saved.host.student_id)))
+  guest = open(@marks.row((exam_id, saved.guest.student_id)))
+  agenda.is_open(saved, @exams.row(exam_id), host, guest, now)
 }
 
 pub spec fn Rows.is_open_for(self, key: (Text, Text), a: Str, b: Str, now: Moment) -> Bool {
@@ -87,9 +84,238 @@ spec fn Rows.clash(self, key: (Text, Text), other: (Text, Text), now: Moment) ->
     and @is_open_for(other, saved.host.student_id, saved.guest.student_id, now)
 }
 
+// No meeting that was closed in `before` is open, and no pair has come to have two open.
+pub spec fn Rows.follows(self, before: Rows, now: Moment) -> Bool {
+  opaque
+
+  (if before.has_one_open_each(now) { @has_one_open_each(now) }) and every key: (Text, Text) {
+    if before.meeting(key) is some(was) and @meeting(key) is some(saved) {
+      before.is_open(key.0, was, now) or not @is_open(key.0, saved, now)
+    }
+  }
+}
+
+// Each meeting that's open was open in `before`, for the same pair.
+pub spec fn Rows.opens_nothing(self, before: Rows, now: Moment) -> Bool {
+  opaque
+
+  every key: (Text, Text) {
+    if @meeting(key) is some(saved) and @is_open(key.0, saved, now) {
+      before.is_open_for(key, saved.host.student_id, saved.guest.student_id, now)
+    }
+  }
+}
+
+pub proof fn opening_nothing_follows(after: Rows, before: Rows, now: Moment) {
+  about after.follows(before, now)
+  claim if after.opens_nothing(before, now) { after.follows(before, now) }
+}
+
+pub proof fn no_change_follows(rows: Rows, now: Moment) {
+  about rows.follows(rows, now)
+  claim rows.follows(rows, now)
+}
+
+// ## Marking a topic
+
+pub spec fn Rows.only_marks(self, before: Rows, user_id: Str, now: Moment) -> Bool {
+  every key: (Text, Text) {
+    identical(@meetings.row(key), before.meetings.row(key))
+      or meeting_rules.is_only_marked(before.meeting(key), @meeting(key), user_id, now)
+  }
+}
+
+pub spec fn Rows.only_withdraws(self, before: Rows, user_id: Str) -> Bool {
+  opaque
+
+  every key: (Text, Text) {
+    identical(@meetings.row(key), before.meetings.row(key))
+      or meeting_rules.is_only_withdrawn(before.meeting(key), @meeting(key), user_id)
+  }
+}
+
+// An answer changes its meeting, giving `between`, and then saves a mark.
+pub proof fn saving_a_mark_adds_nothing(
+  after: Rows,
+  between: Rows,
+  before: Rows,
+  user_id: Str,
+  now: Moment,
+) {
+  require between.only_marks(before, user_id, now) and between.opens_nothing(before, now)
+  require after.only_withdraws(between, user_id) and after.opens_nothing(between, now)
+  claim after.opens_nothing(before, now)
+  claim after.only_marks(before, user_id, now)
+
+  prove every key: (Text, Text) {
+    identical(after.meetings.row(key), before.meetings.row(key))
+      or meeting_rules.is_only_marked(before.meeting(key), after.meeting(key), user_id, now)
+  } by {
+    meeting_rules.withdrawing_is_marking(
+      before.meeting(key),
+      between.meeting(key),
+      after.meeting(key),
+      user_id,
+      now,
+    )
+  }
+}
+
+// Whether a meeting is as it was, but for noting this student's withdrawal if it has to.
+pub spec fn is_noted(
+  row: Private<Meeting>?,
+  old_row: Private<Meeting>?,
+  student_id: Str,
+  topic_id: Str,
+  when: Withdrawal,
+  now: Moment,
+) -> Bool {
+  opaque
+
+  if open(old_row) is some(was) and was.goes_by_offer(student_id, topic_id, now) {
+    open(row) is some(saved) and saved.is_with_withdrawal(was, student_id, topic_id, when)
+  } else {
+    identical(row, old_row)
+  }
+}
+
+pub proof fn noting_only_withdraws(
+  row: Private<Meeting>?,
+  old_row: Private<Meeting>?,
+  student_id: Str,
+  topic_id: Str,
+  when: Withdrawal,
+  now: Moment,
+) {
+  about is_noted(row, old_row, student_id, topic_id, when, now)
+  claim if is_noted(row, old_row, student_id, topic_id, when, now)
+      and open(old_row) is some(was)
+      and was.includes(student_id) {
+    identical(row, old_row) or meeting_rules.is_only_withdrawn(was, open(row), student_id)
+  }
+}
+
+pub proof fn marking_opens_nothing(
+  after: Rows,
+  before: Rows,
+  exam_id: Str,
+  student_id: Str,
+  topic_id: Str,
+  now: Moment,
+) {
+  require after.is_after_mark(before, exam_id, student_id, topic_id, now)
+  claim after.opens_nothing(before, now)
+
+  prove every key: (Text, Text) {
+    if after.meeting(key) is some(saved) and after.is_open(key.0, saved, now) {
+      before.is_open_for(key, saved.host.student_id, saved.guest.student_id, now)
+    }
+  } by {
+    if key.0 == exam_id
+        and before.meeting(key) is some(was)
+        and was.includes(student_id)
+        and before.agenda_of(exam_id, was) is some(whole)
+        and after.meeting(key) is some(saved)
+        and after.agenda_of(exam_id, saved) is some(part) {
+      agenda.marks_never_reopen(part, whole, student_id, topic_id, now)
+    }
+  }
+}
+
+spec fn Rows.agenda_of(self, exam_id: Str, saved: Meeting) -> agenda.Agenda? {
+  its_exam = @exams.row(exam_id) else return none
+  host = open(@marks.row((exam_id, saved.host.student_id))) else return none
+  guest = open(@marks.row((exam_id, saved.guest.student_id))) else return none
+  some(agenda.Agenda { saved, exam: its_exam, host, guest })
+}
+
+// Whether these are what `before` becomes when this student marks this topic.
+pub spec fn Rows.is_after_mark(
+  self,
+  before: Rows,
+  exam_id: Str,
+  student_id: Str,
+  topic_id: Str,
+  now: Moment,
+) -> Bool {
+  was = open(before.marks.row((exam_id, student_id))) else return false
+  mine = open(@marks.row((exam_id, student_id))) else return false
+  was_offered = was.get(topic_id) == :can_explain
+  when: Withdrawal = if was_offered { :at(now) } else { :before_start }
+  identical(@exams, before.exams)
+    and @marks.differs_only_at(before.marks, (exam_id, student_id))
+    and (every id: Text { id == topic_id or mine.get(id) == was.get(id) })
+    and if was_offered == (mine.get(topic_id) == :can_explain) {
+      identical(@meetings, before.meetings)
+    } else {
+      every key: (Text, Text) {
+        if key.0 == exam_id and before.meeting(key) is some(saved) and saved.includes(student_id) {
+          is_noted(@meetings.row(key), before.meetings.row(key), student_id, topic_id, when, now)
+        } else {
+          identical(@meetings.row(key), before.meetings.row(key))
+        }
+      }
+    }
+}
+
+// ## Changing an exam
+
+// An exam has no record of the topics that an earlier release removed, so a proof can't tell that a
+// new topic's id isn't one of those. This supposes that no trade has it.
+pub spec fn Rows.has_fresh_topics(self, before: Rows) -> Bool {
+  opaque
+
+  every key: (Text, Text) {
+    if before.meeting(key) is some(saved)
+        and before.exams.row(key.0) is some(was)
+        and @exams.row(key.0) is some(changed) {
+      agenda.revives_no_topic(saved, was, changed)
+    }
+  }
+}
+
+proof fn changing_an_exam_opens_nothing(after: Rows, before: Rows, id: Str, now: Moment) {
+  require identical(after, Rows { ..before, exams: after.exams })
+    and after.exams.differs_only_at(before.exams, id)
+    and after.has_fresh_topics(before)
+    and after.exams.row(id) is some(changed)
+    and if before.exams.row(id) is some(was) { agenda.notes_removals(was, changed, now) }
+  claim after.opens_nothing(before, now)
+
+  prove every key: (Text, Text) {
+    if after.meeting(key) is some(saved) and after.is_open(key.0, saved, now) {
+      before.is_open(key.0, saved, now)
+    }
+  } by {
+    if key.0 == id
+        and before.exams.row(id) is some(was)
+        and after.exams.row(id) is some(changed)
+        and after.meeting(key) is some(saved) {
+      host = open(after.marks.row((id, saved.host.student_id)))
+      guest = open(after.marks.row((id, saved.guest.student_id)))
+      agenda.topics_never_reopen(saved, was, changed, host, guest, now)
+    }
+  }
+}
+
+// ## One open meeting for each pair
+
 // `State.rules` proves it of each change. These cover a new server, and the time between changes.
 pub proof fn nothing_is_open_at_first(now: Moment) { claim State {}.rows().has_one_open_each(now) }
 
 pub proof fn waiting_opens_nothing(rows: Rows, earlier: Moment, later: Moment) {
-  claim if earlier <= later and rows.has_one_open_each(earlier) { rows.has_one_open_each(later) }
+  require earlier <= later
+  claim if rows.has_one_open_each(earlier) { rows.has_one_open_each(later) }
+
+  prove every key: (Text, Text) {
+    if rows.meeting(key) is some(saved) and rows.is_open(key.0, saved, later) {
+      rows.is_open(key.0, saved, earlier)
+    }
+  } by {
+    if rows.meeting(key) is some(saved) {
+      host = open(rows.marks.row((key.0, saved.host.student_id)))
+      guest = open(rows.marks.row((key.0, saved.guest.student_id)))
+      agenda.time_never_reopens(saved, rows.exams.row(key.0), host, guest, earlier, later)
+    }
+  }
 }

@@ -3,6 +3,7 @@ import calls { Edit, Seen }
 import unicode
 import server/backend { Tx, User }
 import ./access
+import ./agenda
 import ./exam { Exam, max_topics, Title, Topic }
 import ./state { State }
 
@@ -14,14 +15,29 @@ export mutation add(user: User, edit db: State, edit tx: Tx, exam_id: Text, line
     fail calls.invalid("An exam can have up to {max_topics} topics.", field: "lines")
   }
 
+  spec was = saved
   for title in titles {
+    invariant if exam.have_distinct_ids(was.topics) { exam.have_distinct_ids(saved.topics) }
+    invariant identical(saved, Exam { ..was, topics: saved.topics })
+    invariant every id: Text {
+      if was.topics.any(it => it.id == id) {
+        saved.topics.any(it => it.id == id)
+      } else {
+        not (saved.topics.any(it => it.id == id) and was.removed.has(id))
+      }
+    }
+
     topic = Topic { id: tx.new_id(), title }
-    if saved.topic(topic.id) is not none { panic("a new id is never one that's in use") }
+    if saved.topic(topic.id) is not none or saved.removed.has(topic.id) {
+      panic("a new id has never been used")
+    }
+
     check_is_distinct(saved, topic)
     saved.topics.push(topic)
   }
 
-  db.exams.put(exam_id, saved)
+  prove agenda.notes_removals(was, saved, tx.now)
+  db.put_exam(exam_id, saved)
 }
 
 export mutation rename(
@@ -36,17 +52,20 @@ export mutation rename(
   title = change.over(saved.topics[at].title)
   check_is_distinct(saved, Topic { id: topic_id, title })
   saved.topics[at].title = title
-  db.exams.put(exam_id, saved)
+  db.put_exam(exam_id, saved)
   title
 }
 
 // Puts a topic before another, or else at the end.
 export mutation move(user: User, edit db: State, exam_id: Text, topic_id: Text, before: Text?) {
   var saved = access.own_exam(db, user, exam_id)
+  spec was = saved
   topic = saved.topics.remove(position_of(saved, topic_id))
   at = if before is some(next_id) { position_of(saved, next_id) } else { saved.topics.size }
   saved.topics.insert(at, topic)
-  db.exams.put(exam_id, saved)
+  prove is_permutation(saved.topics, was.topics)
+  prove every now: Moment { agenda.notes_removals(was, saved, now) }
+  db.put_exam(exam_id, saved)
 }
 
 export mutation remove(user: User, edit db: State, edit tx: Tx, exam_id: Text, seen: Seen<Topic>) {
@@ -54,7 +73,7 @@ export mutation remove(user: User, edit db: State, edit tx: Tx, exam_id: Text, s
   removed = saved.topics.remove(position_of(saved, seen.value.id))
   seen.check_unchanged(removed)
   saved.removed[removed.id] = tx.now
-  db.exams.put(exam_id, saved)
+  db.put_exam(exam_id, saved)
 }
 
 fn read_titles(lines: Str) -> List<Title> {

@@ -17,7 +17,7 @@ export mutation lay_out_again(user: User, edit db: State, edit tx: Tx, seen: See
   var saved = agreed_as_seen(db, me, seen, tx.now)
   invitations.check_can_trade(db, me, saved.partner_of(me.id))
   saved.trades = me.lay_out(db, saved)
-  saved.withdrawn = Map()
+  saved.forget_withdrawals()
   db.put_meeting(me.exam_id, seen.value.id, saved)
 }
 
@@ -28,7 +28,7 @@ export mutation start_now(user: User, edit db: State, edit tx: Tx, seen: Seen<Te
   invitations.check_exam_is_ahead(me, tx.now)
   is_early = tx.now < saved.plan.starts
   saved.plan.starts = tx.now
-  saved.withdrawn = Map()
+  saved.forget_withdrawals()
   db.put_meeting(me.exam_id, seen.value.id, saved)
   if is_early {
     meeting_mail.tell_of_early_start(edit db, edit tx, me, seen.value.id, saved)
@@ -49,6 +49,10 @@ export mutation answer(
     db.saved_marks(exam_id, user.id) is some(mine) and mine.get(topic_id) == chosen
   }
 
+  // These are what the proof of `State.rules` needs.
+  claim if succeeds { db.rows().opens_nothing((old db).rows(), tx.now) }
+  claim if succeeds { db.rows().only_marks((old db).rows(), user.id, tx.now) }
+
   me = access.student(db, user, exam_id)
   var saved = me.meeting(db, id)
   turn = meetings.turns_for(db, me, saved, tx.now).first_where(it => it.topic_id == topic_id)
@@ -64,8 +68,26 @@ export mutation answer(
   seat.answers[topic_id] = chosen
   prove meeting_rules.keeps_others_answers(was, saved, me.id)
   prove meeting_rules.has_fitting_answers(was, saved, tx.now)
+  prove meeting_rules.is_only_marked(was, saved, me.id, tx.now)
+  spec answered = saved
   db.put_meeting(exam_id, id, saved)
+  spec between = db.rows()
+  prove identical(between.meeting((exam_id, id)), some(answered))
+  prove identical((old db).saved_meeting((exam_id, id)), some(was))
+  prove meeting_rules.is_only_marked(
+    (old db).saved_meeting((exam_id, id)),
+    between.meeting((exam_id, id)),
+    me.id,
+    tx.now,
+  )
+  prove every key: (Text, Text) {
+    key == (exam_id, id) or identical(db.meetings.row(key), (old db).meetings.row(key))
+  }
+
+  prove between.only_marks((old db).rows(), me.id, tx.now)
+  prove between.opens_nothing((old db).rows(), tx.now)
   marks.save(edit db, me, topic_id, chosen, tx.now)
+  proof state.saving_a_mark_adds_nothing(db.rows(), between, (old db).rows(), me.id, tx.now)
 }
 
 fn agreed_as_seen(db: State, me: Student, seen: Seen<Terms>, now: Moment) -> Meeting {
