@@ -149,6 +149,42 @@ test "a suggestion that comes soon after the invitation is mailed late, even acr
   })
 }
 
+test "after a flurry of invitations, the newest mail says that it's off, and links to each" {
+  play(() => {
+    ((class, ann, bo), since) = (new_pair(), checkpoint())
+    class.invite(ann, bo)
+    class.accept(bo)
+    wait_until(1, "09:02")
+    call_off(class, ann)
+    for _ in 0..5 {
+      class.invite(ann, bo)
+      wait(10s)
+      call_off(class, ann)
+    }
+
+    wait_until(1, "09:11")
+    expect news(since, "bo") == [suggested, cant_meet]
+    wait_until(1, "09:33")
+    expect news(since, "bo") == [suggested, cant_meet, cant_meet]
+    expect newest_mail(since, "bo").count(line => line.contains("/meetings/")) == 5
+  })
+}
+
+test "a change that's saved is mailed, even if the server crashes or its disk fails" {
+  play(() => {
+    (class, ann, bo, since) = mailed_pair()
+    leaving = Server.enrollment.leave(class.id)
+    simulate(() => {
+      _ = ann.client.post_call(leaving)
+      wait(5s)
+    })
+
+    wait(30m)
+    has_left = bo.client.send(Server.meetings.list(class.id)).is_empty()
+    expect news(since, "bo").last() == if has_left { some(cant_meet) } else { none }
+  })
+}
+
 test "an invitation doesn't get ahead of the news that an earlier meeting is off" {
   play(() => {
     (class, ann, bo, since) = mailed_pair()
