@@ -140,6 +140,12 @@ pub fn Student.open_meeting_with(self, db: State, partner_id: Str, now: Moment) 
     }
   }
 
+  prove every id: Text {
+    if db.rows().is_open_for((@exam_id, id), @id, partner_id, now) {
+      db.is_in_meeting((@exam_id, id), @id)
+    }
+  }
+
   @meeting_ids(db).first_where(id => @is_open_with(db, id, partner_id, now))
 }
 

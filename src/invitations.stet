@@ -98,6 +98,7 @@ export mutation suggest(
   proposed.forget_withdrawals()
   prove meeting_rules.keeps_others_answers(was, proposed, me.id)
   prove meeting_rules.has_fitting_answers(was, proposed, tx.now)
+  prove not meeting_rules.has_new_agenda(was, proposed)
   db.put_meeting(exam_id, id, proposed)
   tell_partner(edit db, edit tx, me, id, proposed)
   plan

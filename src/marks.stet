@@ -63,6 +63,10 @@ export mutation set(
 pub fn save(edit db: State, me: access.Student, topic_id: Str, chosen: Mark, now: Moment) {
   proved require me.is_from(db)
   claim succeeds == me.exam.topics.any(topic => topic.id == topic_id)
+  claim if succeeds {
+    db.saved_marks(me.exam_id, me.id) is some(mine) and mine.get(topic_id) == chosen
+  }
+
   claim if succeeds { db.rows().opens_nothing((old db).rows(), now) }
   claim if succeeds { db.rows().only_withdraws((old db).rows(), me.id) }
 
@@ -114,9 +118,12 @@ fn note_withdrawal(
     prove not ids[..done].has(id)
     prove identical(db.meetings.row((me.exam_id, id)), (old db).meetings.row((me.exam_id, id)))
     var saved = me.meeting(db, id)
+    prove identical((old db).saved_meeting((me.exam_id, id)), some(saved))
     if saved.goes_by_offer(me.id, topic_id, now) {
       saved.note_withdrawal(me.id, topic_id, when)
+      spec noted = saved
       db.put_meeting(me.exam_id, id, saved)
+      prove identical(db.saved_meeting((me.exam_id, id)), some(noted))
     }
 
     prove state.is_noted(

@@ -340,17 +340,17 @@ pub fn State.invitations_sent(self, exam_id: Str, student_id: Str) -> Int {
 
 pub fn State.add_meeting(edit self, exam_id: Str, id: Str, take saved: Meeting) {
   claim every now: Moment {
-    is_first = every other: Text {
+    if every other: Text {
       not (old self).rows()
         .is_open_for((exam_id, other), saved.host.student_id, saved.guest.student_id, now)
+    } {
+      @rows().follows((old self).rows(), now)
     }
-
-    if is_first { @rows().follows((old self).rows(), now) }
+  } by {
+    a_first_meeting_follows(@rows(), (old self).rows(), (exam_id, id), saved, now)
   }
 
   @meetings.insert((exam_id, id), Private(exam_id, saved))
-  prove @meetings.differs_only_at(old @meetings, (exam_id, id))
-    and (old self).rows().meeting((exam_id, id)) is none
 }
 
 pub fn State.put_meeting(edit self, exam_id: Str, id: Str, take saved: Meeting) {

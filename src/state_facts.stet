@@ -111,6 +111,44 @@ pub proof fn opening_nothing_follows(after: Rows, before: Rows, now: Moment) {
   claim if after.opens_nothing(before, now) { after.follows(before, now) }
 }
 
+proof fn a_first_meeting_follows(
+  after: Rows,
+  before: Rows,
+  key: (Text, Text),
+  saved: Meeting,
+  now: Moment,
+) {
+  require identical(after, Rows { ..before, meetings: after.meetings })
+    and after.meetings.differs_only_at(before.meetings, key)
+    and before.meetings.row(key) is none
+    and identical(after.meeting(key), some(saved))
+  require every other: Text {
+    not before.is_open_for((key.0, other), saved.host.student_id, saved.guest.student_id, now)
+  }
+
+  claim after.follows(before, now)
+
+  prove every other: (Text, Text) {
+    if other != key and other.0 == key.0 {
+      not after.is_open_for(other, saved.host.student_id, saved.guest.student_id, now)
+    }
+  }
+
+  prove every other: (Text, Text) {
+    if other != key and other.0 == key.0 {
+      not after.clash(key, other, now) and not after.clash(other, key, now)
+    }
+  }
+
+  prove every a: (Text, Text) {
+    every b: (Text, Text) {
+      if a != key and b != key { after.clash(a, b, now) == before.clash(a, b, now) }
+    }
+  }
+
+  prove if before.has_one_open_each(now) { after.has_one_open_each(now) }
+}
+
 pub proof fn no_change_follows(rows: Rows, now: Moment) {
   about rows.follows(rows, now)
   claim rows.follows(rows, now)
@@ -132,6 +170,21 @@ pub spec fn Rows.only_withdraws(self, before: Rows, user_id: Str) -> Bool {
     identical(@meetings.row(key), before.meetings.row(key))
       or meeting_rules.is_only_withdrawn(before.meeting(key), @meeting(key), user_id)
   }
+}
+
+pub proof fn one_answer_only_marks(
+  after: Rows,
+  before: Rows,
+  key: (Text, Text),
+  was: Meeting,
+  saved: Meeting,
+  user_id: Str,
+  now: Moment,
+) {
+  require after.meetings.differs_only_at(before.meetings, key)
+  require identical(before.meeting(key), some(was)) and identical(after.meeting(key), some(saved))
+  require meeting_rules.is_only_marked(was, saved, user_id, now)
+  claim after.only_marks(before, user_id, now)
 }
 
 // An answer changes its meeting, giving `between`, and then saves a mark.

@@ -72,20 +72,15 @@ export mutation answer(
   spec answered = saved
   db.put_meeting(exam_id, id, saved)
   spec between = db.rows()
-  prove identical(between.meeting((exam_id, id)), some(answered))
-  prove identical((old db).saved_meeting((exam_id, id)), some(was))
-  prove meeting_rules.is_only_marked(
-    (old db).saved_meeting((exam_id, id)),
-    between.meeting((exam_id, id)),
+  proof state.one_answer_only_marks(
+    between,
+    (old db).rows(),
+    (exam_id, id),
+    was,
+    answered,
     me.id,
     tx.now,
   )
-  prove every key: (Text, Text) {
-    key == (exam_id, id) or identical(db.meetings.row(key), (old db).meetings.row(key))
-  }
-
-  prove between.only_marks((old db).rows(), me.id, tx.now)
-  prove between.opens_nothing((old db).rows(), tx.now)
   marks.save(edit db, me, topic_id, chosen, tx.now)
   proof state.saving_a_mark_adds_nothing(db.rows(), between, (old db).rows(), me.id, tx.now)
 }
