@@ -178,7 +178,7 @@ pub type Appointment {
   pub readonly exam_id: Text,
   pub readonly meeting_id: Text,
   pub readonly exam_title: Text,
-  pub readonly starts: Moment,
+  pub readonly ends: Moment,
 }
 
 pub fn Student.partners_appointment(self, meeting_id: Str, saved: Meeting) -> Appointment {
@@ -188,7 +188,7 @@ pub fn Student.partners_appointment(self, meeting_id: Str, saved: Meeting) -> Ap
     exam_id: @exam_id,
     meeting_id,
     exam_title: @exam.full_title(),
-    starts: saved.plan.starts,
+    ends: saved.plan.ends(),
   }
 }
 
@@ -237,7 +237,7 @@ fn appointments(
         exam_id: key.0,
         meeting_id: key.1,
         exam_title: its_exam.full_title(),
-        starts: saved.plan.starts,
+        ends: saved.plan.ends(),
       })
     }
   }
@@ -290,7 +290,7 @@ pub fn Student.classmate(self, db: State, id: Str) -> Match? {
 
 pub fn Student.lay_out(self, db: State, saved: Meeting) -> List<Trade> {
   (host, guest) = pair_marks(db, @reader, saved)
-  agenda.lay_out(@exam.topics, host, guest)
+  agenda.lay_out(@exam.topics, host, guest, saved.plan.room())
 }
 
 pub fn Student.turns(self, db: State, saved: Meeting, now: Moment) -> List<Turn> {

@@ -7,20 +7,23 @@ import ./mark { Mark, Marks }
 import ./matching { can_teach }
 import ./meeting { Meeting, Seat, Trade, Withdrawal }
 
-pub fn lay_out(topics: [Topic], host: Marks, guest: Marks) -> List<Trade> {
-  claim if exam.have_distinct_ids(topics) { has_every_trade(result, topics, host, guest) }
+// `room` is how many trades there's time for.
+pub fn lay_out(topics: [Topic], host: Marks, guest: Marks, room: Int) -> List<Trade> {
+  require room >= 0
+  claim result.size <= room
+  claim if exam.have_distinct_ids(topics) { is_full(result, topics, host, guest, room) }
 
   shared = matching.overlap(topics, host, guest)
-  List.filled_by(shared.trade_count(), i => Trade {
+  List.filled_by(min(shared.trade_count(), room), i => Trade {
     host_topic: shared.gives[i].id,
     guest_topic: shared.gets[i].id,
   })
 }
 
-// Whether these are as many trades as the pair could make, each suits their marks and the exam's
-// list, and no topic comes twice.
-pub fn has_every_trade(trades: [Trade], topics: [Topic], host: Marks, guest: Marks) -> Bool {
-  trades.size == matching.trades_between(topics, host, guest)
+// Whether these are as many of the pair's trades as there's room for, each suits their marks and
+// the exam's list, and no topic comes twice.
+pub fn is_full(trades: [Trade], topics: [Topic], host: Marks, guest: Marks, room: Int) -> Bool {
+  trades.size == min(matching.trades_between(topics, host, guest), room)
     and trades.all(it => is_lesson(it.host_topic, topics, host, guest))
     and trades.all(it => is_lesson(it.guest_topic, topics, guest, host))
     and has_no_repeats(trades)
@@ -99,11 +102,14 @@ pub fn Agenda.turns(self, now: Moment) -> List<Turn> {
     }
   }
 
-  // An agenda that's up to date has two turns for each trade that the pair could make.
-  claim if has_every_trade(@saved.trades, @exam.topics, @host, @guest)
+  // An agenda that's up to date has two turns for each trade that the pair could make in the time.
+  claim if is_full(@saved.trades, @exam.topics, @host, @guest, @saved.plan.room())
       and not @saved.has_withdrawals() {
-    result.size == 2 * matching.trades_between(@exam.topics, @host, @guest)
+    result.size == 2 * min(matching.trades_between(@exam.topics, @host, @guest), @saved.plan.room())
   }
+
+  // Nobody is kept past the end that they agreed to.
+  claim every turn in result { turn.ends <= @saved.plan.ends() }
 
   trades = @trades_at_start()
   var listed = List<Turn>()
@@ -112,7 +118,7 @@ pub fn Agenda.turns(self, now: Moment) -> List<Turn> {
       == range_list(0, at).flat_map(i => @turns_due(trades[i], 2 * i))
     invariant listed.any(turn => now < turn.ends)
       == any i in 0..at { @trade_runs_past(trades[i], 2 * i, now) }
-    invariant if has_every_trade(@saved.trades, @exam.topics, @host, @guest)
+    invariant if is_full(@saved.trades, @exam.topics, @host, @guest, @saved.plan.room())
         and not @saved.has_withdrawals() {
       listed.size == 2 * at
     }

@@ -20,7 +20,7 @@ fn agreed() -> Meeting {
     guest: Seat { student_id: "bo" },
     plan: Plan { starts: Moment.epoch(), place: "The library" },
     stage: :agreed,
-    trades: lay_out(letters, marked("+?+?+"), marked("?+?+?")),
+    trades: lay_out(letters, marked("+?+?+"), marked("?+?+?"), 3),
   }
 }
 
@@ -38,8 +38,8 @@ fn outline(saved: Meeting, host: Str, guest: Str, topics: [Topic] = letters) -> 
 
 test "turns alternate in the exam's order, and a spare topic is left out" {
   expect outline(agreed(), "+?+?+", "?+?+?") == "host a, guest b, host c, guest d"
-  expect lay_out(letters, marked("+++++"), marked("?????")).is_empty()
-  expect lay_out([], marked("+?..."), marked("?+...")).is_empty()
+  expect lay_out(letters, marked("+++++"), marked("?????"), 3).is_empty()
+  expect lay_out([], marked("+?..."), marked("?+..."), 3).is_empty()
 }
 
 test "a trade is set aside if either topic is no longer offered, or is removed" {
@@ -63,7 +63,8 @@ test "no topic comes up twice, and a new agenda shows every trade" (pairs: List<
     guest["{i}"] = pair.1
   }
 
-  saved = Meeting { ..agreed(), trades: lay_out(topics, host, guest) }
+  plan = Plan { ..agreed().plan, minutes: 20 * pairs.size }
+  saved = Meeting { ..agreed(), plan, trades: lay_out(topics, host, guest, plan.room()) }
   ids = turns(saved, topics, host, guest).map(turn => turn.topic.id)
   expect Set.of(ids).size == 2 * saved.trades.size
 }
@@ -75,11 +76,17 @@ fn trades_of(words: Str) -> List<Trade> {
 
 test "the rule for a new agenda refuses a topic that's repeated, removed or left out" {
   (host, guest) = (marked("+?+?+"), marked("?+?+?"))
-  expect has_every_trade(trades_of(each("ab cd", "eb ad")), letters, host, guest)
-  expect not has_every_trade(trades_of(each("ab ab", "ab ad", "ab cb", "ab")), letters, host, guest)
+  expect is_full(trades_of(each("ab cd", "eb ad")), letters, host, guest, 9)
+  expect not is_full(trades_of(each("ab ab", "ab ad", "ab cb", "ab")), letters, host, guest, 9)
 
   // Without a, the two still have two trades.
-  expect has_every_trade(trades_of("cb ed"), letters[1..], host, guest)
-  expect not has_every_trade(trades_of("ab cd"), letters[1..], host, guest)
-  expect not has_every_trade(trades_of("ba dc"), letters[1..], guest, host)
+  expect is_full(trades_of("cb ed"), letters[1..], host, guest, 9)
+  expect not is_full(trades_of("ab cd"), letters[1..], host, guest, 9)
+  expect not is_full(trades_of("ba dc"), letters[1..], guest, host, 9)
+}
+
+test "the rule for a new agenda wants just as many trades as there's room for" {
+  (host, guest) = (marked("+?+?+"), marked("?+?+?"))
+  expect is_full(trades_of("cd"), letters, host, guest, 1)
+  expect not is_full(trades_of(each("ab cd", "")), letters, host, guest, 1)
 }

@@ -4,9 +4,12 @@ import ./mark { Mark }
 
 pub const names: List<Text> = ["Cy", "Ann", "Bo"]  // They don't join in alphabetical order.
 
+// When a plan is for. Its turns always take 10 minutes.
+pub data Span { starts: Moment, minutes: Int }
+
 pub type Deed =
   | mark(topic: Int, chosen: Mark)
-  | invite(guest: Int, starts: Moment)
+  | invite(guest: Int, span: Span)
   | change(meeting: Int, change: Change)
   | join
   | leave
@@ -14,7 +17,7 @@ pub type Deed =
 pub type Change =
   | accept
   | call_off
-  | suggest(starts: Moment)
+  | suggest(span: Span)
   | update
   | start
   | answer(topic: Int, chosen: Mark)
@@ -31,6 +34,7 @@ pub data Meeting {
   host: Int,
   guest: Int,
   starts: Moment,
+  minutes: Int,
   stage: Stage,
   lessons: List<Lesson> = [],
   fixed: List<Turn>? = none,  // Its agenda, once it has started. Turns can only be struck off this.
@@ -61,12 +65,16 @@ pub fn Model.could_teach(self, teacher: Int, learner: Int) -> List<Int> {
   })
 }
 
-pub fn Model.trades(self, a: Int, b: Int) -> Int { @lay_out(a, b).size / 2 }
+pub fn Model.trades(self, a: Int, b: Int) -> Int {
+  min(@could_teach(a, b).size, @could_teach(b, a).size)
+}
 
-pub fn Model.lay_out(self, host: Int, guest: Int) -> List<Lesson> {
+pub fn Model.lay_out(self, meeting: Meeting) -> List<Lesson> {
+  (host, guest) = (meeting.host, meeting.guest)
   var lessons = List<Lesson>()
   for i, topic in @could_teach(host, guest) {
     in_return = @could_teach(guest, host).get(i) else break
+    if meeting.end_of(lessons.size + 1) > meeting.ends() { break }
     lessons.push(Lesson { teacher: host, topic })
     lessons.push(Lesson { teacher: guest, topic: in_return })
   }
@@ -122,6 +130,14 @@ fn Model.stays(self, meeting: Meeting, turn: Turn, turns: [Turn], now: Moment) -
 
 pub fn Meeting.end_of(self, slot: Int) -> Moment { @starts + 10m * (slot + 1) }
 
+pub fn Meeting.ends(self) -> Moment { @starts + 1m * @minutes }
+
+fn Model.can_propose(self, span: Span, now: Moment) -> Bool {
+  now < span.starts
+    and 20 <= span.minutes <= 240
+    and span.starts + 1m * span.minutes <= @exam_starts
+}
+
 pub fn Model.open_meeting(self, a: Int, b: Int, now: Moment) -> Int? {
   @meetings.find_where(it => it.has(a) and it.has(b) and @is_open(it, now)).map(at => Int(at))
 }
@@ -135,10 +151,11 @@ pub fn Model.apply(edit self, me: Int, deed: Deed, now: Moment) -> Bool {
       if not @topics.has(topic) { return false }
       @marks[(me, topic)] = chosen
     }
-    :invite(guest, starts) => {
+    :invite(guest, span) => {
       if @trades(me, guest) == 0 or @open_meeting(me, guest, now) is not none { return false }
-      if not (now < starts < @exam_starts) { return false }
-      @meetings.push(Meeting { host: me, guest, starts, stage: :proposed(me) })
+      if not @can_propose(span, now) { return false }
+      Span { starts, minutes } = span
+      @meetings.push(Meeting { host: me, guest, starts, minutes, stage: :proposed(me) })
     }
     :change(at, change) => {
       @meetings[at] = @changed(@meetings[at], me, change, now) else return false
@@ -165,28 +182,34 @@ pub fn Model.remove(edit self, student: Int) {
 fn Model.changed(self, meeting: Meeting, me: Int, change: Change, now: Moment) -> Meeting? {
   if not meeting.has(me) { return none }
 
-  lessons = @lay_out(meeting.host, meeting.guest)
+  lessons = @lay_out(meeting)
   (is_agreed, is_asked) = (meeting.stage is :agreed, meeting.stage is :proposed(by) and by != me)
   match change {
     :answer(topic, chosen) if is_agreed and meeting.starts <= now =>
       @answered(meeting, me, topic, chosen)
     _ if not @is_open(meeting, now) => none
-    :accept if is_asked and lessons.size > 0 and meeting.starts < @exam_starts => Meeting {
+    :accept if is_asked and lessons.size > 0 and meeting.ends() <= @exam_starts => Meeting {
       ..meeting,
       stage: :agreed,
       lessons,
     }
     :call_off => Meeting { ..meeting, stage: :called_off, lessons: [], fixed: none }
     :suggest(_) if lessons.is_empty() => none
-    :suggest(starts) if starts != meeting.starts and now < starts < @exam_starts => Meeting {
+    :suggest(span) if span == Span { starts: meeting.starts, minutes: meeting.minutes } => none
+    :suggest(span) if @can_propose(span, now) => Meeting {
       ..meeting,
-      starts,
+      starts: span.starts,
+      minutes: span.minutes,
       stage: :proposed(me),
       lessons: [],
       fixed: none,
     }
     :update if is_agreed and lessons.size > 0 => Meeting { ..meeting, lessons, fixed: none }
-    :start if is_agreed and now < @exam_starts => Meeting { ..meeting, starts: now, fixed: none }
+    :start if is_agreed and now + 1m * meeting.minutes <= @exam_starts => Meeting {
+      ..meeting,
+      starts: now,
+      fixed: none,
+    }
     else => none
   }
 }

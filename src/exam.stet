@@ -30,4 +30,6 @@ pub fn Exam.topic(self, id: Str) -> Topic? { @topics.first_where(topic => topic.
 
 pub fn Exam.has_started(self, now: Moment) -> Bool { now >= @details.starts }
 
+pub fn Exam.starts_before(self, at: Moment) -> Bool { @details.starts < at }
+
 pub fn Exam.full_title(self) -> Text { "{@details.course}: {@details.title}" }

@@ -1,5 +1,5 @@
 // What the scenes share. Each one starts on Monday, March 1, 2027, just after 09:00 UTC.
-import calls { Seen }
+import calls { Edit, Seen }
 import test_tabs { BrowserTab }
 import time
 import server/scenarios { TestClient, wait }
@@ -127,4 +127,44 @@ pub fn Class.times_of(self, student: Student) -> Text {
 
 pub fn Class.remove_topic(self, title: Str) {
   @ida.send(Server.topics.remove(@id, Seen.of(@topic(title))))
+}
+
+// ## Three students
+
+// Ann can explain the first three topics and needs the rest. Bo and Cy are her opposites.
+pub fn new_trio() -> (Class, Student, Student, Student) {
+  class = new_class()
+  ann = class.student("Ann", "+++???")
+  (bo, cy) = (class.student("Bo", "???+++"), class.student("Cy", "???+++"))
+  (class, ann, bo, cy)
+}
+
+// Its turns take 10 minutes.
+pub fn plan_for(day: Int, clock: Str, minutes: Int) -> Plan {
+  Plan { starts: march(day, clock), place: "The library", minutes }
+}
+
+pub fn Class.invite_for(self, host: Student, guest: Student, plan: Plan) {
+  _ = host.client.send(Server.invitations.invite(@id, guest.id, plan))
+}
+
+pub fn Class.suggest(self, student: Student, plan: Plan) {
+  terms = @meeting_of(student).terms
+  _ = student.client.send(Server.invitations.suggest(@id, terms.id, Edit.of(terms.plan, plan)))
+}
+
+pub fn Class.agree(self, host: Student, guest: Student, plan: Plan) {
+  @invite_for(host, guest, plan)
+  @accept(guest)
+}
+
+// Ann and Bo have agreed to meet from 15:00 to 15:40 on Tuesday.
+pub fn tuesdays_meeting() -> (Class, Student, Student, Student) {
+  (class, ann, bo, cy) = new_trio()
+  class.agree(ann, bo, plan_for(2, "15:00", 40))
+  (class, ann, bo, cy)
+}
+
+pub fn Class.titles_of(self, student: Student) -> Text {
+  @meeting_of(student).turns.map(turn => turn.title).join(", ")
 }

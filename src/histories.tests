@@ -4,7 +4,7 @@ import calls { Edit, Seen }
 import random { Rng }
 import sim
 import server/scenarios { kill, start, wait }
-import ./class_model { Change, Deed, Lesson, Model, names }
+import ./class_model { Change, Deed, Lesson, Model, names, Span }
 import ./enrollment
 import ./exam { Details }
 import ./exams
@@ -87,8 +87,11 @@ fn History.any_mark(edit self) -> Mark {
   @pick([Mark.needed, :needed, :can_explain, :can_explain, :understood])
 }
 
-fn History.any_time(edit self) -> Moment {
-  Clock.now() + 1m * @pick([-5, 5, 5, 20, 20, 20, 90, 300])
+fn History.any_time(edit self) -> Span {
+  Span {
+    starts: Clock.now() + 1m * @pick([-5, 5, 5, 20, 20, 20, 90, 300]),
+    minutes: @pick([19, 20, 20, 25, 39, 40, 40, 60, 60, 60, 240, 241]),
+  }
 }
 
 fn History.change_a_meeting(edit self, anyone: Int) {
@@ -161,8 +164,8 @@ fn History.send(edit self, me: Int, deed: Deed) {
   match deed {
     :mark(topic, chosen) =>
       client.send(Server.marks.set(@class.topics[topic].id, @class.id, chosen))
-    :invite(guest, starts) => {
-      plan = Plan { starts, place: "The library" }
+    :invite(guest, span) => {
+      plan = Plan { starts: span.starts, minutes: span.minutes, place: "The library" }
       id = client.send(Server.invitations.invite(@class.id, @students[guest].id, plan))
       @terms.push(client.send(Server.meetings.one(@class.id, id)).terms)
     }
@@ -180,8 +183,9 @@ fn History.send_change(self, me: Int, terms: Terms, change: Change) {
   match change {
     :accept => client.send(Server.invitations.accept(seen))
     :call_off => client.send(Server.invitations.call_off(seen))
-    :suggest(starts) => {
-      moving = Edit.of(terms.plan, Plan { ..terms.plan, starts })
+    :suggest(span) => {
+      moving =
+        Edit.of(terms.plan, Plan { ..terms.plan, starts: span.starts, minutes: span.minutes })
       _ = client.send(Server.invitations.suggest(@class.id, terms.id, moving))
     }
     :update => client.send(Server.turns.lay_out_again(seen))
@@ -244,12 +248,13 @@ fn History.compare_meeting(self, me: Int, shown: OwnMeeting, saved: class_model.
   // After Start now, they differ by as long as that call took to reach the server.
   expect saved.starts - 1ms <= shown.terms.plan.starts < saved.starts + 1s
   expect shown.is_open == @model.is_open(saved, Clock.now())
-  expect shown.needs_new_time == (shown.is_open and saved.starts >= @model.exam_starts)
+  expect shown.terms.plan.minutes == saved.minutes
+  expect (shown.obstacle is not none) == (shown.is_open and saved.ends() > @model.exam_starts)
   expect shown.trades == @model.trades(saved.host, saved.guest)
   expect (shown.status is :your_reply)
     == (shown.is_open and saved.stage is :proposed(by) and by != me)
 
-  (agenda, fresh) = (@model.agenda(saved), @model.lay_out(saved.host, saved.guest))
+  (agenda, fresh) = (@model.agenda(saved), @model.lay_out(saved))
   lessons = agenda.map(it => it.lesson)
   expect shown.turns.map(it => it.topic_id) == @ids_of(lessons.map(it => it.topic))
   expect shown.turns.map(it => (it.is_yours, it.answer))

@@ -1,6 +1,7 @@
 // How two students come to agree on a meeting, or call it off.
 import calls { Edit, Seen }
 import server/backend { Tx, User }
+import /share/timing { max_minutes }
 import ./access { Student }
 import ./account
 import ./meeting { max_invitations, Meeting, Plan, Seat, Stage }
@@ -55,6 +56,10 @@ export mutation accept(user: User, edit db: State, edit tx: Tx, seen: Seen<Terms
   check_can_trade(db, me, saved.partner_of(me.id))
   if me.exam.has_started(saved.plan.starts) {
     fail calls.invalid("The exam has moved, and is now before this meeting. Suggest another time.")
+  }
+
+  if me.exam.starts_before(saved.plan.ends()) {
+    fail calls.invalid("This meeting would run past the exam's start. Suggest another time.")
   }
 
   spec was = saved
@@ -147,5 +152,17 @@ fn check_time(me: Student, plan: Plan, now: Moment) {
 
   if me.exam.has_started(plan.starts) {
     fail calls.invalid("Choose a time before the exam.", field: "starts")
+  }
+
+  shortest = 2 * plan.turn_minutes
+  if not (shortest <= plan.minutes <= max_minutes) {
+    fail calls.invalid(
+      "Choose from {shortest} minutes, which is two turns, up to {max_minutes}.",
+      field: "minutes",
+    )
+  }
+
+  if me.exam.starts_before(plan.ends()) {
+    fail calls.invalid("That would run past the exam's start.", field: "starts")
   }
 }

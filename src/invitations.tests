@@ -3,12 +3,13 @@ import tasks
 import server/scenarios { wait }
 import ./account { joined }
 import ./exam { Details }
-import ./helpers { agreed_pair, march, midterm, new_pair, tomorrow }
+import ./helpers { agreed_pair, march, midterm, new_pair, new_trio, plan_for, tomorrow }
 import ./main { play }
 import ./exams
 import ./meetings
 import ./enrollment
 import ./people
+import ./turns
 
 with scenarios
 
@@ -213,5 +214,59 @@ test "someone who leaves takes their meetings with them" {
     class.invite(ann, bo)
     bo.client.send(Server.enrollment.leave(class.id))
     expect ann.client.send(Server.meetings.list(class.id)).is_empty()
+  })
+}
+
+// ## A plan's length
+
+test "an agenda has as many whole trades as fit" {
+  play(() => {
+    (class, ann, bo, _) = new_trio()
+    (minutes, turns) = each((20, 2), (39, 2), (50, 4), (60, 6), (240, 6))
+    class.agree(ann, bo, plan_for(2, "15:00", minutes))
+    expect class.meeting_of(ann).turns.size == turns and class.meeting_of(ann).trades == 3
+  })
+}
+
+test "a plan is from two turns to 240 minutes long, and ends by the exam's start" {
+  play(() => {
+    (class, ann, bo, cy) = new_trio()
+    class.invite_for(ann, bo, plan_for(5, "09:00", 60))
+    wrong_length = "Choose from 20 minutes, which is two turns, up to 240."
+    refusals: List<(Plan, Text)> = [
+      (plan_for(2, "15:00", 19), wrong_length),
+      (plan_for(2, "15:00", 241), wrong_length),
+      (plan_for(2, "15:00", -60), wrong_length),
+      (plan_for(2, "15:00", 1 << 52), wrong_length),
+      (plan_for(5, "09:01", 60), "That would run past the exam's start."),
+    ]
+    for (plan, why) in refusals {
+      expect class.invite_for(ann, cy, plan) fails e and e.message == why
+      expect class.suggest(bo, plan) fails e and e.message == why
+    }
+
+    sooner = Details { ..midterm(), starts: march(5, "09:59") }
+    _ = class.ida.send(Server.exams.update(class.id, Edit.of(midterm(), sooner)))
+    expect class.accept(bo) fails e and e.message.starts_with("This meeting would run past")
+  })
+}
+
+test "an update keeps to the length, which only a suggestion that's accepted can change" {
+  play(() => {
+    class = helpers.new_class()
+    (ann, bo) = (class.student("Ann", "+++???"), class.student("Bo", "?..+++"))
+    class.agree(ann, bo, plan_for(2, "15:00", 40))
+    expect class.titles_of(ann) == "Means, Sampling"
+
+    for title in ["Variance", "Bayes"] { class.mark(bo, title, :needed) }
+    bo.client.send(Server.turns.lay_out_again(class.seen_by(bo)))
+    expect class.titles_of(ann) == "Means, Sampling, Variance, Tests"
+    expect class.meeting_of(ann).terms.plan.ends() == march(2, "15:40")
+    expect not class.meeting_of(ann).is_outdated
+
+    class.suggest(ann, plan_for(2, "15:00", 60))
+    expect class.titles_of(ann) == ""
+    class.accept(bo)
+    expect class.titles_of(ann) == "Means, Sampling, Variance, Tests, Bayes, Regression"
   })
 }

@@ -1,5 +1,8 @@
 // A meeting of two students, as it's saved. It begins as the host's invitation to the guest.
+import server/store
+import /share/timing
 import ./mark { Marks }
+import ./old_meeting { MeetingV1 }
 
 // How many one student may send for one exam. Each is kept, and loaded with its guest's screens.
 pub const max_invitations = 200
@@ -9,8 +12,9 @@ pub type Place = Text
 
 pub type TurnMinutes = Int where 3 <= it <= 60, "Choose from 3 to 60 minutes."
 
-// What the two agree to.
-pub data Plan { starts: Moment, place: Place, turn_minutes: TurnMinutes = 10 }
+// What the two agree to. Its length is limited when it's proposed, and not by its type, since an
+// old meeting may be longer.
+pub data Plan { starts: Moment, place: Place, turn_minutes: TurnMinutes = 10, minutes: Int = 60 }
 
 // Each `by` is a student's id.
 pub type Stage = proposed(by: Text) | agreed | declined(by: Text) | canceled(by: Text)
@@ -31,7 +35,17 @@ pub data Seat {
 }
 
 pub data Meeting { host: Seat, guest: Seat, plan: Plan, stage: Stage, trades: List<Trade> = [] }
-  where host.student_id != guest.student_id
+  where host.student_id != guest.student_id and 2 * trades.size * plan.turn_minutes <= plan.minutes
+
+pub Meeting is store.Row {
+  version = 2
+  fn upgrade(take old: MeetingV1) -> Meeting { old_meeting.with_length(old) }
+}
+
+pub fn Plan.ends(self) -> Moment { timing.end_of(@starts, @minutes) }
+
+// How many trades there's time for.
+pub fn Plan.room(self) -> Int { timing.trades_that_fit(@minutes, @turn_minutes) }
 
 pub fn Plan.time_after(self, turns: Int) -> Moment { @starts + 1m * @turn_minutes * turns }
 

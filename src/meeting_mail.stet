@@ -74,13 +74,13 @@ pub fn tell_of_deletion(edit db: State, edit tx: Tx, lost: [Appointment]) {
 
 pub fn tell_of_move(edit db: State, edit tx: Tx, exam_starts: Moment, affected: [Appointment]) {
   for it in affected {
-    if exam_starts <= it.starts { continue }
+    if exam_starts < it.ends { continue }
     mailing.update(edit db, edit tx, it.student_id, box => {
       box.take_back(news => news.event is :exam_moved and news.meeting_id == it.meeting_id)
     })
   }
 
-  all = affected.filter(it => exam_starts <= it.starts).map(it => {
+  all = affected.filter(it => exam_starts < it.ends).map(it => {
     text = "{it.exam_title} has moved, so {your_meeting(db, it)} needs a new time."
     news_for(it, :exam_moved, tx.user_id, text)
   })

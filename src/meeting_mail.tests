@@ -377,6 +377,23 @@ test "a meeting needs a new time for as long as the exam isn't after it" with te
   })
 }
 
+test "a meeting needs a new time if the exam moves to before its end" with test_tabs {
+  play(() => {
+    (class, ann, bo, _) = helpers.tuesdays_meeting()
+    wait(5s)
+    since = checkpoint()
+    move_exam(class, march(2, "15:40"))
+    expect news(since, "ann").is_empty() and news(since, "bo").is_empty()
+    expect class.meeting_of(ann).obstacle is none
+
+    move_exam(class, march(2, "15:39"))
+    expect news(since, "ann") == [moved("Bo")] and news(since, "bo") == [moved("Ann")]
+    tabs = tabs_of(class, bo)
+    expect tabs.all(tab => tab.is_visible("Needs a new time"))
+    expect tabs[0].is_visible("The exam starts before this meeting ends, so it needs a new time.")
+  })
+}
+
 test "an invitation needs a new time too, until one is suggested" with test_tabs {
   play(() => {
     ((class, ann, bo), since) = (new_pair(), checkpoint())
@@ -473,7 +490,7 @@ test "whoever changes a student's meeting, their newest mail soon says so, and m
         latest = none
       } else if step is :move(day) {
         exam_day = day
-        if before is some(shown) and march(day, "15:00") <= shown.terms.plan.starts {
+        if before is some(shown) and march(day, "15:00") < shown.terms.plan.starts + 1h {
           latest = (at, moved("Ann"))
         } else if latest?.1 == moved("Ann") {
           latest = none

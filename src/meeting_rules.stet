@@ -63,7 +63,9 @@ pub fn has_fitting_answers(before: Meeting?, after: Meeting?, now: Moment) -> Bo
 // Whether this change proposes a time, moves it or agrees to it.
 pub fn sets_the_time(before: Meeting?, saved: Meeting) -> Bool {
   was = before else return true
-  saved.plan.starts != was.plan.starts or (saved.stage is :agreed and was.stage is not :agreed)
+  saved.plan.starts != was.plan.starts
+    or saved.plan.minutes != was.plan.minutes
+    or (saved.stage is :agreed and was.stage is not :agreed)
 }
 
 pub fn has_new_agenda(before: Meeting?, saved: Meeting) -> Bool {

@@ -22,6 +22,9 @@ pub type Status =
   | to_review
   | done
 
+// Why a plan needs a new time.
+pub type Obstacle = exam_before_start | exam_before_end
+
 pub data Turn {
   key topic_id: Text,
   title: Text,
@@ -39,7 +42,7 @@ pub data OwnMeeting {
   status: Status,
   is_open: Bool,
   partner_cant_come: Bool,
-  needs_new_time: Bool,
+  obstacle: Obstacle?,
   overlap: Overlap,  // What the two could trade by today's marks.
   trades: Int,
   turns: List<Turn>,  // The agenda, which is empty unless they've agreed.
@@ -104,7 +107,7 @@ fn describe(db: State, me: Student, id: Str, now: Moment) -> OwnMeeting {
     status: status(me, saved, turns, now),
     is_open,
     partner_cant_come: is_open and db.disabled_since.has(partner_id),
-    needs_new_time: is_open and me.exam.has_started(saved.plan.starts),
+    obstacle: if is_open { obstacle(me, saved) } else { none },
     trades: overlap.trade_count(),
     set_aside,
     is_outdated: is_agreed
@@ -114,6 +117,12 @@ fn describe(db: State, me: Student, id: Str, now: Moment) -> OwnMeeting {
     overlap,
     turns,
   }
+}
+
+fn obstacle(me: Student, saved: Meeting) -> Obstacle? {
+  if me.exam.has_started(saved.plan.starts) { return :exam_before_start }
+  if me.exam.starts_before(saved.plan.ends()) { return :exam_before_end }
+  none
 }
 
 // An old meeting mustn't show more of a classmate's marks than the ranking does.

@@ -14,6 +14,8 @@ fn fill_in_invitation(tab: BrowserTab, when: Str = "2027-03-02T15:00") {
   tab.type("When", when)
   tab.type("Where", "The library")
   tab.type("Minutes for each turn", "20")
+  expect tab.value("Length in minutes") == "60"
+  tab.type("Length in minutes", "80")
 }
 
 test "one student invites another, who accepts, and each sees the agenda from their side"
@@ -22,17 +24,18 @@ test "one student invites another, who accepts, and each sees the agenda from th
     (class, ann, bo) = new_pair()
     (anns, bos) = (ann.client.open_tab("/exams/{class.id}?tab=partners"), bo.client.open_tab("/"))
     fill_in_invitation(anns)
-    expect anns.is_visible("4 turns will take 1h 20m.")
+    expect anns.texts(css("output div")) == ["Tue, Mar 2, 3:00 PM to 4:20 PM", "2 trades fit."]
     anns.click("Send invitation")
     expect anns.is_visible("Waiting for a reply") and not anns.is_visible("Accept")
 
     expect becomes_true(15s, () => bos.is_visible("Needs your reply"))
     expect bos.texts(css(".meeting small"))
-      == ["Tue, Mar 2, 3:00 PM · The library · Statistics 101: Midterm"]
+      == ["Tue, Mar 2, 3:00 PM to 4:20 PM · The library · Statistics 101: Midterm"]
     bos.click("You and Ann")
-    expect bos.texts(css(".plan li")) == ["Tue, Mar 2, 3:00 PM", "The library", "20 minutes a turn"]
+    expect bos.texts(css(".plan li"))
+      == ["Tue, Mar 2, 3:00 PM to 4:20 PM", "The library", "20 minutes a turn"]
     expect bos.texts(css(".give")) == ["Sampling", "Regression"]
-    expect bos.is_visible("4 turns will take 1h 20m.")
+    expect bos.is_visible("2 trades fit.")
     bos.click("Accept")
 
     expect becomes_true(15s, () => anns.is_visible("4 turns, ending at 4:20 PM"))
@@ -44,6 +47,39 @@ test "one student invites another, who accepts, and each sees the agenda from th
     expect bos.texts(css(".yours strong")) == ["Sampling", "Regression"]
     expect anns.texts(css(".who")) == ["You explain", "Bo explains", "You explain", "Bo explains"]
     expect bos.texts(css(".who")) == ["Ann explains", "You explain", "Ann explains", "You explain"]
+  })
+}
+
+test "both see when a plan ends and which trades fit, and the ranking still counts them all"
+    with test_tabs {
+  play(() => {
+    (class, ann, bo, _) = helpers.new_trio()
+    tab = ann.client.open_tab("/exams/{class.id}?tab=partners")
+    tab.click("Invite Bo")
+    tab.type("Where", "The library")
+    tab.type("When", "2027-03-02T23:30")
+    expect tab.texts(css("output div"))
+      == ["Tue, Mar 2, 11:30 PM to Wed, Mar 3, 12:30 AM", "3 trades fit."]
+    tab.type("When", "2027-03-02T15:00")
+    tab.type("Length in minutes", "19")
+    tab.click("Send invitation")
+    expect tab.texts(css(".field-error"))
+      == ["Choose from 20 minutes, which is two turns, up to 240."]
+
+    tab.type("Length in minutes", "50")
+    (span, fit) =
+      ("Tue, Mar 2, 3:00 PM to 3:50 PM", "2 trades fit, and 1 waits for another meeting.")
+    expect tab.texts(css("output div")) == [span, fit]
+    tab.click("Send invitation")
+    bos = class.open_meeting(bo)
+    expect [tab, bos].all(it => it.is_visible(span) and it.is_visible(fit))
+    expect tab.texts(css(".give")) == ["Means", "Variance"]
+    expect tab.texts(css(".get")) == ["Sampling", "Tests"]
+
+    bos.click("Accept")
+    expect class.times_of(ann) == "15:00 Means, 15:10 Sampling, 15:20 Variance, 15:30 Tests"
+    tab.visit("/exams/{class.id}?tab=partners")
+    expect tab.texts(css(".partner .badge")) == ["3 trades", "3 trades"]
   })
 }
 
@@ -82,16 +118,16 @@ test "an invitation that's being written survives a change to the ranking" with 
     }
 
     wait(10s)
-    expect not tab.has_text(css("dialog output"), "will take")
+    expect not tab.has_text(css("dialog output"), "fit")
 
     // He then comes back with just one trade.
     class.enroll(cy, "======")
     class.enroll(bo, "???+==")
     wait(10s)
-    expect tab.is_visible("2 turns will take 40m.")
+    expect tab.is_visible("1 trade fits.")
     tab.click("Send invitation")
     expect class.meeting_of(bo).terms.plan
-      == meeting.Plan { ..helpers.tomorrow(), turn_minutes: 20 }
+      == meeting.Plan { ..helpers.tomorrow(), turn_minutes: 20, minutes: 80 }
   })
 }
 

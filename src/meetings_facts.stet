@@ -16,10 +16,10 @@ pub spec fn is_right(shown: OwnMeeting, db: State, student_id: Str, now: Moment)
     and is_agenda(shown.turns, db, exam_id, saved, is_host, now)
     and shown.is_open == is_still_on(saved, shown.turns, now)
     and shown.partner_cant_come == (shown.is_open and db.disabled_since.has(partner_id))
-    and shown.needs_new_time
+    and (shown.obstacle is some(:exam_before_start | :exam_before_end))
       == (shown.is_open
         and db.exams.row(exam_id) is some(exam)
-        and exam.details.starts <= saved.plan.starts)
+        and (exam.details.starts <= saved.plan.starts or exam.details.starts < saved.plan.ends()))
 }
 
 // A meeting is open until it starts and the last of the turns that are shown has ended, unless it's
@@ -54,6 +54,7 @@ pub spec fn is_agenda(
     and (if whole.is_dated_by(now) {
       are_even(turns, is_host, now) and are_over_on_time(turns, now)
     })
+    and turns.all(turn => turn.ends <= saved.plan.ends())
     and turns.all(turn => exam.topics.any(it => it.id == turn.topic_id and it.title == turn.title))
     and every turn in turns {
       if turn.is_yours == is_host {

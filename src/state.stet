@@ -6,6 +6,7 @@ import server/members
 import server/private_rows { Private }
 import server/saved_state
 import server/store
+import /share/timing
 import ./agenda
 import ./exam { Exam }
 import ./mark { Marks }
@@ -169,11 +170,21 @@ pub State is saved_state.Stored {
       saved = open(new_row) else return true
       not meeting_rules.sets_the_time(open(old_row), saved)
         or (exams.get(key.0) is some(its_exam)
-          and tx.now <= saved.plan.starts < its_exam.details.starts)
+          and tx.now <= saved.plan.starts < its_exam.details.starts
+          and saved.plan.ends() <= its_exam.details.starts)
     })
 
     kept_in_time = tx.keeps_rule("a meeting is set for a time between now and the exam", in_time)
     proved require kept_in_time
+
+    has_fair_length = meetings.all_changes(before.meetings, (_, _, new_row) => {
+      saved = open(new_row) else return true
+      saved.stage is not :proposed(_)
+        or 2 * saved.plan.turn_minutes <= saved.plan.minutes <= timing.max_minutes
+    })
+
+    kept_length = tx.keeps_rule("a plan is from two turns to four hours long", has_fair_length)
+    proved require kept_length
 
     can_be_accepted = meetings.all_changes(before.meetings, (key, _, new_row) => {
       saved = open(new_row) else return true
@@ -197,7 +208,7 @@ pub State is saved_state.Stored {
       not meeting_rules.has_new_agenda(open(old_row), saved) or after.fits_marks(key.0, saved)
     })
 
-    tx.guard_rule("an agenda is laid out with just the pair's trades", fits_marks)
+    tx.guard_rule("an agenda is laid out with just the trades that fit", fits_marks)
 
     one_at_a_time = meetings.all_changes(before.meetings, (key, _, new_row) => {
       saved = open(new_row) else return true
@@ -284,7 +295,7 @@ fn State.fits_marks(self, exam_id: Str, saved: Meeting) -> Bool {
   topics = @exams.get(exam_id)?.topics else return false
   host = open(@marks.get((exam_id, saved.host.student_id))) else return false
   guest = open(@marks.get((exam_id, saved.guest.student_id))) else return false
-  agenda.has_every_trade(saved.trades, topics, host, guest)
+  agenda.is_full(saved.trades, topics, host, guest, saved.plan.room())
 }
 
 // Whether the proposer's partner is disabled, or has no trade with them. `invariants` deals with a

@@ -166,10 +166,11 @@ test "nobody can agree to a meeting for someone else" {
   expect broken_rule("ann", each(none, some(proposed())), agreed()) == rule
   expect broken_rule("bo", none, proposed()) == rule
 
-  var elsewhere = agreed(), later = agreed()
+  var elsewhere = agreed(), later = agreed(), longer = agreed()
+  longer.plan.minutes += 1
   elsewhere.plan.place = "The pub"
   later.plan.starts += 1h
-  expect broken_rule("bo", each(proposed(), agreed()), each(elsewhere, later)) == rule
+  expect broken_rule("bo", each(proposed(), agreed()), each(elsewhere, later, longer)) == rule
 }
 
 test "only the learner can say how a turn went" {
@@ -236,6 +237,23 @@ test "a meeting is set for a time between now and the exam" {
   expect broken_rule("bo", too_late, Meeting { ..too_late, stage: :declined("bo") }) is none
 }
 
+test "a meeting has to end by the exam's start" {
+  rule = "a meeting is set for a time between now and the exam"
+  plan = Plan { ..proposed().plan, starts: exam_by("ida").details.starts - 1h }
+  (just_fits, too_long) =
+    (Meeting { ..proposed(), plan }, Meeting { ..proposed(), plan: Plan { ..plan, minutes: 61 } })
+  expect broken_rule("ann", none, just_fits) is none
+  expect broken_rule("ann", each(none, some(just_fits)), too_long) == rule
+  expect broken_rule("bo", too_long, Meeting { ..agreed(), plan: too_long.plan }) == rule
+}
+
+test "a plan is from two turns to four hours long" {
+  (minutes, is_fair) = each((19, false), (20, true), (240, true), (241, false))
+  saved = Meeting { ..proposed(), plan: Plan { ..proposed().plan, minutes } }
+  expect broken_rule("ann", none, saved)
+    == if is_fair { none } else { some(Text("a plan is from two turns to four hours long")) }
+}
+
 test "a plan is only proposed to someone who could accept it" {
   var before = sample_state()
   if each(false, true) { before.add_meeting("midterm", "1", agreed()) }
@@ -252,8 +270,8 @@ test "a plan is only proposed to someone who could accept it" {
     and "{rule.text()}" == "a plan is only proposed to someone who could accept it"
 }
 
-test "an agenda is laid out with just the pair's trades" {
-  rule = "an agenda is laid out with just the pair's trades"
+test "an agenda is laid out with just the trades that fit" {
+  rule = "an agenda is laid out with just the trades that fit"
   backward = Meeting { ..agreed(), trades: [Trade { host_topic: "bayes", guest_topic: "means" }] }
   expect broken_rule("bo", each(proposed(), agreed()), backward) == rule
   expect broken_rule("bo", proposed(), Meeting { ..agreed(), trades: [] }) == rule
@@ -273,7 +291,7 @@ test "an agenda isn't laid out with a topic that has been removed" {
   after.put_meeting("midterm", "1", Meeting { ..agreed(), trades })
   saved_state.run_rules(before, after, edit tx)
   expect tx.broken_rule is some(rule)
-    and "{rule.text()}" == "an agenda is laid out with just the pair's trades"
+    and "{rule.text()}" == "an agenda is laid out with just the trades that fit"
 }
 
 test "a pair has one open meeting at a time" {

@@ -28,6 +28,10 @@ export mutation start_now(user: User, edit db: State, edit tx: Tx, seen: Seen<Te
   invitations.check_exam_is_ahead(me, tx.now)
   is_early = tx.now < saved.plan.starts
   saved.plan.starts = tx.now
+  if me.exam.starts_before(saved.plan.ends()) {
+    fail calls.invalid("Starting now would run past the exam's start.")
+  }
+
   saved.forget_withdrawals()
   db.put_meeting(me.exam_id, seen.value.id, saved)
   if is_early {

@@ -151,6 +151,22 @@ test "a meeting can't be started once the exam has been held" {
   })
 }
 
+test "starting over keeps the length, unless that would run past the exam's start" {
+  play(() => {
+    (class, ann, bo, _) = helpers.new_trio()
+    class.agree(ann, bo, helpers.plan_for(5, "09:00", 50))
+    wait_until(5, "09:09")
+    bo.client.send(Server.turns.start_now(class.seen_by(bo)))
+    moved = class.meeting_of(ann).terms.plan
+    expect moved.ends().round_down(1m) == march(5, "09:59")
+
+    wait_until(5, "09:11")
+    expect bo.client.send(Server.turns.start_now(class.seen_by(bo))) fails e
+      and e.message == "Starting now would run past the exam's start."
+    expect class.meeting_of(ann).terms.plan == moved
+  })
+}
+
 test "once a turn is marked, its teacher can't undo that by changing the meeting" {
   play(() => {
     (class, ann, bo) = agreed_pair()

@@ -1,5 +1,6 @@
 // The time, for whatever changes as it passes.
 import locale
+import /share/timing
 
 pub var now = Clock.now()
 
@@ -14,6 +15,13 @@ task tick {
 pub fn day_and_time(at: Moment) -> Text {
   weekday = locale.moment_date(at, :short_weekday)
   "{weekday}, {locale.moment_date(at, :month_and_day)}, {locale.moment_time(at)}"
+}
+
+// As in "Mon, Mar 1, 3:00 PM to 3:40 PM". The end has its day too, if that's another.
+pub fn span(starts: Moment, minutes: Int) -> Text {
+  ends = timing.end_of(starts, minutes)
+  is_same_day = locale.local_date(starts) == locale.local_date(ends)
+  "{day_and_time(starts)} to {if is_same_day { locale.moment_time(ends) } else { day_and_time(ends) }}"
 }
 
 // As in "tomorrow" or "in 3 days", by the reader's calendar.

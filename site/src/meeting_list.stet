@@ -20,10 +20,10 @@ pub fn is_over(status: Status) -> Bool { status is :expired | :declined | :cance
 
 // Whatever is in a meeting's way takes the place of its status.
 pub view StatusBadge(shown: OwnMeeting) {
-  if shown.partner_cant_come or shown.needs_new_time {
+  if shown.partner_cant_come or shown.obstacle is not none {
     <span class="obstacles">
       if shown.partner_cant_come { <span class="badge warning">"Partner can't come"</span> }
-      if shown.needs_new_time { <span class="badge warning">"Needs a new time"</span> }
+      if shown.obstacle is not none { <span class="badge warning">"Needs a new time"</span> }
     </span>
   } else {
     <span
@@ -54,7 +54,7 @@ pub view MeetingList(listed: List<OwnMeeting>, names_exam: Bool = false) {
         <div>
           <a href="/exams/{terms.exam_id}/meetings/{terms.id}">"You and {shown.partner}"</a>
           <small>
-            "{clock.day_and_time(terms.plan.starts)} · {terms.plan.place}"
+            "{clock.span(terms.plan.starts, terms.plan.minutes)} · {terms.plan.place}"
             if names_exam { " · {shown.exam}" }
           </small>
         </div>

@@ -2,8 +2,9 @@
 import calls
 import icons { Icon }
 import widgets/dialog
+import /share/timing
 import ../../src/invitations
-import ../../src/meetings { OwnMeeting }
+import ../../src/meetings { Obstacle, OwnMeeting }
 import ./agenda_view { Agenda }
 import ./clock
 import ./jigsaw { Jigsaw }
@@ -12,6 +13,13 @@ import ./meeting_list { StatusBadge }
 import ./plan_forms { SuggestDialog }
 import ./review { Review }
 import ./wording
+
+fn explain(obstacle: Obstacle) -> Text {
+  match obstacle {
+    :exam_before_start => "The exam has moved, so this meeting needs a new time."
+    :exam_before_end => "The exam starts before this meeting ends, so it needs a new time."
+  }
+}
 
 view MeetingScreen(exam_id: Text, id: Text) at "/exams/{exam_id}/meetings/{id}" in Shell {
   live shown = await Server.meetings.one(exam_id, id)
@@ -26,9 +34,7 @@ view MeetingScreen(exam_id: Text, id: Text) at "/exams/{exam_id}/meetings/{id}" 
   if @shown.partner_cant_come {
     <p class="alert warning">"{@shown.partner} can't come to this meeting."</p>
   }
-  if @shown.needs_new_time {
-    <p class="alert warning">"The exam has moved, so this meeting needs a new time."</p>
-  }
+  if @shown.obstacle is some(obstacle) { <p class="alert warning">{explain(obstacle)}</p> }
   <div class="with-aside">
     <div class="stack">
       match @shown.status {
@@ -56,6 +62,7 @@ view MeetingScreen(exam_id: Text, id: Text) at "/exams/{exam_id}/meetings/{id}" 
 
 view Invitation(shown: OwnMeeting) {
   live decision = calls.deciding_on(shown.terms)
+  live room = timing.trades_that_fit(shown.terms.plan.minutes, shown.terms.plan.turn_minutes)
 
   <div class="card stack">
     <hgroup>
@@ -69,8 +76,8 @@ view Invitation(shown: OwnMeeting) {
       <p>"Once you both agree, your trades become an agenda of alternating turns."</p>
     </hgroup>
     if shown.trades > 0 {
-      <Jigsaw partner={shown.partner} overlap={shown.overlap} trades={shown.trades}/>
-      <p>{wording.length(shown.trades, shown.terms.plan.turn_minutes)}</p>
+      <Jigsaw partner={shown.partner} overlap={shown.overlap} trades={min(shown.trades, @room)}/>
+      <p>{wording.fit(shown.trades, @room)}</p>
     } else if not shown.partner_cant_come {
       <p class="alert warning">"You two have no even trade at the moment."</p>
     }
@@ -100,7 +107,7 @@ view PlanCard(shown: OwnMeeting) {
       <h2>"The plan"</h2><span class="end"><StatusBadge shown={shown}/></span>
     </div>
     <ul>
-      <li><Icon name={icons.calendar}/>{clock.day_and_time(@plan.starts)}</li>
+      <li><Icon name={icons.calendar}/>{clock.span(@plan.starts, @plan.minutes)}</li>
       <li><Icon name={icons.map_pin}/>{@plan.place}</li>
       <li><Icon name={icons.timer}/>"{@plan.turn_minutes} minutes a turn"</li>
     </ul>

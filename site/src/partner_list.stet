@@ -24,7 +24,8 @@ pub view PartnerList(exam_id: Text, ranking: Ranking, on.more) {
     <button class="more" on.click={on.more()}>"Show more partners"</button>
   }
   if @inviting is some(chosen) {
-    // Their trades aren't known while they're off the list, so the dialog then shows no length.
+    // Their trades aren't known while they're off the list, so the dialog then doesn't say how many
+    // fit.
     partner = ranking.best.first_where(it => it.id == chosen.id)
       else Partner { ..chosen, trades: 0 }
     <InviteDialog exam_id={exam_id} partner={partner} on.close={@inviting = none}/>

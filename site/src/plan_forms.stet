@@ -2,6 +2,7 @@
 import editing { Draft }
 import router
 import widgets/dialog
+import /share/timing
 import ../../src/invitations { Terms }
 import ../../src/meeting { Plan }
 import ../../src/partners { Partner }
@@ -35,7 +36,7 @@ pub view InviteDialog(exam_id: Text, partner: Partner, on.close) {
 pub view SuggestDialog(terms: Terms, partner: Str, trades: Int, on.close) {
   var draft = Draft.of(terms.plan)
 
-  <dialog.Dialog aria-label="Another time or place" on.close={on.close()}>
+  <dialog.Dialog aria-label="Another time, length or place" on.close={on.close()}>
     <form
       edits={edit @draft}
       key={terms.id}
@@ -45,7 +46,7 @@ pub view SuggestDialog(terms: Terms, partner: Str, trades: Int, on.close) {
       }
     >
       <hgroup>
-        <h2>"Another time or place"</h2>
+        <h2>"Another time, length or place"</h2>
         <p>"{partner} will have to accept the new plan."</p>
       </hgroup>
       <PlanFields plan={edit @draft} trades={trades}/>
@@ -59,11 +60,15 @@ pub view SuggestDialog(terms: Terms, partner: Str, trades: Int, on.close) {
 
 view PlanFields(edit plan: Draft<Plan>, trades: Int) {
   <Field label="When" type="datetime-local" value={edit @plan.starts} required/>
+  <Field label="Length in minutes" type="number" value={edit @plan.minutes} required/>
   <Field label="Where" value={edit @plan.place} placeholder="Library, second floor" required/>
   <Field label="Minutes for each turn" type="number" value={edit @plan.turn_minutes} required/>
   <output class="muted">
-    if @plan.turn_minutes.value() is some(minutes) and trades > 0 {
-      "{wording.length(trades, minutes)}"
+    if @plan.minutes.value() is some(minutes) and 0 < minutes <= timing.max_minutes {
+      if @plan.starts.value() is some(starts) { <div>{clock.span(starts, minutes)}</div> }
+      if @plan.turn_minutes.value() is some(turn_minutes) and trades > 0 {
+        <div>{wording.fit(trades, timing.trades_that_fit(minutes, turn_minutes))}</div>
+      }
     }
   </output>
 }
