@@ -204,7 +204,7 @@ fn Model.changed(self, meeting: Meeting, me: Int, change: Change, now: Moment) -
       lessons: [],
       fixed: none,
     }
-    :update if is_agreed and lessons.size > 0 => Meeting { ..meeting, lessons, fixed: none }
+    :update if is_agreed and lessons.size > 0 and now < meeting.end_of(0) => Meeting { ..meeting, lessons, fixed: none }
     :start if is_agreed and now + 1m * meeting.minutes <= @exam_starts => Meeting {
       ..meeting,
       starts: now,

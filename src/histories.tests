@@ -264,6 +264,7 @@ fn History.compare_meeting(self, me: Int, shown: OwnMeeting, saved: class_model.
     == (shown.is_open
       and saved.stage is :agreed
       and fresh.size > 0
+      and Clock.now() < saved.starts + 10m
       and (fresh != saved.lessons or fresh != lessons))
   for i, turn in shown.turns {
     expect turn.starts == shown.terms.plan.starts + 10m * agenda[i].slot

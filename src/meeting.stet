@@ -49,6 +49,9 @@ pub fn Plan.room(self) -> Int { timing.trades_that_fit(@minutes, @turn_minutes) 
 
 pub fn Plan.time_after(self, turns: Int) -> Moment { @starts + 1m * @turn_minutes * turns }
 
+// An update lays the turns out from the start, so after this one would land in the past.
+pub fn Plan.is_past_first_turn(self, now: Moment) -> Bool { @time_after(1) <= now }
+
 pub fn Meeting.includes(self, student_id: Str) -> Bool {
   @host.student_id == student_id or @guest.student_id == student_id
 }

@@ -112,6 +112,7 @@ fn describe(db: State, me: Student, id: Str, now: Moment) -> OwnMeeting {
     set_aside,
     is_outdated: is_agreed
       and is_open
+      and not saved.plan.is_past_first_turn(now)
       and overlap.trade_count() > 0
       and (set_aside > 0 or me.lay_out(db, saved) != saved.trades),
     overlap,

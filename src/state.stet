@@ -210,6 +210,14 @@ pub State is saved_state.Stored {
 
     tx.guard_rule("an agenda is laid out with just the trades that fit", fits_marks)
 
+    is_ahead = meetings.all_changes(before.meetings, (_, old_row, new_row) => {
+      saved = open(new_row) else return true
+      not meeting_rules.has_new_agenda(open(old_row), saved) or tx.now < saved.plan.time_after(1)
+    })
+
+    kept_ahead = tx.keeps_rule("no turn is laid out in the past", is_ahead)
+    proved require kept_ahead
+
     one_at_a_time = meetings.all_changes(before.meetings, (key, _, new_row) => {
       saved = open(new_row) else return true
       not after.is_open(key.0, saved, tx.now) or after.count_open(key.0, saved, tx.now) == 1

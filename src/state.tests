@@ -294,6 +294,16 @@ test "an agenda isn't laid out with a topic that has been removed" {
     and "{rule.text()}" == "an agenda is laid out with just the trades that fit"
 }
 
+test "no turn is laid out in the past" {
+  (ago, is_in_time) = each((9m, true), (10m, false))
+  updated = Meeting { ..agreed(), plan: Plan { ..agreed().plan, starts: Moment.epoch() - ago } }
+
+  var outdated = copy updated
+  outdated.trades += updated.trades
+  expect broken_rule("bo", outdated, updated)
+    == if is_in_time { none } else { some(Text("no turn is laid out in the past")) }
+}
+
 test "a pair has one open meeting at a time" {
   expect broken_rule("ann", agreed(), proposed(), to_id: "2")
     == "a pair has one open meeting at a time"

@@ -16,6 +16,10 @@ export mutation lay_out_again(user: User, edit db: State, edit tx: Tx, seen: See
   me = access.student(db, user, seen.value.exam_id)
   var saved = agreed_as_seen(db, me, seen, tx.now)
   invitations.check_can_trade(db, me, saved.partner_of(me.id))
+  if saved.plan.is_past_first_turn(tx.now) {
+    fail calls.invalid("The first turn's time has passed, so start over to update the agenda.")
+  }
+
   saved.trades = me.lay_out(db, saved)
   saved.forget_withdrawals()
   db.put_meeting(me.exam_id, seen.value.id, saved)

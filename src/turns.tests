@@ -258,6 +258,23 @@ test "a trade that's set aside leaves a gap until the agenda is updated or start
   })
 }
 
+test "an agenda can't be updated once a turn's length has passed, until the pair starts over" {
+  play(() => {
+    (class, ann, bo) = agreed_pair()
+    class.mark(ann, "Means", :needed)
+    wait_until(2, "15:14")
+    expect class.meeting_of(bo).is_outdated
+    wait_until(2, "15:15")
+    expect not class.meeting_of(bo).is_outdated
+    expect bo.client.send(Server.turns.lay_out_again(class.seen_by(bo))) fails e
+      and e.message == "The first turn's time has passed, so start over to update the agenda."
+
+    bo.client.send(Server.turns.start_now(class.seen_by(bo)))
+    bo.client.send(Server.turns.lay_out_again(class.seen_by(bo)))
+    expect class.times_of(bo) == "15:15 Variance, 15:30 Sampling, 15:45 Bayes, 16:00 Regression"
+  })
+}
+
 test "a turn that pays one back is set aside alone if its own teacher stops offering it" {
   play(() => {
     (class, ann, bo) = agreed_pair()
