@@ -8,7 +8,7 @@ import ./agenda { Agenda, Turn }
 import ./exam { Exam }
 import ./mark { Mark, Marks, Tally }
 import ./matching { Match }
-import ./meeting { Meeting, Trade }
+import ./meeting { Meeting, Plan, Trade }
 import ./roles { Role }
 import ./state { State }
 
@@ -168,6 +168,50 @@ pub fn Student.check_is_asked(self, saved: Meeting) {
   if not @is_asked(saved) { fail calls.forbidden("It's your partner's turn to reply.") }
 }
 
+// ## Who is free
+
+// What's in a plan's way. Of a partner's meeting, this says only that there is one.
+pub type Clash = own(partner_id: Text, exam_title: Text) | partners
+
+// `saved` is one of the student's meetings as it would be, and `id` is its id. This looks in all of
+// the pair's exams.
+pub fn Student.clash(self, db: State, id: Str, saved: Meeting, now: Moment) -> Clash? {
+  key = (@exam_id, Text(id))
+  if meeting_during(db, @id, saved.plan, key, now) is some((other_key, other)) {
+    return :own(other.partner_of(@id), exam_of(db, other_key.0).full_title())
+  }
+
+  meeting_during(db, saved.partner_of(@id), saved.plan, key, now).map(_ => Clash.partners)
+}
+
+// Finds a meeting that holds the student during the plan, and returns it with its key.
+fn meeting_during(
+  db: State,
+  student_id: Str,
+  plan: Plan,
+  except: (Text, Text),
+  now: Moment,
+) -> ((Text, Text), Meeting)? {
+  for key in db.agreed_keys(student_id) {
+    if key == except { continue }
+    reader = private_rows.read_as(key.0)
+    saved = open(db.meetings.get(key) else panic("its key was just found"), reader)
+    if saved.plan.overlaps(plan)
+        and saved.holds(
+          now,
+          () => agenda_of(db, exam_of(db, key.0), reader, saved).has_turn_to_go(now),
+        ) {
+      return (key, saved)
+    }
+  }
+
+  none
+}
+
+fn exam_of(db: State, id: Str) -> Exam {
+  db.exams.get(id) else panic("an exam's marks and meetings are deleted with it")
+}
+
 // ## Who is waiting for a meeting
 // This is for deciding whom to mail. Never put one in a reply.
 
@@ -213,9 +257,8 @@ pub fn Instructor.appointments_of(
 // Staff can disable a student of any exam, and not just of their own.
 pub fn appointments_of(db: State, _: Staff, student_id: Str, now: Moment) -> List<Appointment> {
   db.marks.all_with_key(it => it.student, student_id).keys().flat_map(((exam_id, _)) => {
-    its_exam = db.exams.get(exam_id) else panic("an exam's marks are deleted with it")
     keys = db.meeting_keys(exam_id, student_id)
-    appointments(db, its_exam, private_rows.read_as(exam_id), keys, now)
+    appointments(db, exam_of(db, exam_id), private_rows.read_as(exam_id), keys, now)
   })
 }
 

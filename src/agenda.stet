@@ -136,6 +136,10 @@ pub fn Agenda.has_turn_left(self, now: Moment) -> Bool {
   @turns(now).any(turn => now < turn.ends)
 }
 
+pub fn Agenda.has_turn_to_go(self, now: Moment) -> Bool {
+  @turns(now).any(turn => turn.answer is none and now < turn.ends)
+}
+
 // These have the meeting's slots, two each. Until it starts, that's those that stand today.
 fn Agenda.trades_at_start(self) -> List<Trade> {
   claim identical(result, @slotted())

@@ -138,6 +138,28 @@ fn Model.can_propose(self, span: Span, now: Moment) -> Bool {
     and span.starts + 1m * span.minutes <= @exam_starts
 }
 
+pub fn Model.holds(self, meeting: Meeting, now: Moment) -> Bool {
+  meeting.stage is :agreed
+    and (now < meeting.starts or @agenda(meeting).any(turn => not meeting.is_over(turn, now)))
+}
+
+fn Meeting.is_over(self, turn: Turn, now: Moment) -> Bool {
+  turn.lesson.answer is not none or @end_of(turn.slot) <= now
+}
+
+// Whether another meeting holds either student during this one, whose number is `at`.
+pub fn Model.clashes(self, at: Int, meeting: Meeting, now: Moment) -> Bool {
+  for i, other in @meetings {
+    if i == at or not (other.has(meeting.host) or other.has(meeting.guest)) { continue }
+    if @holds(other, now)
+        and max(other.starts, meeting.starts) < min(other.ends(), meeting.ends()) {
+      return true
+    }
+  }
+
+  false
+}
+
 pub fn Model.open_meeting(self, a: Int, b: Int, now: Moment) -> Int? {
   @meetings.find_where(it => it.has(a) and it.has(b) and @is_open(it, now)).map(at => Int(at))
 }
@@ -155,10 +177,14 @@ pub fn Model.apply(edit self, me: Int, deed: Deed, now: Moment) -> Bool {
       if @trades(me, guest) == 0 or @open_meeting(me, guest, now) is not none { return false }
       if not @can_propose(span, now) { return false }
       Span { starts, minutes } = span
-      @meetings.push(Meeting { host: me, guest, starts, minutes, stage: :proposed(me) })
+      proposed = Meeting { host: me, guest, starts, minutes, stage: :proposed(me) }
+      if @clashes(@meetings.size, proposed, now) { return false }
+      @meetings.push(proposed)
     }
     :change(at, change) => {
-      @meetings[at] = @changed(@meetings[at], me, change, now) else return false
+      changed = @changed(@meetings[at], me, change, now) else return false
+      if change is :accept | :suggest(_) | :start and @clashes(at, changed, now) { return false }
+      @meetings[at] = changed
       if change is :answer(topic, chosen) { @marks[(me, topic)] = chosen }
     }
     :join => {
@@ -204,7 +230,11 @@ fn Model.changed(self, meeting: Meeting, me: Int, change: Change, now: Moment) -
       lessons: [],
       fixed: none,
     }
-    :update if is_agreed and lessons.size > 0 and now < meeting.end_of(0) => Meeting { ..meeting, lessons, fixed: none }
+    :update if is_agreed and lessons.size > 0 and now < meeting.end_of(0) => Meeting {
+      ..meeting,
+      lessons,
+      fixed: none,
+    }
     :start if is_agreed and now + 1m * meeting.minutes <= @exam_starts => Meeting {
       ..meeting,
       starts: now,

@@ -237,19 +237,27 @@ fn History.compare_meetings(self, me: Int) {
   at_home = @students[me].client.send(Server.home.all_meetings())
   expect if Clock.now() < @model.exam_starts { at_home == shown } else { at_home.is_empty() }
   expect shown.size == @model.meetings.count(it => it.has(me))
+
+  // This needs no model: nobody has two turns to go to at the same time.
+  to_go = shown.flat_map(it => it.turns).filter(it => not it.is_over).sorted_by(it => it.starts)
+  expect every i in 1..to_go.size { to_go[i - 1].ends <= to_go[i].starts }
   for at, saved in @model.meetings {
     if not saved.has(me) { continue }
     expect shown[0].terms == @terms[at]
-    @compare_meeting(me, shown.remove(0), saved)
+    @compare_meeting(me, shown.remove(0), at)
   }
 }
 
-fn History.compare_meeting(self, me: Int, shown: OwnMeeting, saved: class_model.Meeting) {
+fn History.compare_meeting(self, me: Int, shown: OwnMeeting, at: Int) {
+  saved = @model.meetings[at]
+
   // After Start now, they differ by as long as that call took to reach the server.
   expect saved.starts - 1ms <= shown.terms.plan.starts < saved.starts + 1s
   expect shown.is_open == @model.is_open(saved, Clock.now())
   expect shown.terms.plan.minutes == saved.minutes
-  expect (shown.obstacle is not none) == (shown.is_open and saved.ends() > @model.exam_starts)
+  clashes = saved.stage is :proposed(_) and @model.clashes(at, saved, Clock.now())
+  expect (shown.obstacle is not none)
+    == (shown.is_open and (saved.ends() > @model.exam_starts or clashes))
   expect shown.trades == @model.trades(saved.host, saved.guest)
   expect (shown.status is :your_reply)
     == (shown.is_open and saved.stage is :proposed(by) and by != me)

@@ -4,6 +4,7 @@ import server/backend { Tx, User }
 import /share/timing { max_minutes }
 import ./access { Student }
 import ./account
+import ./clash { check_both_are_free }
 import ./meeting { max_invitations, Meeting, Plan, Seat, Stage }
 import ./meeting_mail { tell_partner }
 import ./meeting_rules
@@ -44,6 +45,7 @@ export mutation invite(
   id = tx.new_id()
   (host, guest) = (Seat { student_id: me.id }, Seat { student_id: partner_id })
   proposed = Meeting { host, guest, plan, stage: :proposed(me.id) }
+  check_both_are_free(db, me, id, proposed, tx.now)
   db.add_meeting(exam_id, id, proposed)
   tell_partner(edit db, edit tx, me, id, proposed)
   id
@@ -62,6 +64,7 @@ export mutation accept(user: User, edit db: State, edit tx: Tx, seen: Seen<Terms
     fail calls.invalid("This meeting would run past the exam's start. Suggest another time.")
   }
 
+  check_both_are_free(db, me, seen.value.id, saved, tx.now)
   spec was = saved
   saved.stage = :agreed
   saved.trades = me.lay_out(db, saved)
@@ -101,6 +104,7 @@ export mutation suggest(
   spec was = saved
   var proposed = Meeting { ..saved, plan, stage: :proposed(me.id), trades: [] }
   proposed.forget_withdrawals()
+  check_both_are_free(db, me, id, proposed, tx.now)
   prove meeting_rules.keeps_others_answers(was, proposed, me.id)
   prove meeting_rules.has_fitting_answers(was, proposed, tx.now)
   prove not meeting_rules.has_new_agenda(was, proposed)

@@ -24,6 +24,7 @@ claim never uses private_rows.read_as except [
   access.appointments_of,
   access.instructor,
   access.student,
+  access.Student.clash,
   state.State.rules,
   state.State.invariants,
 ]

@@ -44,6 +44,11 @@ pub Meeting is store.Row {
 
 pub fn Plan.ends(self) -> Moment { timing.end_of(@starts, @minutes) }
 
+// One may start just as another ends.
+pub fn Plan.overlaps(self, other: Plan) -> Bool {
+  @starts < other.ends() and other.starts < @ends()
+}
+
 // How many trades there's time for.
 pub fn Plan.room(self) -> Int { timing.trades_that_fit(@minutes, @turn_minutes) }
 
@@ -119,4 +124,10 @@ pub fn Meeting.is_open(self, now: Moment, has_turn_left: fn() -> Bool) -> Bool {
     :agreed => not @has_answers() and (now < @plan.starts or has_turn_left())
     :declined(_) | :canceled(_) => false
   }
+}
+
+// Whether it keeps its two students from meeting anyone else during its plan. `has_turn_to_go` says
+// whether a turn on its agenda has neither ended nor been marked.
+pub fn Meeting.holds(self, now: Moment, has_turn_to_go: fn() -> Bool) -> Bool {
+  @stage is :agreed and (now < @plan.starts or has_turn_to_go())
 }

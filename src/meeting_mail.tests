@@ -5,7 +5,7 @@ import server/scenarios {
   anonymous, becomes_true, Checkpoint, checkpoint, kill, last_as_reply, set_peer, start, wait,
 }
 import ./account { mailed_code, signed_in }
-import ./helpers { agreed_pair, Class, march, midterm, new_pair, tomorrow, wait_until }
+import ./helpers { agreed_pair, Class, march, midterm, new_pair, plan_for, tomorrow, wait_until }
 import ./enrollment
 import ./exam { Details }
 import ./exams
@@ -245,13 +245,13 @@ test "a student is told of everything that several classmates do at once" {
   play(() => {
     (class, ann, bo, since) = mailed_pair()
     (cy, di) = (class.student("Cy", "+++???"), class.student("Di", "+++???"))
-    class.invite(bo, cy)
+    class.invite_for(bo, cy, plan_for(3, "15:00", 60))
     calling_off = Server.invitations.call_off(class.seen_by(cy))
     simulate(only: [], () => {
       _ = tasks.map_index(3, i => match i {
         0 => ann.client.send(Server.enrollment.leave(class.id))
         1 => cy.client.send(calling_off)
-        else => class.invite(di, bo)
+        else => class.invite_for(di, bo, plan_for(3, "15:00", 60))
       })
     })
 
@@ -292,7 +292,7 @@ test "a student is told that their partner can't meet, but not why" {
 test "both are told when the exam is deleted, in one mail for all their meetings" {
   play(() => {
     (class, _, bo) = agreed_pair()
-    class.invite(class.student("Cy", "+++???"), bo)
+    class.invite_for(class.student("Cy", "+++???"), bo, plan_for(3, "15:00", 60))
     wait_until(1, "10:00")
     since = checkpoint()
     delete_exam(class)

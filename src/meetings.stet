@@ -5,6 +5,7 @@ import server/backend { Now, User }
 import ./access { Student }
 import ./account
 import ./agenda
+import ./clash
 import ./invitations { Terms }
 import ./mark { Mark, Marks }
 import ./matching { Overlap }
@@ -23,7 +24,7 @@ pub type Status =
   | done
 
 // Why a plan needs a new time.
-pub type Obstacle = exam_before_start | exam_before_end
+pub type Obstacle = exam_before_start | exam_before_end | clash(why: Text)
 
 pub data Turn {
   key topic_id: Text,
@@ -107,7 +108,7 @@ fn describe(db: State, me: Student, id: Str, now: Moment) -> OwnMeeting {
     status: status(me, saved, turns, now),
     is_open,
     partner_cant_come: is_open and db.disabled_since.has(partner_id),
-    obstacle: if is_open { obstacle(me, saved) } else { none },
+    obstacle: if is_open { obstacle(db, me, id, saved, now) } else { none },
     trades: overlap.trade_count(),
     set_aside,
     is_outdated: is_agreed
@@ -120,10 +121,11 @@ fn describe(db: State, me: Student, id: Str, now: Moment) -> OwnMeeting {
   }
 }
 
-fn obstacle(me: Student, saved: Meeting) -> Obstacle? {
+fn obstacle(db: State, me: Student, id: Str, saved: Meeting, now: Moment) -> Obstacle? {
   if me.exam.has_started(saved.plan.starts) { return :exam_before_start }
   if me.exam.starts_before(saved.plan.ends()) { return :exam_before_end }
-  none
+  if saved.stage is :agreed { return none }
+  :clash(try clash.describe(db, me, id, saved, now))
 }
 
 // An old meeting mustn't show more of a classmate's marks than the ranking does.

@@ -61,6 +61,7 @@ pub MarkIndexes is store.Indexes<(Text, Text), Private<Marks>> {
 pub data MeetingIndexes {
   exam_and_student: store.Index<(Text, Text)>,
   exam_and_host: store.Index<(Text, Text)>,
+  agreed_student: store.Index<Text>,
 }
 
 pub MeetingIndexes is store.Indexes<(Text, Text), Private<Meeting>> {
@@ -69,6 +70,10 @@ pub MeetingIndexes is store.Indexes<(Text, Text), Private<Meeting>> {
     @exam_and_student.add((key.0, saved.host.student_id))
     @exam_and_student.add((key.0, saved.guest.student_id))
     @exam_and_host.add((key.0, saved.host.student_id))
+    if saved.stage is :agreed {
+      @agreed_student.add(saved.host.student_id)
+      @agreed_student.add(saved.guest.student_id)
+    }
   }
 }
 
@@ -225,6 +230,14 @@ pub State is saved_state.Stored {
 
     tx.guard_rule("a pair has one open meeting at a time", one_at_a_time)
 
+    are_free = meetings.all_changes(before.meetings, (key, old_row, new_row) => {
+      saved = open(new_row) else return true
+      not (saved.stage is :agreed and meeting_rules.sets_the_time(open(old_row), saved))
+        or after.are_free(key, saved, tx.now)
+    })
+
+    tx.guard_rule("nobody is booked for two meetings at once", are_free)
+
     are_told = meetings.all_changes(before.meetings, (key, old_row, new_row) => {
       was = open(old_row) else return true
       not (meeting_rules.is_news(was, open(new_row), tx.now) and before.is_open(key.0, was, tx.now))
@@ -328,6 +341,23 @@ fn State.is_open(self, exam_id: Str, saved: Meeting, now: Moment) -> Bool {
   })
 }
 
+fn State.holds(self, exam_id: Str, saved: Meeting, now: Moment) -> Bool {
+  saved.holds(now, () => {
+    its_exam = @exams.get(exam_id) else return true
+    host = open(@marks.get((exam_id, saved.host.student_id))) else return true
+    guest = open(@marks.get((exam_id, saved.guest.student_id))) else return true
+    agenda.Agenda { saved, exam: its_exam, host, guest }.has_turn_to_go(now)
+  })
+}
+
+// Whether no other meeting holds either of this one's students during its plan.
+fn State.are_free(self, key: (Text, Text), saved: Meeting, now: Moment) -> Bool {
+  (@agreed_keys(saved.host.student_id) + @agreed_keys(saved.guest.student_id)).all(other_key => {
+    other = open(@meetings.get(other_key)) else return true
+    other_key == key or not (other.plan.overlaps(saved.plan) and @holds(other_key.0, other, now))
+  })
+}
+
 // Counts the open meetings that have the same two people as `pair`.
 fn State.count_open(self, exam_id: Str, pair: Meeting, now: Moment) -> Int {
   @meeting_keys(exam_id, pair.host.student_id).count(key => {
@@ -349,6 +379,11 @@ pub fn State.meeting_keys(self, exam_id: Str, student_id: Str) -> List<(Text, Te
   }
 
   @meetings.all_with_key(it => it.exam_and_student, (exam_id, student_id)).keys()
+}
+
+// These are from all of the student's exams.
+pub fn State.agreed_keys(self, student_id: Str) -> List<(Text, Text)> {
+  @meetings.all_with_key(it => it.agreed_student, student_id).keys()
 }
 
 pub fn State.invitations_sent(self, exam_id: Str, student_id: Str) -> Int {

@@ -319,6 +319,37 @@ test "a pair has one open meeting at a time" {
   expect broken_rule("ann", declined, proposed(), to_id: "2") is none
 }
 
+// Returns the rule that stops Bo's change, when one of the pair has `other` with Cy for the final.
+fn broken_beside(other: Meeting, from: Meeting, to: Meeting) -> Text? {
+  var before = sample_state()
+  before.exams.insert("final", exam_by("ida"))
+  before.add_meeting("final", "1", other)
+  before.add_meeting("midterm", "1", from)
+  var after = copy before, tx = saved_state.fake_tx("bo", Moment.epoch())
+  after.put_meeting("midterm", "1", to)
+  after.outboxes.put("ann", Outbox { news: [some_news()] })
+  saved_state.run_rules(before, after, edit tx)
+  tx.broken_rule.map(rule => "{rule.text()}")
+}
+
+fn moved(saved: Meeting, by: Duration) -> Meeting {
+  Meeting { ..saved, plan: Plan { ..saved.plan, starts: saved.plan.starts + by } }
+}
+
+test "nobody is booked for two meetings at once" {
+  rule = "nobody is booked for two meetings at once"
+  cy = Seat { student_id: "cy" }
+  other = each(Meeting { ..agreed(), guest: cy }, Meeting { ..agreed(), host: cy })
+  expect broken_beside(moved(other, each(-59m, 0m, 59m)), proposed(), agreed()) == rule
+  expect broken_beside(moved(other, each(-1h, 1h)), proposed(), agreed()) is none
+  expect broken_beside(Meeting { ..other, stage: :proposed("cy") }, proposed(), agreed()) is none
+  expect broken_beside(moved(other, -23h - 1m), agreed(), moved(agreed(), -24h)) == rule
+
+  // Two that overlapped before there was such a rule can still be updated.
+  outdated = Meeting { ..agreed(), trades: [] }
+  expect broken_beside(other, outdated, agreed()) is none
+}
+
 test "a student is told when someone else moves or ends their meeting" {
   rule = "a student is told when someone else moves or ends their meeting"
   at_once = Meeting { ..agreed(), plan: Plan { ..agreed().plan, starts: Moment.epoch() } }

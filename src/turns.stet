@@ -2,6 +2,7 @@
 import calls { Seen }
 import server/backend { Tx, User }
 import ./access { Student }
+import ./clash
 import ./invitations { Terms }
 import ./mark { Mark }
 import ./marks
@@ -36,6 +37,7 @@ export mutation start_now(user: User, edit db: State, edit tx: Tx, seen: Seen<Te
     fail calls.invalid("Starting now would run past the exam's start.")
   }
 
+  clash.check_both_are_free(db, me, seen.value.id, saved, tx.now)
   saved.forget_withdrawals()
   db.put_meeting(me.exam_id, seen.value.id, saved)
   if is_early {

@@ -18,6 +18,7 @@ fn explain(obstacle: Obstacle) -> Text {
   match obstacle {
     :exam_before_start => "The exam has moved, so this meeting needs a new time."
     :exam_before_end => "The exam starts before this meeting ends, so it needs a new time."
+    :clash(why) => "{why} This invitation needs a new time."
   }
 }
 

@@ -1,0 +1,163 @@
+import tasks
+import test_tabs { css }
+import server/scenarios { becomes_true, checkpoint, wait }
+import ./enrollment
+import ./exam { Details }
+import ./exams
+import ./helpers { Class, march, midterm, new_trio, plan_for, tuesdays_meeting, wait_until }
+import ./invitations
+import ./main { play }
+import ./meetings
+import ./people
+import ./topics
+import ./turns
+
+with scenarios
+
+const anns_meeting: Text = "You have a meeting with Bo then, for Statistics 101: Midterm."
+const not_free: Text = "Ann isn't free then."
+
+// Another of Ida's exams, in which the two have a trade.
+fn final_for(class: Class, one: helpers.Student, other: helpers.Student) -> Class {
+  id = class.ida.send(Server.exams.create(Details { ..midterm(), title: "Final" }))
+  class.ida.send(Server.topics.add(id, "Dice\nCards"))
+  own = class.ida.send(Server.exams.one(id))
+  final = Class { ida: class.ida, id, code: own.code, topics: own.topics }
+  final.enroll(one, "+?")
+  final.enroll(other, "?+")
+  final
+}
+
+test "an invitation that clashes is refused in any exam, and only my own meeting is named" {
+  play(() => {
+    (first, ann, _, cy) = tuesdays_meeting()
+    class = if each(false, true) { final_for(first, ann, cy) } else { first }
+    for plan in [plan_for(2, "15:30", 40), plan_for(2, "14:21", 40), plan_for(2, "14:00", 240)] {
+      expect class.invite_for(cy, ann, plan) fails e and e.message == not_free
+      expect class.invite_for(ann, cy, plan) fails e and e.message == anns_meeting
+    }
+
+    class.agree(cy, ann, plan_for(2, each("14:20", "15:40"), 40))
+  })
+}
+
+test "a suggestion can overlap its own meeting's time, but not another's" {
+  play(() => {
+    (class, ann, bo, cy) = tuesdays_meeting()
+    class.agree(ann, cy, plan_for(2, "16:00", 20))
+    expect class.suggest(cy, plan_for(2, "15:39", 20)) fails e and e.message == not_free
+    expect class.suggest(ann, plan_for(2, "15:39", 20)) fails e and e.message == anns_meeting
+    expect class.suggest(bo, plan_for(2, "15:00", 61)) fails e and e.message == not_free
+    class.suggest(bo, plan_for(2, "15:00", 60))
+  })
+}
+
+test "a meeting lets go when it's called off, a change is suggested or a student leaves" {
+  play(() => {
+    (class, ann, bo, cy) = tuesdays_meeting()
+    match each(0, 1, 2) {
+      0 => bo.client.send(Server.invitations.call_off(class.seen_by(bo)))
+      1 => class.suggest(bo, plan_for(2, "15:00", 60))
+      else => bo.client.send(Server.enrollment.leave(class.id))
+    }
+
+    class.agree(cy, ann, plan_for(2, "15:30", 40))
+  })
+}
+
+test "a meeting holds on if it loses its trades, its partner is disabled or its exam moves" {
+  play(() => {
+    (class, ann, bo, cy) = tuesdays_meeting()
+    final = final_for(class, ann, cy)
+    match each(0, 1, 2) {
+      0 => class.enroll(bo, "======")
+      1 => class.ida.send(Server.people.set_disabled(bo.id, true))
+      else => {
+        sooner = Details { ..midterm(), starts: march(2, "12:00") }
+        _ = class.ida.send(Server.exams.update(class.id, calls.Edit.of(midterm(), sooner)))
+      }
+    }
+
+    expect final.invite_for(cy, ann, plan_for(2, "15:30", 40)) fails e and e.message == not_free
+  })
+}
+
+test "a meeting that has started holds until each of its turns has ended or been marked" {
+  play(() => {
+    (class, ann, bo, cy) = new_trio()
+    class.agree(ann, bo, plan_for(2, "15:00", 240))
+    later = plan_for(2, "18:00", 40)
+    wait_until(2, "15:45")
+    class.answer(bo, "Bayes", :needed)
+    expect class.invite_for(cy, ann, later) fails e and e.message == not_free
+
+    if each(false, true) {
+      wait_until(2, "16:00")
+    } else {
+      class.answer(ann, "Regression", :needed)
+    }
+
+    class.agree(cy, ann, later)
+  })
+}
+
+test "an invitation needs a new time while it clashes, and nobody is mailed that" with test_tabs {
+  play(() => {
+    (class, ann, bo, cy) = new_trio()
+    for guest in [copy bo, copy cy] { class.invite_for(ann, guest, plan_for(2, "15:00", 40)) }
+    wait(5s)
+    since = checkpoint()
+    class.accept(bo)
+
+    (anns, cys) = (class.open_meeting(ann), class.open_meeting(cy))
+    expect anns.is_visible("{anns_meeting} This invitation needs a new time.")
+    expect cys.is_visible("{not_free} This invitation needs a new time.")
+    cys.click("Accept")
+    expect cys.is_visible(not_free) and not cys.screen().contains("Bo")
+    lists = [ann.client.open_tab("/"), cy.client.open_tab("/exams/{class.id}?tab=meetings")]
+    expect lists[0].texts(css(".meeting .badge")).sorted() == ["Agreed", "Needs a new time"]
+    expect lists[1].texts(css(".meeting .badge")) == ["Needs a new time"]
+
+    bo.client.send(Server.invitations.call_off(class.seen_by(bo)))
+    expect becomes_true(15s, () => not cys.screen().contains("new time"))
+    expect since.outgoing_calls("MAIL cy@example.com").is_empty()
+    expect since.outgoing_calls("MAIL").all(mail => not mail.body.contains("new time"))
+    cys.click("Accept")
+    expect cys.is_visible("Agreed")
+  })
+}
+
+test "if two guests accept the same time at once, just one meeting is agreed" {
+  play(() => {
+    (class, ann, bo, cy) = new_trio()
+    guests = [bo, cy]
+    for guest in guests { class.invite_for(ann, guest, plan_for(2, "15:00", 40)) }
+    accepting = guests.map(guest => Server.invitations.accept(class.seen_by(guest)))
+    simulate(only: [], () => {
+      replies = tasks.map_index(2, i => guests[i].client.post_call(accepting[i]))
+      expect replies.count(reply => reply.contains(not_free)) == 1
+    })
+
+    all = ann.client.send(Server.meetings.list(class.id))
+    expect all.count(it => it.status is :upcoming) == 1
+  })
+}
+
+test "starting over moves the end, unless that would clash" {
+  play(() => {
+    (class, ann, bo, cy) = tuesdays_meeting()
+    class.agree(ann, cy, plan_for(2, "15:50", 20))
+    starting = Server.turns.start_now(class.seen_by(bo))
+    if each(true, false) {
+      wait_until(2, "15:05")
+      bo.client.send(starting)
+      expect class.meeting_of(bo).terms.plan.ends().round_down(1m) == march(2, "15:45")
+    } else {
+      wait_until(2, "15:15")
+      expect bo.client.send(starting) fails e and e.message == not_free
+      expect class.meeting_of(bo).terms.plan == plan_for(2, "15:00", 40)
+      expect ann.client.send(Server.turns.start_now(class.seen_by(ann))) fails e
+        and e.message == anns_meeting
+    }
+  })
+}
