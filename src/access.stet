@@ -93,6 +93,9 @@ pub fn student(db: State, user: User, exam_id: Str) -> Student {
 
 pub fn Student.mark(self, topic_id: Str) -> Mark? { @marks.get(topic_id) }
 
+// The ids of the listed topics that they've starred.
+pub fn Student.stars(self, db: State) -> List<Text> { stars_of(db, @exam, @reader, @id) }
+
 pub fn joined_exam_ids(db: State, user: User) -> List<Text> {
   db.marks.all_with_key(it => it.student, user.id).keys().map(key => key.0)
 }
@@ -288,7 +291,7 @@ fn appointments(
   found
 }
 
-// ## Other people's marks
+// ## Other people's marks and stars
 // These never leave this file. Only what's worked out from them does.
 
 pub fn Student.classmates(self, db: State) -> List<Match> {
@@ -362,6 +365,11 @@ fn pair_marks(db: State, reader: Reader, saved: Meeting) -> (Marks, Marks) {
 fn marks_of(db: State, reader: Reader, student_id: Str) -> Marks {
   row = db.marks.get((reader.owner, student_id)) else panic("a student's meetings leave with them")
   open(row, reader)
+}
+
+fn stars_of(db: State, its_exam: Exam, reader: Reader, student_id: Str) -> List<Text> {
+  row = db.stars.get((reader.owner, student_id)) else return []
+  open(row, reader).filter(id => its_exam.topic(id) is not none)
 }
 
 // One for each of the exam's topics.

@@ -177,6 +177,7 @@ fn set_up_exam(name: Str, instructor: TestClient, user: TestClient) -> TestClien
   (host, guest) =
     (Student { client: user, id: id_of(instructor, name) }, class.student("partner-{name}", "?+"))
   class.enroll(host, "+?")
+  class.star(host, "{name}'s second")
   class.invite(host, guest)
   user.send(Server.invitations.call_off(class.seen_by(host)))
 

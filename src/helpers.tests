@@ -13,6 +13,7 @@ import ./marks
 import ./meeting { Plan }
 import ./meetings { OwnMeeting }
 import ./people { id_of, invited }
+import ./stars
 import ./topics
 import ./turns
 
@@ -67,6 +68,10 @@ pub table mark_for(sign: u8) -> Mark? {
 
 pub fn Class.mark(self, student: Student, title: Str, chosen: Mark) {
   student.client.send(Server.marks.set(@topic(title).id, @id, chosen))
+}
+
+pub fn Class.star(self, student: Student, title: Str) {
+  student.client.send(Server.stars.set(@topic(title).id, @id, true))
 }
 
 // ## Meetings

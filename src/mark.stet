@@ -6,6 +6,11 @@ pub type Mark = needed | understood | can_explain
 // One student's marks for one exam, by topic id.
 pub type Marks = Map<Text, Mark>
 
+pub const max_stars = 3
+
+// The ids of the topics that a student needs most.
+pub type Stars = List<Text> where it.size <= max_stars
+
 // How many students have given one topic each mark.
 pub data Tally { needed: Int, understood: Int, can_explain: Int }
 

@@ -9,7 +9,7 @@ import ./meeting { Withdrawal }
 import ./meeting_rules
 import ./state { State }
 
-pub data MarkedTopic { key id: Text, title: Text, mark: Mark?, class: Tally }
+pub data MarkedTopic { key id: Text, title: Text, mark: Mark?, is_starred: Bool, class: Tally }
 pub data Sheet { details: Details, topics: List<MarkedTopic> }
 
 export query sheet(user: User, db: State, exam_id: Text) -> Sheet {
@@ -20,13 +20,14 @@ export query sheet(user: User, db: State, exam_id: Text) -> Sheet {
   }
 
   me = access.student(db, user, exam_id)
-  tallies = me.tallies(db)
+  (tallies, stars) = (me.tallies(db), me.stars(db))
   var topics = List<MarkedTopic>()
   for i, topic in me.exam.topics {
     topics.push(MarkedTopic {
       id: topic.id,
       title: topic.title,
       mark: me.mark(topic.id),
+      is_starred: stars.has(topic.id),
       class: tallies[i],
     })
   }
@@ -78,6 +79,11 @@ pub fn save(edit db: State, me: access.Student, topic_id: Str, chosen: Mark, now
   was_offered = me.mark(topic_id) == :can_explain
   if was_offered != (chosen is :can_explain) {
     note_withdrawal(edit db, me, topic_id, if was_offered { :at(now) } else { :before_start }, now)
+  }
+
+  stars = me.stars(db)
+  if chosen is not :needed and stars.has(topic_id) {
+    db.put_stars(me.exam_id, me.id, stars.filter(id => id != topic_id))
   }
 
   var changed = copy me.marks

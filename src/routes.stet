@@ -14,6 +14,7 @@ import ./overview
 import ./partners
 import ./people
 import ./reset
+import ./stars
 import ./state { database }
 import ./topics
 import ./turns
@@ -38,6 +39,7 @@ pub fn add(edit router: backend.Router) {
   partners.add_routes(edit router)
   people.add_routes(edit router)
   reset.add_routes(edit router)
+  stars.add_routes(edit router)
   topics.add_routes(edit router)
   turns.add_routes(edit router)
   backend.add_sign_out(edit router, database)

@@ -9,7 +9,7 @@ import server/store
 import /share/timing
 import ./agenda
 import ./exam { Exam }
-import ./mark { Marks }
+import ./mark { Marks, Stars }
 import ./matching
 import ./meeting { max_invitations, Meeting, Withdrawal }
 import ./meeting_rules
@@ -29,6 +29,10 @@ pub type State {
   // By exam and student. Having a row here is what it means to have joined an exam. Each row's
   // owner is its exam, since classmates' marks have to be compared.
   pub marks: store.Table<(Text, Text), Private<Marks>, store.InMemory, MarkIndexes> = store.Table(),
+
+  // By exam and student, and owned as marks are. A removed topic's id stays until the student's
+  // next star, and doesn't count.
+  pub stars: store.Table<(Text, Text), Private<Stars>> = store.Table(),
 
   // By exam and id. Each row's owner is its exam.
   pub meetings: store.Table<(Text, Text), Private<Meeting>, store.InMemory, MeetingIndexes> =
@@ -104,7 +108,7 @@ pub State is saved_state.Stored {
   // This runs after every change, whichever mutation, job or sign-up made it. If a rule is broken,
   // nothing is saved.
   fn rules(before: State, after: State, edit tx: saved_state.Tx) {
-    State { names, disabled_since, exams, marks, meetings, last_mailed: _, outboxes } = after
+    State { names, disabled_since, exams, marks, stars, meetings, last_mailed: _, outboxes } = after
     is_instructor = tx.role >= Role.instructor.rank()
 
     only_own_name = names.all_changes(before.names, (member_id, _, _) => member_id == tx.user_id)
@@ -130,6 +134,13 @@ pub State is saved_state.Stored {
 
     kept_own_marks = tx.keeps_rule("only the learner can mark a topic", only_own_marks)
     proved require kept_own_marks
+
+    only_own_stars = stars.all_changes(before.stars, (key, _, new_row) => {
+      key.1 == tx.user_id or (new_row is none and before.is_set_by(key.0, tx.user_id))
+    })
+
+    kept_own_stars = tx.keeps_rule("only the learner can star a topic", only_own_stars)
+    proved require kept_own_stars
 
     only_the_pair = meetings.all_changes(before.meetings, (key, old_row, new_row) => {
       meeting_rules.is_by_the_pair(open(old_row), open(new_row), tx.user_id)
@@ -264,8 +275,16 @@ pub State is saved_state.Stored {
 
   // This runs after every change too, and on all of the rows when a new release starts.
   fn invariants(before: State, after: State, edit checks: saved_state.Checks) {
-    State { exams, marks, meetings, names: _, disabled_since: _, last_mailed: _, outboxes: _ } =
-      after
+    State {
+      exams,
+      marks,
+      stars,
+      meetings,
+      names: _,
+      disabled_since: _,
+      last_mailed: _,
+      outboxes: _,
+    } = after
 
     distinct_topics = exams.all_new_values(
       before.exams,
@@ -296,6 +315,10 @@ pub State is saved_state.Stored {
     kept_leavers = checks.keeps_rule("a student's meetings leave with them", leavers_have_none)
     proved require kept_leavers
 
+    stars_are_needed = stars.all_changes(before.stars, (key, _, _) => after.needs_starred(key))
+      and marks.all_changes(before.marks, (key, _, _) => after.needs_starred(key))
+    checks.guard_rule("a star is on a topic that its student needs", stars_are_needed)
+
     none_are_left = exams.all_changes(before.exams, (id, _, new_row) => {
       new_row is not none or marks.count_under(id) == 0
     })
@@ -317,6 +340,12 @@ fn State.fits_marks(self, exam_id: Str, saved: Meeting) -> Bool {
   host = open(@marks.get((exam_id, saved.host.student_id))) else return false
   guest = open(@marks.get((exam_id, saved.guest.student_id))) else return false
   agenda.is_full(saved.trades, topics, host, guest, saved.plan.room())
+}
+
+fn State.needs_starred(self, key: (Text, Text)) -> Bool {
+  starred = open(@stars.get(key)) else return true
+  theirs = open(@marks.get(key)) else return false
+  starred.all(id => theirs.get(id) == :needed)
 }
 
 // Whether the proposer's partner is disabled, or has no trade with them. `invariants` deals with a
@@ -436,6 +465,10 @@ pub fn State.add_student(edit self, exam_id: Str, student_id: Str) {
   @marks.insert((exam_id, student_id), Private(exam_id, Map()))
 }
 
+pub fn State.put_stars(edit self, exam_id: Str, student_id: Str, take starred: Stars) {
+  @stars.put((exam_id, student_id), Private(exam_id, starred))
+}
+
 pub fn State.remove_student(edit self, exam_id: Str, student_id: Str) {
   // Their meetings for this exam go, and no others do.
   claim every key: (Text, Text) {
@@ -450,6 +483,7 @@ pub fn State.remove_student(edit self, exam_id: Str, student_id: Str) {
 
   for key in @meeting_keys(exam_id, student_id) { @meetings.remove(key) }
   @marks.remove((exam_id, student_id))
+  @stars.remove((exam_id, student_id))
 }
 
 pub fn State.remove_exam(edit self, exam_id: Str) {
@@ -458,5 +492,6 @@ pub fn State.remove_exam(edit self, exam_id: Str) {
 
   _ = @meetings.remove_range(:under(exam_id))
   _ = @marks.remove_range(:under(exam_id))
+  _ = @stars.remove_range(:under(exam_id))
   @exams.remove(exam_id)
 }

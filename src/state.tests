@@ -72,6 +72,15 @@ test "only the learner can mark a topic" {
   )
 }
 
+test "only the learner can star a topic" {
+  expect is_allowed("ann", db => db.put_stars("midterm", "ann", ["bayes"]))
+  expect not is_allowed(
+    each("bo", "ida", ""),
+    Role.admin.rank(),
+    db => db.put_stars("midterm", "ann", ["bayes"]),
+  )
+}
+
 test "only a student or their instructor can take them out of an exam" {
   expect is_allowed(each("ann", "ida"), db => db.remove_student("midterm", "ann"))
   expect not is_allowed(
@@ -392,7 +401,9 @@ test "a student can only send so many invitations, however they ended" {
 test "an exam takes its marks and meetings with it, and no other's" {
   var db = sample_state()
   for exam_id in ["midterm", "midterm 2"] { db.add_meeting(exam_id, "1", agreed()) }
+  db.put_stars("midterm", "ann", ["bayes"])
   db.remove_exam("midterm")
+  expect db.stars.size() == 0
   expect db.marks.size() == 0 and db.meetings.size() == 1 and db.meetings.has(("midterm 2", "1"))
 }
 
@@ -423,4 +434,17 @@ test "a student's meetings leave with them" {
 
 test "an exam's marks are deleted with it" {
   expect not is_allowed("ida", Role.instructor.rank(), db => db.exams.remove("midterm"))
+}
+
+test "a star is on a topic that its student needs" {
+  expect not is_allowed("ann", db => db.put_stars("midterm", "ann", ["means"]))
+  expect not is_allowed("cy", db => db.put_stars("midterm", "cy", []))
+
+  var before = sample_state()
+  before.put_stars("midterm", "ann", ["bayes"])
+  var after = copy before, tx = saved_state.fake_tx("ann", Moment.epoch())
+  set_marks(edit after, "ann", :can_explain, :understood)
+  saved_state.run_rules(before, after, edit tx)
+  expect tx.broken_rule is some(rule)
+    and "{rule.text()}" == "a star is on a topic that its student needs"
 }

@@ -85,7 +85,7 @@ view ExamScreen(
 fn leave(exam_id: Text) {
   is_sure = await dialog.confirm(
     "Leave this exam?",
-    detail: "Your marks and your meetings will be deleted.",
+    detail: "Your marks, stars and meetings will be deleted.",
     accept: "Leave exam",
     is_destructive: true,
   )
