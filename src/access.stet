@@ -5,6 +5,7 @@ import server/backend { Staff, User }
 import server/private_rows { Private, Reader }
 import ./account
 import ./agenda { Agenda, Turn }
+import ./choosing { Priorities }
 import ./exam { Exam }
 import ./mark { Mark, Marks, Tally }
 import ./matching { Match }
@@ -291,7 +292,7 @@ fn appointments(
   found
 }
 
-// ## Other people's marks and stars
+// ## Other people's marks, stars and bookings
 // These never leave this file. Only what's worked out from them does.
 
 pub fn Student.classmates(self, db: State) -> List<Match> {
@@ -334,9 +335,64 @@ pub fn Student.classmate(self, db: State, id: Str) -> Match? {
   }
 }
 
-pub fn Student.lay_out(self, db: State, saved: Meeting) -> List<Trade> {
+// For each topic that a student is to learn in a turn that isn't over, the ids of those meetings.
+pub type Bookings { meeting_ids: Map<Text, List<Text>> }
+
+pub fn Student.bookings(self, db: State, now: Moment) -> Bookings { @bookings_of(db, @id, now) }
+
+fn Student.bookings_of(self, db: State, learner_id: Str, now: Moment) -> Bookings {
+  var meeting_ids = Map<Text, List<Text>>()
+  for key in db.agreed_keys(learner_id) {
+    if key.0 != @exam_id { continue }
+    saved = open(db.meetings.get(key) else panic("its key was just found"), @reader)
+    if saved.plan.ends() <= now { continue }
+    teacher: agenda.Side = if saved.host.student_id == learner_id { :guest } else { :host }
+    for turn in @turns(db, saved, now) {
+      if turn.teacher == teacher and not turn.is_over {
+        meeting_ids.get_or_insert(turn.topic.id, []).push(key.1)
+      }
+    }
+  }
+
+  Bookings { meeting_ids }
+}
+
+// Lays out the meeting that has this id. It's given the student's own bookings, so that a list of
+// their meetings need only find those once.
+pub fn Student.lay_out(
+  self,
+  db: State,
+  id: Str,
+  saved: Meeting,
+  own: Bookings,
+  now: Moment,
+) -> List<Trade> {
   (host, guest) = pair_marks(db, @reader, saved)
-  agenda.lay_out(@exam.topics, host, guest, saved.plan.room())
+  partner_id = saved.partner_of(@id)
+  mine = @priorities(db, @id, own, id)
+  theirs = @priorities(db, partner_id, @bookings_of(db, partner_id, now), id)
+  (host_wants, guest_wants) = if saved.host.student_id == @id {
+    (mine, theirs)
+  } else {
+    (theirs, mine)
+  }
+
+  agenda.lay_out(@exam.topics, host, guest, saved.plan.room(), host_wants, guest_wants)
+}
+
+fn Student.priorities(
+  self,
+  db: State,
+  learner_id: Str,
+  bookings: Bookings,
+  meeting_id: Str,
+) -> Priorities {
+  var booked = Set<Text>()
+  for topic_id, ids in bookings.meeting_ids {
+    if ids.any(id => id != meeting_id) { _ = booked.add(topic_id) }
+  }
+
+  Priorities { booked, starred: stars_of(db, @exam, @reader, learner_id) }
 }
 
 pub fn Student.turns(self, db: State, saved: Meeting, now: Moment) -> List<Turn> {

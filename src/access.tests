@@ -14,6 +14,7 @@ import ./enrollment
 import ./home
 import ./marks
 import ./invitations
+import ./stars
 import ./turns
 
 // This fails if a user can see or change what's another's, or use what's only for staff. It finds
@@ -108,6 +109,22 @@ test "nobody else can tell where a pair will meet" with scenarios {
     }
 
     probe(class, cy, ann)
+  })
+}
+
+test "nobody can tell what a student has starred, unless they have a plan with them"
+    with scenarios {
+  set_time_limit(5m)
+  two_worlds.run(play, worlds => {
+    (class, ann, _, cy) = helpers.new_trio()
+    _ = worlds.secretly_either(
+      owner: ann.client,
+      outsiders: [copy class.ida, copy cy.client],
+      () => ann.client.post_call(Server.stars.set(class.topic("Tests").id, class.id, true)),
+      () => ann.client.post_call(Server.stars.set(class.topic("Sampling").id, class.id, true)),
+    )
+
+    probe(class, cy, class.student("Di", "+++???"))
   })
 }
 

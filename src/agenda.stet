@@ -2,22 +2,29 @@
 // out whenever they're shown, from today's marks and from when each topic was withdrawn or removed.
 part agenda_facts
 
+import ./choosing { choose, Priorities }
 import ./exam { Exam, Topic }
 import ./mark { Mark, Marks }
 import ./matching { can_teach }
 import ./meeting { Meeting, Seat, Trade, Withdrawal }
 
 // `room` is how many trades there's time for.
-pub fn lay_out(topics: [Topic], host: Marks, guest: Marks, room: Int) -> List<Trade> {
+pub fn lay_out(
+  topics: [Topic],
+  host: Marks,
+  guest: Marks,
+  room: Int,
+  host_wants: Priorities,
+  guest_wants: Priorities,
+) -> List<Trade> {
   require room >= 0
   claim result.size <= room
   claim if exam.have_distinct_ids(topics) { is_full(result, topics, host, guest, room) }
 
   shared = matching.overlap(topics, host, guest)
-  List.filled_by(min(shared.trade_count(), room), i => Trade {
-    host_topic: shared.gives[i].id,
-    guest_topic: shared.gets[i].id,
-  })
+  count = min(shared.trade_count(), room)
+  (gives, gets) = (choose(shared.gives, count, guest_wants), choose(shared.gets, count, host_wants))
+  List.filled_by(count, i => Trade { host_topic: gives[i].id, guest_topic: gets[i].id })
 }
 
 // Whether these are as many of the pair's trades as there's room for, each suits their marks and

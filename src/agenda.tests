@@ -13,6 +13,11 @@ fn marked(signs: Str) -> Marks {
   marks
 }
 
+// For a pair who have no stars or bookings.
+fn plainly(topics: [Topic], host: Marks, guest: Marks, room: Int) -> List<Trade> {
+  lay_out(topics, host, guest, room, Priorities {}, Priorities {})
+}
+
 // The host offers a, c and e, and the guest offers b and d.
 fn agreed() -> Meeting {
   Meeting {
@@ -20,7 +25,7 @@ fn agreed() -> Meeting {
     guest: Seat { student_id: "bo" },
     plan: Plan { starts: Moment.epoch(), place: "The library" },
     stage: :agreed,
-    trades: lay_out(letters, marked("+?+?+"), marked("?+?+?"), 3),
+    trades: plainly(letters, marked("+?+?+"), marked("?+?+?"), 3),
   }
 }
 
@@ -38,8 +43,8 @@ fn outline(saved: Meeting, host: Str, guest: Str, topics: [Topic] = letters) -> 
 
 test "turns alternate in the exam's order, and a spare topic is left out" {
   expect outline(agreed(), "+?+?+", "?+?+?") == "host a, guest b, host c, guest d"
-  expect lay_out(letters, marked("+++++"), marked("?????"), 3).is_empty()
-  expect lay_out([], marked("+?..."), marked("?+..."), 3).is_empty()
+  expect plainly(letters, marked("+++++"), marked("?????"), 3).is_empty()
+  expect plainly([], marked("+?..."), marked("?+..."), 3).is_empty()
 }
 
 test "a trade is set aside if either topic is no longer offered, or is removed" {
@@ -64,7 +69,7 @@ test "no topic comes up twice, and a new agenda shows every trade" (pairs: List<
   }
 
   plan = Plan { ..agreed().plan, minutes: 20 * pairs.size }
-  saved = Meeting { ..agreed(), plan, trades: lay_out(topics, host, guest, plan.room()) }
+  saved = Meeting { ..agreed(), plan, trades: plainly(topics, host, guest, plan.room()) }
   ids = turns(saved, topics, host, guest).map(turn => turn.topic.id)
   expect Set.of(ids).size == 2 * saved.trades.size
 }

@@ -9,6 +9,7 @@ pub data Span { starts: Moment, minutes: Int }
 
 pub type Deed =
   | mark(topic: Int, chosen: Mark)
+  | star(topic: Int, is_starred: Bool)
   | invite(guest: Int, span: Span)
   | change(meeting: Int, change: Change)
   | join
@@ -45,6 +46,7 @@ pub data Model {
   topics: List<Int>,
   students: Set<Int> = Set(),
   marks: Map<(Int, Int), Mark> = Map(),  // by student and topic
+  stars: Set<(Int, Int)> = Set(),        // the same
   meetings: List<Meeting> = [],
 }
 
@@ -69,17 +71,46 @@ pub fn Model.trades(self, a: Int, b: Int) -> Int {
   min(@could_teach(a, b).size, @could_teach(b, a).size)
 }
 
-pub fn Model.lay_out(self, meeting: Meeting) -> List<Lesson> {
+// `at` is the meeting's number.
+pub fn Model.lay_out(self, at: Int, now: Moment) -> List<Lesson> {
+  meeting = @meetings[at]
   (host, guest) = (meeting.host, meeting.guest)
+  var count = @trades(host, guest)
+  while meeting.end_of(2 * count - 1) > meeting.ends() { count -= 1 }
+
+  (gives, gets) = (@choose(host, guest, count, at, now), @choose(guest, host, count, at, now))
   var lessons = List<Lesson>()
-  for i, topic in @could_teach(host, guest) {
-    in_return = @could_teach(guest, host).get(i) else break
-    if meeting.end_of(lessons.size + 1) > meeting.ends() { break }
-    lessons.push(Lesson { teacher: host, topic })
-    lessons.push(Lesson { teacher: guest, topic: in_return })
+  for i in 0..count {
+    lessons.push(Lesson { teacher: host, topic: gives[i] })
+    lessons.push(Lesson { teacher: guest, topic: gets[i] })
   }
 
   lessons
+}
+
+fn Model.choose(self, teacher: Int, learner: Int, count: Int, at: Int, now: Moment) -> List<Int> {
+  var best = List<Int>()
+  for kind in [(false, true), (false, false), (true, true), (true, false)] {
+    for topic in @could_teach(teacher, learner) {
+      if (@is_booked(learner, topic, at, now), @stars.has((learner, topic))) == kind {
+        best.push(topic)
+      }
+    }
+  }
+
+  @topics.filter(topic => best[..count].has(topic))
+}
+
+fn Model.is_booked(self, learner: Int, topic: Int, except: Int, now: Moment) -> Bool {
+  for at, other in @meetings {
+    if at == except or other.stage is not :agreed or not other.has(learner) { continue }
+    for turn in @agenda(other) {
+      is_lesson = turn.lesson.topic == topic and turn.lesson.teacher != learner
+      if is_lesson and not other.is_over(turn, now) { return true }
+    }
+  }
+
+  false
 }
 
 pub fn Model.ranking(self, me: Int) -> List<Int> {
@@ -110,6 +141,10 @@ fn Model.is_offered(self, lesson: Lesson) -> Bool {
 
 // Call this whenever time has passed, or a mark or a topic has changed.
 pub fn Model.catch_up(edit self, now: Moment) {
+  for star in copy @stars {
+    if @marks.get(star) != :needed or not @topics.has(star.1) { _ = @stars.swap_remove(star) }
+  }
+
   for at in 0..@meetings.size {
     meeting = copy @meetings[at]
     if meeting.stage is not :agreed or now < meeting.starts { continue }
@@ -173,6 +208,12 @@ pub fn Model.apply(edit self, me: Int, deed: Deed, now: Moment) -> Bool {
       if not @topics.has(topic) { return false }
       @marks[(me, topic)] = chosen
     }
+    :star(topic, is_starred) => {
+      others = @topics.count(it => it != topic and @stars.has((me, it)))
+      can_star = @marks.get((me, topic)) == :needed and others < 3
+      if not @topics.has(topic) or (is_starred and not can_star) { return false }
+      if is_starred { _ = @stars.add((me, topic)) } else { _ = @stars.swap_remove((me, topic)) }
+    }
     :invite(guest, span) => {
       if @trades(me, guest) == 0 or @open_meeting(me, guest, now) is not none { return false }
       if not @can_propose(span, now) { return false }
@@ -182,7 +223,7 @@ pub fn Model.apply(edit self, me: Int, deed: Deed, now: Moment) -> Bool {
       @meetings.push(proposed)
     }
     :change(at, change) => {
-      changed = @changed(@meetings[at], me, change, now) else return false
+      changed = @changed(at, me, change, now) else return false
       if change is :accept | :suggest(_) | :start and @clashes(at, changed, now) { return false }
       @meetings[at] = changed
       if change is :answer(topic, chosen) { @marks[(me, topic)] = chosen }
@@ -205,10 +246,11 @@ pub fn Model.remove(edit self, student: Int) {
   }
 }
 
-fn Model.changed(self, meeting: Meeting, me: Int, change: Change, now: Moment) -> Meeting? {
+fn Model.changed(self, at: Int, me: Int, change: Change, now: Moment) -> Meeting? {
+  meeting = @meetings[at]
   if not meeting.has(me) { return none }
 
-  lessons = @lay_out(meeting)
+  lessons = @lay_out(at, now)
   (is_agreed, is_asked) = (meeting.stage is :agreed, meeting.stage is :proposed(by) and by != me)
   match change {
     :answer(topic, chosen) if is_agreed and meeting.starts <= now =>

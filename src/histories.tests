@@ -18,6 +18,7 @@ import ./meeting { Plan }
 import ./meetings { OwnMeeting }
 import ./overview
 import ./partners
+import ./stars
 import ./topics
 import ./turns
 
@@ -65,7 +66,7 @@ fn History.new(seed: Int) -> History {
 
 fn History.take_step(edit self) {
   me = @rng.below(names.size)
-  match @rng.below(100) {
+  match @rng.below(115) {
     0..=17 if not @model.students.has(me) => @attempt(me, :join)
     0..=17 => @attempt(me, :mark(@rng.below(@class.topics.size), @any_mark()))
     18..=33 => @attempt(me, :invite(@rng.below(names.size), @any_time()))
@@ -74,6 +75,7 @@ fn History.take_step(edit self) {
     91..=96 => @change_the_topics()
     97 => @move_the_exam()
     98 => if @pick([true, false]) { @attempt(me, :leave) } else { @remove(me) }
+    100..=114 => @attempt(me, :star(@rng.below(@class.topics.size), @rng.below(5) > 0))
     else => {
       kill()
       start([])
@@ -164,6 +166,8 @@ fn History.send(edit self, me: Int, deed: Deed) {
   match deed {
     :mark(topic, chosen) =>
       client.send(Server.marks.set(@class.topics[topic].id, @class.id, chosen))
+    :star(topic, is_starred) =>
+      client.send(Server.stars.set(@class.topics[topic].id, @class.id, is_starred))
     :invite(guest, span) => {
       plan = Plan { starts: span.starts, minutes: span.minutes, place: "The library" }
       id = client.send(Server.invitations.invite(@class.id, @students[guest].id, plan))
@@ -203,6 +207,8 @@ fn History.compare(self) {
     expect sheet.map(it => it.id) == @ids_of(@model.topics)
     expect sheet.map(it => it.mark)
       == @model.topics.map(topic => copy @model.marks.get((me, topic)))
+    expect sheet.map(it => it.is_starred)
+      == @model.topics.map(topic => @model.stars.has((me, topic)))
     expect sheet.map(it => (it.class.needed, it.class.understood, it.class.can_explain))
       == @totals()
     @compare_ranking(me)
@@ -262,7 +268,10 @@ fn History.compare_meeting(self, me: Int, shown: OwnMeeting, at: Int) {
   expect (shown.status is :your_reply)
     == (shown.is_open and saved.stage is :proposed(by) and by != me)
 
-  (agenda, fresh) = (@model.agenda(saved), @model.lay_out(saved))
+  (agenda, fresh) = (@model.agenda(saved), @model.lay_out(at, Clock.now()))
+  is_invitation = shown.is_open and saved.stage is :proposed(_)
+  expect shown.fitting.flat_map(it => [it.host_topic, it.guest_topic])
+    == if is_invitation { @ids_of(fresh.map(it => it.topic)) } else { [] }
   lessons = agenda.map(it => it.lesson)
   expect shown.turns.map(it => it.topic_id) == @ids_of(lessons.map(it => it.topic))
   expect shown.turns.map(it => (it.is_yours, it.answer))

@@ -67,7 +67,7 @@ export mutation accept(user: User, edit db: State, edit tx: Tx, seen: Seen<Terms
   check_both_are_free(db, me, seen.value.id, saved, tx.now)
   spec was = saved
   saved.stage = :agreed
-  saved.trades = me.lay_out(db, saved)
+  saved.trades = me.lay_out(db, seen.value.id, saved, me.bookings(db, tx.now), tx.now)
   prove meeting_rules.keeps_others_answers(was, saved, me.id)
 
   // Nobody is held to a time or a place that they didn't see.

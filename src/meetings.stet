@@ -2,14 +2,14 @@
 part meetings_facts
 
 import server/backend { Now, User }
-import ./access { Student }
+import ./access { Bookings, Student }
 import ./account
 import ./agenda
 import ./clash
 import ./invitations { Terms }
 import ./mark { Mark, Marks }
 import ./matching { Overlap }
-import ./meeting { Meeting }
+import ./meeting { Meeting, Trade }
 import ./state { State }
 
 pub type Status =
@@ -46,6 +46,8 @@ pub data OwnMeeting {
   obstacle: Obstacle?,
   overlap: Overlap,  // What the two could trade by today's marks.
   trades: Int,
+  // For an open invitation, those that it would have if it were accepted now.
+  fitting: List<Trade>,
   turns: List<Turn>,  // The agenda, which is empty unless they've agreed.
   set_aside: Int,     // How many turns have left it since it was laid out.
   is_outdated: Bool,  // Whether it can be laid out again, and would then be different.
@@ -57,7 +59,8 @@ export query one(user: User, now: Now, db: State, exam_id: Text, id: Text) -> Ow
     result.terms.exam_id == exam_id and result.terms.id == id and is_right(result, db, user.id, now)
   }
 
-  describe(db, access.student(db, user, exam_id), id, now)
+  me = access.student(db, user, exam_id)
+  describe(db, me, me.bookings(db, now), id, now)
 }
 
 export query list(user: User, now: Now, db: State, exam_id: Text) -> List<OwnMeeting> {
@@ -83,10 +86,11 @@ pub fn describe_all(db: State, me: Student, now: Moment) -> List<OwnMeeting> {
     shown.terms.exam_id == me.exam_id and is_right(shown, db, me.id, now)
   }
 
-  me.meeting_ids(db).map(id => describe(db, me, id, now))
+  bookings = me.bookings(db, now)
+  me.meeting_ids(db).map(id => describe(db, me, bookings, id, now))
 }
 
-fn describe(db: State, me: Student, id: Str, now: Moment) -> OwnMeeting {
+fn describe(db: State, me: Student, bookings: Bookings, id: Str, now: Moment) -> OwnMeeting {
   proved require me.is_from(db)
   claim succeeds == db.is_in_meeting((me.exam_id, id), me.id)
   claim if succeeds {
@@ -101,6 +105,8 @@ fn describe(db: State, me: Student, id: Str, now: Moment) -> OwnMeeting {
   turns = turns_for(db, me, saved, now)
   (is_agreed, is_open) = (saved.stage is :agreed, me.is_open(db, saved, now))
   set_aside = if is_agreed { 2 * saved.trades.size - turns.size } else { 0 }
+  can_lay_out = is_open and overlap.trade_count() > 0 and not saved.plan.is_past_first_turn(now)
+  fresh: List<Trade> = if can_lay_out { me.lay_out(db, id, saved, bookings, now) } else { [] }
   OwnMeeting {
     terms: Terms(me.exam_id, id, saved),
     exam: me.exam.full_title(),
@@ -111,11 +117,8 @@ fn describe(db: State, me: Student, id: Str, now: Moment) -> OwnMeeting {
     obstacle: if is_open { obstacle(db, me, id, saved, now) } else { none },
     trades: overlap.trade_count(),
     set_aside,
-    is_outdated: is_agreed
-      and is_open
-      and not saved.plan.is_past_first_turn(now)
-      and overlap.trade_count() > 0
-      and (set_aside > 0 or me.lay_out(db, saved) != saved.trades),
+    is_outdated: is_agreed and can_lay_out and (set_aside > 0 or fresh != saved.trades),
+    fitting: if is_agreed { [] } else { fresh },
     overlap,
     turns,
   }

@@ -12,7 +12,7 @@ import ./meetings
 import ./state { State }
 import ./meeting_rules
 
-// Brings the agenda up to date with the pair's marks.
+// Brings the agenda up to date with the pair's marks, stars and bookings.
 export mutation lay_out_again(user: User, edit db: State, edit tx: Tx, seen: Seen<Terms>) {
   me = access.student(db, user, seen.value.exam_id)
   var saved = agreed_as_seen(db, me, seen, tx.now)
@@ -21,7 +21,7 @@ export mutation lay_out_again(user: User, edit db: State, edit tx: Tx, seen: See
     fail calls.invalid("The first turn's time has passed, so start over to update the agenda.")
   }
 
-  saved.trades = me.lay_out(db, saved)
+  saved.trades = me.lay_out(db, seen.value.id, saved, me.bookings(db, tx.now), tx.now)
   saved.forget_withdrawals()
   db.put_meeting(me.exam_id, seen.value.id, saved)
 }

@@ -53,7 +53,7 @@ view ChangeNotice(shown: OwnMeeting) {
       if shown.set_aside > 0 {
         "{shown.set_aside.with_noun("turn is", "turns are")} set aside, since a topic is no longer offered."
       } else {
-        "Marks or topics have changed since this agenda was laid out."
+        "This agenda would be different if it were laid out now."
       }
     </p>
     if shown.is_outdated {

@@ -1,6 +1,7 @@
 // A pair's trades, each drawn as two pieces that fit together.
 import ../../src/exam { Topic }
 import ../../src/matching { Overlap }
+import ../../src/meeting { Trade }
 import ./wording { title_list }
 
 pub view Jigsaw(partner: Str, overlap: Overlap, trades: Int) {
@@ -10,6 +11,22 @@ pub view Jigsaw(partner: Str, overlap: Overlap, trades: Int) {
     gets={titles(overlap.gets)}
     trades={trades}
   />
+}
+
+// Only these trades are drawn, and the pair's other topics are spares.
+pub view ChosenJigsaw(partner: Str, overlap: Overlap, chosen: List<Trade>) {
+  <Pieces
+    partner={partner}
+    gives={titles(chosen_first(overlap.gives, chosen))}
+    gets={titles(chosen_first(overlap.gets, chosen))}
+    trades={chosen.size}
+  />
+}
+
+fn chosen_first(topics: [Topic], chosen: [Trade]) -> List<Topic> {
+  topics.sorted_by(
+    topic => not chosen.any(it => it.host_topic == topic.id or it.guest_topic == topic.id)
+  )
 }
 
 fn titles(topics: [Topic]) -> List<Text> { topics.map(topic => Text(topic.title)) }

@@ -2,12 +2,11 @@
 import calls
 import icons { Icon }
 import widgets/dialog
-import /share/timing
 import ../../src/invitations
 import ../../src/meetings { Obstacle, OwnMeeting }
 import ./agenda_view { Agenda }
 import ./clock
-import ./jigsaw { Jigsaw }
+import ./jigsaw { ChosenJigsaw }
 import ./layout { Shell }
 import ./meeting_list { StatusBadge }
 import ./plan_forms { SuggestDialog }
@@ -63,7 +62,6 @@ view MeetingScreen(exam_id: Text, id: Text) at "/exams/{exam_id}/meetings/{id}" 
 
 view Invitation(shown: OwnMeeting) {
   live decision = calls.deciding_on(shown.terms)
-  live room = timing.trades_that_fit(shown.terms.plan.minutes, shown.terms.plan.turn_minutes)
 
   <div class="card stack">
     <hgroup>
@@ -77,8 +75,8 @@ view Invitation(shown: OwnMeeting) {
       <p>"Once you both agree, your trades become an agenda of alternating turns."</p>
     </hgroup>
     if shown.trades > 0 {
-      <Jigsaw partner={shown.partner} overlap={shown.overlap} trades={min(shown.trades, @room)}/>
-      <p>{wording.fit(shown.trades, @room)}</p>
+      <ChosenJigsaw partner={shown.partner} overlap={shown.overlap} chosen={shown.fitting}/>
+      <p>{wording.fit(shown.trades, shown.fitting.size)}</p>
     } else if not shown.partner_cant_come {
       <p class="alert warning">"You two have no even trade at the moment."</p>
     }
