@@ -227,6 +227,7 @@ pub type Appointment {
   pub readonly meeting_id: Text,
   pub readonly exam_title: Text,
   pub readonly ends: Moment,
+  pub readonly is_agreed: Bool,
 }
 
 pub fn Student.partners_appointment(self, meeting_id: Str, saved: Meeting) -> Appointment {
@@ -237,6 +238,7 @@ pub fn Student.partners_appointment(self, meeting_id: Str, saved: Meeting) -> Ap
     meeting_id,
     exam_title: @exam.full_title(),
     ends: saved.plan.ends(),
+    is_agreed: saved.stage is :agreed,
   }
 }
 
@@ -285,6 +287,7 @@ fn appointments(
         meeting_id: key.1,
         exam_title: its_exam.full_title(),
         ends: saved.plan.ends(),
+        is_agreed: saved.stage is :agreed,
       })
     }
   }

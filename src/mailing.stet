@@ -39,7 +39,7 @@ pub fn update(edit db: State, edit tx: Tx, student_id: Str, change: fn(edit Outb
 
   var box = db.outboxes.get(student_id) else Outbox {}
   change(edit box)
-  if box.news.is_empty() {
+  if box.news.is_empty() and box.warned.is_empty() {
     db.outboxes.remove(student_id)
     return
   }
@@ -54,9 +54,7 @@ pub fn update(edit db: State, edit tx: Tx, student_id: Str, change: fn(edit Outb
   if times.any((_, due) => due <= tx.now) {
     address = tx.members.get(student_id)?.name else panic("a student has an account")
     letter = Letter { id: tx.new_id(), student_id, address }
-    for edit news in box.news {
-      if times.get(news.partner_id) is some(due) and due <= tx.now { news.mail_id = letter.id }
-    }
+    box.put_in_mail(letter.id, news => times.get(news.partner_id) is some(due) and due <= tx.now)
 
     // Owners take turns, so mail to a whole class doesn't hold up anyone else's.
     Letters {}.add(edit tx, tx.user_id, letter)

@@ -40,9 +40,17 @@ fn tell_of_deed(edit db: State, edit tx: Tx, theirs: Appointment, event: Event, 
   mailing.post(edit db, edit tx, [from_partner(db, theirs, event, deed)])
 
   // What someone has just done overtakes whatever they had yet to be told.
-  mailing.update(edit db, edit tx, theirs.partner_id, box => {
-    box.take_back(it => it.meeting_id == theirs.meeting_id)
-  })
+  mailing.update(edit db, edit tx, theirs.partner_id, box => box.forget(theirs.meeting_id))
+}
+
+// Starting over isn't news, but the plan that either was warned about has gone.
+pub fn note_new_start(edit db: State, edit tx: Tx, meeting_id: Str, saved: Meeting) {
+  for student_id in [saved.host.student_id, saved.guest.student_id] {
+    mailing.update(edit db, edit tx, student_id, box => {
+      box.take_back(it => it.event is :on_again and it.meeting_id == meeting_id)
+      _ = box.warned.swap_remove(meeting_id)
+    })
+  }
 }
 
 // ## What happens to a student or an exam
@@ -73,22 +81,23 @@ pub fn tell_of_deletion(edit db: State, edit tx: Tx, lost: [Appointment]) {
 }
 
 pub fn tell_of_move(edit db: State, edit tx: Tx, exam_starts: Moment, affected: [Appointment]) {
+  var all = List<(Text, News)>()
   for it in affected {
-    if exam_starts < it.ends { continue }
-    mailing.update(edit db, edit tx, it.student_id, box => {
-      box.take_back(news => news.event is :exam_moved and news.meeting_id == it.meeting_id)
-    })
+    if exam_starts < it.ends {
+      take_back(edit db, edit tx, it, :on_again)
+      text = "{it.exam_title} has moved, so {your_meeting(db, it)} needs a new time."
+      all.push(news_for(it, :exam_moved, tx.user_id, text))
+    } else {
+      take_back(edit db, edit tx, it, :exam_moved)
+      if on_again(db, it, exam_starts, tx.user_id) is some(news) { all.push(news) }
+    }
   }
-
-  all = affected.filter(it => exam_starts < it.ends).map(it => {
-    text = "{it.exam_title} has moved, so {your_meeting(db, it)} needs a new time."
-    news_for(it, :exam_moved, tx.user_id, text)
-  })
 
   mailing.post(edit db, edit tx, all)
 }
 
 pub fn tell_of_disabling(edit db: State, edit tx: Tx, disabled_id: Str, affected: [Appointment]) {
+  for it in affected { take_back(edit db, edit tx, it, :on_again) }
   theirs = affected.filter(it => it.partner_id == disabled_id)
   mailing.post(
     edit db,
@@ -97,7 +106,8 @@ pub fn tell_of_disabling(edit db: State, edit tx: Tx, disabled_id: Str, affected
   )
 }
 
-// They get the news that has waited for them, and their partners needn't hear that they can't meet.
+// They get the news that has waited for them. Their partners needn't hear that they can't meet, and
+// any who have already are told that they can.
 pub fn catch_up_on_enabling(edit db: State, edit tx: Tx, enabled_id: Str, affected: [Appointment]) {
   mailing.mail_what_is_due(edit db, edit tx, enabled_id)
   for it in affected {
@@ -105,6 +115,31 @@ pub fn catch_up_on_enabling(edit db: State, edit tx: Tx, enabled_id: Str, affect
       box.take_back(news => news.event is :partner_disabled and news.partner_id == enabled_id)
     })
   }
+
+  all = affected.filter_map(it => {
+    its_exam = db.exams.get(it.exam_id) else panic("an exam's meetings are deleted with it")
+    on_again(db, it, its_exam.details.starts, it.partner_id)
+  })
+
+  mailing.post(edit db, edit tx, all)
+}
+
+// Returns none unless the student has been warned, and nothing is in the way any more. One who is
+// disabled themselves is only told if that's still so when they're enabled.
+fn on_again(db: State, to: Appointment, exam_starts: Moment, sender_id: Str) -> (Text, News)? {
+  is_warned = db.outboxes.get(to.student_id) is some(box) and box.warned.has(to.meeting_id)
+  is_disabled = db.disabled_since.has(to.student_id) or db.disabled_since.has(to.partner_id)
+  if not is_warned or is_disabled or exam_starts < to.ends { return none }
+
+  // Nobody should turn up to an invitation that hasn't been accepted.
+  outcome = if to.is_agreed { "is on again" } else { "is possible again, but isn't agreed yet" }
+  news_for(to, :on_again, sender_id, "For {to.exam_title}, {your_meeting(db, to)} {outcome}.")
+}
+
+fn take_back(edit db: State, edit tx: Tx, from: Appointment, event: Event) {
+  mailing.update(edit db, edit tx, from.student_id, box => {
+    box.take_back(news => news.event == event and news.meeting_id == from.meeting_id)
+  })
 }
 
 // ## Wording

@@ -409,10 +409,11 @@ test "an invitation needs a new time too, until one is suggested" with test_tabs
   })
 }
 
-test "nobody is mailed if the exam stays after the meeting, is renamed, or finds it closed" {
+test "nobody is warned if the exam stays after the meeting, is renamed, or finds it closed" {
   play(() => {
     (class, ann, _) = agreed_pair()
-    match each(0, 1, 2) {
+    case = each(0, 1, 2)
+    match case {
       0 => {}
       1 => move_exam(class, march(2, "12:00"))
       else => call_off(class, ann)
@@ -430,7 +431,9 @@ test "nobody is mailed if the exam stays after the meeting, is renamed, or finds
       if class.meeting_of(ann).is_open { march(4, "10:00") } else { march(2, "12:00") },
     )
     wait(30m)
-    expect since.outgoing_calls("MAIL").is_empty()
+    mails = since.outgoing_calls("MAIL")
+    expect mails.size == if case == 1 { 2 } else { 0 }
+    expect mails.all(mail => mail.body.contains("is on again"))
   })
 }
 
@@ -444,6 +447,96 @@ test "news of a move waits behind a partner's, and is left out if the exam moves
     wait(30m)
     expect news(since, "bo")
       == [if is_moved_back { suggested } else { "{suggested} {moved("Ann")}" }]
+  })
+}
+
+// ## A meeting that's on again
+
+fn back_on(partner: Str) -> Text {
+  "For Statistics 101: Midterm, your meeting with {partner} is on again."
+}
+
+test "both are mailed when the exam moves back, even across a restart, and only once" {
+  play(() => {
+    (class, _, bo, since) = mailed_pair()
+    move_exam(class, march(2, "15:39"))
+    wait(1h)
+    kill()
+    start([])
+    move_exam(class, midterm().starts)
+    expect newest_mail(since, "bo")[2].ends_with(class.meeting_of(bo).terms.id)
+    move_exam(class, march(4, "10:00"))
+    wait(1h)
+    expect news(since, "ann") == [moved("Bo"), back_on("Bo")]
+    expect news(since, "bo") == [moved("Ann"), back_on("Ann")]
+  })
+}
+
+test "a student is mailed when their partner is enabled again, with no reason given" {
+  play(() => {
+    (class, ann, _, since) = mailed_pair()
+    for is_disabled in [true, false, false] {
+      set_disabled(class, ann, is_disabled)
+      wait(1h)
+    }
+
+    expect news(since, "bo") == [cant_meet, back_on("Ann")] and news(since, "ann").is_empty()
+  })
+}
+
+test "a meeting is only on again once neither trouble is in the way" {
+  play(() => {
+    (class, ann, _, since) = mailed_pair()
+    move_exam(class, march(2, "12:00"))
+    wait(1h)
+    set_disabled(class, ann, true)
+    for is_exam in each([true, false], [false, true]) {
+      wait(1h)
+      expect news(since, "bo") == [moved("Ann"), cant_meet] and news(since, "ann") == [moved("Bo")]
+      if is_exam { move_exam(class, midterm().starts) } else { set_disabled(class, ann, false) }
+    }
+
+    expect news(since, "bo") == [moved("Ann"), cant_meet, back_on("Ann")]
+    expect news(since, "ann") == [moved("Bo"), back_on("Bo")]
+  })
+}
+
+test "an invitation that's possible again doesn't pass for a meeting that's agreed" {
+  play(() => {
+    ((class, ann, bo), since) = (new_pair(), checkpoint())
+    class.invite(ann, bo)
+    for starts in [march(2, "12:00"), midterm().starts] { move_exam(class, starts) }
+    expect news(since, "ann").last()
+      == "For Statistics 101: Midterm, your meeting with Bo is possible again, but isn't agreed yet."
+  })
+}
+
+test "a plan that has since changed or closed isn't on again" {
+  play(() => {
+    (class, ann, bo, since) = mailed_pair()
+    move_exam(class, march(2, "15:30"))
+    wait(1h)
+    match each(0, 1, 2, 3) {
+      0 => class.suggest(each(copy ann, copy bo), plan_for(2, "10:00", 60))
+      1 => call_off(class, ann)
+      2 => ann.client.send(Server.turns.start_now(class.seen_by(ann)))
+      else => wait_until(2, "16:00")
+    }
+
+    move_exam(class, midterm().starts)
+    wait(1h)
+    expect since.outgoing_calls("MAIL").all(mail => not mail.body.contains("again"))
+  })
+}
+
+test "nor is one that was started over without its partner" {
+  play(() => {
+    (class, ann, bo, since) = mailed_pair()
+    set_disabled(class, ann, true)
+    wait_until(2, "15:05")
+    bo.client.send(Server.turns.start_now(class.seen_by(bo)))
+    set_disabled(class, ann, false)
+    expect news(since, "bo") == [cant_meet]
   })
 }
 
@@ -512,6 +605,40 @@ test "whoever changes a student's meeting, their newest mail soon says so, and m
       times = mails.filter(mail => mail.body.contains(words)).map(mail => mail.at)
       expect every i in 1..times.size { times[i] - times[i - 1] >= 10m.ms() }
     }
+  })
+}
+
+type Trouble = moves_exam(is_before: Bool) | disables_ann(Bool) | disables_bo(Bool)
+
+test "however troubles come and go, a student's newest mail says how things stand" (
+  steps: [(Minutes, Trouble); 8],
+) {
+  set_time_limit(5m)
+  play(() => {
+    (class, ann, bo, since) = mailed_pair()
+    var is_exam_before = false, is_ann_disabled = false
+    for (minutes, step) in steps {
+      wait(1m * minutes)
+      match step {
+        :moves_exam(is_before) => {
+          move_exam(class, if is_before { march(2, "12:00") } else { midterm().starts })
+          is_exam_before = is_before
+        }
+        :disables_ann(is_disabled) => {
+          set_disabled(class, ann, is_disabled)
+          is_ann_disabled = is_disabled
+        }
+        :disables_bo(is_disabled) => set_disabled(class, bo, is_disabled)
+      }
+    }
+
+    set_disabled(class, bo, false)
+    wait(21m)
+    are_warnings = news(since, "bo").map(text => not text.ends_with(back_on("Ann")))
+    expect (are_warnings.last() == true) == (is_exam_before or is_ann_disabled)
+
+    // He's only told that it's on again if he was last told that it isn't.
+    expect every i in 0..are_warnings.size { are_warnings[i] or (i > 0 and are_warnings[i - 1]) }
   })
 }
 

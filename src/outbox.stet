@@ -4,7 +4,7 @@
 const least_gap = 10m
 
 // A meeting is `lost` when it's deleted.
-pub type Event = proposed | agreed | called_off | started | lost | partner_disabled | exam_moved
+pub type Event = proposed | agreed | called_off | started | lost | partner_disabled | exam_moved | on_again
 
 pub table Kind | subject: Str {
   proposed     | "A classmate would like to trade"
@@ -12,6 +12,7 @@ pub table Kind | subject: Str {
   called_off   | "Your study meeting is called off"
   started      | "Your study meeting has started early"
   exam_moved   | "Your study meeting needs a new time"
+  on_again | "Your study meeting is on again"
 }
 
 pub table Event.kind(self) -> Kind {
@@ -20,6 +21,7 @@ pub table Event.kind(self) -> Kind {
   :started                                  => :started
   :called_off or :lost or :partner_disabled => :called_off
   :exam_moved                               => :exam_moved
+  :on_again => :on_again
 }
 
 pub data News {
@@ -34,7 +36,16 @@ pub data News {
 
 // The news is oldest first. `due` is when to look at it again, if it's only waiting for time to
 // pass.
-pub data Outbox { news: List<News> = [], due: Moment? = none }
+pub data Outbox {
+  news: List<News> = [],
+  due: Moment? = none,
+
+  // The ids of the meetings whose latest mail was a warning about the plan that they still have.
+  warned: Set<Text> = Set(),
+}
+
+// Whether it's about a trouble that may pass.
+pub fn News.is_warning(self) -> Bool { @event is :partner_disabled | :exam_moved }
 
 // Leaves out the news that's no longer wanted, unless it's already being sent.
 pub fn Outbox.take_back(edit self, is_stale: fn(News) -> Bool) {
@@ -43,11 +54,29 @@ pub fn Outbox.take_back(edit self, is_stale: fn(News) -> Bool) {
 
 // News overtakes what's held about its meeting. If it may be taken back, it only replaces its like.
 pub fn Outbox.add(edit self, take latest: News) {
-  may_pass = latest.event is :partner_disabled | :exam_moved
-  @take_back(
-    it => it.meeting_id == latest.meeting_id and (it.event == latest.event or not may_pass)
-  )
+  if latest.is_warning() or latest.event is :on_again {
+    @take_back(it => it.meeting_id == latest.meeting_id and it.event == latest.event)
+  } else {
+    @forget(latest.meeting_id)
+  }
+
   @news.push(latest)
+}
+
+// For a meeting that has changed, so that what was said or held about it no longer applies.
+pub fn Outbox.forget(edit self, meeting_id: Str) {
+  @take_back(it => it.meeting_id == meeting_id)
+  _ = @warned.swap_remove(meeting_id)
+}
+
+// Puts the news that `is_due` in a mail. It can't be taken back after that, so it counts as told.
+pub fn Outbox.put_in_mail(edit self, mail_id: Str, is_due: fn(News) -> Bool) {
+  for edit news in @news {
+    if not is_due(news) { continue }
+    news.mail_id = mail_id
+    if news.is_warning() { _ = @warned.add(news.meeting_id) }
+    if news.event is :on_again { _ = @warned.swap_remove(news.meeting_id) }
+  }
 }
 
 // When the news about each partner may be mailed, by their id. It goes all at once, so that it

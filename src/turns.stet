@@ -42,6 +42,8 @@ export mutation start_now(user: User, edit db: State, edit tx: Tx, seen: Seen<Te
   db.put_meeting(me.exam_id, seen.value.id, saved)
   if is_early {
     meeting_mail.tell_of_early_start(edit db, edit tx, me, seen.value.id, saved)
+  } else {
+    meeting_mail.note_new_start(edit db, edit tx, seen.value.id, saved)
   }
 }
 
