@@ -226,6 +226,7 @@ pub type Appointment {
   pub readonly exam_id: Text,
   pub readonly meeting_id: Text,
   pub readonly exam_title: Text,
+  pub readonly starts: Moment,
   pub readonly ends: Moment,
   pub readonly is_agreed: Bool,
 }
@@ -237,6 +238,7 @@ pub fn Student.partners_appointment(self, meeting_id: Str, saved: Meeting) -> Ap
     exam_id: @exam_id,
     meeting_id,
     exam_title: @exam.full_title(),
+    starts: saved.plan.starts,
     ends: saved.plan.ends(),
     is_agreed: saved.stage is :agreed,
   }
@@ -268,6 +270,13 @@ pub fn appointments_of(db: State, _: Staff, student_id: Str, now: Moment) -> Lis
   })
 }
 
+// This is only for upgrading the outboxes, as the server starts.
+pub fn all_appointments(db: State, now: Moment) -> List<Appointment> {
+  db.exams.all().to_list().flat_map(((id, its_exam)) => {
+    appointments(db, its_exam, private_rows.read_as(id), db.meetings.keys_in(:under(id)), now)
+  })
+}
+
 fn appointments(
   db: State,
   its_exam: Exam,
@@ -286,6 +295,7 @@ fn appointments(
         exam_id: key.0,
         meeting_id: key.1,
         exam_title: its_exam.full_title(),
+        starts: saved.plan.starts,
         ends: saved.plan.ends(),
         is_agreed: saved.stage is :agreed,
       })

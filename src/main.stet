@@ -13,14 +13,16 @@ import server/http
 import server/private_rows
 import server/saved_state
 import ./access
+import ./old_warnings
 import ./people
 import ./privacy
 import ./routes
 import ./state { database }
 
-// Only these can open a private row. The first is for staff, and only finds whom to mail. The
-// others in access.stet claim whom they do it for.
+// Only these can open a private row. The first two only find whom to mail. The others in access.stet
+// claim whom they do it for.
 claim never uses private_rows.read_as except [
+  access.all_appointments,
   access.appointments_of,
   access.instructor,
   access.student,
@@ -28,6 +30,9 @@ claim never uses private_rows.read_as except [
   state.State.rules,
   state.State.invariants,
 ]
+
+// No query or mutation can look at everyone's meetings.
+claim never uses access.all_appointments except [old_warnings.catch_up]
 
 fn main() {
   system.private_file_modes()  // so that this machine's other users can't read what it saves
@@ -39,6 +44,7 @@ fn main() {
     // After a deploy, a returning visitor then downloads only what has changed in the scripts.
     earlier_pages.remember(edit page, database.upload_folder().path)
     people.add_first_admin()
+    old_warnings.catch_up()
 
     // Up to four cores serve requests. They share what's provided above, and each has its own
     // copy of anything that's created inside this call (stet doc SERVICE.cores).

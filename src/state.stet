@@ -43,6 +43,7 @@ pub type State {
 
   // By recipient.
   pub outboxes: store.Table<Text, Outbox, store.InMemory, OutboxIndexes> = store.Table(),
+  pub notes_warnings: Bool = false,  // Whether they have those that the last release mailed.
 }
 
 pub State is store.Tables
@@ -108,7 +109,7 @@ pub State is saved_state.Stored {
   // This runs after every change, whichever mutation, job or sign-up made it. If a rule is broken,
   // nothing is saved.
   fn rules(before: State, after: State, edit tx: saved_state.Tx) {
-    State { names, disabled_since, exams, marks, stars, meetings, last_mailed: _, outboxes } = after
+    State { names, disabled_since, exams, marks, stars, meetings, last_mailed: _, outboxes, notes_warnings: _ } = after
     is_instructor = tx.role >= Role.instructor.rank()
 
     only_own_name = names.all_changes(before.names, (member_id, _, _) => member_id == tx.user_id)
@@ -186,8 +187,8 @@ pub State is saved_state.Stored {
       saved = open(new_row) else return true
       not meeting_rules.sets_the_time(open(old_row), saved)
         or (exams.get(key.0) is some(its_exam)
-          and tx.now <= saved.plan.starts < its_exam.details.starts
-          and saved.plan.ends() <= its_exam.details.starts)
+        and tx.now <= saved.plan.starts < its_exam.details.starts
+        and saved.plan.ends() <= its_exam.details.starts)
     })
 
     kept_in_time = tx.keeps_rule("a meeting is set for a time between now and the exam", in_time)
@@ -253,9 +254,9 @@ pub State is saved_state.Stored {
       was = open(old_row) else return true
       not (meeting_rules.is_news(was, open(new_row), tx.now) and before.is_open(key.0, was, tx.now))
         or [was.host.student_id, was.guest.student_id].all(id => {
-          id == tx.user_id
-            or (outboxes.get(id) is some(box) and box.news.any(it => it.meeting_id == key.1))
-        })
+        id == tx.user_id
+          or (outboxes.get(id) is some(box) and box.news.any(it => it.meeting_id == key.1))
+      })
     })
 
     tx.guard_rule("a student is told when someone else moves or ends their meeting", are_told)
@@ -284,6 +285,7 @@ pub State is saved_state.Stored {
       disabled_since: _,
       last_mailed: _,
       outboxes: _,
+      notes_warnings: _,
     } = after
 
     distinct_topics = exams.all_new_values(
@@ -301,7 +303,7 @@ pub State is saved_state.Stored {
       saved = open(new_row) else return true
       old_row is not none
         or (marks.has((key.0, saved.host.student_id))
-          and marks.has((key.0, saved.guest.student_id)))
+        and marks.has((key.0, saved.guest.student_id)))
     })
 
     kept_pairs =
@@ -449,7 +451,7 @@ pub fn State.put_meeting(edit self, exam_id: Str, id: Str, take saved: Meeting) 
 pub fn State.put_exam(edit self, id: Str, take saved: Exam) {
   claim every now: Moment {
     if @rows().has_fresh_topics((old self).rows())
-        and if (old @exams).row(id) is some(was) { agenda.notes_removals(was, saved, now) } {
+      and if (old @exams).row(id) is some(was) { agenda.notes_removals(was, saved, now) } {
       @rows().opens_nothing((old self).rows(), now)
     }
   } by {

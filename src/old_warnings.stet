@@ -1,0 +1,32 @@
+// The last release mailed warnings without noting them. This notes them, once, so that their
+// students too are told when a meeting is on again.
+import server/rules
+import ./access
+import ./outbox { Outbox }
+import ./state { database, State }
+
+pub fn catch_up() {
+  if database.state().notes_warnings { return }
+  database.change(rules.no_caller(), (db, tx) => note_all(edit db, tx.now))
+}
+
+fn note_all(edit db: State, now: Moment) {
+  claim identical(db, State { ..old db, outboxes: db.outboxes, notes_warnings: true })
+
+  for it in access.all_appointments(db, now) {
+    its_exam = db.exams.get(it.exam_id) else panic("an exam's meetings are deleted with it")
+    if not (its_exam.has_started(it.starts) or db.disabled_since.has(it.partner_id)) { continue }
+
+    // A warning that's still held is noted when it's mailed.
+    var box = db.outboxes.get(it.student_id) else Outbox {}
+    is_held = box.news.any(news => {
+      news.meeting_id == it.meeting_id and news.is_warning() and news.mail_id is none
+    })
+
+    if is_held { continue }
+    _ = box.warned.add(it.meeting_id)
+    db.outboxes.put(it.student_id, box)
+  }
+
+  db.notes_warnings = true
+}
