@@ -5,6 +5,7 @@ import ./helpers { new_pair }
 import ./main { play }
 import ./enrollment
 import ./home
+import ./people
 
 with scenarios
 
@@ -160,6 +161,19 @@ test "someone who accepts just as the invitation is taken back is told so" with 
     tab.click("Accept")
     ann.client.send(Server.invitations.call_off(class.seen_by(ann)))
     expect becomes_true(10s, () => tab.is_visible("This meeting has been canceled."))
+  })
+}
+
+test "a notice is as wide as the card under it" with test_tabs {
+  play(() => {
+    (class, ann, bo) = helpers.agreed_pair()
+    class.ida.send(Server.people.set_disabled(ann.id, true))
+    tab = class.open_meeting(bo)
+    for width in [390, 900, 1000, 1600] {
+      tab.resize(width, 800)
+      (notice, card) = (tab.bounding_box(css(".alert")), tab.bounding_box(css(".stack > .card")))
+      expect notice.x == card.x and notice.width == card.width and notice.y < card.y
+    }
   })
 }
 

@@ -31,10 +31,8 @@ view MeetingScreen(exam_id: Text, id: Text) at "/exams/{exam_id}/meetings/{id}" 
       <h1>"You and {@shown.partner}"</h1>
     </hgroup>
   </header>
-  if @shown.partner_cant_come {
-    <p class="alert warning">"{@shown.partner} can't come to this meeting."</p>
-  }
-  if @shown.obstacle is some(obstacle) { <p class="alert warning">{explain(obstacle)}</p> }
+  if @shown.partner_cant_come { <Notice>"{@shown.partner} can't come to this meeting."</Notice> }
+  if @shown.obstacle is some(obstacle) { <Notice>{explain(obstacle)}</Notice> }
   <div class="with-aside">
     <div class="stack">
       match @shown.status {
@@ -58,6 +56,12 @@ view MeetingScreen(exam_id: Text, id: Text) at "/exams/{exam_id}/meetings/{id}" 
     </div>
     <PlanCard shown={@shown}/>
   </div>
+}
+
+// It has the same columns as the cards, so it's as wide as the one under it, and still comes first
+// on a phone.
+view Notice(children: view()) {
+  <div class="with-aside"><p class="alert warning">children()</p></div>
 }
 
 view Invitation(shown: OwnMeeting) {
