@@ -95,7 +95,16 @@ pub fn student(db: State, user: User, exam_id: Str) -> Student {
 pub fn Student.mark(self, topic_id: Str) -> Mark? { @marks.get(topic_id) }
 
 // The ids of the listed topics that they've starred.
-pub fn Student.stars(self, db: State) -> List<Text> { stars_of(db, @exam, @reader, @id) }
+pub fn Student.stars(self, db: State) -> List<Text> {
+  claim result.size <= mark.max_stars
+  claim if @is_from(db) {
+    every id: Text {
+      result.has(id) == (db.is_starred(@exam_id, @id, id) and @exam.topic(id) is not none)
+    }
+  }
+
+  stars_of(db, @exam, @reader, @id)
+}
 
 pub fn joined_exam_ids(db: State, user: User) -> List<Text> {
   db.marks.all_with_key(it => it.student, user.id).keys().map(key => key.0)
@@ -180,36 +189,55 @@ pub type Clash = own(partner_id: Text, exam_title: Text) | partners
 // `saved` is one of the student's meetings as it would be, and `id` is its id. This looks in all of
 // the pair's exams.
 pub fn Student.clash(self, db: State, id: Str, saved: Meeting, now: Moment) -> Clash? {
+  claim (result is some(:own(_, _))) == not db.rows().is_free(@id, saved.plan, (@exam_id, id), now)
+  claim if saved.includes(@id) {
+    (result is none) == db.rows().are_free((@exam_id, id), saved, now)
+  }
+
+  // A meeting is only named if it's one of the student's own.
+  claim if result is some(:own(partner_id, _)) {
+    any key: (Text, Text) {
+      db.rows().keeps_busy(key, @id, saved.plan, now)
+        and db.saved_meeting(key)?.partner_of(@id) == partner_id
+    }
+  }
+
   key = (@exam_id, Text(id))
-  if meeting_during(db, @id, saved.plan, key, now) is some((other_key, other)) {
-    return :own(other.partner_of(@id), exam_of(db, other_key.0).full_title())
+  if meeting_during(db, @id, saved.plan, key, now) is some(other) {
+    return :own(meeting_at(db, other).partner_of(@id), exam_of(db, other.0).full_title())
   }
 
   meeting_during(db, saved.partner_of(@id), saved.plan, key, now).map(_ => Clash.partners)
 }
 
-// Finds a meeting that holds the student during the plan, and returns it with its key.
+// Returns the key of a meeting that holds the student during the plan.
 fn meeting_during(
   db: State,
   student_id: Str,
   plan: Plan,
   except: (Text, Text),
   now: Moment,
-) -> ((Text, Text), Meeting)? {
-  for key in db.agreed_keys(student_id) {
-    if key == except { continue }
-    reader = private_rows.read_as(key.0)
-    saved = open(db.meetings.get(key) else panic("its key was just found"), reader)
-    if saved.plan.overlaps(plan)
-        and saved.holds(
-          now,
-          () => agenda_of(db, exam_of(db, key.0), reader, saved).has_turn_to_go(now),
-        ) {
-      return (key, saved)
-    }
+) -> (Text, Text)? {
+  claim (result is none) == db.rows().is_free(student_id, plan, except, now)
+  claim if result is some(key) { db.rows().keeps_busy(key, student_id, plan, now) }
+
+  db.agreed_keys(student_id).first_where(key => key != except and holds_during(db, key, plan, now))
+}
+
+fn holds_during(db: State, key: (Text, Text), plan: Plan, now: Moment) -> Bool {
+  claim every student_id: Text {
+    db.rows().keeps_busy(key, student_id, plan, now)
+      == (result and db.is_in_meeting(key, student_id))
   }
 
-  none
+  saved = meeting_at(db, key)
+  saved.plan.overlaps(plan) and saved.holds(now, () => {
+    agenda_of(db, exam_of(db, key.0), private_rows.read_as(key.0), saved).has_turn_to_go(now)
+  })
+}
+
+fn meeting_at(db: State, key: (Text, Text)) -> Meeting {
+  open(db.meetings.get(key) else panic("its key was just found"), private_rows.read_as(key.0))
 }
 
 fn exam_of(db: State, id: Str) -> Exam {
@@ -380,6 +408,13 @@ pub fn Student.lay_out(
   own: Bookings,
   now: Moment,
 ) -> List<Trade> {
+  claim result.size <= saved.plan.room()
+  claim if @is_from(db) and exam.have_distinct_ids(@exam.topics) {
+    db.saved_marks(@exam_id, saved.host.student_id) is some(host)
+      and db.saved_marks(@exam_id, saved.guest.student_id) is some(guest)
+      and agenda.is_full(result, @exam.topics, host, guest, saved.plan.room())
+  }
+
   (host, guest) = pair_marks(db, @reader, saved)
   partner_id = saved.partner_of(@id)
   mine = @priorities(db, @id, own, id)

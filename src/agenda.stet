@@ -22,6 +22,10 @@ pub fn lay_out(
   claim if exam.have_distinct_ids(topics) { is_full(result, topics, host, guest, room) }
 
   shared = matching.overlap(topics, host, guest)
+  prove if exam.have_distinct_ids(topics) {
+    exam.have_distinct_ids(shared.gives) and exam.have_distinct_ids(shared.gets)
+  }
+
   count = min(shared.trade_count(), room)
   (gives, gets) = (choose(shared.gives, count, guest_wants), choose(shared.gets, count, host_wants))
   List.filled_by(count, i => Trade { host_topic: gives[i].id, guest_topic: gets[i].id })
@@ -93,6 +97,7 @@ pub fn Agenda.turns(self, now: Moment) -> List<Turn> {
   claim every turn in result { has_turn(@saved, turn.teacher, turn.topic.id) }
 
   claim result.any(turn => now < turn.ends) == @runs_past(now)
+  claim result.any(turn => turn.answer is none and now < turn.ends) == @awaits_a_turn(now)
 
   // A turn is only over when it has ended, or its learner says so.
   claim every turn in result {
@@ -125,6 +130,8 @@ pub fn Agenda.turns(self, now: Moment) -> List<Turn> {
       == range_list(0, at).flat_map(i => @turns_due(trades[i], 2 * i))
     invariant listed.any(turn => now < turn.ends)
       == any i in 0..at { @trade_runs_past(trades[i], 2 * i, now) }
+    invariant listed.any(turn => turn.answer is none and now < turn.ends)
+      == any i in 0..at { @trade_awaits_a_turn(trades[i], 2 * i, now) }
     invariant if is_full(@saved.trades, @exam.topics, @host, @guest, @saved.plan.room())
         and not @saved.has_withdrawals() {
       listed.size == 2 * at
@@ -144,6 +151,8 @@ pub fn Agenda.has_turn_left(self, now: Moment) -> Bool {
 }
 
 pub fn Agenda.has_turn_to_go(self, now: Moment) -> Bool {
+  claim result == @awaits_a_turn(now)
+
   @turns(now).any(turn => turn.answer is none and now < turn.ends)
 }
 

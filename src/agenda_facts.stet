@@ -49,6 +49,14 @@ pub spec fn Agenda.runs_past(self, now: Moment) -> Bool {
   any i in 0..trades.size { @trade_runs_past(trades[i], 2 * i, now) }
 }
 
+// Whether one of those that end after `now` is unmarked.
+pub spec fn Agenda.awaits_a_turn(self, now: Moment) -> Bool {
+  opaque
+
+  trades = @slotted()
+  any i in 0..trades.size { @trade_awaits_a_turn(trades[i], 2 * i, now) }
+}
+
 // A trade that was set aside when the meeting started leaves no gap.
 spec fn Agenda.slotted(self) -> [Trade] { @saved.trades.filter(trade => @has_slots(trade)) }
 
@@ -68,6 +76,15 @@ spec fn Agenda.turns_due(self, trade: Trade, slot: Int) -> [(Side, Text, Moment)
 spec fn Agenda.trade_runs_past(self, trade: Trade, slot: Int, now: Moment) -> Bool {
   (@has_first(trade, slot) and now < @saved.plan.time_after(slot + 1))
     or (@has_second(trade, slot) and now < @saved.plan.time_after(slot + 2))
+}
+
+spec fn Agenda.trade_awaits_a_turn(self, trade: Trade, slot: Int, now: Moment) -> Bool {
+  (@has_first(trade, slot)
+      and not @saved.guest.answers.has(trade.host_topic)
+      and now < @saved.plan.time_after(slot + 1))
+    or (@has_second(trade, slot)
+      and not @saved.host.answers.has(trade.guest_topic)
+      and now < @saved.plan.time_after(slot + 2))
 }
 
 // A trade is set aside if it loses either turn before the first has ended. After that, only the
@@ -138,6 +155,14 @@ pub spec fn has_time_left(
 ) -> Bool {
   (some(its_exam), some(hosts), some(guests)) = (exam, host, guest) else return true
   Agenda { saved, exam: its_exam, host: hosts, guest: guests }.runs_past(now)
+}
+
+// Whether it keeps its two students from meeting anyone else during its plan.
+pub spec fn holds(saved: Meeting, exam: Exam?, host: Marks?, guest: Marks?, now: Moment) -> Bool {
+  if saved.stage is not :agreed { return false }
+  (some(its_exam), some(hosts), some(guests)) = (exam, host, guest) else return true
+  now < saved.plan.starts
+    or Agenda { saved, exam: its_exam, host: hosts, guest: guests }.awaits_a_turn(now)
 }
 
 pub proof fn time_never_reopens(

@@ -7,6 +7,10 @@ import ./state { State }
 
 // `saved` is the meeting with this id as it would be, which can't clash with itself.
 pub fn describe(db: State, me: Student, id: Str, saved: Meeting, now: Moment) -> Text? {
+  claim if saved.includes(me.id) {
+    (result is none) == db.rows().are_free((me.exam_id, id), saved, now)
+  }
+
   match try me.clash(db, id, saved, now) {
     :own(partner_id, exam_title) =>
       "You have a meeting with {account.name_of(db, partner_id)} then, for {exam_title}."
@@ -15,5 +19,7 @@ pub fn describe(db: State, me: Student, id: Str, saved: Meeting, now: Moment) ->
 }
 
 pub fn check_both_are_free(db: State, me: Student, id: Str, saved: Meeting, now: Moment) {
+  claim if saved.includes(me.id) { succeeds == db.rows().are_free((me.exam_id, id), saved, now) }
+
   if describe(db, me, id, saved, now) is some(why) { fail calls.invalid(why) }
 }

@@ -149,6 +149,11 @@ pub fn check_exam_is_ahead(me: Student, now: Moment) {
 }
 
 fn check_time(me: Student, plan: Plan, now: Moment) {
+  claim succeeds
+    == (now < plan.starts < me.exam.details.starts
+      and plan.ends() <= me.exam.details.starts
+      and 2 * plan.turn_minutes <= plan.minutes <= 240)
+
   check_exam_is_ahead(me, now)
   if plan.starts <= now {
     fail calls.invalid("That time has already passed.", field: "starts")

@@ -19,6 +19,12 @@ export query sheet(user: User, db: State, exam_id: Text) -> Sheet {
       and every topic in result.topics { topic.mark == mine.get(topic.id) }
   }
 
+  claim if succeeds {
+    every topic in result.topics {
+      topic.is_starred == db.is_starred(exam_id, user.id, topic.id)
+    }
+  }
+
   me = access.student(db, user, exam_id)
   (tallies, stars) = (me.tallies(db), me.stars(db))
   var topics = List<MarkedTopic>()

@@ -46,6 +46,12 @@ pub fn Plan.ends(self) -> Moment { timing.end_of(@starts, @minutes) }
 
 // One may start just as another ends.
 pub fn Plan.overlaps(self, other: Plan) -> Bool {
+  claim every at: Moment {
+    if @starts <= at < @ends() and other.starts <= at < other.ends() { result }
+  }
+
+  claim if @ends() <= other.starts or other.ends() <= @starts { not result }
+
   @starts < other.ends() and other.starts < @ends()
 }
 

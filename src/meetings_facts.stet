@@ -20,6 +20,15 @@ pub spec fn is_right(shown: OwnMeeting, db: State, student_id: Str, now: Moment)
       == (shown.is_open
         and db.exams.row(exam_id) is some(exam)
         and (exam.details.starts <= saved.plan.starts or exam.details.starts < saved.plan.ends()))
+    and says_if_it_clashes(shown, db, saved, now)
+}
+
+// An open invitation that clashes needs a new time, and nothing else is said to clash.
+spec fn says_if_it_clashes(shown: OwnMeeting, db: State, saved: Meeting, now: Moment) -> Bool {
+  clashes = shown.is_open
+    and saved.stage is :proposed(_)
+    and not db.rows().are_free((shown.terms.exam_id, shown.terms.id), saved, now)
+  if clashes { shown.obstacle is not none } else { shown.obstacle is not some(:clash(_)) }
 }
 
 // A meeting is open until it starts and the last of the turns that are shown has ended, unless it's

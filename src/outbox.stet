@@ -4,7 +4,15 @@
 const least_gap = 10m
 
 // A meeting is `lost` when it's deleted.
-pub type Event = proposed | agreed | called_off | started | lost | partner_disabled | exam_moved | on_again
+pub type Event =
+  | proposed
+  | agreed
+  | called_off
+  | started
+  | lost
+  | partner_disabled
+  | exam_moved
+  | on_again
 
 pub table Kind | subject: Str {
   proposed     | "A classmate would like to trade"
@@ -12,7 +20,7 @@ pub table Kind | subject: Str {
   called_off   | "Your study meeting is called off"
   started      | "Your study meeting has started early"
   exam_moved   | "Your study meeting needs a new time"
-  on_again | "Your study meeting is on again"
+  on_again     | "Your study meeting is on again"
 }
 
 pub table Event.kind(self) -> Kind {
@@ -21,7 +29,7 @@ pub table Event.kind(self) -> Kind {
   :started                                  => :started
   :called_off or :lost or :partner_disabled => :called_off
   :exam_moved                               => :exam_moved
-  :on_again => :on_again
+  :on_again                                 => :on_again
 }
 
 pub data News {

@@ -8,7 +8,9 @@ import ./meeting { Meeting }
 import ./meetings
 import ./state { State }
 
-// Asking for a meeting by its id tells nobody anything of another pair's, even that it exists.
+// Asking for a meeting by its id tells nobody anything of another pair's, even that it exists. That
+// leaves out an open one of their own, since their partner's other meetings can clash with it and
+// change which topics are chosen.
 pub fn hides_another_pairs_meeting(
   edit db: State,
   user: User,
@@ -25,6 +27,7 @@ pub fn hides_another_pairs_meeting(
   proof_only(
     (old db).is_in_meeting(key, user.id)
       or db.is_in_meeting(key, user.id)
+      or db.rows().is_open_for(asked, user.id, user.id, now)
       or identical(before, after)
   )
 }

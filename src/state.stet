@@ -109,7 +109,18 @@ pub State is saved_state.Stored {
   // This runs after every change, whichever mutation, job or sign-up made it. If a rule is broken,
   // nothing is saved.
   fn rules(before: State, after: State, edit tx: saved_state.Tx) {
-    State { names, disabled_since, exams, marks, stars, meetings, last_mailed: _, outboxes, notes_warnings: _ } = after
+    State {
+      names,
+      disabled_since,
+      exams,
+      marks,
+      stars,
+      meetings,
+      last_mailed: _,
+      outboxes,
+      notes_warnings: _,
+    } = after
+
     is_instructor = tx.role >= Role.instructor.rank()
 
     only_own_name = names.all_changes(before.names, (member_id, _, _) => member_id == tx.user_id)
@@ -187,8 +198,8 @@ pub State is saved_state.Stored {
       saved = open(new_row) else return true
       not meeting_rules.sets_the_time(open(old_row), saved)
         or (exams.get(key.0) is some(its_exam)
-        and tx.now <= saved.plan.starts < its_exam.details.starts
-        and saved.plan.ends() <= its_exam.details.starts)
+          and tx.now <= saved.plan.starts < its_exam.details.starts
+          and saved.plan.ends() <= its_exam.details.starts)
     })
 
     kept_in_time = tx.keeps_rule("a meeting is set for a time between now and the exam", in_time)
@@ -254,9 +265,9 @@ pub State is saved_state.Stored {
       was = open(old_row) else return true
       not (meeting_rules.is_news(was, open(new_row), tx.now) and before.is_open(key.0, was, tx.now))
         or [was.host.student_id, was.guest.student_id].all(id => {
-        id == tx.user_id
-          or (outboxes.get(id) is some(box) and box.news.any(it => it.meeting_id == key.1))
-      })
+          id == tx.user_id
+            or (outboxes.get(id) is some(box) and box.news.any(it => it.meeting_id == key.1))
+        })
     })
 
     tx.guard_rule("a student is told when someone else moves or ends their meeting", are_told)
@@ -303,7 +314,7 @@ pub State is saved_state.Stored {
       saved = open(new_row) else return true
       old_row is not none
         or (marks.has((key.0, saved.host.student_id))
-        and marks.has((key.0, saved.guest.student_id)))
+          and marks.has((key.0, saved.guest.student_id)))
     })
 
     kept_pairs =
@@ -373,6 +384,8 @@ fn State.is_open(self, exam_id: Str, saved: Meeting, now: Moment) -> Bool {
 }
 
 fn State.holds(self, exam_id: Str, saved: Meeting, now: Moment) -> Bool {
+  claim result == @rows().holds(exam_id, saved, now)
+
   saved.holds(now, () => {
     its_exam = @exams.get(exam_id) else return true
     host = open(@marks.get((exam_id, saved.host.student_id))) else return true
@@ -414,6 +427,10 @@ pub fn State.meeting_keys(self, exam_id: Str, student_id: Str) -> List<(Text, Te
 
 // These are from all of the student's exams.
 pub fn State.agreed_keys(self, student_id: Str) -> List<(Text, Text)> {
+  claim every key: (Text, Text) {
+    result.has(key) == (@is_in_meeting(key, student_id) and @saved_meeting(key)?.stage == :agreed)
+  }
+
   @meetings.all_with_key(it => it.agreed_student, student_id).keys()
 }
 
@@ -439,6 +456,9 @@ pub fn State.add_meeting(edit self, exam_id: Str, id: Str, take saved: Meeting) 
 }
 
 pub fn State.put_meeting(edit self, exam_id: Str, id: Str, take saved: Meeting) {
+  claim identical(self, State { ..old self, meetings: @meetings })
+  claim @meetings.differs_only_at(old @meetings, (exam_id, id))
+  claim identical(@saved_meeting((exam_id, id)), some(saved))
   claim every now: Moment {
     was = (old self).rows()
     was_open = was.is_open_for((exam_id, id), saved.host.student_id, saved.guest.student_id, now)
@@ -451,7 +471,7 @@ pub fn State.put_meeting(edit self, exam_id: Str, id: Str, take saved: Meeting) 
 pub fn State.put_exam(edit self, id: Str, take saved: Exam) {
   claim every now: Moment {
     if @rows().has_fresh_topics((old self).rows())
-      and if (old @exams).row(id) is some(was) { agenda.notes_removals(was, saved, now) } {
+        and if (old @exams).row(id) is some(was) { agenda.notes_removals(was, saved, now) } {
       @rows().opens_nothing((old self).rows(), now)
     }
   } by {

@@ -3,6 +3,7 @@
 part of state
 
 import ./matching
+import ./meeting { Plan }
 
 pub spec fn State.has_joined(self, exam_id: Str, student_id: Str) -> Bool {
   @exams.has(exam_id) and @marks.has((exam_id, student_id))
@@ -10,6 +11,10 @@ pub spec fn State.has_joined(self, exam_id: Str, student_id: Str) -> Bool {
 
 pub spec fn State.saved_marks(self, exam_id: Str, student_id: Str) -> Marks? {
   open(@marks.row((exam_id, student_id)))
+}
+
+pub spec fn State.is_starred(self, exam_id: Str, student_id: Str, topic_id: Str) -> Bool {
+  open(@stars.row((exam_id, student_id))) is some(starred) and starred.has(topic_id)
 }
 
 // How many trades a student could make with a classmate, by the marks that are saved for the two.
@@ -152,6 +157,48 @@ proof fn a_first_meeting_follows(
 pub proof fn no_change_follows(rows: Rows, now: Moment) {
   about rows.follows(rows, now)
   claim rows.follows(rows, now)
+}
+
+// ## Who is free
+
+pub spec fn Rows.holds(self, exam_id: Str, saved: Meeting, now: Moment) -> Bool {
+  host = open(@marks.row((exam_id, saved.host.student_id)))
+  guest = open(@marks.row((exam_id, saved.guest.student_id)))
+  agenda.holds(saved, @exams.row(exam_id), host, guest, now)
+}
+
+// Whether the meeting with this key holds the student during the plan.
+pub spec fn Rows.keeps_busy(
+  self,
+  key: (Text, Text),
+  student_id: Str,
+  plan: Plan,
+  now: Moment,
+) -> Bool {
+  opaque
+
+  @meeting(key) is some(saved)
+    and saved.includes(student_id)
+    and saved.plan.overlaps(plan)
+    and @holds(key.0, saved, now)
+}
+
+pub spec fn Rows.is_free(
+  self,
+  student_id: Str,
+  plan: Plan,
+  except: (Text, Text),
+  now: Moment,
+) -> Bool {
+  opaque
+
+  every key: (Text, Text) { key == except or not @keeps_busy(key, student_id, plan, now) }
+}
+
+// Whether no other meeting holds either of this one's students during its plan.
+pub spec fn Rows.are_free(self, key: (Text, Text), saved: Meeting, now: Moment) -> Bool {
+  @is_free(saved.host.student_id, saved.plan, key, now)
+    and @is_free(saved.guest.student_id, saved.plan, key, now)
 }
 
 // ## Marking a topic

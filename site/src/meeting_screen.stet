@@ -31,7 +31,9 @@ view MeetingScreen(exam_id: Text, id: Text) at "/exams/{exam_id}/meetings/{id}" 
       <h1>"You and {@shown.partner}"</h1>
     </hgroup>
   </header>
-  if @shown.partner_cant_come { <Notice>"{@shown.partner} can't come to this meeting."</Notice> }
+  if @shown.partner_cant_come {
+    <Notice>"{@shown.partner} can't come to this meeting."</Notice>
+  }
   if @shown.obstacle is some(obstacle) { <Notice>{explain(obstacle)}</Notice> }
   <div class="with-aside">
     <div class="stack">
