@@ -128,6 +128,26 @@ test "nobody can tell what a student has starred, unless they have a plan with t
   })
 }
 
+test "a partner can tell that a student isn't free, but not whom they're meeting" with scenarios {
+  set_time_limit(5m)
+  two_worlds.run(play, worlds => {
+    (class, ann, bo, cy) = helpers.new_trio()
+    di = class.student("Di", "???+++")
+    for guest in [copy bo, copy cy, copy di] { class.invite(ann, guest) }
+    (by_bo, by_di) = (class.seen_by(bo), class.seen_by(di))
+    _ = worlds.secretly_either(
+      owner: ann.client,
+      outsiders: [copy cy.client],
+      () => bo.client.post_call(Server.invitations.accept(by_bo)),
+      () => di.client.post_call(Server.invitations.accept(by_di)),
+    )
+
+    _ = cy.client.post_call(Server.invitations.accept(class.seen_by(cy)))
+    suggest_elsewhere(class, cy.client, class.meeting_of(cy).terms.id)
+    probe(class, cy, class.student("Ed", "+++???"))
+  })
+}
+
 // Makes the calls for which two_worlds can't find arguments by itself.
 fn probe(class: Class, outsider: Student, partner: Student) {
   // Ida can't preview her own exam, so the admin sets another.
