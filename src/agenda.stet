@@ -45,7 +45,7 @@ fn is_lesson(topic_id: Str, topics: [Topic], teacher: Marks, learner: Marks) -> 
   is_listed(topics, topic_id) and can_teach(teacher, learner, topic_id)
 }
 
-fn has_no_repeats(trades: [Trade]) -> Bool {
+pub fn has_no_repeats(trades: [Trade]) -> Bool {
   every i in 0..trades.size {
     every earlier in 0..i {
       trades[earlier].host_topic != trades[i].host_topic

@@ -134,7 +134,7 @@ spec fn Agenda.lost(
   was_removed or (was_withdrawn and not learner.answers.has(id))
 }
 
-// ## When a meeting is open
+// ## When a meeting is open, and when it holds its students
 
 // One that has lost its exam or a student never runs out of turns, but the rules allow none.
 pub spec fn is_open(saved: Meeting, exam: Exam?, host: Marks?, guest: Marks?, now: Moment) -> Bool {
@@ -165,6 +165,19 @@ pub spec fn holds(saved: Meeting, exam: Exam?, host: Marks?, guest: Marks?, now:
     or Agenda { saved, exam: its_exam, host: hosts, guest: guests }.awaits_a_turn(now)
 }
 
+pub proof fn an_open_meeting_holds(
+  saved: Meeting,
+  exam: Exam?,
+  host: Marks?,
+  guest: Marks?,
+  now: Moment,
+) {
+  about holds(saved, exam, host, guest, now)
+  claim if saved.stage is :agreed and is_open(saved, exam, host, guest, now) {
+    holds(saved, exam, host, guest, now)
+  }
+}
+
 pub proof fn time_never_reopens(
   saved: Meeting,
   exam: Exam?,
@@ -175,6 +188,10 @@ pub proof fn time_never_reopens(
 ) {
   claim if earlier <= later and is_open(saved, exam, host, guest, later) {
     is_open(saved, exam, host, guest, earlier)
+  }
+
+  claim if earlier <= later and holds(saved, exam, host, guest, later) {
+    holds(saved, exam, host, guest, earlier)
   }
 }
 
@@ -211,11 +228,9 @@ pub proof fn topics_never_reopen(
 ) {
   require notes_removals(was, changed, now) and revives_no_topic(saved, was, changed)
   claim if is_open(saved, changed, host, guest, now) { is_open(saved, was, host, guest, now) }
+  claim if holds(saved, changed, host, guest, now) { holds(saved, was, host, guest, now) }
 
-  if host is some(hosts)
-      and guest is some(guests)
-      and saved.plan.starts <= now
-      and not saved.has_answers() {
+  if host is some(hosts) and guest is some(guests) and saved.plan.starts <= now {
     whole = Agenda { saved, exam: was, host: hosts, guest: guests }
     a_part_ends_no_later(Agenda { ..whole, exam: changed }, whole, now)
   }
@@ -261,9 +276,11 @@ pub proof fn marks_never_reopen(
     is_open(whole.saved, whole.exam, whole.host, whole.guest, now)
   }
 
-  if whole.saved.stage is :agreed
-      and whole.saved.plan.starts <= now
-      and not whole.saved.has_answers() {
+  claim if holds(part.saved, part.exam, part.host, part.guest, now) {
+    holds(whole.saved, whole.exam, whole.host, whole.guest, now)
+  }
+
+  if whole.saved.stage is :agreed and whole.saved.plan.starts <= now {
     a_part_ends_no_later(part, whole, now)
   }
 }
@@ -272,7 +289,8 @@ pub proof fn marks_never_reopen(
 spec fn Agenda.is_part_of(self, was: Agenda) -> Bool {
   @saved.plan == was.saved.plan
     and identical(@saved.trades, was.saved.trades)
-    and not (@saved.has_answers() or was.saved.has_answers())
+    and identical(@saved.host.answers, was.saved.host.answers)
+    and identical(@saved.guest.answers, was.saved.guest.answers)
     and every trade in @saved.trades {
       @is_set_aside(trade, @saved.plan.starts) == was.is_set_aside(trade, @saved.plan.starts)
         and (if is_listed(@exam.topics, trade.host_topic) {
@@ -291,6 +309,7 @@ spec fn Agenda.is_part_of(self, was: Agenda) -> Bool {
 proof fn a_part_ends_no_later(part: Agenda, was: Agenda, now: Moment) {
   require part.is_part_of(was)
   claim if part.runs_past(now) { was.runs_past(now) }
+  claim if part.awaits_a_turn(now) { was.awaits_a_turn(now) }
 
   filter_same(part.saved.trades, trade => part.has_slots(trade), trade => was.has_slots(trade))
   prove identical(part.slotted(), was.slotted())
@@ -299,4 +318,74 @@ proof fn a_part_ends_no_later(part: Agenda, was: Agenda, now: Moment) {
       was.trade_runs_past(was.slotted()[i], 2 * i, now)
     }
   }
+
+  prove every i in 0..part.slotted().size {
+    if part.trade_awaits_a_turn(part.slotted()[i], 2 * i, now) {
+      was.trade_awaits_a_turn(was.slotted()[i], 2 * i, now)
+    }
+  }
+}
+
+// ## Marking a turn
+
+// Whether it's `was`, with an answer about the turn in which this teacher explains this topic.
+pub spec fn is_answered(saved: Meeting, was: Meeting, teacher: Side, topic_id: Str) -> Bool {
+  (learner, was_learner) = if teacher is :host {
+    (saved.guest, was.guest)
+  } else {
+    (saved.host, was.host)
+  }
+
+  (if teacher is :host {
+    identical(saved, Meeting { ..was, guest: learner })
+  } else {
+    identical(saved, Meeting { ..was, host: learner })
+  })
+    and identical(learner, Seat { ..was_learner, answers: learner.answers })
+    and every id: Text {
+      learner.answers.has(id) == (id == topic_id or was_learner.answers.has(id))
+    }
+}
+
+pub spec fn Agenda.shows(self, teacher: Side, topic_id: Str) -> Bool {
+  @all_due().any(due => due.0 == teacher and due.1 == topic_id)
+}
+
+pub proof fn an_answer_brings_back_no_turn(
+  answered: Agenda,
+  was: Agenda,
+  teacher: Side,
+  topic_id: Str,
+  now: Moment,
+) {
+  require identical(answered, Agenda { ..was, saved: answered.saved })
+  require is_answered(answered.saved, was.saved, teacher, topic_id)
+  require was.shows(teacher, topic_id) and has_no_repeats(was.saved.trades)
+  claim if answered.awaits_a_turn(now) { was.awaits_a_turn(now) }
+
+  trades = was.slotted()
+  prove has_no_repeats(trades)
+  prove any i in 0..trades.size { was.shows_at(trades[i], 2 * i, teacher, topic_id) }
+  prove every i in 0..trades.size {
+    if topic_of(trades[i], teacher) == topic_id {
+      was.shows_at(trades[i], 2 * i, teacher, topic_id)
+    }
+  }
+
+  prove every trade in was.saved.trades {
+    if topic_of(trade, teacher) == topic_id { was.has_slots(trade) }
+  }
+
+  filter_same(was.saved.trades, trade => answered.has_slots(trade), trade => was.has_slots(trade))
+  prove identical(answered.slotted(), trades)
+  prove every i in 0..trades.size {
+    if answered.trade_awaits_a_turn(trades[i], 2 * i, now) {
+      was.trade_awaits_a_turn(trades[i], 2 * i, now)
+    }
+  }
+}
+
+spec fn Agenda.shows_at(self, trade: Trade, slot: Int, teacher: Side, topic_id: Str) -> Bool {
+  topic_of(trade, teacher) == topic_id
+    and if teacher is :host { @has_first(trade, slot) } else { @has_second(trade, slot) }
 }

@@ -75,6 +75,7 @@ pub fn save(edit db: State, me: access.Student, topic_id: Str, chosen: Mark, now
   }
 
   claim if succeeds { db.rows().opens_nothing((old db).rows(), now) }
+  claim if succeeds { db.rows().holds_nothing_new((old db).rows(), now) }
   claim if succeeds { db.rows().only_withdraws((old db).rows(), me.id) }
 
   if me.exam.topic(topic_id) is none {

@@ -282,6 +282,12 @@ pub State is saved_state.Stored {
       proved require if after.rows().has_fresh_topics(before.rows()) {
         after.rows().follows(before.rows(), tx.now)
       }
+
+      // Likewise, no student has come to be held by two meetings at once.
+      proved require if after.rows().has_fresh_topics(before.rows())
+          and before.rows().repeats_no_topic() {
+        after.rows().books_nobody_twice(before.rows(), tx.now)
+      }
     }
   }
 
@@ -307,6 +313,15 @@ pub State is saved_state.Stored {
     checks.guard_rule("no two of an exam's topics have the same id", distinct_topics)
     proved require if before.has_distinct_topics() and checks.have_passed() {
       after.has_distinct_topics()
+    }
+
+    // This is for the rows at a start, since `rules` checks each new agenda.
+    no_repeats = before.meetings.size() > 0 or after.repeats_no_topic()
+    checks.guard_rule("no agenda has a topic twice", no_repeats)
+    proved require if before.has_distinct_topics()
+        and before.rows().repeats_no_topic()
+        and checks.have_passed() {
+      after.rows().repeats_no_topic()
     }
 
     // A meeting never changes hands, so this can only be broken by adding one, or by a leaver.
@@ -353,6 +368,15 @@ fn State.fits_marks(self, exam_id: Str, saved: Meeting) -> Bool {
   host = open(@marks.get((exam_id, saved.host.student_id))) else return false
   guest = open(@marks.get((exam_id, saved.guest.student_id))) else return false
   agenda.is_full(saved.trades, topics, host, guest, saved.plan.room())
+}
+
+fn State.repeats_no_topic(self) -> Bool {
+  claim if result { @rows().repeats_no_topic() }
+
+  @meetings.keys_in(:all).all(key => {
+    saved = open(@meetings.get(key)) else return true
+    agenda.has_no_repeats(saved.trades)
+  })
 }
 
 fn State.needs_starred(self, key: (Text, Text)) -> Bool {
@@ -452,6 +476,14 @@ pub fn State.add_meeting(edit self, exam_id: Str, id: Str, take saved: Meeting) 
     a_first_meeting_follows(@rows(), (old self).rows(), (exam_id, id), saved, now)
   }
 
+  claim every now: Moment {
+    if saved.stage is not :agreed { @rows().holds_nothing_new((old self).rows(), now) }
+  }
+
+  claim if saved.trades.is_empty() and (old self).rows().repeats_no_topic() {
+    @rows().repeats_no_topic()
+  }
+
   @meetings.insert((exam_id, id), Private(exam_id, saved))
 }
 
@@ -465,6 +497,21 @@ pub fn State.put_meeting(edit self, exam_id: Str, id: Str, take saved: Meeting) 
     if was_open or not was.is_open(exam_id, saved, now) { @rows().opens_nothing(was, now) }
   }
 
+  claim every now: Moment {
+    was = (old self).rows()
+    if saved.stage is not :agreed or was.holds_for((exam_id, id), saved, now) {
+      @rows().holds_nothing_new(was, now)
+    }
+  }
+
+  claim every now: Moment {
+    if (old self).rows().are_free((exam_id, id), saved, now) {
+      @rows().books_nobody_twice((old self).rows(), now)
+    }
+  } by {
+    taking_free_time_books_nobody_twice(@rows(), (old self).rows(), (exam_id, id), saved, now)
+  }
+
   @meetings.put((exam_id, id), Private(exam_id, saved))
 }
 
@@ -473,6 +520,7 @@ pub fn State.put_exam(edit self, id: Str, take saved: Exam) {
     if @rows().has_fresh_topics((old self).rows())
         and if (old @exams).row(id) is some(was) { agenda.notes_removals(was, saved, now) } {
       @rows().opens_nothing((old self).rows(), now)
+        and @rows().holds_nothing_new((old self).rows(), now)
     }
   } by {
     changing_an_exam_opens_nothing(@rows(), (old self).rows(), id, now)
@@ -483,6 +531,7 @@ pub fn State.put_exam(edit self, id: Str, take saved: Exam) {
 
 pub fn State.add_student(edit self, exam_id: Str, student_id: Str) {
   claim every now: Moment { @rows().opens_nothing((old self).rows(), now) }
+  claim every now: Moment { @rows().holds_nothing_new((old self).rows(), now) }
 
   @marks.insert((exam_id, student_id), Private(exam_id, Map()))
 }
@@ -502,6 +551,7 @@ pub fn State.remove_student(edit self, exam_id: Str, student_id: Str) {
   }
 
   claim every now: Moment { @rows().opens_nothing((old self).rows(), now) }
+  claim every now: Moment { @rows().holds_nothing_new((old self).rows(), now) }
 
   for key in @meeting_keys(exam_id, student_id) { @meetings.remove(key) }
   @marks.remove((exam_id, student_id))
@@ -511,6 +561,7 @@ pub fn State.remove_student(edit self, exam_id: Str, student_id: Str) {
 pub fn State.remove_exam(edit self, exam_id: Str) {
   claim every student_id: Text { @meeting_keys(exam_id, student_id).is_empty() }
   claim every now: Moment { @rows().opens_nothing((old self).rows(), now) }
+  claim every now: Moment { @rows().holds_nothing_new((old self).rows(), now) }
 
   _ = @meetings.remove_range(:under(exam_id))
   _ = @marks.remove_range(:under(exam_id))

@@ -448,3 +448,9 @@ test "a star is on a topic that its student needs" {
   expect tx.broken_rule is some(rule)
     and "{rule.text()}" == "a star is on a topic that its student needs"
 }
+
+test "no agenda has a topic twice" {
+  var twice = Meeting { ..agreed(), stage: :canceled("bo") }
+  twice.trades += agreed().trades
+  expect broken_rule("bo", none, twice) == "no agenda has a topic twice"
+}

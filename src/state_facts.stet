@@ -44,7 +44,17 @@ spec fn State.has_distinct_topics(self) -> Bool {
   }
 }
 
-pub proof fn new_state_is_valid() { claim State {}.has_distinct_topics() }
+pub spec fn Rows.repeats_no_topic(self) -> Bool {
+  opaque
+
+  every key: (Text, Text) {
+    if @meeting(key) is some(saved) { agenda.has_no_repeats(saved.trades) }
+  }
+}
+
+pub proof fn new_state_is_valid() {
+  claim State {}.has_distinct_topics() and State {}.rows().repeats_no_topic()
+}
 
 // ## Which meetings are open
 
@@ -201,6 +211,86 @@ pub spec fn Rows.are_free(self, key: (Text, Text), saved: Meeting, now: Moment) 
     and @is_free(saved.guest.student_id, saved.plan, key, now)
 }
 
+// Whether these two meetings hold one student at the same time.
+spec fn Rows.are_at_once(self, key: (Text, Text), other: (Text, Text), now: Moment) -> Bool {
+  (some(a), some(b)) = (@meeting(key), @meeting(other)) else return false
+  key != other
+    and (b.includes(a.host.student_id) or b.includes(a.guest.student_id))
+    and a.plan.overlaps(b.plan)
+    and (@holds(key.0, a, now) and @holds(other.0, b, now))
+}
+
+// If two meetings hold one student at once, they did in `before`, and neither has moved.
+pub spec fn Rows.books_nobody_twice(self, before: Rows, now: Moment) -> Bool {
+  opaque
+
+  every key: (Text, Text) {
+    every other: (Text, Text) {
+      if @are_at_once(key, other, now) {
+        before.are_at_once(key, other, now) and before.meeting(key)?.plan == @meeting(key)?.plan
+      }
+    }
+  }
+}
+
+// Whether the meeting with this key holds the same pair as `saved` has, for the same plan.
+pub spec fn Rows.holds_for(self, key: (Text, Text), saved: Meeting, now: Moment) -> Bool {
+  @meeting(key) is some(was)
+    and (was.host.student_id == saved.host.student_id
+      and was.guest.student_id == saved.guest.student_id)
+    and was.plan == saved.plan
+    and @holds(key.0, was, now)
+}
+
+pub spec fn Rows.holds_nothing_new(self, before: Rows, now: Moment) -> Bool {
+  opaque
+
+  every key: (Text, Text) {
+    if @meeting(key) is some(saved) and @holds(key.0, saved, now) {
+      before.holds_for(key, saved, now)
+    }
+  }
+}
+
+pub proof fn holding_nothing_new_books_nobody_twice(after: Rows, before: Rows, now: Moment) {
+  about after.books_nobody_twice(before, now)
+  claim if after.holds_nothing_new(before, now) or identical(after, before) {
+    after.books_nobody_twice(before, now)
+  }
+}
+
+proof fn taking_free_time_books_nobody_twice(
+  after: Rows,
+  before: Rows,
+  key: (Text, Text),
+  saved: Meeting,
+  now: Moment,
+) {
+  require identical(after, Rows { ..before, meetings: after.meetings })
+    and after.meetings.differs_only_at(before.meetings, key)
+    and identical(after.meeting(key), some(saved))
+    and before.are_free(key, saved, now)
+  claim after.books_nobody_twice(before, now)
+
+  prove every other: (Text, Text) {
+    other == key
+      or not (before.keeps_busy(other, saved.host.student_id, saved.plan, now)
+        or before.keeps_busy(other, saved.guest.student_id, saved.plan, now))
+  }
+
+  prove every other: (Text, Text) {
+    not after.are_at_once(key, other, now) and not after.are_at_once(other, key, now)
+  }
+
+  prove every a: (Text, Text) {
+    every b: (Text, Text) {
+      if a != key and b != key {
+        after.are_at_once(a, b, now) == before.are_at_once(a, b, now)
+      }
+    }
+  }
+}
+
 // ## Marking a topic
 
 pub spec fn Rows.only_marks(self, before: Rows, user_id: Str, now: Moment) -> Bool {
@@ -234,6 +324,37 @@ pub proof fn one_answer_only_marks(
   claim after.only_marks(before, user_id, now)
 }
 
+pub proof fn one_answer_holds_nothing_new(
+  after: Rows,
+  before: Rows,
+  key: (Text, Text),
+  teacher: agenda.Side,
+  topic_id: Str,
+  now: Moment,
+) {
+  require identical(after, Rows { ..before, meetings: after.meetings })
+    and after.meetings.differs_only_at(before.meetings, key)
+  require before.meeting(key) is some(was)
+    and after.meeting(key) is some(saved)
+    and agenda.is_answered(saved, was, teacher, topic_id)
+    and before.agenda_of(key.0, was) is some(whole)
+    and whole.shows(teacher, topic_id)
+  claim if before.repeats_no_topic() { after.holds_nothing_new(before, now) }
+
+  if before.repeats_no_topic()
+      and before.meeting(key) is some(was)
+      and after.meeting(key) is some(saved)
+      and before.agenda_of(key.0, was) is some(whole) {
+    agenda.an_answer_brings_back_no_turn(
+      agenda.Agenda { ..whole, saved },
+      whole,
+      teacher,
+      topic_id,
+      now,
+    )
+  }
+}
+
 // An answer changes its meeting, giving `between`, and then saves a mark.
 pub proof fn saving_a_mark_adds_nothing(
   after: Rows,
@@ -246,6 +367,9 @@ pub proof fn saving_a_mark_adds_nothing(
   require after.only_withdraws(between, user_id) and after.opens_nothing(between, now)
   claim after.opens_nothing(before, now)
   claim after.only_marks(before, user_id, now)
+  claim if between.holds_nothing_new(before, now) and after.holds_nothing_new(between, now) {
+    after.holds_nothing_new(before, now)
+  }
 
   prove every key: (Text, Text) {
     identical(after.meetings.row(key), before.meetings.row(key))
@@ -304,11 +428,13 @@ pub proof fn marking_opens_nothing(
   now: Moment,
 ) {
   require after.is_after_mark(before, exam_id, student_id, topic_id, now)
-  claim after.opens_nothing(before, now)
+  claim after.opens_nothing(before, now) and after.holds_nothing_new(before, now)
 
   prove every key: (Text, Text) {
-    if after.meeting(key) is some(saved) and after.is_open(key.0, saved, now) {
-      before.is_open_for(key, saved.host.student_id, saved.guest.student_id, now)
+    if after.meeting(key) is some(saved) {
+      (if after.is_open(key.0, saved, now) {
+        before.is_open_for(key, saved.host.student_id, saved.guest.student_id, now)
+      }) and if after.holds(key.0, saved, now) { before.holds_for(key, saved, now) }
     }
   } by {
     if key.0 == exam_id
@@ -380,11 +506,12 @@ proof fn changing_an_exam_opens_nothing(after: Rows, before: Rows, id: Str, now:
     and after.has_fresh_topics(before)
     and after.exams.row(id) is some(changed)
     and if before.exams.row(id) is some(was) { agenda.notes_removals(was, changed, now) }
-  claim after.opens_nothing(before, now)
+  claim after.opens_nothing(before, now) and after.holds_nothing_new(before, now)
 
   prove every key: (Text, Text) {
-    if after.meeting(key) is some(saved) and after.is_open(key.0, saved, now) {
-      before.is_open(key.0, saved, now)
+    if after.meeting(key) is some(saved) {
+      (if after.is_open(key.0, saved, now) { before.is_open(key.0, saved, now) })
+        and if after.holds(key.0, saved, now) { before.holds(key.0, saved, now) }
     }
   } by {
     if key.0 == id
@@ -398,18 +525,25 @@ proof fn changing_an_exam_opens_nothing(after: Rows, before: Rows, id: Str, now:
   }
 }
 
-// ## One open meeting for each pair
+// ## One open meeting for each pair, and one at a time for each student
 
-// `State.rules` proves it of each change. These cover a new server, and the time between changes.
+// `State.rules` proves those of each change. These cover a new server, and the time between
+// changes.
 pub proof fn nothing_is_open_at_first(now: Moment) { claim State {}.rows().has_one_open_each(now) }
 
 pub proof fn waiting_opens_nothing(rows: Rows, earlier: Moment, later: Moment) {
   require earlier <= later
   claim if rows.has_one_open_each(earlier) { rows.has_one_open_each(later) }
+  claim every key: (Text, Text) {
+    every other: (Text, Text) {
+      if rows.are_at_once(key, other, later) { rows.are_at_once(key, other, earlier) }
+    }
+  }
 
   prove every key: (Text, Text) {
-    if rows.meeting(key) is some(saved) and rows.is_open(key.0, saved, later) {
-      rows.is_open(key.0, saved, earlier)
+    if rows.meeting(key) is some(saved) {
+      (if rows.is_open(key.0, saved, later) { rows.is_open(key.0, saved, earlier) })
+        and if rows.holds(key.0, saved, later) { rows.holds(key.0, saved, earlier) }
     }
   } by {
     if rows.meeting(key) is some(saved) {

@@ -2,6 +2,7 @@
 import calls { Seen }
 import server/backend { Tx, User }
 import ./access { Student }
+import ./agenda
 import ./clash
 import ./invitations { Terms }
 import ./mark { Mark }
@@ -64,6 +65,9 @@ export mutation answer(
   // These are what the proof of `State.rules` needs.
   claim if succeeds { db.rows().opens_nothing((old db).rows(), tx.now) }
   claim if succeeds { db.rows().only_marks((old db).rows(), user.id, tx.now) }
+  claim if succeeds and (old db).rows().repeats_no_topic() {
+    db.rows().holds_nothing_new((old db).rows(), tx.now)
+  }
 
   me = access.student(db, user, exam_id)
   var saved = me.meeting(db, id)
@@ -91,6 +95,15 @@ export mutation answer(
     was,
     answered,
     me.id,
+    tx.now,
+  )
+  spec teacher: agenda.Side = if was.host.student_id == me.id { :guest } else { :host }
+  proof state.one_answer_holds_nothing_new(
+    between,
+    (old db).rows(),
+    (exam_id, id),
+    teacher,
+    topic_id,
     tx.now,
   )
   marks.save(edit db, me, topic_id, chosen, tx.now)
