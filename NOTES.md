@@ -66,7 +66,7 @@ Meetings:
 - Both are mailed if its exam is deleted. A student who is removed is mailed that their open meetings are off.
 - Each time an exam is moved to before the end of an open invitation or meeting, both students are mailed. Its plan stays, and its page and rows say that it needs a new time until it's moved or closed, or ends by the exam's start again.
 - While a partner is disabled, an open meeting's page and rows say that they can't come.
-- A student who was mailed about a disabled partner or a moved exam is mailed once neither is in the way, if the same plan is still open. That mail gives no reason. A plan that has been started now or over isn't the same.
+- A student who was mailed about a disabled partner or a moved exam is mailed once neither is in the way, if the same plan is still open. That mail gives no reason, and for an invitation it says that it isn't agreed yet. If the student is disabled themselves, they're mailed if it's all still so when they're enabled. A plan that has been started now or over isn't the same.
 - A student gets at most one mail of each kind from one person in ten minutes. The rest is held, and sent once it may be. Later news about the same partner waits with it, and they go in order as one mail, under the subject of the latest.
 - Held news is left out if the meeting changes again, whichever of the two changes it. If a partner is enabled again or an exam moves back, held news of that trouble is left out, and someone who never got it isn't mailed that it's over. Held news that a meeting is on again is left out if the trouble comes back.
 - Mail also waits while its student is disabled, and for as long as the relay won't take it. If its meeting has been deleted meanwhile, it links to the first screen.
