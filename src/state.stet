@@ -296,7 +296,7 @@ pub State is saved_state.Stored {
     State {
       exams,
       marks,
-      stars,
+      stars: _,
       meetings,
       names: _,
       disabled_since: _,
@@ -311,16 +311,20 @@ pub State is saved_state.Stored {
       topics => exam.have_distinct_ids(topics),
     )
     checks.guard_rule("no two of an exam's topics have the same id", distinct_topics)
-    proved require if before.has_distinct_topics() and checks.have_passed() {
+
+    // At a start, when `before` is empty, this walks every row, which is easier to prove things
+    // from. A change is checked above, and its new agendas by `rules`.
+    no_repeats = (before.exams.size() > 0 or after.lists_distinct_topics())
+      and (before.meetings.size() > 0 or after.repeats_no_topic())
+    checks.guard_rule("no exam or agenda has a topic twice", no_repeats)
+    proved require if before.has_distinct_topics() and checks.have_passed() and no_repeats {
       after.has_distinct_topics()
     }
 
-    // This is for the rows at a start, since `rules` checks each new agenda.
-    no_repeats = before.meetings.size() > 0 or after.repeats_no_topic()
-    checks.guard_rule("no agenda has a topic twice", no_repeats)
     proved require if before.has_distinct_topics()
         and before.rows().repeats_no_topic()
-        and checks.have_passed() {
+        and checks.have_passed()
+        and no_repeats {
       after.rows().repeats_no_topic()
     }
 
@@ -343,9 +347,10 @@ pub State is saved_state.Stored {
     kept_leavers = checks.keeps_rule("a student's meetings leave with them", leavers_have_none)
     proved require kept_leavers
 
-    stars_are_needed = stars.all_changes(before.stars, (key, _, _) => after.needs_starred(key))
-      and marks.all_changes(before.marks, (key, _, _) => after.needs_starred(key))
-    checks.guard_rule("a star is on a topic that its student needs", stars_are_needed)
+    checks.guard_rule(
+      "a star is on a topic that its student needs",
+      after.keeps_stars_needed(before),
+    )
 
     none_are_left = exams.all_changes(before.exams, (id, _, new_row) => {
       new_row is not none or marks.count_under(id) == 0
@@ -370,6 +375,15 @@ fn State.fits_marks(self, exam_id: Str, saved: Meeting) -> Bool {
   agenda.is_full(saved.trades, topics, host, guest, saved.plan.room())
 }
 
+fn State.lists_distinct_topics(self) -> Bool {
+  claim if result { @has_distinct_topics() }
+
+  @exams.keys_in(:all).all(id => {
+    saved = @exams.get(id) else return true
+    exam.have_distinct_ids(saved.topics)
+  })
+}
+
 fn State.repeats_no_topic(self) -> Bool {
   claim if result { @rows().repeats_no_topic() }
 
@@ -377,6 +391,11 @@ fn State.repeats_no_topic(self) -> Bool {
     saved = open(@meetings.get(key)) else return true
     agenda.has_no_repeats(saved.trades)
   })
+}
+
+fn State.keeps_stars_needed(self, before: State) -> Bool {
+  @stars.all_changes(before.stars, (key, _, _) => @needs_starred(key))
+    and @marks.all_changes(before.marks, (key, _, _) => @needs_starred(key))
 }
 
 fn State.needs_starred(self, key: (Text, Text)) -> Bool {
@@ -541,6 +560,9 @@ pub fn State.put_stars(edit self, exam_id: Str, student_id: Str, take starred: S
 }
 
 pub fn State.remove_student(edit self, exam_id: Str, student_id: Str) {
+  claim @marks.differs_only_at(old @marks, (exam_id, student_id))
+  claim @meeting_keys(exam_id, student_id).is_empty()
+
   // Their meetings for this exam go, and no others do.
   claim every key: (Text, Text) {
     if key.0 == exam_id and (old self).is_in_meeting(key, student_id) {

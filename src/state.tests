@@ -452,5 +452,5 @@ test "a star is on a topic that its student needs" {
 test "no agenda has a topic twice" {
   var twice = Meeting { ..agreed(), stage: :canceled("bo") }
   twice.trades += agreed().trades
-  expect broken_rule("bo", none, twice) == "no agenda has a topic twice"
+  expect broken_rule("bo", none, twice) == "no exam or agenda has a topic twice"
 }
