@@ -35,14 +35,14 @@ The proofs take Stet's store and sign-in on trust, and say nothing of a call tha
 - A meeting only becomes agreed when the plan is accepted as it stands, by someone other than its proposer. While it stays agreed, its plan can't change, except to start now with the same length.
 - When a meeting's time is set or agreed to, it hasn't passed, and it ends by the exam's start.
 - When an agenda is laid out, it has as many trades as the smaller of what each can teach the other, or as fit whole if that's fewer. Each topic is on the exam's list, comes once, and is one that its teacher offers and its learner needs.
-- An agenda's trades don't change once a turn's length has passed since its start.
+- An agreed meeting gets no new trades once a turn's length has passed since its start.
 - A meeting that's declined, canceled, marked or out of time stays closed, whatever becomes of the marks and topics, and its plan and its saved trades stay as they were.
 - A pair has one open meeting at a time for each exam.
 - No change leaves a student held by two meetings at once, in any of their exams, unless those two already held them at those times. That's only so of meetings from before plans had lengths.
 - A student who has sent 200 of an exam's saved invitations can't send another.
 - Only someone with an instructor's rank can create an exam, and only its creator can change it or its topics.
 
-The rules about meetings that are closed, open or at once suppose that a new topic's random id isn't that of one which an earlier release removed. They also suppose that the server's clock isn't set back. If it is, a student can be held twice, and a pair can have two open, and changing either can then fail until one has closed. On each change, they're only checked for the meetings that it saves, and the last only for one that it agrees or moves.
+The rules about meetings that are closed, open or at once suppose that a new topic's random id isn't that of one which an earlier release removed. They also suppose that the server's clock isn't set back. If it is, a student can be held twice, and a pair can have two open, and changing either can then fail until one has closed. On each change, they're only checked for the meetings that it saves, and a clash only for one that it agrees or moves.
 
 A server that refused every change would keep those rules. It's proved that `marks.set` accepts a student's mark for any listed topic, and changes just that one of their marks. If `stars.set` succeeds, it changes just that one of their stars. The check for a clash refuses a plan just when another meeting holds one of the pair, and that inviting and suggesting make that check is only tested. It's also proved that `invitations.accept` only agrees to the plan that its caller saw, and that `turns.answer` sets the learner's mark. That it records the answer and leaves their other marks alone is only tested. That the other mutations accept what they should is only tested.
 
@@ -50,7 +50,7 @@ A server that refused every change would keep those rules. It's proved that `mar
 - The ranking (src/partners.stet) lists each partner once, with the smaller of what each can teach the other as their number of trades, and the most trades first. It has nobody with no trade, and nobody who is disabled. Anyone else is only left out if the list is full of others who have as many. The order of ties and its totals are only tested.
 - Each meeting that's returned, by itself, in an exam's list or for the first screen (src/meetings_facts.stet), is one of the caller's own, and has its saved plan and that same number of trades. An exam's list leaves none out. A meeting's status, and which ones the first screen gets, are only tested.
 - It's open just until it has started and the last turn that it shows has ended, unless it's called off or marked. While it's open, it says whether the partner is disabled, and whether the exam starts before its end. An open invitation needs a new time if it clashes, and nothing else is said to clash. Which trades an invitation shows is only tested.
-- It has no agenda unless it's agreed. Then it has just the turns that NOTES.md calls for, in order, each with its topic's title and its place in the timetable, and none ends after the meeting does. That goes by the saved record of when each topic was withdrawn or removed. That an update or a new start clears that record, and the sum that turns a place into a time, are only tested.
+- It has no agenda unless it's agreed. Then it has just the turns that NOTES.md calls for, in order, each with its topic's title and its place in the timetable, and none ends after the meeting does. That goes by the saved record of when each topic was withdrawn or removed. That an update or a new start clears that record, and the sums that turn a place or a length into a time, are only tested.
 - No turn that isn't over asks someone to explain a topic that they've marked as needed. Unless the clock has been set back, a turn is over just when it has ended or been marked, and any other is paired with a turn from the other person, or is a trade's second and has begun.
 - The topic sheet, the ranking and the list of meetings answer just those who have joined the exam, and the sheet's marks and stars are the caller's. The instructor's view of an exam and of its class answers just its creator, while they have the role.
 - Asking for a meeting by its id tells nothing of another pair's, unless it's an open one of the caller's own. What that one gives away is only tested. Previewing an exam tells nothing of its marks or meetings, even by a refusal (src/privacy.stet). That doesn't cover how long a reply takes.
