@@ -1,8 +1,8 @@
 # Notes
 
 ## Open questions
-- **Should a meeting from before plans had lengths need a new time if it runs past its exam's start?** Today its page and rows say that it does, though the exam hasn't moved. Nobody is mailed about that unless the exam moves, and the meeting keeps its agenda.
-- **Should an invitation show which trades fit before the guest has replied?** Today it does, as the ticket asks. So a classmate who has a trade can send a short invitation and guess what the guest has starred or booked.
+- **Should undoing a meeting's only answer open it again?** Today it doesn't, since a marked meeting always stays closed, and the pair may have arranged another. Its turns run on, but it can't be moved, updated or called off.
+- **What should undoing do if it would book someone twice?** A meeting lets its students go once each turn has ended or been marked, and one of them may then take that time. Today an undo that would hold them again is refused, until its turn has ended or the time is free.
 
 ## Rules that always hold
 Who may see and do what:
@@ -14,6 +14,7 @@ Who may see and do what:
 
 Marks and trades:
 - Only the learner can mark a topic as understood. Nobody else can set any of their marks.
+- Only the learner can undo their answer. That changes no other answer, no other mark of theirs, and none of anyone else's marks.
 - Only a student can see or set their own stars. They have up to three for each exam, on topics that they need.
 - A pair's number of trades is the smaller of what each can teach the other.
 - A classmate with more trades is never ranked below one with fewer.
@@ -30,7 +31,7 @@ Meetings:
 - A pair has one open invitation or meeting at a time for each exam.
 - A student can send up to 200 invitations for one exam, counting those that came to nothing. They can still be invited after that.
 - When someone else moves or ends a meeting that a student is waiting for, the student is mailed, late if need be.
-- A meeting that's declined, canceled, marked or out of time stays closed, whatever is marked later. Only its learners' answers can then be changed.
+- A meeting that's declined, canceled, marked or out of time stays closed, whatever is marked or undone later. Only its learners' answers can then be changed.
 
 ## Other rules
 - An exam has up to 60 topics, and no two have the same name. Renaming a topic keeps its marks.
@@ -44,14 +45,15 @@ Meetings:
 - Only classmates with at least one trade are listed, and none whose account is disabled. A tie goes to the one with more topics to spare, and then by name, whatever its case or accents.
 - A meeting has to start in the future, and end by the exam's start. An invitation expires at its start time.
 - A plan's length is from two turns up to 240 minutes, and an hour by default. Its end is shown wherever its start is.
-- A meeting that was agreed before plans had lengths is as long as its agenda, counting turns that are set aside, even if that's over the limits. A suggestion for it has to be within them. An invitation from then has an hour, or two turns if that's longer.
-- The form says how many trades fit, and an invitation shows which. That goes by today's marks, stars and bookings, so it can change until the plan is accepted.
+- A meeting that was agreed before plans had lengths is as long as its agenda, counting turns that are set aside, even if that's over the limits. A suggestion for it has to be within them. An invitation from then has an hour, or two turns if that's longer. One that runs past its exam's start says that it needs a new time, with no mail.
+- The form says how many trades fit, and an invitation shows which, even before the reply. That goes by today's marks, stars and bookings, so it can change until the plan is accepted.
 - Suggesting another time, length or place takes the agenda away until the other person accepts.
 - Whoever sent the first invitation explains first. Each person's topics come in the instructor's order.
 - If not all of a learner's topics can be taught, those that aren't booked are chosen first, then starred ones, and then by the instructor's order. A topic is booked if they're to learn it in another agreed meeting, in a turn that isn't over.
-- An agreed meeting holds both students from its start to its end, even if its agenda is shorter, its partner is disabled or its exam has moved. It lets go when it's called off, a change is suggested, or it has started and each of its turns has ended or been marked. One may start just as another ends.
+- An agreed meeting holds both students from its start to its end, even if its agenda is shorter, its partner is disabled or its exam has moved. It lets go when it's called off, a change is suggested, or it has started and each of its turns has ended or been marked. Undoing an answer about a turn that hasn't ended makes it hold them again. One may start just as another ends.
 - Inviting, suggesting, accepting and starting are refused if another meeting holds either student during the plan. The refusal names the student's own meeting if they have one, and otherwise says only that their partner isn't free then.
 - An invitation holds no time. While it clashes, its page and rows tell both that it needs a new time, and nobody is mailed.
+- While an invitation needs a new time, whoever has to reply isn't offered "Accept", and their main button is "Suggest a change".
 - An agenda doesn't grow or reshuffle by itself, since people prepare from it. A trade is set aside, with both of its turns, when one of its topics is removed or is no longer marked "Can explain". After any other change, even to stars or bookings, either person may update it.
 - An agenda can't be updated once a turn's length has passed since its start, until the pair starts over.
 - Before a meeting starts, the later turns move up to fill a trade's place, and it comes back if the mark is changed back.
@@ -61,6 +63,9 @@ Meetings:
 - Either person may start an agreed meeting now, by themselves, which moves it for both. It keeps its length, so that's refused if it would then run past the exam's start.
 - A meeting is open until the last turn on its agenda ends, or either person marks a turn. With no turns left, it's open only until its start. Once it's closed, it can't be moved, updated or called off, and the pair can arrange another.
 - A learner can mark a turn once the meeting has started, and can correct that later. Their partner sees the answer.
+- A learner can undo an answer, during the meeting or afterward. Its turn is then to come, running or over by the clock, and can be answered again. Their mark for the topic becomes "Need it", whatever it was, and a lost star doesn't come back. Nobody is mailed.
+- Undoing a turn that has no answer does nothing, and isn't an error. An answer about a topic that has been removed can't be undone.
+- If only its answer was keeping a turn on the agenda, as when its teacher has stopped offering it, undoing that before the turn ends sets it aside. Once it has ended, it stays.
 - A student is emailed when their partner proposes, accepts or calls off a meeting, or starts it early. Nobody is mailed when an agenda loses its last trade.
 - They're also mailed when an open invitation or meeting is lost because their partner leaves, is removed or is disabled. The mail is the same in each case, and links to the first screen.
 - Both are mailed if its exam is deleted. A student who is removed is mailed that their open meetings are off.
