@@ -112,8 +112,10 @@ test "an invitation needs a new time while it clashes, and nobody is mailed that
     (anns, cys) = (class.open_meeting(ann), class.open_meeting(cy))
     expect anns.is_visible("{anns_meeting} This invitation needs a new time.")
     expect cys.is_visible("{not_free} This invitation needs a new time.")
-    cys.click("Accept")
-    expect cys.is_visible(not_free) and not cys.screen().contains("Bo")
+    expect cys.is_visible("Decline") and not cys.is_visible("Accept")
+    expect cys.texts(css("button.primary")) == ["Suggest a change"]
+    expect class.accept(cy) fails e and e.message == not_free
+    expect not cys.screen().contains("Bo")
     lists = [ann.client.open_tab("/"), cy.client.open_tab("/exams/{class.id}?tab=meetings")]
     expect lists[0].texts(css(".meeting .badge")).sorted() == ["Agreed", "Needs a new time"]
     expect lists[1].texts(css(".meeting .badge")) == ["Needs a new time"]
@@ -122,6 +124,7 @@ test "an invitation needs a new time while it clashes, and nobody is mailed that
     expect becomes_true(15s, () => not cys.screen().contains("new time"))
     expect since.outgoing_calls("MAIL cy@example.com").is_empty()
     expect since.outgoing_calls("MAIL").all(mail => not mail.body.contains("new time"))
+    expect cys.texts(css("button.primary")) == ["Accept"]
     cys.click("Accept")
     expect cys.is_visible("Agreed")
   })

@@ -1,6 +1,6 @@
 import calls { Edit, Seen }
 import tasks
-import test_tabs { BrowserTab }
+import test_tabs { BrowserTab, css }
 import server/scenarios {
   anonymous, becomes_true, Checkpoint, checkpoint, kill, last_as_reply, set_peer, start, wait,
 }
@@ -401,7 +401,8 @@ test "an invitation needs a new time too, until one is suggested" with test_tabs
     move_exam(class, march(2, "12:00"))
     expect news(since, "ann") == [moved("Bo")] and news(since, "bo") == [suggested, moved("Ann")]
     tab = class.open_meeting(bo)
-    expect tab.is_visible("Needs a new time")
+    expect tab.is_visible("Needs a new time") and not tab.is_visible("Accept")
+    expect tab.texts(css("button.primary")) == ["Suggest a change"]
     tab.click("Suggest a change")
     tab.type("When", "2027-03-02T09:00")
     tab.click("Send suggestion")

@@ -88,9 +88,11 @@ view Invitation(shown: OwnMeeting) {
     }
     if shown.status is :your_reply {
       <div class="row">
-        <button class="primary" on.click={await Server.invitations.accept(@decision.seen)}>
-          "Accept"
-        </button>
+        if shown.obstacle is none {
+          <button class="primary" on.click={await Server.invitations.accept(@decision.seen)}>
+            "Accept"
+          </button>
+        }
         <button on.click={await Server.invitations.call_off(@decision.seen)}>"Decline"</button>
       </div>
     }
@@ -122,6 +124,7 @@ view PlanCard(shown: OwnMeeting) {
 
 view PlanButtons(shown: OwnMeeting) {
   live decision = calls.deciding_on(shown.terms)
+  live cant_accept = shown.status is :your_reply and shown.obstacle is not none
   var is_suggesting = false
 
   fn call_off() {
@@ -135,7 +138,9 @@ view PlanButtons(shown: OwnMeeting) {
   }
 
   <div class="row">
-    <button on.click={@is_suggesting = true}>"Suggest a change"</button>
+    <button class.primary={@cant_accept} on.click={@is_suggesting = true}>
+      "Suggest a change"
+    </button>
     if shown.status is not :your_reply {
       <button class="ghost" on.click={await call_off()}>"Call off"</button>
     }
