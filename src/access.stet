@@ -453,6 +453,12 @@ pub fn Student.is_open(self, db: State, saved: Meeting, now: Moment) -> Bool {
   is_open(db, @exam, @reader, saved, now)
 }
 
+pub fn Student.is_held_by(self, db: State, saved: Meeting, now: Moment) -> Bool {
+  claim if @is_from(db) { result == db.rows().holds(@exam_id, saved, now) }
+
+  saved.holds(now, () => agenda_of(db, @exam, @reader, saved).has_turn_to_go(now))
+}
+
 fn is_open(db: State, its_exam: Exam, reader: Reader, saved: Meeting, now: Moment) -> Bool {
   saved.is_open(now, () => agenda_of(db, its_exam, reader, saved).has_turn_left(now))
 }

@@ -59,6 +59,7 @@ test "only staff can tell what a member's email address is" with scenarios {
     bo.client.send(Server.turns.lay_out_again(class.seen_by(bo)))
     bo.client.send(Server.turns.start_now(class.seen_by(bo)))
     class.answer(bo, "Variance", :needed)
+    class.undo(bo, "Variance")
   })
 }
 
@@ -222,6 +223,8 @@ fn set_up_exam(name: Str, instructor: TestClient, user: TestClient) -> TestClien
   class.accept(guest)
   user.send(Server.turns.lay_out_again(class.seen_by(host)))
   user.send(Server.turns.start_now(class.seen_by(host)))
+  class.answer(host, "{name}'s second", :needed)
+  class.undo(host, "{name}'s second")
   class.answer(host, "{name}'s second", :needed)
 
   class.invite(host, guest)

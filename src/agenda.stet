@@ -161,8 +161,8 @@ fn Agenda.trades_at_start(self) -> List<Trade> {
   claim identical(result, @slotted())
 
   @saved.trades.filter(trade => {
-    @is_marked(trade, :host)
-      or @is_marked(trade, :guest)
+    @is_marked(trade, :host, @saved.plan.starts)
+      or @is_marked(trade, :guest, @saved.plan.starts)
       or (@stands(trade, :host, @saved.plan.starts) and @stands(trade, :guest, @saved.plan.starts))
   })
 }
@@ -180,12 +180,12 @@ fn Agenda.turn(self, trade: Trade, teacher: Side, first_slot: Size, now: Moment)
   // second is owed.
   is_due =
     @stands(trade, :host, @saved.plan.time_after(first_slot + 1)) and @stands(trade, :guest, ends)
-  answer = @answer(trade, teacher)
-  if answer is none and not is_due { return none }
+  is_marked = @is_marked(trade, teacher, ends)
+  if not is_marked and not is_due { return none }
 
   // A withdrawn turn only gets here if it had ended, though the clock may have been set back since.
-  is_over = answer is not none or ends <= now or @withdrawal(trade, teacher) is not none
-  Turn { teacher, topic, starts, ends, answer, is_over }
+  is_over = is_marked or ends <= now or @withdrawal(trade, teacher) is not none
+  Turn { teacher, topic, starts, ends, answer: @answer(trade, teacher), is_over }
 }
 
 // Whether nothing has taken this turn away before `until`. A turn that's marked has happened, so
@@ -201,11 +201,17 @@ fn Agenda.stands(self, trade: Trade, teacher: Side, until: Moment) -> Bool {
       (if teacher is :host { @host.get(topic_id) } else { @guest.get(topic_id) }) == :can_explain
   }
 
-  was_listed and (was_offered or @is_marked(trade, teacher))
+  was_listed and (was_offered or @is_marked(trade, teacher, until))
 }
 
-fn Agenda.is_marked(self, trade: Trade, teacher: Side) -> Bool {
-  @answer(trade, teacher) is not none
+// An answer that has been undone counts up to then, so that undoing doesn't rewrite the past.
+fn Agenda.is_marked(self, trade: Trade, teacher: Side, until: Moment) -> Bool {
+  undone = match teacher {
+    :host => @saved.guest.undone.get(trade.host_topic)
+    :guest => @saved.host.undone.get(trade.guest_topic)
+  }
+
+  @answer(trade, teacher) is not none or (undone is some(at) and until <= at)
 }
 
 fn Agenda.answer(self, trade: Trade, teacher: Side) -> Mark? {

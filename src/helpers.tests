@@ -124,6 +124,23 @@ pub fn Class.answer(self, student: Student, title: Str, chosen: Mark) {
   student.client.send(Server.turns.answer(@topic(title).id, @id, meeting_id, chosen))
 }
 
+pub fn Class.undo(self, student: Student, title: Str) {
+  student.client.send(Server.turns.undo(@topic(title).id, @id, @meeting_of(student).terms.id))
+}
+
+// The student's marks, in the signs that `student` takes. A star follows its topic's sign.
+pub fn Class.signs_of(self, student: Student) -> Text {
+  topics = student.client.send(Server.marks.sheet(@id)).topics
+  topics.map(it => "{sign_for(it.mark)}{if it.is_starred { "*" } else { "" }}").join("")
+}
+
+table sign_for(chosen: Mark?) -> Str {
+  some(:can_explain) => "+"
+  some(:needed)      => "?"
+  some(:understood)  => "="
+  none               => "."
+}
+
 // Each turn's time and title.
 pub fn Class.times_of(self, student: Student) -> Text {
   turns = @meeting_of(student).turns

@@ -32,6 +32,9 @@ pub data Seat {
   // By topic id, for each of their offers that has changed since the start. For the rest, their
   // mark still says whether it was on offer then.
   withdrawn: Map<Text, Withdrawal> = Map(),
+
+  // When they last took back an answer, by topic id. Until then it kept its turn on the agenda.
+  undone: Map<Text, Moment> = Map(),
 }
 
 pub data Meeting { host: Seat, guest: Seat, plan: Plan, stage: Stage, trades: List<Trade> = [] }
@@ -72,6 +75,26 @@ pub fn Meeting.partner_of(self, student_id: Str) -> Text {
 }
 
 pub fn Meeting.has_answers(self) -> Bool { @host.answers.size > 0 or @guest.answers.size > 0 }
+
+// This counts an answer that has been undone.
+pub fn Meeting.was_marked(self) -> Bool {
+  @has_answers() or @host.undone.size > 0 or @guest.undone.size > 0
+}
+
+pub fn Meeting.has_answer(self, student_id: Str, topic_id: Str) -> Bool {
+  @stage is :agreed
+    and if @host.student_id == student_id {
+      @host.answers.has(topic_id)
+    } else {
+      @guest.answers.has(topic_id)
+    }
+}
+
+pub fn Meeting.undo_answer(edit self, student_id: Str, topic_id: Str, now: Moment) {
+  edit seat = if @host.student_id == student_id { @host } else { @guest }
+  _ = seat.answers.swap_remove(topic_id)
+  seat.undone[topic_id] = now
+}
 
 // Whether a change to this student's offer has to be noted in `withdrawn`. Only the first one after
 // the start does, since changing a mark back restores nothing.
@@ -124,10 +147,11 @@ pub spec fn Meeting.is_with_withdrawal(
 pub fn Meeting.is_open(self, now: Moment, has_turn_left: fn() -> Bool) -> Bool {
   claim if @stage is :declined(_) | :canceled(_) { not result }
   claim if @stage is :agreed and @host.answers.size + @guest.answers.size > 0 { not result }
+  claim if @stage is :agreed and @host.undone.size + @guest.undone.size > 0 { not result }
 
   match @stage {
     :proposed(_) => now < @plan.starts
-    :agreed => not @has_answers() and (now < @plan.starts or has_turn_left())
+    :agreed => not @was_marked() and (now < @plan.starts or has_turn_left())
     :declined(_) | :canceled(_) => false
   }
 }

@@ -34,7 +34,8 @@ pub fn keeps_others_answers(before: Meeting?, after: Meeting?, user_id: Str) -> 
 
 fn is_own_or_unchanged(before: Seat?, seat: Seat, user_id: Str) -> Bool {
   if seat.student_id == user_id { return true }
-  if before is some(was) { seat.answers == was.answers } else { seat.answers.size == 0 }
+  was = before else return seat.answers.size == 0 and seat.undone.size == 0
+  seat.answers == was.answers and seat.undone == was.undone
 }
 
 // A meeting that's closed is a record, whose stage, plan and trades can't change.

@@ -119,6 +119,12 @@ fn marked() -> Meeting {
   saved
 }
 
+fn undone() -> Meeting {
+  var saved = marked()
+  saved.undo_answer("bo", "means", Moment.epoch())
+  saved
+}
+
 fn long_past(saved: Meeting) -> Meeting {
   Meeting { ..saved, plan: Plan { ..saved.plan, starts: Moment.epoch() - 24h } }
 }
@@ -191,6 +197,7 @@ test "only the learner can say how a turn went" {
   expect broken_rule("ann", started(), by_bo) == rule
   expect broken_rule("bo", started(), by_ann) == rule
   expect broken_rule("ann", by_bo, started()) == rule
+  expect broken_rule("ann", each(started(), marked()), undone()) == rule
 }
 
 test "a meeting that's declined, canceled, marked, expired or over stays closed" {
@@ -203,25 +210,26 @@ test "a meeting that's declined, canceled, marked, expired or over stays closed"
     copy declined,
     copy canceled,
     marked(),
+    undone(),
     long_past(proposed()),
     long_past(agreed()),
   ] {
     expect broken_rule("bo", closed, revived) == rule
   }
 
-  // Nor can it be reopened by taking an answer back, or be rewritten while it's closed.
+  // Nor can it be reopened by erasing an answer, or be rewritten while it's closed.
   var restarted = marked()
   restarted.plan.starts = Moment.epoch()
-  expect broken_rule("bo", marked(), started()) == rule
+  expect broken_rule("bo", each(marked(), undone()), started()) == rule
   expect broken_rule("bo", marked(), restarted) == rule
   expect broken_rule("bo", long_past(agreed()), long_past(canceled)) == rule
   expect broken_rule("bo", canceled, Meeting { ..canceled, trades: [] }) == rule
 }
 
-test "a learner can still mark a turn of a closed meeting, or correct one" {
+test "a learner can still mark a turn of a closed meeting, or correct or undo one" {
   var corrected = marked()
   corrected.guest.answers["means"] = :needed
-  expect broken_rule("bo", marked(), corrected) is none
+  expect broken_rule("bo", marked(), each(corrected, undone())) is none
   expect broken_rule("bo", long_past(agreed()), long_past(marked())) is none
 }
 

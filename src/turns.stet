@@ -110,6 +110,37 @@ export mutation answer(
   proof state.saving_a_mark_adds_nothing(db.rows(), between, (old db).rows(), me.id, tx.now)
 }
 
+// Takes a learner's answer back, and marks its topic as needed. The meeting stays closed.
+export mutation undo(
+  user: User,
+  edit db: State,
+  edit tx: Tx,
+  topic_id: Text,
+  exam_id: Text,
+  id: Text,
+) {
+  me = access.student(db, user, exam_id)
+  was = me.meeting(db, id)
+  if not was.has_answer(me.id, topic_id) {
+    if not was.has_answer(was.partner_of(me.id), topic_id) { return }
+    fail calls.forbidden("Only the learner can undo their answer.")
+  }
+
+  var saved = copy was
+  saved.undo_answer(me.id, topic_id, tx.now)
+
+  // If the meeting had let its students go, one of them may have taken its time since.
+  holds_again = not me.is_held_by(db, was, tx.now) and me.is_held_by(db, saved, tx.now)
+  if holds_again and clash.describe(db, me, id, saved, tx.now) is some(why) {
+    fail calls.invalid(
+      "Undoing that would put this meeting back on. {why} You can undo it once its turn has ended."
+    )
+  }
+
+  db.put_meeting(exam_id, id, saved)
+  marks.save(edit db, me, topic_id, :needed, tx.now)
+}
+
 fn agreed_as_seen(db: State, me: Student, seen: Seen<Terms>, now: Moment) -> Meeting {
   saved = invitations.as_seen(db, me, seen, now)
   if saved.stage is not :agreed { fail calls.invalid("You haven't both agreed to meet yet.") }

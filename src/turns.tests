@@ -343,7 +343,7 @@ test "a meeting with no turns left is open only until its start" {
 
 type TopicNumber = Int where 0 <= it < 6
 type Minutes = Int where 0 <= it <= 20
-type Deed = mark(TopicNumber, Mark) | answer(TopicNumber, Mark) | update | start
+type Deed = mark(TopicNumber, Mark) | answer(TopicNumber, Mark) | undo(TopicNumber) | update | start
 
 data Step { is_by_ann: Bool, deed: Deed }
 
@@ -369,6 +369,7 @@ fn attempt(class: helpers.Class, student: helpers.Student, deed: Deed) {
   match deed {
     :mark(at, chosen) => class.mark(student, class.topics[at].title, chosen)
     :answer(at, chosen) => class.answer(student, class.topics[at].title, chosen)
+    :undo(at) => class.undo(student, class.topics[at].title)
     :update => student.client.send(Server.turns.lay_out_again(class.seen_by(student)))
     :start => student.client.send(Server.turns.start_now(class.seen_by(student)))
   }
