@@ -1,12 +1,14 @@
 // Undoing an answer. Ann explains Means at 15:00 and Variance at 15:20, and Bo explains Sampling at
 // 15:10 and Tests at 15:30.
 import tasks
-import server/scenarios { checkpoint, kill, start, wait }
+import test_tabs { BrowserTab, css }
+import server/scenarios { becomes_true, checkpoint, kill, start, wait }
 import ./helpers { Class, plan_for, Student, tuesdays_meeting, wait_until }
 import ./invitations
 import ./main { play }
 import ./mark { Mark }
 import ./meetings
+import ./overview
 import ./partners
 import ./turns
 
@@ -18,8 +20,127 @@ fn answers_of(class: Class, student: Student) -> List<Mark?> {
   class.meeting_of(student).turns.map(turn => turn.answer)
 }
 
-fn best_trades(class: Class, student: Student) -> Int {
-  student.client.send(Server.partners.ranking(class.id, 10)).best[0].trades
+fn trades_with_ann(class: Class, student: Student) -> Int {
+  best = student.client.send(Server.partners.ranking(class.id, 10)).best
+  best.first_where(it => it.name == "Ann")?.trades else 0
+}
+
+// How many meetings the instructor sees agreed, and how many topics cleared up.
+fn totals(class: Class) -> (Int, Int) {
+  shown = class.ida.send(Server.overview.of_class(class.id))
+  (shown.meetings, shown.cleared)
+}
+
+// Whether this turn is running, and its timer has just passed `minutes`.
+fn is_running(tab: BrowserTab, title: Str, minutes: Int) -> Bool {
+  wait(2s)
+  tab.texts(css(".turn[aria-current] strong")) == [title]
+    and tab.texts(css(".turn[aria-current] .outcome"))[0].starts_with("{minutes - 1}:5")
+}
+
+test "a turn that's undone is still to come and then runs, and nobody is mailed" with test_tabs {
+  play(() => {
+    (class, ann, bo, _) = tuesdays_meeting()
+    wait_until(2, "15:11")
+    since = checkpoint()
+    (anns, bos) = (class.open_meeting(ann), class.open_meeting(bo))
+    for title in ["Means", "Variance"] { bos.click("Got it: {title}") }
+    expect trades_with_ann(class, bo) == 1
+
+    wait_until(2, "15:12")
+    bos.click("Undo: Variance")
+    expect becomes_true(15s, () => anns.texts(css(".over strong")) == ["Means"])
+    expect anns.texts(css(".who")) == ["You explained", "Bo explains", "You explain", "Bo explains"]
+    expect bos.texts(css(".who")) == ["Ann explained", "You explain", "Ann explains", "You explain"]
+    expect bos.texts(css(".review [aria-pressed=true]")) == ["Got it"]
+    expect class.times_of(ann) == all_four and class.times_of(bo) == all_four
+    expect class.signs_of(bo) == "=??+++" and trades_with_ann(class, bo) == 2
+
+    wait_until(2, "15:22")
+    expect is_running(anns, "Variance", 8) and is_running(bos, "Variance", 8)
+    expect since.outgoing_calls("MAIL").is_empty()
+  })
+}
+
+test "a corrected answer can be undone while its turn runs, and given again" with test_tabs {
+  play(() => {
+    (class, ann, bo, _) = tuesdays_meeting()
+    wait_until(2, "15:11")
+    bos = class.open_meeting(bo)
+    for button in ["Got it: Means", "Got it: Variance", "Still need it: Variance"] {
+      bos.click(button)
+    }
+
+    wait_until(2, "15:25")
+    bos.click("Undo: Variance")
+    anns = class.open_meeting(ann)
+    expect is_running(anns, "Variance", 5) and is_running(bos, "Variance", 5)
+
+    wait_until(2, "15:31")
+    bos.click("Can explain: Variance")
+    expect class.signs_of(bo) == "=+?+++"
+    expect becomes_true(15s, () => anns.texts(css(".over .outcome")) == ["Clear now", "Clear now"])
+  })
+}
+
+test "the rows, the ranking and the totals follow an undo, through a restart too" with test_tabs {
+  play(() => {
+    (class, _, bo, _) = tuesdays_meeting()
+    wait_until(2, "16:00")
+    for title in ["Means", "Variance"] { class.answer(bo, title, :understood) }
+    rows = bo.client.open_tab("/exams/{class.id}?tab=meetings")
+    expect rows.texts(css(".meeting .badge")) == ["Done"] and totals(class) == (1, 2)
+    rows.close()
+
+    wait_until(3, "12:00")
+    tab = class.open_meeting(bo)
+    for title in ["Means", "Variance"] { tab.click("Undo: {title}") }
+    if each(false, true) {
+      kill()
+      start([])
+      tab.reload()
+    }
+
+    expect tab.texts(css(".ended")) == ["Over", "Over", "Over", "Over"]
+    expect bo.client.open_tab("/").texts(css(".meeting .badge")) == ["Mark what's clear"]
+    expect trades_with_ann(class, bo) == 3 and totals(class) == (1, 0)
+  })
+}
+
+test "only an answer has Undo, on its learner's page, and a second shows no error" with test_tabs {
+  play(() => {
+    (class, ann, bo, _) = tuesdays_meeting()
+    wait_until(2, "16:00")
+    class.answer(bo, "Means", :understood)
+    class.mark(bo, "Variance", :understood)
+    (tab, stale) = (class.open_meeting(bo), class.open_meeting(bo))
+    expect tab.is_visible("Undo: Means") and tab.count(css("button", text: "Undo")) == 1
+    expect not class.open_meeting(ann).screen().contains("Undo")
+
+    stale.set_network(:late_request(5s))
+    stale.click("Undo: Means")
+    tab.click("Undo: Means")
+    expect not tab.screen().contains("Undo")
+    class.mark(bo, "Means", :can_explain)
+    stale.set_network(:ok)
+    wait(6s)
+    expect stale.screen() == tab.screen() and class.signs_of(bo) == "+=?+++"
+  })
+}
+
+test "an undo isn't overtaken by an answer that was slow to arrive" with test_tabs {
+  play(() => {
+    (class, _, bo, _) = tuesdays_meeting()
+    wait_until(2, "16:00")
+    class.answer(bo, "Means", :understood)
+    tab = class.open_meeting(bo)
+    tab.set_network(:late_request(5s))
+    tab.click("Can explain: Means")
+    tab.set_network(:ok)
+    tab.click("Undo: Means")
+    wait(15s)
+    expect answers_of(class, bo)[0] is none and class.signs_of(bo) == "???+++"
+  })
 }
 
 test "undoing makes the topic needed, whatever it's marked now, and brings back no star" {

@@ -1,4 +1,5 @@
 // Where a learner says what's clear, once a meeting has started.
+import icons { Icon }
 import ../../src/invitations { Terms }
 import ../../src/mark { Mark }
 import ../../src/meetings { OwnMeeting, Turn }
@@ -39,6 +40,16 @@ view LessonRow(terms: Terms, turn: Turn) {
 
   <li>
     <div><strong>{turn.title}</strong></div>
+    if turn.answer is not none {
+      <button
+        class="ghost small"
+        aria-label="Undo: {turn.title}"
+        on.click={await Server.turns.undo(turn.topic_id, terms.exam_id, terms.id)}
+      >
+        <Icon name={icons.undo_2}/>
+        "Undo"
+      </button>
+    }
     <MarkPicker
       topic={turn.title}
       chosen={@chosen}
