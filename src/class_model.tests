@@ -22,13 +22,18 @@ pub type Change =
   | update
   | start
   | answer(topic: Int, chosen: Mark)
+  | undo(topic: Int)
 
 pub type Stage = proposed(by: Int) | agreed | called_off | deleted
 
 pub data Lesson { teacher: Int, topic: Int, answer: Mark? = none }
 
 // A lesson on an agenda, which starts when `slot` turns' time has passed.
-pub data Turn { lesson: Lesson, slot: Int }
+pub data Turn {
+  lesson: Lesson,
+  slot: Int,
+  is_lost: Bool = false,  // Whether it only stays because it has an answer or has ended.
+}
 
 // Each two of the lessons are a trade.
 pub data Meeting {
@@ -39,6 +44,7 @@ pub data Meeting {
   stage: Stage,
   lessons: List<Lesson> = [],
   fixed: List<Turn>? = none,  // Its agenda, once it has started. Turns can only be struck off this.
+  was_marked: Bool = false,
 }
 
 pub data Model {
@@ -58,7 +64,7 @@ pub fn Model.is_open(self, meeting: Meeting, now: Moment) -> Bool {
   ends = @agenda(meeting).last().map(turn => meeting.end_of(turn.slot)) else meeting.starts
   meeting.stage is :proposed(_) | :agreed
     and now < ends
-    and meeting.lessons.all(lesson => lesson.answer is none)
+    and not meeting.was_marked
 }
 
 pub fn Model.could_teach(self, teacher: Int, learner: Int) -> List<Int> {
@@ -148,19 +154,24 @@ pub fn Model.catch_up(edit self, now: Moment) {
   for at in 0..@meetings.size {
     meeting = copy @meetings[at]
     if meeting.stage is not :agreed or now < meeting.starts { continue }
-    turns = @agenda(meeting)
-    @meetings[at].fixed = turns.filter(turn => @stays(meeting, turn, turns, now))
+    @meetings[at].fixed = @turns_left(meeting, now)
   }
 }
 
-fn Model.stays(self, meeting: Meeting, turn: Turn, turns: [Turn], now: Moment) -> Bool {
-  if not @topics.has(turn.lesson.topic) { return false }
-  if turn.lesson.answer is not none or meeting.end_of(turn.slot) <= now { return true }
-  if not @is_offered(turn.lesson) { return false }
+fn Model.turns_left(self, meeting: Meeting, now: Moment) -> List<Turn> {
+  turns = @agenda(meeting)
+  turns
+    .map(turn => Turn { ..turn, is_lost: not @stands(meeting, turn, turns, now) })
+    .filter(turn => @topics.has(turn.lesson.topic) and (meeting.is_over(turn, now) or not turn.is_lost))
+}
+
+fn Model.stands(self, meeting: Meeting, turn: Turn, turns: [Turn], now: Moment) -> Bool {
+  if turn.is_lost or not @is_offered(turn.lesson) { return false }
   if turn.slot % 2 == 1 and meeting.end_of(turn.slot - 1) <= now { return true }
 
-  other = turns.first_where(it => it.slot == turn.slot ^ 1)?.lesson else return false
-  @is_offered(other) or (other.answer is not none and @topics.has(other.topic))
+  other = turns.first_where(it => it.slot == turn.slot ^ 1) else return false
+  (@is_offered(other.lesson) and not other.is_lost)
+    or (other.lesson.answer is not none and @topics.has(other.lesson.topic))
 }
 
 pub fn Meeting.end_of(self, slot: Int) -> Moment { @starts + 10m * (slot + 1) }
@@ -222,6 +233,7 @@ pub fn Model.apply(edit self, me: Int, deed: Deed, now: Moment) -> Bool {
       if @clashes(@meetings.size, proposed, now) { return false }
       @meetings.push(proposed)
     }
+    :change(at, :undo(topic)) => return @undo(at, me, topic, now)
     :change(at, change) => {
       changed = @changed(at, me, change, now) else return false
       if change is :accept | :suggest(_) | :start and @clashes(at, changed, now) { return false }
@@ -235,6 +247,19 @@ pub fn Model.apply(edit self, me: Int, deed: Deed, now: Moment) -> Bool {
     :leave => @remove(me)
   }
 
+  true
+}
+
+fn Model.undo(edit self, at: Int, me: Int, topic: Int, now: Moment) -> Bool {
+  meeting = copy @meetings[at]
+  if not meeting.has(me) { return false }
+  if not meeting.lessons.any(it => it.topic == topic and it.answer is not none) { return true }
+
+  var changed = @answered(meeting, me, topic, none) else return false
+  changed.fixed = @turns_left(changed, now)
+  if @holds(changed, now) and @clashes(at, changed, now) { return false }
+  @meetings[at] = changed
+  @marks[(me, topic)] = :needed
   true
 }
 
@@ -286,11 +311,11 @@ fn Model.changed(self, at: Int, me: Int, change: Change, now: Moment) -> Meeting
   }
 }
 
-fn Model.answered(self, take meeting: Meeting, me: Int, topic: Int, chosen: Mark) -> Meeting? {
+fn Model.answered(self, take meeting: Meeting, me: Int, topic: Int, chosen: Mark?) -> Meeting? {
   var turns = @agenda(meeting)
   shown_at = try turns.find_where(it => it.lesson.topic == topic and it.lesson.teacher != me)
   at = try meeting.lessons.find(turns[shown_at].lesson)
   meeting.lessons[at].answer = chosen
   turns[shown_at].lesson.answer = chosen
-  Meeting { ..meeting, fixed: turns }
+  Meeting { ..meeting, fixed: turns, was_marked: true }
 }

@@ -30,7 +30,23 @@ test "the server agrees with a plain model of a class" (seed: sim.Seed) {
     var history = History(seed)
     for _ in 0..60 {
       history.take_step()
-      history.model.catch_up(Clock.now())
+      history.compare()
+    }
+  })
+}
+
+// The histories above seldom get far into one meeting.
+test "it agrees with the model while a pair answers and undoes" (seed: sim.Seed) {
+  set_time_limit(5m)
+  play(() => {
+    var history = History(seed)
+    span = Span { starts: Clock.now() + 1m, minutes: history.pick([20, 40, 60]) }
+    history.attempt(0, :invite(1, span))
+    history.attempt(1, :change(0, :accept))
+    wait(90s)
+    history.compare()
+    for _ in 0..40 {
+      history.take_step_in_first_meeting()
       history.compare()
     }
   })
@@ -83,6 +99,27 @@ fn History.take_step(edit self) {
   }
 }
 
+fn History.take_step_in_first_meeting(edit self) {
+  if @model.meetings[0].lessons.is_empty() { return @take_step() }
+  lesson = @pick(copy @model.meetings[0].lessons)
+  learner = 1 - lesson.teacher
+  match @rng.below(40) {
+    0..=17 => @attempt(learner, :change(0, :answer(lesson.topic, @any_mark())))
+    18..=26 => @attempt(learner, :change(0, :undo(lesson.topic)))
+    27..=29 => @attempt(lesson.teacher, :mark(lesson.topic, @any_mark()))
+    30..=32 => wait(7m)
+    33..=35 => @meet_the_third(learner)
+    else => @take_step()
+  }
+}
+
+// This takes the first meeting's time, if that has let its students go.
+fn History.meet_the_third(edit self, me: Int) {
+  at = @terms.size
+  @attempt(me, :invite(2, Span { starts: Clock.now() + 5m, minutes: 20 }))
+  if at < @terms.size { @attempt(2, :change(at, :accept)) }
+}
+
 fn History.pick<T: Copy + Owned>(edit self, choices: [T]) -> T { choices[@rng.below(choices.size)] }
 
 fn History.any_mark(edit self) -> Mark {
@@ -110,7 +147,7 @@ fn History.change_a_meeting(edit self, anyone: Int) {
     else => :accept
   }
 
-  other = @pick([answer, suggest, :accept, :call_off, :update, :start])
+  other = @pick([answer, :undo(topic), suggest, :accept, :call_off, :update, :start])
   @attempt(@pick([saved.host, saved.guest, anyone]), :change(at, @pick([next, other])))
 }
 
@@ -196,12 +233,14 @@ fn History.send_change(self, me: Int, terms: Terms, change: Change) {
     :start => client.send(Server.turns.start_now(seen))
     :answer(topic, chosen) =>
       client.send(Server.turns.answer(@class.topics[topic].id, @class.id, terms.id, chosen))
+    :undo(topic) => client.send(Server.turns.undo(@class.topics[topic].id, @class.id, terms.id))
   }
 }
 
 // ## What everyone is shown
 
-fn History.compare(self) {
+fn History.compare(edit self) {
+  @model.catch_up(Clock.now())
   for me in @model.students {
     sheet = @students[me].client.send(Server.marks.sheet(@class.id)).topics
     expect sheet.map(it => it.id) == @ids_of(@model.topics)
