@@ -8,12 +8,15 @@ pub spec fn has_turn(saved: Meeting, teacher: Side, topic_id: Str) -> Bool {
   }
 }
 
-// Whether every withdrawal and removal is in the past, as it is unless the clock has been set back.
+// Whether every withdrawal, removal and undo is in the past, as it is unless the clock has been set
+// back.
 pub spec fn Agenda.is_dated_by(self, now: Moment) -> Bool {
   every id: Text {
     (if @saved.host.withdrawn.get(id) is some(:at(at)) { at <= now })
       and (if @saved.guest.withdrawn.get(id) is some(:at(at)) { at <= now })
       and (if @exam.removed.get(id) is some(at) { at <= now })
+      and (if @saved.host.undone.get(id) is some(at) { at <= now })
+      and (if @saved.guest.undone.get(id) is some(at) { at <= now })
   }
 }
 
@@ -61,9 +64,15 @@ pub spec fn Agenda.awaits_a_turn(self, now: Moment) -> Bool {
 spec fn Agenda.slotted(self) -> [Trade] { @saved.trades.filter(trade => @has_slots(trade)) }
 
 spec fn Agenda.has_slots(self, trade: Trade) -> Bool {
-  @saved.guest.answers.has(trade.host_topic)
-    or @saved.host.answers.has(trade.guest_topic)
+  keeps(@saved.guest, trade.host_topic, @saved.plan.starts)
+    or keeps(@saved.host, trade.guest_topic, @saved.plan.starts)
     or not @is_set_aside(trade, @saved.plan.starts)
+}
+
+// Whether the learner has an answer about this topic, or had one that wasn't undone before this
+// time.
+spec fn keeps(learner: Seat, id: Str, before: Moment) -> Bool {
+  learner.answers.has(id) or (learner.undone.get(id) is some(at) and not (at < before))
 }
 
 spec fn Agenda.turns_due(self, trade: Trade, slot: Int) -> [(Side, Text, Moment)] {
@@ -88,10 +97,11 @@ spec fn Agenda.trade_awaits_a_turn(self, trade: Trade, slot: Int, now: Moment) -
 }
 
 // A trade is set aside if it loses either turn before the first has ended. After that, only the
-// second can be. A marked turn stays in any case, and a removed topic never does.
+// second can be. A marked turn stays in any case, as does one that had ended when it was undone. A
+// removed topic never does.
 spec fn Agenda.has_first(self, trade: Trade, slot: Int) -> Bool {
   is_listed(@exam.topics, trade.host_topic)
-    and (@saved.guest.answers.has(trade.host_topic)
+    and (keeps(@saved.guest, trade.host_topic, @saved.plan.time_after(slot + 1))
       or not @is_set_aside(trade, @saved.plan.time_after(slot + 1)))
 }
 
@@ -99,7 +109,7 @@ spec fn Agenda.has_second(self, trade: Trade, slot: Int) -> Bool {
   is_lost = @is_set_aside(trade, @saved.plan.time_after(slot + 1))
     or @lost_second(trade, @saved.plan.time_after(slot + 2))
   is_listed(@exam.topics, trade.guest_topic)
-    and (@saved.host.answers.has(trade.guest_topic) or not is_lost)
+    and (keeps(@saved.host, trade.guest_topic, @saved.plan.time_after(slot + 2)) or not is_lost)
 }
 
 spec fn Agenda.is_set_aside(self, trade: Trade, before: Moment) -> Bool {
@@ -131,7 +141,7 @@ spec fn Agenda.lost(
     none => offers.get(id) != :can_explain
   }
 
-  was_removed or (was_withdrawn and not learner.answers.has(id))
+  was_removed or (was_withdrawn and not keeps(learner, id, before))
 }
 
 // ## When a meeting is open, and when it holds its students
@@ -140,7 +150,7 @@ spec fn Agenda.lost(
 pub spec fn is_open(saved: Meeting, exam: Exam?, host: Marks?, guest: Marks?, now: Moment) -> Bool {
   match saved.stage {
     :proposed(_) => now < saved.plan.starts
-    :agreed => not saved.has_answers()
+    :agreed => not saved.was_marked()
       and (now < saved.plan.starts or has_time_left(saved, exam, host, guest, now))
     :declined(_) | :canceled(_) => false
   }
@@ -291,6 +301,8 @@ spec fn Agenda.is_part_of(self, was: Agenda) -> Bool {
     and identical(@saved.trades, was.saved.trades)
     and identical(@saved.host.answers, was.saved.host.answers)
     and identical(@saved.guest.answers, was.saved.guest.answers)
+    and identical(@saved.host.undone, was.saved.host.undone)
+    and identical(@saved.guest.undone, was.saved.guest.undone)
     and every trade in @saved.trades {
       @is_set_aside(trade, @saved.plan.starts) == was.is_set_aside(trade, @saved.plan.starts)
         and (if is_listed(@exam.topics, trade.host_topic) {

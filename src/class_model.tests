@@ -62,9 +62,7 @@ pub fn Meeting.has(self, student: Int) -> Bool {
 
 pub fn Model.is_open(self, meeting: Meeting, now: Moment) -> Bool {
   ends = @agenda(meeting).last().map(turn => meeting.end_of(turn.slot)) else meeting.starts
-  meeting.stage is :proposed(_) | :agreed
-    and now < ends
-    and not meeting.was_marked
+  meeting.stage is :proposed(_) | :agreed and now < ends and not meeting.was_marked
 }
 
 pub fn Model.could_teach(self, teacher: Int, learner: Int) -> List<Int> {
@@ -162,7 +160,9 @@ fn Model.turns_left(self, meeting: Meeting, now: Moment) -> List<Turn> {
   turns = @agenda(meeting)
   turns
     .map(turn => Turn { ..turn, is_lost: not @stands(meeting, turn, turns, now) })
-    .filter(turn => @topics.has(turn.lesson.topic) and (meeting.is_over(turn, now) or not turn.is_lost))
+    .filter(
+      turn => @topics.has(turn.lesson.topic) and (meeting.is_over(turn, now) or not turn.is_lost)
+    )
 }
 
 fn Model.stands(self, meeting: Meeting, turn: Turn, turns: [Turn], now: Moment) -> Bool {

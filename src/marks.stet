@@ -71,7 +71,9 @@ pub fn save(edit db: State, me: access.Student, topic_id: Str, chosen: Mark, now
   proved require me.is_from(db)
   claim succeeds == me.exam.topics.any(topic => topic.id == topic_id)
   claim if succeeds {
-    db.saved_marks(me.exam_id, me.id) is some(mine) and mine.get(topic_id) == chosen
+    db.saved_marks(me.exam_id, me.id) is some(mine) and every id: Text {
+      mine.get(id) == if id == topic_id { some(chosen) } else { me.marks.get(id) }
+    }
   }
 
   claim if succeeds { db.rows().opens_nothing((old db).rows(), now) }

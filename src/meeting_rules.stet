@@ -100,6 +100,8 @@ pub spec fn is_only_withdrawn(before: Meeting?, after: Meeting?, user_id: Str) -
     and is_by_the_pair(before, after, user_id)
     and identical(saved.host.answers, was.host.answers)
     and identical(saved.guest.answers, was.guest.answers)
+    and identical(saved.host.undone, was.host.undone)
+    and identical(saved.guest.undone, was.guest.undone)
 }
 
 pub proof fn withdrawing_is_marking(

@@ -32,12 +32,14 @@ spec fn says_if_it_clashes(shown: OwnMeeting, db: State, saved: Meeting, now: Mo
 }
 
 // A meeting is open until it starts and the last of the turns that are shown has ended, unless it's
-// called off or a turn is marked.
+// called off or a turn has been marked, even if that was undone.
 pub spec fn is_still_on(saved: Meeting, turns: [Turn], now: Moment) -> Bool {
   has_time_left = now < saved.plan.starts or turns.any(turn => now < turn.ends)
   match saved.stage {
     :proposed(_) => has_time_left
-    :agreed => has_time_left and saved.host.answers.size + saved.guest.answers.size == 0
+    :agreed => has_time_left
+      and saved.host.answers.size + saved.guest.answers.size == 0
+      and saved.host.undone.size + saved.guest.undone.size == 0
     :declined(_) | :canceled(_) => false
   }
 }

@@ -518,7 +518,7 @@ pub fn State.put_meeting(edit self, exam_id: Str, id: Str, take saved: Meeting) 
 
   claim every now: Moment {
     was = (old self).rows()
-    if saved.stage is not :agreed or was.holds_for((exam_id, id), saved, now) {
+    if not was.holds(exam_id, saved, now) or was.holds_for((exam_id, id), saved, now) {
       @rows().holds_nothing_new(was, now)
     }
   }

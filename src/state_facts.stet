@@ -2,6 +2,7 @@
 // private row with it.
 part of state
 
+import ./mark { Mark }
 import ./matching
 import ./meeting { Plan }
 
@@ -355,7 +356,7 @@ pub proof fn one_answer_holds_nothing_new(
   }
 }
 
-// An answer changes its meeting, giving `between`, and then saves a mark.
+// An answer or an undo changes its meeting, giving `between`, and then saves a mark.
 pub proof fn saving_a_mark_adds_nothing(
   after: Rows,
   between: Rows,
@@ -369,6 +370,10 @@ pub proof fn saving_a_mark_adds_nothing(
   claim after.only_marks(before, user_id, now)
   claim if between.holds_nothing_new(before, now) and after.holds_nothing_new(between, now) {
     after.holds_nothing_new(before, now)
+  }
+
+  claim if between.books_nobody_twice(before, now) and after.holds_nothing_new(between, now) {
+    after.books_nobody_twice(before, now)
   }
 
   prove every key: (Text, Text) {
@@ -479,6 +484,58 @@ pub spec fn Rows.is_after_mark(
           is_noted(@meetings.row(key), before.meetings.row(key), student_id, topic_id, when, now)
         } else {
           identical(@meetings.row(key), before.meetings.row(key))
+        }
+      }
+    }
+}
+
+// ## Undoing an answer
+
+pub spec fn State.saved_answer(self, key: (Text, Text), student_id: Str, topic_id: Str) -> Mark? {
+  saved = @saved_meeting(key) else return none
+  if saved.stage is not :agreed { return none }
+  if saved.host.student_id == student_id { return saved.host.answers.get(topic_id) }
+  if saved.guest.student_id == student_id { saved.guest.answers.get(topic_id) } else { none }
+}
+
+pub proof fn withdrawing_keeps_answers(after: State, before: State, user_id: Str) {
+  require after.rows().only_withdraws(before.rows(), user_id)
+  claim every key: (Text, Text) {
+    every student_id: Text {
+      every id: Text {
+        after.saved_answer(key, student_id, id) == before.saved_answer(key, student_id, id)
+      }
+    }
+  }
+}
+
+// Whether that answer has gone and its learner needs its topic, with every other answer and mark as
+// it was, and no mail.
+pub spec fn State.is_after_undo(
+  self,
+  before: State,
+  key: (Text, Text),
+  learner_id: Str,
+  topic_id: Str,
+) -> Bool {
+  opaque
+
+  was = before.saved_marks(key.0, learner_id) else return false
+  mine = @saved_marks(key.0, learner_id) else return false
+  identical(@outboxes, before.outboxes)
+    and @marks.differs_only_at(before.marks, (key.0, learner_id))
+    and (every id: Text {
+      mine.get(id) == if id == topic_id { some(Mark.needed) } else { was.get(id) }
+    })
+    and every other: (Text, Text) {
+      every student_id: Text {
+        every id: Text {
+          @saved_answer(other, student_id, id)
+            == if other == key and student_id == learner_id and id == topic_id {
+              none
+            } else {
+              before.saved_answer(other, student_id, id)
+            }
         }
       }
     }

@@ -119,26 +119,64 @@ export mutation undo(
   exam_id: Text,
   id: Text,
 ) {
-  me = access.student(db, user, exam_id)
-  was = me.meeting(db, id)
-  if not was.has_answer(me.id, topic_id) {
-    if not was.has_answer(was.partner_of(me.id), topic_id) { return }
-    fail calls.forbidden("Only the learner can undo their answer.")
+  claim if succeeds {
+    if (old db).saved_answer((exam_id, id), user.id, topic_id) is none {
+      identical(db, old db)
+    } else {
+      db.is_after_undo(old db, (exam_id, id), user.id, topic_id)
+    }
   }
 
-  var saved = copy was
-  saved.undo_answer(me.id, topic_id, tx.now)
+  me = access.student(db, user, exam_id)
+  saved = me.meeting(db, id)
+  if saved.has_answer(me.id, topic_id) {
+    take_back(edit db, me, id, topic_id, tx.now)
+  } else if saved.has_answer(saved.partner_of(me.id), topic_id) {
+    fail calls.forbidden("Only the learner can undo their answer.")
+  }
+}
 
-  // If the meeting had let its students go, one of them may have taken its time since.
-  holds_again = not me.is_held_by(db, was, tx.now) and me.is_held_by(db, saved, tx.now)
-  if holds_again and clash.describe(db, me, id, saved, tx.now) is some(why) {
+fn take_back(edit db: State, me: Student, id: Str, topic_id: Str, now: Moment) {
+  proved require me.is_from(db) and db.saved_answer((me.exam_id, id), me.id, topic_id) is not none
+  claim if succeeds { db.is_after_undo(old db, (me.exam_id, id), me.id, topic_id) }
+
+  // These are what the proof of `State.rules` needs.
+  claim if succeeds { db.rows().opens_nothing((old db).rows(), now) }
+  claim if succeeds { db.rows().only_marks((old db).rows(), me.id, now) }
+  claim if succeeds { db.rows().books_nobody_twice((old db).rows(), now) }
+
+  var saved = me.meeting(db, id)
+  spec was = saved
+  had_let_go = not me.is_held_by(db, saved, now)
+  saved.undo_answer(me.id, topic_id, now)
+
+  // One of the two may have taken its time since it let them go.
+  if had_let_go
+      and me.is_held_by(db, saved, now)
+      and clash.describe(db, me, id, saved, now) is some(why) {
     fail calls.invalid(
       "Undoing that would put this meeting back on. {why} You can undo it once its turn has ended."
     )
   }
 
-  db.put_meeting(exam_id, id, saved)
-  marks.save(edit db, me, topic_id, :needed, tx.now)
+  prove meeting_rules.is_only_marked(was, saved, me.id, now)
+  spec undone = saved
+  db.put_meeting(me.exam_id, id, saved)
+  spec between = db.rows()
+  proof state.one_answer_only_marks(
+    between,
+    (old db).rows(),
+    (me.exam_id, id),
+    was,
+    undone,
+    me.id,
+    now,
+  )
+  prove between.books_nobody_twice((old db).rows(), now)
+  spec unanswered = db
+  marks.save(edit db, me, topic_id, :needed, now)
+  proof state.withdrawing_keeps_answers(db, unanswered, me.id)
+  proof state.saving_a_mark_adds_nothing(db.rows(), between, (old db).rows(), me.id, now)
 }
 
 fn agreed_as_seen(db: State, me: Student, seen: Seen<Terms>, now: Moment) -> Meeting {
