@@ -1,5 +1,7 @@
 // Who may see and do what. Queries and mutations get their rows from these functions, and don't
 // test the user themselves.
+part access_facts
+
 import calls
 import server/backend { Staff, User }
 import server/private_rows { Private, Reader }
@@ -221,6 +223,13 @@ fn meeting_during(
   claim (result is none) == db.rows().is_free(student_id, plan, except, now)
   claim if result is some(key) { db.rows().keeps_busy(key, student_id, plan, now) }
 
+  // It's the first of those, so other people's meetings can't change which is named.
+  claim if result is some(key) {
+    key != except and every other: (Text, Text) {
+      other == except or key <= other or not db.rows().keeps_busy(other, student_id, plan, now)
+    }
+  }
+
   db.agreed_keys(student_id).first_where(key => key != except and holds_during(db, key, plan, now))
 }
 
@@ -381,21 +390,41 @@ pub type Bookings { meeting_ids: Map<Text, List<Text>> }
 
 pub fn Student.bookings(self, db: State, now: Moment) -> Bookings { @bookings_of(db, @id, now) }
 
+// A proof can't compare two runs of a loop that reads the store, so this reads it first.
 fn Student.bookings_of(self, db: State, learner_id: Str, now: Moment) -> Bookings {
+  Bookings(db.agreed_keys(learner_id).map(key => (key.1, @to_learn(db, key, learner_id, now))))
+}
+
+// Takes each meeting's id, and the topics that it books.
+fn Bookings.new(meetings: [(Text, List<Text>)]) -> Bookings {
   var meeting_ids = Map<Text, List<Text>>()
-  for key in db.agreed_keys(learner_id) {
-    if key.0 != @exam_id { continue }
-    saved = open(db.meetings.get(key) else panic("its key was just found"), @reader)
-    if saved.plan.ends() <= now { continue }
-    teacher: agenda.Side = if saved.host.student_id == learner_id { :guest } else { :host }
-    for turn in @turns(db, saved, now) {
-      if turn.teacher == teacher and not turn.is_over {
-        meeting_ids.get_or_insert(turn.topic.id, []).push(key.1)
-      }
-    }
+  for (id, topic_ids) in meetings {
+    for topic_id in topic_ids { meeting_ids.get_or_insert(topic_id, []).push(id) }
   }
 
   Bookings { meeting_ids }
+}
+
+fn Student.to_learn(
+  self,
+  db: State,
+  key: (Text, Text),
+  learner_id: Str,
+  now: Moment,
+) -> List<Text> {
+  if key.0 != @exam_id { return [] }
+  saved = open(db.meetings.get(key) else panic("its key was just found"), @reader)
+  if saved.plan.ends() <= now { return [] }
+  teacher: agenda.Side = if saved.host.student_id == learner_id { :guest } else { :host }
+  topics_to_come(@turns(db, saved, now), teacher)
+}
+
+fn topics_to_come(turns: [Turn], teacher: agenda.Side) -> List<Text> {
+  turns.filter_map(turn => if turn.teacher == teacher and not turn.is_over {
+    some(turn.topic.id)
+  } else {
+    none
+  })
 }
 
 // Lays out the meeting that has this id. It's given the student's own bookings, so that a list of

@@ -164,3 +164,17 @@ test "starting over moves the end, unless that would clash" {
     }
   })
 }
+
+test "a pair is shown the same, whether or not two others agree to meet at that time"
+    with test_tabs {
+  play(() => {
+    (class, ann, bo, cy) = new_trio()
+    di = class.student("Di", "+++???")
+    class.invite_for(ann, bo, plan_for(2, "15:00", 40))
+    if each(true, false) { class.accept(bo) }
+    pair = [ann, bo]
+    before = pair.map(it => (class.meeting_of(it), class.open_meeting(it).screen()))
+    class.agree(di, cy, plan_for(2, "15:00", 40))
+    expect pair.map(it => (class.meeting_of(it), class.open_meeting(it).screen())) == before
+  })
+}

@@ -107,3 +107,57 @@ spec fn is_fair_to_ask(turn: Turn, teachers_marks: Marks, learners_answers: Mark
   turn.answer == learners_answers.get(turn.topic_id)
     and (turn.is_over or teachers_marks.get(turn.topic_id) != :needed)
 }
+
+// ## What other people's meetings can't change, for privacy.stet
+
+proof fn description_is_the_same(
+  me: Student,
+  a: State,
+  b: State,
+  own: Bookings,
+  id: Str,
+  saved: Meeting,
+  now: Moment,
+) {
+  require me.is_from(a)
+    and me.is_from(b)
+    and identical(a.saved_meeting((me.exam_id, id)), some(saved))
+  require saved.includes(me.id)
+    and a.is_same_for(b, me.id)
+    and a.is_same_for(b, saved.partner_of(me.id))
+  claim if describe(a, me, own, id, now) returns first {
+    if describe(b, me, own, id, now) returns second { identical(first, second) }
+  }
+
+  access.clash_is_the_same(me, a, b, id, saved, now)
+  access.layout_is_the_same(me, a, b, id, saved, own, now)
+}
+
+pub proof fn one_is_the_same(
+  user: User,
+  now: Now,
+  a: State,
+  b: State,
+  exam_id: Text,
+  id: Text,
+  partner_id: Str,
+) {
+  claim if a.is_same_for(b, user.id)
+      and a.is_same_for(b, partner_id)
+      and b.saved_meeting((exam_id, id))?.partner_of(user.id) == partner_id {
+    if one(user, now, a, exam_id, id) returns first {
+      if one(user, now, b, exam_id, id) returns second { identical(first, second) }
+    }
+  }
+
+  if a.is_same_for(b, user.id)
+      and a.is_same_for(b, partner_id)
+      and b.saved_meeting((exam_id, id)) is some(saved)
+      and saved.partner_of(user.id) == partner_id
+      and saved.includes(user.id) {
+    if access.student(a, user, exam_id) returns me {
+      access.bookings_are_the_same(me, a, b, me.id, now)
+      if me.bookings(a, now) returns own { description_is_the_same(me, a, b, own, id, saved, now) }
+    }
+  }
+}

@@ -9,8 +9,7 @@ import ./meetings
 import ./state { State }
 
 // Asking for a meeting by its id tells nobody anything of another pair's, even that it exists. That
-// leaves out an open one of their own, since their partner's other meetings can clash with it and
-// change which topics are chosen.
+// leaves an open one of their own to `own_meeting_hides_strangers`.
 pub fn hides_another_pairs_meeting(
   edit db: State,
   user: User,
@@ -29,6 +28,38 @@ pub fn hides_another_pairs_meeting(
       or db.is_in_meeting(key, user.id)
       or db.rows().is_open_for(asked, user.id, user.id, now)
       or identical(before, after)
+  )
+}
+
+// One of their own, open or not, tells them nothing of a meeting that neither of its students is
+// in. One that their partner is in can clash with it, and change which topics are chosen.
+pub fn own_meeting_hides_strangers(
+  edit db: State,
+  user: User,
+  now: Now,
+  asked: (Text, Text),
+  key: (Text, Text),
+  other: Private<Meeting>?,
+) -> ProofOnly<Bool> fails nothing {
+  claim result
+
+  before = outcome(() => meetings.one(user, now, db, asked.0, asked.1))
+  if other is some(row) { db.meetings.put(key, row) } else { db.meetings.remove(key) }
+  after = outcome(() => meetings.one(user, now, db, asked.0, asked.1))
+  spec partner_id = db.saved_meeting(asked)?.partner_of(user.id) else user.id
+  spec has_me = (old db).is_in_meeting(key, user.id) or db.is_in_meeting(key, user.id)
+  spec has_partner = (old db).is_in_meeting(key, partner_id) or db.is_in_meeting(key, partner_id)
+  prove has_me or (old db).is_same_for(db, user.id)
+  prove has_partner or (old db).is_same_for(db, partner_id)
+  prove has_me or (before is :replied(_)) == (after is :replied(_))
+  prove if not has_me and not has_partner and before is :replied(_) {
+    identical(before, after)
+  } by {
+    meetings.one_is_the_same(user, now, old db, db, asked.0, asked.1, partner_id)
+  }
+
+  proof_only(
+    not db.is_in_meeting(asked, user.id) or has_me or has_partner or identical(before, after)
   )
 }
 

@@ -470,6 +470,7 @@ pub fn State.meeting_keys(self, exam_id: Str, student_id: Str) -> List<(Text, Te
 
 // These are from all of the student's exams.
 pub fn State.agreed_keys(self, student_id: Str) -> List<(Text, Text)> {
+  claim result.strictly_sorted((a, b) => a < b)
   claim every key: (Text, Text) {
     result.has(key) == (@is_in_meeting(key, student_id) and @saved_meeting(key)?.stage == :agreed)
   }

@@ -610,3 +610,29 @@ pub proof fn waiting_opens_nothing(rows: Rows, earlier: Moment, later: Moment) {
     }
   }
 }
+
+// ## Other people's meetings
+
+// Whether the two differ in nothing but meetings that this student isn't in.
+pub spec fn State.is_same_for(self, other: State, student_id: Str) -> Bool {
+  identical(self, State { ..other, meetings: @meetings }) and every key: (Text, Text) {
+    if @is_in_meeting(key, student_id) or other.is_in_meeting(key, student_id) {
+      identical(@meetings.row(key), other.meetings.row(key))
+    }
+  }
+}
+
+pub proof fn agreed_keys_are_the_same(a: State, b: State, student_id: Str) {
+  require a.is_same_for(b, student_id)
+  claim identical(a.agreed_keys(student_id), b.agreed_keys(student_id))
+
+  same_members_sorted(a.agreed_keys(student_id), b.agreed_keys(student_id), (x, y) => x < y)
+}
+
+pub proof fn is_busy_the_same(a: State, b: State, student_id: Str, plan: Plan, now: Moment) {
+  require a.is_same_for(b, student_id)
+  claim every key: (Text, Text) {
+    a.rows().keeps_busy(key, student_id, plan, now)
+      == b.rows().keeps_busy(key, student_id, plan, now)
+  }
+}
