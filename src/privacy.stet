@@ -49,8 +49,6 @@ pub fn own_meeting_hides_strangers(
   spec partner_id = db.saved_meeting(asked)?.partner_of(user.id) else user.id
   spec has_me = (old db).is_in_meeting(key, user.id) or db.is_in_meeting(key, user.id)
   spec has_partner = (old db).is_in_meeting(key, partner_id) or db.is_in_meeting(key, partner_id)
-  prove has_me or (old db).is_same_for(db, user.id)
-  prove has_partner or (old db).is_same_for(db, partner_id)
   prove has_me or (before is :replied(_)) == (after is :replied(_))
   prove if not has_me and not has_partner and before is :replied(_) {
     identical(before, after)

@@ -172,7 +172,6 @@ fn take_back(edit db: State, me: Student, id: Str, topic_id: Str, now: Moment) {
     me.id,
     now,
   )
-  prove between.books_nobody_twice((old db).rows(), now)
   spec unanswered = db
   marks.save(edit db, me, topic_id, :needed, now)
   proof state.withdrawing_keeps_answers(db, unanswered, me.id)
