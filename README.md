@@ -1,6 +1,6 @@
 # Trade a Topic
 
-A study partner finder. An instructor lists an exam's topics and gives the class a code. Students mark what they can explain and what they need, and see their classmates ranked by even trades: one topic taught for one learned. Once two agree on a time and a length, they get a timed agenda of alternating turns, with as many trades as fit. It favors the topics that each has starred and isn't learning elsewhere, and nobody can be booked twice. Afterward each learner marks what's clear, which changes the next suggestions. The instructor sees totals, including the topics that nobody can explain.
+A study partner finder. An instructor lists an exam's topics and gives the class a code. Students mark what they can explain and what they need, and see their classmates ranked by even trades: one topic taught for one learned. Once two agree on a time and a length, they get a timed agenda of alternating turns, with as many trades as fit. It favors the topics that each has starred and isn't learning elsewhere, and nobody can be booked twice. Afterward each learner marks what's clear, which changes the next suggestions, and can undo an answer. The instructor sees totals, including the topics that nobody can explain.
 
 **A student's marks aren't secret from a determined instructor or classmate.** Neither is shown them, but either can work them out with effort. An instructor sees exact totals, and can compare them before and after a student marks a topic or is removed. A classmate sees the topics that the two could trade, and can keep changing their own marks to see which appear.
 
@@ -28,7 +28,7 @@ Anyone can make a student's account. Admins make instructors under People, and c
 The proofs take Stet's store and sign-in on trust, and say nothing of a call that panics. They go by the app's own list of who is disabled, and it's only tested that this follows the accounts. They stop at the server's replies, so all that the page does with those is only tested.
 
 **Proved for every mutation,** and checked on every change too (src/state.stet):
-- Only a student can set their own marks and stars, and only they can change their answers about a meeting's turns. An answer is about a turn in which they were the learner, at an agreed meeting that has started.
+- Only a student can set their own marks and stars, and only they can change or undo their answers about a meeting's turns. An answer is about a turn in which they were the learner, at an agreed meeting that has started.
 - Only its two students can change a meeting. The exam's instructor can only delete one. That it's deleted only when a student or the exam goes is only tested.
 - A meeting is made between two students who have joined its exam, and is deleted when either leaves or is removed. An exam's marks are deleted with it.
 - When a plan is proposed, the pair has a trade, the partner isn't disabled, and its length is from two turns to 240 minutes.
@@ -36,7 +36,7 @@ The proofs take Stet's store and sign-in on trust, and say nothing of a call tha
 - When a meeting's time is set or agreed to, it hasn't passed, and it ends by the exam's start.
 - When an agenda is laid out, it has as many trades as the smaller of what each can teach the other, or as fit whole if that's fewer. Each topic is on the exam's list, comes once, and is one that its teacher offers and its learner needs.
 - An agreed meeting gets no new trades once a turn's length has passed since its start.
-- A meeting that's declined, canceled, marked or out of time stays closed, whatever becomes of the marks and topics, and its plan and its saved trades stay as they were.
+- A meeting that's declined, canceled, marked or out of time stays closed, whatever becomes of the marks, answers and topics, and its plan and its saved trades stay as they were.
 - A pair has one open meeting at a time for each exam.
 - No change leaves a student held by two meetings at once, in any of their exams, unless those two already held them at those times. That's only so of meetings from before plans had lengths.
 - A student who has sent 200 of an exam's saved invitations can't send another.
@@ -44,29 +44,29 @@ The proofs take Stet's store and sign-in on trust, and say nothing of a call tha
 
 The rules about meetings that are closed, open or at once suppose that a new topic's random id isn't that of one which an earlier release removed. They also suppose that the server's clock isn't set back. If it is, a student can be held twice, and a pair can have two open, and changing either can then fail until one has closed. On each change, they're only checked for the meetings that it saves, and a clash only for one that it agrees or moves.
 
-A server that refused every change would keep those rules. It's proved that `marks.set` accepts a student's mark for any listed topic, and changes just that one of their marks. If `stars.set` succeeds, it changes just that one of their stars. The check for a clash refuses a plan just when another meeting holds one of the pair, and that inviting and suggesting make that check is only tested. It's also proved that `invitations.accept` only agrees to the plan that its caller saw, and that `turns.answer` sets the learner's mark. That it records the answer and leaves their other marks alone is only tested. That the other mutations accept what they should is only tested.
+A server that refused every change would keep those rules. It's proved that `marks.set` accepts a student's mark for any listed topic, and changes just that one of their marks. If `stars.set` succeeds, it changes just that one of their stars. The check for a clash refuses a plan just when another meeting holds one of the pair, and that inviting and suggesting make that check is only tested. It's also proved that `invitations.accept` only agrees to the plan that its caller saw, and that `turns.answer` sets the learner's mark. That it records the answer and leaves their other marks alone is only tested. If `turns.undo` succeeds, the caller's answer has gone and their mark for its topic is "Need it". Every other answer and mark is as it was, and no news is added for mailing. If they had no answer, nothing changes. When it's refused, and that it brings back no star, are only tested. That the other mutations accept what they should is only tested.
 
 **Proved of what the queries return,** against the rows that are saved:
 - The ranking (src/partners.stet) lists each partner once, with the smaller of what each can teach the other as their number of trades, and the most trades first. It has nobody with no trade, and nobody who is disabled. Anyone else is only left out if the list is full of others who have as many. The order of ties and its totals are only tested.
 - Each meeting that's returned, by itself, in an exam's list or for the first screen (src/meetings_facts.stet), is one of the caller's own, and has its saved plan and that same number of trades. An exam's list leaves none out. A meeting's status, and which ones the first screen gets, are only tested.
-- It's open just until it has started and the last turn that it shows has ended, unless it's called off or marked. While it's open, it says whether the partner is disabled, and whether the exam starts before its end. An open invitation needs a new time if it clashes, and nothing else is said to clash. Which trades an invitation shows is only tested.
-- It has no agenda unless it's agreed. Then it has just the turns that NOTES.md calls for, in order, each with its topic's title and its place in the timetable, and none ends after the meeting does. That goes by the saved record of when each topic was withdrawn or removed. That an update or a new start clears that record, and the sums that turn a place or a length into a time, are only tested.
-- No turn that isn't over asks someone to explain a topic that they've marked as needed. Unless the clock has been set back, a turn is over just when it has ended or been marked, and any other is paired with a turn from the other person, or is a trade's second and has begun.
+- It's open just until it has started and the last turn that it shows has ended, unless it's called off or has ever been marked. While it's open, it says whether the partner is disabled, and whether the exam starts before its end. An open invitation needs a new time if it clashes, and nothing else is said to clash. Which trades an invitation shows is only tested.
+- It has no agenda unless it's agreed. Then it has just the turns that NOTES.md calls for, in order, each with its topic's title and its place in the timetable, and none ends after the meeting does. That goes by the saved record of when each topic was withdrawn or removed, and each answer undone. That an undo notes the right time, that an update or a new start clears the withdrawals, and the sums that turn a place or a length into a time, are only tested.
+- No turn that isn't over asks someone to explain a topic that they've marked as needed. Unless the clock has been set back, a turn is over just when it has ended or has an answer, and any other is paired with a turn from the other person, or is a trade's second and has begun.
 - The topic sheet, the ranking and the list of meetings answer just those who have joined the exam, and the sheet's marks and stars are the caller's. The instructor's view of an exam and of its class answers just its creator, while they have the role.
-- Asking for a meeting by its id tells nothing of another pair's, unless it's an open one of the caller's own. What that one gives away is only tested. Previewing an exam tells nothing of its marks or meetings, even by a refusal (src/privacy.stet). That doesn't cover how long a reply takes.
+- Asking for a meeting by its id tells nothing of another pair's, unless it's an open one of the caller's own and their partner is in the other pair. What it gives away then is only tested. Previewing an exam tells nothing of its marks or meetings, even by a refusal (src/privacy.stet). That doesn't cover how long a reply takes.
 
 **Proved only for the functions that work them out:** the topics that two students could trade are just those that one has marked "Can explain" and the other needs. That the replies carry those lists is only tested. A learner's topics are chosen by their bookings, then their stars and then the instructor's order, and come in that order. Finding their bookings and stars, and giving each learner their own, is only tested. A clash only names a partner from one of the student's own meetings, and its wording is only tested.
 
 **Checked on every change, but not proved:** only staff can set someone else's name, or disable them. A student has at most three stars for an exam, and each is on a topic that they need. When someone else moves, ends or deletes an open meeting, its student's outbox has news of that meeting.
 
 **Only tested:** that the other replies give nothing away, the class's totals, exams' dates and codes, accounts, the lengths that old meetings get, and the rest of mail: what it says, its limit, who hears that a meeting is on again, and that it's sent.
-- src/histories.tests compares the server with a plain model, over generated histories of three students and their instructor. Time passes, plans clash, topics are starred, added, moved and removed, students leave, and the server restarts.
+- src/histories.tests compares the server with a plain model, over generated histories of three students and their instructor. Time passes, plans clash, topics are starred, added, moved and removed, answers are undone, students leave, and the server restarts.
 - src/turns.tests and src/meeting_mail.tests draw histories too. They check that no agenda rewrites its past, and that a student's newest mail has the latest news.
 - src/access.tests tries every route for leaks. Its first test notes that home/taught shows a student nothing, and its second tries that route as instructors. Marks, stars and meetings are also private rows, which the compiler lets only src/access.stet and the rules open.
-- Other scenes cover out-of-date screens, people acting at once, lost replies and crashes. The six races try only a few orders each. A crash just as a mail is sent can send it twice.
+- Other scenes cover out-of-date screens, people acting at once, lost replies and crashes. The seven races try only a few orders each. A crash just as a mail is sent can send it twice.
 
 ## Reading it
-Start with src/matching.stet, src/choosing.stet and src/agenda.stet, which are the idea. src/state.stet has the tables and their rules, and src/access.stet says who may see what. src/meeting_mail.stet words the news, which waits in src/outbox.stet until src/mailing.stet sends it. The three _facts.stet files and src/privacy.stet are only for proofs, and the two old_ files only for the last release's data. Most other files in src/ export what the screens in site/src/ call.
+Start with src/matching.stet, src/choosing.stet and src/agenda.stet, which are the idea. src/state.stet has the tables and their rules, and src/access.stet says who may see what. src/meeting_mail.stet words the news, which waits in src/outbox.stet until src/mailing.stet sends it. The four _facts.stet files and src/privacy.stet are only for proofs, and the two old_ files only for the last release's data. Most other files in src/ export what the screens in site/src/ call.
 
 The page uses Stet's look, data tables, sortable list, dialogs, tabs, menus, toasts, tooltips, avatars and icons. It leaves out the combobox, since a partner is picked from a ranking and not by name, and shortcuts, since no action is frequent enough to need a key. A student's topics and partners are lists, and not data tables, since their order is fixed and means something. The bars and the jigsaw are CSS, as there's no part for charts.
 
@@ -77,6 +77,6 @@ For a hosting service, run `stet release --verify --target x86_64-linux-gnu` and
 - HOST=0.0.0.0 serves other machines, and PORT is 8080 by default. HOSTS lists the names that people call it by, separated by commas, such as notes.example.com or a router's nas.lan or nas.fritz.box. The server refuses any other, apart from an address or a local name such as localhost.
 - STET_BEHIND_PROXY=https says that a proxy in front of it handles TLS. With no proxy, as on a local network, set it to `none`. Passwords and cookies then travel unencrypted.
 - DATA is the folder that it saves in, which has to be on a disk that lasts. After the first start, set DATA_THERE=1, so that it won't start empty if that disk is missing. Back it up with `out/backup --from FOLDER --to NEW_FOLDER`, and never with cp.
-- Back up before you upgrade, since a release from before plans had lengths won't open this one's data.
+- Back up before you upgrade, since a release from before answers could be undone won't open this one's data.
 - ADMIN_EMAIL and ADMIN_PASSWORD add an admin. Use an address that's yours, since its mail can reset the password. If no admin can sign in, a new address adds another.
 - SMTP is the mail relay's HOST:PORT, and SMTP_LOGIN is user:password@HOST if it needs a login. MAIL_FROM is the sender's address, and SITE_URL is where a mail's links lead.

@@ -1,5 +1,6 @@
 // A meeting's trades are saved when the two agree, so that each can prepare. Its turns are worked
-// out whenever they're shown, from today's marks and from when each topic was withdrawn or removed.
+// out whenever they're shown, from today's marks, from when each topic was withdrawn or removed,
+// and from when each answer was undone.
 part agenda_facts
 
 import ./choosing { choose, Priorities }
