@@ -25,41 +25,75 @@ Anyone can make a student's account. Admins make instructors under People, and c
     stet prove --thorough && stet test --thorough --scripts    # what a change has to pass
 
 ## What's proved, and what's only tested
-The proofs take Stet's store and sign-in on trust, and say nothing of a call that panics. They go by the app's own list of who is disabled, and it's only tested that this follows the accounts. They stop at the server's replies, so all that the page does with those is only tested.
+The proofs take Stet's store and sign-in on trust, and say nothing of a call that panics. They also rely on these, which are only tested:
+- The page shows what the server sent, and sends what was chosen.
+- The app's own list of who is disabled follows the accounts.
+- The sums that give a meeting's end and a turn's time are right.
 
-**Proved for every mutation,** and checked on every change too (src/state.stet):
-- Only a student can set their own marks and stars, and only they can change or undo their answers about a meeting's turns. An answer is about a turn in which they were the learner, at an agreed meeting that has started.
+Below, a meeting is *open* while it can still be moved or called off. An agreed meeting *books* its students for its whole length, but lets them go once it has started and each of its turns has ended or been answered.
+
+**Proved of every change** (src/state.stet):
+- Nobody else can set a student's marks or stars, or change or undo their answers. Their instructor can only delete those marks and stars.
+- An answer is about a turn in which its student was the learner, at an agreed meeting that has started.
 - Only its two students can change a meeting. The exam's instructor can only delete one. That it's deleted only when a student or the exam goes is only tested.
 - A meeting is made between two students who have joined its exam, and is deleted when either leaves or is removed. An exam's marks are deleted with it.
 - When a plan is proposed, the pair has a trade, the partner isn't disabled, and its length is from two turns to 240 minutes.
-- A meeting only becomes agreed when the plan is accepted as it stands, by someone other than its proposer. While it stays agreed, its plan can't change, except to start now with the same length.
+- A meeting only becomes agreed when the plan is accepted as it stands, by someone other than its proposer. While it stays agreed, its plan can't change, except that either student can start it now, with the same length.
 - When a meeting's time is set or agreed to, it hasn't passed, and it ends by the exam's start.
 - When an agenda is laid out, it has as many trades as the smaller of what each can teach the other, or as fit whole if that's fewer. Each topic is on the exam's list, comes once, and is one that its teacher offers and its learner needs.
 - An agreed meeting gets no new trades once a turn's length has passed since its start.
-- A meeting that's declined, canceled, marked or out of time stays closed, whatever becomes of the marks, answers and topics, and its plan and its saved trades stay as they were.
+- A meeting that's declined, canceled, answered or out of time never opens again, even after an undo. Its plan and its saved trades stay as they were.
 - A pair has one open meeting at a time for each exam.
-- No change leaves a student held by two meetings at once, in any of their exams, unless those two already held them at those times. That's only so of meetings from before plans had lengths.
-- A student who has sent 200 of an exam's saved invitations can't send another.
-- Only someone with an instructor's rank can create an exam, and only its creator can change it or its topics.
+- No change books a student for two meetings at once, in any of their exams. Meetings from before plans had lengths may already overlap.
+- A student who has sent 200 invitations for an exam can't send another. Those that were deleted, because either student left or was removed, don't count.
+- Only an instructor or an admin can create an exam, and only its creator can change it or its topics.
 
-The rules about meetings that are closed, open or at once suppose that a new topic's random id isn't that of one which an earlier release removed. They also suppose that the server's clock isn't set back. If it is, a student can be held twice, and a pair can have two open, and changing either can then fail until one has closed. On each change, they're only checked for the meetings that it saves, and a clash only for one that it agrees or moves.
+The rules about open meetings and double bookings suppose that a new topic's random id isn't that of one which an earlier release removed. They also suppose that the server's clock isn't set back. If it is, a student can be booked twice, and a pair can have two open meetings. Changing either meeting, or a mark for one of its topics, can then fail until one has closed.
 
-A server that refused every change would keep those rules. It's proved that `marks.set` accepts a student's mark for any listed topic, and changes just that one of their marks. If `stars.set` succeeds, it changes just that one of their stars. The check for a clash refuses a plan just when another meeting holds one of the pair, and that inviting and suggesting make that check is only tested. It's also proved that `invitations.accept` only agrees to the plan that its caller saw, and that `turns.answer` sets the learner's mark. That it records the answer and leaves their other marks alone is only tested. If `turns.undo` succeeds, the caller's answer has gone and their mark for its topic is "Need it". Every other answer and mark is as it was, and no news is added for mailing. If they had no answer, nothing changes. When it's refused, and that it brings back no star, are only tested. That the other mutations accept what they should is only tested.
+The server checks these rules on each change too. It checks those about meetings only for the ones that it saves, and looks for a double booking only when one is agreed or moved.
 
-**Proved of what the queries return,** against the rows that are saved:
-- The ranking (src/partners.stet) lists each partner once, with the smaller of what each can teach the other as their number of trades, and the most trades first. It has nobody with no trade, and nobody who is disabled. Anyone else is only left out if the list is full of others who have as many. The order of ties and its totals are only tested.
-- Each meeting that's returned, by itself, in an exam's list or for the first screen (src/meetings_facts.stet), is one of the caller's own, and has its saved plan and that same number of trades. An exam's list leaves none out. A meeting's status, and which ones the first screen gets, are only tested.
-- It's open just until it has started and the last turn that it shows has ended, unless it's called off or has ever been marked. While it's open, it says whether the partner is disabled, and whether the exam starts before its end. An open invitation needs a new time if it clashes, and nothing else is said to clash. Which trades an invitation shows is only tested.
-- It has no agenda unless it's agreed. Then it has just the turns that NOTES.md calls for, in order, each with its topic's title and its place in the timetable, and none ends after the meeting does. That goes by the saved record of when each topic was withdrawn or removed, and each answer undone. That an undo notes the right time, that an update or a new start clears the withdrawals, and the sums that turn a place or a length into a time, are only tested.
-- No turn that isn't over asks someone to explain a topic that they've marked as needed. Unless the clock has been set back, a turn is over just when it has ended or has an answer, and any other is paired with a turn from the other person, or is a trade's second and has begun.
-- The topic sheet, the ranking and the list of meetings answer just those who have joined the exam, and the sheet's marks and stars are the caller's. The instructor's view of an exam and of its class answers just its creator, while they have the role.
-- Asking for a meeting by its id tells nothing of another pair's, unless it's an open one of the caller's own and their partner is in the other pair. What it gives away then is only tested. Previewing an exam tells nothing of its marks or meetings, even by a refusal (src/privacy.stet). That doesn't cover how long a reply takes.
+**Proved of single actions.** A server that refused or ignored every change would keep the rules above. So it's only tested that an action goes through when it should, and does what it says, except for these:
+- A student can mark any listed topic, and that changes just that one of their marks.
+- Setting a star changes just that one of their stars.
+- Accepting only agrees to the plan that the student saw.
+- Answering a turn sets the learner's mark. That it records the answer and leaves their other marks alone is only tested.
+- Undoing takes the learner's answer away, and marks its topic "Need it". It changes no other answer or mark, and adds no news for mailing. If they had no answer, nothing changes. That a lost star doesn't come back is only tested.
+- The check for a clash refuses a plan just when another meeting books one of the pair then. That inviting and suggesting make that check is only tested.
 
-**Proved only for the functions that work them out:** the topics that two students could trade are just those that one has marked "Can explain" and the other needs. That the replies carry those lists is only tested. A learner's topics are chosen by their bookings, then their stars and then the instructor's order, and come in that order. Finding their bookings and stars, and giving each learner their own, is only tested. A clash only names a partner from one of the student's own meetings, and its wording is only tested.
+**Proved of the ranking** (src/partners.stet):
+- It lists each partner once, with the most trades first. Their number of trades is the smaller of what each can teach the other.
+- It has nobody with no trade, and nobody who is disabled. Anyone else is only left out if the list is full of others who have as many.
+- The names, the order of ties and the totals are only tested.
 
-**Checked on every change, but not proved:** only staff can set someone else's name, or disable them. A student has at most three stars for an exam, and each is on a topic that they need. When someone else moves, ends or deletes an open meeting, its student's outbox has news of that meeting.
+**Proved of each meeting that a student is sent** (src/meetings_facts.stet):
+- It's one of their own, and has its saved plan and the pair's number of trades. An exam's list leaves none out.
+- It's open until it has started and its last turn has ended, unless it's called off or has ever had an answer.
+- While it's open, it says whether the partner is disabled, and whether the exam starts before it ends. An open invitation needs a new time if it clashes, and nothing else is said to clash.
+- It has no agenda unless it's agreed. Then it has just the turns that NOTES.md calls for, in order, each with its topic's title, its start and its answer. None ends after the meeting does.
+- No turn that isn't over asks someone to explain a topic that they've marked as needed.
+- Unless the clock has been set back, a turn is over just when it has ended or has an answer. One that isn't over is paired with a turn from the other person, though a trade's second turn can run alone once it has begun.
 
-**Only tested:** that the other replies give nothing away, the class's totals, exams' dates and codes, accounts, the lengths that old meetings get, and the rest of mail: what it says, its limit, who hears that a meeting is on again, and that it's sent.
+Which turns are due goes by the saved times at which topics were withdrawn or removed, and answers undone. It's only tested that an undo saves the right time, and that an update or a new start clears the withdrawals. Each turn's exact end is only tested too. So are a meeting's status, its partner's name, whether it offers an update, which trades an invitation shows, and which meetings the first screen gets.
+
+**Proved of who sees what:**
+- An exam's topic sheet, ranking and list of meetings go just to those who have joined it, and the sheet's marks and stars are their own.
+- The instructor's view of an exam and of its class goes just to its creator, while they have the role.
+- Opening a meeting tells nothing of another pair's (src/privacy.stet). The exception is an open meeting of the student's own, when their partner is in the other pair. What that gives away is only tested.
+- Previewing an exam tells nothing of its marks or meetings, even by a refusal.
+
+It's only tested that a classmate's marks and stars stay hidden, and that lists, other replies and refusals give away no more than the top of this page says. Nothing covers how long a reply takes.
+
+**Proved only for the functions that work them out:**
+- The topics that two students could trade are just those that one has marked "Can explain" and the other needs. That the replies carry those lists is only tested.
+- A learner's topics are chosen by whether they're learning them elsewhere, then by their stars, and then by the instructor's order. They're taught in the instructor's order. Finding each learner's other meetings and stars is only tested.
+- A clash only names a partner from one of the student's own meetings. Its wording is only tested.
+
+**Checked on every change, but not proved:**
+- Only an instructor or an admin can set someone else's name, or disable them.
+- A student has at most three stars for an exam, and each is on a topic that they need.
+- When someone else accepts, moves, calls off or deletes a student's open meeting, there's news of that meeting to mail them. That leaves out starting over once it's under way, and a meeting that closes because a turn is answered or its last trade is lost.
+
+**Only tested:** the class's totals, exams' dates and codes, accounts, the lengths that old meetings get, and the rest of mail: what it says, its limit, who hears that a meeting is on again, and that it's sent.
 - src/histories.tests compares the server with a plain model, over generated histories of three students and their instructor. Time passes, plans clash, topics are starred, added, moved and removed, answers are undone, students leave, and the server restarts.
 - src/turns.tests and src/meeting_mail.tests draw histories too. They check that no agenda rewrites its past, and that a student's newest mail has the latest news.
 - src/access.tests tries every route for leaks. Its first test notes that home/taught shows a student nothing, and its second tries that route as instructors. Marks, stars and meetings are also private rows, which the compiler lets only src/access.stet and the rules open.
