@@ -37,3 +37,34 @@ Neither names these:
 12. **An out-of-date tab's Undo takes back a newer answer** that it never showed, with no warning.
 13. **Students with the same name look the same** in the instructor's list. Removing the wrong one deletes their marks and meetings.
 14. **An invitation from a disabled student still offers "Accept".** It's refused with "That classmate is no longer in this exam."
+
+## 2027-01-08, of 9bc83ea
+**No bug found.** The code is the same as above, so this looked where that review didn't.
+
+### What was tried
+This used built servers with Chromium and a mail relay, and throwaway scenes.
+- **Upgrades:** data from four earlier releases (9368151, 8dfe760, 31a6f29 and bc32317), both directly and through each in turn. Marks, agendas, answers and totals stayed the same, and old meetings could be accepted, updated, started and undone. A tab from before plans had lengths is told to reload. Going back to bc32317 is refused once an answer has been undone, and worked before that.
+- **Damaged data:** a log cut short or with a bit flipped, each file emptied or missing, a linked folder, two servers on one folder, and a write that the disk refuses. Each time the server kept everything or refused to start, except that a log cut short after a crash loses its end, and the server logs that.
+- **Accounts:** joining by a link with a wrong code, or with an address that's invited or taken. An instructor acting on an admin's invitation, losing the role and getting it back, and a changed ADMIN_EMAIL. Another student signing in while a mark was unsent, which wasn't saved as theirs.
+- **The page:** marks, stars, answers and undos whose requests were late, lost or repeated, which all kept their order. Both partners starting or suggesting at once, a dialog overtaken by a change, reordering by keyboard while a topic is removed, odd addresses and dark mode.
+- **Mail:** a relay that was down or refusing for up to 12 hours. The news came within 10 minutes of its return.
+- **Size:** about 1,500 students, 60 topics and 3,000 meetings and invitations, over 700 of them one student's. Listing those, disabling that student, and moving or deleting the exam each took under 0.4 s.
+
+Backups weren't tried, since this copy of Stet lacks the tool that writes out/backup.
+
+### For the owner to decide
+Each of these was seen, and could hurt a user. The worst is first, and the numbers carry on from the list above.
+
+README.md or NOTES.md already names these, or the rule that they follow from:
+
+15. **"Start over" can end a meeting and erase what was taught.** Ann and Bo have one trade, from 15:00 to 15:20. She explains Means, and changes her own mark for it to "Got it" at 15:12. Bo presses "Start over", whose dialog says only "This moves the first turn to now". Both turns go and the meeting is "Done". He has no Means to answer, she loses the turn that she's owed, and she isn't mailed.
+16. **Calling off erases the turns that have happened.** Ann calls off at 15:35, in the last of four turns, before either has answered. Bo's page says only "This meeting was canceled", so he has to mark both of his topics under My topics.
+17. **Any instructor can disable any student,** and see their address. An instructor with no exam disabled Bo, who is in another's class, and Ann's meeting then said that he couldn't come.
+18. **An exam whose instructor has lost the role has nobody to manage it.** An admin can't open or delete it, unless they give that person the role back.
+19. **A double booking from before plans had lengths isn't pointed out.** After the upgrade, Ann's meetings with Bo and Cy at the same time are both agreed, neither needs a new time, and nobody is mailed.
+
+Neither names these:
+
+20. **A device with a wrong clock shows the wrong turn.** With Ann's an hour fast, all four turns say "Over" just after the start, with no timer, while the plan says "Under way". Nothing warns her.
+21. **After "Start now", the end that's shown isn't free.** A 40-minute meeting that was started at 15:39:54 shows as "3:39 PM to 4:19 PM". Ann's invitation to Cy for 16:19 is refused with "You have a meeting with Bo then", though NOTES.md says that one may start just as another ends.
+22. **Topics that differ only in case can't both be listed,** such as "σ notation" and "Σ notation", or "CO" and "Co". The instructor is told that one "would be on the list twice". Yet "A B" is accepted beside the same with two spaces, and the two look alike.
