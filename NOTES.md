@@ -1,8 +1,7 @@
 # Notes
 
 ## Open questions
-- **Should undoing a meeting's only answer open it again?** Today it doesn't, since a marked meeting always stays closed, and the pair may have arranged another. Its turns run on, but it can't be moved, updated or called off.
-- **What should undoing do if it would book someone twice?** A meeting lets its students go once each turn has ended or been marked, and one of them may then take that time. Today an undo that would hold them again is refused, until its turn has ended or the time is free.
+There are none.
 
 ## Rules that always hold
 Who may see and do what:
@@ -64,6 +63,7 @@ Meetings:
 - A meeting is open until the last turn on its agenda ends, or either person marks a turn. With no turns left, it's open only until its start. Once it's closed, it can't be moved, updated or called off, and the pair can arrange another.
 - A learner can mark a turn once the meeting has started, and can correct that later. Their partner sees the answer.
 - A learner can undo an answer, during the meeting or afterward. Its turn is then to come, running or over by the clock, and can be answered again. Their mark for the topic becomes "Need it", whatever it was, and a lost star doesn't come back. Nobody is mailed.
+- Undoing a meeting's only answer leaves it closed, though its turns run on. An undo that would book someone twice is refused, until its turn has ended or the time is free.
 - Undoing a turn that has no answer does nothing, and isn't an error. An answer about a topic that has been removed can't be undone.
 - If only its answer was keeping a turn on the agenda, as when its teacher has stopped offering it, undoing that before the turn ends sets it aside. Once it has ended, it stays.
 - A student is emailed when their partner proposes, accepts or calls off a meeting, or starts it early. Nobody is mailed when an agenda loses its last trade.
