@@ -19,7 +19,7 @@ import ./people { id_of }
 
 with scenarios
 
-fn newest_mail(since: Checkpoint, name: Str) -> List<Text> {
+pub fn newest_mail(since: Checkpoint, name: Str) -> List<Text> {
   wait(5s)
   last_as_reply(since.outgoing_calls("MAIL {name}@example.com")).body
     .lines()
@@ -27,7 +27,7 @@ fn newest_mail(since: Checkpoint, name: Str) -> List<Text> {
 }
 
 // What each mail to this student says, without its links.
-fn news(since: Checkpoint, name: Str) -> List<Text> {
+pub fn news(since: Checkpoint, name: Str) -> List<Text> {
   wait(5s)
   since.outgoing_calls("MAIL {name}@example.com").map(mail => {
     mail.body.lines()
@@ -37,7 +37,7 @@ fn news(since: Checkpoint, name: Str) -> List<Text> {
 }
 
 const suggested: Text = "Ann has suggested a time to trade topics for Statistics 101: Midterm."
-const cant_meet: Text = "Ann can't meet for Statistics 101: Midterm."
+pub const cant_meet: Text = "Ann can't meet for Statistics 101: Midterm."
 const started: Text = "Ann has started your meeting early for Statistics 101: Midterm."
 
 // The mails that arranged it have been sent, and `since` is after them.
@@ -57,7 +57,7 @@ fn call_off(class: Class, student: helpers.Student) {
   student.client.send(Server.invitations.call_off(class.seen_by(student)))
 }
 
-fn set_disabled(class: Class, student: helpers.Student, is_disabled: Bool) {
+pub fn set_disabled(class: Class, student: helpers.Student, is_disabled: Bool) {
   class.ida.send(Server.people.set_disabled(student.id, is_disabled))
 }
 
@@ -67,13 +67,13 @@ fn delete_exam(class: Class) {
   class.ida.send(Server.exams.delete(class.id, Seen.of(details_of(class))))
 }
 
-fn move_exam(class: Class, starts: Moment) {
+pub fn move_exam(class: Class, starts: Moment) {
   was = details_of(class)
   _ = class.ida.send(Server.exams.update(class.id, Edit.of(was, Details { ..was, starts })))
 }
 
 // A meeting's page, the first screen and the exam's list.
-fn tabs_of(class: Class, student: helpers.Student) -> List<BrowserTab> {
+pub fn tabs_of(class: Class, student: helpers.Student) -> List<BrowserTab> {
   [
     class.open_meeting(student),
     student.client.open_tab("/"),
@@ -355,7 +355,7 @@ test "starting early is mailed to the partner, and starting over isn't" {
 
 // ## An exam that moves
 
-fn moved(partner: Str) -> Text {
+pub fn moved(partner: Str) -> Text {
   "Statistics 101: Midterm has moved, so your meeting with {partner} needs a new time."
 }
 
@@ -453,7 +453,7 @@ test "news of a move waits behind a partner's, and is left out if the exam moves
 
 // ## A meeting that's on again
 
-fn back_on(partner: Str) -> Text {
+pub fn back_on(partner: Str) -> Text {
   "For Statistics 101: Midterm, your meeting with {partner} is on again."
 }
 

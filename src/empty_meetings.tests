@@ -1,0 +1,196 @@
+// A meeting that loses its last turn, and may get its turns back.
+import tasks
+import test_tabs { css }
+import server/scenarios { Checkpoint, checkpoint, kill, start, wait }
+import ./helpers { Class, march, midterm, new_trio, plan_for, Student, wait_until }
+import ./main { play }
+import ./meeting_mail {
+  back_on, cant_meet, move_exam, moved, newest_mail, news, set_disabled, tabs_of,
+}
+import ./overview
+import ./turns
+
+with scenarios
+
+fn no_turns(partner: Str) -> Text {
+  "For Statistics 101: Midterm, your meeting with {partner} has no turns left."
+}
+
+// Ann and Bo have agreed to meet at 15:00 on Tuesday. It's now 10:00 on Monday, and `since` is too.
+// In 20 minutes, she explains Means and he explains Sampling.
+fn meeting_of_length(minutes: Int) -> (Class, Student, Student, Checkpoint) {
+  (class, ann, bo, _) = new_trio()
+  class.agree(ann, bo, plan_for(2, "15:00", minutes))
+  wait_until(1, "10:00")
+  (class, ann, bo, checkpoint())
+}
+
+fn update_agenda(class: Class, student: Student) {
+  student.client.send(Server.turns.lay_out_again(class.seen_by(student)))
+}
+
+// What the student's list for the exam says of each meeting.
+fn badges(class: Class, student: Student) -> List<Text> {
+  tab = student.client.open_tab("/exams/{class.id}?tab=meetings")
+  shown = tab.texts(css(".meeting .badge"))
+  tab.close()
+  shown
+}
+
+test "a student is told when their partner empties the agenda, and when it's on again"
+    with test_tabs {
+  play(() => {
+    (class, ann, bo, since) = meeting_of_length(40)
+    class.mark(ann, "Means", :needed)
+    expect class.times_of(bo) == "15:00 Variance, 15:10 Tests"
+    expect [copy ann, copy bo].all(it => badges(class, it) == ["Agreed"])
+    wait_until(1, "10:20")
+    expect since.outgoing_calls("MAIL").is_empty()
+
+    class.mark(ann, "Variance", :needed)
+    expect news(since, "bo") == [no_turns("Ann")]
+    expect newest_mail(since, "bo")[2].ends_with(class.meeting_of(bo).terms.id)
+    for tab in tabs_of(class, ann) + tabs_of(class, bo) {
+      expect tab.is_visible("No turns left")
+      expect not tab.is_visible("Agreed") and not tab.is_visible("Start now")
+      tab.close()
+    }
+
+    kill()
+    start([])
+    wait_until(1, "11:00")
+    class.open_meeting(ann).click("Update agenda")
+    expect class.times_of(bo) == "15:00 Bayes, 15:10 Sampling"
+    expect [copy ann, copy bo].all(it => badges(class, it) == ["Agreed"])
+    expect news(since, "bo") == [no_turns("Ann"), back_on("Ann")] and news(since, "ann").is_empty()
+  })
+}
+
+test "both are told if a removed topic empties it, and it can't be started" with test_tabs {
+  play(() => {
+    (class, ann, bo, since) = meeting_of_length(20)
+    stale = class.open_meeting(bo)
+    stale.click("Start now")
+    class.remove_topic("Means")
+    expect news(since, "ann") == [no_turns("Bo")] and news(since, "bo") == [no_turns("Ann")]
+    expect bo.client.send(Server.turns.start_now(class.seen_by(bo))) fails e
+      and e.message == "This meeting has no turns left, so it can't be started."
+    stale.click("Start the clock")
+    expect class.meeting_of(ann).terms.plan == plan_for(2, "15:00", 20)
+    stale.close()
+
+    wait_until(2, "15:01")
+    expect [copy ann, copy bo].all(it => badges(class, it) == ["No turns left"])
+    expect class.open_meeting(bo).is_visible("No turns left")
+    expect bo.client.open_tab("/").count(css(".meeting")) == 0
+    expect since.outgoing_calls("MAIL").size == 2
+    expect class.ida.send(Server.overview.of_class(class.id)).meetings == 1
+  })
+}
+
+test "an undo or an answer in one meeting can empty another, and bring it back" with test_tabs {
+  play(() => {
+    (class, _, bo, _) = meeting_of_length(40)
+    (di, tuesdays) = (class.student("Di", "?+...."), class.meeting_of(bo).terms.id)
+    means = class.topic("Means").id
+    wait_until(2, "16:00")
+    class.answer(bo, "Means", :can_explain)
+    class.agree(bo, di, plan_for(3, "15:00", 20))
+    wait_until(2, "17:00")
+    since = checkpoint()
+    bo.client.send(
+      each(
+        Server.turns.undo(means, class.id, tuesdays),
+        Server.turns.answer(means, class.id, tuesdays, :understood),
+      )
+    )
+    expect news(since, "di") == [no_turns("Bo")] and badges(class, di) == ["No turns left"]
+
+    bo.client.send(Server.turns.answer(means, class.id, tuesdays, :can_explain))
+    expect news(since, "di") == [no_turns("Bo"), back_on("Bo")]
+    expect news(since, "ann").is_empty() and news(since, "bo").is_empty()
+  })
+}
+
+test "someone who brings the turns back isn't told that it's on again, then or later" {
+  play(() => {
+    (class, _, bo, since) = meeting_of_length(20)
+    class.remove_topic("Means")
+    wait(1m)
+    update_agenda(class, bo)
+    move_exam(class, march(4, "10:00"))
+    wait(30m)
+    expect news(since, "ann") == [no_turns("Bo"), back_on("Bo")]
+    expect news(since, "bo") == [no_turns("Ann")]
+  })
+}
+
+test "it's only on again once it has turns and the exam is out of the way" with test_tabs {
+  play(() => {
+    (class, ann, bo, since) = meeting_of_length(20)
+    class.mark(ann, "Means", :needed)
+    wait(1m)
+    move_exam(class, march(2, "12:00"))
+    expect badges(class, bo) == ["Needs a new time", "No turns left"]
+    for is_exam in each([true, false], [false, true]) {
+      expect news(since, "bo") == [no_turns("Ann"), moved("Ann")]
+      if is_exam { move_exam(class, midterm().starts) } else { update_agenda(class, ann) }
+    }
+
+    expect news(since, "bo") == [no_turns("Ann"), moved("Ann"), back_on("Ann")]
+  })
+}
+
+test "someone who brings the turns back still hears when their partner can come" {
+  play(() => {
+    (class, ann, bo, since) = meeting_of_length(20)
+    set_disabled(class, ann, true)
+    class.mark(bo, "Sampling", :needed)
+    class.mark(bo, "Sampling", :can_explain)
+    expect news(since, "bo") == [cant_meet]
+    set_disabled(class, ann, false)
+    expect news(since, "bo") == [cant_meet, back_on("Ann")] and news(since, "ann").is_empty()
+  })
+}
+
+test "changing a mark back and forth doesn't fill a partner's inbox" {
+  play(() => {
+    (class, ann, _, since) = meeting_of_length(20)
+    for _ in 0..5 {
+      class.mark(ann, "Means", :needed)
+      wait(10s)
+      class.mark(ann, "Means", :can_explain)
+      wait(10s)
+    }
+
+    is_empty = each(false, true)
+    if is_empty { class.mark(ann, "Means", :understood) }
+    wait_until(1, "10:09")
+    expect news(since, "bo") == [no_turns("Ann"), back_on("Ann")]
+    wait_until(1, "10:30")
+    expect news(since, "bo")[2..].join("") == if is_empty { no_turns("Ann") } else { "" }
+  })
+}
+
+test "nobody is mailed if it's emptied once it has started" with test_tabs {
+  play(() => {
+    (class, ann, bo, since) = meeting_of_length(20)
+    wait_until(2, "15:00")
+    if each(false, true) { class.mark(ann, "Means", :needed) } else { class.remove_topic("Means") }
+    wait(30m)
+    expect since.outgoing_calls("MAIL").is_empty() and badges(class, bo) == ["No turns left"]
+  })
+}
+
+test "if both take a trade away at once, one of them is told that there are no turns left" {
+  play(() => {
+    (class, ann, bo, since) = meeting_of_length(40)
+    offers = [(ann, "Means"), (bo, "Tests")]
+    simulate(only: [], () => {
+      _ = tasks.map_index(2, i => class.mark(offers[i].0, offers[i].1, :needed))
+    })
+
+    all = news(since, "ann") + news(since, "bo")
+    expect all == [no_turns("Bo")] or all == [no_turns("Ann")]
+  })
+}
