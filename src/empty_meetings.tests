@@ -2,11 +2,14 @@
 import tasks
 import test_tabs { css }
 import server/scenarios { Checkpoint, checkpoint, kill, start, wait }
+import ./account { signed_in }
 import ./helpers { Class, march, midterm, new_trio, plan_for, Student, wait_until }
 import ./main { play }
 import ./meeting_mail {
   back_on, cant_meet, move_exam, moved, newest_mail, news, set_disabled, tabs_of,
 }
+import ./marks
+import ./meetings { OwnMeeting }
 import ./overview
 import ./turns
 
@@ -194,3 +197,101 @@ test "if both take a trade away at once, one of them is told that there are no t
     expect all == [no_turns("Bo")] or all == [no_turns("Ann")]
   })
 }
+
+// ## Generated histories
+
+type Minutes = Int where 0 <= it <= 6
+
+type Step =
+  | toggles_offer(is_by_ann: Bool)
+  | updates(is_by_ann: Bool)
+  | removes_topic
+  | toggles_exam
+  | toggles_account(is_anns: Bool)
+
+// `offers` has the topics that Ann and Bo are to explain, or last were.
+type Scene {
+  class: Class,
+  pair: List<Student>,
+  offers: List<Text> = ["Means", "Sampling"],
+  is_exam_before: Bool = false,
+  is_disabled: List<Bool> = [false, false],
+}
+
+// This goes by what becomes of the agenda on Bo's screen, and not by which call did it.
+test "however an agenda empties and fills, a student's newest mail says how things stand" (
+  steps: [(Minutes, Step); 10],
+) {
+  set_time_limit(5m)
+  play(() => {
+    (class, ann, bo, since) = meeting_of_length(20)
+    var scene = Scene { class, pair: [ann, bo] }
+    var has_turns = true, emptied_at: Int? = none, is_bos_doing = false
+    for (minutes, step) in steps {
+      wait(1m * minutes)
+      at = scenarios.now()
+      scene.take_step(step) catch refusal {
+        expect refusal.kind is :invalid | :not_found | :signed_out
+        continue
+      }
+
+      shown = scene.meeting() else continue
+      if has_turns != shown.turns.is_empty() { continue }
+      has_turns = not has_turns
+      is_bos_doing = step is :toggles_offer(false) | :updates(false)
+      emptied_at = if has_turns or is_bos_doing { none } else { some(at) }
+    }
+
+    if scene.is_disabled[1] { scene.take_step(:toggles_account(false)) }
+    wait(31m)
+    mails = since.outgoing_calls("MAIL bo@example.com")
+    if emptied_at is some(at) {
+      expect mails.any(mail => at <= mail.at and mail.body.contains(no_turns("Ann")))
+    }
+
+    are_warnings = news(since, "bo").map(text => not text.ends_with(back_on("Ann")))
+    if emptied_at is not none or scene.is_exam_before or scene.is_disabled[0] {
+      expect are_warnings.last() == true
+    } else if not is_bos_doing {
+      expect are_warnings.last() != true
+    }
+
+    // He's only told that it's on again if he was last told that it isn't.
+    expect every i in 0..are_warnings.size { are_warnings[i] or (i > 0 and are_warnings[i - 1]) }
+  })
+}
+
+fn Scene.take_step(edit self, step: Step) {
+  match step {
+    :toggles_offer(is_by_ann) => {
+      (student, title) = (@pair[place(is_by_ann)], @offers[place(is_by_ann)])
+      topics = student.client.send(Server.marks.sheet(@class.id)).topics
+      is_offered = topics.any(it => it.title == title and it.mark == :can_explain)
+      @class.mark(student, title, if is_offered { :understood } else { :can_explain })
+    }
+    :updates(is_by_ann) => {
+      update_agenda(@class, @pair[place(is_by_ann)])
+      @offers = @class.meeting_of(@pair[place(is_by_ann)]).turns.map(turn => turn.title)
+    }
+    :removes_topic => @class.remove_topic(@offers[0])
+    :toggles_exam => {
+      @is_exam_before = not @is_exam_before
+      move_exam(@class, if @is_exam_before { march(2, "12:00") } else { midterm().starts })
+    }
+    :toggles_account(is_anns) => {
+      at = place(is_anns)
+      @is_disabled[at] = not @is_disabled[at]
+      set_disabled(@class, @pair[at], @is_disabled[at])
+      if not @is_disabled[at] {
+        @pair[at].client = signed_in(if is_anns { "Ann" } else { "Bo" })
+      }
+    }
+  }
+}
+
+fn place(is_ann: Bool) -> Int {
+  if is_ann { 0 } else { 1 }
+}
+
+// Both are shown the same turns, but neither while they're disabled.
+fn Scene.meeting(self) -> OwnMeeting? { @class.meeting_of(@pair[try @is_disabled.find(false)]) }

@@ -272,6 +272,19 @@ pub State is saved_state.Stored {
 
     tx.guard_rule("a student is told when someone else moves or ends their meeting", are_told)
 
+    // An agenda goes by its exam's topics and its pair's marks, as well as by its own row.
+    are_warned = meetings.all_changes(before.meetings, (key, _, _) => {
+      after.warns_if_emptied(before, [key], tx.user_id, tx.now)
+    })
+      and marks.all_changes(before.marks, (key, _, _) => {
+        after.warns_if_emptied(before, after.agreed_keys(key.1), tx.user_id, tx.now)
+      })
+      and exams.all_changes(before.exams, (id, _, _) => {
+        after.warns_if_emptied(before, meetings.keys_in(:under(id)), tx.user_id, tx.now)
+      })
+
+    tx.guard_rule("a student is told when someone else empties their agenda", are_warned)
+
     // These are proved too, from what `invariants` keeps true.
     if not tx.skips_proof {
       proved require if before.has_distinct_topics() { fits_marks }
@@ -452,6 +465,38 @@ fn State.count_open(self, exam_id: Str, pair: Meeting, now: Moment) -> Int {
       and saved.includes(pair.guest.student_id)
       and @is_open(exam_id, saved, now)
   })
+}
+
+// Whether each of these meetings that has lost its last turn before its start has a warning to mail
+// to its students, apart from the one who made the change.
+fn State.warns_if_emptied(
+  self,
+  before: State,
+  keys: [(Text, Text)],
+  user_id: Str,
+  now: Moment,
+) -> Bool {
+  keys.all(key => {
+    was = open(before.meetings.get(key)) else return true
+    is_emptied = now < was.plan.starts
+      and @turns(key, now)?.size == 0
+      and before.turns(key, now) is some(had)
+      and had.size > 0
+    not is_emptied or [was.host.student_id, was.guest.student_id].all(id => {
+      id == user_id
+        or (@outboxes.get(id) is some(box)
+          and box.news.any(it => it.meeting_id == key.1 and it.is_warning()))
+    })
+  })
+}
+
+// Returns none unless the meeting is agreed.
+fn State.turns(self, key: (Text, Text), now: Moment) -> List<agenda.Turn>? {
+  saved = try open(@meetings.get(key))
+  if saved.stage is not :agreed { return none }
+  host = try open(@marks.get((key.0, saved.host.student_id)))
+  guest = try open(@marks.get((key.0, saved.guest.student_id)))
+  agenda.Agenda { saved, exam: try @exams.get(key.0), host, guest }.turns(now)
 }
 
 fn State.is_set_by(self, exam_id: Str, user_id: Str) -> Bool {

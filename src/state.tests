@@ -383,6 +383,45 @@ test "a student is told when someone else moves or ends their meeting" {
   expect broken_rule("ann", long_past(agreed()), none, told: []) is none
 }
 
+// Returns the rule that stops this edit from emptying the meeting's agenda, if any does.
+fn broken_by_emptying(user_id: Str, saved: Meeting, warned: [Str], empty: fn(edit State)) -> Text? {
+  var before = sample_state()
+  before.add_meeting("midterm", "1", saved)
+  var after = copy before, tx = saved_state.fake_tx(user_id, Moment.epoch())
+  empty(edit after)
+  for id in ["ann", "bo"] {
+    event: outbox.Event = if warned.has(id) { :exam_moved } else { :agreed }
+    after.outboxes.put(id, Outbox { news: [outbox.News { ..some_news(), event }] })
+  }
+
+  saved_state.run_rules(before, after, edit tx)
+  tx.broken_rule.map(rule => "{rule.text()}")
+}
+
+fn stop_offering_means(edit db: State) { set_marks(edit db, "ann", :needed, :needed) }
+
+fn withdraw_means(edit db: State) {
+  var saved = agreed()
+  saved.note_withdrawal("ann", "means", :before_start)
+  db.put_meeting("midterm", "1", saved)
+}
+
+fn remove_means(edit db: State) {
+  var saved = exam_by("ida")
+  _ = saved.topics.remove(0)
+  db.exams.put("midterm", saved)
+}
+
+test "a student is told when someone else empties their agenda" {
+  rule = "a student is told when someone else empties their agenda"
+  expect broken_by_emptying("ann", agreed(), ["ann"], stop_offering_means) == rule
+  expect broken_by_emptying("ann", agreed(), ["bo"], stop_offering_means) is none
+  expect broken_by_emptying("ann", agreed(), ["ann"], withdraw_means) == rule
+  expect broken_by_emptying("ida", agreed(), [each("ann", "bo")], remove_means) == rule
+  expect broken_by_emptying("ida", agreed(), ["ann", "bo"], remove_means) is none
+  expect broken_by_emptying("ann", each(proposed(), started()), [], stop_offering_means) is none
+}
+
 // Returns whether Ann may invite Bo for the midterm, when there are `count` of `earlier` already.
 fn may_invite_after(count: Int, earlier: Meeting, exam_id: Str = "midterm") -> Bool {
   var before = sample_state()
