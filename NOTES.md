@@ -1,7 +1,7 @@
 # Notes
 
 ## Open questions
-There are none.
+- **Should someone who brings the turns back hear that an earlier trouble has passed?** Say that Bo is mailed that Ann can't come, and he then empties the agenda. Once she's enabled, he brings the turns back. Today he isn't mailed that it's on again, since he did that himself, so his newest mail still says that she can't come.
 
 ## Rules that always hold
 Who may see and do what:
@@ -30,6 +30,7 @@ Meetings:
 - A pair has one open invitation or meeting at a time for each exam.
 - A student can send up to 200 invitations for one exam, counting those that came to nothing. They can still be invited after that.
 - When someone else moves or ends a meeting that a student is waiting for, the student is mailed, late if need be.
+- If someone else empties a student's agenda before their meeting starts, the student is told.
 - A meeting that's declined, canceled, marked or out of time stays closed, whatever is marked or undone later. Only its learners' answers can then be changed.
 
 ## Other rules
@@ -61,18 +62,20 @@ Meetings:
 - The turn that pays back one that has ended stays too, even if that one's topic is then removed. It goes if its own teacher stops offering it before it ends, or if its own topic is removed.
 - Either person may start an agreed meeting now, by themselves, which moves it for both. It keeps its length, so that's refused if it would then run past the exam's start.
 - A meeting is open until the last turn on its agenda ends, or either person marks a turn. With no turns left, it's open only until its start. Once it's closed, it can't be moved, updated or called off, and the pair can arrange another.
+- An agreed meeting with no turns says "No turns left" on its page and rows, beside anything else that's in its way, and can't be started. It leaves the first screen at its start, and still counts in the instructor's totals.
 - A learner can mark a turn once the meeting has started, and can correct that later. Their partner sees the answer.
-- A learner can undo an answer, during the meeting or afterward. Its turn is then to come, running or over by the clock, and can be answered again. Their mark for the topic becomes "Need it", whatever it was, and a lost star doesn't come back. Nobody is mailed.
+- A learner can undo an answer, during the meeting or afterward. Its turn is then to come, running or over by the clock, and can be answered again. Their mark for the topic becomes "Need it", whatever it was, and a lost star doesn't come back. Nobody is mailed, unless that empties another meeting.
 - Undoing a meeting's only answer leaves it closed, though its turns run on. An undo that would book someone twice is refused, until its turn has ended or the time is free.
 - Undoing a turn that has no answer does nothing, and isn't an error. An answer about a topic that has been removed can't be undone.
 - If only its answer was keeping a turn on the agenda, as when its teacher has stopped offering it, undoing that before the turn ends sets it aside. Once it has ended, it stays.
-- A student is emailed when their partner proposes, accepts or calls off a meeting, or starts it early. Nobody is mailed when an agenda loses its last trade.
+- A student is emailed when their partner proposes, accepts or calls off a meeting, or starts it early.
+- If an agreed meeting loses its last turn before its start, each of the two who didn't cause that is mailed, whether it was by a removed topic, a mark, or an answer or an undo in another meeting. The mail names no topic or cause, and links to the meeting. Nobody is mailed about one that an earlier release left empty.
 - They're also mailed when an open invitation or meeting is lost because their partner leaves, is removed or is disabled. The mail is the same in each case, and links to the first screen.
 - Both are mailed if its exam is deleted. A student who is removed is mailed that their open meetings are off.
 - Each time an exam is moved to before the end of an open invitation or meeting, both students are mailed. Its plan stays, and its page and rows say that it needs a new time until it's moved or closed, or ends by the exam's start again.
 - While a partner is disabled, an open meeting's page and rows say that they can't come.
-- A student who was mailed about a disabled partner or a moved exam is mailed once neither is in the way, if the same plan is still open. That mail gives no reason, and for an invitation it says that it isn't agreed yet. If the student is disabled themselves, they're mailed if it's all still so when they're enabled. A plan that has been started now or over isn't the same.
+- A student who was mailed about a disabled partner, a moved exam or an empty agenda is mailed once none of those is in the way, if the same plan is still open. They aren't if they cleared the last of those themselves, by bringing the turns back. That mail gives no reason, and for an invitation it says that it isn't agreed yet. If the student is disabled themselves, they're mailed if it's all still so when they're enabled. A plan that has been started now or over isn't the same.
 - A student gets at most one mail of each kind from one person in ten minutes. The rest is held, and sent once it may be. Later news about the same partner waits with it, and they go in order as one mail, under the subject of the latest.
-- Held news is left out if the meeting changes again, whichever of the two changes it. If a partner is enabled again or an exam moves back, held news of that trouble is left out, and someone who never got it isn't mailed that it's over. Held news that a meeting is on again is left out if the trouble comes back.
+- Held news is left out if the meeting changes again, whichever of the two changes it. If a partner is enabled again, an exam moves back or an agenda has turns again, held news of that trouble is left out, and someone who never got it isn't mailed that it's over. Held news that a meeting is on again is left out if any trouble comes back.
 - Mail also waits while its student is disabled, and for as long as the relay won't take it. If its meeting has been deleted meanwhile, it links to the first screen.
 - Instructors and admins can see every account's email address under People, and can invite or disable students there. Classmates see only names.

@@ -266,9 +266,16 @@ pub type Appointment {
   pub readonly starts: Moment,
   pub readonly ends: Moment,
   pub readonly is_agreed: Bool,
+  pub readonly is_empty: Bool,  // Whether it's agreed, and has no turns.
 }
 
-pub fn Student.partners_appointment(self, meeting_id: Str, saved: Meeting) -> Appointment {
+pub fn Student.partners_appointment(
+  self,
+  db: State,
+  meeting_id: Str,
+  saved: Meeting,
+  now: Moment,
+) -> Appointment {
   Appointment {
     student_id: saved.partner_of(@id),
     partner_id: @id,
@@ -278,6 +285,7 @@ pub fn Student.partners_appointment(self, meeting_id: Str, saved: Meeting) -> Ap
     starts: saved.plan.starts,
     ends: saved.plan.ends(),
     is_agreed: saved.stage is :agreed,
+    is_empty: is_empty(db, @exam, @reader, saved, now),
   }
 }
 
@@ -325,6 +333,7 @@ fn appointments(
   for key in keys {
     saved = open(db.meetings.get(key) else panic("its key was just found"), reader)
     if not is_open(db, its_exam, reader, saved, now) { continue }
+    has_no_turns = is_empty(db, its_exam, reader, saved, now)
     for student_id in [saved.host.student_id, saved.guest.student_id] {
       found.push(Appointment {
         student_id,
@@ -335,6 +344,7 @@ fn appointments(
         starts: saved.plan.starts,
         ends: saved.plan.ends(),
         is_agreed: saved.stage is :agreed,
+        is_empty: has_no_turns,
       })
     }
   }
@@ -490,6 +500,10 @@ pub fn Student.is_held_by(self, db: State, saved: Meeting, now: Moment) -> Bool 
 
 fn is_open(db: State, its_exam: Exam, reader: Reader, saved: Meeting, now: Moment) -> Bool {
   saved.is_open(now, () => agenda_of(db, its_exam, reader, saved).has_turn_left(now))
+}
+
+fn is_empty(db: State, its_exam: Exam, reader: Reader, saved: Meeting, now: Moment) -> Bool {
+  saved.stage is :agreed and agenda_of(db, its_exam, reader, saved).turns(now).is_empty()
 }
 
 fn agenda_of(db: State, its_exam: Exam, reader: Reader, saved: Meeting) -> Agenda {

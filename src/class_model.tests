@@ -302,6 +302,7 @@ fn Model.changed(self, at: Int, me: Int, change: Change, now: Moment) -> Meeting
       lessons,
       fixed: none,
     }
+    :start if @agenda(meeting).is_empty() => none
     :start if is_agreed and now + 1m * meeting.minutes <= @exam_starts => Meeting {
       ..meeting,
       starts: now,

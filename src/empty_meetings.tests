@@ -74,11 +74,11 @@ test "both are told if a removed topic empties it, and it can't be started" with
     (class, ann, bo, since) = meeting_of_length(20)
     stale = class.open_meeting(bo)
     stale.click("Start now")
+    stale.set_network(:late_request(2s))
+    stale.click("Start the clock")
     class.remove_topic("Means")
     expect news(since, "ann") == [no_turns("Bo")] and news(since, "bo") == [no_turns("Ann")]
-    expect bo.client.send(Server.turns.start_now(class.seen_by(bo))) fails e
-      and e.message == "This meeting has no turns left, so it can't be started."
-    stale.click("Start the clock")
+    expect stale.is_visible("This meeting has no turns left, so it can't be started.")
     expect class.meeting_of(ann).terms.plan == plan_for(2, "15:00", 20)
     stale.close()
 

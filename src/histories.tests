@@ -308,6 +308,7 @@ fn History.compare_meeting(self, me: Int, shown: OwnMeeting, at: Int) {
     == (shown.is_open and saved.stage is :proposed(by) and by != me)
 
   (agenda, fresh) = (@model.agenda(saved), @model.lay_out(at, Clock.now()))
+  expect (shown.status is :no_turns) == (saved.stage is :agreed and agenda.is_empty())
   is_invitation = shown.is_open and saved.stage is :proposed(_)
   expect shown.fitting.flat_map(it => [it.host_topic, it.guest_topic])
     == if is_invitation { @ids_of(fresh.map(it => it.topic)) } else { [] }

@@ -2,10 +2,11 @@
 import calls
 import server/backend { Tx, User }
 import server/private_rows { Private }
-import ./access
+import ./access { Appointment }
 import ./exam { Details }
 import ./mark { Mark, Tally }
 import ./meeting { Withdrawal }
+import ./meeting_mail
 import ./meeting_rules
 import ./state { State }
 
@@ -64,10 +65,10 @@ export mutation set(
       }
   }
 
-  save(edit db, access.student(db, user, exam_id), topic_id, chosen, tx.now)
+  save(edit db, edit tx, access.student(db, user, exam_id), topic_id, chosen)
 }
 
-pub fn save(edit db: State, me: access.Student, topic_id: Str, chosen: Mark, now: Moment) {
+pub fn save(edit db: State, edit tx: Tx, me: access.Student, topic_id: Str, chosen: Mark) {
   proved require me.is_from(db)
   claim succeeds == me.exam.topics.any(topic => topic.id == topic_id)
   claim if succeeds {
@@ -76,8 +77,8 @@ pub fn save(edit db: State, me: access.Student, topic_id: Str, chosen: Mark, now
     }
   }
 
-  claim if succeeds { db.rows().opens_nothing((old db).rows(), now) }
-  claim if succeeds { db.rows().holds_nothing_new((old db).rows(), now) }
+  claim if succeeds { db.rows().opens_nothing((old db).rows(), tx.now) }
+  claim if succeeds { db.rows().holds_nothing_new((old db).rows(), tx.now) }
   claim if succeeds { db.rows().only_withdraws((old db).rows(), me.id) }
 
   if me.exam.topic(topic_id) is none {
@@ -85,8 +86,11 @@ pub fn save(edit db: State, me: access.Student, topic_id: Str, chosen: Mark, now
   }
 
   spec before = db.rows()
+  now = tx.now
   was_offered = me.mark(topic_id) == :can_explain
-  if was_offered != (chosen is :can_explain) {
+  changes_offer = was_offered != (chosen is :can_explain)
+  affected: List<Appointment> = if changes_offer { me.appointments(db, now) } else { [] }
+  if changes_offer {
     note_withdrawal(edit db, me, topic_id, if was_offered { :at(now) } else { :before_start }, now)
   }
 
@@ -99,6 +103,15 @@ pub fn save(edit db: State, me: access.Student, topic_id: Str, chosen: Mark, now
   changed[topic_id] = chosen
   db.marks.put((me.exam_id, me.id), Private(me.exam_id, changed))
   proof state.marking_opens_nothing(db.rows(), before, me.exam_id, me.id, topic_id, now)
+  if not affected.is_empty() {
+    meeting_mail.tell_of_turns(
+      edit db,
+      edit tx,
+      me.exam.details.starts,
+      affected,
+      me.appointments(db, now),
+    )
+  }
 }
 
 // A meeting that has started has to remember what the old mark said.

@@ -22,7 +22,13 @@ const no_reason = "can't meet"
 
 pub fn tell_partner(edit db: State, edit tx: Tx, me: Student, meeting_id: Str, saved: Meeting) {
   (event, deed) = news_of(saved.stage)
-  tell_of_deed(edit db, edit tx, me.partners_appointment(meeting_id, saved), event, deed)
+  tell_of_deed(
+    edit db,
+    edit tx,
+    me.partners_appointment(db, meeting_id, saved, tx.now),
+    event,
+    deed,
+  )
 }
 
 pub fn tell_of_early_start(
@@ -32,7 +38,7 @@ pub fn tell_of_early_start(
   meeting_id: Str,
   saved: Meeting,
 ) {
-  theirs = me.partners_appointment(meeting_id, saved)
+  theirs = me.partners_appointment(db, meeting_id, saved, tx.now)
   tell_of_deed(edit db, edit tx, theirs, :started, "has started your meeting early")
 }
 
@@ -124,12 +130,52 @@ pub fn catch_up_on_enabling(edit db: State, edit tx: Tx, enabled_id: Str, affect
   mailing.post(edit db, edit tx, all)
 }
 
+// ## An agenda that empties or fills
+
+// Takes the appointments from before and after a change to marks, topics or an agenda. Whoever made
+// that change isn't mailed.
+pub fn tell_of_turns(
+  edit db: State,
+  edit tx: Tx,
+  exam_starts: Moment,
+  before: [Appointment],
+  after: [Appointment],
+) {
+  claim identical(db, State { ..old db, outboxes: db.outboxes })
+
+  were_empty = Set.of(before.filter(it => it.is_empty).map(it => it.meeting_id))
+  var all = List<(Text, News)>()
+  for it in after {
+    if it.is_empty == were_empty.has(it.meeting_id) { continue }
+    is_own_doing = it.student_id == tx.user_id
+    if it.is_empty {
+      take_back(edit db, edit tx, it, :on_again)
+      text = "For {it.exam_title}, {your_meeting(db, it)} has no turns left."
+      if not is_own_doing { all.push(news_for(it, :no_turns, tx.user_id, text)) }
+    } else {
+      take_back(edit db, edit tx, it, :no_turns)
+      news = on_again(db, it, exam_starts, tx.user_id) else continue
+      if is_own_doing {
+        mailing.update(edit db, edit tx, it.student_id, box => {
+          _ = box.warned.swap_remove(it.meeting_id)
+        })
+      } else {
+        all.push(news)
+      }
+    }
+  }
+
+  mailing.post(edit db, edit tx, all)
+}
+
+// ## Troubles that pass
+
 // Returns none unless the student has been warned, and nothing is in the way any more. One who is
 // disabled themselves is only told if that's still so when they're enabled.
 fn on_again(db: State, to: Appointment, exam_starts: Moment, sender_id: Str) -> (Text, News)? {
   is_warned = db.outboxes.get(to.student_id) is some(box) and box.warned.has(to.meeting_id)
   is_disabled = db.disabled_since.has(to.student_id) or db.disabled_since.has(to.partner_id)
-  if not is_warned or is_disabled or exam_starts < to.ends { return none }
+  if not is_warned or is_disabled or to.is_empty or exam_starts < to.ends { return none }
 
   // Nobody should turn up to an invitation that hasn't been accepted.
   outcome = if to.is_agreed { "is on again" } else { "is possible again, but isn't agreed yet" }

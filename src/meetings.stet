@@ -22,6 +22,7 @@ pub type Status =
   | under_way
   | to_review
   | done
+  | no_turns
 
 // Why a plan needs a new time.
 pub type Obstacle = exam_before_start | exam_before_end | clash(why: Text)
@@ -179,6 +180,7 @@ fn status(me: Student, saved: Meeting, turns: [Turn], now: Moment) -> Status {
     :proposed(_) => if me.is_asked(saved) { :your_reply } else { :their_reply }
     :declined(_) => :declined
     :canceled(_) => :canceled
+    :agreed if turns.is_empty() => :no_turns
     :agreed if now < saved.plan.starts => :upcoming
     :agreed if turns.all(turn => turn.answer is not none) => :done
     :agreed if turns.any(turn => now < turn.ends) => :under_way

@@ -14,6 +14,7 @@ pub spec fn is_right(shown: OwnMeeting, db: State, student_id: Str, now: Moment)
     and (shown.terms.plan == saved.plan and shown.terms.stage == saved.stage)
     and shown.trades == db.trades_with(exam_id, student_id, partner_id)
     and is_agenda(shown.turns, db, exam_id, saved, is_host, now)
+    and (shown.status is :no_turns) == (saved.stage is :agreed and shown.turns.size == 0)
     and shown.is_open == is_still_on(saved, shown.turns, now)
     and shown.partner_cant_come == (shown.is_open and db.disabled_since.has(partner_id))
     and (shown.obstacle is some(:exam_before_start | :exam_before_end))

@@ -8,6 +8,7 @@ fn old_state(exam_starts: Moment) -> State {
   var db = State {}
   details = exam.Details { ..midterm(), starts: exam_starts }
   db.exams.insert("midterm", Exam { instructor_id: "ida", code: "", details })
+  for id in ["ann", "bo"] { db.add_student("midterm", id) }
   (host, guest) = (Seat { student_id: "ann" }, Seat { student_id: "bo" })
   db.add_meeting("midterm", "1", Meeting { host, guest, plan: tomorrow(), stage: :agreed })
   db

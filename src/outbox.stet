@@ -13,6 +13,7 @@ pub type Event =
   | partner_disabled
   | exam_moved
   | on_again
+  | no_turns
 
 pub table Kind | subject: Str {
   proposed     | "A classmate would like to trade"
@@ -21,6 +22,7 @@ pub table Kind | subject: Str {
   started      | "Your study meeting has started early"
   exam_moved   | "Your study meeting needs a new time"
   on_again     | "Your study meeting is on again"
+  no_turns     | "Your study meeting has no turns left"
 }
 
 pub table Event.kind(self) -> Kind {
@@ -30,6 +32,7 @@ pub table Event.kind(self) -> Kind {
   :called_off or :lost or :partner_disabled => :called_off
   :exam_moved                               => :exam_moved
   :on_again                                 => :on_again
+  :no_turns                                 => :no_turns
 }
 
 pub data News {
@@ -53,7 +56,7 @@ pub data Outbox {
 }
 
 // Whether it's about a trouble that may pass.
-pub fn News.is_warning(self) -> Bool { @event is :partner_disabled | :exam_moved }
+pub fn News.is_warning(self) -> Bool { @event is :partner_disabled | :exam_moved | :no_turns }
 
 // Leaves out the news that's no longer wanted, unless it's already being sent.
 pub fn Outbox.take_back(edit self, is_stale: fn(News) -> Bool) {

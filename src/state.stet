@@ -485,7 +485,7 @@ fn State.warns_if_emptied(
     not is_emptied or [was.host.student_id, was.guest.student_id].all(id => {
       id == user_id
         or (@outboxes.get(id) is some(box)
-          and box.news.any(it => it.meeting_id == key.1 and it.is_warning()))
+          and box.news.any(it => it.meeting_id == key.1 and it.event is :no_turns))
     })
   })
 }

@@ -390,7 +390,7 @@ fn broken_by_emptying(user_id: Str, saved: Meeting, warned: [Str], empty: fn(edi
   var after = copy before, tx = saved_state.fake_tx(user_id, Moment.epoch())
   empty(edit after)
   for id in ["ann", "bo"] {
-    event: outbox.Event = if warned.has(id) { :exam_moved } else { :agreed }
+    event: outbox.Event = if warned.has(id) { :no_turns } else { :exam_moved }
     after.outboxes.put(id, Outbox { news: [outbox.News { ..some_news(), event }] })
   }
 

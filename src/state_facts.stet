@@ -510,7 +510,7 @@ pub proof fn withdrawing_keeps_answers(after: State, before: State, user_id: Str
 }
 
 // Whether that answer has gone and its learner needs its topic, with every other answer and mark as
-// it was, and no mail.
+// it was. There's no mail unless that takes an offer away, which can empty another meeting.
 pub spec fn State.is_after_undo(
   self,
   before: State,
@@ -522,7 +522,7 @@ pub spec fn State.is_after_undo(
 
   was = before.saved_marks(key.0, learner_id) else return false
   mine = @saved_marks(key.0, learner_id) else return false
-  identical(@outboxes, before.outboxes)
+  (was.get(topic_id) == :can_explain or identical(@outboxes, before.outboxes))
     and @marks.differs_only_at(before.marks, (key.0, learner_id))
     and (every id: Text {
       mine.get(id) == if id == topic_id { some(Mark.needed) } else { was.get(id) }

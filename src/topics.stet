@@ -5,6 +5,7 @@ import server/backend { Tx, User }
 import ./access
 import ./agenda
 import ./exam { Exam, max_topics, Title, Topic }
+import ./meeting_mail
 import ./state { State }
 
 // Adds a topic for each line, so that a whole syllabus can be pasted.
@@ -73,7 +74,10 @@ export mutation remove(user: User, edit db: State, edit tx: Tx, exam_id: Text, s
   removed = saved.topics.remove(position_of(saved, seen.value.id))
   seen.check_unchanged(removed)
   saved.removed[removed.id] = tx.now
+  before = access.instructor(db, user, exam_id).appointments(db, tx.now)
   db.put_exam(exam_id, saved)
+  after = access.instructor(db, user, exam_id).appointments(db, tx.now)
+  meeting_mail.tell_of_turns(edit db, edit tx, saved.details.starts, before, after)
 }
 
 fn read_titles(lines: Str) -> List<Title> {

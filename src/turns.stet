@@ -24,7 +24,10 @@ export mutation lay_out_again(user: User, edit db: State, edit tx: Tx, seen: See
 
   saved.trades = me.lay_out(db, seen.value.id, saved, me.bookings(db, tx.now), tx.now)
   saved.forget_withdrawals()
+  before = me.appointments(db, tx.now)
   db.put_meeting(me.exam_id, seen.value.id, saved)
+  after = me.appointments(db, tx.now)
+  meeting_mail.tell_of_turns(edit db, edit tx, me.exam.details.starts, before, after)
 }
 
 // For a pair who sit down earlier or later than they planned.
@@ -32,6 +35,10 @@ export mutation start_now(user: User, edit db: State, edit tx: Tx, seen: Seen<Te
   me = access.student(db, user, seen.value.exam_id)
   var saved = agreed_as_seen(db, me, seen, tx.now)
   invitations.check_exam_is_ahead(me, tx.now)
+  if me.turns(db, saved, tx.now).is_empty() {
+    fail calls.invalid("This meeting has no turns left, so it can't be started.")
+  }
+
   is_early = tx.now < saved.plan.starts
   saved.plan.starts = tx.now
   if me.exam.starts_before(saved.plan.ends()) {
@@ -106,7 +113,7 @@ export mutation answer(
     topic_id,
     tx.now,
   )
-  marks.save(edit db, me, topic_id, chosen, tx.now)
+  marks.save(edit db, edit tx, me, topic_id, chosen)
   proof state.saving_a_mark_adds_nothing(db.rows(), between, (old db).rows(), me.id, tx.now)
 }
 
@@ -130,21 +137,22 @@ export mutation undo(
   me = access.student(db, user, exam_id)
   saved = me.meeting(db, id)
   if saved.has_answer(me.id, topic_id) {
-    take_back(edit db, me, id, topic_id, tx.now)
+    take_back(edit db, edit tx, me, id, topic_id)
   } else if saved.has_answer(saved.partner_of(me.id), topic_id) {
     fail calls.forbidden("Only the learner can undo their answer.")
   }
 }
 
-fn take_back(edit db: State, me: Student, id: Str, topic_id: Str, now: Moment) {
+fn take_back(edit db: State, edit tx: Tx, me: Student, id: Str, topic_id: Str) {
   proved require me.is_from(db) and db.saved_answer((me.exam_id, id), me.id, topic_id) is not none
   claim if succeeds { db.is_after_undo(old db, (me.exam_id, id), me.id, topic_id) }
 
   // These are what the proof of `State.rules` needs.
-  claim if succeeds { db.rows().opens_nothing((old db).rows(), now) }
-  claim if succeeds { db.rows().only_marks((old db).rows(), me.id, now) }
-  claim if succeeds { db.rows().books_nobody_twice((old db).rows(), now) }
+  claim if succeeds { db.rows().opens_nothing((old db).rows(), tx.now) }
+  claim if succeeds { db.rows().only_marks((old db).rows(), me.id, tx.now) }
+  claim if succeeds { db.rows().books_nobody_twice((old db).rows(), tx.now) }
 
+  now = tx.now
   var saved = me.meeting(db, id)
   spec was = saved
   had_let_go = not me.is_held_by(db, saved, now)
@@ -173,7 +181,7 @@ fn take_back(edit db: State, me: Student, id: Str, topic_id: Str, now: Moment) {
     now,
   )
   spec unanswered = db
-  marks.save(edit db, me, topic_id, :needed, now)
+  marks.save(edit db, edit tx, me, topic_id, :needed)
   proof state.withdrawing_keeps_answers(db, unanswered, me.id)
   proof state.saving_a_mark_adds_nothing(db.rows(), between, (old db).rows(), me.id, now)
 }

@@ -334,7 +334,7 @@ test "a meeting with no turns left is open only until its start" {
     wait_until(2, "14:59")
     expect class.meeting_of(bo).is_open and class.times_of(bo) == ""
     wait_until(2, "15:00")
-    expect not class.meeting_of(bo).is_open and class.meeting_of(bo).status is :done
+    expect not class.meeting_of(bo).is_open and class.meeting_of(bo).status is :no_turns
     invite_for_wednesday(class, bo, ann)
   })
 }

@@ -16,7 +16,7 @@ view HomeScreen() at "/" in Shell {
   live taught = await Server.home.taught()
   live joined = await Server.home.joined()
   live all_meetings = await Server.home.all_meetings()
-  live current = @all_meetings.filter(it => not is_over(it.status))
+  live current = @all_meetings.filter(it => not is_over(it))
   var is_creating = false
 
   <header>

@@ -13,17 +13,25 @@ table status_label(status: Status) -> Str {
   :under_way   => "Under way"
   :to_review   => "Mark what's clear"
   :done        => "Done"
+  :no_turns    => "No turns left"
 }
 
 pub fn needs_you(status: Status) -> Bool { status is :your_reply | :to_review }
-pub fn is_over(status: Status) -> Bool { status is :expired | :declined | :canceled | :done }
+
+pub fn is_over(shown: OwnMeeting) -> Bool {
+  shown.status is :expired | :declined | :canceled | :done
+    or (shown.status is :no_turns and not shown.is_open)
+}
 
 // Whatever is in a meeting's way takes the place of its status.
 pub view StatusBadge(shown: OwnMeeting) {
-  if shown.partner_cant_come or shown.obstacle is not none {
+  if shown.partner_cant_come or shown.obstacle is not none or shown.status is :no_turns {
     <span class="obstacles">
       if shown.partner_cant_come { <span class="badge warning">"Partner can't come"</span> }
       if shown.obstacle is not none { <span class="badge warning">"Needs a new time"</span> }
+      if shown.status is :no_turns {
+        <span class="badge" class.warning={shown.is_open}>{status_label(shown.status)}</span>
+      }
     </span>
   } else {
     <span
@@ -39,11 +47,7 @@ pub view StatusBadge(shown: OwnMeeting) {
 // Those that wait for the student come first, and those that are over come last.
 pub view MeetingList(listed: List<OwnMeeting>, names_exam: Bool = false) {
   live in_order = listed.sorted_by(it => {
-    (
-      not needs_you(it.status),
-      is_over(it.status),
-      clock.nearest_first(it.terms.plan.starts, clock.now),
-    )
+    (not needs_you(it.status), is_over(it), clock.nearest_first(it.terms.plan.starts, clock.now))
   })
 
   <ul class="list card">

@@ -46,6 +46,7 @@ view MeetingScreen(exam_id: Text, id: Text) at "/exams/{exam_id}/meetings/{id}" 
           <Agenda shown={@shown}/>
           <p class="muted">"Once you've started, you'll each mark here what has become clear."</p>
         }
+        :no_turns => <Agenda shown={@shown}/>
         :under_way => {
           <Agenda shown={@shown}/>
           <Review shown={@shown}/>
