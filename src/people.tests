@@ -1,7 +1,9 @@
-import test_tabs { open_tab }
+import test_tabs { css, open_tab }
 import server/scenarios { TestClient, anonymous, checkpoint }
 import ./account { mailed_code, signed_in }
+import ./helpers { tuesdays_meeting, wait_until }
 import ./main { play }
+import ./meeting_mail { news }
 import ./people
 import ./reset
 import ./roles { Role }
@@ -59,5 +61,48 @@ test "an admin can disable another, even the first, but not themselves" with sce
     ann.send(Server.people.set_disabled(id_of(ann, "admin"), true))
     expect first.send(Server.people.list()) fails e and e.kind is :signed_out
     expect ann.send(Server.people.set_disabled(ann_id, true)) fails e and e.kind is :forbidden
+  })
+}
+
+test "only an admin can disable or enable a student, even one in an instructor's own exam"
+    with scenarios, test_tabs {
+  play(() => {
+    (class, _, bo, _) = tuesdays_meeting()
+    (admin, instructors) = (signed_in("admin"), [invited("Jo", :instructor).0, copy class.ida])
+    wait_until(1, "10:00")
+    since = checkpoint()
+    for instructor in instructors {
+      expect instructor.send(Server.people.set_disabled(bo.id, true)) fails e
+        and e.kind is :forbidden
+      tab = instructor.open_tab("/people")
+      expect tab.is_visible("bo@example.com") and tab.count(css("tbody button")) == 0
+    }
+
+    expect news(since, "ann").is_empty() and class.meeting_of(bo).is_open
+    admin.send(Server.people.set_disabled(bo.id, true))
+    expect news(since, "ann") == ["Bo can't meet for Statistics 101: Midterm."]
+    for instructor in instructors {
+      expect instructor.send(Server.people.set_disabled(bo.id, false)) fails e
+        and e.kind is :forbidden
+    }
+
+    signing_in = Server.account.sign_in("bo@example.com", "a-password")
+    expect anonymous().post_call(signing_in).status() != 200
+    admin.send(Server.people.set_disabled(bo.id, false))
+    expect anonymous().post_call(signing_in).status() == 200
+  })
+}
+
+test "an instructor can invite a student and withdraw that, but isn't offered Disable"
+    with scenarios, test_tabs {
+  play(() => {
+    tab = invited("Jo", :instructor).0.open_tab("/people")
+    tab.type("Their name", "Di")
+    tab.type("Their email", "di@example.com")
+    tab.click("Invite")
+    tab.click("Change di@example.com")
+    expect tab.texts(css("[role=menuitem]")) == ["Withdraw invitation"]
+    tab.click("Withdraw invitation")
+    expect not tab.is_visible("di@example.com")
   })
 }
