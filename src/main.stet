@@ -10,6 +10,7 @@ import server/compression
 import server/config
 import server/earlier_pages
 import server/http
+import server/members
 import server/private_rows
 import server/saved_state
 import ./access
@@ -33,6 +34,10 @@ claim never uses private_rows.read_as except [
 
 // No query or mutation can look at everyone's meetings.
 claim never uses access.all_appointments except [old_warnings.catch_up]
+
+// `State.rules` can't see the accounts. It sees `disabled_since`, which this changes with them.
+claim never uses members.disable except [people.set_disabled]
+claim never uses members.enable except [people.set_disabled]
 
 fn main() {
   system.private_file_modes()  // so that this machine's other users can't read what it saves

@@ -92,6 +92,8 @@ export mutation set_disabled(
   id: Text,
   is_disabled: Bool,
 ) {
+  claim if succeeds { tx.role >= Role.admin.rank() }
+
   affected = access.appointments_of(db, staff, id, tx.now)
   if is_disabled {
     members.disable(edit tx, id, members.as_staff(staff), database)

@@ -127,7 +127,10 @@ pub State is saved_state.Stored {
     tx.guard_rule("only staff can set someone else's name", only_own_name or is_instructor)
 
     nobody_disabled = disabled_since.all_changes(before.disabled_since, (_, _, _) => false)
-    tx.guard_rule("only staff can disable someone", nobody_disabled or is_instructor)
+    is_admin = tx.role >= Role.admin.rank()
+    kept_to_admins =
+      tx.keeps_rule("only an admin can disable or enable someone", nobody_disabled or is_admin)
+    proved require kept_to_admins
 
     only_own_exams = exams.all_old_rows(before.exams, saved => saved.instructor_id == tx.user_id)
       and exams.all_new_values(

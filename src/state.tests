@@ -44,13 +44,15 @@ test "only staff can set someone else's name" {
   expect is_allowed("bo", Role.instructor.rank(), current => current.names.put("ann", "Ann"))
 }
 
-test "only staff can disable someone" {
-  expect is_allowed(
-    "ida",
-    Role.instructor.rank(),
-    db => db.disabled_since.put("ann", Moment.epoch()),
-  )
-  expect not is_allowed("bo", db => db.disabled_since.put("ann", Moment.epoch()))
+test "only an admin can disable or enable someone" {
+  var disabled = sample_state()
+  disabled.disabled_since.put("ann", Moment.epoch())
+  (before, after) = each((sample_state(), copy disabled), (copy disabled, sample_state()))
+  for role in Role.all {
+    var tx = saved_state.fake_tx("ida", Moment.epoch(), role.rank())
+    saved_state.run_rules(before, after, edit tx)
+    expect (tx.broken_rule is none) == (role is :admin)
+  }
 }
 
 test "only an instructor has exams, and only they can change them" {
