@@ -307,7 +307,7 @@ pub fn Instructor.appointments_of(
   appointments(db, @exam, @reader, db.meeting_keys(@reader.owner, student_id), now)
 }
 
-// Staff can disable a student of any exam, and not just of their own.
+// An admin can disable a student of any exam, and not just of their own.
 pub fn appointments_of(db: State, _: Staff, student_id: Str, now: Moment) -> List<Appointment> {
   db.marks.all_with_key(it => it.student, student_id).keys().flat_map(((exam_id, _)) => {
     keys = db.meeting_keys(exam_id, student_id)

@@ -8,7 +8,6 @@ import ./helpers { Class, march, midterm, new_trio, plan_for, tuesdays_meeting, 
 import ./invitations
 import ./main { play }
 import ./meetings
-import ./people
 import ./topics
 import ./turns
 
@@ -71,7 +70,7 @@ test "a meeting holds on if it loses its trades, its partner is disabled or its 
     final = final_for(class, ann, cy)
     match each(0, 1, 2) {
       0 => class.enroll(bo, "======")
-      1 => class.ida.send(Server.people.set_disabled(bo.id, true))
+      1 => helpers.set_disabled(bo, true)
       else => {
         sooner = Details { ..midterm(), starts: march(2, "12:00") }
         _ = class.ida.send(Server.exams.update(class.id, calls.Edit.of(midterm(), sooner)))

@@ -3,11 +3,9 @@ import tasks
 import test_tabs { css }
 import server/scenarios { Checkpoint, checkpoint, kill, start, wait }
 import ./account { signed_in }
-import ./helpers { Class, march, midterm, new_trio, plan_for, Student, wait_until }
+import ./helpers { Class, march, midterm, new_trio, plan_for, set_disabled, Student, wait_until }
 import ./main { play }
-import ./meeting_mail {
-  back_on, cant_meet, move_exam, moved, newest_mail, news, set_disabled, tabs_of,
-}
+import ./meeting_mail { back_on, cant_meet, move_exam, moved, newest_mail, news, tabs_of }
 import ./marks
 import ./meetings { OwnMeeting }
 import ./overview
@@ -147,11 +145,11 @@ test "it's only on again once it has turns and the exam is out of the way" with 
 test "someone who brings the turns back still hears when their partner can come" {
   play(() => {
     (class, ann, bo, since) = meeting_of_length(20)
-    set_disabled(class, ann, true)
+    set_disabled(ann, true)
     class.mark(bo, "Sampling", :needed)
     class.mark(bo, "Sampling", :can_explain)
     expect news(since, "bo") == [cant_meet]
-    set_disabled(class, ann, false)
+    set_disabled(ann, false)
     expect news(since, "bo") == [cant_meet, back_on("Ann")] and news(since, "ann").is_empty()
   })
 }
@@ -281,7 +279,7 @@ fn Scene.take_step(edit self, step: Step) {
     :toggles_account(is_anns) => {
       at = place(is_anns)
       @is_disabled[at] = not @is_disabled[at]
-      set_disabled(@class, @pair[at], @is_disabled[at])
+      set_disabled(@pair[at], @is_disabled[at])
       if not @is_disabled[at] {
         @pair[at].client = signed_in(if is_anns { "Ann" } else { "Bo" })
       }

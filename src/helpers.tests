@@ -3,7 +3,7 @@ import calls { Edit, Seen }
 import test_tabs { BrowserTab }
 import time
 import server/scenarios { TestClient, wait }
-import ./account { joined }
+import ./account { joined, signed_in }
 import ./enrollment
 import ./exam { Details, Topic }
 import ./exams
@@ -72,6 +72,10 @@ pub fn Class.mark(self, student: Student, title: Str, chosen: Mark) {
 
 pub fn Class.star(self, student: Student, title: Str) {
   student.client.send(Server.stars.set(@topic(title).id, @id, true))
+}
+
+pub fn set_disabled(student: Student, is_disabled: Bool) {
+  signed_in("admin").send(Server.people.set_disabled(student.id, is_disabled))
 }
 
 // ## Meetings

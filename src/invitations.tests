@@ -8,7 +8,6 @@ import ./main { play }
 import ./exams
 import ./meetings
 import ./enrollment
-import ./people
 import ./turns
 
 with scenarios
@@ -53,7 +52,7 @@ test "a new plan that couldn't be accepted is refused, and the pair keep their a
     (class, ann, bo) = agreed_pair()
     is_disabled = each(false, true)
     if is_disabled {
-      class.ida.send(Server.people.set_disabled(bo.id, true))
+      helpers.set_disabled(bo, true)
     } else {
       for title in ["Sampling", "Regression"] { class.mark(ann, title, :understood) }
     }

@@ -5,7 +5,9 @@ import server/scenarios {
   anonymous, becomes_true, Checkpoint, checkpoint, kill, last_as_reply, set_peer, start, wait,
 }
 import ./account { mailed_code, signed_in }
-import ./helpers { agreed_pair, Class, march, midterm, new_pair, plan_for, tomorrow, wait_until }
+import ./helpers {
+  agreed_pair, Class, march, midterm, new_pair, plan_for, set_disabled, tomorrow, wait_until,
+}
 import ./enrollment
 import ./exam { Details }
 import ./exams
@@ -55,10 +57,6 @@ fn suggest_wednesday(class: Class, student: helpers.Student) {
 
 fn call_off(class: Class, student: helpers.Student) {
   student.client.send(Server.invitations.call_off(class.seen_by(student)))
-}
-
-pub fn set_disabled(class: Class, student: helpers.Student, is_disabled: Bool) {
-  class.ida.send(Server.people.set_disabled(student.id, is_disabled))
 }
 
 fn details_of(class: Class) -> Details { class.ida.send(Server.exams.one(class.id)).details }
@@ -218,11 +216,11 @@ test "news waits for a relay that's down, and arrives in order" {
 test "a student who is disabled gets their news once they're enabled" {
   play(() => {
     (class, ann, bo, since) = mailed_pair()
-    set_disabled(class, bo, true)
+    set_disabled(bo, true)
     call_off(class, ann)
     wait(1h)
     expect news(since, "bo").is_empty()
-    set_disabled(class, bo, false)
+    set_disabled(bo, false)
     expect news(since, "bo") == [cant_meet]
   })
 }
@@ -267,7 +265,7 @@ fn lose(class: Class, student: helpers.Student, how: Loss) {
   match how {
     :leaves => student.client.send(Server.enrollment.leave(class.id))
     :is_removed => class.ida.send(Server.overview.remove_student(class.id, student.id))
-    :is_disabled => set_disabled(class, student, true)
+    :is_disabled => set_disabled(student, true)
   }
 }
 
@@ -320,11 +318,11 @@ test "a meeting says that a partner can't come while they're disabled" with test
   play(() => {
     (class, ann, bo) = agreed_pair()
     tabs = tabs_of(class, bo)
-    set_disabled(class, ann, true)
+    set_disabled(ann, true)
     wait(15s)
     expect tabs[0].is_visible("Ann can't come to this meeting.")
     expect tabs.all(tab => tab.is_visible("Partner can't come") and not tab.is_visible("Agreed"))
-    set_disabled(class, ann, false)
+    set_disabled(ann, false)
     wait(15s)
     expect tabs.all(tab => tab.is_visible("Agreed") and not tab.screen().contains("can't come"))
   })
@@ -334,8 +332,8 @@ test "a partner who is disabled for a moment doesn't hide the news that was wait
   play(() => {
     (class, ann, _, since) = mailed_pair()
     suggest_wednesday(class, ann)
-    set_disabled(class, ann, true)
-    set_disabled(class, ann, false)
+    set_disabled(ann, true)
+    set_disabled(ann, false)
     wait(30m)
     expect news(since, "bo") == [suggested]
   })
@@ -477,7 +475,7 @@ test "a student is mailed when their partner is enabled again, with no reason gi
   play(() => {
     (class, ann, _, since) = mailed_pair()
     for is_disabled in [true, false, false] {
-      set_disabled(class, ann, is_disabled)
+      set_disabled(ann, is_disabled)
       wait(1h)
     }
 
@@ -490,11 +488,11 @@ test "a meeting is only on again once neither trouble is in the way" {
     (class, ann, _, since) = mailed_pair()
     move_exam(class, march(2, "12:00"))
     wait(1h)
-    set_disabled(class, ann, true)
+    set_disabled(ann, true)
     for is_exam in each([true, false], [false, true]) {
       wait(1h)
       expect news(since, "bo") == [moved("Ann"), cant_meet] and news(since, "ann") == [moved("Bo")]
-      if is_exam { move_exam(class, midterm().starts) } else { set_disabled(class, ann, false) }
+      if is_exam { move_exam(class, midterm().starts) } else { set_disabled(ann, false) }
     }
 
     expect news(since, "bo") == [moved("Ann"), cant_meet, back_on("Ann")]
@@ -533,10 +531,10 @@ test "a plan that has since changed or closed isn't on again" {
 test "nor is one that was started over without its partner" {
   play(() => {
     (class, ann, bo, since) = mailed_pair()
-    set_disabled(class, ann, true)
+    set_disabled(ann, true)
     wait_until(2, "15:05")
     bo.client.send(Server.turns.start_now(class.seen_by(bo)))
-    set_disabled(class, ann, false)
+    set_disabled(ann, false)
     expect news(since, "bo") == [cant_meet]
   })
 }
@@ -626,14 +624,14 @@ test "however troubles come and go, a student's newest mail says how things stan
           is_exam_before = is_before
         }
         :disables_ann(is_disabled) => {
-          set_disabled(class, ann, is_disabled)
+          set_disabled(ann, is_disabled)
           is_ann_disabled = is_disabled
         }
-        :disables_bo(is_disabled) => set_disabled(class, bo, is_disabled)
+        :disables_bo(is_disabled) => set_disabled(bo, is_disabled)
       }
     }
 
-    set_disabled(class, bo, false)
+    set_disabled(bo, false)
     wait(21m)
     are_warnings = news(since, "bo").map(text => not text.ends_with(back_on("Ann")))
     expect (are_warnings.last() == true) == (is_exam_before or is_ann_disabled)
@@ -667,7 +665,7 @@ fn take_step(class: Class, edit ann: helpers.Student, bo: helpers.Student, step:
     :lose_ann(how) => lose(class, ann, how)
     :lose_bo => lose(class, bo, :is_removed)
     :enable_ann => {
-      set_disabled(class, ann, false)
+      set_disabled(ann, false)
       ann.client = signed_in("Ann")
     }
     :move(day) => move_exam(class, march(day, "15:00"))

@@ -5,7 +5,6 @@ import ./helpers { new_pair }
 import ./main { play }
 import ./enrollment
 import ./home
-import ./people
 
 with scenarios
 
@@ -167,7 +166,7 @@ test "someone who accepts just as the invitation is taken back is told so" with 
 test "a notice is as wide as the card under it" with test_tabs {
   play(() => {
     (class, ann, bo) = helpers.agreed_pair()
-    class.ida.send(Server.people.set_disabled(ann.id, true))
+    helpers.set_disabled(ann, true)
     tab = class.open_meeting(bo)
     for width in [390, 900, 1000, 1600] {
       tab.resize(width, 800)

@@ -7,7 +7,6 @@ import ./main { play }
 import ./topics
 import ./exams
 import ./enrollment
-import ./people
 
 with scenarios
 
@@ -65,9 +64,9 @@ test "nobody is suggested from another exam, or while their account is disabled"
     asking = Server.partners.ranking(class.id, 10)
     expect stranger.send(asking) fails e and e.kind is :not_found
     expect ann.client.send(asking).classmates == 1
-    class.ida.send(Server.people.set_disabled(bo.id, true))
+    helpers.set_disabled(bo, true)
     expect ann.client.send(asking).total == 0
-    class.ida.send(Server.people.set_disabled(bo.id, false))
+    helpers.set_disabled(bo, false)
     expect ann.client.send(asking).total == 1
   })
 }

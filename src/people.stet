@@ -1,6 +1,6 @@
-// What instructors and admins do to other people's accounts. Each can change those of a lower rank,
-// and admins can also demote or disable each other. Nobody can change their own, so an admin is
-// always left.
+// What instructors and admins do to other people's accounts. Instructors can invite students and
+// withdraw those invitations. Only admins give roles, and disable or enable someone, even each
+// other. Nobody can change their own, so an admin is always left.
 //
 // Nothing here sets a password or an address, since whoever can do that can sign in as anyone, and
 // read what's private to them. People choose their own passwords, by a link that's mailed to them.
@@ -94,6 +94,7 @@ export mutation set_disabled(
 ) {
   claim if succeeds { tx.role >= Role.admin.rank() }
 
+  roles.check_at_least(tx.role, :admin)
   affected = access.appointments_of(db, staff, id, tx.now)
   if is_disabled {
     members.disable(edit tx, id, members.as_staff(staff), database)

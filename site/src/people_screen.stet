@@ -37,7 +37,7 @@ view PeopleTable(everyone: List<Person>, is_admin: Bool) {
           if person.is_invited { ", invited" }
           if person.is_disabled { ", disabled" }
         }
-        else => if person.may_change { <PersonMenu person={person} is_admin={is_admin}/> }
+        else => if person.may_change and (is_admin or person.is_invited) { <PersonMenu person={person} is_admin={is_admin}/> }
       }
     }
   </DataTable>
@@ -51,9 +51,11 @@ view PersonMenu(person: Person, is_admin: Bool) {
         "Make {role.name}"
       </MenuItem>
     }
-    <MenuItem on.click={await Server.people.set_disabled(person.id, not person.is_disabled)}>
-      if person.is_disabled { "Enable" } else { "Disable" }
-    </MenuItem>
+    if is_admin {
+      <MenuItem on.click={await Server.people.set_disabled(person.id, not person.is_disabled)}>
+        if person.is_disabled { "Enable" } else { "Disable" }
+      </MenuItem>
+    }
     if person.is_invited {
       <MenuItem on.click={await Server.people.withdraw(person.id)}>"Withdraw invitation"</MenuItem>
     }
