@@ -2,8 +2,8 @@
 import calls { Edit, Seen }
 import test_tabs { BrowserTab }
 import time
-import server/scenarios { TestClient, wait }
-import ./account { joined, signed_in }
+import server/scenarios { anonymous, checkpoint, TestClient, wait }
+import ./account { joined, mailed_code, signed_in }
 import ./enrollment
 import ./exam { Details, Topic }
 import ./exams
@@ -48,6 +48,16 @@ pub data Student { client: TestClient, id: Text }
 // and . to leave it unmarked.
 pub fn Class.student(self, name: Str, signs: Str) -> Student {
   student = Student { client: joined(name), id: id_of(@ida, name) }
+  @enroll(student, signs)
+  student
+}
+
+// Their address begins with `handle`, whatever their name is.
+pub fn Class.student_at(self, handle: Str, name: Text, signs: Str) -> Student {
+  (address, since) = ("{handle}@example.com", checkpoint())
+  anonymous().send(Server.account.join(name, address, "a-password", none))
+  anonymous().send(Server.account.join(name, address, "a-password", mailed_code(handle, since)))
+  student = Student { client: signed_in(handle), id: id_of(@ida, handle) }
   @enroll(student, signs)
   student
 }

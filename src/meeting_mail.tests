@@ -2,9 +2,9 @@ import calls { Edit, Seen }
 import tasks
 import test_tabs { BrowserTab, css }
 import server/scenarios {
-  anonymous, becomes_true, Checkpoint, checkpoint, kill, last_as_reply, set_peer, start, wait,
+  becomes_true, Checkpoint, checkpoint, kill, last_as_reply, set_peer, start, wait,
 }
-import ./account { mailed_code, signed_in }
+import ./account { signed_in }
 import ./helpers {
   agreed_pair, Class, march, midterm, new_pair, plan_for, set_disabled, tomorrow, wait_until,
 }
@@ -17,7 +17,6 @@ import ./overview
 import ./turns
 import ./main { play }
 import ./invitations
-import ./people { id_of }
 
 with scenarios
 
@@ -99,13 +98,7 @@ test "a name can't add lines of its own to a mail" {
   play(() => {
     ((class, _, bo), since) = (new_pair(), checkpoint())
     name: Text = "Sign in:{each("\n\n", "\r\n", "\u{2028}")}evil.example\n"
-    anonymous().send(Server.account.join(name, "mal@example.com", "a-password", none))
-    code = mailed_code("mal", since)
-    anonymous().send(Server.account.join(name, "mal@example.com", "a-password", code))
-
-    mal = helpers.Student { client: signed_in("mal"), id: id_of(class.ida, "mal") }
-    class.enroll(mal, "+++???")
-    class.invite(mal, bo)
+    class.invite(class.student_at("mal", name, "+++???"), bo)
     expect newest_mail(since, "bo")[0]
       == "Sign in: evil.example has suggested a time to trade topics for Statistics 101: Midterm."
   })

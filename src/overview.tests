@@ -1,5 +1,5 @@
 import calls
-import test_tabs { css }
+import test_tabs { css, in_row }
 import server/scenarios
 import ./helpers { agreed_pair }
 import ./main { play }
@@ -44,6 +44,29 @@ test "an instructor sees who has joined, and removes someone" with test_tabs {
     expect tab.texts(css("tbody tr > :nth-child(1)")) == ["Al", "Ann"]
     expect bo.client.send(Server.marks.sheet(class.id)) fails e and e.kind is :not_found
     expect ann.client.send(Server.meetings.list(class.id)).is_empty()
+  })
+}
+
+test "an instructor can tell two students with one name apart, and a classmate gets no address"
+    with test_tabs {
+  play(() => {
+    (class, ann, bo, _) = helpers.tuesdays_meeting()
+    (other_ann, meeting) = (class.student_at("ann2", "Ann", "??????"), class.meeting_of(ann))
+    bos = bo.client.open_tab("/exams/{class.id}?tab=partners")
+    bos.click("See your plan with Ann")
+    expect bos.received_text().contains("Ann") and not bos.received_text().contains("@example.com")
+
+    tab = class.ida.open_tab("/teach/{class.id}?tab=students")
+    for address in ["ann@example.com", "ann2@example.com"] {
+      expect tab.texts(css("tbody tr")).count(it => it.starts_with("Ann") and it.contains(address))
+        == 1
+    }
+
+    tab.click(in_row("ann2@example.com", css("button")))
+    expect tab.is_visible("Remove Ann (ann2@example.com)?")
+    tab.click("Remove student")
+    expect other_ann.client.send(Server.marks.sheet(class.id)) fails e and e.kind is :not_found
+    expect class.signs_of(ann) == "+++???" and class.meeting_of(ann) == meeting
   })
 }
 
