@@ -100,3 +100,49 @@ test "each topic's bar is divided as the class's marks are" with test_tabs {
     expect (offered[0].width - whole / 2.0).abs() < 1.0
   })
 }
+
+// ## Generated classes
+
+table Name | text: Str {
+  plain    | "Ann Lee"
+  shouted  | "ANN LEE"
+  spaced   | "Ann  Lee"
+  cyrillic | "\u{410}nn Lee"
+  posing   | "Ann Lee (s0@example.com)"
+}
+
+type Place = Int where 0 <= it < 3
+
+// An address is the one thing that no two accounts share, and that nobody can just claim.
+test "whatever students call themselves, an instructor removes the one whose address they chose" (
+  names: [Name; 3],
+  chosen: Place,
+) with test_tabs {
+  set_time_limit(5m)
+  play(() => {
+    class = helpers.new_class()
+    students = List.filled_by(3, i => class.student_at("s{i}", names[i].text, "......"))
+    tab = class.ida.open_tab("/teach/{class.id}?tab=students")
+    button = in_row("s{chosen}@example.com", css("button"))
+    expect tab.name_of(button).ends_with("(s{chosen}@example.com)")
+    tab.click(button)
+    expect tab.has_text(css("dialog"), "(s{chosen}@example.com)?")
+    tab.click("Remove student")
+    for i, student in students {
+      expect student.client.send(Server.home.joined()).is_empty() == (i == chosen)
+    }
+  })
+}
+
+test "a long address isn't cut off in the list or the dialog, on a phone either" with test_tabs {
+  play(() => {
+    (class, handle) = (helpers.new_class(), "annabella".repeat(7))
+    _ = class.student_at(handle, "Ann".repeat(33), "......")
+    tab = class.ida.open_tab("/teach/{class.id}?tab=students")
+    tab.resize(each(320, 1200), 800)
+    expect tab.is_visible("{handle}@example.com")
+    expect not tab.overflows_horizontally(css("html, tbody td"))
+    tab.click(css("tbody button"))
+    expect not tab.overflows_horizontally(css("dialog, dialog h2"))
+  })
+}
