@@ -7,7 +7,7 @@
 Who may see and do what:
 - A **visitor** can only create an account, sign in or reset a password.
 - A **student** joins an exam with its code. They see its topics, their own marks and stars, the class's totals, the topics that they could trade with each classmate, and their own meetings.
-- An **instructor** creates exams. In their own exams they list the topics, see the totals, who has joined and how many topics each has marked, and can remove a student. They're never shown one student's marks, or a meeting.
+- An **instructor** creates exams. In their own exams they list the topics, see the totals, who has joined, with their email addresses, and how many topics each has marked, and can remove a student. They're never shown one student's marks, or a meeting.
 - An **admin** is an instructor who also gives out roles. That opens nobody else's exam to them.
 - Only an admin can disable or enable an account.
 - Someone who isn't in an exam, and doesn't have its code, sees nothing of it.
@@ -79,5 +79,5 @@ Meetings:
 - A student gets at most one mail of each kind from one person in ten minutes. The rest is held, and sent once it may be. Later news about the same partner waits with it, and they go in order as one mail, under the subject of the latest.
 - Held news is left out if the meeting changes again, whichever of the two changes it. If a partner is enabled again, an exam moves back or an agenda has turns again, held news of that trouble is left out, and someone who never got it isn't mailed that it's over. Held news that a meeting is on again is left out if any trouble comes back.
 - Mail also waits while its student is disabled, and for as long as the relay won't take it. If its meeting has been deleted meanwhile, it links to the first screen.
-- Instructors and admins can see every account's email address under People, and can invite students there. Classmates see only names.
+- Instructors and admins can see every account's email address under People, and can invite students there. An exam's list of students, and the dialog for removing one, show each address with its name. Classmates see only names.
 - An instructor can withdraw a student's invitation until it's accepted, even if an admin has disabled it. That deletes the account, and frees its address.

@@ -15,7 +15,7 @@
   --get-text: light-dark(#663c00, #fde3b3);
 }
 
-main { overflow-wrap: anywhere }
+main, dialog { overflow-wrap: anywhere }
 .list > li { align-items: center }
 .narrow-screen { width: 100%; max-width: 30rem; margin-inline: auto }
 .eyebrow { color: var(--primary-text); font-size: 0.8rem; font-weight: 600; letter-spacing: 0.04em }

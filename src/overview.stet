@@ -1,14 +1,15 @@
 // What an instructor sees of their class.
 import fields
 import server/backend { Tx, User }
+import server/http
 import ./access
 import ./account
 import ./meeting_mail
 import ./roles { Role }
-import ./state { State }
+import ./state { database, State }
 
 pub data TopicRow { id: Text, title: Text, needed: Int, understood: Int, can_explain: Int }
-pub data StudentRow { id: Text, name: Text, marked: Int }
+pub data StudentRow { id: Text, name: Text, marked: Int, email: Text = "" }
 
 pub TopicRow is fields.Fields
 pub StudentRow is fields.Fields
@@ -20,7 +21,19 @@ pub data Overview {
   cleared: Int,
 }
 
-export query of_class(user: User, db: State, exam_id: Text) -> Overview {
+// Two students may have one name, but not one address. Those are kept with the accounts, which are
+// read last so that they have everyone who has joined.
+export query of_class(user: User, request: http.Request, exam_id: Text) -> Overview {
+  var shown = database.read(request, db => without_addresses(db, user, exam_id))
+  accounts = database.members()
+  for edit student in shown.students {
+    student.email = accounts.get(student.id)?.name else panic("a student has an account")
+  }
+
+  shown
+}
+
+fn without_addresses(db: State, user: User, exam_id: Str) -> Overview {
   claim succeeds
     == (user.role >= Role.instructor.rank() and db.exams.row(exam_id)?.instructor_id == user.id)
 

@@ -1,6 +1,6 @@
 import calls
 import test_tabs { css, in_row }
-import server/scenarios
+import server/scenarios { wait }
 import ./helpers { agreed_pair }
 import ./main { play }
 import ./people { invited }
@@ -36,12 +36,14 @@ test "an instructor sees who has joined, and removes someone" with test_tabs {
     _ = class.student("Al", "?+....")
     class.ida.send(Server.topics.remove(class.id, calls.Seen.of(class.topic("Means"))))
     tab = class.ida.open_tab("/teach/{class.id}?tab=students")
-    expect tab.texts(css("tbody tr > :nth-child(1)")) == ["Al", "Ann", "Bo"]
+    expect tab.texts(css("tbody tr > :nth-child(1)"))
+      == ["Al al@example.com", "Ann ann@example.com", "Bo bo@example.com"]
     expect tab.texts(css("tbody tr > :nth-child(2)")) == ["1 of 5", "5 of 5", "5 of 5"]
 
-    tab.click("Remove Bo")
+    tab.click("Remove Bo (bo@example.com)")
     tab.click("Remove student")
-    expect tab.texts(css("tbody tr > :nth-child(1)")) == ["Al", "Ann"]
+    expect tab.texts(css("tbody tr > :nth-child(1)"))
+      == ["Al al@example.com", "Ann ann@example.com"]
     expect bo.client.send(Server.marks.sheet(class.id)) fails e and e.kind is :not_found
     expect ann.client.send(Server.meetings.list(class.id)).is_empty()
   })
@@ -51,12 +53,13 @@ test "an instructor can tell two students with one name apart, and a classmate g
     with test_tabs {
   play(() => {
     (class, ann, bo, _) = helpers.tuesdays_meeting()
+    tab = class.ida.open_tab("/teach/{class.id}?tab=students")
     (other_ann, meeting) = (class.student_at("ann2", "Ann", "??????"), class.meeting_of(ann))
     bos = bo.client.open_tab("/exams/{class.id}?tab=partners")
     bos.click("See your plan with Ann")
     expect bos.received_text().contains("Ann") and not bos.received_text().contains("@example.com")
 
-    tab = class.ida.open_tab("/teach/{class.id}?tab=students")
+    wait(15s)
     for address in ["ann@example.com", "ann2@example.com"] {
       expect tab.texts(css("tbody tr")).count(it => it.starts_with("Ann") and it.contains(address))
         == 1

@@ -37,7 +37,9 @@ view PeopleTable(everyone: List<Person>, is_admin: Bool) {
           if person.is_invited { ", invited" }
           if person.is_disabled { ", disabled" }
         }
-        else => if person.may_change and (is_admin or person.is_invited) { <PersonMenu person={person} is_admin={is_admin}/> }
+        else => if person.may_change and (is_admin or person.is_invited) {
+          <PersonMenu person={person} is_admin={is_admin}/>
+        }
       }
     }
   </DataTable>

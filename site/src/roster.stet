@@ -5,7 +5,7 @@ import ../../src/overview { StudentRow }
 
 pub view Roster(exam_id: Text, students: List<StudentRow>, topics: Int) {
   live columns = [
-    data_table.column("name", "Student"),
+    data_table.column("name", "Student", cell_class: "wrap", also_shows: ["email"]),
     data_table.column("marked", "Topics marked", numeric: true, searchable: false),
     data_table.actions_column("Actions", width: 120),
   ]
@@ -18,11 +18,14 @@ pub view Roster(exam_id: Text, students: List<StudentRow>, topics: Int) {
   >
     view cell(student, field) {
       match field {
-        "name" => "{student.name}"
+        "name" => <div>
+          <div>{student.name}</div>
+          <div class="muted">{student.email}</div>
+        </div>
         "marked" => "{student.marked} of {topics}"
         else => <button
           class="ghost small"
-          aria-label="Remove {student.name}"
+          aria-label="Remove {in_full(student)}"
           on.click={await remove(exam_id, student)}
         >
           "Remove"
@@ -32,9 +35,11 @@ pub view Roster(exam_id: Text, students: List<StudentRow>, topics: Int) {
   </DataTable>
 }
 
+fn in_full(student: StudentRow) -> Text { "{student.name} ({student.email})" }
+
 fn remove(exam_id: Text, student: StudentRow) {
   is_sure = await dialog.confirm(
-    "Remove {student.name}?",
+    "Remove {in_full(student)}?",
     detail: "Their marks and meetings will be deleted. To keep them from joining again, replace the code too.",
     accept: "Remove student",
     is_destructive: true,
