@@ -300,6 +300,49 @@ test "removing a topic moves no turn, and takes none with it that's owed or over
   })
 }
 
+// ## Starting over
+
+const would_drop = "Starting over would drop turns from your agenda. Carry on, or suggest a change."
+
+test "starting over is refused if it would erase a turn that was taught" with test_tabs {
+  play(() => {
+    (class, ann, bo, _) = helpers.new_trio()
+    (minutes, rest) = each((40, ", 15:20 Variance, 15:30 Tests"), (20, ""))
+    class.agree(ann, bo, helpers.plan_for(2, "15:00", minutes))
+    wait_until(2, "15:11")
+    class.mark(ann, "Means", :understood)
+    wait_until(2, "15:12")
+    tab = class.open_meeting(bo)
+    tab.click("Start over")
+    tab.click("Start the clock")
+    expect class.times_of(bo) == "15:00 Means, 15:10 Sampling{rest}"
+    expect tab.is_visible(would_drop) and tab.is_visible("Under way")
+    tab.click("Got it: Means")
+    expect tab.is_visible("Clear now")
+  })
+}
+
+test "it's refused if it would erase a turn that's owed for a topic that has been removed" {
+  play(() => {
+    (class, ann, _, _) = helpers.tuesdays_meeting()
+    wait_until(2, "15:11")
+    class.remove_topic("Means")
+    expect ann.client.send(Server.turns.start_now(class.seen_by(ann))) fails e
+      and e.message == would_drop
+  })
+}
+
+test "turns that are already set aside don't stop a pair from starting over" {
+  play(() => {
+    (class, ann, bo, _) = helpers.tuesdays_meeting()
+    wait_until(2, "15:05")
+    class.mark(ann, "Means", :understood)
+    wait_until(2, "15:12")
+    bo.client.send(Server.turns.start_now(class.seen_by(bo)))
+    expect class.times_of(bo) == "15:12 Variance, 15:22 Tests"
+  })
+}
+
 // ## When a meeting closes
 
 fn invite_for_wednesday(class: Class, host: helpers.Student, guest: helpers.Student) {
