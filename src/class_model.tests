@@ -302,7 +302,7 @@ fn Model.changed(self, at: Int, me: Int, change: Change, now: Moment) -> Meeting
       lessons,
       fixed: none,
     }
-    :start if @agenda(meeting).is_empty() => none
+    :start if @agenda(meeting).is_empty() or @would_drop_a_turn(meeting) => none
     :start if is_agreed and now + 1m * meeting.minutes <= @exam_starts => Meeting {
       ..meeting,
       starts: now,
@@ -310,6 +310,11 @@ fn Model.changed(self, at: Int, me: Int, change: Change, now: Moment) -> Meeting
     }
     else => none
   }
+}
+
+fn Model.would_drop_a_turn(self, meeting: Meeting) -> Bool {
+  afresh = @agenda(Meeting { ..meeting, fixed: none }).map(turn => turn.lesson)
+  @agenda(meeting).any(turn => not afresh.has(turn.lesson))
 }
 
 fn Model.answered(self, take meeting: Meeting, me: Int, topic: Int, chosen: Mark?) -> Meeting? {

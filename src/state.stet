@@ -249,6 +249,14 @@ pub State is saved_state.Stored {
     kept_ahead = tx.keeps_rule("no turn is laid out in the past", is_ahead)
     proved require kept_ahead
 
+    keeps_turns = meetings.all_changes(before.meetings, (key, old_row, new_row) => {
+      (some(was), some(saved)) = (open(old_row), open(new_row)) else return true
+      saved.plan == was.plan or after.keeps_turns(before, key, tx.now)
+    })
+
+    kept_turns = tx.keeps_rule("starting over takes no turn off an agenda", keeps_turns)
+    proved require kept_turns
+
     one_at_a_time = meetings.all_changes(before.meetings, (key, _, new_row) => {
       saved = open(new_row) else return true
       not after.is_open(key.0, saved, tx.now) or after.count_open(key.0, saved, tx.now) == 1
@@ -491,6 +499,11 @@ fn State.warns_if_emptied(
           and box.news.any(it => it.meeting_id == key.1 and it.event is :no_turns))
     })
   })
+}
+
+fn State.keeps_turns(self, before: State, key: (Text, Text), now: Moment) -> Bool {
+  (some(had), some(has)) = (before.turns(key, now), @turns(key, now)) else return true
+  had.all(turn => has.any(it => it.teacher == turn.teacher and it.topic.id == turn.topic.id))
 }
 
 // Returns none unless the meeting is agreed.

@@ -323,6 +323,20 @@ test "no turn is laid out in the past" {
     == if is_in_time { none } else { some(Text("no turn is laid out in the past")) }
 }
 
+test "starting over takes no turn off an agenda" {
+  var before = sample_state(), saved = moved(agreed(), -24h - 15m)
+  saved.note_withdrawal("ann", "means", :at(Moment.epoch() - 1m))
+  before.add_meeting("midterm", "1", saved)
+  is_offered_again = each(false, true)
+  if not is_offered_again { stop_offering_means(edit before) }
+
+  var after = copy before, tx = saved_state.fake_tx("bo", Moment.epoch())
+  after.put_meeting("midterm", "1", moved(agreed(), -24h))
+  saved_state.run_rules(before, after, edit tx)
+  expect tx.broken_rule.map(rule => "{rule.text()}")
+    == if is_offered_again { none } else { some(Text("starting over takes no turn off an agenda")) }
+}
+
 test "a pair has one open meeting at a time" {
   expect broken_rule("ann", agreed(), proposed(), to_id: "2")
     == "a pair has one open meeting at a time"

@@ -443,8 +443,12 @@ test "only an update or a new start rewrites an agenda's past" (steps: [(Minutes
         expect refusal.kind is :invalid | :forbidden | :not_found
       }
 
-      if happening is :deed(step) and step.deed is :update | :start { continue }
       after = class.meeting_of(ann).turns
+      if happening is :deed(step) and step.deed is :start {
+        expect before.all(turn => after.any(it => it.topic_id == turn.topic_id))
+      }
+
+      if happening is :deed(step) and step.deed is :update | :start { continue }
       expect after.all(turn => before.any(it => is_same_turn(it, turn)))
       for turn in before {
         if is_owed(class, if turn.is_yours { ann } else { bo }, turn, before) {
