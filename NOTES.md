@@ -28,6 +28,7 @@ Meetings:
 - A partner is shown nothing of a student's other meetings, except that they aren't free.
 - An agenda is laid out with as many of the pair's trades as fit whole, in turns that alternate. Each topic is on the exam's list, and comes once.
 - No turn that's running or still to come asks someone to explain a topic that they've marked as needed.
+- Starting over never takes a turn off an agenda.
 - A pair has one open invitation or meeting at a time for each exam.
 - A student can send up to 200 invitations for one exam, counting those that came to nothing. They can still be invited after that.
 - When someone else moves or ends a meeting that a student is waiting for, the student is mailed, late if need be.
@@ -62,6 +63,7 @@ Meetings:
 - A turn that was on the agenda when it ended, or that its learner has marked, stays whatever is marked later, unless its topic is removed. It shows as over, and asks nothing of its teacher.
 - The turn that pays back one that has ended stays too, even if that one's topic is then removed. It goes if its own teacher stops offering it before it ends, or if its own topic is removed.
 - Either person may start an agreed meeting now, by themselves, which moves it for both. It keeps its length, so that's refused if it would then run past the exam's start.
+- Starting over is refused if it would drop a turn that's on the agenda, as when a teacher has stopped offering a topic that they've taught. Turns that are already set aside don't stop it.
 - A meeting is open until the last turn on its agenda ends, or either person marks a turn. With no turns left, it's open only until its start. Once it's closed, it can't be moved, updated or called off, and the pair can arrange another.
 - An agreed meeting with no turns says "No turns left" on its page and rows, beside anything else that's in its way, and can't be started. It leaves the first screen at its start, and still counts in the instructor's totals.
 - A learner can mark a turn once the meeting has started, and can correct that later. Their partner sees the answer.

@@ -35,7 +35,8 @@ export mutation start_now(user: User, edit db: State, edit tx: Tx, seen: Seen<Te
   me = access.student(db, user, seen.value.exam_id)
   var saved = agreed_as_seen(db, me, seen, tx.now)
   invitations.check_exam_is_ahead(me, tx.now)
-  if me.turns(db, saved, tx.now).is_empty() {
+  had = me.turns(db, saved, tx.now)
+  if had.is_empty() {
     fail calls.invalid("This meeting has no turns left, so it can't be started.")
   }
 
@@ -47,6 +48,17 @@ export mutation start_now(user: User, edit db: State, edit tx: Tx, seen: Seen<Te
 
   clash.check_both_are_free(db, me, seen.value.id, saved, tx.now)
   saved.forget_withdrawals()
+
+  // A turn that has ended, or is owed for one that has, may only be there because of that.
+  has = me.turns(db, saved, tx.now)
+  if not had.all(
+    turn => has.any(it => it.teacher == turn.teacher and it.topic.id == turn.topic.id)
+  ) {
+    fail calls.invalid(
+      "Starting over would drop turns from your agenda. Carry on, or suggest a change."
+    )
+  }
+
   db.put_meeting(me.exam_id, seen.value.id, saved)
   if is_early {
     meeting_mail.tell_of_early_start(edit db, edit tx, me, seen.value.id, saved)
