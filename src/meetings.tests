@@ -163,6 +163,36 @@ test "someone who accepts just as the invitation is taken back is told so" with 
   })
 }
 
+// Which of these the page offers. A star marks its main button.
+fn buttons(tab: BrowserTab) -> List<Text> {
+  main_ones = tab.texts(css("button.primary"))
+  ["Accept", "Decline", "Suggest a change", "Call off"]
+    .filter(label => tab.is_visible(label))
+    .map(label => "{label}{if main_ones.has(label) { "*" } else { "" }}")
+}
+
+test "nobody is offered Accept or a change while a partner can't come, or there's no trade"
+    with test_tabs {
+  play(() => {
+    var (class, ann, bo, cy) = helpers.tuesdays_meeting()
+    class.invite_for(ann, cy, helpers.plan_for(3, "15:00", 40))
+    (bos, cys) = (class.open_meeting(bo), class.open_meeting(cy))
+    helpers.set_disabled(ann, true)
+    wait(15s)
+    expect buttons(cys) == ["Decline"] and buttons(bos) == ["Call off"]
+
+    helpers.set_disabled(ann, false)
+    wait(15s)
+    expect buttons(cys) == ["Accept*", "Decline", "Suggest a change"]
+    expect buttons(bos) == ["Suggest a change", "Call off"]
+
+    ann.client = account.signed_in("Ann")
+    class.enroll(ann, "===???")
+    wait(15s)
+    expect buttons(cys) == ["Decline"] and buttons(class.open_meeting(ann)) == ["Call off"]
+  })
+}
+
 test "a notice is as wide as the card under it" with test_tabs {
   play(() => {
     (class, ann, bo) = helpers.agreed_pair()
