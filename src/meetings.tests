@@ -1,10 +1,12 @@
 // These scenes arrange a meeting through the page.
+import calls
 import test_tabs { BrowserTab, css }
 import server/scenarios { becomes_true, wait }
 import ./helpers { new_pair }
 import ./main { play }
 import ./enrollment
 import ./home
+import ./meeting_mail { move_exam }
 
 with scenarios
 
@@ -191,6 +193,52 @@ test "nobody is offered Accept or a change while a partner can't come, or there'
     wait(15s)
     expect buttons(cys) == ["Decline"] and buttons(class.open_meeting(ann)) == ["Call off"]
   })
+}
+
+type Stage = asked | asking | agreed
+type Trouble = none_at_all | partner_disabled | no_trade
+type Timing = fine | clashes | exam_moved | exam_held
+
+// The server is the judge, so this needs no idea of why it refuses.
+test "Accept and Suggest a change are offered just when they'd go through" with test_tabs {
+  set_time_limit(2m)
+  play(() => {
+    (class, ann, bo, cy) = helpers.new_trio()
+    (stage, plan) = (each(Stage.asked, :asking, :agreed), helpers.plan_for(3, "15:00", 40))
+    if stage is :asking { class.invite_for(bo, ann, plan) } else { class.invite_for(ann, bo, plan) }
+    if stage is :agreed { class.accept(bo) }
+    match each(Timing.fine, :clashes, :exam_moved, :exam_held) {
+      :fine => {}
+      :clashes => if stage is not :agreed { class.agree(ann, cy, plan) }
+      :exam_moved => move_exam(class, helpers.march(2, "12:00"))
+      :exam_held => {
+        move_exam(class, helpers.march(1, "09:30"))
+        wait(1h)
+      }
+    }
+
+    match each(Trouble.none_at_all, :partner_disabled, :no_trade) {
+      :none_at_all => {}
+      :partner_disabled => helpers.set_disabled(ann, true)
+      :no_trade => class.enroll(ann, "+++===")
+    }
+
+    offered = buttons(class.open_meeting(bo))
+    can_accept = goes_through(() => class.accept(bo))
+    can_suggest = goes_through(() => class.suggest(bo, helpers.plan_for(2, "09:00", 40)))
+    expect offered.has("Accept*") == can_accept and not offered.has("Accept")
+    expect offered.any(it => it.starts_with("Suggest")) == can_suggest
+    expect offered.has(if stage is :asked { "Decline" } else { "Call off" })
+  })
+}
+
+fn goes_through(send: fn() fails calls.CallError) -> Bool {
+  send() catch refusal {
+    expect refusal.kind is :invalid | :forbidden | :not_found
+    return false
+  }
+
+  true
 }
 
 test "a notice is as wide as the card under it" with test_tabs {
