@@ -56,6 +56,7 @@ Meetings:
 - Inviting, suggesting, accepting and starting are refused if another meeting holds either student during the plan. The refusal names the student's own meeting if they have one, and otherwise says only that their partner isn't free then.
 - An invitation holds no time. While it clashes, its page and rows tell both that it needs a new time, and nobody is mailed.
 - While an invitation needs a new time, whoever has to reply isn't offered "Accept", and their main button is "Suggest a change".
+- Neither button is offered while a partner can't come or the pair has no trade, or once the exam has started, even if the plan needs a new time. "Decline" and "Call off" stay, and neither becomes the main button.
 - An agenda doesn't grow or reshuffle by itself, since people prepare from it. A trade is set aside, with both of its turns, when one of its topics is removed or is no longer marked "Can explain". After any other change, even to stars or bookings, either person may update it.
 - An agenda can't be updated once a turn's length has passed since its start, until the pair starts over.
 - Before a meeting starts, the later turns move up to fill a trade's place, and it comes back if the mark is changed back.

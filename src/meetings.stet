@@ -45,7 +45,8 @@ pub data OwnMeeting {
   is_open: Bool,
   partner_cant_come: Bool,
   obstacle: Obstacle?,
-  overlap: Overlap,  // What the two could trade by today's marks.
+  can_suggest: Bool,  // Whether the two could agree on any plan now.
+  overlap: Overlap,   // What the two could trade by today's marks.
   trades: Int,
   // For an open invitation, those that it would have if it were accepted now.
   fitting: List<Trade>,
@@ -116,6 +117,7 @@ fn describe(db: State, me: Student, bookings: Bookings, id: Str, now: Moment) ->
     is_open,
     partner_cant_come: is_open and db.disabled_since.has(partner_id),
     obstacle: if is_open { obstacle(db, me, id, saved, now) } else { none },
+    can_suggest: is_open and overlap.trade_count() > 0 and not me.exam.has_started(now),
     trades: overlap.trade_count(),
     set_aside,
     is_outdated: is_agreed and can_lay_out and (set_aside > 0 or fresh != saved.trades),

@@ -89,7 +89,7 @@ view Invitation(shown: OwnMeeting) {
     }
     if shown.status is :your_reply {
       <div class="row">
-        if shown.obstacle is none {
+        if shown.can_suggest and shown.obstacle is none {
           <button class="primary" on.click={await Server.invitations.accept(@decision.seen)}>
             "Accept"
           </button>
@@ -126,6 +126,7 @@ view PlanCard(shown: OwnMeeting) {
 view PlanButtons(shown: OwnMeeting) {
   live decision = calls.deciding_on(shown.terms)
   live cant_accept = shown.status is :your_reply and shown.obstacle is not none
+  live can_call_off = shown.status is not :your_reply
   var is_suggesting = false
 
   fn call_off() {
@@ -138,14 +139,18 @@ view PlanButtons(shown: OwnMeeting) {
     if is_sure { await Server.invitations.call_off(@decision.seen) }
   }
 
-  <div class="row">
-    <button class.primary={@cant_accept} on.click={@is_suggesting = true}>
-      "Suggest a change"
-    </button>
-    if shown.status is not :your_reply {
-      <button class="ghost" on.click={await call_off()}>"Call off"</button>
-    }
-  </div>
+  if shown.can_suggest or @can_call_off {
+    <div class="row">
+      if shown.can_suggest {
+        <button class.primary={@cant_accept} on.click={@is_suggesting = true}>
+          "Suggest a change"
+        </button>
+      }
+      if @can_call_off {
+        <button class="ghost" on.click={await call_off()}>"Call off"</button>
+      }
+    </div>
+  }
   if @is_suggesting {
     <SuggestDialog
       terms={shown.terms}
