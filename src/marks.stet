@@ -65,6 +65,12 @@ export mutation set(
       }
   }
 
+  // These are what the proof of `State.rules` needs.
+  claim if succeeds { db.keeps_others_marks(old db, exam_id, user.id) }
+  claim if succeeds { db.rows().opens_nothing((old db).rows(), tx.now) }
+  claim if succeeds { db.rows().holds_nothing_new((old db).rows(), tx.now) }
+  claim if succeeds { db.rows().only_withdraws((old db).rows(), user.id) }
+
   save(edit db, edit tx, access.student(db, user, exam_id), topic_id, chosen)
 }
 
@@ -80,6 +86,10 @@ pub fn save(edit db: State, edit tx: Tx, me: access.Student, topic_id: Str, chos
   claim if succeeds { db.rows().opens_nothing((old db).rows(), tx.now) }
   claim if succeeds { db.rows().holds_nothing_new((old db).rows(), tx.now) }
   claim if succeeds { db.rows().only_withdraws((old db).rows(), me.id) }
+  claim if succeeds { db.keeps_others_marks(old db, me.exam_id, me.id) }
+  claim if (me.mark(topic_id) == :can_explain) == (chosen is :can_explain) {
+    identical(db.outboxes, (old db).outboxes)
+  }
 
   if me.exam.topic(topic_id) is none {
     fail calls.not_found("Your instructor has removed that topic.")

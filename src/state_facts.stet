@@ -294,6 +294,20 @@ proof fn taking_free_time_books_nobody_twice(
 
 // ## Marking a topic
 
+// Whether nothing has changed but this student's marks and stars for this exam, meetings and mail.
+pub spec fn State.keeps_others_marks(self, before: State, exam_id: Str, student_id: Str) -> Bool {
+  identical(self, State {
+    ..before,
+    marks: @marks,
+    stars: @stars,
+    meetings: @meetings,
+    outboxes: @outboxes,
+  })
+    and @marks.differs_only_at(before.marks, (exam_id, student_id))
+    and @stars.differs_only_at(before.stars, (exam_id, student_id))
+    and @marks.has((exam_id, student_id))
+}
+
 pub spec fn Rows.only_marks(self, before: Rows, user_id: Str, now: Moment) -> Bool {
   every key: (Text, Text) {
     identical(@meetings.row(key), before.meetings.row(key))

@@ -84,6 +84,7 @@ export mutation answer(
   // These are what the proof of `State.rules` needs.
   claim if succeeds { db.rows().opens_nothing((old db).rows(), tx.now) }
   claim if succeeds { db.rows().only_marks((old db).rows(), user.id, tx.now) }
+  claim if succeeds { db.keeps_others_marks(old db, exam_id, user.id) }
   claim if succeeds and (old db).rows().repeats_no_topic() {
     db.rows().holds_nothing_new((old db).rows(), tx.now)
   }
@@ -146,6 +147,12 @@ export mutation undo(
     }
   }
 
+  // These are what the proof of `State.rules` needs.
+  claim if succeeds { db.rows().opens_nothing((old db).rows(), tx.now) }
+  claim if succeeds { db.rows().only_marks((old db).rows(), user.id, tx.now) }
+  claim if succeeds { db.keeps_others_marks(old db, exam_id, user.id) }
+  claim if succeeds { db.rows().books_nobody_twice((old db).rows(), tx.now) }
+
   me = access.student(db, user, exam_id)
   saved = me.meeting(db, id)
   if saved.has_answer(me.id, topic_id) {
@@ -162,6 +169,7 @@ fn take_back(edit db: State, edit tx: Tx, me: Student, id: Str, topic_id: Str) {
   // These are what the proof of `State.rules` needs.
   claim if succeeds { db.rows().opens_nothing((old db).rows(), tx.now) }
   claim if succeeds { db.rows().only_marks((old db).rows(), me.id, tx.now) }
+  claim if succeeds { db.keeps_others_marks(old db, me.exam_id, me.id) }
   claim if succeeds { db.rows().books_nobody_twice((old db).rows(), tx.now) }
 
   now = tx.now
