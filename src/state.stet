@@ -490,6 +490,7 @@ fn State.warns_if_emptied(
   keys.all(key => {
     was = open(before.meetings.get(key)) else return true
     is_emptied = now < was.plan.starts
+      and before.is_open(key.0, was, now)
       and @turns(key, now)?.size == 0
       and before.turns(key, now) is some(had)
       and had.size > 0

@@ -436,6 +436,9 @@ test "a student is told when someone else empties their agenda" {
   expect broken_by_emptying("ida", agreed(), [each("ann", "bo")], remove_means) == rule
   expect broken_by_emptying("ida", agreed(), ["ann", "bo"], remove_means) is none
   expect broken_by_emptying("ann", each(proposed(), started()), [], stop_offering_means) is none
+
+  // If the clock is set back, a meeting that has closed can be still to start.
+  expect broken_by_emptying("ida", moved(marked(), 1h), [], remove_means) is none
 }
 
 // Returns whether Ann may invite Bo for the midterm, when there are `count` of `earlier` already.
