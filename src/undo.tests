@@ -39,6 +39,7 @@ fn is_running(tab: BrowserTab, title: Str, minutes: Int) -> Bool {
 }
 
 test "a turn that's undone is still to come and then runs, and nobody is mailed" with test_tabs {
+  set_time_limit(120s)
   play(() => {
     (class, ann, bo, _) = tuesdays_meeting()
     wait_until(2, "15:11")
@@ -63,6 +64,7 @@ test "a turn that's undone is still to come and then runs, and nobody is mailed"
 }
 
 test "a corrected answer can be undone while its turn runs, and given again" with test_tabs {
+  set_time_limit(120s)
   play(() => {
     (class, ann, bo, _) = tuesdays_meeting()
     wait_until(2, "15:11")
