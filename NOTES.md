@@ -2,6 +2,7 @@
 
 ## Open questions
 - **Should someone who brings the turns back hear that an earlier trouble has passed?** Say that Bo is mailed that Ann can't come, and he then empties the agenda. Once she's enabled, he brings the turns back. Today he isn't mailed that it's on again, since he did that himself, so his newest mail still says that she can't come.
+- **Should "Start now" be hidden when it would be refused?** Today it's still the main button when starting would clash with another meeting or run past the exam's start, and its refusal says why.
 
 ## Rules that always hold
 Who may see and do what:
@@ -73,11 +74,11 @@ Meetings:
 - Undoing a turn that has no answer does nothing, and isn't an error. An answer about a topic that has been removed can't be undone.
 - If only its answer was keeping a turn on the agenda, as when its teacher has stopped offering it, undoing that before the turn ends sets it aside. Once it has ended, it stays.
 - A student is emailed when their partner proposes, accepts or calls off a meeting, or starts it early.
-- If an agreed meeting loses its last turn before its start, each of the two who didn't cause that is mailed, whether it was by a removed topic, a mark, or an answer or an undo in another meeting. The mail names no topic or cause, and links to the meeting. Nobody is mailed about one that an earlier release left empty.
 - They're also mailed when an open invitation or meeting is lost because their partner leaves, is removed or is disabled. The mail is the same in each case, and links to the first screen.
 - Both are mailed if its exam is deleted. A student who is removed is mailed that their open meetings are off.
 - Each time an exam is moved to before the end of an open invitation or meeting, both students are mailed. Its plan stays, and its page and rows say that it needs a new time until it's moved or closed, or ends by the exam's start again.
 - While a partner is disabled, an open meeting's page and rows say that they can't come.
+- If an agreed meeting loses its last turn before its start, each of the two who didn't cause that is mailed, whether it was by a removed topic, a mark, or an answer or an undo in another meeting. The mail names no topic or cause, and links to the meeting. Nobody is mailed about one that an earlier release left empty.
 - A student who was mailed about a disabled partner, a moved exam or an empty agenda is mailed once none of those is in the way, if the same plan is still open. They aren't if they cleared the last of those themselves, by bringing the turns back. That mail gives no reason, and for an invitation it says that it isn't agreed yet. If the student is disabled themselves, they're mailed if it's all still so when they're enabled. A plan that has been started now or over isn't the same.
 - A student gets at most one mail of each kind from one person in ten minutes. The rest is held, and sent once it may be. Later news about the same partner waits with it, and they go in order as one mail, under the subject of the latest.
 - Held news is left out if the meeting changes again, whichever of the two changes it. If a partner is enabled again, an exam moves back or an agenda has turns again, held news of that trouble is left out, and someone who never got it isn't mailed that it's over. Held news that a meeting is on again is left out if any trouble comes back.

@@ -49,7 +49,7 @@ export mutation start_now(user: User, edit db: State, edit tx: Tx, seen: Seen<Te
   clash.check_both_are_free(db, me, seen.value.id, saved, tx.now)
   saved.forget_withdrawals()
 
-  // A turn that has ended, or is owed for one that has, may only be there because of that.
+  // A new start goes by today's marks and topics, so a turn that was taught or is owed could go.
   has = me.turns(db, saved, tx.now)
   if not had.all(
     turn => has.any(it => it.teacher == turn.teacher and it.topic.id == turn.topic.id)
