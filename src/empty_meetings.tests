@@ -224,7 +224,10 @@ test "however an agenda empties and fills, a student's newest mail says how thin
   play(() => {
     (class, ann, bo, since) = meeting_of_length(20)
     var scene = Scene { class, pair: [ann, bo] }
-    var has_turns = true, emptied_at: Int? = none, is_bos_doing = false
+    var has_turns = true, emptied_at: Int? = none
+
+    // How many mails Bo had when he last put it on again himself, which he isn't told of.
+    var mails_outdated: Int? = none
     for (minutes, step) in steps {
       wait(1m * minutes)
       at = scenarios.now()
@@ -238,6 +241,9 @@ test "however an agenda empties and fills, a student's newest mail says how thin
       has_turns = not has_turns
       is_bos_doing = step is :toggles_offer(false) | :updates(false)
       emptied_at = if has_turns or is_bos_doing { none } else { some(at) }
+      if has_turns and is_bos_doing and not scene.has_other_trouble() {
+        mails_outdated = news(since, "bo").size
+      }
     }
 
     if scene.is_disabled[1] { scene.take_step(:toggles_account(false)) }
@@ -248,9 +254,9 @@ test "however an agenda empties and fills, a student's newest mail says how thin
     }
 
     are_warnings = news(since, "bo").map(text => not text.ends_with(back_on("Ann")))
-    if emptied_at is not none or scene.is_exam_before or scene.is_disabled[0] {
+    if emptied_at is not none or scene.has_other_trouble() {
       expect are_warnings.last() == true
-    } else if not is_bos_doing {
+    } else if has_turns and mails_outdated != mails.size {
       expect are_warnings.last() != true
     }
 
@@ -286,6 +292,8 @@ fn Scene.take_step(edit self, step: Step) {
     }
   }
 }
+
+fn Scene.has_other_trouble(self) -> Bool { @is_exam_before or @is_disabled[0] }
 
 fn place(is_ann: Bool) -> Int {
   if is_ann { 0 } else { 1 }
