@@ -4,7 +4,7 @@ import server/scenarios { anonymous, TestClient }
 import server/two_worlds
 import ./account { joined, signed_in }
 import ./exam { Details }
-import ./helpers { Class, midterm, new_class, new_pair, Student, tomorrow }
+import ./helpers { Class, midterm, new_class, new_pair, new_trio, Student, tomorrow }
 import ./meeting { Plan }
 import ./main { play }
 import ./people { id_of, invited }
@@ -15,7 +15,6 @@ import ./home
 import ./marks
 import ./invitations
 import ./stars
-import ./turns
 
 // This fails if a user can see or change what's another's, or use what's only for staff. It finds
 // each export by itself.
@@ -53,11 +52,11 @@ test "only staff can tell what a member's email address is" with scenarios {
     )
 
     probe(class, bo, cy)
-    bo.client.send(Server.invitations.call_off(class.seen_by(bo)))
+    class.call_off(bo)
     class.invite(bo, cy)
     class.accept(cy)
-    bo.client.send(Server.turns.lay_out_again(class.seen_by(bo)))
-    bo.client.send(Server.turns.start_now(class.seen_by(bo)))
+    class.update_agenda(bo)
+    class.start_now(bo)
     class.answer(bo, "Variance", :needed)
     class.undo(bo, "Variance")
   })
@@ -117,7 +116,7 @@ test "nobody can tell what a student has starred, unless they have a plan with t
     with scenarios {
   set_time_limit(5m)
   two_worlds.run(play, worlds => {
-    (class, ann, _, cy) = helpers.new_trio()
+    (class, ann, _, cy) = new_trio()
     _ = worlds.secretly_either(
       owner: ann.client,
       outsiders: [copy class.ida, copy cy.client],
@@ -132,7 +131,7 @@ test "nobody can tell what a student has starred, unless they have a plan with t
 test "a partner can tell that a student isn't free, but not whom they're meeting" with scenarios {
   set_time_limit(5m)
   two_worlds.run(play, worlds => {
-    (class, ann, bo, cy) = helpers.new_trio()
+    (class, ann, bo, cy) = new_trio()
     di = class.student("Di", "???+++")
     for guest in [copy bo, copy cy, copy di] { class.invite(ann, guest) }
     (by_bo, by_di) = (class.seen_by(bo), class.seen_by(di))
@@ -216,12 +215,12 @@ fn set_up_exam(name: Str, instructor: TestClient, user: TestClient) -> TestClien
   class.enroll(host, "+?")
   class.star(host, "{name}'s second")
   class.invite(host, guest)
-  user.send(Server.invitations.call_off(class.seen_by(host)))
+  class.call_off(host)
 
   class.invite(host, guest)
   class.accept(guest)
-  user.send(Server.turns.lay_out_again(class.seen_by(host)))
-  user.send(Server.turns.start_now(class.seen_by(host)))
+  class.update_agenda(host)
+  class.start_now(host)
   class.answer(host, "{name}'s second", :needed)
   class.undo(host, "{name}'s second")
   class.answer(host, "{name}'s second", :needed)

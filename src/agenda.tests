@@ -1,4 +1,4 @@
-import ./helpers { mark_for }
+import ./helpers { mark_for, midterm }
 import ./meeting { Plan, Seat }
 
 const letters: List<Topic> = ["a", "b", "c", "d", "e"].map(id => Topic { id, title: "A topic" })
@@ -31,7 +31,7 @@ fn agreed() -> Meeting {
 
 // As they're shown an hour before the meeting.
 fn turns(saved: Meeting, topics: [Topic], host: Marks, guest: Marks) -> List<Turn> {
-  exam = Exam { instructor_id: "ida", code: "", details: helpers.midterm(), topics }
+  exam = Exam { instructor_id: "ida", code: "", details: midterm(), topics }
   Agenda { saved, exam, host, guest }.turns(saved.plan.starts - 1h)
 }
 

@@ -1,7 +1,6 @@
 import test_tabs { css }
 import server/scenarios { becomes_true, wait }
-import ./helpers { new_trio, plan_for, tuesdays_meeting, wait_until }
-import ./invitations
+import ./helpers { new_pair, new_trio, plan_for, tuesdays_meeting, wait_until }
 import ./main { play }
 import ./turns
 
@@ -52,7 +51,7 @@ test "starred topics are chosen when a meeting is agreed, or else when it's upda
 
 test "a star also picks from a teacher's spare topics" {
   play(() => {
-    (class, ann, bo) = helpers.new_pair()
+    (class, ann, bo) = new_pair()
     class.star(bo, "Bayes")
     class.agree(ann, bo, plan_for(2, "15:00", 240))
     expect class.titles_of(ann) == "Means, Sampling, Bayes, Regression"
@@ -69,10 +68,7 @@ test "a topic that's booked in another meeting comes last, even if it's starred"
       (20, true, "Means, Sampling"),
     )
     class.invite_for(ann, cy, plan_for(3, "15:00", minutes))
-    if is_called_off {
-      bo.client.send(Server.invitations.call_off(class.seen_by(bo)))
-    }
-
+    if is_called_off { class.call_off(bo) }
     class.accept(cy)
     expect class.titles_of(cy) == expected
     expect is_called_off or class.titles_of(bo) == "Means, Sampling, Variance, Tests"

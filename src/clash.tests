@@ -1,10 +1,11 @@
 import tasks
 import test_tabs { css }
 import server/scenarios { becomes_true, checkpoint, wait }
-import ./enrollment
 import ./exam { Details }
 import ./exams
-import ./helpers { Class, march, midterm, new_trio, plan_for, tuesdays_meeting, wait_until }
+import ./helpers {
+  Class, march, midterm, new_trio, plan_for, set_disabled, tuesdays_meeting, wait_until,
+}
 import ./invitations
 import ./main { play }
 import ./meetings
@@ -55,9 +56,9 @@ test "a meeting lets go when it's called off, a change is suggested or a student
   play(() => {
     (class, ann, bo, cy) = tuesdays_meeting()
     match each(0, 1, 2) {
-      0 => bo.client.send(Server.invitations.call_off(class.seen_by(bo)))
+      0 => class.call_off(bo)
       1 => class.suggest(bo, plan_for(2, "15:00", 60))
-      else => bo.client.send(Server.enrollment.leave(class.id))
+      else => class.leave(bo)
     }
 
     class.agree(cy, ann, plan_for(2, "15:30", 40))
@@ -70,11 +71,8 @@ test "a meeting holds on if it loses its trades, its partner is disabled or its 
     final = final_for(class, ann, cy)
     match each(0, 1, 2) {
       0 => class.enroll(bo, "======")
-      1 => helpers.set_disabled(bo, true)
-      else => {
-        sooner = Details { ..midterm(), starts: march(2, "12:00") }
-        _ = class.ida.send(Server.exams.update(class.id, calls.Edit.of(midterm(), sooner)))
-      }
+      1 => set_disabled(bo, true)
+      else => class.move_exam(march(2, "12:00"))
     }
 
     expect final.invite_for(cy, ann, plan_for(2, "15:30", 40)) fails e and e.message == not_free
@@ -119,7 +117,7 @@ test "an invitation needs a new time while it clashes, and nobody is mailed that
     expect lists[0].texts(css(".meeting .badge")).sorted() == ["Agreed", "Needs a new time"]
     expect lists[1].texts(css(".meeting .badge")) == ["Needs a new time"]
 
-    bo.client.send(Server.invitations.call_off(class.seen_by(bo)))
+    class.call_off(bo)
     expect becomes_true(15s, () => not cys.screen().contains("new time"))
     expect since.outgoing_calls("MAIL cy@example.com").is_empty()
     expect since.outgoing_calls("MAIL").all(mail => not mail.body.contains("new time"))
@@ -158,8 +156,7 @@ test "starting over moves the end, unless that would clash" {
       wait_until(2, "15:15")
       expect bo.client.send(starting) fails e and e.message == not_free
       expect class.meeting_of(bo).terms.plan == plan_for(2, "15:00", 40)
-      expect ann.client.send(Server.turns.start_now(class.seen_by(ann))) fails e
-        and e.message == anns_meeting
+      expect class.start_now(ann) fails e and e.message == anns_meeting
     }
   })
 }

@@ -3,19 +3,17 @@ import tasks
 import test_tabs { css }
 import server/scenarios { Checkpoint, checkpoint, kill, start, wait }
 import ./account { signed_in }
-import ./helpers { Class, march, midterm, new_trio, plan_for, set_disabled, Student, wait_until }
+import ./helpers {
+  back_on, cant_meet, Class, march, midterm, moved, new_trio, newest_mail, news, no_turns, plan_for,
+  set_disabled, Student, wait_until,
+}
 import ./main { play }
-import ./meeting_mail { back_on, cant_meet, move_exam, moved, newest_mail, news, tabs_of }
 import ./marks
 import ./meetings { OwnMeeting }
 import ./overview
 import ./turns
 
 with scenarios
-
-fn no_turns(partner: Str) -> Text {
-  "For Statistics 101: Midterm, your meeting with {partner} has no turns left."
-}
 
 // Ann and Bo have agreed to meet at 15:00 on Tuesday. It's now 10:00 on Monday, and `since` is too.
 // In 20 minutes, she explains Means and he explains Sampling.
@@ -24,10 +22,6 @@ fn meeting_of_length(minutes: Int) -> (Class, Student, Student, Checkpoint) {
   class.agree(ann, bo, plan_for(2, "15:00", minutes))
   wait_until(1, "10:00")
   (class, ann, bo, checkpoint())
-}
-
-fn update_agenda(class: Class, student: Student) {
-  student.client.send(Server.turns.lay_out_again(class.seen_by(student)))
 }
 
 // What the student's list for the exam says of each meeting.
@@ -51,7 +45,7 @@ test "a student is told when their partner empties the agenda, and when it's on 
     class.mark(ann, "Variance", :needed)
     expect news(since, "bo") == [no_turns("Ann")]
     expect newest_mail(since, "bo")[2].ends_with(class.meeting_of(bo).terms.id)
-    for tab in tabs_of(class, ann) + tabs_of(class, bo) {
+    for tab in class.tabs_of(ann) + class.tabs_of(bo) {
       expect tab.is_visible("No turns left")
       expect not tab.is_visible("Agreed") and not tab.is_visible("Start now")
       tab.close()
@@ -118,8 +112,8 @@ test "someone who brings the turns back isn't told that it's on again, then or l
     (class, _, bo, since) = meeting_of_length(20)
     class.remove_topic("Means")
     wait(1m)
-    update_agenda(class, bo)
-    move_exam(class, march(4, "10:00"))
+    class.update_agenda(bo)
+    class.move_exam(march(4, "10:00"))
     wait(30m)
     expect news(since, "ann") == [no_turns("Bo"), back_on("Bo")]
     expect news(since, "bo") == [no_turns("Ann")]
@@ -131,11 +125,11 @@ test "it's only on again once it has turns and the exam is out of the way" with 
     (class, ann, bo, since) = meeting_of_length(20)
     class.mark(ann, "Means", :needed)
     wait(1m)
-    move_exam(class, march(2, "12:00"))
+    class.move_exam(march(2, "12:00"))
     expect badges(class, bo) == ["Needs a new time", "No turns left"]
     for is_exam in each([true, false], [false, true]) {
       expect news(since, "bo") == [no_turns("Ann"), moved("Ann")]
-      if is_exam { move_exam(class, midterm().starts) } else { update_agenda(class, ann) }
+      if is_exam { class.move_exam(midterm().starts) } else { class.update_agenda(ann) }
     }
 
     expect news(since, "bo") == [no_turns("Ann"), moved("Ann"), back_on("Ann")]
@@ -274,13 +268,13 @@ fn Scene.take_step(edit self, step: Step) {
       @class.mark(student, title, if is_offered { :understood } else { :can_explain })
     }
     :updates(is_by_ann) => {
-      update_agenda(@class, @pair[place(is_by_ann)])
+      @class.update_agenda(@pair[place(is_by_ann)])
       @offers = @class.meeting_of(@pair[place(is_by_ann)]).turns.map(turn => turn.title)
     }
     :removes_topic => @class.remove_topic(@offers[0])
     :toggles_exam => {
       @is_exam_before = not @is_exam_before
-      move_exam(@class, if @is_exam_before { march(2, "12:00") } else { midterm().starts })
+      @class.move_exam(if @is_exam_before { march(2, "12:00") } else { midterm().starts })
     }
     :toggles_account(is_anns) => {
       at = place(is_anns)

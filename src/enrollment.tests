@@ -1,7 +1,7 @@
 import test_tabs { css, open_tab }
 import server/scenarios { wait }
 import ./account { join_by_form, joined }
-import ./helpers { midterm, new_class }
+import ./helpers { new_class }
 import ./main { play }
 import ./exams
 import ./home
@@ -66,7 +66,7 @@ test "an exam leaves a student's list when they leave it, or when it's deleted" 
     for student in [copy ann, copy bo] { _ = student.send(Server.enrollment.join(class.code)) }
     ann.send(Server.enrollment.leave(class.id))
     expect ann.send(Server.home.joined()).is_empty() and bo.send(Server.home.joined()).size == 1
-    class.ida.send(Server.exams.delete(class.id, calls.Seen.of(midterm())))
+    class.delete_exam()
     expect bo.send(Server.home.joined()).is_empty()
   })
 }

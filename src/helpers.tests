@@ -2,7 +2,7 @@
 import calls { Edit, Seen }
 import test_tabs { BrowserTab }
 import time
-import server/scenarios { anonymous, checkpoint, TestClient, wait }
+import server/scenarios { anonymous, Checkpoint, checkpoint, last_as_reply, TestClient, wait }
 import ./account { joined, mailed_code, signed_in }
 import ./enrollment
 import ./exam { Details, Topic }
@@ -12,6 +12,7 @@ import ./mark { Mark }
 import ./marks
 import ./meeting { Plan }
 import ./meetings { OwnMeeting }
+import ./overview
 import ./people { id_of, invited }
 import ./stars
 import ./topics
@@ -84,6 +85,28 @@ pub fn Class.star(self, student: Student, title: Str) {
   student.client.send(Server.stars.set(@topic(title).id, @id, true))
 }
 
+pub fn Class.leave(self, student: Student) { student.client.send(Server.enrollment.leave(@id)) }
+
+// ## What the instructor and the admin do
+
+pub fn Class.details(self) -> Details { @ida.send(Server.exams.one(@id)).details }
+
+pub fn Class.change_exam(self, details: Details) {
+  _ = @ida.send(Server.exams.update(@id, Edit.of(@details(), details)))
+}
+
+pub fn Class.move_exam(self, starts: Moment) { @change_exam(Details { ..@details(), starts }) }
+
+pub fn Class.delete_exam(self) { @ida.send(Server.exams.delete(@id, Seen.of(@details()))) }
+
+pub fn Class.remove_topic(self, title: Str) {
+  @ida.send(Server.topics.remove(@id, Seen.of(@topic(title))))
+}
+
+pub fn Class.remove_student(self, student: Student) {
+  @ida.send(Server.overview.remove_student(@id, student.id))
+}
+
 pub fn set_disabled(student: Student, is_disabled: Bool) {
   signed_in("admin").send(Server.people.set_disabled(student.id, is_disabled))
 }
@@ -116,6 +139,18 @@ pub fn Class.accept(self, student: Student) {
   student.client.send(Server.invitations.accept(@seen_by(student)))
 }
 
+pub fn Class.call_off(self, student: Student) {
+  student.client.send(Server.invitations.call_off(@seen_by(student)))
+}
+
+pub fn Class.start_now(self, student: Student) {
+  student.client.send(Server.turns.start_now(@seen_by(student)))
+}
+
+pub fn Class.update_agenda(self, student: Student) {
+  student.client.send(Server.turns.lay_out_again(@seen_by(student)))
+}
+
 pub fn Class.agenda_of(self, student: Student) -> Text {
   turns = @meeting_of(student).turns
   turns.map(turn => "{if turn.is_yours { "give" } else { "get" }} {turn.title}").join(", ")
@@ -123,6 +158,15 @@ pub fn Class.agenda_of(self, student: Student) -> Text {
 
 pub fn Class.open_meeting(self, student: Student) -> BrowserTab {
   student.client.open_tab("/exams/{@id}/meetings/{@meeting_of(student).terms.id}")
+}
+
+// The meeting's page, the first screen and the exam's list.
+pub fn Class.tabs_of(self, student: Student) -> List<BrowserTab> {
+  [
+    @open_meeting(student),
+    student.client.open_tab("/"),
+    student.client.open_tab("/exams/{@id}?tab=meetings"),
+  ]
 }
 
 // Ann has invited Bo for 15:00 tomorrow, and he has accepted.
@@ -159,10 +203,6 @@ table sign_for(chosen: Mark?) -> Str {
 pub fn Class.times_of(self, student: Student) -> Text {
   turns = @meeting_of(student).turns
   turns.map(turn => "{"{turn.starts}"[11..16]} {turn.title}").join(", ")
-}
-
-pub fn Class.remove_topic(self, title: Str) {
-  @ida.send(Server.topics.remove(@id, Seen.of(@topic(title))))
 }
 
 // ## Three students
@@ -203,4 +243,37 @@ pub fn tuesdays_meeting() -> (Class, Student, Student, Student) {
 
 pub fn Class.titles_of(self, student: Student) -> Text {
   @meeting_of(student).turns.map(turn => turn.title).join(", ")
+}
+
+// ## Mail
+
+pub fn newest_mail(since: Checkpoint, name: Str) -> List<Text> {
+  wait(5s)
+  last_as_reply(since.outgoing_calls("MAIL {name}@example.com")).body
+    .lines()
+    .map(line => Text(line))
+}
+
+// What each mail to this student says, without its links.
+pub fn news(since: Checkpoint, name: Str) -> List<Text> {
+  wait(5s)
+  since.outgoing_calls("MAIL {name}@example.com").map(mail => {
+    mail.body.lines()
+      .filter(line => not line.is_blank() and not line.starts_with("https:"))
+      .join(" ")
+  })
+}
+
+pub const cant_meet: Text = "Ann can't meet for Statistics 101: Midterm."
+
+pub fn moved(partner: Str) -> Text {
+  "Statistics 101: Midterm has moved, so your meeting with {partner} needs a new time."
+}
+
+pub fn no_turns(partner: Str) -> Text {
+  "For Statistics 101: Midterm, your meeting with {partner} has no turns left."
+}
+
+pub fn back_on(partner: Str) -> Text {
+  "For Statistics 101: Midterm, your meeting with {partner} is on again."
 }

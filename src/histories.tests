@@ -6,7 +6,6 @@ import sim
 import server/scenarios { kill, start, wait }
 import ./class_model { Change, Deed, Lesson, Model, names, Span }
 import ./enrollment
-import ./exam { Details }
 import ./exams
 import ./helpers { Class, mark_for, midterm, new_class, Student }
 import ./home
@@ -174,14 +173,12 @@ fn History.change_the_topics(edit self) {
 }
 
 fn History.move_the_exam(edit self) {
-  was = Details { ..midterm(), starts: @model.exam_starts }
   @model.exam_starts = Clock.now() + @pick([6m, 45m, 10h])
-  moving = Edit.of(was, Details { ..was, starts: @model.exam_starts })
-  _ = @class.ida.send(Server.exams.update(@class.id, moving))
+  @class.move_exam(@model.exam_starts)
 }
 
 fn History.remove(edit self, student: Int) {
-  @class.ida.send(Server.overview.remove_student(@class.id, @students[student].id))
+  @class.remove_student(@students[student])
   @model.remove(student)
 }
 

@@ -2,13 +2,11 @@
 import tasks
 import server/scenarios { wait }
 import ./account { joined }
-import ./exam { Details }
-import ./helpers { agreed_pair, march, midterm, new_pair, new_trio, plan_for, tomorrow }
+import ./helpers {
+  agreed_pair, march, new_class, new_pair, new_trio, plan_for, set_disabled, tomorrow,
+}
 import ./main { play }
-import ./exams
 import ./meetings
-import ./enrollment
-import ./turns
 
 with scenarios
 
@@ -52,7 +50,7 @@ test "a new plan that couldn't be accepted is refused, and the pair keep their a
     (class, ann, bo) = agreed_pair()
     is_disabled = each(false, true)
     if is_disabled {
-      helpers.set_disabled(bo, true)
+      set_disabled(bo, true)
     } else {
       for title in ["Sampling", "Regression"] { class.mark(ann, title, :understood) }
     }
@@ -94,8 +92,7 @@ test "an invitation that has been overtaken can't be accepted, and says why" {
     expect class.accept(bo) fails e and e.message == "You and Ann have no even trade at the moment."
 
     class.mark(ann, "Sampling", :needed)
-    sooner = Details { ..midterm(), starts: march(2, "10:00") }
-    _ = class.ida.send(Server.exams.update(class.id, Edit.of(midterm(), sooner)))
+    class.move_exam(march(2, "10:00"))
     expect class.accept(bo) fails e and e.message.starts_with("The exam has moved")
 
     wait(30h)
@@ -110,12 +107,12 @@ test "what's been declined or canceled stays so, and the pair can start again" {
   play(() => {
     (class, ann, bo) = new_pair()
     class.invite(ann, bo)
-    bo.client.send(Server.invitations.call_off(class.seen_by(bo)))
+    class.call_off(bo)
     expect class.accept(bo) fails e and e.message == "This invitation has been declined."
 
     class.invite(ann, bo)
     class.accept(bo)
-    ann.client.send(Server.invitations.call_off(class.seen_by(ann)))
+    class.call_off(ann)
     expect class.meeting_of(bo).status is :canceled and class.agenda_of(bo) == ""
     reviving = Edit.of(tomorrow(), Plan { ..tomorrow(), place: "The pub" })
     expect bo.client.send(
@@ -211,7 +208,7 @@ test "someone who leaves takes their meetings with them" {
   play(() => {
     (class, ann, bo) = new_pair()
     class.invite(ann, bo)
-    bo.client.send(Server.enrollment.leave(class.id))
+    class.leave(bo)
     expect ann.client.send(Server.meetings.list(class.id)).is_empty()
   })
 }
@@ -244,21 +241,20 @@ test "a plan is from two turns to 240 minutes long, and ends by the exam's start
       expect class.suggest(bo, plan) fails e and e.message == why
     }
 
-    sooner = Details { ..midterm(), starts: march(5, "09:59") }
-    _ = class.ida.send(Server.exams.update(class.id, Edit.of(midterm(), sooner)))
+    class.move_exam(march(5, "09:59"))
     expect class.accept(bo) fails e and e.message.starts_with("This meeting would run past")
   })
 }
 
 test "an update keeps to the length, which only a suggestion that's accepted can change" {
   play(() => {
-    class = helpers.new_class()
+    class = new_class()
     (ann, bo) = (class.student("Ann", "+++???"), class.student("Bo", "?..+++"))
     class.agree(ann, bo, plan_for(2, "15:00", 40))
     expect class.titles_of(ann) == "Means, Sampling"
 
     for title in ["Variance", "Bayes"] { class.mark(bo, title, :needed) }
-    bo.client.send(Server.turns.lay_out_again(class.seen_by(bo)))
+    class.update_agenda(bo)
     expect class.titles_of(ann) == "Means, Sampling, Variance, Tests"
     expect class.meeting_of(ann).terms.plan.ends() == march(2, "15:40")
     expect not class.meeting_of(ann).is_outdated

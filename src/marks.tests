@@ -4,7 +4,6 @@ import ./account { joined }
 import ./helpers { new_class }
 import ./main { play }
 import ./enrollment
-import ./topics
 
 with scenarios
 
@@ -69,15 +68,14 @@ test "marks last through a restart and a second join, but not through leaving" w
 test "only a student of the exam can mark a topic, and only one that's listed" {
   play(() => {
     class = new_class()
-    bayes = class.topic("Bayes")
-    marking = Server.marks.set(bayes.id, class.id, :understood)
+    marking = Server.marks.set(class.topic("Bayes").id, class.id, :understood)
     for outsider in [joined("Mal"), copy class.ida] {
       expect outsider.send(marking) fails e and e.kind is :not_found
       expect outsider.send(Server.marks.sheet(class.id)) fails e and e.kind is :not_found
     }
 
     ann = class.student("Ann", "......").client
-    class.ida.send(Server.topics.remove(class.id, calls.Seen.of(bayes)))
+    class.remove_topic("Bayes")
     expect ann.send(marking) fails e and e.message == "Your instructor has removed that topic."
   })
 }

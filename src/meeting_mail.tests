@@ -6,39 +6,19 @@ import server/scenarios {
 }
 import ./account { signed_in }
 import ./helpers {
-  agreed_pair, Class, march, midterm, new_pair, plan_for, set_disabled, tomorrow, wait_until,
+  agreed_pair, back_on, cant_meet, Class, march, midterm, moved, new_pair, newest_mail, news,
+  plan_for, set_disabled, tomorrow, tuesdays_meeting, wait_until,
 }
 import ./enrollment
 import ./exam { Details }
-import ./exams
 import ./meeting { Plan }
 import ./meetings { OwnMeeting }
-import ./overview
-import ./turns
 import ./main { play }
 import ./invitations
 
 with scenarios
 
-pub fn newest_mail(since: Checkpoint, name: Str) -> List<Text> {
-  wait(5s)
-  last_as_reply(since.outgoing_calls("MAIL {name}@example.com")).body
-    .lines()
-    .map(line => Text(line))
-}
-
-// What each mail to this student says, without its links.
-pub fn news(since: Checkpoint, name: Str) -> List<Text> {
-  wait(5s)
-  since.outgoing_calls("MAIL {name}@example.com").map(mail => {
-    mail.body.lines()
-      .filter(line => not line.is_blank() and not line.starts_with("https:"))
-      .join(" ")
-  })
-}
-
 const suggested: Text = "Ann has suggested a time to trade topics for Statistics 101: Midterm."
-pub const cant_meet: Text = "Ann can't meet for Statistics 101: Midterm."
 const started: Text = "Ann has started your meeting early for Statistics 101: Midterm."
 
 // The mails that arranged it have been sent, and `since` is after them.
@@ -54,30 +34,6 @@ fn suggest_wednesday(class: Class, student: helpers.Student) {
   _ = student.client.send(Server.invitations.suggest(class.id, terms.id, moving))
 }
 
-fn call_off(class: Class, student: helpers.Student) {
-  student.client.send(Server.invitations.call_off(class.seen_by(student)))
-}
-
-fn details_of(class: Class) -> Details { class.ida.send(Server.exams.one(class.id)).details }
-
-fn delete_exam(class: Class) {
-  class.ida.send(Server.exams.delete(class.id, Seen.of(details_of(class))))
-}
-
-pub fn move_exam(class: Class, starts: Moment) {
-  was = details_of(class)
-  _ = class.ida.send(Server.exams.update(class.id, Edit.of(was, Details { ..was, starts })))
-}
-
-// A meeting's page, the first screen and the exam's list.
-pub fn tabs_of(class: Class, student: helpers.Student) -> List<BrowserTab> {
-  [
-    class.open_meeting(student),
-    student.client.open_tab("/"),
-    student.client.open_tab("/exams/{class.id}?tab=meetings"),
-  ]
-}
-
 test "each step is mailed to the other person, with a link to the meeting" {
   play(() => {
     ((class, ann, bo), since) = (new_pair(), checkpoint())
@@ -89,7 +45,7 @@ test "each step is mailed to the other person, with a link to the meeting" {
 
     class.accept(bo)
     expect newest_mail(since, "ann")[0] == "Bo has agreed to meet for Statistics 101: Midterm."
-    ann.client.send(Server.invitations.call_off(class.seen_by(ann)))
+    class.call_off(ann)
     expect newest_mail(since, "bo")[0] == "Ann can't meet for Statistics 101: Midterm."
   })
 }
@@ -109,7 +65,7 @@ test "inviting someone over and over doesn't fill their inbox" {
     ((class, ann, bo), since) = (new_pair(), checkpoint())
     for _ in 0..5 {
       class.invite(ann, bo)
-      ann.client.send(Server.invitations.call_off(class.seen_by(ann)))
+      class.call_off(ann)
     }
 
     wait(9m)
@@ -146,11 +102,11 @@ test "after a flurry of invitations, the newest mail says that it's off, and lin
     class.invite(ann, bo)
     class.accept(bo)
     wait_until(1, "09:02")
-    call_off(class, ann)
+    class.call_off(ann)
     for _ in 0..5 {
       class.invite(ann, bo)
       wait(10s)
-      call_off(class, ann)
+      class.call_off(ann)
     }
 
     wait_until(1, "09:11")
@@ -180,10 +136,10 @@ test "an invitation doesn't get ahead of the news that an earlier meeting is off
   play(() => {
     (class, ann, bo, since) = mailed_pair()
     wait_until(1, "09:08")
-    call_off(class, ann)
+    class.call_off(ann)
     class.invite(bo, ann)
     class.accept(ann)
-    call_off(class, ann)
+    class.call_off(ann)
     wait_until(1, "09:12")
     class.invite(ann, bo)
     wait(30m)
@@ -198,7 +154,7 @@ test "news waits for a relay that's down, and arrives in order" {
     set_peer("smtp", :down)
     suggest_wednesday(class, ann)
     wait(20m)
-    call_off(class, ann)
+    class.call_off(ann)
     wait(each(0s, 80h))
     set_peer("smtp", :ok)
     wait(30m)
@@ -210,7 +166,7 @@ test "a student who is disabled gets their news once they're enabled" {
   play(() => {
     (class, ann, bo, since) = mailed_pair()
     set_disabled(bo, true)
-    call_off(class, ann)
+    class.call_off(ann)
     wait(1h)
     expect news(since, "bo").is_empty()
     set_disabled(bo, false)
@@ -221,11 +177,11 @@ test "a student who is disabled gets their news once they're enabled" {
 test "late mail doesn't link to a meeting that has since been deleted" {
   play(() => {
     (class, ann, bo, since) = mailed_pair()
-    call_off(class, ann)
+    class.call_off(ann)
     class.invite(ann, bo)
-    call_off(class, ann)
+    class.call_off(ann)
     wait(1m)
-    delete_exam(class)
+    class.delete_exam()
     wait(30m)
     expect news(since, "bo") == [cant_meet, cant_meet]
     expect newest_mail(since, "bo") == [cant_meet, "", "https://app.example/"]
@@ -240,7 +196,7 @@ test "a student is told of everything that several classmates do at once" {
     calling_off = Server.invitations.call_off(class.seen_by(cy))
     simulate(only: [], () => {
       _ = tasks.map_index(3, i => match i {
-        0 => ann.client.send(Server.enrollment.leave(class.id))
+        0 => class.leave(ann)
         1 => cy.client.send(calling_off)
         else => class.invite_for(di, bo, plan_for(3, "15:00", 60))
       })
@@ -256,8 +212,8 @@ type Loss = leaves | is_removed | is_disabled
 
 fn lose(class: Class, student: helpers.Student, how: Loss) {
   match how {
-    :leaves => student.client.send(Server.enrollment.leave(class.id))
-    :is_removed => class.ida.send(Server.overview.remove_student(class.id, student.id))
+    :leaves => class.leave(student)
+    :is_removed => class.remove_student(student)
     :is_disabled => set_disabled(student, true)
   }
 }
@@ -286,7 +242,7 @@ test "both are told when the exam is deleted, in one mail for all their meetings
     class.invite_for(class.student("Cy", "+++???"), bo, plan_for(3, "15:00", 60))
     wait_until(1, "10:00")
     since = checkpoint()
-    delete_exam(class)
+    class.delete_exam()
     deleted = "Statistics 101: Midterm has been deleted, so your meeting with"
     expect newest_mail(since, "ann") == ["{deleted} Bo is off.", "", "https://app.example/"]
     expect news(since, "bo") == ["{deleted} Ann is off. {deleted} Cy is off."]
@@ -299,7 +255,7 @@ test "nobody is mailed about a meeting that has closed" {
     wait_until(3, "10:00")
     match each(some(Loss.leaves), some(:is_removed), some(:is_disabled), none) {
       some(how) => lose(class, ann, how)
-      none => delete_exam(class)
+      none => class.delete_exam()
     }
 
     wait(30m)
@@ -310,7 +266,7 @@ test "nobody is mailed about a meeting that has closed" {
 test "a meeting says that a partner can't come while they're disabled" with test_tabs {
   play(() => {
     (class, ann, bo) = agreed_pair()
-    tabs = tabs_of(class, bo)
+    tabs = class.tabs_of(bo)
     set_disabled(ann, true)
     wait(15s)
     expect tabs[0].is_visible("Ann can't come to this meeting.")
@@ -337,7 +293,7 @@ test "starting early is mailed to the partner, and starting over isn't" {
     (class, ann, _, since) = mailed_pair()
     is_early = each(true, false)
     if is_early { wait_until(1, "10:00") } else { wait_until(2, "15:05") }
-    ann.client.send(Server.turns.start_now(class.seen_by(ann)))
+    class.start_now(ann)
     wait(30m)
     expect news(since, "bo").join("") == if is_early { started } else { "" }
     expect news(since, "ann").is_empty()
@@ -346,15 +302,11 @@ test "starting early is mailed to the partner, and starting over isn't" {
 
 // ## An exam that moves
 
-pub fn moved(partner: Str) -> Text {
-  "Statistics 101: Midterm has moved, so your meeting with {partner} needs a new time."
-}
-
 test "a meeting needs a new time for as long as the exam isn't after it" with test_tabs {
   play(() => {
     (class, ann, bo, since) = mailed_pair()
-    tabs = tabs_of(class, ann) + tabs_of(class, bo)
-    move_exam(class, march(2, "15:00"))
+    tabs = class.tabs_of(ann) + class.tabs_of(bo)
+    class.move_exam(march(2, "15:00"))
     expect news(since, "ann") == [moved("Bo")] and news(since, "bo") == [moved("Ann")]
     expect news(since, "ida").is_empty()
     wait(15s)
@@ -362,7 +314,7 @@ test "a meeting needs a new time for as long as the exam isn't after it" with te
     expect tabs[0].is_visible("The exam has moved, so this meeting needs a new time.")
     expect class.meeting_of(bo).terms.plan == tomorrow()
 
-    move_exam(class, midterm().starts)
+    class.move_exam(midterm().starts)
     wait(15s)
     expect tabs.all(tab => tab.is_visible("Agreed") and not tab.screen().contains("new time"))
   })
@@ -370,16 +322,16 @@ test "a meeting needs a new time for as long as the exam isn't after it" with te
 
 test "a meeting needs a new time if the exam moves to before its end" with test_tabs {
   play(() => {
-    (class, ann, bo, _) = helpers.tuesdays_meeting()
+    (class, ann, bo, _) = tuesdays_meeting()
     wait(5s)
     since = checkpoint()
-    move_exam(class, march(2, "15:40"))
+    class.move_exam(march(2, "15:40"))
     expect news(since, "ann").is_empty() and news(since, "bo").is_empty()
     expect class.meeting_of(ann).obstacle is none
 
-    move_exam(class, march(2, "15:39"))
+    class.move_exam(march(2, "15:39"))
     expect news(since, "ann") == [moved("Bo")] and news(since, "bo") == [moved("Ann")]
-    tabs = tabs_of(class, bo)
+    tabs = class.tabs_of(bo)
     expect tabs.all(tab => tab.is_visible("Needs a new time"))
     expect tabs[0].is_visible("The exam starts before this meeting ends, so it needs a new time.")
   })
@@ -389,7 +341,7 @@ test "an invitation needs a new time too, until one is suggested" with test_tabs
   play(() => {
     ((class, ann, bo), since) = (new_pair(), checkpoint())
     class.invite(ann, bo)
-    move_exam(class, march(2, "12:00"))
+    class.move_exam(march(2, "12:00"))
     expect news(since, "ann") == [moved("Bo")] and news(since, "bo") == [suggested, moved("Ann")]
     tab = class.open_meeting(bo)
     expect tab.is_visible("Needs a new time") and not tab.is_visible("Accept")
@@ -407,21 +359,15 @@ test "nobody is warned if the exam stays after the meeting, is renamed, or finds
     case = each(0, 1, 2)
     match case {
       0 => {}
-      1 => move_exam(class, march(2, "12:00"))
-      else => call_off(class, ann)
+      1 => class.move_exam(march(2, "12:00"))
+      else => class.call_off(ann)
     }
 
     wait(30m)
-    (since, was) = (checkpoint(), details_of(class))
-    _ = class.ida.send(Server.exams.update(class.id, Edit.of(was, Details {
-      ..was,
-      title: "Quiz",
-    })))
-
-    move_exam(
-      class,
-      if class.meeting_of(ann).is_open { march(4, "10:00") } else { march(2, "12:00") },
-    )
+    since = checkpoint()
+    class.change_exam(Details { ..class.details(), title: "Quiz" })
+    is_open = class.meeting_of(ann).is_open
+    class.move_exam(if is_open { march(4, "10:00") } else { march(2, "12:00") })
     wait(30m)
     mails = since.outgoing_calls("MAIL")
     expect mails.size == if case == 1 { 2 } else { 0 }
@@ -433,9 +379,9 @@ test "news of a move waits behind a partner's, and is left out if the exam moves
   play(() => {
     (class, ann, _, since) = mailed_pair()
     suggest_wednesday(class, ann)
-    move_exam(class, march(2, "12:00"))
+    class.move_exam(march(2, "12:00"))
     is_moved_back = each(false, true)
-    if is_moved_back { move_exam(class, midterm().starts) }
+    if is_moved_back { class.move_exam(midterm().starts) }
     wait(30m)
     expect news(since, "bo")
       == [if is_moved_back { suggested } else { "{suggested} {moved("Ann")}" }]
@@ -444,20 +390,16 @@ test "news of a move waits behind a partner's, and is left out if the exam moves
 
 // ## A meeting that's on again
 
-pub fn back_on(partner: Str) -> Text {
-  "For Statistics 101: Midterm, your meeting with {partner} is on again."
-}
-
 test "both are mailed when the exam moves back, even across a restart, and only once" {
   play(() => {
     (class, _, bo, since) = mailed_pair()
-    move_exam(class, march(2, "15:39"))
+    class.move_exam(march(2, "15:39"))
     wait(1h)
     kill()
     start([])
-    move_exam(class, midterm().starts)
+    class.move_exam(midterm().starts)
     expect newest_mail(since, "bo")[2].ends_with(class.meeting_of(bo).terms.id)
-    move_exam(class, march(4, "10:00"))
+    class.move_exam(march(4, "10:00"))
     wait(1h)
     expect news(since, "ann") == [moved("Bo"), back_on("Bo")]
     expect news(since, "bo") == [moved("Ann"), back_on("Ann")]
@@ -479,13 +421,13 @@ test "a student is mailed when their partner is enabled again, with no reason gi
 test "a meeting is only on again once neither trouble is in the way" {
   play(() => {
     (class, ann, _, since) = mailed_pair()
-    move_exam(class, march(2, "12:00"))
+    class.move_exam(march(2, "12:00"))
     wait(1h)
     set_disabled(ann, true)
     for is_exam in each([true, false], [false, true]) {
       wait(1h)
       expect news(since, "bo") == [moved("Ann"), cant_meet] and news(since, "ann") == [moved("Bo")]
-      if is_exam { move_exam(class, midterm().starts) } else { set_disabled(ann, false) }
+      if is_exam { class.move_exam(midterm().starts) } else { set_disabled(ann, false) }
     }
 
     expect news(since, "bo") == [moved("Ann"), cant_meet, back_on("Ann")]
@@ -497,7 +439,7 @@ test "an invitation that's possible again doesn't pass for a meeting that's agre
   play(() => {
     ((class, ann, bo), since) = (new_pair(), checkpoint())
     class.invite(ann, bo)
-    for starts in [march(2, "12:00"), midterm().starts] { move_exam(class, starts) }
+    for starts in [march(2, "12:00"), midterm().starts] { class.move_exam(starts) }
     expect news(since, "ann").last()
       == "For Statistics 101: Midterm, your meeting with Bo is possible again, but isn't agreed yet."
   })
@@ -506,16 +448,16 @@ test "an invitation that's possible again doesn't pass for a meeting that's agre
 test "a plan that has since changed or closed isn't on again" {
   play(() => {
     (class, ann, bo, since) = mailed_pair()
-    move_exam(class, march(2, "15:30"))
+    class.move_exam(march(2, "15:30"))
     wait(1h)
     match each(0, 1, 2, 3) {
       0 => class.suggest(each(copy ann, copy bo), plan_for(2, "10:00", 60))
-      1 => call_off(class, ann)
-      2 => ann.client.send(Server.turns.start_now(class.seen_by(ann)))
+      1 => class.call_off(ann)
+      2 => class.start_now(ann)
       else => wait_until(2, "16:00")
     }
 
-    move_exam(class, midterm().starts)
+    class.move_exam(midterm().starts)
     wait(1h)
     expect since.outgoing_calls("MAIL").all(mail => not mail.body.contains("again"))
   })
@@ -526,7 +468,7 @@ test "nor is one that was started over without its partner" {
     (class, ann, bo, since) = mailed_pair()
     set_disabled(ann, true)
     wait_until(2, "15:05")
-    bo.client.send(Server.turns.start_now(class.seen_by(bo)))
+    class.start_now(bo)
     set_disabled(ann, false)
     expect news(since, "bo") == [cant_meet]
   })
@@ -613,7 +555,7 @@ test "however troubles come and go, a student's newest mail says how things stan
       wait(1m * minutes)
       match step {
         :moves_exam(is_before) => {
-          move_exam(class, if is_before { march(2, "12:00") } else { midterm().starts })
+          class.move_exam(if is_before { march(2, "12:00") } else { midterm().starts })
           is_exam_before = is_before
         }
         :disables_ann(is_disabled) => {
@@ -661,8 +603,8 @@ fn take_step(class: Class, edit ann: helpers.Student, bo: helpers.Student, step:
       set_disabled(ann, false)
       ann.client = signed_in("Ann")
     }
-    :move(day) => move_exam(class, march(day, "15:00"))
-    :delete => delete_exam(class)
+    :move(day) => class.move_exam(march(day, "15:00"))
+    :delete => class.delete_exam()
     :restart => {
       kill()
       start([])
@@ -677,7 +619,7 @@ fn act(class: Class, me: helpers.Student, other: helpers.Student, deed: Deed, si
     _ if awaited_by(class, me) is none => class.invite(me, other)
     :accept => class.accept(me)
     :suggest => suggest_wednesday(class, me)
-    :call_off => call_off(class, me)
-    :start => me.client.send(Server.turns.start_now(class.seen_by(me)))
+    :call_off => class.call_off(me)
+    :start => class.start_now(me)
   }
 }

@@ -2,11 +2,11 @@
 import calls
 import test_tabs { BrowserTab, css }
 import server/scenarios { becomes_true, wait }
-import ./helpers { new_pair }
+import ./helpers {
+  agreed_pair, march, new_pair, new_trio, plan_for, set_disabled, tomorrow, tuesdays_meeting,
+}
 import ./main { play }
-import ./enrollment
 import ./home
-import ./meeting_mail { move_exam }
 
 with scenarios
 
@@ -55,7 +55,7 @@ test "one student invites another, who accepts, and each sees the agenda from th
 test "both see when a plan ends and which trades fit, and the ranking still counts them all"
     with test_tabs {
   play(() => {
-    (class, ann, bo, _) = helpers.new_trio()
+    (class, ann, bo, _) = new_trio()
     tab = ann.client.open_tab("/exams/{class.id}?tab=partners")
     tab.click("Invite Bo")
     tab.type("Where", "The library")
@@ -116,7 +116,7 @@ test "an invitation that's being written survives a change to the ranking" with 
     match each(0, 1, 2) {
       0 => class.enroll(cy, "???+++")
       1 => class.enroll(bo, "======")
-      else => bo.client.send(Server.enrollment.leave(class.id))
+      else => class.leave(bo)
     }
 
     wait(10s)
@@ -129,7 +129,7 @@ test "an invitation that's being written survives a change to the ranking" with 
     expect tab.is_visible("1 trade fits.")
     tab.click("Send invitation")
     expect class.meeting_of(bo).terms.plan
-      == meeting.Plan { ..helpers.tomorrow(), turn_minutes: 20, minutes: 80 }
+      == meeting.Plan { ..tomorrow(), turn_minutes: 20, minutes: 80 }
   })
 }
 
@@ -160,7 +160,7 @@ test "someone who accepts just as the invitation is taken back is told so" with 
     tab = class.open_meeting(bo)
     tab.set_network(:late_request(2s))
     tab.click("Accept")
-    ann.client.send(Server.invitations.call_off(class.seen_by(ann)))
+    class.call_off(ann)
     expect becomes_true(10s, () => tab.is_visible("This meeting has been canceled."))
   })
 }
@@ -176,14 +176,14 @@ fn buttons(tab: BrowserTab) -> List<Text> {
 test "nobody is offered Accept or a change while a partner can't come, or there's no trade"
     with test_tabs {
   play(() => {
-    var (class, ann, bo, cy) = helpers.tuesdays_meeting()
-    class.invite_for(ann, cy, helpers.plan_for(3, "15:00", 40))
+    var (class, ann, bo, cy) = tuesdays_meeting()
+    class.invite_for(ann, cy, plan_for(3, "15:00", 40))
     (bos, cys) = (class.open_meeting(bo), class.open_meeting(cy))
-    helpers.set_disabled(ann, true)
+    set_disabled(ann, true)
     wait(15s)
     expect buttons(cys) == ["Decline"] and buttons(bos) == ["Call off"]
 
-    helpers.set_disabled(ann, false)
+    set_disabled(ann, false)
     wait(15s)
     expect buttons(cys) == ["Accept*", "Decline", "Suggest a change"]
     expect buttons(bos) == ["Suggest a change", "Call off"]
@@ -203,29 +203,29 @@ type Timing = fine | clashes | exam_moved | exam_held
 test "Accept and Suggest a change are offered just when they'd go through" with test_tabs {
   set_time_limit(2m)
   play(() => {
-    (class, ann, bo, cy) = helpers.new_trio()
-    (stage, plan) = (each(Stage.asked, :asking, :agreed), helpers.plan_for(3, "15:00", 40))
+    (class, ann, bo, cy) = new_trio()
+    (stage, plan) = (each(Stage.asked, :asking, :agreed), plan_for(3, "15:00", 40))
     if stage is :asking { class.invite_for(bo, ann, plan) } else { class.invite_for(ann, bo, plan) }
     if stage is :agreed { class.accept(bo) }
     match each(Timing.fine, :clashes, :exam_moved, :exam_held) {
       :fine => {}
       :clashes => if stage is not :agreed { class.agree(ann, cy, plan) }
-      :exam_moved => move_exam(class, helpers.march(2, "12:00"))
+      :exam_moved => class.move_exam(march(2, "12:00"))
       :exam_held => {
-        move_exam(class, helpers.march(1, "09:30"))
+        class.move_exam(march(1, "09:30"))
         wait(1h)
       }
     }
 
     match each(Trouble.none_at_all, :partner_disabled, :no_trade) {
       :none_at_all => {}
-      :partner_disabled => helpers.set_disabled(ann, true)
+      :partner_disabled => set_disabled(ann, true)
       :no_trade => class.enroll(ann, "+++===")
     }
 
     offered = buttons(class.open_meeting(bo))
     can_accept = goes_through(() => class.accept(bo))
-    can_suggest = goes_through(() => class.suggest(bo, helpers.plan_for(2, "09:00", 40)))
+    can_suggest = goes_through(() => class.suggest(bo, plan_for(2, "09:00", 40)))
     expect offered.has("Accept*") == can_accept and not offered.has("Accept")
     expect offered.any(it => it.starts_with("Suggest")) == can_suggest
     expect offered.has(if stage is :asked { "Decline" } else { "Call off" })
@@ -243,8 +243,8 @@ fn goes_through(send: fn() fails calls.CallError) -> Bool {
 
 test "a notice is as wide as the card under it" with test_tabs {
   play(() => {
-    (class, ann, bo) = helpers.agreed_pair()
-    helpers.set_disabled(ann, true)
+    (class, ann, bo) = agreed_pair()
+    set_disabled(ann, true)
     tab = class.open_meeting(bo)
     for width in [390, 900, 1000, 1600] {
       tab.resize(width, 800)
@@ -261,7 +261,7 @@ test "a list starts with what needs a reply, and notices when that expires" with
     class.invite(di, ann)
     class.open_meeting(ann).click("Decline")
     class.invite(ann, bo)
-    soon = meeting.Plan { starts: helpers.march(1, "09:05"), place: "Here" }
+    soon = meeting.Plan { starts: march(1, "09:05"), place: "Here" }
     _ = cy.client.send(Server.invitations.invite(class.id, ann.id, soon))
 
     tab = ann.client.open_tab("/exams/{class.id}?tab=meetings")
@@ -278,7 +278,7 @@ test "a list starts with what needs a reply, and notices when that expires" with
 
 test "a meeting that was never marked leaves the first screen once its exam is held" {
   play(() => {
-    (_, ann, _) = helpers.agreed_pair()
+    (_, ann, _) = agreed_pair()
     wait(96h)
     expect ann.client.send(Server.home.all_meetings()).size == 1
     wait(2h)

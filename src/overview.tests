@@ -1,21 +1,19 @@
 import calls
 import test_tabs { css, in_row }
 import server/scenarios { wait }
-import ./helpers { agreed_pair }
+import ./helpers { agreed_pair, new_class, tuesdays_meeting }
 import ./main { play }
 import ./people { invited }
-import ./topics
 import ./marks
 import ./meetings
 import ./home
-import ./turns
 
 with scenarios
 
 test "an instructor sees the class's totals, with the most needed topic first" with test_tabs {
   play(() => {
     (class, ann, bo) = agreed_pair()
-    ann.client.send(Server.turns.start_now(class.seen_by(ann)))
+    class.start_now(ann)
     class.answer(bo, "Means", :can_explain)
     class.answer(bo, "Variance", :understood)
     class.answer(ann, "Sampling", :needed)
@@ -34,7 +32,7 @@ test "an instructor sees who has joined, and removes someone" with test_tabs {
   play(() => {
     (class, ann, bo) = agreed_pair()
     _ = class.student("Al", "?+....")
-    class.ida.send(Server.topics.remove(class.id, calls.Seen.of(class.topic("Means"))))
+    class.remove_topic("Means")
     tab = class.ida.open_tab("/teach/{class.id}?tab=students")
     expect tab.texts(css("tbody tr > :nth-child(1)"))
       == ["Al al@example.com", "Ann ann@example.com", "Bo bo@example.com"]
@@ -52,7 +50,7 @@ test "an instructor sees who has joined, and removes someone" with test_tabs {
 test "an instructor can tell two students with one name apart, and a classmate gets no address"
     with test_tabs {
   play(() => {
-    (class, ann, bo, _) = helpers.tuesdays_meeting()
+    (class, ann, bo, _) = tuesdays_meeting()
     tab = class.ida.open_tab("/teach/{class.id}?tab=students")
     (other_ann, meeting) = (class.student_at("ann2", "Ann", "??????"), class.meeting_of(ann))
     bos = bo.client.open_tab("/exams/{class.id}?tab=partners")
@@ -90,7 +88,7 @@ test "only the exam's instructor sees its totals or removes a student, while the
 
 test "each topic's bar is divided as the class's marks are" with test_tabs {
   play(() => {
-    class = helpers.new_class()
+    class = new_class()
     for (name, signs) in [("Ann", "?....."), ("Bo", "+....."), ("Cy", "+....."), ("Di", "......")] {
       _ = class.student(name, signs)
     }
@@ -123,7 +121,7 @@ test "whatever students call themselves, an instructor removes the one whose add
 ) with test_tabs {
   set_time_limit(5m)
   play(() => {
-    class = helpers.new_class()
+    class = new_class()
     students = List.filled_by(3, i => class.student_at("s{i}", names[i].text, "......"))
     tab = class.ida.open_tab("/teach/{class.id}?tab=students")
     button = in_row("s{chosen}@example.com", css("button"))
@@ -139,7 +137,7 @@ test "whatever students call themselves, an instructor removes the one whose add
 
 test "a long address isn't cut off in the list or the dialog, on a phone either" with test_tabs {
   play(() => {
-    (class, handle) = (helpers.new_class(), "annabella".repeat(7))
+    (class, handle) = (new_class(), "annabella".repeat(7))
     _ = class.student_at(handle, "Ann".repeat(33), "......")
     tab = class.ida.open_tab("/teach/{class.id}?tab=students")
     tab.resize(each(320, 1200), 800)

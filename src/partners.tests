@@ -2,9 +2,8 @@ import calls { Seen }
 import test_tabs { css }
 import server/scenarios { becomes_true, wait }
 import ./account { joined }
-import ./helpers { new_class }
+import ./helpers { midterm, new_class, new_pair, set_disabled }
 import ./main { play }
-import ./topics
 import ./exams
 import ./enrollment
 
@@ -48,7 +47,7 @@ test "the ranking follows a classmate's marks and the instructor's list" with te
     expect becomes_true(15s, () => tab.has_text(css(".empty"), "There's no even trade yet."))
     class.mark(bo, "Variance", :can_explain)
     expect becomes_true(15s, () => tab.texts(css(".partner h2")) == ["Bo"])
-    class.ida.send(Server.topics.remove(class.id, Seen.of(class.topic("Means"))))
+    class.remove_topic("Means")
     expect becomes_true(15s, () => tab.count(css(".partner")) == 0)
   })
 }
@@ -57,23 +56,23 @@ test "nobody is suggested from another exam, or while their account is disabled"
   play(() => {
     class = new_class()
     (ann, bo) = (class.student("Ann", "+?...."), class.student("Bo", "?+...."))
-    other_id = class.ida.send(Server.exams.create(helpers.midterm()))
+    other_id = class.ida.send(Server.exams.create(midterm()))
     stranger = joined("Mal")
     _ = stranger.send(Server.enrollment.join(class.ida.send(Server.exams.one(other_id)).code))
 
     asking = Server.partners.ranking(class.id, 10)
     expect stranger.send(asking) fails e and e.kind is :not_found
     expect ann.client.send(asking).classmates == 1
-    helpers.set_disabled(bo, true)
+    set_disabled(bo, true)
     expect ann.client.send(asking).total == 0
-    helpers.set_disabled(bo, false)
+    set_disabled(bo, false)
     expect ann.client.send(asking).total == 1
   })
 }
 
 test "nobody is offered once the exam has been held" with test_tabs {
   play(() => {
-    (class, ann, _) = helpers.new_pair()
+    (class, ann, _) = new_pair()
     wait(98h)
     tab = ann.client.open_tab("/exams/{class.id}?tab=partners")
     expect tab.is_visible("This exam has been held, so there's nothing left to trade.")

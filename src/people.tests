@@ -1,9 +1,8 @@
 import test_tabs { css, open_tab }
 import server/scenarios { TestClient, anonymous, checkpoint }
 import ./account { mailed_code, signed_in }
-import ./helpers { tuesdays_meeting, wait_until }
+import ./helpers { news, tuesdays_meeting, wait_until }
 import ./main { play }
-import ./meeting_mail { news }
 import ./people
 import ./reset
 import ./roles { Role }

@@ -2,12 +2,10 @@ import tasks
 import test_tabs { css }
 import server/scenarios { kill, start, wait }
 import ./account { joined }
-import ./enrollment
-import ./helpers { Class, new_class, new_trio, Student }
+import ./helpers { Class, new_class, new_trio, Student, tuesdays_meeting }
 import ./main { play }
 import ./mark
 import ./marks
-import ./overview
 
 with scenarios
 
@@ -59,7 +57,7 @@ test "a star goes if its topic gets another mark or is removed, which makes room
 
 test "an answer about a turn takes its star, unless the topic is still needed" {
   play(() => {
-    (class, ann, _, _) = helpers.tuesdays_meeting()
+    (class, ann, _, _) = tuesdays_meeting()
     for title in ["Sampling", "Tests"] { class.star(ann, title) }
     wait(32h)
     class.answer(ann, "Sampling", :understood)
@@ -72,11 +70,7 @@ test "stars leave an exam with their student, and an outsider can't give one" {
   play(() => {
     (class, ann, _, _) = new_trio()
     class.star(ann, "Tests")
-    if each(true, false) {
-      ann.client.send(Server.enrollment.leave(class.id))
-    } else {
-      class.ida.send(Server.overview.remove_student(class.id, ann.id))
-    }
+    if each(true, false) { class.leave(ann) } else { class.remove_student(ann) }
 
     for outsider in [copy ann.client, copy class.ida, joined("Mal")] {
       expect outsider.send(Server.stars.set(class.topic("Tests").id, class.id, true)) fails e

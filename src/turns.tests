@@ -1,9 +1,9 @@
 import tasks
 import test_tabs { css }
 import server/scenarios { becomes_true, kill, start, wait }
-import ./exam { Details }
-import ./exams
-import ./helpers { agreed_pair, Class, march, midterm, new_pair, wait_until }
+import ./helpers {
+  agreed_pair, Class, march, new_pair, new_trio, plan_for, tomorrow, tuesdays_meeting, wait_until,
+}
 import ./main { play }
 import ./partners
 
@@ -79,7 +79,7 @@ test "learning a topic elsewhere offers an update, unless no trade would be left
 
     class.mark(ann, "Regression", :understood)
     expect not class.meeting_of(bo).is_outdated
-    expect bo.client.send(Server.turns.lay_out_again(class.seen_by(bo))) fails e
+    expect class.update_agenda(bo) fails e
       and e.message == "You and Ann have no even trade at the moment."
   })
 }
@@ -99,7 +99,7 @@ test "only a turn's learner can mark it, and only once the meeting has started" 
     (class, ann, bo) = agreed_pair()
     expect class.answer(bo, "Means", :understood) fails e
       and e.message == "This meeting hasn't started yet."
-    bo.client.send(Server.turns.start_now(class.seen_by(bo)))
+    class.start_now(bo)
     for (teacher, title) in [(copy ann, "Means"), (copy bo, "Sampling")] {
       expect class.answer(teacher, title, :understood) fails e
         and e.message == "Only the learner can say whether a topic is clear."
@@ -143,25 +143,23 @@ test "an invitation has no agenda to start, update or mark" {
 test "a meeting can't be started once the exam has been held" {
   play(() => {
     (class, ann, _) = agreed_pair()
-    sooner = Details { ..midterm(), starts: march(1, "10:00") }
-    _ = class.ida.send(Server.exams.update(class.id, calls.Edit.of(midterm(), sooner)))
+    class.move_exam(march(1, "10:00"))
     wait(2h)
-    expect ann.client.send(Server.turns.start_now(class.seen_by(ann))) fails e
-      and e.message == "This exam has already been held."
+    expect class.start_now(ann) fails e and e.message == "This exam has already been held."
   })
 }
 
 test "starting over keeps the length, unless that would run past the exam's start" {
   play(() => {
-    (class, ann, bo, _) = helpers.new_trio()
-    class.agree(ann, bo, helpers.plan_for(5, "09:00", 50))
+    (class, ann, bo, _) = new_trio()
+    class.agree(ann, bo, plan_for(5, "09:00", 50))
     wait_until(5, "09:09")
-    bo.client.send(Server.turns.start_now(class.seen_by(bo)))
+    class.start_now(bo)
     moved = class.meeting_of(ann).terms.plan
     expect moved.ends().round_down(1m) == march(5, "09:59")
 
     wait_until(5, "09:11")
-    expect bo.client.send(Server.turns.start_now(class.seen_by(bo))) fails e
+    expect class.start_now(bo) fails e
       and e.message == "Starting now would run past the exam's start."
     expect class.meeting_of(ann).terms.plan == moved
   })
@@ -170,7 +168,7 @@ test "starting over keeps the length, unless that would run past the exam's star
 test "once a turn is marked, its teacher can't undo that by changing the meeting" {
   play(() => {
     (class, ann, bo) = agreed_pair()
-    bo.client.send(Server.turns.start_now(class.seen_by(bo)))
+    class.start_now(bo)
     class.answer(bo, "Means", :needed)
     seen = class.seen_by(ann)
     for call in [
@@ -249,10 +247,10 @@ test "a trade that's set aside leaves a gap until the agenda is updated or start
     expect class.times_of(bo) == "15:30 Variance, 15:45 Regression"
     expect class.meeting_of(ann).is_outdated
     if each(true, false) {
-      ann.client.send(Server.turns.lay_out_again(class.seen_by(ann)))
+      class.update_agenda(ann)
       expect class.times_of(bo) == all_four
     } else {
-      ann.client.send(Server.turns.start_now(class.seen_by(ann)))
+      class.start_now(ann)
       expect class.times_of(bo) == "15:06 Means, 15:21 Sampling, 15:36 Variance, 15:51 Regression"
     }
   })
@@ -266,11 +264,11 @@ test "an agenda can't be updated once a turn's length has passed, until the pair
     expect class.meeting_of(bo).is_outdated
     wait_until(2, "15:15")
     expect not class.meeting_of(bo).is_outdated
-    expect bo.client.send(Server.turns.lay_out_again(class.seen_by(bo))) fails e
+    expect class.update_agenda(bo) fails e
       and e.message == "The first turn's time has passed, so start over to update the agenda."
 
-    bo.client.send(Server.turns.start_now(class.seen_by(bo)))
-    bo.client.send(Server.turns.lay_out_again(class.seen_by(bo)))
+    class.start_now(bo)
+    class.update_agenda(bo)
     expect class.times_of(bo) == "15:15 Variance, 15:30 Sampling, 15:45 Bayes, 16:00 Regression"
   })
 }
@@ -306,9 +304,9 @@ const would_drop = "Starting over would drop turns from your agenda. Carry on, o
 
 test "starting over is refused if it would erase a turn that was taught" with test_tabs {
   play(() => {
-    (class, ann, bo, _) = helpers.new_trio()
+    (class, ann, bo, _) = new_trio()
     (minutes, rest) = each((40, ", 15:20 Variance, 15:30 Tests"), (20, ""))
-    class.agree(ann, bo, helpers.plan_for(2, "15:00", minutes))
+    class.agree(ann, bo, plan_for(2, "15:00", minutes))
     wait_until(2, "15:11")
     class.mark(ann, "Means", :understood)
     wait_until(2, "15:12")
@@ -324,21 +322,20 @@ test "starting over is refused if it would erase a turn that was taught" with te
 
 test "it's refused if it would erase a turn that's owed for a topic that has been removed" {
   play(() => {
-    (class, ann, _, _) = helpers.tuesdays_meeting()
+    (class, ann, _, _) = tuesdays_meeting()
     wait_until(2, "15:11")
     class.remove_topic("Means")
-    expect ann.client.send(Server.turns.start_now(class.seen_by(ann))) fails e
-      and e.message == would_drop
+    expect class.start_now(ann) fails e and e.message == would_drop
   })
 }
 
 test "turns that are already set aside don't stop a pair from starting over" {
   play(() => {
-    (class, ann, bo, _) = helpers.tuesdays_meeting()
+    (class, ann, bo, _) = tuesdays_meeting()
     wait_until(2, "15:05")
     class.mark(ann, "Means", :understood)
     wait_until(2, "15:12")
-    bo.client.send(Server.turns.start_now(class.seen_by(bo)))
+    class.start_now(bo)
     expect class.times_of(bo) == "15:12 Variance, 15:22 Tests"
   })
 }
@@ -346,7 +343,7 @@ test "turns that are already set aside don't stop a pair from starting over" {
 // ## When a meeting closes
 
 fn invite_for_wednesday(class: Class, host: helpers.Student, guest: helpers.Student) {
-  plan = meeting.Plan { ..helpers.tomorrow(), starts: march(3, "15:00") }
+  plan = meeting.Plan { ..tomorrow(), starts: march(3, "15:00") }
   _ = host.client.send(Server.invitations.invite(class.id, guest.id, plan))
 }
 
@@ -408,17 +405,17 @@ test "whatever the two do, neither is asked to explain a topic that they need" (
   })
 }
 
-fn attempt(class: helpers.Class, student: helpers.Student, deed: Deed) {
+fn attempt(class: Class, student: helpers.Student, deed: Deed) {
   match deed {
     :mark(at, chosen) => class.mark(student, class.topics[at].title, chosen)
     :answer(at, chosen) => class.answer(student, class.topics[at].title, chosen)
     :undo(at) => class.undo(student, class.topics[at].title)
-    :update => student.client.send(Server.turns.lay_out_again(class.seen_by(student)))
-    :start => student.client.send(Server.turns.start_now(class.seen_by(student)))
+    :update => class.update_agenda(student)
+    :start => class.start_now(student)
   }
 }
 
-fn is_asked_for_a_need(class: helpers.Class, student: helpers.Student) -> Bool {
+fn is_asked_for_a_need(class: Class, student: helpers.Student) -> Bool {
   needs = student.client.send(Server.marks.sheet(class.id)).topics.filter(it => it.mark == :needed)
   class.meeting_of(student).turns.any(turn => {
     turn.is_yours
