@@ -4,7 +4,9 @@ import server/scenarios { anonymous, TestClient }
 import server/two_worlds
 import ./account { joined, signed_in }
 import ./exam { Details }
-import ./helpers { Class, midterm, new_class, new_pair, new_trio, Student, tomorrow }
+import ./helpers {
+  Class, even_trio, four_turns_of, midterm, new_class, set_exam, Student, uneven_pair,
+}
 import ./meeting { Plan }
 import ./main { play }
 import ./people { id_of, invited }
@@ -53,7 +55,7 @@ test "only staff can tell what a member's email address is" with scenarios {
 
     probe(class, bo, cy)
     class.call_off(bo)
-    class.invite(bo, cy)
+    class.invite(bo, cy, four_turns_of(15))
     class.accept(cy)
     class.update_agenda(bo)
     class.start_now(bo)
@@ -71,7 +73,7 @@ test "neither the instructor nor a classmate with no trade can tell who needs a 
       (class.student("Ann", "=+?..."), class.student("Bo", "=....."), class.student("Cy", "+?+..."))
 
     // Cy had a trade with Ann for long enough to invite her, and could still teach her Means.
-    class.invite(cy, ann)
+    class.invite(cy, ann, four_turns_of(15))
     class.mark(ann, "Variance", :understood)
     _ = worlds.secretly_either(
       owner: ann.client,
@@ -82,7 +84,7 @@ test "neither the instructor nor a classmate with no trade can tell who needs a 
 
     // A refusal could say which of the two Cy could teach.
     for other in [ann.id, bo.id] {
-      _ = cy.client.post_call(Server.invitations.invite(class.id, other, tomorrow()))
+      _ = cy.client.post_call(Server.invitations.invite(class.id, other, four_turns_of(15)))
     }
 
     suggest_elsewhere(class, cy.client, class.meeting_of(cy).terms.id)
@@ -93,13 +95,13 @@ test "neither the instructor nor a classmate with no trade can tell who needs a 
 test "nobody else can tell where a pair will meet" with scenarios {
   set_time_limit(5m)
   two_worlds.run(play, worlds => {
-    (class, ann, bo) = new_pair()
-    elsewhere = Plan { ..tomorrow(), place: "The cafe" }
+    (class, ann, bo) = uneven_pair()
+    elsewhere = Plan { ..four_turns_of(15), place: "The cafe" }
     cy = class.student("Cy", "???+++")
     _ = worlds.secretly_either(
       owner: ann.client,
       outsiders: [copy class.ida, copy cy.client],
-      () => ann.client.post_call(Server.invitations.invite(class.id, bo.id, tomorrow())),
+      () => ann.client.post_call(Server.invitations.invite(class.id, bo.id, four_turns_of(15))),
       () => ann.client.post_call(Server.invitations.invite(class.id, bo.id, elsewhere)),
     )
 
@@ -116,7 +118,7 @@ test "nobody can tell what a student has starred, unless they have a plan with t
     with scenarios {
   set_time_limit(5m)
   two_worlds.run(play, worlds => {
-    (class, ann, _, cy) = new_trio()
+    (class, ann, _, cy) = even_trio()
     _ = worlds.secretly_either(
       owner: ann.client,
       outsiders: [copy class.ida, copy cy.client],
@@ -131,9 +133,9 @@ test "nobody can tell what a student has starred, unless they have a plan with t
 test "a partner can tell that a student isn't free, but not whom they're meeting" with scenarios {
   set_time_limit(5m)
   two_worlds.run(play, worlds => {
-    (class, ann, bo, cy) = new_trio()
+    (class, ann, bo, cy) = even_trio()
     di = class.student("Di", "???+++")
-    for guest in [copy bo, copy cy, copy di] { class.invite(ann, guest) }
+    for guest in [copy bo, copy cy, copy di] { class.invite(ann, guest, four_turns_of(15)) }
     (by_bo, by_di) = (class.seen_by(bo), class.seen_by(di))
     _ = worlds.secretly_either(
       owner: ann.client,
@@ -155,12 +157,12 @@ fn probe(class: Class, outsider: Student, partner: Student) {
   other = admin.send(Server.exams.one(admin.send(Server.exams.create(midterm()))))
   _ = class.ida.send(Server.enrollment.preview(other.code))
   _ = outsider.client.send(Server.enrollment.preview(class.code))
-  class.invite(outsider, partner)
+  class.invite(outsider, partner, four_turns_of(15))
   suggest_elsewhere(class, outsider.client, class.meeting_of(outsider).terms.id)
 }
 
 fn suggest_elsewhere(class: Class, client: TestClient, meeting_id: Str) {
-  moving = Edit.of(tomorrow(), Plan { ..tomorrow(), place: "The pub" })
+  moving = Edit.of(four_turns_of(15), Plan { ..four_turns_of(15), place: "The pub" })
   _ = client.post_call(Server.invitations.suggest(class.id, meeting_id, moving))
 }
 
@@ -203,21 +205,19 @@ fn set_up_instructors(name: Str) -> Customer {
 // Puts the user in an exam of their own, with a canceled meeting, a held one and a proposed one.
 // Returns their partner.
 fn set_up_exam(name: Str, instructor: TestClient, user: TestClient) -> TestClient {
-  id = instructor.send(Server.exams.create(Details { ..midterm(), title: "{name}'s exam" }))
-  instructor.send(Server.topics.add(id, "{name}'s first\n{name}'s second"))
-  own = instructor.send(Server.exams.one(id))
-  instructor.send(Server.topics.move(id, own.topics[1].id, own.topics[0].id))
-  class = Class { ida: instructor, id, code: own.code, topics: own.topics }
+  details = Details { ..midterm(), title: "{name}'s exam" }
+  class = set_exam(instructor, details, "{name}'s first\n{name}'s second")
+  instructor.send(Server.topics.move(class.id, class.topics[1].id, class.topics[0].id))
 
-  _ = user.send(Server.enrollment.preview(own.code))
+  _ = user.send(Server.enrollment.preview(class.code))
   (host, guest) =
     (Student { client: user, id: id_of(instructor, name) }, class.student("partner-{name}", "?+"))
   class.enroll(host, "+?")
   class.star(host, "{name}'s second")
-  class.invite(host, guest)
+  class.invite(host, guest, four_turns_of(15))
   class.call_off(host)
 
-  class.invite(host, guest)
+  class.invite(host, guest, four_turns_of(15))
   class.accept(guest)
   class.update_agenda(host)
   class.start_now(host)
@@ -225,8 +225,7 @@ fn set_up_exam(name: Str, instructor: TestClient, user: TestClient) -> TestClien
   class.undo(host, "{name}'s second")
   class.answer(host, "{name}'s second", :needed)
 
-  class.invite(host, guest)
-  moving = Edit.of(tomorrow(), Plan { ..tomorrow(), place: "{name}'s room" })
-  _ = user.send(Server.invitations.suggest(id, class.meeting_of(host).terms.id, moving))
+  class.invite(host, guest, four_turns_of(15))
+  class.suggest(host, Plan { ..four_turns_of(15), place: "{name}'s room" })
   guest.client
 }

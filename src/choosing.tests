@@ -1,6 +1,6 @@
 import test_tabs { css }
 import server/scenarios { becomes_true, wait }
-import ./helpers { new_pair, new_trio, plan_for, tuesdays_meeting, wait_until }
+import ./helpers { even_trio, four_turns_of, plan_for, uneven_pair, wait_until }
 import ./main { play }
 import ./turns
 
@@ -24,8 +24,8 @@ test "topics that aren't booked come first, then starred ones, and then the earl
 test "starred topics are chosen when a meeting is agreed, or else when it's updated"
     with test_tabs {
   play(() => {
-    (class, ann, bo, _) = new_trio()
-    class.invite_for(ann, bo, plan_for(2, "15:00", 40))
+    (class, ann, bo, _) = even_trio()
+    class.invite(ann, bo, four_turns_of(10))
     is_agreed_first = each(false, true)
     if is_agreed_first { class.accept(bo) }
     class.star(ann, "Regression")
@@ -51,7 +51,7 @@ test "starred topics are chosen when a meeting is agreed, or else when it's upda
 
 test "a star also picks from a teacher's spare topics" {
   play(() => {
-    (class, ann, bo) = new_pair()
+    (class, ann, bo) = uneven_pair()
     class.star(bo, "Bayes")
     class.agree(ann, bo, plan_for(2, "15:00", 240))
     expect class.titles_of(ann) == "Means, Sampling, Bayes, Regression"
@@ -60,14 +60,14 @@ test "a star also picks from a teacher's spare topics" {
 
 test "a topic that's booked in another meeting comes last, even if it's starred" {
   play(() => {
-    (class, ann, bo, cy) = tuesdays_meeting()
+    (class, ann, bo, cy) = even_trio(agreed: four_turns_of(10))
     class.star(ann, "Sampling")
     (minutes, is_called_off, expected) = each(
       (20, false, "Means, Regression"),
       (40, false, "Means, Sampling, Variance, Regression"),
       (20, true, "Means, Sampling"),
     )
-    class.invite_for(ann, cy, plan_for(3, "15:00", minutes))
+    class.invite(ann, cy, plan_for(3, "15:00", minutes))
     if is_called_off { class.call_off(bo) }
     class.accept(cy)
     expect class.titles_of(cy) == expected
@@ -77,8 +77,8 @@ test "a topic that's booked in another meeting comes last, even if it's starred"
 
 test "a topic is no longer booked once its turn has ended, been marked or been set aside" {
   play(() => {
-    (class, ann, bo, cy) = tuesdays_meeting()
-    class.invite_for(cy, ann, plan_for(3, "15:00", 20))
+    (class, ann, bo, cy) = even_trio(agreed: four_turns_of(10))
+    class.invite(cy, ann, plan_for(3, "15:00", 20))
     wait_until(2, "15:05")
     expect class.meeting_of(cy).fitting[0].host_topic == class.topic("Regression").id
     match each(0, 1, 2) {
@@ -101,7 +101,7 @@ test "a topic is no longer booked once its turn has ended, been marked or been s
 
 test "a star that's given during the first turn only counts if the agenda is updated in it" {
   play(() => {
-    (class, _, bo, _) = tuesdays_meeting()
+    (class, _, bo, _) = even_trio(agreed: four_turns_of(10))
     wait_until(2, "15:01")
     class.star(bo, "Bayes")
     updating = Server.turns.lay_out_again(class.seen_by(bo))

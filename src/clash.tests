@@ -2,14 +2,12 @@ import tasks
 import test_tabs { css }
 import server/scenarios { becomes_true, checkpoint, wait }
 import ./exam { Details }
-import ./exams
 import ./helpers {
-  Class, march, midterm, new_trio, plan_for, set_disabled, tuesdays_meeting, wait_until,
+  Class, even_trio, four_turns_of, march, midterm, plan_for, set_disabled, set_exam, wait_until,
 }
 import ./invitations
 import ./main { play }
 import ./meetings
-import ./topics
 import ./turns
 
 with scenarios
@@ -19,10 +17,7 @@ const not_free: Text = "Ann isn't free then."
 
 // Another of Ida's exams, in which the two have a trade.
 fn final_for(class: Class, one: helpers.Student, other: helpers.Student) -> Class {
-  id = class.ida.send(Server.exams.create(Details { ..midterm(), title: "Final" }))
-  class.ida.send(Server.topics.add(id, "Dice\nCards"))
-  own = class.ida.send(Server.exams.one(id))
-  final = Class { ida: class.ida, id, code: own.code, topics: own.topics }
+  final = set_exam(class.ida, Details { ..midterm(), title: "Final" }, "Dice\nCards")
   final.enroll(one, "+?")
   final.enroll(other, "?+")
   final
@@ -30,11 +25,11 @@ fn final_for(class: Class, one: helpers.Student, other: helpers.Student) -> Clas
 
 test "an invitation that clashes is refused in any exam, and only my own meeting is named" {
   play(() => {
-    (first, ann, _, cy) = tuesdays_meeting()
+    (first, ann, _, cy) = even_trio(agreed: four_turns_of(10))
     class = if each(false, true) { final_for(first, ann, cy) } else { first }
     for plan in [plan_for(2, "15:30", 40), plan_for(2, "14:21", 40), plan_for(2, "14:00", 240)] {
-      expect class.invite_for(cy, ann, plan) fails e and e.message == not_free
-      expect class.invite_for(ann, cy, plan) fails e and e.message == anns_meeting
+      expect class.invite(cy, ann, plan) fails e and e.message == not_free
+      expect class.invite(ann, cy, plan) fails e and e.message == anns_meeting
     }
 
     class.agree(cy, ann, plan_for(2, each("14:20", "15:40"), 40))
@@ -43,7 +38,7 @@ test "an invitation that clashes is refused in any exam, and only my own meeting
 
 test "a suggestion can overlap its own meeting's time, but not another's" {
   play(() => {
-    (class, ann, bo, cy) = tuesdays_meeting()
+    (class, ann, bo, cy) = even_trio(agreed: four_turns_of(10))
     class.agree(ann, cy, plan_for(2, "16:00", 20))
     expect class.suggest(cy, plan_for(2, "15:39", 20)) fails e and e.message == not_free
     expect class.suggest(ann, plan_for(2, "15:39", 20)) fails e and e.message == anns_meeting
@@ -54,7 +49,7 @@ test "a suggestion can overlap its own meeting's time, but not another's" {
 
 test "a meeting lets go when it's called off, a change is suggested or a student leaves" {
   play(() => {
-    (class, ann, bo, cy) = tuesdays_meeting()
+    (class, ann, bo, cy) = even_trio(agreed: four_turns_of(10))
     match each(0, 1, 2) {
       0 => class.call_off(bo)
       1 => class.suggest(bo, plan_for(2, "15:00", 60))
@@ -67,7 +62,7 @@ test "a meeting lets go when it's called off, a change is suggested or a student
 
 test "a meeting holds on if it loses its trades, its partner is disabled or its exam moves" {
   play(() => {
-    (class, ann, bo, cy) = tuesdays_meeting()
+    (class, ann, bo, cy) = even_trio(agreed: four_turns_of(10))
     final = final_for(class, ann, cy)
     match each(0, 1, 2) {
       0 => class.enroll(bo, "======")
@@ -75,18 +70,17 @@ test "a meeting holds on if it loses its trades, its partner is disabled or its 
       else => class.move_exam(march(2, "12:00"))
     }
 
-    expect final.invite_for(cy, ann, plan_for(2, "15:30", 40)) fails e and e.message == not_free
+    expect final.invite(cy, ann, plan_for(2, "15:30", 40)) fails e and e.message == not_free
   })
 }
 
 test "a meeting that has started holds until each of its turns has ended or been marked" {
   play(() => {
-    (class, ann, bo, cy) = new_trio()
-    class.agree(ann, bo, plan_for(2, "15:00", 240))
+    (class, ann, bo, cy) = even_trio(agreed: plan_for(2, "15:00", 240))
     later = plan_for(2, "18:00", 40)
     wait_until(2, "15:45")
     class.answer(bo, "Bayes", :needed)
-    expect class.invite_for(cy, ann, later) fails e and e.message == not_free
+    expect class.invite(cy, ann, later) fails e and e.message == not_free
 
     if each(false, true) {
       wait_until(2, "16:00")
@@ -100,8 +94,8 @@ test "a meeting that has started holds until each of its turns has ended or been
 
 test "an invitation needs a new time while it clashes, and nobody is mailed that" with test_tabs {
   play(() => {
-    (class, ann, bo, cy) = new_trio()
-    for guest in [copy bo, copy cy] { class.invite_for(ann, guest, plan_for(2, "15:00", 40)) }
+    (class, ann, bo, cy) = even_trio()
+    for guest in [copy bo, copy cy] { class.invite(ann, guest, four_turns_of(10)) }
     wait(5s)
     since = checkpoint()
     class.accept(bo)
@@ -129,9 +123,9 @@ test "an invitation needs a new time while it clashes, and nobody is mailed that
 
 test "if two guests accept the same time at once, just one meeting is agreed" {
   play(() => {
-    (class, ann, bo, cy) = new_trio()
+    (class, ann, bo, cy) = even_trio()
     guests = [bo, cy]
-    for guest in guests { class.invite_for(ann, guest, plan_for(2, "15:00", 40)) }
+    for guest in guests { class.invite(ann, guest, four_turns_of(10)) }
     accepting = guests.map(guest => Server.invitations.accept(class.seen_by(guest)))
     simulate(only: [], () => {
       replies = tasks.map_index(2, i => guests[i].client.post_call(accepting[i]))
@@ -145,7 +139,7 @@ test "if two guests accept the same time at once, just one meeting is agreed" {
 
 test "starting over moves the end, unless that would clash" {
   play(() => {
-    (class, ann, bo, cy) = tuesdays_meeting()
+    (class, ann, bo, cy) = even_trio(agreed: four_turns_of(10))
     class.agree(ann, cy, plan_for(2, "15:50", 20))
     starting = Server.turns.start_now(class.seen_by(bo))
     if each(true, false) {
@@ -155,7 +149,7 @@ test "starting over moves the end, unless that would clash" {
     } else {
       wait_until(2, "15:15")
       expect bo.client.send(starting) fails e and e.message == not_free
-      expect class.meeting_of(bo).terms.plan == plan_for(2, "15:00", 40)
+      expect class.meeting_of(bo).terms.plan == four_turns_of(10)
       expect class.start_now(ann) fails e and e.message == anns_meeting
     }
   })
@@ -164,13 +158,13 @@ test "starting over moves the end, unless that would clash" {
 test "a pair is shown the same, whether or not two others agree to meet at that time"
     with test_tabs {
   play(() => {
-    (class, ann, bo, cy) = new_trio()
+    (class, ann, bo, cy) = even_trio()
     di = class.student("Di", "+++???")
-    class.invite_for(ann, bo, plan_for(2, "15:00", 40))
+    class.invite(ann, bo, four_turns_of(10))
     if each(true, false) { class.accept(bo) }
     pair = [ann, bo]
     before = pair.map(it => (class.meeting_of(it), class.open_meeting(it).screen()))
-    class.agree(di, cy, plan_for(2, "15:00", 40))
+    class.agree(di, cy, four_turns_of(10))
     expect pair.map(it => (class.meeting_of(it), class.open_meeting(it).screen())) == before
   })
 }

@@ -4,8 +4,8 @@ import test_tabs { css }
 import server/scenarios { Checkpoint, checkpoint, kill, start, wait }
 import ./account { signed_in }
 import ./helpers {
-  back_on, cant_meet, Class, march, midterm, moved, new_trio, newest_mail, news, no_turns, plan_for,
-  set_disabled, Student, wait_until,
+  back_on, cant_meet, Class, even_trio, march, midterm, moved, newest_mail, news, no_turns,
+  plan_for, set_disabled, Student, wait_until,
 }
 import ./main { play }
 import ./marks
@@ -18,8 +18,7 @@ with scenarios
 // Ann and Bo have agreed to meet at 15:00 on Tuesday. It's now 10:00 on Monday, and `since` is too.
 // In 20 minutes, she explains Means and he explains Sampling.
 fn meeting_of_length(minutes: Int) -> (Class, Student, Student, Checkpoint) {
-  (class, ann, bo, _) = new_trio()
-  class.agree(ann, bo, plan_for(2, "15:00", minutes))
+  (class, ann, bo, _) = even_trio(agreed: plan_for(2, "15:00", minutes))
   wait_until(1, "10:00")
   (class, ann, bo, checkpoint())
 }

@@ -10,7 +10,7 @@ import ./exams
 import ./invitations { Terms }
 import ./mark { Mark }
 import ./marks
-import ./meeting { Plan }
+import ./meeting { Plan, TurnMinutes }
 import ./meetings { OwnMeeting }
 import ./overview
 import ./people { id_of, invited }
@@ -33,10 +33,15 @@ pub data Class { ida: TestClient, id: Text, code: Text, topics: List<Topic> }
 // Ida sets the midterm, with six topics that aren't in alphabetical order.
 pub fn new_class() -> Class {
   (ida, _) = invited("Ida", :instructor)
-  id = ida.send(Server.exams.create(midterm()))
-  ida.send(Server.topics.add(id, "Means\nVariance\nBayes\nSampling\nTests\nRegression"))
-  own = ida.send(Server.exams.one(id))
-  Class { ida, id, code: own.code, topics: own.topics }
+  set_exam(ida, midterm(), "Means\nVariance\nBayes\nSampling\nTests\nRegression")
+}
+
+// `lines` has a topic on each.
+pub fn set_exam(instructor: TestClient, details: Details, lines: Text) -> Class {
+  id = instructor.send(Server.exams.create(details))
+  instructor.send(Server.topics.add(id, lines))
+  own = instructor.send(Server.exams.one(id))
+  Class { ida: instructor, id, code: own.code, topics: own.topics }
 }
 
 pub fn Class.topic(self, title: Str) -> Topic {
@@ -85,7 +90,40 @@ pub fn Class.star(self, student: Student, title: Str) {
   student.client.send(Server.stars.set(@topic(title).id, @id, true))
 }
 
+// The student's marks, in the signs that `student` takes. A star follows its topic's sign.
+pub fn Class.signs_of(self, student: Student) -> Text {
+  topics = student.client.send(Server.marks.sheet(@id)).topics
+  topics.map(it => "{sign_for(it.mark)}{if it.is_starred { "*" } else { "" }}").join("")
+}
+
+table sign_for(chosen: Mark?) -> Str {
+  some(:can_explain) => "+"
+  some(:needed)      => "?"
+  some(:understood)  => "="
+  none               => "."
+}
+
 pub fn Class.leave(self, student: Student) { student.client.send(Server.enrollment.leave(@id)) }
+
+// ## Classes to start from
+// If one is given a plan as `agreed`, Ann has invited Bo and he has accepted it.
+
+// Ann could teach Bo the first three topics, but he could only teach her Sampling and Regression.
+pub fn uneven_pair(agreed: Plan? = none) -> (Class, Student, Student) {
+  class = new_class()
+  (ann, bo) = (class.student("Ann", "+++???"), class.student("Bo", "???+=+"))
+  if agreed is some(plan) { class.agree(ann, bo, plan) }
+  (class, ann, bo)
+}
+
+// Ann can explain the first three topics and needs the rest. Bo and Cy are her opposites.
+pub fn even_trio(agreed: Plan? = none) -> (Class, Student, Student, Student) {
+  class = new_class()
+  ann = class.student("Ann", "+++???")
+  (bo, cy) = (class.student("Bo", "???+++"), class.student("Cy", "???+++"))
+  if agreed is some(plan) { class.agree(ann, bo, plan) }
+  (class, ann, bo, cy)
+}
 
 // ## What the instructor and the admin do
 
@@ -113,19 +151,23 @@ pub fn set_disabled(student: Student, is_disabled: Bool) {
 
 // ## Meetings
 
-// Ann could teach Bo the first three topics, and Bo could teach her Sampling and Regression.
-pub fn new_pair() -> (Class, Student, Student) {
-  class = new_class()
-  (ann, bo) = (class.student("Ann", "+++???"), class.student("Bo", "???+=+"))
-  (class, ann, bo)
+// On a day in March, at the library.
+pub fn plan_for(day: Int, clock: Str, minutes: Int) -> Plan {
+  Plan { starts: march(day, clock), place: "The library", turn_minutes: 10, minutes }
 }
 
-pub fn tomorrow() -> Plan {
-  Plan { starts: march(2, "15:00"), place: "The library", turn_minutes: 15 }
+// From 15:00 on Tuesday, unless it's given another day.
+pub fn four_turns_of(turn_minutes: TurnMinutes, day: Int = 2) -> Plan {
+  Plan { ..plan_for(day, "15:00", 4 * turn_minutes), turn_minutes }
 }
 
-pub fn Class.invite(self, host: Student, guest: Student) {
-  _ = host.client.send(Server.invitations.invite(@id, guest.id, tomorrow()))
+pub fn Class.invite(self, host: Student, guest: Student, plan: Plan) {
+  _ = host.client.send(Server.invitations.invite(@id, guest.id, plan))
+}
+
+pub fn Class.agree(self, host: Student, guest: Student, plan: Plan) {
+  @invite(host, guest, plan)
+  @accept(guest)
 }
 
 // This and those below are about the student's newest meeting.
@@ -137,6 +179,11 @@ pub fn Class.seen_by(self, student: Student) -> Seen<Terms> { Seen.of(@meeting_o
 
 pub fn Class.accept(self, student: Student) {
   student.client.send(Server.invitations.accept(@seen_by(student)))
+}
+
+pub fn Class.suggest(self, student: Student, plan: Plan) {
+  terms = @meeting_of(student).terms
+  _ = student.client.send(Server.invitations.suggest(@id, terms.id, Edit.of(terms.plan, plan)))
 }
 
 pub fn Class.call_off(self, student: Student) {
@@ -151,9 +198,13 @@ pub fn Class.update_agenda(self, student: Student) {
   student.client.send(Server.turns.lay_out_again(@seen_by(student)))
 }
 
-pub fn Class.agenda_of(self, student: Student) -> Text {
-  turns = @meeting_of(student).turns
-  turns.map(turn => "{if turn.is_yours { "give" } else { "get" }} {turn.title}").join(", ")
+pub fn Class.answer(self, student: Student, title: Str, chosen: Mark) {
+  meeting_id = @meeting_of(student).terms.id
+  student.client.send(Server.turns.answer(@topic(title).id, @id, meeting_id, chosen))
+}
+
+pub fn Class.undo(self, student: Student, title: Str) {
+  student.client.send(Server.turns.undo(@topic(title).id, @id, @meeting_of(student).terms.id))
 }
 
 pub fn Class.open_meeting(self, student: Student) -> BrowserTab {
@@ -169,76 +220,15 @@ pub fn Class.tabs_of(self, student: Student) -> List<BrowserTab> {
   ]
 }
 
-// Ann has invited Bo for 15:00 tomorrow, and he has accepted.
-pub fn agreed_pair() -> (Class, Student, Student) {
-  (class, ann, bo) = new_pair()
-  class.invite(ann, bo)
-  class.accept(bo)
-  (class, ann, bo)
-}
-
-pub fn Class.answer(self, student: Student, title: Str, chosen: Mark) {
-  meeting_id = @meeting_of(student).terms.id
-  student.client.send(Server.turns.answer(@topic(title).id, @id, meeting_id, chosen))
-}
-
-pub fn Class.undo(self, student: Student, title: Str) {
-  student.client.send(Server.turns.undo(@topic(title).id, @id, @meeting_of(student).terms.id))
-}
-
-// The student's marks, in the signs that `student` takes. A star follows its topic's sign.
-pub fn Class.signs_of(self, student: Student) -> Text {
-  topics = student.client.send(Server.marks.sheet(@id)).topics
-  topics.map(it => "{sign_for(it.mark)}{if it.is_starred { "*" } else { "" }}").join("")
-}
-
-table sign_for(chosen: Mark?) -> Str {
-  some(:can_explain) => "+"
-  some(:needed)      => "?"
-  some(:understood)  => "="
-  none               => "."
+pub fn Class.agenda_of(self, student: Student) -> Text {
+  turns = @meeting_of(student).turns
+  turns.map(turn => "{if turn.is_yours { "give" } else { "get" }} {turn.title}").join(", ")
 }
 
 // Each turn's time and title.
 pub fn Class.times_of(self, student: Student) -> Text {
   turns = @meeting_of(student).turns
   turns.map(turn => "{"{turn.starts}"[11..16]} {turn.title}").join(", ")
-}
-
-// ## Three students
-
-// Ann can explain the first three topics and needs the rest. Bo and Cy are her opposites.
-pub fn new_trio() -> (Class, Student, Student, Student) {
-  class = new_class()
-  ann = class.student("Ann", "+++???")
-  (bo, cy) = (class.student("Bo", "???+++"), class.student("Cy", "???+++"))
-  (class, ann, bo, cy)
-}
-
-// Its turns take 10 minutes.
-pub fn plan_for(day: Int, clock: Str, minutes: Int) -> Plan {
-  Plan { starts: march(day, clock), place: "The library", minutes }
-}
-
-pub fn Class.invite_for(self, host: Student, guest: Student, plan: Plan) {
-  _ = host.client.send(Server.invitations.invite(@id, guest.id, plan))
-}
-
-pub fn Class.suggest(self, student: Student, plan: Plan) {
-  terms = @meeting_of(student).terms
-  _ = student.client.send(Server.invitations.suggest(@id, terms.id, Edit.of(terms.plan, plan)))
-}
-
-pub fn Class.agree(self, host: Student, guest: Student, plan: Plan) {
-  @invite_for(host, guest, plan)
-  @accept(guest)
-}
-
-// Ann and Bo have agreed to meet from 15:00 to 15:40 on Tuesday.
-pub fn tuesdays_meeting() -> (Class, Student, Student, Student) {
-  (class, ann, bo, cy) = new_trio()
-  class.agree(ann, bo, plan_for(2, "15:00", 40))
-  (class, ann, bo, cy)
 }
 
 pub fn Class.titles_of(self, student: Student) -> Text {

@@ -2,9 +2,7 @@
 import tasks
 import server/scenarios { wait }
 import ./account { joined }
-import ./helpers {
-  agreed_pair, march, new_class, new_pair, new_trio, plan_for, set_disabled, tomorrow,
-}
+import ./helpers { even_trio, four_turns_of, march, new_class, plan_for, set_disabled, uneven_pair }
 import ./main { play }
 import ./meetings
 
@@ -12,8 +10,8 @@ with scenarios
 
 test "there's an agenda once the guest accepts, and the host can't accept for them" {
   play(() => {
-    (class, ann, bo) = new_pair()
-    class.invite(ann, bo)
+    (class, ann, bo) = uneven_pair()
+    class.invite(ann, bo, four_turns_of(15))
     expect class.meeting_of(ann).status is :their_reply
       and class.meeting_of(bo).status is :your_reply
     expect class.accept(ann) fails e and e.message == "It's your partner's turn to reply."
@@ -28,16 +26,16 @@ test "there's an agenda once the guest accepts, and the host can't accept for th
 
 test "a new plan takes the agenda away until the other person accepts that plan" {
   play(() => {
-    (class, ann, bo) = new_pair()
-    class.invite(ann, bo)
+    (class, ann, bo) = uneven_pair()
+    class.invite(ann, bo, four_turns_of(15))
     first = class.meeting_of(bo).terms
-    later = Plan { ..tomorrow(), starts: march(3, "07:00") }
-    _ = ann.client.send(Server.invitations.suggest(class.id, first.id, Edit.of(tomorrow(), later)))
+    later = Plan { ..four_turns_of(15), starts: march(3, "07:00") }
+    class.suggest(ann, later)
     expect bo.client.send(Server.invitations.accept(Seen.of(first))) fails e
       and e.code == "changed_elsewhere"
 
     class.accept(bo)
-    _ = bo.client.send(Server.invitations.suggest(class.id, first.id, Edit.of(later, tomorrow())))
+    class.suggest(bo, four_turns_of(15))
     expect class.meeting_of(ann).status is :your_reply and class.agenda_of(ann) == ""
     expect class.accept(bo) fails e and e.kind is :forbidden
     class.accept(ann)
@@ -47,7 +45,7 @@ test "a new plan takes the agenda away until the other person accepts that plan"
 
 test "a new plan that couldn't be accepted is refused, and the pair keep their agenda" {
   play(() => {
-    (class, ann, bo) = agreed_pair()
+    (class, ann, bo) = uneven_pair(agreed: four_turns_of(15))
     is_disabled = each(false, true)
     if is_disabled {
       set_disabled(bo, true)
@@ -55,10 +53,8 @@ test "a new plan that couldn't be accepted is refused, and the pair keep their a
       for title in ["Sampling", "Regression"] { class.mark(ann, title, :understood) }
     }
 
-    id = class.meeting_of(ann).terms.id
-    moving = Edit.of(tomorrow(), Plan { ..tomorrow(), place: "The pub" })
     why = if is_disabled { "is no longer in this exam" } else { "have no even trade" }
-    expect ann.client.send(Server.invitations.suggest(class.id, id, moving)) fails e
+    expect class.suggest(ann, Plan { ..four_turns_of(15), place: "The pub" }) fails e
       and e.message.contains(why)
     expect class.agenda_of(ann) == "give Means, get Sampling, give Variance, get Regression"
   })
@@ -66,7 +62,7 @@ test "a new plan that couldn't be accepted is refused, and the pair keep their a
 
 test "an invitation needs a classmate, a trade, and a time between now and the exam" {
   play(() => {
-    (class, ann, bo) = new_pair()
+    (class, ann, bo) = uneven_pair()
     refusals: List<(Text, Moment, Text)> = [
       (ann.id, march(2, "15:00"), "That classmate is no longer in this exam."),
       (
@@ -78,7 +74,8 @@ test "an invitation needs a classmate, a trade, and a time between now and the e
       (bo.id, march(5, "10:00"), "Choose a time before the exam."),
     ]
     for (partner_id, starts, why) in refusals {
-      inviting = Server.invitations.invite(class.id, partner_id, Plan { ..tomorrow(), starts })
+      inviting =
+        Server.invitations.invite(class.id, partner_id, Plan { ..four_turns_of(15), starts })
       expect ann.client.send(inviting) fails e and e.message == why
     }
   })
@@ -86,8 +83,8 @@ test "an invitation needs a classmate, a trade, and a time between now and the e
 
 test "an invitation that has been overtaken can't be accepted, and says why" {
   play(() => {
-    (class, ann, bo) = new_pair()
-    class.invite(ann, bo)
+    (class, ann, bo) = uneven_pair()
+    class.invite(ann, bo, four_turns_of(15))
     for title in ["Sampling", "Regression"] { class.mark(ann, title, :understood) }
     expect class.accept(bo) fails e and e.message == "You and Ann have no even trade at the moment."
 
@@ -99,55 +96,54 @@ test "an invitation that has been overtaken can't be accepted, and says why" {
     expect class.meeting_of(bo).status is :expired
     expect class.accept(bo) fails e
       and e.message.starts_with("The time for this invitation has passed.")
-    expect class.invite(bo, ann) fails e and e.message == "This exam has already been held."
+    expect class.invite(bo, ann, four_turns_of(15)) fails e
+      and e.message == "This exam has already been held."
   })
 }
 
 test "what's been declined or canceled stays so, and the pair can start again" {
   play(() => {
-    (class, ann, bo) = new_pair()
-    class.invite(ann, bo)
+    (class, ann, bo) = uneven_pair()
+    class.invite(ann, bo, four_turns_of(15))
     class.call_off(bo)
     expect class.accept(bo) fails e and e.message == "This invitation has been declined."
 
-    class.invite(ann, bo)
+    class.invite(ann, bo, four_turns_of(15))
     class.accept(bo)
     class.call_off(ann)
     expect class.meeting_of(bo).status is :canceled and class.agenda_of(bo) == ""
-    reviving = Edit.of(tomorrow(), Plan { ..tomorrow(), place: "The pub" })
-    expect bo.client.send(
-      Server.invitations.suggest(class.id, class.meeting_of(bo).terms.id, reviving)
-    ) fails e and e.message == "This meeting has been canceled."
+    expect class.suggest(bo, Plan { ..four_turns_of(15), place: "The pub" }) fails e
+      and e.message == "This meeting has been canceled."
   })
 }
 
 test "nobody can bury a classmate's screens in invitations" {
   set_time_limit(5m)
   play(() => {
-    (class, ann, bo) = new_pair()
+    (class, ann, bo) = uneven_pair()
 
     // That's more than one for each day of a term, and all of them are let through.
     for _ in 0..200 {
-      id = ann.client.send(Server.invitations.invite(class.id, bo.id, tomorrow()))
-      terms = Terms { exam_id: class.id, id, plan: tomorrow(), stage: :proposed(ann.id) }
+      id = ann.client.send(Server.invitations.invite(class.id, bo.id, four_turns_of(15)))
+      terms = Terms { exam_id: class.id, id, plan: four_turns_of(15), stage: :proposed(ann.id) }
       ann.client.send(Server.invitations.call_off(Seen.of(terms)))
     }
 
-    expect class.invite(ann, bo) fails e
+    expect class.invite(ann, bo, four_turns_of(15)) fails e
       and e.message.starts_with("You've sent 200 invitations for this exam")
 
     // Ann hasn't used up any of Bo's, and can still meet.
-    class.invite(bo, ann)
+    class.invite(bo, ann, four_turns_of(15))
     class.accept(ann)
   })
 }
 
 test "a classmate, the instructor and a stranger can't see or change a meeting" {
   play(() => {
-    (class, ann, bo) = new_pair()
-    class.invite(ann, bo)
+    (class, ann, bo) = uneven_pair()
+    class.invite(ann, bo, four_turns_of(15))
     seen = class.seen_by(bo)
-    moving = Edit.of(tomorrow(), Plan { ..tomorrow(), place: "The pub" })
+    moving = Edit.of(four_turns_of(15), Plan { ..four_turns_of(15), place: "The pub" })
     for other in [class.student("Cy", "???+++").client, copy class.ida, joined("Mal")] {
       expect other.send(Server.meetings.one(class.id, seen.value.id)) fails e
         and e.kind is :not_found
@@ -161,11 +157,13 @@ test "a classmate, the instructor and a stranger can't see or change a meeting" 
 
 test "if two people invite each other at once, there's one invitation" {
   play(() => {
-    (class, ann, bo) = new_pair()
+    (class, ann, bo) = uneven_pair()
     pair = [copy ann, bo]
     simulate(only: [], () => {
       replies = tasks.map_index(2, i => {
-        pair[i].client.post_call(Server.invitations.invite(class.id, pair[1 - i].id, tomorrow()))
+        pair[i].client.post_call(
+          Server.invitations.invite(class.id, pair[1 - i].id, four_turns_of(15))
+        )
       })
 
       expect replies.count(reply => reply.status() == 200) == 1
@@ -178,8 +176,8 @@ test "if two people invite each other at once, there's one invitation" {
 
 test "an agenda leaves out a topic that's marked as needed just as the guest accepts" {
   play(() => {
-    (class, ann, bo) = new_pair()
-    class.invite(ann, bo)
+    (class, ann, bo) = uneven_pair()
+    class.invite(ann, bo, four_turns_of(15))
     accepting = Server.invitations.accept(class.seen_by(bo))
     simulate(only: [], () => {
       _ = tasks.map_index(2, i => {
@@ -195,9 +193,9 @@ test "an agenda leaves out a topic that's marked as needed just as the guest acc
 
 test "an invitation is saved once, even if the server crashes or its disk fails" {
   play(() => {
-    (class, ann, bo) = new_pair()
+    (class, ann, bo) = uneven_pair()
     same_call = ann.client.with_header("idempotency-key", "first-invitation")
-    inviting = Server.invitations.invite(class.id, bo.id, tomorrow())
+    inviting = Server.invitations.invite(class.id, bo.id, four_turns_of(15))
     _ = simulate(() => same_call.post_call(inviting))
     _ = same_call.send(inviting)
     expect bo.client.send(Server.meetings.list(class.id)).size == 1
@@ -206,8 +204,8 @@ test "an invitation is saved once, even if the server crashes or its disk fails"
 
 test "someone who leaves takes their meetings with them" {
   play(() => {
-    (class, ann, bo) = new_pair()
-    class.invite(ann, bo)
+    (class, ann, bo) = uneven_pair()
+    class.invite(ann, bo, four_turns_of(15))
     class.leave(bo)
     expect ann.client.send(Server.meetings.list(class.id)).is_empty()
   })
@@ -217,7 +215,7 @@ test "someone who leaves takes their meetings with them" {
 
 test "an agenda has as many whole trades as fit" {
   play(() => {
-    (class, ann, bo, _) = new_trio()
+    (class, ann, bo, _) = even_trio()
     (minutes, turns) = each((20, 2), (39, 2), (50, 4), (60, 6), (240, 6))
     class.agree(ann, bo, plan_for(2, "15:00", minutes))
     expect class.meeting_of(ann).turns.size == turns and class.meeting_of(ann).trades == 3
@@ -226,8 +224,8 @@ test "an agenda has as many whole trades as fit" {
 
 test "a plan is from two turns to 240 minutes long, and ends by the exam's start" {
   play(() => {
-    (class, ann, bo, cy) = new_trio()
-    class.invite_for(ann, bo, plan_for(5, "09:00", 60))
+    (class, ann, bo, cy) = even_trio()
+    class.invite(ann, bo, plan_for(5, "09:00", 60))
     wrong_length = "Choose from 20 minutes, which is two turns, up to 240."
     refusals: List<(Plan, Text)> = [
       (plan_for(2, "15:00", 19), wrong_length),
@@ -237,7 +235,7 @@ test "a plan is from two turns to 240 minutes long, and ends by the exam's start
       (plan_for(5, "09:01", 60), "That would run past the exam's start."),
     ]
     for (plan, why) in refusals {
-      expect class.invite_for(ann, cy, plan) fails e and e.message == why
+      expect class.invite(ann, cy, plan) fails e and e.message == why
       expect class.suggest(bo, plan) fails e and e.message == why
     }
 
@@ -250,7 +248,7 @@ test "an update keeps to the length, which only a suggestion that's accepted can
   play(() => {
     class = new_class()
     (ann, bo) = (class.student("Ann", "+++???"), class.student("Bo", "?..+++"))
-    class.agree(ann, bo, plan_for(2, "15:00", 40))
+    class.agree(ann, bo, four_turns_of(10))
     expect class.titles_of(ann) == "Means, Sampling"
 
     for title in ["Variance", "Bayes"] { class.mark(bo, title, :needed) }

@@ -6,12 +6,11 @@ import server/scenarios {
 }
 import ./account { signed_in }
 import ./helpers {
-  agreed_pair, back_on, cant_meet, Class, march, midterm, moved, new_pair, newest_mail, news,
-  plan_for, set_disabled, tomorrow, tuesdays_meeting, wait_until,
+  back_on, cant_meet, Class, even_trio, four_turns_of, march, midterm, moved, newest_mail, news,
+  plan_for, set_disabled, uneven_pair, wait_until,
 }
 import ./enrollment
 import ./exam { Details }
-import ./meeting { Plan }
 import ./meetings { OwnMeeting }
 import ./main { play }
 import ./invitations
@@ -23,21 +22,15 @@ const started: Text = "Ann has started your meeting early for Statistics 101: Mi
 
 // The mails that arranged it have been sent, and `since` is after them.
 fn mailed_pair() -> (Class, helpers.Student, helpers.Student, Checkpoint) {
-  (class, ann, bo) = agreed_pair()
+  (class, ann, bo) = uneven_pair(agreed: four_turns_of(15))
   wait(5s)
   (class, ann, bo, checkpoint())
 }
 
-fn suggest_wednesday(class: Class, student: helpers.Student) {
-  terms = class.meeting_of(student).terms
-  moving = Edit.of(terms.plan, Plan { ..terms.plan, starts: march(3, "15:00") })
-  _ = student.client.send(Server.invitations.suggest(class.id, terms.id, moving))
-}
-
 test "each step is mailed to the other person, with a link to the meeting" {
   play(() => {
-    ((class, ann, bo), since) = (new_pair(), checkpoint())
-    class.invite(ann, bo)
+    ((class, ann, bo), since) = (uneven_pair(), checkpoint())
+    class.invite(ann, bo, four_turns_of(15))
     lines = newest_mail(since, "bo")
     expect lines[0] == "Ann has suggested a time to trade topics for Statistics 101: Midterm."
     expect lines[2]
@@ -52,9 +45,9 @@ test "each step is mailed to the other person, with a link to the meeting" {
 
 test "a name can't add lines of its own to a mail" {
   play(() => {
-    ((class, _, bo), since) = (new_pair(), checkpoint())
+    ((class, _, bo), since) = (uneven_pair(), checkpoint())
     name: Text = "Sign in:{each("\n\n", "\r\n", "\u{2028}")}evil.example\n"
-    class.invite(class.student_at("mal", name, "+++???"), bo)
+    class.invite(class.student_at("mal", name, "+++???"), bo, four_turns_of(15))
     expect newest_mail(since, "bo")[0]
       == "Sign in: evil.example has suggested a time to trade topics for Statistics 101: Midterm."
   })
@@ -62,9 +55,9 @@ test "a name can't add lines of its own to a mail" {
 
 test "inviting someone over and over doesn't fill their inbox" {
   play(() => {
-    ((class, ann, bo), since) = (new_pair(), checkpoint())
+    ((class, ann, bo), since) = (uneven_pair(), checkpoint())
     for _ in 0..5 {
-      class.invite(ann, bo)
+      class.invite(ann, bo, four_turns_of(15))
       class.call_off(ann)
     }
 
@@ -72,7 +65,7 @@ test "inviting someone over and over doesn't fill their inbox" {
     expect news(since, "bo") == [suggested, cant_meet]
     wait(21m)
     expect news(since, "bo") == [suggested, cant_meet, cant_meet]
-    class.invite(ann, bo)
+    class.invite(ann, bo, four_turns_of(15))
     expect news(since, "bo") == [suggested, cant_meet, cant_meet, suggested]
   })
 }
@@ -81,11 +74,11 @@ test "inviting someone over and over doesn't fill their inbox" {
 
 test "a suggestion that comes soon after the invitation is mailed late, even across a restart" {
   play(() => {
-    ((class, ann, bo), since) = (new_pair(), checkpoint())
-    class.invite(ann, bo)
+    ((class, ann, bo), since) = (uneven_pair(), checkpoint())
+    class.invite(ann, bo, four_turns_of(15))
     class.accept(bo)
     wait_until(1, "09:02")
-    suggest_wednesday(class, ann)
+    class.suggest(ann, four_turns_of(15, day: 3))
     wait_until(1, "09:05")
     kill()
     start([])
@@ -98,13 +91,13 @@ test "a suggestion that comes soon after the invitation is mailed late, even acr
 
 test "after a flurry of invitations, the newest mail says that it's off, and links to each" {
   play(() => {
-    ((class, ann, bo), since) = (new_pair(), checkpoint())
-    class.invite(ann, bo)
+    ((class, ann, bo), since) = (uneven_pair(), checkpoint())
+    class.invite(ann, bo, four_turns_of(15))
     class.accept(bo)
     wait_until(1, "09:02")
     class.call_off(ann)
     for _ in 0..5 {
-      class.invite(ann, bo)
+      class.invite(ann, bo, four_turns_of(15))
       wait(10s)
       class.call_off(ann)
     }
@@ -137,11 +130,11 @@ test "an invitation doesn't get ahead of the news that an earlier meeting is off
     (class, ann, bo, since) = mailed_pair()
     wait_until(1, "09:08")
     class.call_off(ann)
-    class.invite(bo, ann)
+    class.invite(bo, ann, four_turns_of(15))
     class.accept(ann)
     class.call_off(ann)
     wait_until(1, "09:12")
-    class.invite(ann, bo)
+    class.invite(ann, bo, four_turns_of(15))
     wait(30m)
     expect news(since, "bo").last() == "{cant_meet} {suggested}"
   })
@@ -152,7 +145,7 @@ test "news waits for a relay that's down, and arrives in order" {
     (class, ann, _, since) = mailed_pair()
     wait_until(1, "10:00")
     set_peer("smtp", :down)
-    suggest_wednesday(class, ann)
+    class.suggest(ann, four_turns_of(15, day: 3))
     wait(20m)
     class.call_off(ann)
     wait(each(0s, 80h))
@@ -178,7 +171,7 @@ test "late mail doesn't link to a meeting that has since been deleted" {
   play(() => {
     (class, ann, bo, since) = mailed_pair()
     class.call_off(ann)
-    class.invite(ann, bo)
+    class.invite(ann, bo, four_turns_of(15))
     class.call_off(ann)
     wait(1m)
     class.delete_exam()
@@ -192,13 +185,13 @@ test "a student is told of everything that several classmates do at once" {
   play(() => {
     (class, ann, bo, since) = mailed_pair()
     (cy, di) = (class.student("Cy", "+++???"), class.student("Di", "+++???"))
-    class.invite_for(bo, cy, plan_for(3, "15:00", 60))
+    class.invite(bo, cy, plan_for(3, "15:00", 60))
     calling_off = Server.invitations.call_off(class.seen_by(cy))
     simulate(only: [], () => {
       _ = tasks.map_index(3, i => match i {
         0 => class.leave(ann)
         1 => cy.client.send(calling_off)
-        else => class.invite_for(di, bo, plan_for(3, "15:00", 60))
+        else => class.invite(di, bo, plan_for(3, "15:00", 60))
       })
     })
 
@@ -238,8 +231,8 @@ test "a student is told that their partner can't meet, but not why" {
 
 test "both are told when the exam is deleted, in one mail for all their meetings" {
   play(() => {
-    (class, _, bo) = agreed_pair()
-    class.invite_for(class.student("Cy", "+++???"), bo, plan_for(3, "15:00", 60))
+    (class, _, bo) = uneven_pair(agreed: four_turns_of(15))
+    class.invite(class.student("Cy", "+++???"), bo, plan_for(3, "15:00", 60))
     wait_until(1, "10:00")
     since = checkpoint()
     class.delete_exam()
@@ -265,7 +258,7 @@ test "nobody is mailed about a meeting that has closed" {
 
 test "a meeting says that a partner can't come while they're disabled" with test_tabs {
   play(() => {
-    (class, ann, bo) = agreed_pair()
+    (class, ann, bo) = uneven_pair(agreed: four_turns_of(15))
     tabs = class.tabs_of(bo)
     set_disabled(ann, true)
     wait(15s)
@@ -280,7 +273,7 @@ test "a meeting says that a partner can't come while they're disabled" with test
 test "a partner who is disabled for a moment doesn't hide the news that was waiting" {
   play(() => {
     (class, ann, _, since) = mailed_pair()
-    suggest_wednesday(class, ann)
+    class.suggest(ann, four_turns_of(15, day: 3))
     set_disabled(ann, true)
     set_disabled(ann, false)
     wait(30m)
@@ -312,7 +305,7 @@ test "a meeting needs a new time for as long as the exam isn't after it" with te
     wait(15s)
     expect tabs.all(tab => tab.is_visible("Needs a new time") and not tab.is_visible("Agreed"))
     expect tabs[0].is_visible("The exam has moved, so this meeting needs a new time.")
-    expect class.meeting_of(bo).terms.plan == tomorrow()
+    expect class.meeting_of(bo).terms.plan == four_turns_of(15)
 
     class.move_exam(midterm().starts)
     wait(15s)
@@ -322,7 +315,7 @@ test "a meeting needs a new time for as long as the exam isn't after it" with te
 
 test "a meeting needs a new time if the exam moves to before its end" with test_tabs {
   play(() => {
-    (class, ann, bo, _) = tuesdays_meeting()
+    (class, ann, bo, _) = even_trio(agreed: four_turns_of(10))
     wait(5s)
     since = checkpoint()
     class.move_exam(march(2, "15:40"))
@@ -339,8 +332,8 @@ test "a meeting needs a new time if the exam moves to before its end" with test_
 
 test "an invitation needs a new time too, until one is suggested" with test_tabs {
   play(() => {
-    ((class, ann, bo), since) = (new_pair(), checkpoint())
-    class.invite(ann, bo)
+    ((class, ann, bo), since) = (uneven_pair(), checkpoint())
+    class.invite(ann, bo, four_turns_of(15))
     class.move_exam(march(2, "12:00"))
     expect news(since, "ann") == [moved("Bo")] and news(since, "bo") == [suggested, moved("Ann")]
     tab = class.open_meeting(bo)
@@ -355,7 +348,7 @@ test "an invitation needs a new time too, until one is suggested" with test_tabs
 
 test "nobody is warned if the exam stays after the meeting, is renamed, or finds it closed" {
   play(() => {
-    (class, ann, _) = agreed_pair()
+    (class, ann, _) = uneven_pair(agreed: four_turns_of(15))
     case = each(0, 1, 2)
     match case {
       0 => {}
@@ -378,7 +371,7 @@ test "nobody is warned if the exam stays after the meeting, is renamed, or finds
 test "news of a move waits behind a partner's, and is left out if the exam moves back" {
   play(() => {
     (class, ann, _, since) = mailed_pair()
-    suggest_wednesday(class, ann)
+    class.suggest(ann, four_turns_of(15, day: 3))
     class.move_exam(march(2, "12:00"))
     is_moved_back = each(false, true)
     if is_moved_back { class.move_exam(midterm().starts) }
@@ -437,8 +430,8 @@ test "a meeting is only on again once neither trouble is in the way" {
 
 test "an invitation that's possible again doesn't pass for a meeting that's agreed" {
   play(() => {
-    ((class, ann, bo), since) = (new_pair(), checkpoint())
-    class.invite(ann, bo)
+    ((class, ann, bo), since) = (uneven_pair(), checkpoint())
+    class.invite(ann, bo, four_turns_of(15))
     for starts in [march(2, "12:00"), midterm().starts] { class.move_exam(starts) }
     expect news(since, "ann").last()
       == "For Statistics 101: Midterm, your meeting with Bo is possible again, but isn't agreed yet."
@@ -497,9 +490,9 @@ test "whoever changes a student's meeting, their newest mail soon says so, and m
 ) {
   set_time_limit(5m)
   play(() => {
-    var (class, ann, bo) = new_pair()
+    var (class, ann, bo) = uneven_pair()
     since = checkpoint()
-    class.invite(ann, bo)
+    class.invite(ann, bo, four_turns_of(15))
     class.accept(bo)
     var latest: (Int, Text)? = none, is_disabled = false, exam_day = 5
     for (minutes, step) in steps {
@@ -616,9 +609,9 @@ fn take_step(class: Class, edit ann: helpers.Student, bo: helpers.Student, step:
 fn act(class: Class, me: helpers.Student, other: helpers.Student, deed: Deed, signs: Str) {
   match deed {
     :rejoin => class.enroll(me, signs)
-    _ if awaited_by(class, me) is none => class.invite(me, other)
+    _ if awaited_by(class, me) is none => class.invite(me, other, four_turns_of(15))
     :accept => class.accept(me)
-    :suggest => suggest_wednesday(class, me)
+    :suggest => class.suggest(me, four_turns_of(15, day: 3))
     :call_off => class.call_off(me)
     :start => class.start_now(me)
   }

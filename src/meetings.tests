@@ -2,9 +2,7 @@
 import calls
 import test_tabs { BrowserTab, css }
 import server/scenarios { becomes_true, wait }
-import ./helpers {
-  agreed_pair, march, new_pair, new_trio, plan_for, set_disabled, tomorrow, tuesdays_meeting,
-}
+import ./helpers { even_trio, four_turns_of, march, plan_for, set_disabled, uneven_pair }
 import ./main { play }
 import ./home
 
@@ -23,7 +21,7 @@ fn fill_in_invitation(tab: BrowserTab, when: Str = "2027-03-02T15:00") {
 test "one student invites another, who accepts, and each sees the agenda from their side"
     with test_tabs {
   play(() => {
-    (class, ann, bo) = new_pair()
+    (class, ann, bo) = uneven_pair()
     (anns, bos) = (ann.client.open_tab("/exams/{class.id}?tab=partners"), bo.client.open_tab("/"))
     fill_in_invitation(anns)
     expect anns.texts(css("output div")) == ["Tue, Mar 2, 3:00 PM to 4:20 PM", "2 trades fit."]
@@ -55,7 +53,7 @@ test "one student invites another, who accepts, and each sees the agenda from th
 test "both see when a plan ends and which trades fit, and the ranking still counts them all"
     with test_tabs {
   play(() => {
-    (class, ann, bo, _) = new_trio()
+    (class, ann, bo, _) = even_trio()
     tab = ann.client.open_tab("/exams/{class.id}?tab=partners")
     tab.click("Invite Bo")
     tab.type("Where", "The library")
@@ -88,7 +86,7 @@ test "both see when a plan ends and which trades fit, and the ranking still coun
 test "a time after the exam is explained, and a lost reply still sends one invitation"
     with test_tabs {
   play(() => {
-    (class, ann, bo) = new_pair()
+    (class, ann, bo) = uneven_pair()
     tab = ann.client.open_tab("/exams/{class.id}?tab=partners")
     fill_in_invitation(tab, when: "2027-03-09T15:00")
     tab.click("Send invitation")
@@ -107,7 +105,7 @@ test "a time after the exam is explained, and a lost reply still sends one invit
 
 test "an invitation that's being written survives a change to the ranking" with test_tabs {
   play(() => {
-    (class, ann, bo) = new_pair()
+    (class, ann, bo) = uneven_pair()
     tab = ann.client.open_tab("/exams/{class.id}?tab=partners&limit=1")
     fill_in_invitation(tab)
 
@@ -129,14 +127,14 @@ test "an invitation that's being written survives a change to the ranking" with 
     expect tab.is_visible("1 trade fits.")
     tab.click("Send invitation")
     expect class.meeting_of(bo).terms.plan
-      == meeting.Plan { ..tomorrow(), turn_minutes: 20, minutes: 80 }
+      == meeting.Plan { ..four_turns_of(15), turn_minutes: 20, minutes: 80 }
   })
 }
 
 test "a guest suggests another place, the host accepts it, and then calls it off" with test_tabs {
   play(() => {
-    (class, ann, bo) = new_pair()
-    class.invite(ann, bo)
+    (class, ann, bo) = uneven_pair()
+    class.invite(ann, bo, four_turns_of(15))
     bos = class.open_meeting(bo)
     bos.click("Suggest a change")
     bos.type("Where", "The cafe")
@@ -155,8 +153,8 @@ test "a guest suggests another place, the host accepts it, and then calls it off
 
 test "someone who accepts just as the invitation is taken back is told so" with test_tabs {
   play(() => {
-    (class, ann, bo) = new_pair()
-    class.invite(ann, bo)
+    (class, ann, bo) = uneven_pair()
+    class.invite(ann, bo, four_turns_of(15))
     tab = class.open_meeting(bo)
     tab.set_network(:late_request(2s))
     tab.click("Accept")
@@ -176,8 +174,8 @@ fn buttons(tab: BrowserTab) -> List<Text> {
 test "nobody is offered Accept or a change while a partner can't come, or there's no trade"
     with test_tabs {
   play(() => {
-    var (class, ann, bo, cy) = tuesdays_meeting()
-    class.invite_for(ann, cy, plan_for(3, "15:00", 40))
+    var (class, ann, bo, cy) = even_trio(agreed: four_turns_of(10))
+    class.invite(ann, cy, plan_for(3, "15:00", 40))
     (bos, cys) = (class.open_meeting(bo), class.open_meeting(cy))
     set_disabled(ann, true)
     wait(15s)
@@ -203,9 +201,9 @@ type Timing = fine | clashes | exam_moved | exam_held
 test "Accept and Suggest a change are offered just when they'd go through" with test_tabs {
   set_time_limit(2m)
   play(() => {
-    (class, ann, bo, cy) = new_trio()
+    (class, ann, bo, cy) = even_trio()
     (stage, plan) = (each(Stage.asked, :asking, :agreed), plan_for(3, "15:00", 40))
-    if stage is :asking { class.invite_for(bo, ann, plan) } else { class.invite_for(ann, bo, plan) }
+    if stage is :asking { class.invite(bo, ann, plan) } else { class.invite(ann, bo, plan) }
     if stage is :agreed { class.accept(bo) }
     match each(Timing.fine, :clashes, :exam_moved, :exam_held) {
       :fine => {}
@@ -243,7 +241,7 @@ fn goes_through(send: fn() fails calls.CallError) -> Bool {
 
 test "a notice is as wide as the card under it" with test_tabs {
   play(() => {
-    (class, ann, bo) = agreed_pair()
+    (class, ann, bo) = uneven_pair(agreed: four_turns_of(15))
     set_disabled(ann, true)
     tab = class.open_meeting(bo)
     for width in [390, 900, 1000, 1600] {
@@ -256,13 +254,13 @@ test "a notice is as wide as the card under it" with test_tabs {
 
 test "a list starts with what needs a reply, and notices when that expires" with test_tabs {
   play(() => {
-    (class, ann, bo) = new_pair()
+    (class, ann, bo) = uneven_pair()
     (cy, di) = (class.student("Cy", "?..+.."), class.student("Di", "?..+.."))
-    class.invite(di, ann)
+    class.invite(di, ann, four_turns_of(15))
     class.open_meeting(ann).click("Decline")
-    class.invite(ann, bo)
+    class.invite(ann, bo, four_turns_of(15))
     soon = meeting.Plan { starts: march(1, "09:05"), place: "Here" }
-    _ = cy.client.send(Server.invitations.invite(class.id, ann.id, soon))
+    class.invite(cy, ann, soon)
 
     tab = ann.client.open_tab("/exams/{class.id}?tab=meetings")
     expect tab.texts(css(".meeting a")) == ["You and Cy", "You and Bo", "You and Di"]
@@ -278,7 +276,7 @@ test "a list starts with what needs a reply, and notices when that expires" with
 
 test "a meeting that was never marked leaves the first screen once its exam is held" {
   play(() => {
-    (_, ann, _) = agreed_pair()
+    (_, ann, _) = uneven_pair(agreed: four_turns_of(15))
     wait(96h)
     expect ann.client.send(Server.home.all_meetings()).size == 1
     wait(2h)

@@ -1,5 +1,5 @@
 import ./exam { Exam }
-import ./helpers { march, midterm, tomorrow }
+import ./helpers { four_turns_of, march, midterm }
 import ./meeting { Meeting, Seat }
 import ./outbox { News }
 
@@ -10,7 +10,7 @@ fn old_state(exam_starts: Moment) -> State {
   db.exams.insert("midterm", Exam { instructor_id: "ida", code: "", details })
   for id in ["ann", "bo"] { db.add_student("midterm", id) }
   (host, guest) = (Seat { student_id: "ann" }, Seat { student_id: "bo" })
-  db.add_meeting("midterm", "1", Meeting { host, guest, plan: tomorrow(), stage: :agreed })
+  db.add_meeting("midterm", "1", Meeting { host, guest, plan: four_turns_of(15), stage: :agreed })
   db
 }
 

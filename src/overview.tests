@@ -1,7 +1,7 @@
 import calls
 import test_tabs { css, in_row }
 import server/scenarios { wait }
-import ./helpers { agreed_pair, new_class, tuesdays_meeting }
+import ./helpers { even_trio, four_turns_of, new_class, uneven_pair }
 import ./main { play }
 import ./people { invited }
 import ./marks
@@ -12,12 +12,14 @@ with scenarios
 
 test "an instructor sees the class's totals, with the most needed topic first" with test_tabs {
   play(() => {
-    (class, ann, bo) = agreed_pair()
+    (class, ann, bo) = uneven_pair(agreed: four_turns_of(15))
     class.start_now(ann)
     class.answer(bo, "Means", :can_explain)
     class.answer(bo, "Variance", :understood)
     class.answer(ann, "Sampling", :needed)
-    class.invite(class.student("Cy", ".??+?."), ann)  // This isn't agreed, so it isn't counted.
+
+    // This isn't agreed, so it isn't counted.
+    class.invite(class.student("Cy", ".??+?."), ann, four_turns_of(15))
 
     tab = class.ida.open_tab("/teach/{class.id}?tab=class")
     expect tab.texts(css(".stats dd")) == ["3", "1", "2", "7"]
@@ -30,7 +32,7 @@ test "an instructor sees the class's totals, with the most needed topic first" w
 
 test "an instructor sees who has joined, and removes someone" with test_tabs {
   play(() => {
-    (class, ann, bo) = agreed_pair()
+    (class, ann, bo) = uneven_pair(agreed: four_turns_of(15))
     _ = class.student("Al", "?+....")
     class.remove_topic("Means")
     tab = class.ida.open_tab("/teach/{class.id}?tab=students")
@@ -50,7 +52,7 @@ test "an instructor sees who has joined, and removes someone" with test_tabs {
 test "an instructor can tell two students with one name apart, and a classmate gets no address"
     with test_tabs {
   play(() => {
-    (class, ann, bo, _) = tuesdays_meeting()
+    (class, ann, bo, _) = even_trio(agreed: four_turns_of(10))
     tab = class.ida.open_tab("/teach/{class.id}?tab=students")
     (other_ann, meeting) = (class.student_at("ann2", "Ann", "??????"), class.meeting_of(ann))
     bos = bo.client.open_tab("/exams/{class.id}?tab=partners")
@@ -73,7 +75,7 @@ test "an instructor can tell two students with one name apart, and a classmate g
 
 test "only the exam's instructor sees its totals or removes a student, while they have the role" {
   play(() => {
-    (class, ann, bo) = agreed_pair()
+    (class, ann, bo) = uneven_pair(agreed: four_turns_of(15))
     (other_admin, _) = invited("Ivo", :admin)
     other_admin.send(Server.people.set_role(people.id_of(other_admin, "Ida"), :student))
     for other in [copy ann.client, other_admin, copy class.ida] {

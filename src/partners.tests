@@ -2,7 +2,7 @@ import calls { Seen }
 import test_tabs { css }
 import server/scenarios { becomes_true, wait }
 import ./account { joined }
-import ./helpers { midterm, new_class, new_pair, set_disabled }
+import ./helpers { midterm, new_class, set_disabled, uneven_pair }
 import ./main { play }
 import ./exams
 import ./enrollment
@@ -72,7 +72,7 @@ test "nobody is suggested from another exam, or while their account is disabled"
 
 test "nobody is offered once the exam has been held" with test_tabs {
   play(() => {
-    (class, ann, _) = new_pair()
+    (class, ann, _) = uneven_pair()
     wait(98h)
     tab = ann.client.open_tab("/exams/{class.id}?tab=partners")
     expect tab.is_visible("This exam has been held, so there's nothing left to trade.")

@@ -1,7 +1,7 @@
 import test_tabs { css, open_tab }
 import server/scenarios { TestClient, anonymous, checkpoint }
 import ./account { mailed_code, signed_in }
-import ./helpers { news, tuesdays_meeting, wait_until }
+import ./helpers { even_trio, four_turns_of, news, wait_until }
 import ./main { play }
 import ./people
 import ./reset
@@ -66,7 +66,7 @@ test "an admin can disable another, even the first, but not themselves" with sce
 test "only an admin can disable or enable a student, even one in an instructor's own exam"
     with scenarios, test_tabs {
   play(() => {
-    (class, _, bo, _) = tuesdays_meeting()
+    (class, _, bo, _) = even_trio(agreed: four_turns_of(10))
     (admin, instructors) = (signed_in("admin"), [invited("Jo", :instructor).0, copy class.ida])
     wait_until(1, "10:00")
     since = checkpoint()

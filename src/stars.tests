@@ -2,7 +2,7 @@ import tasks
 import test_tabs { css }
 import server/scenarios { kill, start, wait }
 import ./account { joined }
-import ./helpers { Class, new_class, new_trio, Student, tuesdays_meeting }
+import ./helpers { Class, even_trio, four_turns_of, new_class, Student }
 import ./main { play }
 import ./mark
 import ./marks
@@ -16,7 +16,7 @@ fn stars_of(class: Class, student: Student) -> Text {
 
 test "a student can star up to three topics that they need, and take a star back" with test_tabs {
   play(() => {
-    (class, ann, bo, _) = new_trio()
+    (class, ann, bo, _) = even_trio()
     tab = ann.client.open_tab("/exams/{class.id}")
     expect not tab.is_visible("Star: Means")
     expect class.star(ann, "Means") fails e
@@ -57,7 +57,7 @@ test "a star goes if its topic gets another mark or is removed, which makes room
 
 test "an answer about a turn takes its star, unless the topic is still needed" {
   play(() => {
-    (class, ann, _, _) = tuesdays_meeting()
+    (class, ann, _, _) = even_trio(agreed: four_turns_of(10))
     for title in ["Sampling", "Tests"] { class.star(ann, title) }
     wait(32h)
     class.answer(ann, "Sampling", :understood)
@@ -68,7 +68,7 @@ test "an answer about a turn takes its star, unless the topic is still needed" {
 
 test "stars leave an exam with their student, and an outsider can't give one" {
   play(() => {
-    (class, ann, _, _) = new_trio()
+    (class, ann, _, _) = even_trio()
     class.star(ann, "Tests")
     if each(true, false) { class.leave(ann) } else { class.remove_student(ann) }
 

@@ -1,9 +1,7 @@
 import tasks
 import test_tabs { css }
 import server/scenarios { becomes_true, kill, start, wait }
-import ./helpers {
-  agreed_pair, Class, march, new_pair, new_trio, plan_for, tomorrow, tuesdays_meeting, wait_until,
-}
+import ./helpers { Class, even_trio, four_turns_of, march, plan_for, uneven_pair, wait_until }
 import ./main { play }
 import ./partners
 
@@ -11,7 +9,7 @@ with scenarios
 
 test "each learner marks what's clear afterward, which changes the suggestions" with test_tabs {
   play(() => {
-    (class, ann, bo) = agreed_pair()
+    (class, ann, bo) = uneven_pair(agreed: four_turns_of(15))
     _ = class.student("Cy", "...?+.")  // Ann has nothing for Cy until she can explain Sampling.
     wait(32h)
     tab = ann.client.open_tab("/")
@@ -38,7 +36,7 @@ test "each learner marks what's clear afterward, which changes the suggestions" 
 
 test "starting early moves the turns for both, and the clock walks through them" with test_tabs {
   play(() => {
-    (class, ann, bo) = agreed_pair()
+    (class, ann, bo) = uneven_pair(agreed: four_turns_of(15))
     (anns, bos) = (class.open_meeting(ann), class.open_meeting(bo))
     expect not anns.is_visible("What's clear now?") and anns.count(css(".turn[aria-current]")) == 0
     anns.click("Start now")
@@ -57,7 +55,7 @@ test "starting early moves the turns for both, and the clock walks through them"
 test "a topic that its teacher comes to need leaves the agenda, and a spare can replace it"
     with test_tabs {
   play(() => {
-    (class, ann, bo) = agreed_pair()
+    (class, ann, bo) = uneven_pair(agreed: four_turns_of(15))
     tab = class.open_meeting(bo)
     expect not tab.is_visible("Update agenda")
     class.mark(ann, "Means", :needed)
@@ -73,7 +71,7 @@ test "a topic that its teacher comes to need leaves the agenda, and a spare can 
 
 test "learning a topic elsewhere offers an update, unless no trade would be left" {
   play(() => {
-    (class, ann, bo) = agreed_pair()
+    (class, ann, bo) = uneven_pair(agreed: four_turns_of(15))
     class.mark(ann, "Sampling", :understood)
     expect class.meeting_of(bo).is_outdated and class.meeting_of(bo).turns.size == 4
 
@@ -86,7 +84,7 @@ test "learning a topic elsewhere offers an update, unless no trade would be left
 
 test "a slip of the finger doesn't cost a trade" {
   play(() => {
-    (class, ann, bo) = agreed_pair()
+    (class, ann, bo) = uneven_pair(agreed: four_turns_of(15))
     class.mark(bo, "Regression", :needed)
     expect class.agenda_of(ann) == "give Means, get Sampling"
     class.mark(bo, "Regression", :can_explain)
@@ -96,7 +94,7 @@ test "a slip of the finger doesn't cost a trade" {
 
 test "only a turn's learner can mark it, and only once the meeting has started" {
   play(() => {
-    (class, ann, bo) = agreed_pair()
+    (class, ann, bo) = uneven_pair(agreed: four_turns_of(15))
     expect class.answer(bo, "Means", :understood) fails e
       and e.message == "This meeting hasn't started yet."
     class.start_now(bo)
@@ -126,8 +124,8 @@ test "only a turn's learner can mark it, and only once the meeting has started" 
 
 test "an invitation has no agenda to start, update or mark" {
   play(() => {
-    (class, ann, bo) = new_pair()
-    class.invite(ann, bo)
+    (class, ann, bo) = uneven_pair()
+    class.invite(ann, bo, four_turns_of(15))
     for call in [
       Server.turns.start_now(class.seen_by(ann)),
       Server.turns.lay_out_again(class.seen_by(ann)),
@@ -142,7 +140,7 @@ test "an invitation has no agenda to start, update or mark" {
 
 test "a meeting can't be started once the exam has been held" {
   play(() => {
-    (class, ann, _) = agreed_pair()
+    (class, ann, _) = uneven_pair(agreed: four_turns_of(15))
     class.move_exam(march(1, "10:00"))
     wait(2h)
     expect class.start_now(ann) fails e and e.message == "This exam has already been held."
@@ -151,8 +149,7 @@ test "a meeting can't be started once the exam has been held" {
 
 test "starting over keeps the length, unless that would run past the exam's start" {
   play(() => {
-    (class, ann, bo, _) = new_trio()
-    class.agree(ann, bo, plan_for(5, "09:00", 50))
+    (class, ann, bo, _) = even_trio(agreed: plan_for(5, "09:00", 50))
     wait_until(5, "09:09")
     class.start_now(bo)
     moved = class.meeting_of(ann).terms.plan
@@ -167,7 +164,7 @@ test "starting over keeps the length, unless that would run past the exam's star
 
 test "once a turn is marked, its teacher can't undo that by changing the meeting" {
   play(() => {
-    (class, ann, bo) = agreed_pair()
+    (class, ann, bo) = uneven_pair(agreed: four_turns_of(15))
     class.start_now(bo)
     class.answer(bo, "Means", :needed)
     seen = class.seen_by(ann)
@@ -183,7 +180,7 @@ test "once a turn is marked, its teacher can't undo that by changing the meeting
 
 test "answers that are given at the same time are all kept, through a restart too" {
   play(() => {
-    (class, ann, bo) = agreed_pair()
+    (class, ann, bo) = uneven_pair(agreed: four_turns_of(15))
     wait(32h)
     lessons = [
       (copy bo, "Means"),
@@ -204,15 +201,15 @@ test "answers that are given at the same time are all kept, through a restart to
 
 // ## Once a meeting has started
 
-const all_four = "15:00 Means, 15:15 Sampling, 15:30 Variance, 15:45 Regression"
+const every_15_minutes = "15:00 Means, 15:15 Sampling, 15:30 Variance, 15:45 Regression"
 
 test "a turn that has ended stays when its teacher comes to need it, and shows as over"
     with test_tabs {
   play(() => {
-    (class, ann, bo) = agreed_pair()
+    (class, ann, bo) = uneven_pair(agreed: four_turns_of(15))
     wait_until(2, "15:20")
     class.mark(ann, "Means", :needed)
-    expect class.times_of(bo) == all_four
+    expect class.times_of(bo) == every_15_minutes
 
     (anns, bos) = (class.open_meeting(ann), class.open_meeting(bo))
     expect anns.texts(css(".who")) == ["You explained", "Bo explains", "You explain", "Bo explains"]
@@ -225,17 +222,17 @@ test "a turn that has ended stays when its teacher comes to need it, and shows a
 
 test "what's marked after a meeting leaves its agenda alone" {
   play(() => {
-    (class, ann, _) = agreed_pair()
+    (class, ann, _) = uneven_pair(agreed: four_turns_of(15))
     wait_until(2, "17:00")
     class.mark(ann, "Means", :understood)
-    expect class.times_of(ann) == all_four
+    expect class.times_of(ann) == every_15_minutes
     class.answer(ann, "Sampling", :understood)
   })
 }
 
 test "a trade that's set aside leaves a gap until the agenda is updated or started over" {
   play(() => {
-    (class, ann, bo) = agreed_pair()
+    (class, ann, bo) = uneven_pair(agreed: four_turns_of(15))
     wait_until(2, "15:05")
     class.mark(ann, "Means", :needed)
     expect class.times_of(bo) == "15:30 Variance, 15:45 Regression"
@@ -248,7 +245,7 @@ test "a trade that's set aside leaves a gap until the agenda is updated or start
     expect class.meeting_of(ann).is_outdated
     if each(true, false) {
       class.update_agenda(ann)
-      expect class.times_of(bo) == all_four
+      expect class.times_of(bo) == every_15_minutes
     } else {
       class.start_now(ann)
       expect class.times_of(bo) == "15:06 Means, 15:21 Sampling, 15:36 Variance, 15:51 Regression"
@@ -258,7 +255,7 @@ test "a trade that's set aside leaves a gap until the agenda is updated or start
 
 test "an agenda can't be updated once a turn's length has passed, until the pair starts over" {
   play(() => {
-    (class, ann, bo) = agreed_pair()
+    (class, ann, bo) = uneven_pair(agreed: four_turns_of(15))
     class.mark(ann, "Means", :needed)
     wait_until(2, "15:14")
     expect class.meeting_of(bo).is_outdated
@@ -275,7 +272,7 @@ test "an agenda can't be updated once a turn's length has passed, until the pair
 
 test "a turn that pays one back is set aside alone if its own teacher stops offering it" {
   play(() => {
-    (class, ann, bo) = agreed_pair()
+    (class, ann, bo) = uneven_pair(agreed: four_turns_of(15))
     wait_until(2, "15:20")
     class.mark(bo, "Sampling", :needed)
     expect class.times_of(ann) == "15:00 Means, 15:30 Variance, 15:45 Regression"
@@ -284,7 +281,7 @@ test "a turn that pays one back is set aside alone if its own teacher stops offe
 
 test "removing a topic moves no turn, and takes none with it that's owed or over" {
   play(() => {
-    (class, ann, _) = agreed_pair()
+    (class, ann, _) = uneven_pair(agreed: four_turns_of(15))
     (clock, title, left) = each(
       ("15:05", "Means", ""),
       ("15:05", "Sampling", ""),
@@ -304,7 +301,7 @@ const would_drop = "Starting over would drop turns from your agenda. Carry on, o
 
 test "starting over is refused if it would erase a turn that was taught" with test_tabs {
   play(() => {
-    (class, ann, bo, _) = new_trio()
+    (class, ann, bo, _) = even_trio()
     (minutes, rest) = each((40, ", 15:20 Variance, 15:30 Tests"), (20, ""))
     class.agree(ann, bo, plan_for(2, "15:00", minutes))
     wait_until(2, "15:11")
@@ -322,7 +319,7 @@ test "starting over is refused if it would erase a turn that was taught" with te
 
 test "it's refused if it would erase a turn that's owed for a topic that has been removed" {
   play(() => {
-    (class, ann, _, _) = tuesdays_meeting()
+    (class, ann, _, _) = even_trio(agreed: four_turns_of(10))
     wait_until(2, "15:11")
     class.remove_topic("Means")
     expect class.start_now(ann) fails e and e.message == would_drop
@@ -331,7 +328,7 @@ test "it's refused if it would erase a turn that's owed for a topic that has bee
 
 test "turns that are already set aside don't stop a pair from starting over" {
   play(() => {
-    (class, ann, bo, _) = tuesdays_meeting()
+    (class, ann, bo, _) = even_trio(agreed: four_turns_of(10))
     wait_until(2, "15:05")
     class.mark(ann, "Means", :understood)
     wait_until(2, "15:12")
@@ -342,19 +339,15 @@ test "turns that are already set aside don't stop a pair from starting over" {
 
 // ## When a meeting closes
 
-fn invite_for_wednesday(class: Class, host: helpers.Student, guest: helpers.Student) {
-  plan = meeting.Plan { ..tomorrow(), starts: march(3, "15:00") }
-  _ = host.client.send(Server.invitations.invite(class.id, guest.id, plan))
-}
-
 test "a meeting closes when the last turn on its agenda ends, and stays closed" {
   play(() => {
-    (class, ann, bo) = agreed_pair()
+    (class, ann, bo) = uneven_pair(agreed: four_turns_of(15))
     class.mark(ann, "Means", :needed)
     expect class.times_of(bo) == "15:00 Variance, 15:15 Regression"
     wait_until(2, "15:29")
     expect class.meeting_of(bo).is_open
-    expect invite_for_wednesday(class, ann, bo) fails e and e.message.contains("already have")
+    expect class.invite(ann, bo, four_turns_of(15, day: 3)) fails e
+      and e.message.contains("already have")
     wait_until(2, "15:31")
     expect not class.meeting_of(bo).is_open
 
@@ -362,20 +355,20 @@ test "a meeting closes when the last turn on its agenda ends, and stays closed" 
     class.mark(ann, "Means", :can_explain)
     expect not class.meeting_of(bo).is_open
     expect class.times_of(bo) == "15:00 Variance, 15:15 Regression"
-    invite_for_wednesday(class, ann, bo)
+    class.invite(ann, bo, four_turns_of(15, day: 3))
   })
 }
 
 test "a meeting with no turns left is open only until its start" {
   play(() => {
-    (class, ann, bo) = agreed_pair()
+    (class, ann, bo) = uneven_pair(agreed: four_turns_of(15))
     class.mark(ann, "Means", :needed)
     class.remove_topic("Regression")
     wait_until(2, "14:59")
     expect class.meeting_of(bo).is_open and class.times_of(bo) == ""
     wait_until(2, "15:00")
     expect not class.meeting_of(bo).is_open and class.meeting_of(bo).status is :no_turns
-    invite_for_wednesday(class, bo, ann)
+    class.invite(bo, ann, four_turns_of(15, day: 3))
   })
 }
 
@@ -393,7 +386,7 @@ test "whatever the two do, neither is asked to explain a topic that they need" (
 ) {
   set_time_limit(5m)
   play(() => {
-    (class, ann, bo) = agreed_pair()
+    (class, ann, bo) = uneven_pair(agreed: four_turns_of(15))
     for (minutes, step) in steps {
       wait(1m * minutes)
       attempt(class, if step.is_by_ann { ann } else { bo }, step.deed) catch refusal {
@@ -431,7 +424,7 @@ type Happening = deed(Step) | remove(TopicNumber)
 test "only an update or a new start rewrites an agenda's past" (steps: [(Minutes, Happening); 8]) {
   set_time_limit(5m)
   play(() => {
-    (class, ann, bo) = agreed_pair()
+    (class, ann, bo) = uneven_pair(agreed: four_turns_of(15))
     wait_until(2, "15:00")
     for (minutes, happening) in steps {
       before = class.meeting_of(ann).turns

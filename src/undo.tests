@@ -3,7 +3,7 @@
 import tasks
 import test_tabs { BrowserTab, css }
 import server/scenarios { becomes_true, checkpoint, kill, start, wait }
-import ./helpers { Class, plan_for, Student, tuesdays_meeting, wait_until }
+import ./helpers { Class, even_trio, four_turns_of, plan_for, Student, wait_until }
 import ./invitations
 import ./main { play }
 import ./mark { Mark }
@@ -14,7 +14,7 @@ import ./turns
 
 with scenarios
 
-const all_four = "15:00 Means, 15:10 Sampling, 15:20 Variance, 15:30 Tests"
+const every_10_minutes = "15:00 Means, 15:10 Sampling, 15:20 Variance, 15:30 Tests"
 
 fn answers_of(class: Class, student: Student) -> List<Mark?> {
   class.meeting_of(student).turns.map(turn => turn.answer)
@@ -41,7 +41,7 @@ fn is_running(tab: BrowserTab, title: Str, minutes: Int) -> Bool {
 test "a turn that's undone is still to come and then runs, and nobody is mailed" with test_tabs {
   set_time_limit(120s)
   play(() => {
-    (class, ann, bo, _) = tuesdays_meeting()
+    (class, ann, bo, _) = even_trio(agreed: four_turns_of(10))
     wait_until(2, "15:11")
     since = checkpoint()
     (anns, bos) = (class.open_meeting(ann), class.open_meeting(bo))
@@ -54,7 +54,7 @@ test "a turn that's undone is still to come and then runs, and nobody is mailed"
     expect anns.texts(css(".who")) == ["You explained", "Bo explains", "You explain", "Bo explains"]
     expect bos.texts(css(".who")) == ["Ann explained", "You explain", "Ann explains", "You explain"]
     expect bos.texts(css(".review [aria-pressed=true]")) == ["Got it"]
-    expect class.times_of(ann) == all_four and class.times_of(bo) == all_four
+    expect class.times_of(ann) == every_10_minutes and class.times_of(bo) == every_10_minutes
     expect class.signs_of(bo) == "=??+++" and trades_with_ann(class, bo) == 2
 
     wait_until(2, "15:22")
@@ -66,7 +66,7 @@ test "a turn that's undone is still to come and then runs, and nobody is mailed"
 test "a corrected answer can be undone while its turn runs, and given again" with test_tabs {
   set_time_limit(120s)
   play(() => {
-    (class, ann, bo, _) = tuesdays_meeting()
+    (class, ann, bo, _) = even_trio(agreed: four_turns_of(10))
     wait_until(2, "15:11")
     bos = class.open_meeting(bo)
     for button in ["Got it: Means", "Got it: Variance", "Still need it: Variance"] {
@@ -87,7 +87,7 @@ test "a corrected answer can be undone while its turn runs, and given again" wit
 
 test "the rows, the ranking and the totals follow an undo, through a restart too" with test_tabs {
   play(() => {
-    (class, _, bo, _) = tuesdays_meeting()
+    (class, _, bo, _) = even_trio(agreed: four_turns_of(10))
     wait_until(2, "16:00")
     for title in ["Means", "Variance"] { class.answer(bo, title, :understood) }
     rows = bo.client.open_tab("/exams/{class.id}?tab=meetings")
@@ -111,7 +111,7 @@ test "the rows, the ranking and the totals follow an undo, through a restart too
 
 test "only an answer has Undo, on its learner's page, and a second shows no error" with test_tabs {
   play(() => {
-    (class, ann, bo, _) = tuesdays_meeting()
+    (class, ann, bo, _) = even_trio(agreed: four_turns_of(10))
     wait_until(2, "16:00")
     class.answer(bo, "Means", :understood)
     class.mark(bo, "Variance", :understood)
@@ -132,7 +132,7 @@ test "only an answer has Undo, on its learner's page, and a second shows no erro
 
 test "an undo isn't overtaken by an answer that was slow to arrive" with test_tabs {
   play(() => {
-    (class, _, bo, _) = tuesdays_meeting()
+    (class, _, bo, _) = even_trio(agreed: four_turns_of(10))
     wait_until(2, "16:00")
     class.answer(bo, "Means", :understood)
     tab = class.open_meeting(bo)
@@ -147,7 +147,7 @@ test "an undo isn't overtaken by an answer that was slow to arrive" with test_ta
 
 test "undoing makes the topic needed, whatever it's marked now, and brings back no star" {
   play(() => {
-    (class, ann, bo, _) = tuesdays_meeting()
+    (class, ann, bo, _) = even_trio(agreed: four_turns_of(10))
     for title in ["Means", "Variance"] { class.star(bo, title) }
     wait_until(2, "16:00")
     class.answer(bo, "Means", :understood)
@@ -160,7 +160,7 @@ test "undoing makes the topic needed, whatever it's marked now, and brings back 
 
 test "only its learner can undo an answer, and undoing none does nothing" {
   play(() => {
-    (class, ann, bo, cy) = tuesdays_meeting()
+    (class, ann, bo, cy) = even_trio(agreed: four_turns_of(10))
     class.undo(bo, "Means")
     expect class.meeting_of(bo).is_open
 
@@ -186,7 +186,7 @@ test "only its learner can undo an answer, and undoing none does nothing" {
 
 test "an answer about a topic that has been removed can't be undone" {
   play(() => {
-    (class, _, bo, _) = tuesdays_meeting()
+    (class, _, bo, _) = even_trio(agreed: four_turns_of(10))
     wait_until(2, "16:00")
     class.answer(bo, "Means", :understood)
     class.remove_topic("Means")
@@ -197,11 +197,11 @@ test "an answer about a topic that has been removed can't be undone" {
 
 test "a meeting stays closed when its only answer is undone, through a restart too" {
   play(() => {
-    (class, ann, bo, _) = tuesdays_meeting()
+    (class, ann, bo, _) = even_trio(agreed: four_turns_of(10))
     wait_until(2, "15:05")
     class.answer(bo, "Means", :understood)
     (seen, id) = (class.seen_by(ann), class.meeting_of(ann).terms.id)
-    if each(false, true) { class.invite_for(ann, bo, plan_for(3, "15:00", 40)) }
+    if each(false, true) { class.invite(ann, bo, plan_for(3, "15:00", 40)) }
     bo.client.send(Server.turns.undo(class.topic("Means").id, class.id, id))
     kill()
     start([])
@@ -219,24 +219,24 @@ test "a meeting stays closed when its only answer is undone, through a restart t
 
 test "a turn whose teacher has come to need it is set aside by an undo, unless it has ended" {
   play(() => {
-    (class, ann, bo, _) = tuesdays_meeting()
+    (class, ann, bo, _) = even_trio(agreed: four_turns_of(10))
     wait_until(2, "15:11")
     class.answer(bo, "Variance", :understood)
     class.mark(ann, "Variance", :needed)
-    (clock, left) = each(("15:29", "15:00 Means, 15:10 Sampling"), ("15:30", all_four))
+    (clock, left) = each(("15:29", "15:00 Means, 15:10 Sampling"), ("15:30", every_10_minutes))
     wait_until(2, clock)
     class.undo(bo, "Variance")
     expect class.times_of(ann) == left and class.meeting_of(ann).turns[..2].all(it => it.is_over)
 
     // A second undo is no error, even if the turn has gone.
     class.undo(bo, "Variance")
-    if left == all_four { class.answer(bo, "Variance", :understood) }
+    if left == every_10_minutes { class.answer(bo, "Variance", :understood) }
   })
 }
 
 test "a turn that has ended stays when it's undone, though the one to pay it back has gone" {
   play(() => {
-    (class, ann, bo, _) = tuesdays_meeting()
+    (class, ann, bo, _) = even_trio(agreed: four_turns_of(10))
     wait_until(2, "15:11")
     class.answer(bo, "Variance", :understood)
     class.mark(bo, "Tests", :needed)
@@ -248,7 +248,7 @@ test "a turn that has ended stays when it's undone, though the one to pay it bac
 
 test "undoing \"Can explain\" sets aside a turn in which the learner was to explain it" {
   play(() => {
-    (class, _, bo, cy) = tuesdays_meeting()
+    (class, _, bo, cy) = even_trio(agreed: four_turns_of(10))
     wait_until(2, "16:00")
     class.answer(bo, "Means", :can_explain)
     undoing = Server.turns.undo(class.topic("Means").id, class.id, class.meeting_of(bo).terms.id)
@@ -264,7 +264,7 @@ test "undoing \"Can explain\" sets aside a turn in which the learner was to expl
 
 // Ann and Bo have answered every turn by 15:05.
 fn answered_early() -> (Class, Student, Student, Student) {
-  (class, ann, bo, cy) = tuesdays_meeting()
+  (class, ann, bo, cy) = even_trio(agreed: four_turns_of(10))
   wait_until(2, "15:05")
   for title in ["Means", "Variance"] { class.answer(bo, title, :understood) }
   for title in ["Sampling", "Tests"] { class.answer(ann, title, :understood) }
@@ -275,7 +275,7 @@ test "undoing a turn that's to come holds both students again" {
   play(() => {
     (class, ann, bo, cy) = answered_early()
     class.undo(bo, "Variance")
-    expect class.invite_for(cy, ann, plan_for(2, "15:20", 20)) fails e
+    expect class.invite(cy, ann, plan_for(2, "15:20", 20)) fails e
       and e.message == "Ann isn't free then."
   })
 }
@@ -300,7 +300,7 @@ test "an undo that would book someone twice is refused until its turn has ended"
 test "if one student undoes just as another takes the time, only one of them succeeds" {
   play(() => {
     (class, ann, bo, cy) = answered_early()
-    class.invite_for(ann, cy, plan_for(2, "15:20", 20))
+    class.invite(ann, cy, plan_for(2, "15:20", 20))
     racing = [
       (
         copy bo,
