@@ -29,13 +29,17 @@ fn sample_state() -> State {
   db
 }
 
-// Returns whether the rules let `user_id` make this edit to the sample.
-fn is_allowed(user_id: Str, role: Int = 0, make_edit: fn(edit State)) -> Bool {
-  before = sample_state()
+// Returns the rule that stops `user_id` from making this edit to `before`, if any does.
+fn rule_against(user_id: Str, before: State, role: Int = 0, make_edit: fn(edit State)) -> Text? {
   var after = copy before, tx = saved_state.fake_tx(user_id, Moment.epoch(), role)
   make_edit(edit after)
   saved_state.run_rules(before, after, edit tx)
-  tx.broken_rule is none  // It's an Error, whose text() is the rule's message, or else its name.
+  tx.broken_rule.map(rule => "{rule.text()}")
+}
+
+// Returns whether the rules let `user_id` make this edit to the sample.
+fn is_allowed(user_id: Str, role: Int = 0, make_edit: fn(edit State)) -> Bool {
+  rule_against(user_id, sample_state(), role, make_edit) is none
 }
 
 test "only staff can set someone else's name" {
@@ -47,11 +51,13 @@ test "only staff can set someone else's name" {
 test "only an admin can disable or enable someone" {
   var disabled = sample_state()
   disabled.disabled_since.put("ann", Moment.epoch())
-  (before, after) = each((sample_state(), copy disabled), (copy disabled, sample_state()))
   for role in Role.all {
-    var tx = saved_state.fake_tx("ida", Moment.epoch(), role.rank())
-    saved_state.run_rules(before, after, edit tx)
-    expect (tx.broken_rule is none) == (role is :admin)
+    disabling = rule_against("ida", sample_state(), role.rank(), db => {
+      db.disabled_since.put("ann", Moment.epoch())
+    })
+
+    enabling = rule_against("ida", disabled, role.rank(), db => db.disabled_since.remove("ann"))
+    expect (disabling is none) == (role is :admin) and (enabling is none) == (role is :admin)
   }
 }
 
@@ -131,6 +137,13 @@ fn long_past(saved: Meeting) -> Meeting {
   Meeting { ..saved, plan: Plan { ..saved.plan, starts: Moment.epoch() - 24h } }
 }
 
+// The sample, with this meeting for the midterm.
+fn sample_with(saved: Meeting?) -> State {
+  var db = sample_state()
+  if saved is some(it) { db.add_meeting("midterm", "1", it) }
+  db
+}
+
 fn some_news() -> outbox.News {
   outbox.News {
     event: :lost,
@@ -150,20 +163,14 @@ fn broken_rule(
   to_id: Str = "1",
   told: [Str] = ["ann", "bo"],
 ) -> Text? {
-  var before = sample_state()
-  if from is some(saved) {
-    before.meetings.put(("midterm", "1"), Private("midterm", saved))
-  }
+  rule_against(user_id, sample_with(from), db => {
+    match to {
+      some(saved) => db.put_meeting("midterm", to_id, saved)
+      none => db.meetings.remove(("midterm", "1"))
+    }
 
-  var after = copy before, tx = saved_state.fake_tx(user_id, Moment.epoch())
-  match to {
-    some(saved) => after.meetings.put(("midterm", to_id), Private("midterm", saved))
-    none => after.meetings.remove(("midterm", "1"))
-  }
-
-  for id in told { after.outboxes.put(id, Outbox { news: [some_news()] }) }
-  saved_state.run_rules(before, after, edit tx)
-  tx.broken_rule.map(rule => "{rule.text()}")
+    for id in told { db.outboxes.put(id, Outbox { news: [some_news()] }) }
+  })
 }
 
 test "only the two people in a meeting can change it" {
@@ -274,19 +281,15 @@ test "a plan is from two turns to four hours long" {
 }
 
 test "a plan is only proposed to someone who could accept it" {
-  var before = sample_state()
-  if each(false, true) { before.add_meeting("midterm", "1", agreed()) }
+  var before = sample_with(each(none, some(agreed())))
   match each(0, 1, 2) {
     0 => set_marks(edit before, "ann", :can_explain, :understood)
     1 => set_marks(edit before, "bo", :understood, :can_explain)
     else => before.disabled_since.put("bo", Moment.epoch())
   }
 
-  var after = copy before, tx = saved_state.fake_tx("ann", Moment.epoch())
-  after.put_meeting("midterm", "1", proposed())
-  saved_state.run_rules(before, after, edit tx)
-  expect tx.broken_rule is some(rule)
-    and "{rule.text()}" == "a plan is only proposed to someone who could accept it"
+  expect rule_against("ann", before, db => db.put_meeting("midterm", "1", proposed()))
+    == "a plan is only proposed to someone who could accept it"
 }
 
 test "an agenda is laid out with just the trades that fit" {
@@ -297,20 +300,16 @@ test "an agenda is laid out with just the trades that fit" {
 }
 
 test "an agenda isn't laid out with a topic that has been removed" {
-  var before = sample_state()
-  before.add_meeting("midterm", "1", proposed())
+  var before = sample_with(proposed())
   for (student_id, chosen) in [("ann", Mark.can_explain), ("bo", Mark.needed)] {
     var marks = open(before.marks.get(("midterm", student_id))) else panic("they've joined")
     marks["removed"] = chosen
     before.marks.put(("midterm", student_id), Private("midterm", marks))
   }
 
-  var after = copy before, tx = saved_state.fake_tx("bo", Moment.epoch())
-  trades: List<Trade> = [Trade { host_topic: "removed", guest_topic: "bayes" }]
-  after.put_meeting("midterm", "1", Meeting { ..agreed(), trades })
-  saved_state.run_rules(before, after, edit tx)
-  expect tx.broken_rule is some(rule)
-    and "{rule.text()}" == "an agenda is laid out with just the trades that fit"
+  saved = Meeting { ..agreed(), trades: [Trade { host_topic: "removed", guest_topic: "bayes" }] }
+  expect rule_against("bo", before, db => db.put_meeting("midterm", "1", saved))
+    == "an agenda is laid out with just the trades that fit"
 }
 
 test "no turn is laid out in the past" {
@@ -324,16 +323,13 @@ test "no turn is laid out in the past" {
 }
 
 test "starting over takes no turn off an agenda" {
-  var before = sample_state(), saved = moved(agreed(), -24h - 15m)
+  var saved = moved(agreed(), -24h - 15m)
   saved.note_withdrawal("ann", "means", :at(Moment.epoch() - 1m))
-  before.add_meeting("midterm", "1", saved)
+  var before = sample_with(saved)
   is_offered_again = each(false, true)
   if not is_offered_again { stop_offering_means(edit before) }
 
-  var after = copy before, tx = saved_state.fake_tx("bo", Moment.epoch())
-  after.put_meeting("midterm", "1", moved(agreed(), -24h))
-  saved_state.run_rules(before, after, edit tx)
-  expect tx.broken_rule.map(rule => "{rule.text()}")
+  expect rule_against("bo", before, db => db.put_meeting("midterm", "1", moved(agreed(), -24h)))
     == if is_offered_again { none } else { some(Text("starting over takes no turn off an agenda")) }
 }
 
@@ -354,15 +350,13 @@ test "a pair has one open meeting at a time" {
 
 // Returns the rule that stops Bo's change, when one of the pair has `other` with Cy for the final.
 fn broken_beside(other: Meeting, from: Meeting, to: Meeting) -> Text? {
-  var before = sample_state()
+  var before = sample_with(from)
   before.exams.insert("final", exam_by("ida"))
   before.add_meeting("final", "1", other)
-  before.add_meeting("midterm", "1", from)
-  var after = copy before, tx = saved_state.fake_tx("bo", Moment.epoch())
-  after.put_meeting("midterm", "1", to)
-  after.outboxes.put("ann", Outbox { news: [some_news()] })
-  saved_state.run_rules(before, after, edit tx)
-  tx.broken_rule.map(rule => "{rule.text()}")
+  rule_against("bo", before, db => {
+    db.put_meeting("midterm", "1", to)
+    db.outboxes.put("ann", Outbox { news: [some_news()] })
+  })
 }
 
 fn moved(saved: Meeting, by: Duration) -> Meeting {
@@ -401,17 +395,13 @@ test "a student is told when someone else moves or ends their meeting" {
 
 // Returns the rule that stops this edit from emptying the meeting's agenda, if any does.
 fn broken_by_emptying(user_id: Str, saved: Meeting, warned: [Str], empty: fn(edit State)) -> Text? {
-  var before = sample_state()
-  before.add_meeting("midterm", "1", saved)
-  var after = copy before, tx = saved_state.fake_tx(user_id, Moment.epoch())
-  empty(edit after)
-  for id in ["ann", "bo"] {
-    event: outbox.Event = if warned.has(id) { :no_turns } else { :exam_moved }
-    after.outboxes.put(id, Outbox { news: [outbox.News { ..some_news(), event }] })
-  }
-
-  saved_state.run_rules(before, after, edit tx)
-  tx.broken_rule.map(rule => "{rule.text()}")
+  rule_against(user_id, sample_with(saved), db => {
+    empty(edit db)
+    for id in ["ann", "bo"] {
+      event: outbox.Event = if warned.has(id) { :no_turns } else { :exam_moved }
+      db.outboxes.put(id, Outbox { news: [outbox.News { ..some_news(), event }] })
+    }
+  })
 }
 
 fn stop_offering_means(edit db: State) { set_marks(edit db, "ann", :needed, :needed) }
@@ -445,11 +435,7 @@ test "a student is told when someone else empties their agenda" {
 fn may_invite_after(count: Int, earlier: Meeting, exam_id: Str = "midterm") -> Bool {
   var before = sample_state()
   for i in 0..count { before.add_meeting(exam_id, "{i}", earlier) }
-
-  var after = copy before, tx = saved_state.fake_tx("ann", Moment.epoch())
-  after.add_meeting("midterm", "new", proposed())
-  saved_state.run_rules(before, after, edit tx)
-  tx.broken_rule is none
+  rule_against("ann", before, db => db.add_meeting("midterm", "new", proposed())) is none
 }
 
 test "a student can only send so many invitations, however they ended" {
@@ -490,12 +476,9 @@ test "a meeting is between two of its exam's students" {
 }
 
 test "a student's meetings leave with them" {
-  var before = sample_state()
-  before.add_meeting("midterm", "1", agreed())
-  var after = copy before, tx = saved_state.fake_tx("ida", Moment.epoch())
-  after.marks.remove(("midterm", each("ann", "bo")))
-  saved_state.run_rules(before, after, edit tx)
-  expect tx.broken_rule is some(rule) and "{rule.text()}" == "a student's meetings leave with them"
+  leaver_id: Text = each("ann", "bo")
+  expect rule_against("ida", sample_with(agreed()), db => db.marks.remove(("midterm", leaver_id)))
+    == "a student's meetings leave with them"
 }
 
 test "an exam's marks are deleted with it" {
@@ -508,11 +491,8 @@ test "a star is on a topic that its student needs" {
 
   var before = sample_state()
   before.put_stars("midterm", "ann", ["bayes"])
-  var after = copy before, tx = saved_state.fake_tx("ann", Moment.epoch())
-  set_marks(edit after, "ann", :can_explain, :understood)
-  saved_state.run_rules(before, after, edit tx)
-  expect tx.broken_rule is some(rule)
-    and "{rule.text()}" == "a star is on a topic that its student needs"
+  expect rule_against("ann", before, db => set_marks(edit db, "ann", :can_explain, :understood))
+    == "a star is on a topic that its student needs"
 }
 
 test "no agenda has a topic twice" {
