@@ -155,6 +155,32 @@ test "starting over moves the end, unless that would clash" {
   })
 }
 
+test "Start now is still the main button when it would clash, and its refusal says why"
+    with test_tabs {
+  play(() => {
+    (class, ann, bo, cy) = even_trio(agreed: four_turns_of(10))
+    class.agree(ann, cy, plan_for(1, "10:00", 20))
+    wait_until(1, "09:30")
+    tab = class.open_meeting(bo)
+    expect tab.texts(css("button.primary")) == ["Start now"]
+    tab.click("Start now")
+    tab.click("Start the clock")
+    expect tab.is_visible(not_free) and class.meeting_of(bo).terms.plan == four_turns_of(10)
+  })
+}
+
+test "after Start now, the minute in which a meeting is shown to end isn't free" with test_tabs {
+  play(() => {
+    (class, ann, bo, cy) = even_trio(agreed: four_turns_of(10))
+    wait_until(1, "10:00")
+    wait(30s)
+    class.start_now(bo)
+    expect class.open_meeting(bo).is_visible("Mon, Mar 1, 10:00 AM to 10:40 AM")
+    expect class.invite(ann, cy, plan_for(1, "10:40", 20)) fails e and e.message == anns_meeting
+    class.invite(ann, cy, plan_for(1, "10:41", 20))
+  })
+}
+
 test "a pair is shown the same, whether or not two others agree to meet at that time"
     with test_tabs {
   play(() => {

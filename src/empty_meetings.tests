@@ -4,8 +4,8 @@ import test_tabs { css }
 import server/scenarios { Checkpoint, checkpoint, kill, start, wait }
 import ./account { signed_in }
 import ./helpers {
-  back_on, cant_meet, Class, even_trio, march, midterm, moved, newest_mail, news, no_turns,
-  plan_for, set_disabled, Student, wait_until,
+  back_on, cant_meet, Class, even_trio, four_turns_of, march, midterm, moved, newest_mail, news,
+  no_turns, plan_for, set_disabled, Student, wait_until,
 }
 import ./main { play }
 import ./marks
@@ -147,6 +147,44 @@ test "someone who brings the turns back still hears when their partner can come"
   })
 }
 
+test "a student who was disabled hears that it's empty, and then that it's on again"
+    with test_tabs {
+  play(() => {
+    (class, ann, bo, since) = meeting_of_length(20)
+    set_disabled(ann, true)
+    expect news(since, "bo") == [cant_meet]
+    wait_until(1, "11:00")
+    class.mark(bo, "Sampling", :needed)
+    expect news(since, "ann").is_empty()
+    wait_until(1, "12:00")
+    set_disabled(ann, false)
+    expect news(since, "ann") == [no_turns("Bo")]
+
+    wait_until(1, "13:00")
+    class.mark(bo, "Sampling", :can_explain)
+    wait(30m)
+    expect news(since, "ann") == [no_turns("Bo"), back_on("Bo")]
+      and news(since, "bo") == [cant_meet]
+    expect badges(class, bo) == ["Agreed"]
+  })
+}
+
+test "an empty meeting that gets its turns from a new plan isn't on again" {
+  play(() => {
+    (class, ann, bo, since) = meeting_of_length(20)
+    class.mark(ann, "Means", :needed)
+    wait_until(1, "11:00")
+    class.suggest(bo, four_turns_of(10, day: 3))
+    class.accept(ann)
+    expect class.titles_of(bo) == "Variance, Sampling, Bayes, Tests"
+    wait(30m)
+    expect news(since, "ann")
+      == ["Bo has suggested a time to trade topics for Statistics 101: Midterm."]
+    expect news(since, "bo")
+      == [no_turns("Ann"), "Ann has agreed to meet for Statistics 101: Midterm."]
+  })
+}
+
 test "changing a mark back and forth doesn't fill a partner's inbox" {
   play(() => {
     (class, ann, _, since) = meeting_of_length(20)
@@ -186,6 +224,48 @@ test "if both take a trade away at once, one of them is told that there are no t
 
     all = news(since, "ann") + news(since, "bo")
     expect all == [no_turns("Bo")] or all == [no_turns("Ann")]
+  })
+}
+
+// ## Several meetings at once
+
+// Ann is to explain Means to Bo on Tuesday and to Cy on Wednesday, in each pair's only trade. It's
+// now 10:00 on Monday, and `since` is too.
+fn two_meetings() -> (Class, Student, Checkpoint) {
+  (class, ann, bo, cy) = even_trio(agreed: plan_for(2, "15:00", 20))
+  class.agree(ann, cy, plan_for(3, "15:00", 20))
+  expect class.titles_of(bo) == "Means, Sampling" and class.titles_of(cy) == "Means, Tests"
+  wait_until(1, "10:00")
+  (class, ann, checkpoint())
+}
+
+test "one mark can empty two meetings and bring them back, and each partner is told" {
+  play(() => {
+    (class, ann, since) = two_meetings()
+    class.mark(ann, "Means", :understood)
+    for name in ["bo", "cy"] { expect news(since, name) == [no_turns("Ann")] }
+    wait_until(1, "11:00")
+    class.mark(ann, "Means", :can_explain)
+    wait(30m)
+    for name in ["bo", "cy"] {
+      expect news(since, name) == [no_turns("Ann"), back_on("Ann")]
+    }
+
+    expect news(since, "ann").is_empty()
+  })
+}
+
+test "a student gets one mail, with a link to each, if a removed topic empties two meetings" {
+  play(() => {
+    (class, ann, since) = two_meetings()
+    class.remove_topic("Means")
+    wait(30m)
+    for name in ["bo", "cy"] { expect news(since, name) == [no_turns("Ann")] }
+    links = ann.client.send(Server.meetings.list(class.id))
+      .map(it => "https://app.example/exams/{class.id}/meetings/{it.terms.id}")
+    expect news(since, "ann").size == 1
+    expect newest_mail(since, "ann")
+      == [no_turns("Bo"), "", links[0], "", no_turns("Cy"), "", links[1]]
   })
 }
 

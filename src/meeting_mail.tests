@@ -12,6 +12,7 @@ import ./helpers {
 import ./enrollment
 import ./exam { Details }
 import ./meetings { OwnMeeting }
+import ./people
 import ./main { play }
 import ./invitations
 
@@ -368,6 +369,14 @@ test "nobody is warned if the exam stays after the meeting, is renamed, or finds
   })
 }
 
+test "an exam that's renamed as it moves has its old name in the mail" {
+  play(() => {
+    (class, _, _, since) = mailed_pair()
+    class.change_exam(Details { ..midterm(), title: "Quiz", starts: march(2, "12:00") })
+    expect news(since, "bo") == [moved("Ann")]
+  })
+}
+
 test "news of a move waits behind a partner's, and is left out if the exam moves back" {
   play(() => {
     (class, ann, _, since) = mailed_pair()
@@ -408,6 +417,18 @@ test "a student is mailed when their partner is enabled again, with no reason gi
     }
 
     expect news(since, "bo") == [cant_meet, back_on("Ann")] and news(since, "ann").is_empty()
+  })
+}
+
+test "an admin who disables and enables their own partner is mailed as anyone would be" {
+  play(() => {
+    (class, ann, bo, since) = mailed_pair()
+    signed_in("admin").send(Server.people.set_role(bo.id, :admin))
+    for is_disabled in [true, false] {
+      bo.client.send(Server.people.set_disabled(ann.id, is_disabled))
+    }
+
+    expect news(since, "bo") == [cant_meet, back_on("Ann")]
   })
 }
 

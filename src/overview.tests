@@ -1,7 +1,7 @@
 import calls
 import test_tabs { css, in_row }
 import server/scenarios { wait }
-import ./helpers { even_trio, four_turns_of, new_class, uneven_pair }
+import ./helpers { even_trio, four_turns_of, new_class, set_disabled, uneven_pair }
 import ./main { play }
 import ./people { invited }
 import ./marks
@@ -45,6 +45,24 @@ test "an instructor sees who has joined, and removes someone" with test_tabs {
     expect tab.texts(css("tbody tr > :nth-child(1)"))
       == ["Al al@example.com", "Ann ann@example.com"]
     expect bo.client.send(Server.marks.sheet(class.id)) fails e and e.kind is :not_found
+    expect ann.client.send(Server.meetings.list(class.id)).is_empty()
+  })
+}
+
+test "an instructor finds a disabled student by their address, and removes them" with test_tabs {
+  play(() => {
+    (class, ann, bo, _) = even_trio(agreed: four_turns_of(10))
+    set_disabled(bo, true)
+    tab = class.ida.open_tab("/teach/{class.id}?tab=students")
+    tab.type(css("input[type=search]"), "bo@")
+    wait(1s)
+    expect tab.texts(css("tbody tr > :nth-child(1)")) == ["Bo bo@example.com"]
+    expect tab.texts(css("tbody tr > :nth-child(2)")) == ["6 of 6"]
+
+    tab.click("Remove Bo (bo@example.com)")
+    tab.click("Remove student")
+    left = class.ida.send(Server.overview.of_class(class.id)).students
+    expect left.map(it => it.name).sorted() == ["Ann", "Cy"]
     expect ann.client.send(Server.meetings.list(class.id)).is_empty()
   })
 }

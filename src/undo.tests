@@ -145,6 +145,21 @@ test "an undo isn't overtaken by an answer that was slow to arrive" with test_ta
   })
 }
 
+test "a slow undo takes back a newer answer from another tab" with test_tabs {
+  play(() => {
+    (class, _, bo, _) = even_trio(agreed: four_turns_of(10))
+    wait_until(2, "16:00")
+    class.answer(bo, "Means", :understood)
+    (slow, other) = (class.open_meeting(bo), class.open_meeting(bo))
+    slow.set_network(:late_request(5s))
+    slow.click("Undo: Means")
+    other.click("Can explain: Means")
+    expect answers_of(class, bo)[0] == :can_explain
+    wait(15s)
+    expect answers_of(class, bo)[0] is none and class.signs_of(bo) == "???+++"
+  })
+}
+
 test "undoing makes the topic needed, whatever it's marked now, and brings back no star" {
   play(() => {
     (class, ann, bo, _) = even_trio(agreed: four_turns_of(10))
