@@ -263,10 +263,17 @@ pub type Appointment {
   pub readonly exam_id: Text,
   pub readonly meeting_id: Text,
   pub readonly exam_title: Text,
+  pub readonly exam_starts: Moment,
   pub readonly starts: Moment,
   pub readonly ends: Moment,
   pub readonly is_agreed: Bool,
   pub readonly is_empty: Bool,  // Whether it's agreed, and has no turns.
+}
+
+pub fn Appointment.runs_into_exam(self) -> Bool { @exam_starts < @ends }
+
+pub fn Appointment.with_exam_at(self, starts: Moment) -> Appointment {
+  Appointment { ..self, exam_starts: starts }
 }
 
 pub fn Student.partners_appointment(
@@ -282,6 +289,7 @@ pub fn Student.partners_appointment(
     exam_id: @exam_id,
     meeting_id,
     exam_title: @exam.full_title(),
+    exam_starts: @exam.details.starts,
     starts: saved.plan.starts,
     ends: saved.plan.ends(),
     is_agreed: saved.stage is :agreed,
@@ -289,13 +297,22 @@ pub fn Student.partners_appointment(
   }
 }
 
-// This and those below return two for each meeting.
-pub fn Student.appointments(self, db: State, now: Moment) -> List<Appointment> {
-  appointments(db, @exam, @reader, db.meeting_keys(@exam_id, @id), now)
+// Someone whose changes can affect the meetings of an exam. This and the functions below return two
+// appointments for each meeting that's open.
+pub trait HasAppointments {
+  appointments(self, db: State, now: Moment) -> List<Appointment>
 }
 
-pub fn Instructor.appointments(self, db: State, now: Moment) -> List<Appointment> {
-  appointments(db, @exam, @reader, db.meetings.keys_in(:under(@reader.owner)), now)
+pub Student is HasAppointments {
+  fn appointments(self, db: State, now: Moment) -> List<Appointment> {
+    open_appointments(db, @reader, db.meeting_keys(@exam_id, @id), now)
+  }
+}
+
+pub Instructor is HasAppointments {
+  fn appointments(self, db: State, now: Moment) -> List<Appointment> {
+    open_appointments(db, @reader, db.meetings.keys_in(:under(@reader.owner)), now)
+  }
 }
 
 pub fn Instructor.appointments_of(
@@ -304,31 +321,33 @@ pub fn Instructor.appointments_of(
   student_id: Str,
   now: Moment,
 ) -> List<Appointment> {
-  appointments(db, @exam, @reader, db.meeting_keys(@reader.owner, student_id), now)
+  open_appointments(db, @reader, db.meeting_keys(@reader.owner, student_id), now)
 }
 
 // An admin can disable a student of any exam, and not just of their own.
 pub fn appointments_of(db: State, _: Staff, student_id: Str, now: Moment) -> List<Appointment> {
   db.marks.all_with_key(it => it.student, student_id).keys().flat_map(((exam_id, _)) => {
-    keys = db.meeting_keys(exam_id, student_id)
-    appointments(db, exam_of(db, exam_id), private_rows.read_as(exam_id), keys, now)
+    open_appointments(db, private_rows.read_as(exam_id), db.meeting_keys(exam_id, student_id), now)
   })
 }
 
 // This is only for upgrading the outboxes, as the server starts.
 pub fn all_appointments(db: State, now: Moment) -> List<Appointment> {
-  db.exams.all().to_list().flat_map(((id, its_exam)) => {
-    appointments(db, its_exam, private_rows.read_as(id), db.meetings.keys_in(:under(id)), now)
+  db.exams.keys_in(:all).flat_map(id => {
+    open_appointments(db, private_rows.read_as(id), db.meetings.keys_in(:under(id)), now)
   })
 }
 
-fn appointments(
+fn open_appointments(
   db: State,
-  its_exam: Exam,
   reader: Reader,
   keys: [(Text, Text)],
   now: Moment,
 ) -> List<Appointment> {
+  if keys.is_empty() { return [] }
+
+  // The exam is read afresh, since its topics may just have changed.
+  its_exam = exam_of(db, reader.owner)
   var found = List<Appointment>()
   for key in keys {
     saved = open(db.meetings.get(key) else panic("its key was just found"), reader)
@@ -341,6 +360,7 @@ fn appointments(
         exam_id: key.0,
         meeting_id: key.1,
         exam_title: its_exam.full_title(),
+        exam_starts: its_exam.details.starts,
         starts: saved.plan.starts,
         ends: saved.plan.ends(),
         is_agreed: saved.stage is :agreed,

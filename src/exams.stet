@@ -7,6 +7,7 @@ import ./join_code
 import ./meeting_mail
 import ./roles { Role }
 import ./state { State }
+import ./troubles
 
 pub data OwnExam { id: Text, code: Text, details: Details, topics: List<Topic> }
 
@@ -62,7 +63,10 @@ export mutation update(
   details = change.over(me.exam.details)
   if details.starts != me.exam.details.starts {
     check_is_ahead(details.starts, tx.now)
-    meeting_mail.tell_of_move(edit db, edit tx, details.starts, me.appointments(db, tx.now))
+
+    // If it's renamed too, the mail has the name that its students know.
+    moved = me.appointments(db, tx.now).map(it => it.with_exam_at(details.starts))
+    troubles.tell_of_move(edit db, edit tx, moved)
   }
 
   db.put_exam(exam_id, Exam { ..me.exam, details })

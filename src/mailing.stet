@@ -39,7 +39,7 @@ pub fn update(edit db: State, edit tx: Tx, student_id: Str, change: fn(edit Outb
 
   var box = db.outboxes.get(student_id) else Outbox {}
   change(edit box)
-  if box.news.is_empty() and box.warned.is_empty() {
+  if box.is_empty() {
     db.outboxes.remove(student_id)
     return
   }

@@ -2,13 +2,13 @@
 import calls
 import server/backend { Tx, User }
 import server/private_rows { Private }
-import ./access { Appointment }
+import ./access
 import ./exam { Details }
 import ./mark { Mark, Tally }
 import ./meeting { Withdrawal }
-import ./meeting_mail
 import ./meeting_rules
 import ./state { State }
+import ./troubles
 
 pub data MarkedTopic { key id: Text, title: Text, mark: Mark?, is_starred: Bool, class: Tally }
 pub data Sheet { details: Details, topics: List<MarkedTopic> }
@@ -98,12 +98,25 @@ pub fn save(edit db: State, edit tx: Tx, me: access.Student, topic_id: Str, chos
   spec before = db.rows()
   now = tx.now
   was_offered = me.mark(topic_id) == :can_explain
-  changes_offer = was_offered != (chosen is :can_explain)
-  affected: List<Appointment> = if changes_offer { me.appointments(db, now) } else { [] }
-  if changes_offer {
-    note_withdrawal(edit db, me, topic_id, if was_offered { :at(now) } else { :before_start }, now)
+  if was_offered == (chosen is :can_explain) {
+    put_mark(edit db, me, topic_id, chosen)
+  } else {
+    troubles.watch_turns(edit db, edit tx, me, draft => {
+      note_withdrawal(
+        edit draft,
+        me,
+        topic_id,
+        if was_offered { :at(now) } else { :before_start },
+        now,
+      )
+      put_mark(edit draft, me, topic_id, chosen)
+    })
   }
 
+  proof state.marking_opens_nothing(db.rows(), before, me.exam_id, me.id, topic_id, now)
+}
+
+fn put_mark(edit db: State, me: access.Student, topic_id: Str, chosen: Mark) {
   stars = me.stars(db)
   if chosen is not :needed and stars.has(topic_id) {
     db.put_stars(me.exam_id, me.id, stars.filter(id => id != topic_id))
@@ -112,16 +125,6 @@ pub fn save(edit db: State, edit tx: Tx, me: access.Student, topic_id: Str, chos
   var changed = copy me.marks
   changed[topic_id] = chosen
   db.marks.put((me.exam_id, me.id), Private(me.exam_id, changed))
-  proof state.marking_opens_nothing(db.rows(), before, me.exam_id, me.id, topic_id, now)
-  if not affected.is_empty() {
-    meeting_mail.tell_of_turns(
-      edit db,
-      edit tx,
-      me.exam.details.starts,
-      affected,
-      me.appointments(db, now),
-    )
-  }
 }
 
 // A meeting that has started has to remember what the old mark said.

@@ -14,8 +14,7 @@ fn note_all(edit db: State, now: Moment) {
   claim identical(db, State { ..old db, outboxes: db.outboxes, notes_warnings: true })
 
   for it in access.all_appointments(db, now) {
-    its_exam = db.exams.get(it.exam_id) else panic("an exam's meetings are deleted with it")
-    if not (its_exam.has_started(it.starts) or db.disabled_since.has(it.partner_id)) { continue }
+    if not (it.exam_starts <= it.starts or db.disabled_since.has(it.partner_id)) { continue }
 
     // A warning that's still held is noted when it's mailed.
     var box = db.outboxes.get(it.student_id) else Outbox {}
@@ -24,7 +23,7 @@ fn note_all(edit db: State, now: Moment) {
     })
 
     if is_held { continue }
-    _ = box.warned.add(it.meeting_id)
+    box.note_warning(it.meeting_id)
     db.outboxes.put(it.student_id, box)
   }
 

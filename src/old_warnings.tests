@@ -16,7 +16,7 @@ fn old_state(exam_starts: Moment) -> State {
 
 fn warned_in(take db: State) -> Text {
   note_all(edit db, march(1, "09:00"))
-  ["ann", "bo"].filter(id => db.outboxes.get(id) is some(box) and box.warned.has("1")).join(" ")
+  ["ann", "bo"].filter(id => db.outboxes.get(id) is some(box) and box.was_warned("1")).join(" ")
 }
 
 test "the last release warned a pair whose exam moved to their start, but not to before their end" {

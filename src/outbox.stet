@@ -63,6 +63,10 @@ pub fn Outbox.take_back(edit self, is_stale: fn(News) -> Bool) {
   @news.retain(it => it.mail_id is not none or not is_stale(it))
 }
 
+pub fn Outbox.take_back_on_again(edit self, meeting_id: Str) {
+  @take_back(it => it.event is :on_again and it.meeting_id == meeting_id)
+}
+
 // News overtakes what's held about its meeting. If it may be taken back, it only replaces its like.
 pub fn Outbox.add(edit self, take latest: News) {
   if latest.is_warning() or latest.event is :on_again {
@@ -77,8 +81,16 @@ pub fn Outbox.add(edit self, take latest: News) {
 // For a meeting that has changed, so that what was said or held about it no longer applies.
 pub fn Outbox.forget(edit self, meeting_id: Str) {
   @take_back(it => it.meeting_id == meeting_id)
-  _ = @warned.swap_remove(meeting_id)
+  @forget_warning(meeting_id)
 }
+
+pub fn Outbox.was_warned(self, meeting_id: Str) -> Bool { @warned.has(meeting_id) }
+
+pub fn Outbox.note_warning(edit self, meeting_id: Str) { _ = @warned.add(meeting_id) }
+
+pub fn Outbox.forget_warning(edit self, meeting_id: Str) { _ = @warned.swap_remove(meeting_id) }
+
+pub fn Outbox.is_empty(self) -> Bool { @news.is_empty() and @warned.is_empty() }
 
 // Puts the news that `is_due` in a mail. It can't be taken back after that, so it counts as told.
 pub fn Outbox.put_in_mail(edit self, mail_id: Str, is_due: fn(News) -> Bool) {

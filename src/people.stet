@@ -12,10 +12,11 @@ import ./access
 import ./account
 import ./account { UserName }
 import ./account_mail
-import ./meeting_mail
+import ./mailing
 import ./roles
 import ./roles { Role }
 import ./state { database, State }
+import ./troubles
 
 // If the role went to whoever joined first, a stranger could take over a new server. If no admin
 // can sign in, a new ADMIN_EMAIL adds another, who can then disable the old ones.
@@ -98,14 +99,13 @@ export mutation set_disabled(
   affected = access.appointments_of(db, staff, id, tx.now)
   if is_disabled {
     members.disable(edit tx, id, members.as_staff(staff), database)
-    if not db.disabled_since.has(id) {
-      meeting_mail.tell_of_disabling(edit db, edit tx, id, affected)
-    }
+    if not db.disabled_since.has(id) { troubles.tell_of_disabling(edit db, edit tx, id, affected) }
 
     db.disabled_since.put(id, tx.now)
   } else {
     members.enable(edit tx, id, members.as_staff(staff), database)
     db.disabled_since.remove(id)
-    meeting_mail.catch_up_on_enabling(edit db, edit tx, id, affected)
+    mailing.mail_what_is_due(edit db, edit tx, id)  // Their mail has waited for this.
+    troubles.tell_of_enabling(edit db, edit tx, id, affected)
   }
 }

@@ -5,8 +5,8 @@ import server/backend { Tx, User }
 import ./access
 import ./agenda
 import ./exam { Exam, max_topics, Title, Topic }
-import ./meeting_mail
 import ./state { State }
+import ./troubles
 
 // Adds a topic for each line, so that a whole syllabus can be pasted.
 export mutation add(user: User, edit db: State, edit tx: Tx, exam_id: Text, lines: Text) {
@@ -70,14 +70,12 @@ export mutation move(user: User, edit db: State, exam_id: Text, topic_id: Text, 
 }
 
 export mutation remove(user: User, edit db: State, edit tx: Tx, exam_id: Text, seen: Seen<Topic>) {
-  var saved = access.own_exam(db, user, exam_id)
+  me = access.instructor(db, user, exam_id)
+  var saved = copy me.exam
   removed = saved.topics.remove(position_of(saved, seen.value.id))
   seen.check_unchanged(removed)
   saved.removed[removed.id] = tx.now
-  before = access.instructor(db, user, exam_id).appointments(db, tx.now)
-  db.put_exam(exam_id, saved)
-  after = access.instructor(db, user, exam_id).appointments(db, tx.now)
-  meeting_mail.tell_of_turns(edit db, edit tx, saved.details.starts, before, after)
+  troubles.watch_turns(edit db, edit tx, me, draft => draft.put_exam(exam_id, saved))
 }
 
 fn read_titles(lines: Str) -> List<Title> {

@@ -11,6 +11,7 @@ import ./meeting { Meeting }
 import ./meeting_mail
 import ./meetings
 import ./state { State }
+import ./troubles
 import ./meeting_rules
 
 // Brings the agenda up to date with the pair's marks, stars and bookings.
@@ -24,10 +25,9 @@ export mutation lay_out_again(user: User, edit db: State, edit tx: Tx, seen: See
 
   saved.trades = me.lay_out(db, seen.value.id, saved, me.bookings(db, tx.now), tx.now)
   saved.forget_withdrawals()
-  before = me.appointments(db, tx.now)
-  db.put_meeting(me.exam_id, seen.value.id, saved)
-  after = me.appointments(db, tx.now)
-  meeting_mail.tell_of_turns(edit db, edit tx, me.exam.details.starts, before, after)
+  troubles.watch_turns(edit db, edit tx, me, draft => {
+    draft.put_meeting(me.exam_id, seen.value.id, saved)
+  })
 }
 
 // For a pair who sit down earlier or later than they planned.
@@ -63,7 +63,7 @@ export mutation start_now(user: User, edit db: State, edit tx: Tx, seen: Seen<Te
   if is_early {
     meeting_mail.tell_of_early_start(edit db, edit tx, me, seen.value.id, saved)
   } else {
-    meeting_mail.note_new_start(edit db, edit tx, seen.value.id, saved)
+    troubles.note_new_start(edit db, edit tx, seen.value.id, saved)
   }
 }
 
