@@ -206,7 +206,8 @@ pub fn Student.clash(self, db: State, id: Str, saved: Meeting, now: Moment) -> C
 
   key = (@exam_id, Text(id))
   if meeting_during(db, @id, saved.plan, key, now) is some(other) {
-    return :own(meeting_at(db, other).partner_of(@id), exam_of(db, other.0).full_title())
+    own = meeting_at(db, private_rows.read_as(other.0), other)
+    return :own(own.partner_of(@id), exam_of(db, other.0).full_title())
   }
 
   meeting_during(db, saved.partner_of(@id), saved.plan, key, now).map(_ => Clash.partners)
@@ -239,18 +240,11 @@ fn holds_during(db: State, key: (Text, Text), plan: Plan, now: Moment) -> Bool {
       == (result and db.is_in_meeting(key, student_id))
   }
 
-  saved = meeting_at(db, key)
+  reader = private_rows.read_as(key.0)
+  saved = meeting_at(db, reader, key)
   saved.plan.overlaps(plan) and saved.holds(now, () => {
-    agenda_of(db, exam_of(db, key.0), private_rows.read_as(key.0), saved).has_turn_to_go(now)
+    agenda_of(db, exam_of(db, key.0), reader, saved).has_turn_to_go(now)
   })
-}
-
-fn meeting_at(db: State, key: (Text, Text)) -> Meeting {
-  open(db.meetings.get(key) else panic("its key was just found"), private_rows.read_as(key.0))
-}
-
-fn exam_of(db: State, id: Str) -> Exam {
-  db.exams.get(id) else panic("an exam's marks and meetings are deleted with it")
 }
 
 // ## Who is waiting for a meeting
@@ -283,18 +277,8 @@ pub fn Student.partners_appointment(
   saved: Meeting,
   now: Moment,
 ) -> Appointment {
-  Appointment {
-    student_id: saved.partner_of(@id),
-    partner_id: @id,
-    exam_id: @exam_id,
-    meeting_id,
-    exam_title: @exam.full_title(),
-    exam_starts: @exam.details.starts,
-    starts: saved.plan.starts,
-    ends: saved.plan.ends(),
-    is_agreed: saved.stage is :agreed,
-    is_empty: is_empty(db, @exam, @reader, saved, now),
-  }
+  has_no_turns = is_empty(db, @exam, @reader, saved, now)
+  appointment(saved.partner_of(@id), (@exam_id, Text(meeting_id)), saved, @exam, has_no_turns)
 }
 
 // Someone whose changes can affect the meetings of an exam. This and the functions below return two
@@ -315,7 +299,7 @@ pub Instructor is HasAppointments {
   }
 }
 
-pub fn Instructor.appointments_of(
+pub fn Instructor.students_appointments(
   self,
   db: State,
   student_id: Str,
@@ -350,26 +334,40 @@ fn open_appointments(
   its_exam = exam_of(db, reader.owner)
   var found = List<Appointment>()
   for key in keys {
-    saved = open(db.meetings.get(key) else panic("its key was just found"), reader)
+    saved = meeting_at(db, reader, key)
     if not is_open(db, its_exam, reader, saved, now) { continue }
     has_no_turns = is_empty(db, its_exam, reader, saved, now)
     for student_id in [saved.host.student_id, saved.guest.student_id] {
-      found.push(Appointment {
-        student_id,
-        partner_id: saved.partner_of(student_id),
-        exam_id: key.0,
-        meeting_id: key.1,
-        exam_title: its_exam.full_title(),
-        exam_starts: its_exam.details.starts,
-        starts: saved.plan.starts,
-        ends: saved.plan.ends(),
-        is_agreed: saved.stage is :agreed,
-        is_empty: has_no_turns,
-      })
+      found.push(appointment(student_id, key, saved, its_exam, has_no_turns))
     }
   }
 
   found
+}
+
+fn appointment(
+  student_id: Str,
+  key: (Text, Text),
+  saved: Meeting,
+  its_exam: Exam,
+  has_no_turns: Bool,
+) -> Appointment {
+  Appointment {
+    student_id,
+    partner_id: saved.partner_of(student_id),
+    exam_id: key.0,
+    meeting_id: key.1,
+    exam_title: its_exam.full_title(),
+    exam_starts: its_exam.details.starts,
+    starts: saved.plan.starts,
+    ends: saved.plan.ends(),
+    is_agreed: saved.stage is :agreed,
+    is_empty: has_no_turns,
+  }
+}
+
+fn is_empty(db: State, its_exam: Exam, reader: Reader, saved: Meeting, now: Moment) -> Bool {
+  saved.stage is :agreed and agenda_of(db, its_exam, reader, saved).turns(now).is_empty()
 }
 
 // ## Other people's marks, stars and bookings
@@ -443,7 +441,7 @@ fn Student.to_learn(
   now: Moment,
 ) -> List<Text> {
   if key.0 != @exam_id { return [] }
-  saved = open(db.meetings.get(key) else panic("its key was just found"), @reader)
+  saved = meeting_at(db, @reader, key)
   if saved.plan.ends() <= now { return [] }
   teacher: agenda.Side = if saved.host.student_id == learner_id { :guest } else { :host }
   topics_to_come(@turns(db, saved, now), teacher)
@@ -522,8 +520,12 @@ fn is_open(db: State, its_exam: Exam, reader: Reader, saved: Meeting, now: Momen
   saved.is_open(now, () => agenda_of(db, its_exam, reader, saved).has_turn_left(now))
 }
 
-fn is_empty(db: State, its_exam: Exam, reader: Reader, saved: Meeting, now: Moment) -> Bool {
-  saved.stage is :agreed and agenda_of(db, its_exam, reader, saved).turns(now).is_empty()
+fn meeting_at(db: State, reader: Reader, key: (Text, Text)) -> Meeting {
+  open(db.meetings.get(key) else panic("its key was just found"), reader)
+}
+
+fn exam_of(db: State, id: Str) -> Exam {
+  db.exams.get(id) else panic("an exam's marks and meetings are deleted with it")
 }
 
 fn agenda_of(db: State, its_exam: Exam, reader: Reader, saved: Meeting) -> Agenda {

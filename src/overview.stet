@@ -69,7 +69,7 @@ export mutation remove_student(
   exam_id: Text,
   student_id: Text,
 ) {
-  lost = access.instructor(db, user, exam_id).appointments_of(db, student_id, tx.now)
+  lost = access.instructor(db, user, exam_id).students_appointments(db, student_id, tx.now)
   meeting_mail.tell_of_removal(edit db, edit tx, student_id, lost)
   db.remove_student(exam_id, student_id)
 }
