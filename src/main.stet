@@ -20,8 +20,8 @@ import ./privacy
 import ./routes
 import ./state { database }
 
-// Only these can open a private row. The first two only find whom to mail. The others in
-// access.stet claim whom they do it for.
+// Only these can open a private row. The first two only find whom to mail. The others in `access`
+// claim whom they do it for.
 claim never uses private_rows.read_as except [
   access.all_appointments,
   access.appointments_of,
