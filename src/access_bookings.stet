@@ -3,7 +3,7 @@
 part of access
 
 import ./choosing { Priorities }
-import ./meeting { Trade }
+import ./meeting { Side, Trade }
 
 // For each topic that a student is to learn in a turn that isn't over, the ids of those meetings.
 pub type Bookings { meeting_ids: Map<Text, List<Text>> }
@@ -35,11 +35,10 @@ fn Student.to_learn(
   if key.0 != @exam_id { return [] }
   saved = meeting_at(db, @reader, key)
   if saved.plan.ends() <= now { return [] }
-  teacher: agenda.Side = if saved.host.student_id == learner_id { :guest } else { :host }
-  topics_to_come(@turns(db, saved, now), teacher)
+  topics_to_come(@turns(db, saved, now), saved.side_of(learner_id).other())
 }
 
-fn topics_to_come(turns: [Turn], teacher: agenda.Side) -> List<Text> {
+fn topics_to_come(turns: [Turn], teacher: Side) -> List<Text> {
   turns.filter_map(turn => if turn.teacher == teacher and not turn.is_over {
     some(turn.topic.id)
   } else {
@@ -68,7 +67,7 @@ pub fn Student.lay_out(
   partner_id = saved.partner_of(@id)
   mine = @priorities(db, @id, own, id)
   theirs = @priorities(db, partner_id, @bookings_of(db, partner_id, now), id)
-  (host_wants, guest_wants) = if saved.host.student_id == @id {
+  (host_wants, guest_wants) = if saved.side_of(@id) is :host {
     (mine, theirs)
   } else {
     (theirs, mine)

@@ -7,7 +7,7 @@ import ./choosing { choose, Priorities }
 import ./exam { Exam, Topic }
 import ./mark { Mark, Marks }
 import ./matching { can_teach }
-import ./meeting { Meeting, Seat, Trade, Withdrawal }
+import ./meeting { Meeting, Seat, Side, Trade, Withdrawal }
 
 // `room` is how many trades there's time for.
 pub fn lay_out(
@@ -56,8 +56,6 @@ pub fn has_no_repeats(trades: [Trade]) -> Bool {
 }
 
 fn is_listed(topics: [Topic], topic_id: Str) -> Bool { topics.any(topic => topic.id == topic_id) }
-
-pub type Side = host | guest
 
 // A turn is over once it has ended or has its learner's `answer`, and then asks nothing of anyone.
 pub data Turn {
@@ -173,7 +171,7 @@ fn Agenda.turn(self, trade: Trade, teacher: Side, first_slot: Size, now: Moment)
   claim (result is not none)
     == if teacher is :host { @has_first(trade, first_slot) } else { @has_second(trade, first_slot) }
 
-  topic = try @exam.topic(topic_of(trade, teacher))
+  topic = try @exam.topic(trade.topic_of(teacher))
   slot = if teacher is :host { first_slot } else { first_slot + 1 }
   (starts, ends) = (@saved.plan.time_after(slot), @saved.plan.time_after(slot + 1))
 
@@ -192,7 +190,7 @@ fn Agenda.turn(self, trade: Trade, teacher: Side, first_slot: Size, now: Moment)
 // Whether nothing has taken this turn away before `until`. A turn that's marked has happened, so
 // it needs no offer.
 fn Agenda.stands(self, trade: Trade, teacher: Side, until: Moment) -> Bool {
-  topic_id = topic_of(trade, teacher)
+  topic_id = trade.topic_of(teacher)
   was_listed =
     is_listed(@exam.topics, topic_id) or (@exam.removed.get(topic_id) is some(at) and until <= at)
   was_offered = match @withdrawal(trade, teacher) {
@@ -227,8 +225,4 @@ fn Agenda.withdrawal(self, trade: Trade, teacher: Side) -> Withdrawal? {
     :host => @saved.host.withdrawn.get(trade.host_topic)
     :guest => @saved.guest.withdrawn.get(trade.guest_topic)
   }
-}
-
-fn topic_of(trade: Trade, teacher: Side) -> Str {
-  if teacher is :host { trade.host_topic } else { trade.guest_topic }
 }

@@ -379,13 +379,13 @@ pub proof fn an_answer_brings_back_no_turn(
   prove has_no_repeats(trades)
   prove any i in 0..trades.size { was.shows_at(trades[i], 2 * i, teacher, topic_id) }
   prove every i in 0..trades.size {
-    if topic_of(trades[i], teacher) == topic_id {
+    if trades[i].topic_of(teacher) == topic_id {
       was.shows_at(trades[i], 2 * i, teacher, topic_id)
     }
   }
 
   prove every trade in was.saved.trades {
-    if topic_of(trade, teacher) == topic_id { was.has_slots(trade) }
+    if trade.topic_of(teacher) == topic_id { was.has_slots(trade) }
   }
 
   filter_same(was.saved.trades, trade => answered.has_slots(trade), trade => was.has_slots(trade))
@@ -398,6 +398,6 @@ pub proof fn an_answer_brings_back_no_turn(
 }
 
 spec fn Agenda.shows_at(self, trade: Trade, slot: Int, teacher: Side, topic_id: Str) -> Bool {
-  topic_of(trade, teacher) == topic_id
+  trade.topic_of(teacher) == topic_id
     and if teacher is :host { @has_first(trade, slot) } else { @has_second(trade, slot) }
 }

@@ -101,14 +101,11 @@ pub fn save(edit db: State, edit tx: Tx, me: access.Student, topic_id: Str, chos
   if was_offered == (chosen is :can_explain) {
     put_mark(edit db, me, topic_id, chosen)
   } else {
+    // Once a meeting has started, a new offer mustn't bring back a turn that was set aside. So it's
+    // noted that the topic was off at the start, which is all that the old mark said.
+    when: Withdrawal = if was_offered { :at(now) } else { :before_start }
     troubles.watch_turns(edit db, edit tx, me, draft => {
-      note_withdrawal(
-        edit draft,
-        me,
-        topic_id,
-        if was_offered { :at(now) } else { :before_start },
-        now,
-      )
+      note_withdrawal(edit draft, me, topic_id, when, now)
       put_mark(edit draft, me, topic_id, chosen)
     })
   }

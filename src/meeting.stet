@@ -1,7 +1,7 @@
 // A meeting of two students, as it's saved. It begins as the host's invitation to the guest.
 import server/store
 import /share/timing
-import ./mark { Marks }
+import ./mark { Mark, Marks }
 import ./old_meeting { MeetingV1 }
 
 // How many one student may send for one exam. Each is kept, and loaded with its guest's screens.
@@ -19,8 +19,19 @@ pub data Plan { starts: Moment, place: Place, turn_minutes: TurnMinutes = 10, mi
 // Each `by` is a student's id.
 pub type Stage = proposed(by: Text) | agreed | declined(by: Text) | canceled(by: Text)
 
+pub type Side = host | guest
+
+pub table Side.other(self) -> Side {
+  :host  => :guest
+  :guest => :host
+}
+
 // The id of the topic that each of them explains.
 pub data Trade { host_topic: Text, guest_topic: Text }
+
+pub fn Trade.topic_of(self, teacher: Side) -> Str {
+  if teacher is :host { @host_topic } else { @guest_topic }
+}
 
 // When a teacher stopped offering one of a meeting's topics.
 pub type Withdrawal = before_start | at(Moment)
@@ -70,8 +81,19 @@ pub fn Meeting.includes(self, student_id: Str) -> Bool {
   @host.student_id == student_id or @guest.student_id == student_id
 }
 
+// This and the two below are for one of its students.
+pub fn Meeting.side_of(self, student_id: Str) -> Side {
+  if @host.student_id == student_id { :host } else { :guest }
+}
+
+fn Meeting.seat_of(self, student_id: Str) -> edit Seat { @seat(@side_of(student_id)) }
+
 pub fn Meeting.partner_of(self, student_id: Str) -> Text {
-  if @host.student_id == student_id { @guest.student_id } else { @host.student_id }
+  @seat(@side_of(student_id).other()).student_id
+}
+
+fn Meeting.seat(self, side: Side) -> edit Seat {
+  if side is :host { @host } else { @guest }
 }
 
 pub fn Meeting.has_answers(self) -> Bool { @host.answers.size > 0 or @guest.answers.size > 0 }
@@ -82,16 +104,15 @@ pub fn Meeting.was_marked(self) -> Bool {
 }
 
 pub fn Meeting.has_answer(self, student_id: Str, topic_id: Str) -> Bool {
-  @stage is :agreed
-    and if @host.student_id == student_id {
-      @host.answers.has(topic_id)
-    } else {
-      @guest.answers.has(topic_id)
-    }
+  @stage is :agreed and @seat_of(student_id).answers.has(topic_id)
+}
+
+pub fn Meeting.give_answer(edit self, student_id: Str, topic_id: Str, chosen: Mark) {
+  @seat_of(student_id).answers[topic_id] = chosen
 }
 
 pub fn Meeting.undo_answer(edit self, student_id: Str, topic_id: Str, now: Moment) {
-  edit seat = if @host.student_id == student_id { @host } else { @guest }
+  edit seat = @seat_of(student_id)
   _ = seat.answers.swap_remove(topic_id)
   seat.undone[topic_id] = now
 }
@@ -100,18 +121,14 @@ pub fn Meeting.undo_answer(edit self, student_id: Str, topic_id: Str, now: Momen
 // the start does, since changing a mark back restores nothing.
 pub fn Meeting.goes_by_offer(self, student_id: Str, topic_id: Str, now: Moment) -> Bool {
   if @stage is not :agreed or now < @plan.starts { return false }
-  if @host.student_id == student_id {
-    not @host.withdrawn.has(topic_id) and @trades.any(it => it.host_topic == topic_id)
-  } else {
-    not @guest.withdrawn.has(topic_id) and @trades.any(it => it.guest_topic == topic_id)
-  }
+  side = @side_of(student_id)
+  not @seat(side).withdrawn.has(topic_id) and @trades.any(it => it.topic_of(side) == topic_id)
 }
 
 pub fn Meeting.note_withdrawal(edit self, student_id: Str, topic_id: Str, when: Withdrawal) {
   claim @is_with_withdrawal(old self, student_id, topic_id, when)
 
-  edit seat = if @host.student_id == student_id { @host } else { @guest }
-  seat.withdrawn[topic_id] = when
+  @seat_of(student_id).withdrawn[topic_id] = when
 }
 
 // Makes its turns go by today's marks again.

@@ -159,7 +159,7 @@ pub fn turns_for(db: State, me: Student, saved: Meeting, now: Moment) -> List<Tu
   }
 
   if saved.stage is not :agreed { return [] }
-  my_side: agenda.Side = if saved.host.student_id == me.id { :host } else { :guest }
+  my_side = saved.side_of(me.id)
   var turns = List<Turn>()
   for turn in me.turns(db, saved, now) {
     turns.push(Turn {

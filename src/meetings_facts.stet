@@ -77,7 +77,7 @@ pub spec fn is_agenda(
     }
 }
 
-spec fn are_due(turns: [Turn], due: [(agenda.Side, Text, Moment)], is_host: Bool) -> Bool {
+spec fn are_due(turns: [Turn], due: [(meeting.Side, Text, Moment)], is_host: Bool) -> Bool {
   turns.size == due.size and every i in 0..turns.size {
     turns[i].topic_id == due[i].1
       and turns[i].is_yours == ((due[i].0 is :host) == is_host)

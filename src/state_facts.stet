@@ -343,7 +343,7 @@ pub proof fn one_answer_holds_nothing_new(
   after: Rows,
   before: Rows,
   key: (Text, Text),
-  teacher: agenda.Side,
+  teacher: meeting.Side,
   topic_id: Str,
   now: Moment,
 ) {

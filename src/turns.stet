@@ -100,8 +100,7 @@ export mutation answer(
   if tx.now < saved.plan.starts { fail calls.invalid("This meeting hasn't started yet.") }
 
   spec was = saved
-  edit seat = if saved.host.student_id == me.id { saved.host } else { saved.guest }
-  seat.answers[topic_id] = chosen
+  saved.give_answer(me.id, topic_id, chosen)
   prove meeting_rules.keeps_others_answers(was, saved, me.id)
   prove meeting_rules.has_fitting_answers(was, saved, tx.now)
   prove meeting_rules.is_only_marked(was, saved, me.id, tx.now)
@@ -117,7 +116,7 @@ export mutation answer(
     me.id,
     tx.now,
   )
-  spec teacher: agenda.Side = if was.host.student_id == me.id { :guest } else { :host }
+  spec teacher = was.side_of(me.id).other()
   proof state.one_answer_holds_nothing_new(
     between,
     (old db).rows(),
