@@ -379,9 +379,7 @@ pub proof fn an_answer_brings_back_no_turn(
   prove has_no_repeats(trades)
   prove any i in 0..trades.size { was.shows_at(trades[i], 2 * i, teacher, topic_id) }
   prove every i in 0..trades.size {
-    if trades[i].topic_of(teacher) == topic_id {
-      was.shows_at(trades[i], 2 * i, teacher, topic_id)
-    }
+    if trades[i].topic_of(teacher) == topic_id { was.shows_at(trades[i], 2 * i, teacher, topic_id) }
   }
 
   prove every trade in was.saved.trades {

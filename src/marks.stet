@@ -114,6 +114,12 @@ pub fn save(edit db: State, edit tx: Tx, me: access.Student, topic_id: Str, chos
 }
 
 fn put_mark(edit db: State, me: access.Student, topic_id: Str, chosen: Mark) {
+  claim identical(db, State { ..old db, marks: db.marks, stars: db.stars })
+  claim db.keeps_others_marks(old db, me.exam_id, me.id)
+  claim db.saved_marks(me.exam_id, me.id) is some(mine) and every id: Text {
+    mine.get(id) == if id == topic_id { some(chosen) } else { me.marks.get(id) }
+  }
+
   stars = me.stars(db)
   if chosen is not :needed and stars.has(topic_id) {
     db.put_stars(me.exam_id, me.id, stars.filter(id => id != topic_id))

@@ -324,81 +324,90 @@ pub spec fn Rows.only_withdraws(self, before: Rows, user_id: Str) -> Bool {
   }
 }
 
-pub proof fn one_answer_only_marks(
-  after: Rows,
-  before: Rows,
+// An answer or an undo changes its meeting, giving `between`, and then saves a mark.
+pub proof fn one_answer_keeps_the_rules(
+  after: State,
+  between: State,
+  before: State,
   key: (Text, Text),
-  was: Meeting,
-  saved: Meeting,
   user_id: Str,
   now: Moment,
 ) {
-  require after.meetings.differs_only_at(before.meetings, key)
-  require identical(before.meeting(key), some(was)) and identical(after.meeting(key), some(saved))
-  require meeting_rules.is_only_marked(was, saved, user_id, now)
-  claim after.only_marks(before, user_id, now)
-}
+  require between.meetings.differs_only_at(before.meetings, key)
+  require meeting_rules.is_only_marked(
+    before.saved_meeting(key),
+    between.saved_meeting(key),
+    user_id,
+    now,
+  )
+  require between.rows().opens_nothing(before.rows(), now)
+  require after.rows().only_withdraws(between.rows(), user_id)
+  require after.rows().opens_nothing(between.rows(), now)
+  require after.rows().holds_nothing_new(between.rows(), now)
+  claim after.rows().opens_nothing(before.rows(), now)
+  claim after.rows().only_marks(before.rows(), user_id, now)
+  claim if between.rows().holds_nothing_new(before.rows(), now) {
+    after.rows().holds_nothing_new(before.rows(), now)
+  }
 
-pub proof fn one_answer_holds_nothing_new(
-  after: Rows,
-  before: Rows,
-  key: (Text, Text),
-  teacher: meeting.Side,
-  topic_id: Str,
-  now: Moment,
-) {
-  require identical(after, Rows { ..before, meetings: after.meetings })
-    and after.meetings.differs_only_at(before.meetings, key)
-  require before.meeting(key) is some(was)
-    and after.meeting(key) is some(saved)
-    and agenda.is_answered(saved, was, teacher, topic_id)
-    and before.agenda_of(key.0, was) is some(whole)
-    and whole.shows(teacher, topic_id)
-  claim if before.repeats_no_topic() { after.holds_nothing_new(before, now) }
+  claim if between.rows().books_nobody_twice(before.rows(), now) {
+    after.rows().books_nobody_twice(before.rows(), now)
+  }
 
-  if before.repeats_no_topic()
-      and before.meeting(key) is some(was)
-      and after.meeting(key) is some(saved)
-      and before.agenda_of(key.0, was) is some(whole) {
-    agenda.an_answer_brings_back_no_turn(
-      agenda.Agenda { ..whole, saved },
-      whole,
-      teacher,
-      topic_id,
+  claim every other: (Text, Text) {
+    every student_id: Text {
+      every id: Text {
+        after.saved_answer(other, student_id, id) == between.saved_answer(other, student_id, id)
+      }
+    }
+  }
+
+  prove between.rows().only_marks(before.rows(), user_id, now)
+  prove every other: (Text, Text) {
+    identical(after.meetings.row(other), before.meetings.row(other))
+      or meeting_rules.is_only_marked(
+        before.saved_meeting(other),
+        after.saved_meeting(other),
+        user_id,
+        now,
+      )
+  } by {
+    meeting_rules.withdrawing_is_marking(
+      before.saved_meeting(other),
+      between.saved_meeting(other),
+      after.saved_meeting(other),
+      user_id,
       now,
     )
   }
 }
 
-// An answer or an undo changes its meeting, giving `between`, and then saves a mark.
-pub proof fn saving_a_mark_adds_nothing(
-  after: Rows,
-  between: Rows,
-  before: Rows,
-  user_id: Str,
+pub proof fn one_answer_holds_nothing_new(
+  after: State,
+  before: State,
+  key: (Text, Text),
+  learner_id: Str,
+  topic_id: Str,
   now: Moment,
 ) {
-  require between.only_marks(before, user_id, now) and between.opens_nothing(before, now)
-  require after.only_withdraws(between, user_id) and after.opens_nothing(between, now)
-  claim after.opens_nothing(before, now)
-  claim after.only_marks(before, user_id, now)
-  claim if between.holds_nothing_new(before, now) and after.holds_nothing_new(between, now) {
-    after.holds_nothing_new(before, now)
-  }
+  require identical(after, State { ..before, meetings: after.meetings })
+    and after.meetings.differs_only_at(before.meetings, key)
+  require before.saved_meeting(key) is some(was)
+    and after.saved_meeting(key) is some(saved)
+    and agenda.is_answered(saved, was, was.side_of(learner_id).other(), topic_id)
+    and before.rows().agenda_of(key.0, was) is some(whole)
+    and whole.shows(was.side_of(learner_id).other(), topic_id)
+  claim if before.rows().repeats_no_topic() { after.rows().holds_nothing_new(before.rows(), now) }
 
-  claim if between.books_nobody_twice(before, now) and after.holds_nothing_new(between, now) {
-    after.books_nobody_twice(before, now)
-  }
-
-  prove every key: (Text, Text) {
-    identical(after.meetings.row(key), before.meetings.row(key))
-      or meeting_rules.is_only_marked(before.meeting(key), after.meeting(key), user_id, now)
-  } by {
-    meeting_rules.withdrawing_is_marking(
-      before.meeting(key),
-      between.meeting(key),
-      after.meeting(key),
-      user_id,
+  if before.rows().repeats_no_topic()
+      and before.saved_meeting(key) is some(was)
+      and after.saved_meeting(key) is some(saved)
+      and before.rows().agenda_of(key.0, was) is some(whole) {
+    agenda.an_answer_brings_back_no_turn(
+      agenda.Agenda { ..whole, saved },
+      whole,
+      was.side_of(learner_id).other(),
+      topic_id,
       now,
     )
   }
@@ -510,17 +519,6 @@ pub spec fn State.saved_answer(self, key: (Text, Text), student_id: Str, topic_i
   if saved.stage is not :agreed { return none }
   if saved.host.student_id == student_id { return saved.host.answers.get(topic_id) }
   if saved.guest.student_id == student_id { saved.guest.answers.get(topic_id) } else { none }
-}
-
-pub proof fn withdrawing_keeps_answers(after: State, before: State, user_id: Str) {
-  require after.rows().only_withdraws(before.rows(), user_id)
-  claim every key: (Text, Text) {
-    every student_id: Text {
-      every id: Text {
-        after.saved_answer(key, student_id, id) == before.saved_answer(key, student_id, id)
-      }
-    }
-  }
 }
 
 // Whether that answer has gone and its learner needs its topic, with every other answer and mark as

@@ -99,34 +99,13 @@ export mutation answer(
 
   if tx.now < saved.plan.starts { fail calls.invalid("This meeting hasn't started yet.") }
 
-  spec was = saved
   saved.give_answer(me.id, topic_id, chosen)
-  prove meeting_rules.keeps_others_answers(was, saved, me.id)
-  prove meeting_rules.has_fitting_answers(was, saved, tx.now)
-  prove meeting_rules.is_only_marked(was, saved, me.id, tx.now)
-  spec answered = saved
   db.put_meeting(exam_id, id, saved)
-  spec between = db.rows()
-  proof state.one_answer_only_marks(
-    between,
-    (old db).rows(),
-    (exam_id, id),
-    was,
-    answered,
-    me.id,
-    tx.now,
-  )
-  spec teacher = was.side_of(me.id).other()
-  proof state.one_answer_holds_nothing_new(
-    between,
-    (old db).rows(),
-    (exam_id, id),
-    teacher,
-    topic_id,
-    tx.now,
-  )
+  spec answered = db
   marks.save(edit db, edit tx, me, topic_id, chosen)
-  proof state.saving_a_mark_adds_nothing(db.rows(), between, (old db).rows(), me.id, tx.now)
+
+  proof state.one_answer_holds_nothing_new(answered, old db, (exam_id, id), me.id, topic_id, tx.now)
+  proof state.one_answer_keeps_the_rules(db, answered, old db, (exam_id, id), me.id, tx.now)
 }
 
 // Takes a learner's answer back, and marks its topic as needed. The meeting stays closed.
@@ -153,56 +132,29 @@ export mutation undo(
   claim if succeeds { db.rows().books_nobody_twice((old db).rows(), tx.now) }
 
   me = access.student(db, user, exam_id)
-  saved = me.meeting(db, id)
-  if saved.has_answer(me.id, topic_id) {
-    take_back(edit db, edit tx, me, id, topic_id)
-  } else if saved.has_answer(saved.partner_of(me.id), topic_id) {
+  var saved = me.meeting(db, id)
+  if not saved.has_answer(me.id, topic_id) {
+    if not saved.has_answer(saved.partner_of(me.id), topic_id) { return }
     fail calls.forbidden("Only the learner can undo their answer.")
   }
-}
 
-fn take_back(edit db: State, edit tx: Tx, me: Student, id: Str, topic_id: Str) {
-  proved require me.is_from(db) and db.saved_answer((me.exam_id, id), me.id, topic_id) is not none
-  claim if succeeds { db.is_after_undo(old db, (me.exam_id, id), me.id, topic_id) }
-
-  // These are what the proof of `State.rules` needs.
-  claim if succeeds { db.rows().opens_nothing((old db).rows(), tx.now) }
-  claim if succeeds { db.rows().only_marks((old db).rows(), me.id, tx.now) }
-  claim if succeeds { db.keeps_others_marks(old db, me.exam_id, me.id) }
-  claim if succeeds { db.rows().books_nobody_twice((old db).rows(), tx.now) }
-
-  now = tx.now
-  var saved = me.meeting(db, id)
-  spec was = saved
-  had_let_go = not me.is_held_by(db, saved, now)
-  saved.undo_answer(me.id, topic_id, now)
+  had_let_go = not me.is_held_by(db, saved, tx.now)
+  saved.undo_answer(me.id, topic_id, tx.now)
 
   // One of the two may have taken its time since it let them go.
   if had_let_go
-      and me.is_held_by(db, saved, now)
-      and clash.describe(db, me, id, saved, now) is some(why) {
+      and me.is_held_by(db, saved, tx.now)
+      and clash.describe(db, me, id, saved, tx.now) is some(why) {
     fail calls.invalid(
       "Undoing that would put this meeting back on. {why} You can undo it once its turn has ended."
     )
   }
 
-  prove meeting_rules.is_only_marked(was, saved, me.id, now)
-  spec undone = saved
-  db.put_meeting(me.exam_id, id, saved)
-  spec between = db.rows()
-  proof state.one_answer_only_marks(
-    between,
-    (old db).rows(),
-    (me.exam_id, id),
-    was,
-    undone,
-    me.id,
-    now,
-  )
-  spec unanswered = db
+  db.put_meeting(exam_id, id, saved)
+  spec undone = db
   marks.save(edit db, edit tx, me, topic_id, :needed)
-  proof state.withdrawing_keeps_answers(db, unanswered, me.id)
-  proof state.saving_a_mark_adds_nothing(db.rows(), between, (old db).rows(), me.id, now)
+
+  proof state.one_answer_keeps_the_rules(db, undone, old db, (exam_id, id), me.id, tx.now)
 }
 
 fn agreed_as_seen(db: State, me: Student, seen: Seen<Terms>, now: Moment) -> Meeting {
