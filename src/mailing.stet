@@ -140,7 +140,7 @@ fn note_sent(edit db: State, edit tx: Tx, letter: Letter, _answer: ()) {
   )
 }
 
-fn send(mailer: Mailer, key: Str, to: Str, subject: Str, text: Str) {
+pub fn send(mailer: Mailer, key: Str, to: Str, subject: Str, text: Str) {
   address = smtp.Address.parse_international(to) else fail jobs.give_up(error.other("bad address"))
   message = smtp.Mail {
     sender: smtp.Mailbox { name: "Trade a Topic", address: mailer.sender },
@@ -150,26 +150,4 @@ fn send(mailer: Mailer, key: Str, to: Str, subject: Str, text: Str) {
   }
 
   jobs.require_sent(mail.try_send_smtp(mailer.relay, key, message))
-}
-
-// ## Mail that an earlier release left unsent
-// Nothing adds to this queue, so it can go once every server has emptied it.
-
-data Notice { to: Text, subject: Text, news: Text, exam_id: Text, meeting_id: Text }
-Notice is Json { is_saved = true }
-
-data Notices {}
-
-Notices is jobs.Queue {
-  name = "meeting_notices"
-  Value = Notice
-}
-
-pub fn send_old_notices() {
-  (mailer, site_url) = (mail_settings.mailer(), mail_settings.site_url()) catch _ { return }
-  Notices {}.run_calls(database, :one_peer, job => {
-    notice = job.value
-    link: Href = "{site_url}/exams/{notice.exam_id}/meetings/{notice.meeting_id}"
-    send(mailer, job.idempotency_key, notice.to, notice.subject, "{notice.news}\n\n{link}\n")
-  })
 }

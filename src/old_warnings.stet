@@ -1,5 +1,5 @@
-// The last release mailed warnings without noting them. This notes them, once, so that their
-// students too are told when a meeting is on again.
+// Before there was mail that a meeting is on again, warnings were mailed without being noted. This
+// notes those, at the first start on such data, so that their students are told too.
 import server/rules
 import ./access
 import ./outbox { Outbox }

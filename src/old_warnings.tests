@@ -19,7 +19,7 @@ fn warned_in(take db: State) -> Text {
   ["ann", "bo"].filter(id => db.outboxes.get(id) is some(box) and box.was_warned("1")).join(" ")
 }
 
-test "the last release warned a pair whose exam moved to their start, but not to before their end" {
+test "an old release warned a pair whose exam moved to their start, but not to before their end" {
   expect warned_in(old_state(march(2, "15:00"))) == "ann bo"
   expect warned_in(old_state(march(2, "15:01"))) == ""
 }

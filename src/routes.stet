@@ -10,6 +10,7 @@ import ./invitations
 import ./mailing
 import ./marks
 import ./meetings
+import ./old_notices
 import ./overview
 import ./partners
 import ./people
@@ -47,7 +48,7 @@ pub fn add(edit router: backend.Router) {
   router.background(() => account_mail.send_links(database))
   router.background(() => mailing.release_held_news())
   router.background(() => mailing.send_letters())
-  router.background(() => mailing.send_old_notices())
+  router.background(() => old_notices.send_all())
 }
 
 // Says who sent each request.

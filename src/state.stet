@@ -43,7 +43,7 @@ pub type State {
 
   // By recipient.
   pub outboxes: store.Table<Text, Outbox, store.InMemory, OutboxIndexes> = store.Table(),
-  pub notes_warnings: Bool = false,  // Whether they have those that the last release mailed.
+  pub notes_warnings: Bool = false,  // Whether old_warnings.stet has run on the outboxes.
 }
 
 pub State is store.Tables
