@@ -9,7 +9,7 @@ import ./roles { Role }
 import ./state { database, State }
 
 pub data TopicRow { id: Text, title: Text, needed: Int, understood: Int, can_explain: Int }
-pub data StudentRow { id: Text, name: Text, marked: Int, email: Text = "" }
+pub data StudentRow { id: Text, name: Text, marked: Int, email: Text }
 
 pub TopicRow is fields.Fields
 pub StudentRow is fields.Fields
@@ -21,25 +21,35 @@ pub data Overview {
   cleared: Int,
 }
 
+// What the State has of an Overview, which is all but the students' addresses.
+data ClassRows { topics: List<TopicRow>, students: List<Enrolled>, meetings: Int, cleared: Int }
+data Enrolled { id: Text, name: Text, marked: Int }
+
 // Two students may have one name, but not one address. Those are kept with the accounts, which are
 // read last so that they have everyone who has joined.
 export query of_class(user: User, request: http.Request, exam_id: Text) -> Overview {
-  var shown = database.read(request, db => without_addresses(db, user, exam_id))
+  class = database.read(request, db => without_addresses(db, user, exam_id))
+  ClassRows { topics, students, meetings, cleared } = take class
   accounts = database.members()
-  for edit student in shown.students {
-    student.email = accounts.get(student.id)?.name else panic("a student has an account")
-  }
+  rows = students.map(it => StudentRow {
+    id: it.id,
+    name: it.name,
+    marked: it.marked,
+    email: accounts.get(it.id)?.name else panic("a student has an account"),
+  })
 
-  shown
+  Overview { topics, students: rows, meetings, cleared }
 }
 
-fn without_addresses(db: State, user: User, exam_id: Str) -> Overview {
+fn without_addresses(db: State, user: User, exam_id: Str) -> ClassRows {
   claim succeeds
     == (user.role >= Role.instructor.rank() and db.exams.row(exam_id)?.instructor_id == user.id)
 
   me = access.instructor(db, user, exam_id)
   (meetings, cleared) = me.meeting_totals(db)
-  Overview { topics: topic_rows(db, me), students: student_rows(db, me), meetings, cleared }
+  students =
+    me.roster(db).map(((id, marked)) => Enrolled { id, name: account.name_of(db, id), marked })
+  ClassRows { topics: topic_rows(db, me), students, meetings, cleared }
 }
 
 fn topic_rows(db: State, me: access.Instructor) -> List<TopicRow> {
@@ -56,10 +66,6 @@ fn topic_rows(db: State, me: access.Instructor) -> List<TopicRow> {
   }
 
   rows
-}
-
-fn student_rows(db: State, me: access.Instructor) -> List<StudentRow> {
-  me.roster(db).map(((id, marked)) => StudentRow { id, name: account.name_of(db, id), marked })
 }
 
 export mutation remove_student(
