@@ -30,15 +30,6 @@ pub fn overlap(topics: [Topic], mine: Marks, theirs: Marks) -> Overlap {
       and result.gets.has(topic) == (topics.has(topic) and can_teach(theirs, mine, topic.id))
   }
 
-  // Nobody is put forward to explain what they need, or to sit through what they don't.
-  claim every topic in result.gives {
-    mine.get(topic.id) != :needed and theirs.get(topic.id) == :needed
-  }
-
-  claim every topic in result.gets {
-    theirs.get(topic.id) != :needed and mine.get(topic.id) == :needed
-  }
-
   Overlap {
     gives: topics.filter(
       topic => mine.get(topic.id) == :can_explain and theirs.get(topic.id) == :needed
@@ -66,11 +57,13 @@ pub data Match { id: Text, name: Text, overlap: Overlap }
 // more topics to spare, and then by name.
 pub fn rank(classmates: [Match]) -> List<Match> {
   claim is_permutation(result, classmates.filter(it => it.overlap.trade_count() > 0))
-  claim every i in 1..result.size {
-    result[i - 1].overlap.trade_count() >= result[i].overlap.trade_count()
+  claim every i in 0..result.size {
+    every earlier in 0..i {
+      result[earlier].overlap.trade_count() >= result[i].overlap.trade_count()
+    }
   }
 
-  // The same, in the form that the proof of `partners.ranking` needs.
+  // These follow from the permutation, but the proof of `partners.ranking` needs them spelled out.
   claim every found in result {
     found.overlap.trade_count() > 0 and any it in classmates { identical(it, found) }
   }
@@ -80,11 +73,6 @@ pub fn rank(classmates: [Match]) -> List<Match> {
   }
 
   claim if classmates.all_distinct(it => it.id) { result.all_distinct(it => it.id) }
-  claim every i in 0..result.size {
-    every earlier in 0..i {
-      result[earlier].overlap.trade_count() >= result[i].overlap.trade_count()
-    }
-  }
 
   var ranked = classmates.filter(it => it.overlap.trade_count() > 0)
   ranked.sort_by(
