@@ -56,10 +56,10 @@ Agendas:
 
 Answers:
 - A learner can answer a turn once the meeting has started, and can correct or undo that at any time. Their partner sees the answer.
-- After an undo, the turn is to come, running or over by the clock, and can be answered again. If it hasn't ended, it books the pair again, or is set aside if only its answer was keeping it. An undo is refused while it would book someone twice, and for a topic that has been removed.
+- After an undo, the turn is to come, running or over by the clock, and can be answered again, but a lost star doesn't come back. If it hasn't ended, it books the pair again, or is set aside if only its answer was keeping it. An undo is refused while it would book someone twice, and for a topic that has been removed.
 
 Mail:
-- A student is mailed when their partner proposes, accepts or calls off a meeting, or starts it early. They're mailed too when an open one is lost, because its exam is deleted, they're removed, or their partner leaves or is removed. A partner who leaves, is removed or is disabled gives the same mail, which links to the first screen.
+- A student is mailed when their partner proposes, accepts or calls off a meeting, or starts it early, with a link to it. They're mailed too when an open one is lost, because its exam is deleted, they're removed, or their partner leaves or is removed. A partner who leaves, is removed or is disabled gives the same mail, which links to the first screen.
 - A student is *warned* of three troubles with an open meeting: their partner is disabled, the exam is moved to before its end, or someone else takes its last turn away before its start. Each such move is mailed. The mail about turns names no topic or cause. A clash isn't mailed.
 - A student who was warned is mailed that it's on again once none of the three is in the way and they aren't disabled themselves, if the same plan is still open and hasn't been started now or over. They aren't mailed if they cleared the last trouble themselves, by bringing the turns back. That mail gives no reason, and for an invitation it says that it isn't agreed yet.
 - A student gets at most one mail of each kind from one person in ten minutes, and none while they're disabled or the relay won't take it. The rest is held. Later news about the same partner waits with it, and they go in order as one mail, under the subject of the latest. If its meeting has been deleted meanwhile, it links to the first screen.
