@@ -25,7 +25,7 @@ Open the address that it prints. You'll play an instructor and two students in t
 | 3:20 PM | Bo explains | Tests |
 | 3:30 PM | You explain | Variance |
 
-Anyone can make a student's account. Admins make instructors under People, and can demote or disable each other.
+Anyone can make a student's account. Admins make instructors under People, and can demote or disable each other. A built server on your own machine also prints its mail, if you set SMTP=log.
 
 ## Limits
 **A student's marks aren't secret from a determined instructor or classmate.** Neither is shown them, but either can work them out.
@@ -121,4 +121,4 @@ For a hosting service, run `stet release --verify --target x86_64-linux-gnu` and
 - DATA is the folder that it saves in, which has to be on a disk that lasts. After the first start, set DATA_THERE=1, so that it won't start empty if that disk is missing. Back it up with `out/backup --from FOLDER --to NEW_FOLDER`, and never with cp.
 - Back up before you upgrade, since an earlier release may not open this one's data, as when that has an undone answer or news of an empty meeting.
 - ADMIN_EMAIL and ADMIN_PASSWORD add an admin. Use an address that's yours, since its mail can reset the password. If no admin can sign in, a new address adds another.
-- SMTP is the mail relay's HOST:PORT, and SMTP_LOGIN is user:password@HOST if it needs a login. MAIL_FROM is the sender's address, and SITE_URL is where a mail's links lead. With SMTP=log, mail is printed instead.
+- SMTP is the mail relay's HOST:PORT, and SMTP_LOGIN is user:password@HOST if it needs a login. MAIL_FROM is the sender's address, and SITE_URL is where a mail's links lead.
