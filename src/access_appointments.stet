@@ -19,9 +19,7 @@ pub type Appointment {
 
 pub fn Appointment.runs_into_exam(self) -> Bool { @exam_starts < @ends }
 
-pub fn Appointment.with_exam_at(self, starts: Moment) -> Appointment {
-  Appointment { ..self, exam_starts: starts }
-}
+pub fn Appointment.move_exam(edit self, starts: Moment) { @exam_starts = starts }
 
 pub fn Student.partners_appointment(
   self,

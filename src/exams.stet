@@ -65,7 +65,8 @@ export mutation update(
     check_is_ahead(details.starts, tx.now)
 
     // If it's renamed too, the mail has the name that its students know.
-    moved = me.appointments(db, tx.now).map(it => it.with_exam_at(details.starts))
+    var moved = me.appointments(db, tx.now)
+    for edit it in moved { it.move_exam(details.starts) }
     troubles.tell_of_move(edit db, edit tx, moved)
   }
 

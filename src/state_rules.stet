@@ -285,7 +285,7 @@ fn State.warns_if_emptied(
 // These don't call access.stet, whose work they check.
 
 // Returns none if the meeting has lost its exam or a student, which `invariants` refuses.
-fn State.agenda_of(self, exam_id: Str, saved: Meeting) -> Agenda? {
+fn State.agenda_of(self, exam_id: Str, take saved: Meeting) -> Agenda? {
   its_exam = try @exams.get(exam_id)
   host = try open(@marks.get((exam_id, saved.host.student_id)))
   guest = try open(@marks.get((exam_id, saved.guest.student_id)))

@@ -24,12 +24,13 @@ fn tell(
 ) {
   claim identical(db, State { ..old db, outboxes: db.outboxes })
 
+  user_id = copy tx.user_id
   var all = List<(Text, News)>()
   for it in affected {
-    sender_id: Text = if trouble is :disabled(_) { it.partner_id } else { tx.user_id }
+    sender_id: Str = if trouble is :disabled(_) { it.partner_id } else { user_id }
 
     // Someone who empties or fills their own agenda isn't mailed about that.
-    is_own_doing = trouble is :no_turns and it.student_id == tx.user_id
+    is_own_doing = trouble is :no_turns and it.student_id == user_id
     if is_in_the_way(it) {
       mailing.update(edit db, edit tx, it.student_id, box => box.take_back_on_again(it.meeting_id))
       if not is_own_doing and warning(db, trouble, it, sender_id) is some(news) { all.push(news) }
