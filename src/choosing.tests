@@ -104,14 +104,13 @@ test "a star that's given during the first turn only counts if the agenda is upd
     (class, _, bo, _) = even_trio(agreed: four_turns_of(10))
     wait_until(2, "15:01")
     class.star(bo, "Bayes")
-    updating = Server.turns.lay_out_again(class.seen_by(bo))
     if each(true, false) {
       wait_until(2, "15:09")
-      bo.client.send(updating)
+      class.update_agenda(bo)
       expect class.titles_of(bo) == "Means, Sampling, Bayes, Tests"
     } else {
       wait_until(2, "15:11")
-      expect bo.client.send(updating) fails e and e.kind is :invalid
+      expect class.update_agenda(bo) fails e and e.kind is :invalid
       expect class.titles_of(bo) == "Means, Sampling, Variance, Tests"
     }
   })

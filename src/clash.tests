@@ -141,14 +141,13 @@ test "starting over moves the end, unless that would clash" {
   play(() => {
     (class, ann, bo, cy) = even_trio(agreed: four_turns_of(10))
     class.agree(ann, cy, plan_for(2, "15:50", 20))
-    starting = Server.turns.start_now(class.seen_by(bo))
     if each(true, false) {
       wait_until(2, "15:05")
-      bo.client.send(starting)
+      class.start_now(bo)
       expect class.meeting_of(bo).terms.plan.ends().round_down(1m) == march(2, "15:45")
     } else {
       wait_until(2, "15:15")
-      expect bo.client.send(starting) fails e and e.message == not_free
+      expect class.start_now(bo) fails e and e.message == not_free
       expect class.meeting_of(bo).terms.plan == four_turns_of(10)
       expect class.start_now(ann) fails e and e.message == anns_meeting
     }
