@@ -105,7 +105,7 @@ src/histories.tests compares the server with a plain model over generated histor
 ## Reading it
 Start with src/matching.stet, src/choosing.stet and src/agenda.stet, which are the idea. Most other files in src/ export what the screens in site/src/ call, apart from these:
 - src/state.stet has the tables, and src/state_rules.stet has the rules for changing them.
-- src/access.stet says who may see what. Its parts, the other access_ files, work out clashes, bookings and whom to mail. Marks, stars and meetings are private rows, which the compiler lets only that module and the rules open.
+- src/access.stet says who may see what. Its parts src/access_clashes.stet, src/access_bookings.stet and src/access_appointments.stet work out who is free, which topics to choose and whom to mail. Marks, stars and meetings are private rows, which the compiler lets only that module and the rules open.
 - src/meeting_mail.stet words the news, and src/troubles.stet decides who is warned or told that a meeting is on again. News waits in src/outbox.stet until src/mailing.stet sends it.
 - The four _facts.stet files and src/privacy.stet are only for proofs.
 - src/old_meeting.stet, src/old_warnings.stet and src/old_notices.stet are only for data that earlier releases saved.
