@@ -100,7 +100,7 @@ The server also checks the rules that are proved of every change. It checks just
 ### What's only tested
 Everything else is only tested. That includes whether other actions go through and do what they say, the class's totals, the order of ties, a meeting's other statuses and its buttons, the upgrades, and the rest of mail. It also includes that a classmate's marks, stars and address stay hidden, and that replies and refusals give away no more than "Limits" says. Nothing covers how long a reply takes.
 
-src/histories.tests compares the server with a plain model over generated histories, and other generated tests check an agenda's past and a student's newest mail. src/access.tests tries every route for leaks. Other scenes cover the example above, out-of-date screens, lost replies, crashes and people acting at once, though each race tries only a few orders.
+src/histories.tests compares the server with a plain model over generated histories, and other generated tests check an agenda's past and a student's newest mail. src/access.tests tries every route for leaks. Its first test notes that home/taught shows a student nothing, and its second tries that route as instructors. Other scenes cover the example above, out-of-date screens, lost replies, crashes and people acting at once, though each race tries only a few orders.
 
 ## Reading it
 Start with src/matching.stet, src/choosing.stet and src/agenda.stet, which are the idea. Most other files in src/ export what the screens in site/src/ call, apart from these:
